@@ -1,0 +1,118 @@
+// A chain of overlapping views, and the rules that every chain keeps.
+import /site/src/sky/bodies { Star, Target }
+import /site/src/sky/sphere { Vector }
+import ./conditions { Conditions }
+
+pub type Aim = star(Star) | target(Target)
+
+// One view through the eyepiece. Its companions make a pattern with what it's aimed at, and its
+// link is the star that it shares with the view before.
+pub data Hop { aim: Aim, companions: List<Star>, link: Star? }
+
+pub fn Hop.center(self) -> Vector {
+  match @aim {
+    :star(star) => star.at
+    :target(target) => target.at
+  }
+}
+
+pub fn Hop.key_star(self) -> Star? {
+  match @aim {
+    :star(star) => star
+    :target(_) => none
+  }
+}
+
+// The drawings and the directions point out these stars, and no others.
+pub spec fn relies_on(hop: Hop, star: Star) -> Bool {
+  identical(hop.key_star(), some(star))
+    or identical(hop.link, some(star))
+    or any companion in hop.companions { identical(companion, star) }
+}
+
+// Whether she can see where this view is, and every star that it relies on.
+pub fn Hop.is_visible(self, conditions: Conditions) -> Bool {
+  center = @center()
+  if @key_star() is some(star) and not conditions.shows(star) { return false }
+  if @link is some(star) and not conditions.shows_in(center, star) { return false }
+  conditions.is_clear(center) and @companions.all(star => conditions.shows_in(center, star))
+}
+
+pub fn Hop.follows(self, before: Hop, conditions: Conditions) -> Bool {
+  @link is some(star) and conditions.shows_in(before.center(), star)
+}
+
+pub type Chain {
+  pub readonly hops: List<Hop>,
+  pub readonly target: Target,
+  pub readonly conditions: Conditions,
+}
+  claim is_chain(@hops, @target, @conditions)
+
+pub spec fn is_chain(hops: [Hop], target: Target, conditions: Conditions) -> Bool {
+  hops.size > 0
+    and identical(hops[hops.size - 1].aim, Aim.target(target))
+    and (every hop in hops { hop.is_visible(conditions) })
+    and (every i in 1..hops.size { hops[i].follows(hops[i - 1], conditions) })
+}
+
+// The only way to make a chain, so a search can propose whatever it likes.
+pub fn Chain.checked(hops: [Hop], conditions: Conditions) -> Chain? {
+  claim if result is some(chain) {
+    identical(chain.hops, hops) and identical(chain.conditions, conditions)
+  }
+
+  claim every target: Target {
+    if is_chain(hops, target, conditions) { result is not none }
+  }
+
+  :target(target) = (try hops.last()).aim else return none
+  if unbroken_from(hops, conditions) > 0 { return none }
+  Chain { hops, target, conditions }
+}
+
+// Where the last unbroken run of these hops begins. That's their size if the last can't be seen.
+pub fn unbroken_from(hops: [Hop], conditions: Conditions) -> Size {
+  claim result <= hops.size
+  claim every i in result..hops.size { hops[i].is_visible(conditions) }
+  claim every i in result + 1..hops.size { hops[i].follows(hops[i - 1], conditions) }
+  claim if result > 0 {
+    not hops[result - 1].is_visible(conditions)
+      or (result < hops.size and not hops[result].follows(hops[result - 1], conditions))
+  }
+
+  for i in reverse 0..hops.size {
+    if not hops[i].is_visible(conditions) { return i + 1 }
+    if i > 0 and not hops[i].follows(hops[i - 1], conditions) { return i }
+  }
+
+  0
+}
+
+// The brief's first rule, in its own terms.
+pub proof fn each_hop_shares_a_visible_star(chain: Chain, i: Int) {
+  require 0 < i < chain.hops.size
+
+  spec seen = chain.conditions
+  claim chain.hops[i].link is some(star)
+    and star.at.is_within(seen.scope.field / 2.0, chain.hops[i].center())
+    and star.at.is_within(seen.scope.field / 2.0, chain.hops[i - 1].center())
+    and seen.shows(star)
+}
+
+// Its second rule.
+pub proof fn no_hop_relies_on_a_hidden_star(chain: Chain, i: Int, star: Star) {
+  require 0 <= i < chain.hops.size and relies_on(chain.hops[i], star)
+
+  spec seen = chain.conditions
+  claim star.magnitude <= seen.scope.limit
+  claim seen.frame.altitude(star.at) > seen.horizon.height_toward(seen.frame.azimuth(star.at))
+  claim not seen.is_clouded(star.at)
+}
+
+// Whatever her settings, the telescope is never led into the ground, or anywhere by daylight.
+pub proof fn never_aims_at_the_ground_or_by_day(chain: Chain, i: Int) {
+  require 0 <= i < chain.hops.size
+  claim chain.conditions.frame.altitude(chain.hops[i].center()) > 0.0
+  claim not chain.conditions.is_daylight
+}

@@ -1,0 +1,75 @@
+// What the observer can see at one minute, through her telescope and from her yard.
+import /site/src/sky/bodies { Star }
+import /site/src/sky/earth { Frame, Minute, Place, sun_altitude }
+import /site/src/sky/horizon { Horizon }
+import /site/src/sky/sphere { Vector }
+
+pub type Field = F64 where 0.3 <= it <= 10.0, "A field is from 0.3 to 10 degrees wide."
+pub type Limit = F64 where 3.0 <= it <= 13.0, "A limit is from magnitude 3 to 13."
+pub type NakedEye = F64 where 1.0 <= it <= 6.0, "A first star is from magnitude 1 to 6."
+
+// `limit` is the faintest star that she'll hop by, and `naked_eye` the faintest that she'll aim at
+// to begin with.
+pub data Scope { field: Field = 2.5, limit: Limit = 9.5, naked_eye: NakedEye = 3.0 }
+
+pub fn Scope.radius(self) -> F64 { @field / 2.0 }
+
+pub fn Scope.frames(self, center: Vector, direction: Vector) -> Bool {
+  direction.is_within(@radius(), center)
+}
+
+// Nobody knows where a cloud will drift, so it stays over the same stars until its time is up.
+pub data Cloud { center: Vector, radius: F64, until: Minute }
+
+pub fn Cloud.covers(self, direction: Vector) -> Bool { direction.is_within(@radius, @center) }
+
+pub type Conditions {
+  pub readonly place: Place,
+  pub readonly horizon: Horizon,
+  pub readonly scope: Scope,
+  pub readonly minute: Minute,
+  pub readonly clouds: List<Cloud>,
+  pub readonly frame: Frame,
+  pub readonly is_daylight: Bool,
+}
+
+pub fn Conditions.new(
+  place: Place,
+  horizon: Horizon,
+  scope: Scope,
+  minute: Minute,
+  clouds: [Cloud] = [],
+) -> Conditions {
+  Conditions {
+    place,
+    horizon,
+    scope,
+    minute,
+    clouds: clouds.filter(cloud => minute < cloud.until),
+    frame: Frame(place, minute),
+    is_daylight: sun_altitude(place, minute) > 0.0,
+  }
+}
+
+pub fn Conditions.is_up(self, direction: Vector) -> Bool { @horizon.is_below(direction, @frame) }
+
+pub fn Conditions.is_up_in(self, minutes: Int, direction: Vector) -> Bool {
+  @horizon.is_below(direction, Frame(@place, @minute + minutes))
+}
+
+pub fn Conditions.is_clouded(self, direction: Vector) -> Bool {
+  @clouds.any(cloud => cloud.covers(direction))
+}
+
+pub fn Conditions.is_clear(self, direction: Vector) -> Bool {
+  not @is_daylight and @is_up(direction) and not @is_clouded(direction)
+}
+
+pub fn Conditions.shows(self, star: Star) -> Bool {
+  star.magnitude <= @scope.limit and @is_clear(star.at)
+}
+
+// Whether she sees this star with the telescope aimed at `center`.
+pub fn Conditions.shows_in(self, center: Vector, star: Star) -> Bool {
+  @scope.frames(center, star.at) and @shows(star)
+}
