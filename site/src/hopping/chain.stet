@@ -23,6 +23,11 @@ pub fn Hop.key_star(self) -> Star? {
   }
 }
 
+// The stars of its pattern. The one in the center, if there is one, comes first.
+pub fn Hop.figure(self) -> List<Star> {
+  if @key_star() is some(star) { [star] + @companions } else { @companions }
+}
+
 // The drawings and the directions point out these stars, and no others.
 pub spec fn relies_on(hop: Hop, star: Star) -> Bool {
   identical(hop.key_star(), some(star))
