@@ -18,7 +18,7 @@ const square_degrees = 41253.0
 const galactic_pole = toward(188.0, 24.0)
 
 pub fn bright_stars(seed: Int) -> List<Star> {
-  var rng = random.new(seed)
+  var rng = random.stream(seed, 0)
   List.filled_by(listed_count, rank => Star {
     id: rank,
     at: anywhere(edit rng),
@@ -36,7 +36,7 @@ pub fn faint_stars(seed: Int, cell: Cell, limit: F64) -> List<Star> {
   (low, high) = (sin(south), sin(south + cells.side))
   area = cells.side * (high - low).to_degrees()
   listed_here = F64(listed_count) * area / square_degrees * crowding(toward(west, south))
-  var rng = random.stream(seed, cell + 1), multiple = 1.0
+  var rng = random.stream(seed, cell + 2), multiple = 1.0
   loop {
     multiple += -(1.0 - rng.float()).ln() / listed_here
     magnitude = magnitude_at(multiple)
@@ -47,7 +47,7 @@ pub fn faint_stars(seed: Int, cell: Cell, limit: F64) -> List<Star> {
 }
 
 pub fn targets(seed: Int) -> List<Target> {
-  var rng = random.stream(seed, 0)
+  var rng = random.stream(seed, 1)
   kinds: List<Kind> = [:galaxy, :nebula, :globular, :galaxy, :cluster, :planetary]
   List.filled_by(target_count, index => {
     kind = kinds[index % kinds.size]

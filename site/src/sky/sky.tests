@@ -29,3 +29,7 @@ test "no two targets or named stars have the same name" {
   named = sky.listed.filter(star => not star.name.is_empty())
   expect Set.of(named.map(star => star.name)).size == named.size
 }
+
+test "no target lies on top of a listed star" {
+  for target in sky.targets { expect sky.brightest(target.at, 0.01, 6.0, 1).is_empty() }
+}
