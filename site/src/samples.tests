@@ -1,9 +1,11 @@
 // Places, times and skies that several tests use.
 import time
+import ./hopping/chain { Chain }
 import ./hopping/conditions { Cloud, Conditions, Limit, Scope }
 import ./sky/bodies { Star, Target }
 import ./sky/earth { Minute, Place }
 import ./sky/horizon { Horizon }
+import ./sky/sky { Sky }
 import ./sky/sphere { toward }
 
 pub const greenwich = Place { latitude: 51.4769, longitude: 0.0 }
@@ -35,4 +37,32 @@ pub fn target_at(east: F64, north: F64, name: Str = "Smudge") -> Target {
 
 pub fn cloud_at(east: F64, north: F64, radius: F64) -> Cloud {
   Cloud { center: toward(east, north), radius, until: midnight() + 15 }
+}
+
+// Two ways lead east to the Smudge, which is at (4.8, 0). The southern one, from Alpha, is
+// brighter. The northern one branches off after Alpha's first hop.
+pub fn two_ways() -> Sky {
+  stars = [
+    star_at(0.0, 0.0, 2.0, "Alpha"),
+    star_at(-0.3, 0.4, 6.0),
+    star_at(0.8, 0.0, 5.0),
+    star_at(1.6, 0.0, 4.0, "Fork"),
+    star_at(2.4, -0.2, 5.0, "Near"),
+    star_at(3.2, -0.3, 4.0, "South"),
+    star_at(4.0, -0.2, 5.0, "Far"),
+    star_at(1.9, 0.75, 7.0),
+    star_at(2.4, 1.4, 6.0, "North"),
+    star_at(3.2, 1.5, 7.0),
+    star_at(4.0, 1.4, 6.0, "Corner"),
+    star_at(4.5, 0.75, 7.0),
+  ]
+
+  Sky(stars, [smudge()])
+}
+
+pub fn smudge() -> Target { target_at(4.8, 0.0) }
+
+// The name of each view's central star or target.
+pub fn names(chain: Chain) -> List<Text> {
+  chain.hops.map(hop => hop.key_star()?.name else chain.target.name)
 }

@@ -1,0 +1,64 @@
+// Builds a chain to a target, or says what's in the way.
+import /site/src/sky/bodies { Target }
+import /site/src/sky/sky { Sky }
+import /site/src/sky/sphere { Vector }
+import ./chain { Chain, Hop, unbroken_from }
+import ./conditions { Conditions }
+import ./pattern { compose }
+import ./search { Path, Request, find_path }
+
+pub const minutes_per_hop = 1
+
+pub type Obstacle = daylight | below_horizon | clouded | sets_too_soon | no_chain
+
+// The first `kept` views of the chain are ones that she already had.
+pub data Route { chain: Chain, kept: Size }
+
+// `trail` has the views that she has been through, if any. The chain carries on from the last of
+// them, unless it's much easier to start again. It's never centered near a place in `avoided`.
+pub fn plan(
+  sky: Sky,
+  conditions: Conditions,
+  target: Target,
+  trail: [Hop] = [],
+  avoided: [Vector] = [],
+) -> Route fails Obstacle {
+  claim if succeeds {
+    identical(result.chain.conditions, conditions)
+      and identical(result.chain.target, target)
+      and result.kept < result.chain.hops.size
+  }
+
+  // She's never sent after a target that will have set by the time that she gets there.
+  claim if succeeds {
+    conditions.is_up_in((result.chain.hops.size - result.kept) * minutes_per_hop, target.at)
+  }
+
+  if obstacle_at(conditions, target) is some(obstacle) { fail obstacle }
+  usable = trail[unbroken_from(trail, conditions)..]
+  request = Request { goal: target.at, resume: usable.last()?.key_star(), avoided }
+  path = find_path(sky, conditions, request) else fail Obstacle.no_chain
+
+  is_resumed = request.resume?.id == path.waypoints[0].star.id
+  var hops = compose_all(sky, conditions, path)
+  if is_resumed { hops = usable + hops[1..] }
+  kept = if is_resumed { usable.size } else { 0 }
+  hops.push(compose(sky, conditions, :target(target), path.last_link))
+
+  if not conditions.is_up_in((hops.size - kept) * minutes_per_hop, target.at) {
+    fail Obstacle.sets_too_soon
+  }
+
+  Route { chain: Chain.checked(hops, conditions) else panic("the search broke a rule"), kept }
+}
+
+pub fn obstacle_at(conditions: Conditions, target: Target) -> Obstacle? {
+  if conditions.is_daylight { return :daylight }
+  if not conditions.is_up(target.at) { return :below_horizon }
+  if conditions.is_clouded(target.at) { return :clouded }
+  none
+}
+
+fn compose_all(sky: Sky, conditions: Conditions, path: Path) -> List<Hop> {
+  path.waypoints.map(waypoint => compose(sky, conditions, :star(waypoint.star), waypoint.link))
+}

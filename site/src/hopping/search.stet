@@ -1,0 +1,153 @@
+// Looks for stars to hop by. It's an A* search, in which bright stars and rich views cost least.
+// Nothing here is trusted, since what it finds only becomes a chain by passing `Chain.checked`.
+import /site/src/sky/bodies { Star }
+import /site/src/sky/cells { Cell }
+import /site/src/sky/sky { Sky }
+import /site/src/sky/sphere { Vector, cos }
+import ./conditions { Conditions }
+import ./pattern { reach }
+
+// A search gives up when it has looked at this many stars, so that the page never hangs.
+const patience = 3_000_000
+
+// The first try leaves out stars that will set within this many minutes.
+const minutes_to_spare = 12
+
+// A star to center, and the star that its view shares with the one before.
+pub data Waypoint { star: Star, link: Star? }
+
+// `last_link` is shared by the last waypoint's view and the target's.
+pub data Path { waypoints: List<Waypoint>, last_link: Star }
+
+// A path begins at `resume`, or else at a star that the naked eye can see. It keeps away from the
+// places in `avoided`, where she has been lost.
+pub data Request { goal: Vector, resume: Star? = none, avoided: List<Vector> = [] }
+
+pub fn find_path(sky: Sky, conditions: Conditions, request: Request) -> Path? {
+  // Ten stars to a field are plenty, so fainter ones are only tried if those won't do.
+  limit = conditions.scope.limit
+  around_goal = sky.brightest(request.goal, conditions.scope.field, limit, 40)
+  depth = if around_goal.size == 40 { around_goal[39].magnitude } else { limit }
+
+  var easy = Search { conditions, request, depth, spare: minutes_to_spare }
+  if easy.run(sky) is some(path) { return path }
+  var thorough = Search { conditions, request, depth: limit, spare: 0 }
+  thorough.run(sky)
+}
+
+pub fn Request.avoids(self, center: Vector, conditions: Conditions) -> Bool {
+  @avoided.any(place => center.is_within(conditions.scope.radius() / 2.0, place))
+}
+
+// The cheapest way yet found to a star's view. `before` is the id of the star before it.
+data Arrival { waypoint: Waypoint, before: Int?, cost: F64 }
+
+type Search {
+  conditions: Conditions,
+  request: Request,
+  depth: F64,
+  spare: Int,
+  usable: Map<Cell, List<Star>> = Map(),
+  arrivals: Map<Int, Arrival> = Map(),
+  link_costs: Map<Int, F64> = Map(),
+  done: Set<Int> = Set(),
+  queue: Heap<(F64, Int)> = Heap(),
+  effort: Int = 0,
+}
+
+fn Search.run(edit self, sky: Sky) -> Path? {
+  last_links = @around(sky, @request.goal)
+  if last_links.is_empty() { return none }
+  @offer_starts(sky)
+  while @effort < patience {
+    (_, id) = try @queue.pop((a, b) => a.0 < b.0)
+    if @done.has(id) { continue }
+    @done.add(id)
+    center = @arrivals[id].waypoint.star.at
+    shared = last_links.filter(star => star.at.is_within(reach(@conditions.scope), center))
+    if shared.min_by(star => star.magnitude) is some(last_link) and not @avoids(center) {
+      return Path { waypoints: @waypoints_to(id), last_link }
+    }
+
+    @expand(sky, id)
+  }
+
+  none
+}
+
+fn Search.offer_starts(edit self, sky: Sky) {
+  if @request.resume is some(star) { @offer(Waypoint { star, link: none }, none, 0.0) }
+  for star in sky.listed_to(@conditions.scope.naked_eye) {
+    if not @can_use(star) or @avoids(star.at) { continue }
+    @offer(Waypoint { star, link: none }, none, 5.0 + 0.5 * max(star.magnitude, 0.0))
+  }
+}
+
+// Offers each view that shares a star with this one.
+fn Search.expand(edit self, sky: Sky, id: Int) {
+  links = @around(sky, @arrivals[id].waypoint.star.at)
+  has_a_pattern = links.size >= 3
+  cost_to_leave = @arrivals[id].cost + if has_a_pattern { 1.0 } else { 2.5 }
+  for link in links {
+    cost = cost_to_leave + @faintness(link)
+    if @link_costs.get(link.id) is some(best) and best <= cost { continue }
+    @link_costs[link.id] = cost
+    for star in @around(sky, link.at) {
+      if not @avoids(star.at) { @offer(Waypoint { star, link }, id, cost + @faintness(star)) }
+    }
+  }
+}
+
+fn Search.offer(edit self, waypoint: Waypoint, before: Int?, cost: F64) {
+  id = waypoint.star.id
+  if @done.has(id) or (@arrivals.get(id) is some(known) and known.cost <= cost) { return }
+  @arrivals[id] = Arrival { waypoint, before, cost }
+
+  // Covering one reach typically costs about this much. A lower guess would find slightly better
+  // paths, but only after far too long in a narrow field.
+  estimate = 1.4 * waypoint.star.at.degrees_to(@request.goal) / reach(@conditions.scope)
+  @queue.push((cost + estimate, id), (a, b) => a.0 < b.0)
+}
+
+fn Search.waypoints_to(self, id: Int) -> List<Waypoint> {
+  var waypoints = List<Waypoint>(), next = some(id)
+  while next is some(current) {
+    waypoints.push(@arrivals[current].waypoint)
+    next = @arrivals[current].before
+  }
+
+  waypoints.reversed()
+}
+
+// The stars that can be relied on in the view of `center`.
+fn Search.around(edit self, sky: Sky, center: Vector) -> List<Star> {
+  radius = reach(@conditions.scope)
+  closeness = cos(radius)
+  var found = List<Star>()
+  for cell in cells.near(center, radius) {
+    if not @usable.has(cell) {
+      stars = sky.stars_in(cell, @depth)
+      @effort += 30 * stars.size
+      @usable[cell] = stars.filter(star => @can_use(star))
+    }
+
+    @effort += 10 + @usable[cell].size
+    for star in @usable[cell] {
+      if star.at.dot(center) >= closeness { found.push(star) }
+    }
+  }
+
+  @effort += 5 * found.size
+  found
+}
+
+fn Search.can_use(self, star: Star) -> Bool {
+  @conditions.shows(star) and @conditions.is_up_in(@spare, star.at)
+}
+
+fn Search.avoids(self, center: Vector) -> Bool { @request.avoids(center, @conditions) }
+
+// From 0 for a star that leaps out, to 0.8 for the faintest that's in use.
+fn Search.faintness(self, star: Star) -> F64 {
+  0.8 * (1.0 - (@depth - star.magnitude) / 3.0).clamp(0.0, 1.0)
+}
