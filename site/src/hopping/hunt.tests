@@ -1,0 +1,118 @@
+import /site/src/samples { clear_night, cloud_at, equator, midnight, names, smudge, two_ways }
+import /site/src/sky/horizon { Horizon }
+import ./conditions { Cloud, Scope }
+
+// The chain is Alpha, Fork, South and then the Smudge.
+fn hunt_at(step: Size) -> Hunt {
+  var hunt = Hunt.start(two_ways(), clear_night(), smudge())
+  for _ in 0..step { hunt.advance() }
+  hunt
+}
+
+fn sought(hunt: Hunt) -> Text { names(hunt.chain)[hunt.step] }
+
+test "lost on the way, she backs up one view and goes on by another" {
+  var hunt = hunt_at(2)
+  expect hunt.get_lost(two_ways()) == :backed_up
+  expect sought(hunt) == "Fork" and hunt.retreat is not none
+  expect names(hunt.chain) == ["Alpha", "Fork", "Near", "Far", "Smudge"]
+  hunt.advance()
+  expect sought(hunt) == "Near" and hunt.retreat is none
+}
+
+test "lost on the last hop, she backs up and comes at the target from another view" {
+  var hunt = hunt_at(3)
+  expect hunt.get_lost(two_ways()) == :backed_up
+  expect sought(hunt) == "South"
+  expect names(hunt.chain) == ["Alpha", "Fork", "South", "Far", "Smudge"]
+}
+
+test "with no other first star, being lost at the start ends the hunt" {
+  var hunt = hunt_at(0)
+  expect hunt.get_lost(two_ways()) fails Obstacle.no_chain
+}
+
+test "a cloud ahead changes the route, and leaves her on the same hop" {
+  var hunt = hunt_at(1)
+  expect hunt.adapt(two_ways(), clear_night(0, [cloud_at(3.2, -0.3, 0.3)])) == :rerouted
+  expect sought(hunt) == "Fork" and hunt.retreat is none
+  expect names(hunt.chain) == ["Alpha", "Fork", "North", "Corner", "Smudge"]
+}
+
+test "a cloud on the view that she's looking for backs her up" {
+  var hunt = hunt_at(2)
+  expect hunt.adapt(two_ways(), clear_night(0, [cloud_at(3.2, -0.3, 0.3)])) == :backed_up
+  expect sought(hunt) == "Fork" and hunt.retreat is not none
+}
+
+test "a cloud on the target ends the hunt" {
+  var hunt = hunt_at(1)
+  expect hunt.adapt(two_ways(), clear_night(0, [cloud_at(4.8, 0.0, 0.3)])) fails Obstacle.clouded
+}
+
+test "a view that sets behind her is dropped, and she carries on" {
+  var hunt = hunt_at(2)
+  expect hunt.adapt(two_ways(), clear_night(321)) == :unchanged
+  expect sought(hunt) == "South" and names(hunt.chain) == ["Fork", "South", "Smudge"]
+}
+
+test "a brighter limit takes faint stars out of a pattern, and keeps the chain" {
+  var hunt = hunt_at(1)
+  expect hunt.chain.hops[0].companions.size == 2
+  expect hunt.adapt(two_ways(), clear_night(limit: 5.5)) == :unchanged
+  expect hunt.chain.hops[0].companions.size == 1 and sought(hunt) == "Fork"
+}
+
+type Event = next | back | lost | cloud(ahead: u8) | wait(minutes: u8) | dimmer
+
+const invented = Sky.invented(1)
+
+test "whatever happens, she's only sent back to a view that she knew, and never where she was lost" (
+  events: List<Event>,
+  choice: u8,
+) {
+  var minute = midnight(), limit = 10.0, clouds = List<Cloud>()
+  var conditions = Conditions(equator, Horizon.level(10), Scope { limit }, minute)
+  high = invented.targets.filter(target => conditions.frame.altitude(target.at) > 30.0)
+  var hunt = Hunt.start(invented, conditions, high[choice % high.size])
+  for event in events {
+    before = copy hunt
+    match event {
+      :next => hunt.advance()
+      :back => hunt.step_back()
+      :lost => {}
+      :cloud(ahead) => {
+        center = hunt.chain.hops[ahead % hunt.chain.hops.size].center()
+        clouds.push(Cloud { center, radius: 1.0, until: minute + 15 })
+      }
+      :wait(minutes) => minute += minutes
+      :dimmer => limit = max(limit - 0.5, 6.0)
+    }
+
+    conditions = Conditions(equator, Horizon.level(10), Scope { limit }, minute, clouds)
+    change = (if event == :lost {
+      hunt.get_lost(invented)
+    } else {
+      hunt.adapt(invented, conditions)
+    }) catch _ {
+      return
+    }
+
+    expect_sensible(before, hunt, change)
+  }
+}
+
+fn expect_sensible(before: Hunt, after: Hunt, change: Change) {
+  aim = after.chain.hops[after.step].aim
+  match change {
+    :unchanged => return
+    :rerouted => expect aim == before.chain.hops[before.step].aim
+    :backed_up => expect before.chain.hops[..before.step].any(hop => hop.aim == aim)
+    :started_over => expect after.step == 0 and after.chain.hops[0].figure()[0].magnitude <= 3.0
+  }
+
+  for hop in after.chain.hops[after.step + 1..] {
+    if hop.key_star() is none { continue }
+    expect after.avoided.all(place => place.degrees_to(hop.center()) > 0.6)
+  }
+}
