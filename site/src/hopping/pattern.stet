@@ -66,7 +66,7 @@ fn three_sided(a: Vector, b: Vector, c: Vector) -> Shape {
   (least, most) = (angles[0], angles[2])
   if most > 165.0 { return :line }
   if most > 130.0 { return :arc }
-  if least < 24.0 { return :dart }
+  if least < 24.0 and most < 110.0 { return :dart }
   if (most - 90.0).abs() < 8.0 { return :right_triangle }
   if least > 48.0 { :even_triangle } else { :triangle }
 }

@@ -1,0 +1,90 @@
+// What the eyepiece shows at one step of a hunt. The drawings and the directions are both made
+// from a Leg and nothing else.
+import /site/src/hopping/chain { Hop }
+import /site/src/hopping/conditions { Conditions }
+import /site/src/hopping/hunt { Hunt }
+import /site/src/sky/bodies { Star }
+import /site/src/sky/sky { Sky }
+import /site/src/sky/sphere { Vector }
+import ./lens { Lens, Orientation }
+import ./spot { Spot }
+
+const most_stars = 140
+
+pub data Dot { star: Star, spot: Spot }
+
+// One view. `link` is the star that it shares with its neighbor, whose center is at `neighbor`.
+pub type Chart {
+  pub readonly hop: Hop,
+  pub readonly lens: Lens,
+  pub readonly field: List<Dot>,
+  pub readonly figure: List<Dot>,
+  pub readonly link: Dot?,
+  pub readonly neighbor: Spot?,
+}
+  // Every star in it has gone through the same lens.
+  claim every dot in @field { is_placed(dot, @lens) }
+  claim every dot in @figure { is_placed(dot, @lens) }
+  claim if @link is some(dot) { is_placed(dot, @lens) }
+
+spec fn is_placed(dot: Dot, lens: Lens) -> Bool { dot.spot == lens.place(dot.star.at) }
+
+pub fn Chart.new(
+  sky: Sky,
+  conditions: Conditions,
+  orientation: Orientation,
+  hop: Hop,
+  link: Star? = none,
+  neighbor: Vector? = none,
+) -> Chart {
+  claim result.lens.orientation == orientation
+  claim identical(result.link?.star, link)
+  claim result.neighbor == neighbor.map(center => result.lens.place(center))
+
+  // It never draws a star in the field that she can't see.
+  claim every dot in result.field { conditions.shows(dot.star) }
+
+  lens = Lens(hop.center(), conditions.scope.radius(), conditions.frame, orientation)
+  nearby = sky.brightest(hop.center(), lens.radius, conditions.scope.limit, most_stars)
+  Chart {
+    hop,
+    lens,
+    field: nearby.filter(star => conditions.shows(star)).map(star => dot_for(star, lens)),
+    figure: hop.figure().map(star => dot_for(star, lens)),
+    link: link.map(star => dot_for(star, lens)),
+    neighbor: neighbor.map(center => lens.place(center)),
+  }
+}
+
+fn dot_for(star: Star, lens: Lens) -> Dot { Dot { star, spot: lens.place(star.at) } }
+
+// How she comes to a view.
+pub type Approach = aim | hop(from: Chart) | retreat
+
+pub data Leg { approach: Approach, to: Chart }
+
+pub fn Leg.new(sky: Sky, hunt: Hunt, orientation: Orientation) -> Leg {
+  // Both of a hop's drawings are mirrored and turned as she asked, and mark the same shared star.
+  claim result.to.lens.orientation == orientation
+  claim if result.approach is :hop(from) {
+    from.lens.orientation == orientation
+      and from.link is some(leaving)
+      and result.to.link is some(arriving)
+      and identical(leaving.star, arriving.star)
+  }
+
+  (conditions, hop) = (hunt.chain.conditions, hunt.chain.hops[hunt.step])
+  if hunt.retreat is not none or hunt.step == 0 {
+    to = Chart(sky, conditions, orientation, hop, none, hunt.retreat)
+    return Leg { approach: if hunt.retreat is none { :aim } else { :retreat }, to }
+  }
+
+  before = hunt.chain.hops[hunt.step - 1]
+  Leg {
+    approach: :hop(Chart(sky, conditions, orientation, before, hop.link, hop.center())),
+    to: Chart(sky, conditions, orientation, hop, hop.link, before.center()),
+  }
+}
+
+// Where the arrow points when she's backing up, which is straight away from where she was.
+pub fn Chart.retreat_heading(self) -> Spot? { (try @neighbor).opposite() }

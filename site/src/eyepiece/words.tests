@@ -1,0 +1,65 @@
+import /site/src/hopping/hunt { Hunt }
+import /site/src/samples { clear_night, smudge, star_at, target_at, two_ways }
+import /site/src/sky/sky { Sky }
+import ./lens { Orientation }
+
+// North is up and east is on the left, as on a printed chart.
+const upright = Orientation { mount: :equatorial, turn: 0 }
+
+fn said(hunt: Hunt, orientation: Orientation = upright, sky: Sky = two_ways()) -> Text {
+  directions(Leg(sky, hunt, orientation), hunt.chain.conditions).spoken()
+}
+
+// Two hours on, Alpha is 30 degrees down the western sky.
+fn hunt_at(step: Size) -> Hunt {
+  var hunt = Hunt.start(two_ways(), clear_night(120), smudge())
+  for _ in 0..step { hunt.advance() }
+  hunt
+}
+
+test "the first star is found by the compass" {
+  expect said(hunt_at(0))
+    == "Face west, and look 60 degrees up. "
+      + "Aim the telescope at Alpha, a star of magnitude 2.0. "
+      + "Center on the brightest star of a lopsided triangle. The others are at 1 and 9 o'clock."
+}
+
+test "a hop east goes left on a chart, and every hour follows a mirror or a turn" {
+  expect said(hunt_at(1))
+    == "Move toward 9 o'clock, three quarters of a field. "
+      + "Keep the bright star near the edge at 9 o'clock in sight. It ends up near the edge at 3 o'clock. "
+      + "Center on the brightest star of a line of three. The others are at 3 and 9 o'clock."
+  mirrored = said(hunt_at(0), upright.flipped())
+  expect mirrored.ends_with("The others are at 3 and 11 o'clock.")
+  turned = said(hunt_at(1), upright.turned(60))
+  expect turned.starts_with("Move toward 11 o'clock") and turned.contains("edge at 5 o'clock")
+}
+
+test "the last hop names the target" {
+  expect said(hunt_at(3)).ends_with("Smudge is then in the center, by a pair at 1 and 3 o'clock.")
+}
+
+test "backing up is the opposite way to the hop that she lost" {
+  var hunt = hunt_at(2)
+  expect said(hunt).starts_with("Move toward 9 o'clock")
+  _ = hunt.get_lost(two_ways())
+  expect said(hunt).starts_with("Back up toward 3 o'clock, three quarters of a field.")
+}
+
+test "a target right beside the first star needs no move" {
+  sky = Sky([star_at(0.0, 0.0, 1.0)], [])
+  var hunt = Hunt.start(sky, clear_night(), target_at(0.0, 0.0))
+  expect said(hunt, sky: sky)
+    == "Look straight up. Aim the telescope at a star of magnitude 1.0. Center on a lone star."
+  hunt.advance()
+  expect said(hunt, sky: sky).starts_with("Stay where you are.")
+}
+
+expect [0.1, 0.5, 0.8, 1.1, 1.6, 2.1].map(how_far) == [
+  "just a nudge",
+  "half a field",
+  "three quarters of a field",
+  "one field",
+  "1.5 fields",
+  "2 fields",
+]
