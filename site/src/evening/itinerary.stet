@@ -1,0 +1,102 @@
+// Tonight's list of targets: when each is planned for, or why it isn't.
+import /site/src/hopping/conditions { Conditions, Scope }
+import /site/src/hopping/route { plan }
+import /site/src/sky/bodies { Target }
+import /site/src/sky/earth { Frame, Minute }
+import /site/src/sky/horizon { Horizon }
+import /site/src/sky/night { Night, Span }
+import /site/src/sky/sky { Sky }
+import ./schedule { Stay, arrange }
+
+// What a night holds for one target. `has_chain` is for the time when it's highest.
+pub data Prospect { target: Target, spans: List<Span>, has_chain: Bool }
+
+pub fn Prospect.new(
+  sky: Sky,
+  night: Night,
+  horizon: Horizon,
+  scope: Scope,
+  target: Target,
+) -> Prospect {
+  spans = night.spans_up(target.at, horizon)
+  minutes = spans.flat_map(span => List.filled_by(span.to - span.from, i => span.from + i))
+  highest = minutes.max_by(minute => Frame(night.place, minute).altitude(target.at))
+  conditions = Conditions(night.place, horizon, scope, highest else night.span.from)
+  _ = plan(sky, conditions, target) catch obstacle {
+    return Prospect { target, spans, has_chain: obstacle != :no_chain }
+  }
+
+  Prospect { target, spans, has_chain: true }
+}
+
+pub type Status = planned(at: Minute) | no_time | no_chain | has_set | never_up | found
+
+pub data Entry { prospect: Prospect, status: Status }
+
+// The planned targets come first, in order. `waits` says how long some are put off for.
+pub fn itinerary(
+  prospects: [Prospect],
+  time: Span,
+  stay: Stay,
+  found: [Text],
+  waits: Map<Text, Minute>,
+) -> List<Entry> {
+  chances = prospects.map(prospect => {
+    name = prospect.target.name
+    is_wanted = prospect.has_chain and not found.has(name)
+    if is_wanted { after(prospect.spans, waits.get(name) else time.from) } else { [] }
+  })
+
+  var entries =
+    prospects.map(prospect => Entry { prospect, status: unplanned(prospect, time, found) })
+  for visit in arrange(chances, time, stay) { entries[visit.target].status = :planned(visit.from) }
+  entries.sorted_by(entry => rank(entry.status))
+}
+
+fn after(spans: [Span], minute: Minute) -> List<Span> {
+  spans.map(span => Span { ..span, from: max(span.from, minute) })
+}
+
+fn unplanned(prospect: Prospect, time: Span, found: [Text]) -> Status {
+  if found.has(prospect.target.name) { return :found }
+  last = prospect.spans.last() else return :never_up
+  if last.to <= time.from { return :has_set }
+  if prospect.has_chain { :no_time } else { :no_chain }
+}
+
+fn rank(status: Status) -> (Int, Minute) {
+  match status {
+    :planned(at) => (0, at)
+    :no_time => (1, 0)
+    :no_chain => (2, 0)
+    :has_set => (3, 0)
+    :never_up => (4, 0)
+    :found => (5, 0)
+  }
+}
+
+// The targets to try at this minute, best first. One that there's no time to linger on may still be
+// worth a glimpse.
+pub fn candidates(entries: [Entry]) -> List<Target> {
+  entries
+    .filter(entry => entry.status is :planned(_) | :no_time)
+    .map(entry => entry.prospect.target)
+}
+
+// The highest that a target gets, to within a few degrees.
+pub fn peak_altitude(night: Night, target: Target) -> F64 {
+  var peak = -90.0
+  for minute in night.span.from..night.span.to by 20 {
+    peak = max(peak, Frame(night.place, minute).altitude(target.at))
+  }
+
+  peak
+}
+
+// A first list for someone who hasn't chosen: the brightest targets that get well up tonight.
+pub fn suggestions(sky: Sky, night: Night) -> List<Text> {
+  var high = sky.targets.filter(target => peak_altitude(night, target) > 35.0)
+  high.sort_by(target => target.magnitude else 99.0)
+  high.truncate(8)
+  high.map(target => target.name)
+}

@@ -1,0 +1,93 @@
+// Shares out the night among the targets, so that each is visited before it sets.
+import /site/src/sky/earth { Minute }
+import /site/src/sky/night { Span }
+
+pub type Stay = Int where 5 <= it <= 120, "A stay is from 5 to 120 minutes."
+
+// `target` is a position in the list that was given.
+pub data Visit { target: Size, from: Minute }
+
+// Whether a target is up for the whole of a stay.
+pub fn fits(spans: [Span], from: Minute, stay: Stay) -> Bool {
+  spans.any(span => span.from <= from and from + stay <= span.to)
+}
+
+// `chances` has the times at which each target is up. The time is cut into stays, and each goes to
+// the target that will set first.
+pub fn arrange(chances: [List<Span>], time: Span, stay: Stay) -> List<Visit> {
+  // Each target is up from the start of its visit to the end.
+  claim every visit in result {
+    visit.target < chances.size
+      and visit.from >= time.from
+      and visit.from + stay <= time.to
+      and fits(chances[visit.target], visit.from, stay)
+  }
+
+  // She's never at two targets at once, or at one target twice.
+  claim every later in 0..result.size {
+    every earlier in 0..later {
+      result[earlier].from + stay <= result[later].from
+        and result[earlier].target != result[later].target
+    }
+  }
+
+  // A target is left out only if every stay that would suit it has gone to another.
+  claim every target in 0..chances.size {
+    every from in starts(time, stay) {
+      if fits(chances[target], from, stay) {
+        any visit in result { visit.target == target or visit.from == from }
+      }
+    }
+  }
+
+  var visits = List<Visit>()
+  for done, from in starts(time, stay) {
+    invariant every visit in visits { visit.from + stay <= time.from + done * stay }
+
+    if most_urgent(chances, visits, from, stay) is some(target) {
+      visits.push(Visit { target, from })
+    }
+  }
+
+  visits
+}
+
+// When each of the stays begins, if they follow one another with no gaps.
+fn starts(time: Span, stay: Stay) -> List<Minute> {
+  claim every i in 0..result.size { result[i] == time.from + i * stay }
+  claim result.size == max(time.to - time.from, 0) / stay
+
+  List.filled_by(max(time.to - time.from, 0) / stay, i => time.from + i * stay)
+}
+
+fn most_urgent(chances: [List<Span>], visits: [Visit], from: Minute, stay: Stay) -> Size? {
+  claim if result is some(target) {
+    target < chances.size and is_waiting(chances, visits, target, from, stay)
+  } else {
+    every target in 0..chances.size { not is_waiting(chances, visits, target, from, stay) }
+  }
+
+  var best: Size? = none
+  for target in 0..chances.size {
+    if not is_waiting(chances, visits, target, from, stay) { continue }
+    if best is some(other) and last_chance(chances[other]) <= last_chance(chances[target]) {
+      continue
+    }
+
+    best = target
+  }
+
+  best
+}
+
+fn is_waiting(
+  chances: [List<Span>],
+  visits: [Visit],
+  target: Size,
+  from: Minute,
+  stay: Stay,
+) -> Bool {
+  fits(chances[target], from, stay) and not visits.any(visit => visit.target == target)
+}
+
+fn last_chance(spans: [Span]) -> Minute { spans.last()?.to else 0 }

@@ -1,0 +1,33 @@
+fn up(from: Minute, to: Minute) -> List<Span> { [Span { from, to }] }
+
+test "the target that sets first goes first, and one that rises late waits" {
+  visits = arrange([up(0, 300), up(95, 300), up(0, 25), up(0, 15)], Span { from: 0, to: 300 }, 20)
+  expect visits.map(visit => (visit.target, visit.from)) == [(2, 0), (0, 20), (1, 100)]
+}
+
+test "there's nothing to arrange with no targets, or no time" {
+  expect arrange([], Span { from: 0, to: 300 }, 20).is_empty()
+  expect arrange([up(0, 300)], Span { from: 290, to: 300 }, 20).is_empty()
+  expect arrange([up(0, 300)], Span { from: 310, to: 300 }, 20).is_empty()
+}
+
+type Early = Int where 0 <= it <= 60
+
+// Tries every way to fill the stays from this minute on.
+fn most_visits(chances: [List<Span>], from: Minute) -> Int {
+  if from + 10 > 60 { return 0 }
+  var most = most_visits(chances, from + 10)
+  for i, spans in chances {
+    if spans[0].from > from or spans[0].to < from + 10 { continue }
+    most = max(most, 1 + most_visits(chances[..i] + chances[i + 1..], from + 10))
+  }
+
+  most
+}
+
+test "no other order reaches more targets, if each rises and sets once" (
+  ends: [(Early, Early); 6],
+) {
+  chances = ends.map(((one, other)) => up(min(one, other), max(one, other)))
+  expect arrange(chances, Span { from: 0, to: 60 }, 10).size == most_visits(chances, 0)
+}
