@@ -1,0 +1,162 @@
+// One time out at the telescope: the hunt that's under way, the clouds that she has reported, and
+// what becomes of a target that she can't reach.
+import /site/src/hopping/conditions { Cloud, Conditions }
+import /site/src/hopping/hunt { Change, Hunt }
+import /site/src/hopping/route { Obstacle }
+import /site/src/sky/bodies { Target }
+import /site/src/sky/earth { Minute }
+import /site/src/sky/sky { Sky }
+import /site/src/sky/sphere { Vector }
+
+pub const cloud_minutes = 15
+pub const put_off_minutes = 30
+
+// `conditions` has no clouds, since an outing keeps those. `candidates` is in order of preference.
+pub data Situation { conditions: Conditions, candidates: List<Target> }
+
+pub type Outing {
+  pub readonly hunt: Hunt? = none,
+  pub readonly clouds: List<Cloud> = [],
+  // Why the hunt isn't what it was, until she next moves on.
+  pub readonly news: Text = "",
+  put_off: Map<Text, Minute> = Map(),
+}
+
+pub fn Outing.new() -> Outing { Outing {} }
+
+pub fn Outing.conditions(self, clear: Conditions) -> Conditions {
+  Conditions(clear.place, clear.horizon, clear.scope, clear.minute, @clouds)
+}
+
+// Until when each target has been put off, or will be under a cloud.
+pub fn Outing.waits(self, targets: [Target]) -> Map<Text, Minute> {
+  var waits = @put_off
+  for target in targets {
+    for cloud in @clouds.filter(cloud => cloud.covers(target.at)) {
+      waits[target.name] = max(waits.get(target.name) else cloud.until, cloud.until)
+    }
+  }
+
+  waits
+}
+
+// A target that she picks herself is tried even if it was put off. If it can't be reached, any hunt
+// that's under way goes on.
+pub fn Outing.begin(edit self, sky: Sky, now: Situation, target: Target) fails Obstacle {
+  @hunt = Hunt.start(sky, @conditions(now.conditions), target)
+  _ = @put_off.swap_remove(target.name)
+  @news = ""
+}
+
+// Starts on the first candidate that has a chain now, or leaves her with no hunt.
+pub fn Outing.begin_next(edit self, sky: Sky, now: Situation) {
+  claim if @hunt is some(hunt) {
+    identical(hunt.chain.conditions, @conditions(now.conditions))
+  }
+
+  (@hunt, @news) = (none, "")
+  for target in now.candidates {
+    if @put_off.get(target.name) is some(until) and now.conditions.minute < until { continue }
+    @hunt = Hunt.start(sky, @conditions(now.conditions), target) catch _ { continue }
+    return
+  }
+}
+
+pub fn Outing.advance(edit self) {
+  if edit @hunt is some(hunt) { hunt.advance() }
+  @news = ""
+}
+
+pub fn Outing.step_back(edit self) {
+  if edit @hunt is some(hunt) { hunt.step_back() }
+  @news = ""
+}
+
+pub fn Outing.end(edit self, news: Str = "") { (@hunt, @news) = (none, news) }
+
+pub fn Outing.skip(edit self, sky: Sky, now: Situation) {
+  name = copy (@hunt else return).chain.target.name
+  @put_off[name] = now.conditions.minute + put_off_minutes
+  @move_on(sky, now, "{name} is put off for {put_off_minutes} minutes.")
+}
+
+pub fn Outing.get_lost(edit self, sky: Sky, now: Situation) {
+  var hunt = @hunt else return
+  change = hunt.get_lost(sky) catch _ {
+    name = hunt.chain.target.name
+    @put_off[name] = now.conditions.minute + put_off_minutes
+    return @move_on(sky, now, "There's no other way to {name} just now.")
+  }
+
+  (@hunt, @news) = (hunt, "No harm done. {what_changed(change)}")
+}
+
+// A cloud is over the view that she's looking for. Each one that she has already met nearby makes
+// this one larger, since they're probably all the same cloud.
+pub fn Outing.meet_cloud(edit self, sky: Sky, now: Situation) {
+  hunt = @hunt else return
+  (center, scope) = (hunt.chain.hops[hunt.step].center(), now.conditions.scope)
+  nearby = hunt.chain.conditions.clouds.count(cloud => {
+    cloud.center.is_within(cloud.radius + 2.0 * scope.field, center)
+  })
+
+  @add_cloud(sky, now, center, scope.radius() * F64(1 + 2 * nearby))
+}
+
+pub fn Outing.add_cloud(edit self, sky: Sky, now: Situation, center: Vector, radius: F64) {
+  minute = now.conditions.minute
+  @clouds.retain(cloud => minute < cloud.until)
+  @clouds.push(Cloud { center, radius, until: minute + cloud_minutes })
+  @keep_up(sky, now, "Cloud noted.")
+}
+
+pub fn Outing.clear_clouds(edit self, sky: Sky, now: Situation) {
+  @clouds.clear()
+  @keep_up(sky, now)
+}
+
+// Brings the hunt up to date with the time, her settings and the clouds.
+pub fn Outing.keep_up(
+  edit self,
+  sky: Sky,
+  now: Situation,
+  cause: Str = "A star on the way is no longer in sight.",
+) {
+  // So whatever chain she's left with keeps the rules as things are now, and not as they were.
+  claim if @hunt is some(hunt) {
+    identical(hunt.chain.conditions, @conditions(now.conditions))
+  }
+
+  var hunt = @hunt else return
+  name = copy hunt.chain.target.name
+  change = hunt.adapt(sky, @conditions(now.conditions)) catch obstacle {
+    return @move_on(sky, now, explain(obstacle, name))
+  }
+
+  @hunt = hunt
+  if change != :unchanged { @news = "{cause} {what_changed(change)}" }
+}
+
+fn Outing.move_on(edit self, sky: Sky, now: Situation, reason: Str) {
+  left = copy @hunt?.chain.target.name
+  others = now.candidates.filter(target => target.name != left)
+  @begin_next(sky, Situation { ..now, candidates: others })
+  @news = if @hunt is some(hunt) { "{reason} On to {hunt.chain.target.name}." } else { reason }
+}
+
+pub fn explain(obstacle: Obstacle, name: Str) -> Text {
+  match obstacle {
+    :daylight => "The Sun is up."
+    :below_horizon => "{name} is below your horizon."
+    :clouded => "A cloud covers {name}."
+    :sets_too_soon => "{name} will set before you can reach it."
+    :no_chain => "No chain of stars leads to {name} just now."
+  }
+}
+
+table what_changed(change: Change) -> Str {
+  :unchanged    => ""
+  :rerouted     => "This step stays the same, and the chain after it is new."
+  :backed_up    => "Back up, and we'll take another way."
+  :started_over => "We'll start again, on another chain."
+}

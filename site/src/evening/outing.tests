@@ -1,0 +1,68 @@
+import /site/src/samples { clear_night, smudge, target_at, two_ways }
+import /site/src/sky/sphere { toward }
+
+// The Wisp is beside Alpha, so it can be reached when the Smudge can't.
+fn after(minutes: Int) -> Situation {
+  Situation {
+    conditions: clear_night(minutes),
+    candidates: [smudge(), target_at(-0.4, 0.0, "Wisp")],
+  }
+}
+
+fn under_way(steps: Size) -> Outing {
+  var outing = Outing()
+  outing.begin_next(two_ways(), after(0))
+  for _ in 0..steps { outing.advance() }
+  outing
+}
+
+fn hunted(outing: Outing) -> Text { outing.hunt?.chain.target.name else "nothing" }
+
+test "a cloud on the target moves her on to the next, until it has passed" {
+  var outing = under_way(3)
+  outing.meet_cloud(two_ways(), after(0))
+  expect outing.news == "A cloud covers Smudge. On to Wisp."
+  expect outing.waits(after(0).candidates).values() == [clear_night(15).minute]
+  outing.begin_next(two_ways(), after(14))
+  expect hunted(outing) == "Wisp"
+  outing.begin_next(two_ways(), after(15))
+  expect hunted(outing) == "Smudge"
+}
+
+test "skipping every target leaves no hunt, rather than going round in a circle" {
+  var outing = under_way(0)
+  outing.skip(two_ways(), after(0))
+  expect hunted(outing) == "Wisp"
+  outing.skip(two_ways(), after(1))
+  expect hunted(outing) == "nothing" and outing.news == "Wisp is put off for 30 minutes."
+  outing.begin_next(two_ways(), after(30))
+  expect hunted(outing) == "Smudge"
+}
+
+test "being lost again and again ends with another target" {
+  var outing = under_way(2)
+  outing.get_lost(two_ways(), after(0))
+  expect outing.news == "No harm done. Back up, and we'll take another way."
+  outing.get_lost(two_ways(), after(0))
+  outing.get_lost(two_ways(), after(0))
+  expect outing.news == "There's no other way to Smudge just now. On to Wisp."
+}
+
+test "a second cloud nearby is taken to be three times as wide" {
+  var outing = under_way(2)
+  outing.add_cloud(two_ways(), after(0), toward(3.2, -2.0), 0.5)
+  outing.meet_cloud(two_ways(), after(0))
+  expect outing.clouds.map(cloud => cloud.radius) == [0.5, 3.0]
+}
+
+test "when everything has set, she's told why" {
+  var outing = under_way(1)
+  outing.keep_up(two_ways(), after(345))
+  expect hunted(outing) == "nothing" and outing.news == "Smudge is below your horizon."
+}
+
+test "picking a target that can't be reached leaves the hunt alone" {
+  var outing = under_way(2)
+  expect outing.begin(two_ways(), after(0), target_at(30.0, 0.0)) fails Obstacle.no_chain
+  expect outing.hunt?.step == 2
+}
