@@ -1,5 +1,6 @@
 // Turns a direction in the sky into a spot in the eyepiece. This is the only code that mirrors or
 // rotates anything.
+import json { Json }
 import /site/src/sky/earth { Frame }
 import /site/src/sky/sphere { Vector, cos, north_pole, sin }
 import ./spot { Offset, Spot, rim }
@@ -14,6 +15,7 @@ pub type Turn = Int where 0 <= it < 360
 // A view starts with the zenith at the top, or north on an equatorial mount. It's then mirrored
 // from left to right, if at all, and last of all turned clockwise.
 pub data Orientation { mount: Mount = :alt_azimuth, is_mirrored: Bool = false, turn: Turn = 180 }
+Orientation is Json
 
 pub fn Orientation.turned(self, degrees: Int) -> Orientation {
   Orientation { ..self, turn: (@turn + degrees).floor_mod(360) }

@@ -1,4 +1,5 @@
 // What the observer can see at one minute, through her telescope and from her yard.
+import json { Json }
 import /site/src/sky/bodies { Star }
 import /site/src/sky/earth { Frame, Minute, Place, sun_altitude }
 import /site/src/sky/horizon { Horizon }
@@ -11,6 +12,7 @@ pub type NakedEye = F64 where 1.0 <= it <= 6.0, "A first star is from magnitude 
 // `limit` is the faintest star that she'll hop by, and `naked_eye` the faintest that she'll aim at
 // to begin with.
 pub data Scope { field: Field = 2.5, limit: Limit = 9.5, naked_eye: NakedEye = 3.0 }
+Scope is Json
 
 pub fn Scope.radius(self) -> F64 { @field / 2.0 }
 

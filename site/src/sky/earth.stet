@@ -1,5 +1,6 @@
 // How the sky stands over a place on the Earth. Precession and refraction are left out, which
 // moves a star by about half a degree.
+import json { Json }
 import ./sphere { Vector, asin, cos, sin, toward }
 
 // A time, in whole minutes since 1970 began.
@@ -10,6 +11,7 @@ pub type Longitude = F64 where -180.0 <= it <= 180.0, "A longitude is from -180 
 
 // North and east are positive.
 pub data Place { latitude: Latitude, longitude: Longitude }
+Place is Json
 
 pub table Compass | label: Str | title: Str {
   north           | "N"        | "north"

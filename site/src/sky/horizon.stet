@@ -1,4 +1,5 @@
 // The observer's own skyline, which trees and roofs raise above the true horizon.
+import json { Json }
 import ./earth { Frame }
 import ./sphere { Vector }
 
@@ -8,6 +9,7 @@ pub type Height = Int where 0 <= it <= max_height, "A height is from 0 to 80 deg
 
 // There's a height for each point of the compass, and the skyline runs straight between them.
 pub data Horizon { heights: [Height; 8] }
+Horizon is Json
 
 pub fn Horizon.level(height: Height) -> Horizon { Horizon { heights: [height; 8] } }
 

@@ -1,0 +1,15 @@
+.eyepiece { display: block; width: 100%; border-radius: 50% }
+
+.field { fill: var(--sky) }
+.neighbor { fill: var(--wash); fill-opacity: .75; stroke: var(--faint); stroke-width: 5; stroke-dasharray: 18 22 }
+.shared { fill: none; stroke: var(--bright); stroke-width: 7 }
+.pointer { fill: none; stroke: var(--ink); stroke-width: 10; stroke-linecap: round; stroke-linejoin: round }
+
+/* The bezel is a thick ring, which hides whatever spills over the rim. */
+.bezel { fill: none; stroke: var(--black); stroke-width: 700 }
+.rim { fill: none; stroke: var(--faint); stroke-width: 8 }
+
+.eyepiece .hour { font-size: 72px; fill: var(--faint) }
+.eyepiece .hour.lit { font-size: 112px; font-weight: 700; fill: var(--bright) }
+.cardinal { font-size: 62px }
+.cardinal line { stroke: var(--soft); stroke-width: 7 }

@@ -1,0 +1,34 @@
+// Helps page tests to read the drawings back, with arithmetic of their own.
+import test_tabs { BrowserTab, css }
+
+pub fn text_of(tab: BrowserTab, selector: Str) -> Text { tab.texts(css(selector)).join(" ") }
+
+pub fn number(tab: BrowserTab, selector: Str, attribute: Str) -> F64 {
+  tab.attribute(css(selector), attribute)?.to_float() else panic("{selector} has no {attribute}")
+}
+
+pub fn center_of(tab: BrowserTab, circle: Str) -> (F64, F64) {
+  (number(tab, circle, "cx"), number(tab, circle, "cy"))
+}
+
+pub fn arrow_tip(tab: BrowserTab) -> (F64, F64) {
+  (number(tab, ".pointer line", "x2"), number(tab, ".pointer line", "y2"))
+}
+
+pub fn corners_of(tab: BrowserTab, polyline: Str) -> List<(F64, F64)> {
+  points = tab.attribute(css(polyline), "points") else ""
+  points.words().list().filter_map(point => {
+    (x, y) = point.cut(',')
+    (try x.to_float(), try (try y).to_float())
+  })
+}
+
+pub fn hour_of(point: (F64, F64)) -> Int {
+  hour = (point.0.atan2(-point.1).to_degrees() / 30.0).round().to_int_clamped().floor_mod(12)
+  if hour == 0 { 12 } else { hour }
+}
+
+// The whole numbers in a sentence, in order.
+pub fn numbers_in(text: Str) -> List<Int> {
+  text.replace(",", "").words().list().filter_map(word => word.to_int())
+}

@@ -1,0 +1,75 @@
+// The screen that she has beside her at the telescope.
+import icons { Icon }
+import /site/src/drawings/eyepiece { Eyepiece }
+import /site/src/eyepiece/chart { Leg }
+import /site/src/eyepiece/words { directions, shape_name }
+import /site/src/hopping/hunt { Hunt }
+import /site/src/state/catalog
+import /site/src/state/session
+import /site/src/state/settings
+
+pub view Guide() {
+  if session.outing.hunt is some(hunt) {
+    <Hopping hunt={hunt}/>
+  } else {
+    <p class="news" role="status">{session.outing.news}</p>
+    <button class="primary" on.click={session.begin_next()}>"Start hopping"</button>
+  }
+}
+
+view Hopping(hunt: Hunt) {
+  live leg = Leg(catalog.sky, hunt, settings.orientation)
+  live said = directions(@leg, hunt.chain.conditions)
+
+  <div class="guide">
+    <header class="directions" aria-live="polite">
+      <p class="eyebrow">"{hunt.chain.target.name} · {progress(hunt)}"</p>
+      if not session.outing.news.is_empty() { <p class="news">{session.outing.news}</p> }
+      <h2>{@said.headline}</h2>
+      for i, detail in @said.details key i { <p class="detail">{detail}</p> }
+    </header>
+    <Stage leg={@leg}/>
+    <Answers hunt={hunt}/>
+  </div>
+}
+
+fn progress(hunt: Hunt) -> Text {
+  if hunt.retreat is not none { return "Backing up" }
+  if hunt.step == 0 { "First view" } else { "Hop {hunt.step} of {hunt.chain.hops.size - 1}" }
+}
+
+view Stage(leg: Leg) {
+  <div class="stage">
+    if leg.approach is :hop(from) {
+      <figure class="from">
+        <Eyepiece chart={from} label="The view that you have now" arrow={:outward}/>
+        <figcaption><small>"You have "</small>{shape_name(from)}</figcaption>
+      </figure>
+    }
+    <figure class="to">
+      <Eyepiece
+        chart={leg.to}
+        label="The view to look for"
+        arrow={if leg.approach is :retreat { :inward } else { :hidden }}
+      />
+      <figcaption><small>"Look for "</small>{shape_name(leg.to)}</figcaption>
+    </figure>
+  </div>
+}
+
+view Answers(hunt: Hunt) {
+  <div class="answers">
+    <button class="primary" on.click={session.confirm()}>
+      <Icon name={icons.check}/>
+      if hunt.is_at_target() { "Found it" } else { "I see it" }
+    </button>
+    <button on.click={session.get_lost()}><Icon name={icons.compass}/>"I'm lost"</button>
+    <button on.click={session.meet_cloud()}><Icon name={icons.cloud}/>"Clouds"</button>
+    <button class="ghost" disabled={hunt.step == 0} on.click={session.step_back()}>
+      <Icon name={icons.undo_2}/>"Previous step"
+    </button>
+    <button class="ghost" on.click={session.skip()}>
+      <Icon name={icons.skip_forward}/>"Skip target"
+    </button>
+  </div>
+}

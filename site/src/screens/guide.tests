@@ -1,0 +1,88 @@
+import test_tabs { BrowserTab, css, open_blank_tab, open_tab }
+import /site/src/reading { arrow_tip, center_of, corners_of, hour_of, numbers_in, text_of }
+
+with test_tabs
+
+fn start_hopping(settings: Str = "\{}") -> BrowserTab {
+  tab = open_blank_tab()
+  tab.store(:local, "settings", settings)
+  tab.visit("/")
+  tab.click("Start hopping")
+  tab
+}
+
+fn eyebrow(tab: BrowserTab) -> Text { text_of(tab, ".directions .eyebrow") }
+
+// Every hour in the directions has to be where the drawings have it.
+fn expect_words_to_match_drawings(tab: BrowserTab) {
+  expect numbers_in(text_of(tab, ".directions h2")) == [hour_of(arrow_tip(tab))]
+  expect text_of(tab, ".hour.lit") == "{hour_of(arrow_tip(tab))}"
+
+  details = tab.texts(css(".detail"))
+  shared = [center_of(tab, ".from .shared"), center_of(tab, ".to .shared")]
+  expect shared.all(((x, y)) => x.hypot(y) < 1000.0)
+  expect numbers_in(details[0]) == shared.filter(((x, y)) => x.hypot(y) > 30.0).map(hour_of)
+
+  corners = corners_of(tab, ".to .outline").filter(((x, y)) => x.hypot(y) > 1.0)
+  expect Set.of(numbers_in(details[1])) == Set.of(corners.map(hour_of))
+
+  // The shared star slides the opposite way to the arrow.
+  slide = (shared[0].0 - shared[1].0, shared[0].1 - shared[1].1)
+  (x, y) = arrow_tip(tab)
+  expect (slide.0 * x + slide.1 * y) / slide.0.hypot(slide.1) / x.hypot(y) > 0.98
+}
+
+test "she's led to a target, and the words match the drawings however they're mirrored or turned" {
+  orientation =
+    each(`{"turn":0}`, `{"turn":180}`, `{"turn":45,"is_mirrored":true}`, `{"mount":"equatorial"}`)
+  tab = start_hopping("\{\"orientation\":{orientation}}")
+  expect eyebrow(tab) == "Thistle Swarm · First view"
+  for hop in 1..=5 {
+    tab.click("I see it")
+    expect eyebrow(tab) == "Thistle Swarm · Hop {hop} of 5"
+    expect_words_to_match_drawings(tab)
+  }
+
+  tab.click("Found it")
+  expect tab.is_visible("You found Thistle Swarm.")
+}
+
+test "when she's lost, she's backed up to the pattern that she had, and sent another way" {
+  tab = start_hopping()
+  tab.click("I see it")
+  tab.click("I see it")
+  (had, missed) = (corners_of(tab, ".from .outline"), corners_of(tab, ".to .outline"))
+  way_out = hour_of(arrow_tip(tab))
+
+  tab.click("I'm lost")
+  expect text_of(tab, ".directions h2")
+    .starts_with("Back up toward {(way_out + 5) % 12 + 1} o'clock")
+  expect text_of(tab, ".hour.lit") == "{(way_out + 5) % 12 + 1}"
+  expect corners_of(tab, ".to .outline") == had
+
+  tab.click("I see it")
+  expect corners_of(tab, ".from .outline") == had and corners_of(tab, ".to .outline") != missed
+  expect_words_to_match_drawings(tab)
+}
+
+test "a cloud on the way finds another chain, and one on the target finds another target" {
+  tab = start_hopping()
+  tab.click("I see it")
+  tab.click("I see it")
+  tab.click("Clouds")
+  expect text_of(tab, ".news").starts_with("Cloud noted.")
+  expect eyebrow(tab).starts_with("Thistle Swarm")
+  while not tab.is_visible("Found it") { tab.click("I see it") }
+  tab.click("Clouds")
+  expect text_of(tab, ".news").starts_with("A cloud covers Thistle Swarm. On to ")
+  expect eyebrow(tab).ends_with("First view") and not eyebrow(tab).starts_with("Thistle Swarm")
+}
+
+test "a step taken by mistake can be taken back" {
+  tab = start_hopping()
+  expect tab.is_disabled("Previous step")
+  first = text_of(tab, ".directions")
+  tab.click("I see it")
+  tab.click("Previous step")
+  expect text_of(tab, ".directions") == first
+}
