@@ -65,3 +65,8 @@ main { max-width: 84rem; margin: 0 auto; padding: 1.25rem 1.5rem 3rem }
 svg .star { fill: var(--soft) }
 svg .star.corner { fill: var(--bright); stroke: var(--sky); stroke-width: 26; paint-order: stroke }
 svg text { text-anchor: middle; dominant-baseline: central; fill: var(--soft) }
+svg .cloud { fill: var(--faint); fill-opacity: .4; stroke: var(--soft); stroke-dasharray: 1 5; stroke-linecap: round; vector-effect: non-scaling-stroke }
+
+@media (max-width: 36rem) {
+  main { padding: .75rem .9rem 2rem }
+}

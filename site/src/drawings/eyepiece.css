@@ -13,3 +13,10 @@
 .eyepiece .hour.lit { font-size: 112px; font-weight: 700; fill: var(--bright) }
 .cardinal { font-size: 62px }
 .cardinal line { stroke: var(--soft); stroke-width: 7 }
+
+@media (max-width: 36rem) {
+  .eyepiece .hour, .cardinal { font-size: 100px }
+  .eyepiece .hour.lit { font-size: 130px }
+  .pointer { stroke-width: 16 }
+  .shared { stroke-width: 12 }
+}

@@ -1,15 +1,19 @@
 .guide {
   display: grid;
-  grid-template: "stage directions" auto "stage answers" 1fr / minmax(0, 1fr) 22rem;
-  gap: 1.25rem 2rem;
+  grid-template: "charts directions" auto "charts answers" auto "charts overview" 1fr / minmax(0, 1fr) 22rem;
+  gap: 1rem 2rem;
 }
 
 /* The directions keep their height, so that the buttons stay under her thumb from hop to hop. */
-.directions { grid-area: directions; display: grid; gap: .6rem; align-content: start; min-height: 19rem }
+.directions { grid-area: directions; display: grid; gap: .6rem; align-content: start; min-height: 16rem }
 .directions h2 { font-size: 1.9rem; line-height: 1.15 }
 .detail { font-size: 1.05rem }
 
-.stage { grid-area: stage; display: flex; justify-content: center; align-items: start; gap: .5rem }
+.charts { grid-area: charts; display: grid; gap: 1rem; align-content: start }
+.aids { display: grid; gap: 1.5rem }
+.overview { grid-area: overview; align-self: start; overflow: hidden; border: 1px solid var(--line); border-radius: var(--radius) }
+
+.stage { display: flex; justify-content: center; align-items: start; gap: .5rem }
 .stage figure { width: 50%; margin: 0 }
 .stage figcaption { text-align: center; font: 1.2rem var(--font-heading); color: var(--bright) }
 .stage figcaption small { display: block; font: .72rem var(--font-sans); letter-spacing: .09em; text-transform: uppercase; color: var(--soft) }
@@ -18,3 +22,27 @@
 .answers button { min-height: 3rem }
 .answers .primary { grid-column: 1 / -1; min-height: 4rem; font-size: 1.25rem }
 .answers .ghost { min-height: 2.25rem }
+
+/* On a phone the two views sit corner to corner, so that both fit above the buttons. */
+@media (max-width: 60rem) {
+  .guide { display: flex; flex-direction: column; gap: .75rem }
+  .charts { display: contents }
+  .aids, .overview { order: 1 }
+  .overview { align-self: center; width: min(100%, 26rem) }
+}
+
+@media (max-width: 36rem) {
+  .directions { min-height: 9.5rem; gap: .3rem }
+  .directions h2 { font-size: 1.4rem }
+  .detail { font-size: .92rem; line-height: 1.35 }
+
+  .stage { display: block }
+  .stage figure { position: relative; width: 62% }
+  .stage .to { margin: -14% 0 0 38% }
+  .stage .to:only-child { width: 84%; margin: 0 auto }
+  .stage figure:not(:only-child) figcaption { position: absolute; width: 58%; font-size: 1rem; line-height: 1.2 }
+  .stage .from figcaption { top: 12%; left: 100%; text-align: left }
+  .stage .to:not(:only-child) figcaption { right: 100%; bottom: 10%; text-align: right }
+
+  .answers .primary { min-height: 3.5rem }
+}

@@ -1,5 +1,7 @@
 // The screen that she has beside her at the telescope.
 import icons { Icon }
+import extra/zoomable { Zoomable }
+import /site/src/drawings/chain_map { ChainMap, PatternRow }
 import /site/src/drawings/eyepiece { Eyepiece }
 import /site/src/eyepiece/chart { Leg }
 import /site/src/eyepiece/words { directions, shape_name }
@@ -7,6 +9,7 @@ import /site/src/hopping/hunt { Hunt }
 import /site/src/state/catalog
 import /site/src/state/session
 import /site/src/state/settings
+import ./alignment { Alignment }
 
 pub view Guide() {
   if session.outing.hunt is some(hunt) {
@@ -28,8 +31,19 @@ view Hopping(hunt: Hunt) {
       <h2>{@said.headline}</h2>
       for i, detail in @said.details key i { <p class="detail">{detail}</p> }
     </header>
-    <Stage leg={@leg}/>
+    <div class="charts">
+      <Stage leg={@leg}/>
+      <div class="aids">
+        <Alignment/>
+        <PatternRow chain={hunt.chain} step={hunt.step} orientation={@leg.to.lens.orientation}/>
+      </div>
+    </div>
     <Answers hunt={hunt}/>
+    <div class="overview">
+      <Zoomable label="Map of the chain" key={hunt.chain.target.name}>
+        <ChainMap sky={catalog.sky} chain={hunt.chain} step={hunt.step} lens={@leg.to.lens}/>
+      </Zoomable>
+    </div>
   </div>
 }
 

@@ -86,3 +86,28 @@ test "a step taken by mistake can be taken back" {
   tab.click("Previous step")
   expect text_of(tab, ".directions") == first
 }
+
+test "mirroring and turning move the drawings, the map and the words together" {
+  tab = start_hopping()
+  tab.click("I see it")
+  before = center_of(tab, ".to .shared")
+  expect text_of(tab, ".alignment output") == "Not mirrored, upside down"
+
+  tab.click("Mirror")
+  expect center_of(tab, ".to .shared") == (-before.0, before.1)
+  expect_words_to_match_drawings(tab)
+
+  for _ in 0..6 { tab.click("Turn right") }
+  expect text_of(tab, ".alignment output") == "Mirrored, turned 90° left"
+  expect center_of(tab, ".to .shared") == (-before.1, -before.0)
+  expect_words_to_match_drawings(tab)
+
+  pattern = corners_of(tab, ".to .outline")
+  expect corners_of(tab, ".patterns [aria-current] .outline") == pattern
+  expect corners_of(tab, ".chain-map .outline:nth-of-type(2)") == pattern
+
+  tab.click("Turn left")
+  tab.reload()
+  tab.click("Start hopping")
+  expect text_of(tab, ".alignment output") == "Mirrored, turned 105° left"
+}

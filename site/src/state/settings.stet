@@ -35,3 +35,7 @@ pub live stay = @saved.value.stay
 pub fn set_orientation(orientation: Orientation) {
   @saved.change(it => it.orientation = orientation)
 }
+
+pub fn flip() { set_orientation(@orientation.flipped()) }
+
+pub fn turn(degrees: Int) { set_orientation(@orientation.turned(degrees)) }

@@ -1,0 +1,14 @@
+.chain-map { display: block; width: 100% }
+
+.view { fill: var(--ink); fill-opacity: .055; stroke: var(--line); vector-effect: non-scaling-stroke }
+.view.sought, [aria-current] .view { stroke: var(--ink); stroke-width: 1.5 }
+.corner { fill: var(--bright) }
+
+.patterns { display: flex; flex-wrap: wrap; justify-content: center; row-gap: .75rem; margin: 0; padding: 0; list-style: none }
+.patterns li { flex: 0 0 5.25rem; margin: 0; text-align: center; font-size: .75rem; line-height: 1.25; color: var(--soft) }
+.patterns li.passed { opacity: .6 }
+.patterns li[aria-current] { color: var(--bright) }
+
+/* Each circle laps over the next, as the views do. */
+.patterns svg { display: block; width: 112%; max-width: none; margin: 0 -6% .3rem }
+.patterns span { display: block; padding: 0 .25rem }

@@ -1,0 +1,88 @@
+// The whole chain at a glance: as overlapping circles on the sky, and as a row of patterns.
+import /site/src/eyepiece/lens { Lens, Orientation }
+import /site/src/eyepiece/overview { Overview }
+import /site/src/eyepiece/spot { rim }
+import /site/src/hopping/chain { Chain, Hop }
+import /site/src/hopping/pattern { shape }
+import /site/src/sky/sky { Sky }
+import ./marks { Outline, TargetMark }
+
+pub view ChainMap(sky: Sky, chain: Chain, step: Int, lens: Lens) {
+  live overview = Overview(sky, chain, lens)
+
+  (middle, half) = (@overview.middle, @overview.half_width)
+  depth = @overview.field.last()?.star.magnitude else 0.0
+  unit = F64(half) / 260.0
+
+  <svg
+    class="chain-map"
+    viewBox="{middle.x - half} {middle.y - half} {2 * half} {2 * half}"
+    role="img"
+    aria-label="The whole chain"
+  >
+    for i, center in @overview.centers key i {
+      <circle class="view" class.sought={i == step} cx={center.x} cy={center.y} r={rim}/>
+    }
+    for i, cloud in chain.conditions.clouds key i {
+      center = lens.place(cloud.center)
+      <circle class="cloud" cx={center.x} cy={center.y} r={cloud.radius / lens.radius * F64(rim)}/>
+    }
+    for i, hop in chain.hops key i { <Outline hop={hop} lens={lens}/> }
+    for dot in @overview.field key dot.star.id {
+      <circle
+        class="star"
+        cx={dot.spot.x}
+        cy={dot.spot.y}
+        r={unit * (1.2 + 0.9 * (depth - dot.star.magnitude))}
+      />
+    }
+    for i, star in chain.hops.flat_map(hop => hop.figure()) key i {
+      spot = lens.place(star.at)
+      <circle
+        class="corner"
+        cx={spot.x}
+        cy={spot.y}
+        r={unit * max(1.2 + 0.9 * (depth - star.magnitude), 2.0)}
+      />
+    }
+    <TargetMark target={chain.target} lens={lens}/>
+  </svg>
+}
+
+pub view PatternRow(chain: Chain, step: Int, orientation: Orientation) {
+  <ol class="patterns" aria-label="The views of the chain">
+    for i, hop in chain.hops key i {
+      lens =
+        Lens(hop.center(), chain.conditions.scope.radius(), chain.conditions.frame, orientation)
+      <li class.passed={i < step} aria-current={if i == step { "step" } else { none }}>
+        <Thumbnail hop={hop} lens={lens}/>
+        <span>{caption(hop, i)}</span>
+      </li>
+    }
+  </ol>
+}
+
+fn caption(hop: Hop, position: Int) -> Text {
+  match hop.aim {
+    :target(target) => target.name
+    :star(star) if position == 0 and not star.name.is_empty() => star.name
+    :star(_) => shape(hop.figure()).label
+  }
+}
+
+view Thumbnail(hop: Hop, lens: Lens) {
+  <svg viewBox="-1040 -1040 2080 2080" aria-hidden="true">
+    <circle class="view" r={rim}/>
+    <Outline hop={hop} lens={lens}/>
+    if hop.aim is :target(target) { <TargetMark target={target} lens={lens}/> }
+    for star in hop.figure() key star.id {
+      spot = lens.place(star.at)
+      <circle
+        class="corner"
+        cx={spot.x}
+        cy={spot.y}
+        r={(150.0 - 12.0 * star.magnitude).clamp(45.0, 130.0)}
+      />
+    }
+  </svg>
+}
