@@ -14,7 +14,7 @@
 .overview { grid-area: overview; align-self: start; overflow: hidden; border: 1px solid var(--line); border-radius: var(--radius) }
 
 .stage { display: flex; justify-content: center; align-items: start; gap: .5rem }
-.stage figure { width: 50%; margin: 0 }
+.stage figure { --pin-size: 84px; width: 50% }
 .stage figcaption { text-align: center; font: 1.2rem var(--font-heading); color: var(--bright) }
 .stage figcaption small { display: block; font: .72rem var(--font-sans); letter-spacing: .09em; text-transform: uppercase; color: var(--soft) }
 

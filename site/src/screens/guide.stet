@@ -3,8 +3,10 @@ import icons { Icon }
 import extra/zoomable { Zoomable }
 import /site/src/drawings/chain_map { ChainMap, PatternRow }
 import /site/src/drawings/eyepiece { Eyepiece }
+import /site/src/drawings/sky_map { Pin, SkyMap }
 import /site/src/eyepiece/chart { Leg }
 import /site/src/eyepiece/words { directions, shape_name }
+import /site/src/hopping/conditions { Conditions }
 import /site/src/hopping/hunt { Hunt }
 import /site/src/state/catalog
 import /site/src/state/session
@@ -32,7 +34,7 @@ view Hopping(hunt: Hunt) {
       for i, detail in @said.details key i { <p class="detail">{detail}</p> }
     </header>
     <div class="charts">
-      <Stage leg={@leg}/>
+      <Stage leg={@leg} conditions={hunt.chain.conditions}/>
       <div class="aids">
         <Alignment/>
         <PatternRow chain={hunt.chain} step={hunt.step} orientation={@leg.to.lens.orientation}/>
@@ -52,8 +54,15 @@ fn progress(hunt: Hunt) -> Text {
   if hunt.step == 0 { "First view" } else { "Hop {hunt.step} of {hunt.chain.hops.size - 1}" }
 }
 
-view Stage(leg: Leg) {
+view Stage(leg: Leg, conditions: Conditions) {
   <div class="stage">
+    if leg.approach is :aim and leg.to.hop.key_star() is some(star) {
+      pin = Pin { label: star.name, at: star.at, is_lit: true }
+      <figure class="from">
+        <SkyMap sky={catalog.sky} conditions={conditions} pins={[pin]} label="Where to aim"/>
+        <figcaption><small>"With your own eyes "</small>"the whole sky"</figcaption>
+      </figure>
+    }
     if leg.approach is :hop(from) {
       <figure class="from">
         <Eyepiece chart={from} label="The view that you have now" arrow={:outward}/>

@@ -111,3 +111,16 @@ test "mirroring and turning move the drawings, the map and the words together" {
   tab.click("Start hopping")
   expect text_of(tab, ".alignment output") == "Mirrored, turned 105° left"
 }
+
+test "the first star is pinned on the sky where the words send her" {
+  tab = start_hopping()
+  (x, y) = center_of(tab, ".sky-map .pin circle")
+  altitude = 90.0 - 2.0 * (x.hypot(y) / 1000.0).atan().to_degrees()
+  points: List<Text> = [
+    "north", "northeast", "east", "southeast", "south", "southwest", "west", "northwest",
+  ]
+  point = points[((-x).atan2(-y).to_degrees() / 45.0).round().to_int_clamped().floor_mod(8)]
+  expect text_of(tab, ".directions h2")
+    == "Face {point}, and look {altitude.to_fixed(0)} degrees up."
+  expect tab.has_text(css(".directions"), "Aim the telescope at {text_of(tab, ".pin text")},")
+}
