@@ -1,8 +1,8 @@
 .sky-map { display: block; width: 100%; border-radius: 50%; user-select: none }
 
-.night { fill: var(--sky) }
+.night { fill: color-mix(in srgb, var(--sky), var(--wash)) }
 .grid { fill: none; stroke: var(--line); stroke-width: 2.5; stroke-dasharray: 4 14 }
-.ground { fill: var(--wash); fill-rule: evenodd; stroke: var(--faint); stroke-width: 3; stroke-linejoin: round }
+.ground { fill: var(--black); fill-rule: evenodd; stroke: var(--faint); stroke-width: 3; stroke-linejoin: round }
 
 /* This thick ring hides a cloud that spills over the edge. */
 .surround { fill: none; stroke: var(--black); stroke-width: 696 }
@@ -16,8 +16,8 @@
 .magnitude-5 { stroke-width: 5.5; stroke: var(--faint) }
 .magnitude-6 { stroke-width: 4; stroke: var(--faint) }
 
-.compass { font-size: 54px }
-.sky-map .compass.minor { font-size: 40px; fill: var(--faint) }
+.compass { font-size: calc(1.15 * var(--pin-size, 44px)) }
+.sky-map .compass.minor { font-size: calc(.85 * var(--pin-size, 44px)); fill: var(--faint) }
 
 .pin circle { fill: none; stroke: var(--ink); stroke-width: 4 }
 .sky-map .pin text { font-size: var(--pin-size, 44px); text-anchor: start; fill: var(--ink); stroke: var(--sky); stroke-width: 14; stroke-linejoin: round; paint-order: stroke }

@@ -73,7 +73,7 @@ view Ground(horizon: Horizon) {
   />
   <circle class="surround" r={edge + 350.0}/>
   for point in Compass.all {
-    at = dome.at_bearing(45.0 * F64(Int(point)), -3.4)
+    at = dome.at_bearing(45.0 * F64(Int(point)), -3.0)
     <text class="compass" class.minor={Int(point) % 2 == 1} x={at.x} y={at.y}>{point.label}</text>
   }
 }

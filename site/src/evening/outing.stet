@@ -48,18 +48,18 @@ pub fn Outing.begin(edit self, sky: Sky, now: Situation, target: Target) fails O
   @news = ""
 }
 
-// Starts on the first candidate that has a chain now, or leaves her with no hunt.
-pub fn Outing.begin_next(edit self, sky: Sky, now: Situation) {
-  claim if @hunt is some(hunt) {
+// A hunt for the first candidate that has a chain now.
+pub fn Outing.next_hunt(self, sky: Sky, now: Situation) -> Hunt? {
+  claim if result is some(hunt) {
     identical(hunt.chain.conditions, @conditions(now.conditions))
   }
 
-  (@hunt, @news) = (none, "")
   for target in now.candidates {
     if @put_off.get(target.name) is some(until) and now.conditions.minute < until { continue }
-    @hunt = Hunt.start(sky, @conditions(now.conditions), target) catch _ { continue }
-    return
+    return Hunt.start(sky, @conditions(now.conditions), target) catch _ { continue }
   }
+
+  none
 }
 
 pub fn Outing.advance(edit self) {
@@ -140,7 +140,7 @@ pub fn Outing.keep_up(
 fn Outing.move_on(edit self, sky: Sky, now: Situation, reason: Str) {
   left = copy @hunt?.chain.target.name
   others = now.candidates.filter(target => target.name != left)
-  @begin_next(sky, Situation { ..now, candidates: others })
+  @hunt = @next_hunt(sky, Situation { ..now, candidates: others })
   @news = if @hunt is some(hunt) { "{reason} On to {hunt.chain.target.name}." } else { reason }
 }
 

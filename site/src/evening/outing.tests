@@ -11,7 +11,7 @@ fn after(minutes: Int) -> Situation {
 
 fn under_way(steps: Size) -> Outing {
   var outing = Outing()
-  outing.begin_next(two_ways(), after(0))
+  outing.begin(two_ways(), after(0), smudge())
   for _ in 0..steps { outing.advance() }
   outing
 }
@@ -23,10 +23,8 @@ test "a cloud on the target moves her on to the next, until it has passed" {
   outing.meet_cloud(two_ways(), after(0))
   expect outing.news == "A cloud covers Smudge. On to Wisp."
   expect outing.waits(after(0).candidates).values() == [clear_night(15).minute]
-  outing.begin_next(two_ways(), after(14))
-  expect hunted(outing) == "Wisp"
-  outing.begin_next(two_ways(), after(15))
-  expect hunted(outing) == "Smudge"
+  expect outing.next_hunt(two_ways(), after(14))?.chain.target.name == "Wisp"
+  expect outing.next_hunt(two_ways(), after(15))?.chain.target.name == "Smudge"
 }
 
 test "skipping every target leaves no hunt, rather than going round in a circle" {
@@ -35,8 +33,7 @@ test "skipping every target leaves no hunt, rather than going round in a circle"
   expect hunted(outing) == "Wisp"
   outing.skip(two_ways(), after(1))
   expect hunted(outing) == "nothing" and outing.news == "Wisp is put off for 30 minutes."
-  outing.begin_next(two_ways(), after(30))
-  expect hunted(outing) == "Smudge"
+  expect outing.next_hunt(two_ways(), after(30))?.chain.target.name == "Smudge"
 }
 
 test "being lost again and again ends with another target" {

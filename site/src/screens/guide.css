@@ -14,7 +14,7 @@
 .overview { grid-area: overview; align-self: start; overflow: hidden; border: 1px solid var(--line); border-radius: var(--radius) }
 
 .stage { display: flex; justify-content: center; align-items: start; gap: .5rem }
-.stage figure { --pin-size: 84px; width: 50% }
+.stage figure { --pin-size: 72px; width: 50% }
 .stage figcaption { text-align: center; font: 1.2rem var(--font-heading); color: var(--bright) }
 .stage figcaption small { display: block; font: .72rem var(--font-sans); letter-spacing: .09em; text-transform: uppercase; color: var(--soft) }
 
@@ -22,6 +22,10 @@
 .answers button { min-height: 3rem }
 .answers .primary { grid-column: 1 / -1; min-height: 4rem; font-size: 1.25rem }
 .answers .ghost { min-height: 2.25rem }
+
+.resting { display: grid; gap: 1.25rem; justify-items: center; max-width: 36rem; margin: 12dvh auto 0; text-align: center }
+.resting h2 { font-size: 2rem }
+.resting :global(.next-up) { justify-content: center }
 
 /* On a phone the two views sit corner to corner, so that both fit above the buttons. */
 @media (max-width: 60rem) {

@@ -12,13 +12,18 @@ import /site/src/state/catalog
 import /site/src/state/session
 import /site/src/state/settings
 import ./alignment { Alignment }
+import ./next_up { NextUp }
 
 pub view Guide() {
   if session.outing.hunt is some(hunt) {
     <Hopping hunt={hunt}/>
   } else {
-    <p class="news" role="status">{session.outing.news}</p>
-    <button class="primary" on.click={session.begin_next()}>"Start hopping"</button>
+    <div class="resting">
+      <h2 role="status">
+        if session.outing.news.is_empty() { "Ready when you are." } else { {session.outing.news} }
+      </h2>
+      <NextUp/>
+    </div>
   }
 }
 

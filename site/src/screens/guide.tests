@@ -1,13 +1,13 @@
-import test_tabs { BrowserTab, css, open_blank_tab, open_tab }
-import /site/src/reading { arrow_tip, center_of, corners_of, hour_of, numbers_in, text_of }
+import test_tabs { BrowserTab, css }
+import /site/src/reading {
+  arrow_tip, center_of, corners_of, hour_of, numbers_in, open_with, text_of,
+}
 
 with test_tabs
 
 fn start_hopping(settings: Str = "\{}") -> BrowserTab {
-  tab = open_blank_tab()
-  tab.store(:local, "settings", settings)
-  tab.visit("/")
-  tab.click("Start hopping")
+  tab = open_with(settings)
+  tab.click("Start with Thistle Swarm")
   tab
 }
 
@@ -108,7 +108,7 @@ test "mirroring and turning move the drawings, the map and the words together" {
 
   tab.click("Turn left")
   tab.reload()
-  tab.click("Start hopping")
+  tab.click("Start with Thistle Swarm")
   expect text_of(tab, ".alignment output") == "Mirrored, turned 105° left"
 }
 

@@ -19,7 +19,7 @@ pub live rest_of_night = Span { from: @now, to: @night.span.to }
 // A sleeping phone stops its timers, so this looks often, and doesn't just wait for the minute.
 task tick {
   loop {
-    await sleep(2s)
+    await sleep(5s)
     @real_minute = Clock.now().ms().floor_div(ms_per_minute)
   }
 }

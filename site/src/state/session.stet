@@ -1,11 +1,19 @@
 // Tonight's plan, and the outing that follows it.
-import /site/src/evening/itinerary { Prospect, candidates, itinerary }
-import /site/src/evening/outing { Outing, Situation }
+import widgets/toasts
+import /site/src/evening/itinerary { Entry, Prospect, candidates, itinerary }
+import /site/src/evening/outing { Outing, Situation, explain }
 import /site/src/hopping/conditions { Conditions }
+import /site/src/sky/bodies { Target }
+import /site/src/sky/earth { Minute }
+import /site/src/sky/sphere { Vector }
 import ./catalog
 import ./clock
+import ./screen
 import ./settings
 import ./targets
+
+// The radius of a cloud that's marked on the map of the whole sky.
+const cloud_radius = 14.0
 
 // Looking ahead in a rehearsal leaves a real hunt where it was.
 var real = Outing()
@@ -25,6 +33,19 @@ pub live entries = itinerary(@prospects, clock.rest_of_night, settings.stay, tar
 
 live situation = Situation { conditions: @clear_sky, candidates: candidates(@entries) }
 
+// The hunt that's under way, or else the one that she'd start now.
+pub live upcoming = if @outing.hunt is none {
+  @outing.next_hunt(catalog.sky, @situation)
+} else {
+  @outing.hunt
+}
+
+pub live next_planned = @entries.filter_map(entry => planned_later(entry)).first()
+
+fn planned_later(entry: Entry) -> (Target, Minute)? {
+  if entry.status is :planned(at) and at > clock.now { (entry.prospect.target, at) } else { none }
+}
+
 task keep_up {
   restart on @clear_sky, clock.is_rehearsal
 
@@ -37,8 +58,22 @@ fn change(step: fn(edit Outing, Situation)) {
   if clock.is_rehearsal { @rehearsed = changed } else { @real = changed }
 }
 
-pub fn begin_next() {
-  change((edit outing, now) => outing.begin_next(catalog.sky, now))
+pub fn begin(target: Target) {
+  change((edit outing, now) => {
+    outing.begin(catalog.sky, now, target) catch obstacle {
+      return toasts.show(explain(obstacle, target.name))
+    }
+
+    screen.show(:guide)
+  })
+}
+
+pub fn add_cloud(center: Vector) {
+  change((edit outing, now) => outing.add_cloud(catalog.sky, now, center, cloud_radius))
+}
+
+pub fn clear_clouds() {
+  change((edit outing, now) => outing.clear_clouds(catalog.sky, now))
 }
 
 pub fn step_back() { change((edit outing, _) => outing.step_back()) }

@@ -9,7 +9,7 @@ import /site/src/sky/horizon { Horizon }
 
 pub data Settings {
   place: Place? = none,
-  horizon: Horizon = Horizon.level(15),
+  horizon: Horizon = Horizon.level(10),
   scope: Scope = Scope {},
   orientation: Orientation = Orientation {},
   stay: Stay = 30,

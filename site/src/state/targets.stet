@@ -33,3 +33,8 @@ pub fn mark_found(name: Text) {
     it.found.push(name)
   })
 }
+
+pub fn unmark(name: Text) {
+  @found_in_rehearsal.retain(other => other != name)
+  @saved.change(it => it.found.retain(other => other != name))
+}

@@ -1,0 +1,25 @@
+.top {
+  display: grid;
+  grid-template-columns: 1fr auto 1fr;
+  align-items: center;
+  gap: 0 1rem;
+  padding: .4rem 1.5rem;
+  border-bottom: 1px solid var(--line);
+}
+
+h1 { display: flex; align-items: center; font-size: 1.2rem; white-space: pre }
+h1 :global(svg) { margin-right: .5rem }
+h1 span { color: var(--soft) }
+
+.top :global([role=tablist]) { border: 0; box-shadow: none }
+.top :global([role=tab]) { min-height: 2.6rem; font-size: .95rem }
+
+.clock { display: flex; align-items: center; justify-content: end; gap: .5rem; white-space: nowrap; color: var(--bright); font-variant-numeric: tabular-nums }
+.clock small { font-size: .72rem; letter-spacing: .09em; text-transform: uppercase; color: var(--soft) }
+
+@media (max-width: 60rem) {
+  .top { grid-template-columns: auto 1fr; padding: .5rem .9rem 0 }
+  h1 { font-size: 1.05rem }
+  h1 span { display: none }
+  .top :global([role=tablist]) { grid-area: 2 / 1 / 3 / -1; justify-content: space-between }
+}

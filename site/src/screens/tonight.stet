@@ -1,0 +1,97 @@
+// The first screen: the sky as it stands, and the plan for the night.
+import icons { Icon }
+import locale
+import /site/src/drawings/chain_map { PatternRow }
+import /site/src/drawings/sky_map { Pin, SkyMap }
+import /site/src/evening/outing { cloud_minutes }
+import /site/src/state/catalog
+import /site/src/state/clock { time_text }
+import /site/src/state/session
+import /site/src/state/settings
+import ./next_up { NextUp }
+import ./plan { Plan }
+
+// More labels than this would bury the stars.
+const most_pins = 14
+
+pub view Tonight() {
+  <div class="tonight">
+    <header class="intro">
+      <p class="eyebrow">
+        "The night of {locale.moment_date(clock.moment(clock.night.span.from), :long)}"
+      </p>
+      <h2>{summary()}</h2>
+      <p>"Each is reached by a chain of overlapping views, drawn as your eyepiece shows them."</p>
+      if clock.night.darkness is :twilight {
+        <p class="news">"It never gets fully dark tonight, so these are the darkest hours."</p>
+      }
+      if session.upcoming is some(hunt) {
+        <div class="preview">
+          <PatternRow chain={hunt.chain} step={hunt.step} orientation={settings.orientation}/>
+        </div>
+      }
+      <NextUp/>
+    </header>
+    <Heavens/>
+    <section class="listing"><Plan/></section>
+  </div>
+}
+
+fn summary() -> Text {
+  planned = session.entries.count(entry => entry.status is :planned(_))
+  found = session.entries.count(entry => entry.status is :found)
+  ahead = match planned {
+    0 => "Nothing is planned"
+    1 => "1 target, before it sets"
+    else => "{planned} targets, before they set"
+  }
+
+  if found == 0 { ahead } else { "{found} found, {planned} to go" }
+}
+
+view Heavens() {
+  var is_marking = false
+  live lit = session.upcoming?.chain.target.name
+  live pins = session.entries
+    .filter(
+      entry => entry.status is not :found and session.conditions.is_up(entry.prospect.target.at)
+    )
+    .map(entry => entry.prospect.target)
+    .map(target => Pin { label: target.name, at: target.at, is_lit: target.name == @lit })
+
+  <section class="heavens" class.marking={@is_marking}>
+    <SkyMap
+      sky={catalog.sky}
+      conditions={session.conditions}
+      pins={@pins[..min(@pins.size, most_pins)]}
+      label="The sky at {time_text(clock.now)}"
+      on.point={if @is_marking { session.add_cloud(value) }}
+    />
+    <label class="time">
+      <span>"Rehearse at"</span>
+      <input
+        type="range"
+        aria-valuetext={time_text(clock.now)}
+        min="0"
+        max={clock.night.span.to - clock.night.span.from - 1}
+        value={clock.now - clock.night.span.from}
+        on.input={clock.rehearse_at(clock.night.span.from + value)}
+      />
+    </label>
+    <div class="row">
+      <button
+        class="ghost small"
+        aria-pressed={@is_marking}
+        on.click={@is_marking = not @is_marking}
+      >
+        <Icon name={icons.cloud}/>"Mark clouds"
+      </button>
+      if not session.conditions.clouds.is_empty() {
+        <button class="ghost small" on.click={session.clear_clouds()}>"The sky has cleared"</button>
+      }
+      if @is_marking {
+        <small>"Tap the map. A cloud lasts {cloud_minutes} minutes."</small>
+      }
+    </div>
+  </section>
+}

@@ -1,0 +1,74 @@
+import test_tabs { BrowserTab, css, open_tab, wait }
+import /site/src/reading { center_of, open_at_night, text_of }
+
+with test_tabs
+
+fn finish_hunt(tab: BrowserTab) {
+  while not tab.is_visible("Found it") { tab.click("I see it") }
+  tab.click("Found it")
+}
+
+fn first_planned(tab: BrowserTab) -> Text { tab.texts(css(".plan strong"))[0] }
+
+test "by day it's a rehearsal, where a find moves the clock on and isn't saved" {
+  tab = open_tab("/")
+  expect text_of(tab, ".clock") == "Rehearsal 6:51 PM"
+  expect text_of(tab, ".intro h2") == "8 targets, before they set"
+  tab.click("Start with Thistle Swarm")
+  finish_hunt(tab)
+  expect text_of(tab, ".clock") == "Rehearsal 7:21 PM"
+  tab.click("Tonight")
+  expect text_of(tab, ".intro h2") == "1 found, 7 to go"
+  tab.reload()
+  expect text_of(tab, ".intro h2") == "8 targets, before they set"
+}
+
+test "after dark the clock is real, and a find is kept until she hunts it again" {
+  tab = open_at_night()
+  expect text_of(tab, ".clock") == "Now 9:00 AM"
+  name = first_planned(tab)
+  tab.click("Hop to {name}")
+  finish_hunt(tab)
+  wait(121s)
+  expect text_of(tab, ".clock") == "Now 9:02 AM"
+  tab.reload()
+  expect tab.texts(css(".plan .when")).last() == "Found"
+  tab.click("Hunt {name} again")
+  expect first_planned(tab) == name
+}
+
+test "looking ahead leaves a real hunt where it was" {
+  tab = open_at_night()
+  name = first_planned(tab)
+  tab.click("Hop to {name}")
+  tab.click("I see it")
+  step = text_of(tab, ".directions")
+  tab.click("Tonight")
+  tab.type("Rehearse at", "630")
+  expect text_of(tab, ".clock [role=timer]") == "Rehearsal 2:20 PM"
+  tab.click("Back to now")
+  tab.click("Carry on to {name}")
+  expect text_of(tab, ".directions") == step
+}
+
+test "a cloud on the map puts off the target under it, until the sky clears" {
+  tab = open_tab("/")
+  (x, y) = center_of(tab, ".pin.lit circle")
+  tab.point_at(css(".sky-map"), x, y)
+  tab.pointer_down()
+  tab.pointer_up()
+  expect first_planned(tab) == "Thistle Swarm"
+
+  tab.click("Mark clouds")
+  tab.point_at(css(".sky-map"), x, y)
+  tab.pointer_down()
+  tab.pointer_up()
+  cloud = center_of(tab, ".sky-map .cloud")
+  expect (cloud.0 - x).hypot(cloud.1 - y) < 20.0
+  expect tab.texts(css(".plan strong"))[1] == "Thistle Swarm"
+  tab.click("Hop to Thistle Swarm")
+  expect tab.is_visible("A cloud covers Thistle Swarm.")
+
+  tab.click("The sky has cleared")
+  expect first_planned(tab) == "Thistle Swarm"
+}

@@ -1,0 +1,10 @@
+// Which of the page's screens is showing.
+
+pub table Screen | label: Str {
+  tonight        | "Tonight"
+  guide          | "Guide"
+}
+
+pub var shown = Screen.tonight
+
+pub fn show(screen: Screen) { @shown = screen }
