@@ -1,0 +1,43 @@
+// Reads coordinates in the ways that catalogs write them. Each result is in degrees.
+
+// What a right ascension is counted in when it's one bare number, which doesn't say.
+pub type Unit = degrees | hours
+
+pub fn right_ascension(text: Str, bare_unit: Unit) -> F64? {
+  (number, parts) = try sexagesimal(text)
+  lower = text.lower_ascii()
+  says_degrees = lower.has('d') or lower.contains("°")
+  is_in_hours = not says_degrees and (lower.has('h') or parts > 1 or bare_unit == :hours)
+  degrees = if is_in_hours { 15.0 * number } else { number }
+  if 0.0 <= degrees <= 360.0 { degrees } else { none }
+}
+
+pub fn declination(text: Str) -> F64? {
+  (degrees, _) = try sexagesimal(text)
+  if degrees.abs() <= 90.0 and not text.lower_ascii().has('h') { degrees } else { none }
+}
+
+// Text that's copied from a web page often has a typographer's minus sign.
+pub fn number(text: Str) -> F64? { text.trim().replace("−", "-").to_float() }
+
+// Reads "5.59", "05:35:17", "5h 35m 17s" or "-5° 23′", and says how many parts it had.
+fn sexagesimal(text: Str) -> (F64, Size)? {
+  var plain = text.trim().lower_ascii().replace("−", "-")
+  for mark in [":", "h", "d", "m", "s", "°", "'", "\"", "′", "\u{2033}"] {
+    plain = plain.replace(mark, " ")
+  }
+
+  // The sign is read apart from the degrees, since -0° 30′ is south of the equator.
+  sign = if plain.starts_with("-") { -1.0 } else { 1.0 }
+  parts = (plain.strip_prefix("-") else (plain.strip_prefix("+") else plain)).words().list()
+  if parts.is_empty() or parts.size > 3 { return none }
+
+  var total = 0.0
+  for place, part in parts {
+    value = try part.to_float()
+    if not part[0].is_digit() or (place > 0 and value >= 60.0) { return none }
+    total += value / 60.0.powi(place)
+  }
+
+  (sign * total, parts.size)
+}

@@ -1,0 +1,124 @@
+// Reads a pasted catalog: a table with a heading, and then a star or a target on each line.
+import csv
+import /site/src/sky/bodies { Kind, Star, Target }
+import /site/src/sky/sphere { Vector, toward }
+import ./angles { Unit }
+
+pub data Problem { line: Size, reason: Text }
+
+// A line that can't be read is left out, and the rest are still used.
+pub data Reading {
+  stars: List<Star> = [],
+  targets: List<Target> = [],
+  problems: List<Problem> = [],
+}
+
+type Unreadable { reason: Text }
+
+type Column = name | right_ascension | declination | magnitude | kind | size
+
+// A line's cells, by what their columns hold.
+data Row { cells: Map<Column, Text> }
+
+fn Row.get(self, column: Column) -> Str { (@cells.get(column) else return "").trim() }
+
+pub fn read(text: Str, unit: Unit) -> Reading {
+  lines = (text.strip_prefix("\u{feff}") else text).lines()
+  first = lines.find_where(line => not is_ignored(line)) else return Reading {}
+  separator = separator_in(lines[first])
+  columns = split(lines[first], separator).map(cell => column_named(cell.trim().lower_ascii()))
+  if not columns.has(some(:right_ascension)) or not columns.has(some(:declination)) {
+    reason = "the first line has to name the columns, as in name, ra, dec, mag, type"
+    return Reading { problems: [Problem { line: first + 1, reason }] }
+  }
+
+  var reading = Reading {}, names = Set<Text>()
+  for index in first + 1..lines.size {
+    if is_ignored(lines[index]) { continue }
+    reading.add(row_of(split(lines[index], separator), columns), unit, edit names) catch problem {
+      reading.problems.push(Problem { line: index + 1, reason: problem.reason })
+    }
+  }
+
+  reading
+}
+
+fn Reading.add(edit self, row: Row, unit: Unit, edit names: Set<Text>) {
+  (name, at, magnitude) = (row.get(:name), row.direction(unit), angles.number(row.get(:magnitude)))
+  kind = kind_named(row.get(:kind).lower_ascii()) else return @add_star(name, at, magnitude)
+  if name.is_empty() { fail Unreadable { reason: "a target needs a name" } }
+  if names.has(name) {
+    fail Unreadable { reason: "there's already a target called {name}" }
+  }
+
+  names.add(name)
+  @targets.push(Target { name, kind, at, magnitude, size: angles.number(row.get(:size)) })
+}
+
+// Some star catalogs begin with the Sun, which the range of magnitudes keeps out.
+fn Reading.add_star(edit self, name: Str, at: Vector, given: F64?) {
+  if given is some(magnitude) and -2.0 <= magnitude <= 30.0 {
+    return @stars.push(Star { id: @stars.size, at, magnitude, name })
+  }
+
+  fail Unreadable { reason: "a star needs a magnitude from -2 to 30" }
+}
+
+fn Row.direction(self, unit: Unit) -> Vector {
+  right_ascension = angles.right_ascension(@get(:right_ascension), unit)
+    else fail Unreadable { reason: "its right ascension can't be read" }
+  declination = angles.declination(@get(:declination))
+    else fail Unreadable { reason: "its declination can't be read" }
+  toward(right_ascension, declination)
+}
+
+fn is_ignored(line: Str) -> Bool { line.is_blank() or line.trim().starts_with("#") }
+
+fn separator_in(heading: Str) -> csv.Separator {
+  if heading.has('\t') { return '\t' }
+  if heading.has('|') { return '|' }
+  if heading.has(';') { ';' } else { ',' }
+}
+
+// Seconds of arc are often written with a quote, which isn't good CSV, so that's split plainly.
+fn split(line: Str, separator: csv.Separator) -> List<Text> {
+  plainly = line.split(separator).list().map(cell => copy cell)
+  if not line.has('"') { return plainly }
+  (csv.rows(line, separator) catch _ { return plainly }).first() else plainly
+}
+
+fn row_of(cells: [Text], columns: [Column?]) -> Row {
+  var row = Row { cells: Map() }
+  for index, cell in cells {
+    if columns.get(index) is some(some(column)) and row.get(column).is_empty() {
+      row.cells[column] = cell
+    }
+  }
+
+  row
+}
+
+fn column_named(heading: Str) -> Column? {
+  match heading {
+    "name" | "proper" | "object" | "designation" => :name
+    "ra" | "right ascension" | "raj2000" | "radeg" => :right_ascension
+    "dec" | "declination" | "de" | "dej2000" | "dedeg" => :declination
+    "mag" | "magnitude" | "vmag" | "v-mag" => :magnitude
+    "type" | "kind" => :kind
+    "size" | "majax" => :size
+    else => none
+  }
+}
+
+// This is none for a star.
+fn kind_named(word: Str) -> Kind? {
+  match word {
+    "galaxy" | "g" | "gx" | "gal" => :galaxy
+    "nebula" | "neb" | "en" | "rn" | "rfn" | "hii" | "snr" => :nebula
+    "planetary" | "planetary nebula" | "pn" => :planetary
+    "globular" | "globular cluster" | "gc" | "gcl" => :globular
+    "cluster" | "open cluster" | "oc" | "ocl" => :cluster
+    "" | "star" | "*" => none
+    else => :other
+  }
+}

@@ -1,0 +1,60 @@
+import ./example { orion }
+
+test "the example has 17 stars and 4 targets" {
+  reading = read(orion, :degrees)
+  expect reading.problems.is_empty() and reading.stars.size == 17
+  expect reading.targets.map(target => (target.name, target.kind, target.magnitude))[1..3]
+    == [("Flame Nebula", :nebula, none), ("M78", :nebula, 8.3)]
+
+  // The belt is 2.74 degrees from end to end.
+  expect reading.stars[4].at.degrees_to(reading.stars[6].at).is_near(2.74, 0.01)
+}
+
+test "columns come in any order, between any of the usual separators" {
+  text = "\u{feff}Vmag,Notes,DEC,RA,Name\r\n3.5,nice,-10°30'00\",90,Gamma\r\n".replace(
+    ",",
+    each(",", "\t", ";", "|"),
+  )
+  expect read(text, :degrees).stars
+    == [Star { id: 0, at: toward(90.0, -10.5), magnitude: 3.5, name: "Gamma" }]
+}
+
+expect read("name,ra,dec,type\n\"Box, The\",1,2,quasar", :hours).targets
+  == [Target { name: "Box, The", kind: :other, at: toward(15.0, 2.0), magnitude: none, size: none }]
+
+test "each bad line is reported by its number, and the good ones are kept" {
+  text = """
+    # From my notebook
+    name,ra,dec,mag,type
+
+    Sol,0,0,-26.7
+    A,soon,0,1
+    B,0,91,1
+    C,0,0
+    ,0,0,9,galaxy
+    M1,0,0,8,snr
+    M1,1,1,8,snr
+    D,0,0,1
+    """
+
+  reading = read(text, :degrees)
+  expect reading.problems.map(problem => "{problem.line}: {problem.reason}") == [
+    "4: a star needs a magnitude from -2 to 30",
+    "5: its right ascension can't be read",
+    "6: its declination can't be read",
+    "7: a star needs a magnitude from -2 to 30",
+    "8: a target needs a name",
+    "10: there's already a target called M1",
+  ]
+  expect reading.stars.size == 1 and reading.targets.size == 1
+}
+
+expect read("Vega,18:36:56,38:47:01,0.0", :degrees).problems.map(problem => problem.line) == [1]
+expect read(" \n", :degrees) == Reading {}
+
+test "every line under the heading is a star, a target or a problem" (lines: List<Text>) {
+  text = "name,ra,dec,mag,type\n{lines.join("\n")}"
+  reading = read(text, :degrees)
+  expect reading.stars.size + reading.targets.size + reading.problems.size
+    == text.lines().count(line => not is_ignored(line)) - 1
+}
