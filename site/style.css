@@ -52,6 +52,7 @@
 h1, h2, h3, p, figure { margin: 0 }
 h1, h2, h3 { font-family: var(--font-heading); font-weight: 400; color: var(--bright) }
 
+button[aria-pressed=true] { color: var(--bright); background: var(--line); box-shadow: inset 0 0 0 1px var(--soft) }
 button.primary { border: 1px solid var(--soft) }
 
 main { max-width: 84rem; margin: 0 auto; padding: 1.25rem 1.5rem 3rem }

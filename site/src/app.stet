@@ -1,10 +1,14 @@
 import icons { Icon }
+import site
 import widgets/tabs
 import widgets/toasts
 import ./screens/guide { Guide }
+import ./screens/setup { Setup }
 import ./screens/tonight { Tonight }
 import ./state/clock
 import ./state/screen { Screen }
+
+const config = site.Config { base: "./", permissions: [:feature(:geolocation)] }
 
 view Page() {
   <div class="page dark">
@@ -26,6 +30,7 @@ view Page() {
         match screen.shown {
           :tonight => <Tonight/>
           :guide => <Guide/>
+          :setup => <Setup/>
         }
       </tabs.Panel>
     </main>

@@ -42,3 +42,8 @@ pub fn hour_of(point: (F64, F64)) -> Int {
 pub fn numbers_in(text: Str) -> List<Int> {
   text.replace(",", "").words().list().filter_map(word => word.to_int())
 }
+
+pub fn enter(tab: BrowserTab, field: Str, text: Str) {
+  tab.type(field, text)
+  tab.press("tab")
+}

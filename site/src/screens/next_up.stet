@@ -28,7 +28,7 @@ pub view NextUp() {
 }
 
 fn why_nothing() -> Str {
-  if session.conditions.is_daylight { return "The Sun doesn't set here tonight." }
+  if clock.night.darkness is :midnight_sun { return "It doesn't get dark here tonight." }
   if session.entries.is_empty() { return "There's nothing to hop to yet." }
   if session.entries.all(entry => entry.status is :found) {
     return "You've found everything on your list."

@@ -83,7 +83,7 @@ fn when(status: Status) -> Text {
     :no_time => "No time"
     :no_chain => "No chain"
     :has_set => "Has set"
-    :never_up => "Not up"
+    :never_up => "Hidden"
     :found => "Found"
   }
 }
@@ -95,6 +95,7 @@ fn describe(target: Target) -> Text {
 
 // The next time that a target is up, or else the last.
 fn comings_and_goings(spans: [Span]) -> Text {
+  if clock.night.darkness is :midnight_sun { return "The sky is too bright" }
   last = spans.last() else return "Below your horizon all night"
   span = spans.first_where(span => clock.now < span.to) else last
   if span.to <= clock.now { return "Set at {time_text(span.to)}" }

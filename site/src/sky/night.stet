@@ -45,9 +45,11 @@ fn around(place: Place, midnight: Minute) -> Night {
   Night { place, span: Span { from, to }, darkness }
 }
 
-// The parts of the night in which a direction is above the horizon. A tree can split them.
+// The parts of the night in which a direction is above the horizon. A tree can split them, and a
+// night with no darkness has none.
 pub fn Night.spans_up(self, direction: Vector, horizon: Horizon) -> List<Span> {
   var spans = List<Span>()
+  if @darkness is :midnight_sun { return spans }
   for minute in @span.from..@span.to {
     if not horizon.is_below(direction, Frame(@place, minute)) { continue }
     if spans.last()?.to == minute {

@@ -3,6 +3,7 @@
 pub table Screen | label: Str {
   tonight        | "Tonight"
   guide          | "Guide"
+  setup          | "Setup"
 }
 
 pub var shown = Screen.tonight

@@ -4,8 +4,8 @@ import storage
 import /site/src/evening/schedule { Stay }
 import /site/src/eyepiece/lens { Orientation }
 import /site/src/hopping/conditions { Scope }
-import /site/src/sky/earth { Place }
-import /site/src/sky/horizon { Horizon }
+import /site/src/sky/earth { Compass, Place }
+import /site/src/sky/horizon { Height, Horizon }
 
 pub data Settings {
   place: Place? = none,
@@ -31,6 +31,16 @@ pub live horizon = @saved.value.horizon
 pub live scope = @saved.value.scope
 pub live orientation = @saved.value.orientation
 pub live stay = @saved.value.stay
+
+pub fn set_place(place: Place) { @saved.change(it => it.place = place) }
+
+pub fn set_height(point: Compass, height: Height) {
+  @saved.change(it => it.horizon.heights[Int(point)] = height)
+}
+
+pub fn set_scope(scope: Scope) { @saved.change(it => it.scope = scope) }
+
+pub fn set_stay(stay: Stay) { @saved.change(it => it.stay = stay) }
 
 pub fn set_orientation(orientation: Orientation) {
   @saved.change(it => it.orientation = orientation)

@@ -1,0 +1,65 @@
+import test_tabs { BrowserTab, css, open_blank_tab, open_tab }
+import /site/src/reading { enter, text_of }
+
+with test_tabs
+
+fn open_setup() -> BrowserTab {
+  tab = open_tab("/")
+  tab.click("Setup")
+  tab
+}
+
+test "her place starts as a guess from the time zone" {
+  tab = open_blank_tab()
+  tab.set_time_zone("Asia/Tokyo")
+  tab.visit("/")
+  tab.click("Setup")
+  expect tab.value("Longitude").to_float() == 135.0
+  expect tab.is_visible("This place is only a guess, from your time zone.")
+  enter(tab, "Latitude", "35.7")
+  expect not tab.is_visible("This place is only a guess, from your time zone.")
+}
+
+test "settings are kept, and one that's out of range is refused" {
+  tab = open_setup()
+  (field, good, bad) = each(
+    ("Latitude", "-33.9", "91"),
+    ("Longitude", "151.2", "east"),
+    ("Field of view, in degrees", "1.5", "0"),
+    ("Faintest star", "8.5", "14"),
+    ("Faintest first star", "2.5", "7"),
+    ("Minutes for each target", "45", "0"),
+    ("Horizon to the west", "35", "-5"),
+  )
+
+  enter(tab, field, good)
+  enter(tab, field, bad)
+  tab.reload()
+  tab.click("Setup")
+  expect tab.value(field) == good
+}
+
+test "the browser can say where she is, if she lets it" {
+  tab = open_setup()
+  tab.set_position(-33.8688, 151.2093)
+  tab.click("Use my location")
+  expect tab.is_visible("Your browser wouldn't say where you are, so please type it in.")
+  tab.set_allowed(:geolocation, true)
+  tab.click("Use my location")
+  expect (tab.value("Latitude"), tab.value("Longitude")) == ("-33.87", "151.21")
+}
+
+test "a kind of telescope sets the mirroring and the rotation" {
+  tab = open_setup()
+  tab.click("With a diagonal")
+  expect text_of(tab, ".alignment output") == "Mirrored, upright"
+  expect text_of(tab, ".optics [aria-pressed=true]") == "With a diagonal"
+}
+
+test "under the midnight sun there's nothing to start" {
+  tab = open_setup()
+  enter(tab, "Latitude", "-89")
+  tab.click("Tonight")
+  expect text_of(tab, ".next-up") == "It doesn't get dark here tonight."
+  expect text_of(tab, ".intro h2") == "Nothing is planned"
+}
