@@ -2,6 +2,7 @@ import icons { Icon }
 import site
 import widgets/tabs
 import widgets/toasts
+import ./screens/choosing { Choosing }
 import ./screens/guide { Guide }
 import ./screens/setup { Setup }
 import ./screens/tonight { Tonight }
@@ -30,6 +31,7 @@ view Page() {
         match screen.shown {
           :tonight => <Tonight/>
           :guide => <Guide/>
+          :targets => <Choosing/>
           :setup => <Setup/>
         }
       </tabs.Panel>

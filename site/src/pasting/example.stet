@@ -2,7 +2,7 @@
 
 pub const orion = """
   name, ra, dec, mag, type, size
-  # A few of Orion's stars. With so few, try a field of 6 degrees.
+  # A few of Orion's stars. With so few, try a field of 7 degrees.
   Rigel, 05:14:32, -08:12:06, 0.1
   Betelgeuse, 05:55:10, +07:24:25, 0.5
   Bellatrix, 05:25:08, +06:20:59, 1.6

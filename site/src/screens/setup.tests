@@ -22,7 +22,7 @@ test "her place starts as a guess from the time zone" {
 
 test "settings are kept, and one that's out of range is refused" {
   tab = open_setup()
-  (field, good, bad) = each(
+  cases = [
     ("Latitude", "-33.9", "91"),
     ("Longitude", "151.2", "east"),
     ("Field of view, in degrees", "1.5", "0"),
@@ -30,13 +30,16 @@ test "settings are kept, and one that's out of range is refused" {
     ("Faintest first star", "2.5", "7"),
     ("Minutes for each target", "45", "0"),
     ("Horizon to the west", "35", "-5"),
-  )
+  ]
 
-  enter(tab, field, good)
-  enter(tab, field, bad)
+  for (field, good, bad) in cases {
+    enter(tab, field, good)
+    enter(tab, field, bad)
+  }
+
   tab.reload()
   tab.click("Setup")
-  expect tab.value(field) == good
+  for (field, good, _) in cases { expect tab.value(field) == good }
 }
 
 test "the browser can say where she is, if she lets it" {

@@ -3,6 +3,7 @@
 pub table Screen | label: Str {
   tonight        | "Tonight"
   guide          | "Guide"
+  targets        | "Targets"
   setup          | "Setup"
 }
 

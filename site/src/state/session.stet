@@ -52,6 +52,13 @@ task keep_up {
   change((edit outing, now) => outing.keep_up(catalog.sky, now))
 }
 
+// A chain means nothing under another sky.
+task start_afresh {
+  restart on catalog.pasted
+
+  (@real, @rehearsed) = (Outing(), Outing())
+}
+
 fn change(step: fn(edit Outing, Situation)) {
   var changed = @outing
   step(edit changed, @situation)

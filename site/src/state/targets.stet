@@ -9,7 +9,9 @@ import ./clock
 data Logbook { wanted: List<Text>? = none, found: List<Text> = [] }
 Logbook is Json
 
-live saved = storage.slot("logbook", Logbook {})
+// Each sky has its own, so that trying the made-up one loses nothing.
+live saved =
+  storage.slot(if catalog.is_made_up { "made-up logbook" } else { "logbook" }, Logbook {})
 
 // A rehearsal mustn't cross anything off the real list.
 var found_in_rehearsal = List<Text>()

@@ -1,0 +1,66 @@
+import test_tabs { BrowserTab, css, open_tab }
+import /site/src/reading { enter, text_of }
+
+with test_tabs
+
+fn open_dialog() -> BrowserTab {
+  tab = open_tab("/")
+  tab.click("Targets")
+  tab.click("Paste a catalog")
+  tab
+}
+
+test "the example leads across Orion, once the field is wide enough" {
+  tab = open_dialog()
+  expect tab.is_disabled("Use this catalog")
+  tab.click("Try an example")
+  tab.click("Use this catalog")
+  expect tab.is_visible("Your catalog has 17 stars and 4 targets.")
+  tab.click("Tonight")
+  expect tab.texts(css(".plan .when")).count(when => when == "No chain") == 2
+
+  tab.click("Setup")
+  enter(tab, "Field of view, in degrees", "7")
+  tab.click("Tonight")
+  expect text_of(tab, ".intro h2") == "4 targets, before they set"
+  tab.click("Hop to Orion Nebula")
+  expect tab.texts(css(".patterns li")).last() == "Orion Nebula"
+}
+
+test "bad lines are listed, and canceling changes nothing" {
+  tab = open_dialog()
+  tab.paste("Catalog", "name,ra,dec,mag\nA,1,2,3\nB,1,200,3\n{"?\n".repeat(5)}")
+  expect text_of(tab, ".report p") == "1 star and 0 targets. It needs at least one of each."
+  expect tab.texts(css(".report li"))[0] == "Line 3 is left out: its declination can't be read."
+  expect tab.texts(css(".report li"))[4] == "And 2 more."
+  expect tab.is_disabled("Use this catalog")
+  tab.click("Cancel")
+  expect text_of(tab, ".sky-choice > p").starts_with("This sky is made up")
+}
+
+test "a new sky ends the hunt, and the catalog is still there after the made-up sky" {
+  tab = open_tab("/")
+  tab.click("Start with Thistle Swarm")
+  tab.click("Targets")
+  tab.click("Paste a catalog")
+  tab.add_file("orion.csv", "text/csv", orion.bytes)
+  tab.type(css("input[type=file]"), "orion.csv")
+  tab.click("Use this catalog")
+  tab.click("Guide")
+  expect tab.is_visible("Ready when you are.")
+
+  tab.click("Targets")
+  tab.click("Use the made-up sky")
+  tab.reload()
+  tab.click("Targets")
+  tab.click("Open your catalog")
+  expect tab.value("Catalog") == orion
+}
+
+test "a catalog that's too large to keep can still be used tonight" {
+  tab = open_dialog()
+  tab.set_storage_full(true)
+  tab.click("Try an example")
+  tab.click("Use this catalog")
+  expect tab.is_visible("Your catalog has 17 stars and 4 targets.")
+}
