@@ -1,6 +1,115 @@
 // The screen for choosing a sky, and the targets in it.
+import fields
+import text_search
+import extra/data_table
+import widgets/combobox { MultiSelect, Option }
+import /site/src/evening/itinerary { peak_altitude }
+import /site/src/state/catalog
+import /site/src/state/clock
+import /site/src/state/targets
 import ./sky_choice { SkyChoice }
 
+const most_options = 8
+
 pub view Choosing() {
-  <div class="choosing"><SkyChoice/></div>
+  <div class="choosing">
+    <div class="side"><Wanted/><SkyChoice/></div>
+    <Browse/>
+  </div>
+}
+
+view Wanted() {
+  var typed = ""
+  var unknown = List<Text>()
+
+  live chosen = targets.wanted.map(target => option(target.name))
+  live matching = catalog.sky.targets.filter(target => {
+    text_search.contains(target.name, @typed) and not targets.is_wanted(target.name)
+  })
+
+  fn choose(names: [Text]) {
+    @unknown = names.filter(name => catalog.sky.target_called(name) is none)
+    targets.want_only(names.filter_map(name => catalog.sky.target_called(name)?.name))
+  }
+
+  <section>
+    <h2>"Your list"</h2>
+    <MultiSelect
+      aria-label="Add targets"
+      placeholder="Type a name, or paste a list"
+      allows_custom={true}
+      chosen={@chosen}
+      options={@matching[..min(@matching.size, most_options)].map(target => option(target.name))}
+      on.search={@typed = value}
+      on.change={choose(value.map(picked => picked.value))}
+    />
+    <p class="news" role="status">
+      if not @unknown.is_empty() { "This sky has no target called {@unknown.join(" or ")}." }
+    </p>
+    <div class="row">
+      <button disabled={targets.wanted.is_empty()} on.click={targets.replace_list([])}>
+        "Clear the list"
+      </button>
+      <button class="ghost" on.click={targets.replace_list(targets.suggested)}>
+        "Suggest a list for tonight"
+      </button>
+    </div>
+  </section>
+}
+
+fn option(name: Str) -> Option { Option { value: name, label: name } }
+
+data Listing { name: Text, kind: Text, magnitude: F64?, highest: Int }
+pub Listing is fields.Fields
+
+view Browse() {
+  live listings = catalog.sky.targets.map(target => Listing {
+    name: target.name,
+    kind: target.kind.label,
+    magnitude: target.magnitude,
+    highest: peak_altitude(clock.night, target).round().to_int_clamped(),
+  })
+
+  live columns = [
+    data_table.column("name", "Name"),
+    data_table.column("kind", "Kind", filter: true),
+    data_table.column("magnitude", "Magnitude", numeric: true, searchable: false),
+    data_table.column("highest", "Highest tonight", numeric: true, searchable: false),
+    data_table.actions_column("On your list", width: 104),
+  ]
+
+  live table =
+    data_table.table(@listings, listing => listing.name, @columns, default_sort: "-highest")
+
+  <section class="browse">
+    <h2>"Everything in this sky"</h2>
+    <div class="row">
+      <data_table.Search table={@table} label="Search the targets"/>
+      <data_table.Filter table={@table} field="kind"/>
+    </div>
+    <data_table.Table table={@table} label="Targets">
+      view cell(listing, field) {
+        match field {
+          "magnitude" => if listing.magnitude is some(magnitude) { "{magnitude.to_fixed(1)}" }
+          "highest" => if listing.highest > 0 { "{listing.highest}°" } else { "Not up" }
+          "actions" => <Toggle name={listing.name}/>
+          else => "{@table.cell_text(listing, field)}"
+        }
+      }
+    </data_table.Table>
+    <data_table.Footer table={@table}/>
+  </section>
+}
+
+view Toggle(name: Str) {
+  is_wanted = targets.is_wanted(name)
+
+  <button
+    class="small toggle"
+    aria-label="List {name}"
+    aria-pressed={is_wanted}
+    on.click={targets.toggle(name)}
+  >
+    if is_wanted { "Listed" } else { "Add" }
+  </button>
 }

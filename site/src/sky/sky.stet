@@ -1,4 +1,5 @@
 // A catalog of stars and targets, whether it was made up or pasted in.
+import unicode
 import ./bodies { Star, Target }
 import ./cells { Cell }
 import ./made_up
@@ -30,6 +31,15 @@ pub fn Sky.invented(seed: Int) -> Sky {
 pub fn Sky.target_named(self, name: Str) -> Target? {
   @targets.first_where(target => target.name == name)
 }
+
+// The same for a name that someone typed, so "m 31" finds M31.
+pub fn Sky.target_called(self, typed: Str) -> Target? {
+  if @target_named(typed) is some(target) { return target }
+  wanted = loosely(typed)
+  @targets.first_where(target => loosely(target.name) == wanted)
+}
+
+fn loosely(name: Str) -> Text { unicode.lower(name).replace(" ", "") }
 
 pub fn Sky.listed_to(self, limit: F64) -> [Star] {
   @listed[..@listed.partition_point(star => star.magnitude <= limit)]

@@ -1,6 +1,7 @@
 // Her list of targets, and which of them she has found.
 import json { Json }
 import storage
+import widgets/toasts
 import /site/src/evening/itinerary { suggestions }
 import ./catalog
 import ./clock
@@ -16,10 +17,19 @@ live saved =
 // A rehearsal mustn't cross anything off the real list.
 var found_in_rehearsal = List<Text>()
 
-live suggested = suggestions(catalog.sky, clock.night)
+pub live suggested = suggestions(catalog.sky, clock.night)
 
-pub live wanted =
-  (@saved.value.wanted else @suggested).filter_map(name => catalog.sky.target_named(name))
+// A list that was made for an earlier catalog may have nothing that's in this one.
+live own_list = if @saved.value.wanted is some(names)
+    and (names.is_empty() or names.any(name => is_known(name))) {
+  some(names)
+} else {
+  none
+}
+
+fn is_known(name: Text) -> Bool { catalog.sky.target_named(name) is not none }
+
+pub live wanted = (@own_list else @suggested).filter_map(name => catalog.sky.target_named(name))
 
 pub live found = if clock.is_rehearsal {
   @saved.value.found + @found_in_rehearsal
@@ -27,13 +37,34 @@ pub live found = if clock.is_rehearsal {
   @saved.value.found
 }
 
+live wanted_names = @wanted.map(target => target.name)
+
+pub fn is_wanted(name: Str) -> Bool { @wanted_names.has(name) }
+
+pub fn want_only(names: [Text]) {
+  once_each = Set.of(names).into_list()
+  @saved.change(it => it.wanted = once_each)
+}
+
+pub fn toggle(name: Text) {
+  others = @wanted_names.filter(other => other != name)
+  want_only(if is_wanted(name) { others } else { others + [name] })
+}
+
+pub action replace_list(names: List<Text>) {
+  restart if running
+
+  (before, was_made_up) = (@wanted_names, catalog.is_made_up)
+  want_only(names)
+  if before.is_empty() { return }
+  is_undone = await toasts.show_with_button("Your list was replaced.", "Undo")
+  if is_undone and catalog.is_made_up == was_made_up { want_only(before) }
+}
+
 pub fn mark_found(name: Text) {
   if clock.is_rehearsal { return @found_in_rehearsal.push(name) }
-  shown = @suggested
-  @saved.change(it => {
-    it.wanted = it.wanted else shown
-    it.found.push(name)
-  })
+  if @own_list is none { want_only(@suggested) }
+  @saved.change(it => it.found.push(name))
 }
 
 pub fn unmark(name: Text) {
