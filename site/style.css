@@ -47,6 +47,9 @@
   -webkit-tap-highlight-color: transparent;
 }
 
+:root:has(.glow-dim) { --dimmer: .7 }
+:root:has(.glow-dimmest) { --dimmer: .45 }
+
 ::selection { color: var(--black); background: var(--soft) }
 
 h1, h2, h3, p, figure { margin: 0 }

@@ -14,12 +14,15 @@ h1 span { color: var(--soft) }
 .top :global([role=tablist]) { border: 0; box-shadow: none }
 .top :global([role=tab]) { min-height: 2.6rem; font-size: .95rem }
 
-.clock { display: flex; align-items: center; justify-content: end; gap: .5rem; white-space: nowrap; color: var(--bright); font-variant-numeric: tabular-nums }
+.status-bar { display: flex; align-items: center; justify-content: end; gap: .15rem }
+
+.clock { margin-right: .5rem; display: flex; align-items: center; justify-content: end; gap: .5rem; white-space: nowrap; color: var(--bright); font-variant-numeric: tabular-nums }
 .clock small { font-size: .72rem; letter-spacing: .09em; text-transform: uppercase; color: var(--soft) }
 
 @media (max-width: 60rem) {
   .top { grid-template-columns: auto 1fr; padding: .5rem .9rem 0 }
   h1 { font-size: 1.05rem }
+  .clock { flex-wrap: wrap-reverse; row-gap: 0 }
   h1 span { display: none }
   .top :global([role=tablist]) { grid-area: 2 / 1 / 3 / -1; justify-content: space-between }
 }

@@ -2,18 +2,40 @@ import icons { Icon }
 import site
 import widgets/tabs
 import widgets/toasts
+import widgets/tooltips
 import ./screens/choosing { Choosing }
 import ./screens/guide { Guide }
+import ./screens/keys
 import ./screens/setup { Setup }
 import ./screens/tonight { Tonight }
 import ./state/clock
+import ./state/comfort { BrowserVoice, Voice }
 import ./state/screen { Screen }
+import ./state/session
 
 const config = site.Config { base: "./", permissions: [:feature(:geolocation)] }
 
+with Voice = BrowserVoice {}
+
+// A browser drops its hold on the screen whenever the tab is hidden.
+task stay_awake {
+  restart on session.is_guiding
+
+  loop {
+    comfort.keep_awake(session.is_guiding and Window.is_visible())
+    await Window.wait_for(["visibilitychange"])
+  }
+}
+
+task hush {
+  run while not (session.is_guiding and comfort.is_aloud)
+
+  comfort.hush()
+}
+
 view Page() {
-  <div class="page dark">
-    <header class="top">
+  <div class="page dark glow-{comfort.glow.name}" on.keydown={keys.press(event)}>
+    <header class="top" id="top">
       <h1><Icon name={icons.sparkles}/>"Star Hopping"<span>" Night Guide"</span></h1>
       <tabs.Tabs
         id="screens"
@@ -24,7 +46,7 @@ view Page() {
       >
         view label(tab) { {tab.label} }
       </tabs.Tabs>
-      <Time/>
+      <div class="status-bar"><Time/><Comforts/></div>
     </header>
     <main>
       <tabs.Panel id="screens">
@@ -36,7 +58,9 @@ view Page() {
         }
       </tabs.Panel>
     </main>
+    <keys.Help/>
     <toasts.ToastList/>
+    <tooltips.Tooltips/>
   </div>
 }
 
@@ -53,4 +77,32 @@ view Time() {
       {clock.time_text(clock.now)}
     </p>
   </div>
+}
+
+view Comforts() {
+  <button
+    class="ghost icon"
+    aria-label="Read aloud"
+    data-tip="Read aloud"
+    aria-pressed={comfort.is_aloud}
+    on.click={comfort.toggle_voice()}
+  >
+    <Icon name={icons.volume_2}/>
+  </button>
+  <button
+    class="ghost icon"
+    aria-label="Dim the page"
+    data-tip="Dim the page"
+    on.click={comfort.dim()}
+  >
+    <Icon name={icons.sun_dim}/>
+  </button>
+  <button
+    class="ghost icon wide-only"
+    aria-label="Keys"
+    data-tip="Keys"
+    on.click={keys.show_help()}
+  >
+    <Icon name={icons.keyboard}/>
+  </button>
 }

@@ -5,7 +5,7 @@
 }
 
 /* The directions keep their height, so that the buttons stay under her thumb from hop to hop. */
-.directions { grid-area: directions; display: grid; gap: .6rem; align-content: start; min-height: 16rem }
+.directions { grid-area: directions; display: grid; gap: .6rem; align-content: start; min-height: 16rem; outline: none }
 .directions h2 { font-size: 1.9rem; line-height: 1.15 }
 .detail { font-size: 1.05rem }
 

@@ -9,6 +9,7 @@ import /site/src/eyepiece/words { directions, shape_name }
 import /site/src/hopping/conditions { Conditions }
 import /site/src/hopping/hunt { Hunt }
 import /site/src/state/catalog
+import /site/src/state/comfort
 import /site/src/state/session
 import /site/src/state/settings
 import ./alignment { Alignment }
@@ -31,8 +32,18 @@ view Hopping(hunt: Hunt) {
   live leg = Leg(catalog.sky, hunt, settings.orientation)
   live said = directions(@leg, hunt.chain.conditions)
 
+  // The hours creep round as the sky turns, which isn't worth interrupting her for.
+  live occasion = (hunt.chain.hops[hunt.step].aim, session.outing.news, settings.orientation)
+
+  task read_aloud {
+    run while comfort.is_aloud
+    restart on @occasion
+
+    comfort.say("{session.outing.news} {@said.spoken()}".trim())
+  }
+
   <div class="guide">
-    <header class="directions" aria-live="polite">
+    <header class="directions" id="directions" tabindex="-1" aria-live="polite">
       <p class="eyebrow">"{hunt.chain.target.name} · {progress(hunt)}"</p>
       if not session.outing.news.is_empty() { <p class="news">{session.outing.news}</p> }
       <h2>{@said.headline}</h2>

@@ -7,7 +7,7 @@ import /site/src/state/session
 pub view NextUp() {
   <div class="next-up">
     if session.outing.hunt is some(hunt) {
-      <button class="primary" on.click={screen.show(:guide)}>
+      <button class="primary" on.click={screen.open_guide()}>
         <Icon name={icons.telescope}/>"Carry on to {hunt.chain.target.name}"
       </button>
     } else if session.upcoming?.chain.target is some(target) {

@@ -10,3 +10,10 @@ pub table Screen | label: Str {
 pub var shown = Screen.tonight
 
 pub fn show(screen: Screen) { @shown = screen }
+
+// The button that was pressed is about to go, and may have been far down the page.
+pub fn open_guide() {
+  @shown = :guide
+  Window.focus("directions")
+  Window.scroll_into_view("top")
+}

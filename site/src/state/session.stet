@@ -21,6 +21,8 @@ var rehearsed = Outing()
 
 pub live outing = if clock.is_rehearsal { @rehearsed } else { @real }
 
+pub live is_guiding = screen.shown == :guide and @outing.hunt is not none
+
 live clear_sky = Conditions(settings.place, settings.horizon, settings.scope, clock.now)
 pub live conditions = @outing.conditions(@clear_sky)
 
@@ -71,7 +73,7 @@ pub fn begin(target: Target) {
       return toasts.show(explain(obstacle, target.name))
     }
 
-    screen.show(:guide)
+    screen.open_guide()
   })
 }
 
