@@ -83,19 +83,9 @@ pub fn candidates(entries: [Entry]) -> List<Target> {
     .map(entry => entry.prospect.target)
 }
 
-// The highest that a target gets, to within a few degrees.
-pub fn peak_altitude(night: Night, target: Target) -> F64 {
-  var peak = -90.0
-  for minute in night.span.from..night.span.to by 20 {
-    peak = max(peak, Frame(night.place, minute).altitude(target.at))
-  }
-
-  peak
-}
-
 // A first list for someone who hasn't chosen: the brightest targets that get well up tonight.
 pub fn suggestions(sky: Sky, night: Night) -> List<Text> {
-  var high = sky.targets.filter(target => peak_altitude(night, target) > 35.0)
+  var high = sky.targets.filter(target => night.peak_altitude(target.at) > 35.0)
   high.sort_by(target => target.magnitude else 99.0)
   high.truncate(8)
   high.map(target => target.name)

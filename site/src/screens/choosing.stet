@@ -3,7 +3,6 @@ import fields
 import text_search
 import extra/data_table
 import widgets/combobox { MultiSelect, Option }
-import /site/src/evening/itinerary { peak_altitude }
 import /site/src/state/catalog
 import /site/src/state/clock
 import /site/src/state/targets
@@ -67,7 +66,7 @@ view Browse() {
     name: target.name,
     kind: target.kind.label,
     magnitude: target.magnitude,
-    highest: peak_altitude(clock.night, target).round().to_int_clamped(),
+    highest: clock.night.peak_altitude(target.at).round().to_int_clamped(),
   })
 
   live columns = [

@@ -7,6 +7,7 @@
 /* The directions keep their height, so that the buttons stay under her thumb from hop to hop. */
 .directions { grid-area: directions; display: grid; gap: .6rem; align-content: start; min-height: 16rem; outline: none }
 .directions h2 { font-size: 1.9rem; line-height: 1.15 }
+.hurry { display: flex; align-items: center; gap: .4rem; color: var(--bright) }
 .detail { font-size: 1.05rem }
 
 .charts { grid-area: charts; display: grid; gap: 1rem; align-content: start }

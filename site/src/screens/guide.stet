@@ -15,6 +15,9 @@ import /site/src/state/settings
 import ./alignment { Alignment }
 import ./next_up { NextUp }
 
+// She's told how long the target has left once it's down to this.
+const hurry_minutes = 30
+
 pub view Guide() {
   if session.outing.hunt is some(hunt) {
     <Hopping hunt={hunt}/>
@@ -45,6 +48,11 @@ view Hopping(hunt: Hunt) {
   <div class="guide">
     <header class="directions" id="directions" tabindex="-1" aria-live="polite">
       <p class="eyebrow">"{hunt.chain.target.name} · {progress(hunt)}"</p>
+      if session.minutes_left is some(minutes) and minutes <= hurry_minutes {
+        <p class="hurry">
+          <Icon name={icons.sunset}/>"It sets in {minutes.with_noun("minute", "minutes")}."
+        </p>
+      }
       if not session.outing.news.is_empty() { <p class="news">{session.outing.news}</p> }
       <h2>{@said.headline}</h2>
       for i, detail in @said.details key i { <p class="detail">{detail}</p> }

@@ -8,6 +8,8 @@
 .intro h2 { font-size: 2.1rem; line-height: 1.1 }
 .preview { max-width: 100%; margin-block: .25rem; overflow-x: auto }
 .preview :global(ol) { flex-wrap: nowrap; justify-content: start; padding-inline: .4rem }
+.caveats { font-size: .82rem; color: var(--soft) }
+.caveats button { font: inherit; text-decoration: underline }
 .listing { grid-area: listing }
 
 .heavens { grid-area: heavens; display: grid; gap: .4rem; align-content: start; justify-self: center; width: min(100%, max(26rem, 100dvh - 12rem)) }

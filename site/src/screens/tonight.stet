@@ -6,6 +6,7 @@ import /site/src/drawings/sky_map { Pin, SkyMap }
 import /site/src/evening/outing { cloud_minutes }
 import /site/src/state/catalog
 import /site/src/state/clock { time_text }
+import /site/src/state/screen
 import /site/src/state/session
 import /site/src/state/settings
 import ./next_up { NextUp }
@@ -31,6 +32,7 @@ pub view Tonight() {
         </div>
       }
       <NextUp/>
+      <Caveats/>
     </header>
     <Heavens/>
     <section class="listing"><Plan/></section>
@@ -47,6 +49,23 @@ fn summary() -> Text {
   }
 
   if found == 0 { ahead } else { "{found} found, {planned} to go" }
+}
+
+// What she has to know before she trusts this at a real telescope.
+view Caveats() {
+  <p class="caveats">
+    if not clock.is_night { "It isn't dark yet, so this is a rehearsal. " }
+    if catalog.is_made_up {
+      "This sky is made up: "
+      <button class="link" on.click={screen.show(:targets)}>"paste a real one"</button>
+      ". "
+    }
+    if settings.is_place_guessed {
+      "Your place is a guess: "
+      <button class="link" on.click={screen.show(:setup)}>"set it"</button>
+      "."
+    }
+  </p>
 }
 
 view Heavens() {

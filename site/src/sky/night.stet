@@ -4,6 +4,7 @@ import ./horizon { Horizon }
 import ./sphere { Vector }
 
 const day = 1440
+const degrees_a_minute = 360.9856 / 1440.0
 
 // Nautical twilight ends when the Sun is this high.
 const dark_altitude = -12.0
@@ -60,4 +61,15 @@ pub fn Night.spans_up(self, direction: Vector, horizon: Horizon) -> List<Span> {
   }
 
   spans
+}
+
+// A direction is highest as it crosses the meridian, or else at one end of the night.
+pub fn Night.peak_altitude(self, direction: Vector) -> F64 {
+  meridian = Frame(@place, @span.from).east.right_ascension() - 90.0
+  to_go = (direction.right_ascension() - meridian).floor_mod(360.0)
+  if to_go <= degrees_a_minute * F64(@span.to - @span.from) {
+    return 90.0 - (@place.latitude - direction.declination()).abs()
+  }
+
+  max(Frame(@place, @span.from).altitude(direction), Frame(@place, @span.to).altitude(direction))
 }

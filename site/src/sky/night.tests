@@ -41,3 +41,14 @@ test "a tree in the south splits a low star's night in two" {
   expect night.spans_up(sirius, Horizon { heights: [5, 5, 5, 5, 40, 5, 5, 5] }).size == 2
   expect night.spans_up(toward(96.0, -52.7), Horizon.level(0)).is_empty()
 }
+
+test "the peak is the highest that a star is at any minute" (place: Place, east: u8, north: i8) {
+  night = Night(place, at("2027-01-08T13:00"))
+  star = toward(1.41 * F64(east), 0.7 * F64(north))
+  var highest = -90.0
+  for minute in night.span.from..=night.span.to {
+    highest = max(highest, Frame(place, minute).altitude(star))
+  }
+
+  expect night.peak_altitude(star).is_near(highest, 0.2)
+}

@@ -35,6 +35,15 @@ pub live entries = itinerary(@prospects, clock.rest_of_night, settings.stay, tar
 
 live situation = Situation { conditions: @clear_sky, candidates: candidates(@entries) }
 
+// How long the hunted target has before it sets, unless dawn comes first.
+pub live minutes_left = minutes_until_setting(@outing.hunt?.chain.target.name)
+
+fn minutes_until_setting(name: Text?) -> Int? {
+  prospect = try @prospects.first_where(prospect => prospect.target.name == name)
+  span = try prospect.spans.first_where(span => span.has(clock.now))
+  if span.to < clock.night.span.to { span.to - clock.now } else { none }
+}
+
 // The hunt that's under way, or else the one that she'd start now.
 pub live upcoming = if @outing.hunt is none {
   @outing.next_hunt(catalog.sky, @situation)

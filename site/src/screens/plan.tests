@@ -1,0 +1,103 @@
+// These figures were worked out by hand. She's on the equator, where at 09:00 UTC on the tests' day
+// right ascension 158.945 is overhead. The sky turns 0.2507 degrees a minute, so a target on the
+// equator is above her horizon of 10 degrees while it's within 80 of that. The night is from 04:01
+// to 14:24.
+import json
+import test_tabs { BrowserTab, css, in_row, open_blank_tab, wait }
+import /site/src/reading { enter, numbers_in, text_of }
+
+with test_tabs
+
+const catalog_text = """
+  name, ra, dec, mag, type
+  Usher, 90.5, 0, 1
+  Herald, 96.5, 0, 1
+  Stepping Stone, 97.3, 0.2, 9
+  Noon, 171, 0, 1
+  Porter, 249, 0, 1
+  High, 170, 0, 8.04, galaxy
+  Riser, 250, 0, 9, nebula
+  Second, 98, 0, 10, cluster
+  Early, 89.5, 0, , globular
+  Lonely, 150, 0, 11, galaxy
+  Gone, 70, 0, 11, galaxy
+  Polar, 150, 85, 11, galaxy
+  """
+
+fn open_on_the_equator() -> BrowserTab {
+  tab = open_blank_tab()
+  tab.store(:local, "settings", `{"place":{"latitude":0,"longitude":-135}}`)
+  tab.store(:local, "catalog", json.fill(`{"text":?,"is_in_use":true}`, catalog_text))
+  tab.store(
+    :local,
+    "logbook",
+    `{"wanted":["High","Riser","Second","Early","Lonely","Gone","Polar"]}`,
+  )
+  tab.visit("/")
+  tab
+}
+
+test "the plan has each target before it sets, and says why the others are left out" {
+  tab = open_on_the_equator()
+  expect text_of(tab, ".axis span") == "Dusk 4:01 AM Dawn 2:24 PM"
+  expect tab.texts(css(".plan li")) == [
+    "9:00 AM Early Globular cluster Sets 9:43 AM Hop",
+    "9:30 AM Second Open cluster, mag 10.0 Sets 10:17 AM Hop",
+    "10:00 AM High Galaxy, mag 8.0 Up until dawn Hop",
+    "10:30 AM Riser Nebula, mag 9.0 Rises 9:45 AM Hop",
+    "No chain Lonely Galaxy, mag 11.0 Sets 1:44 PM Hop",
+    "Has set Gone Galaxy, mag 11.0 Set at 8:25 AM Hop",
+    "Hidden Polar Galaxy, mag 11.0 Below your horizon all night Hop",
+  ]
+  expect tab.texts(css(".pin text")) == ["Early", "Second", "High", "Lonely"]
+  expect tab.is_disabled("Hop to Riser") and not tab.is_disabled("Hop to High")
+}
+
+test "a bar shows when its target is up, and its stay" {
+  tab = open_on_the_equator()
+  night = tab.bounding_box(in_row("Riser", css(".bar")))
+  for (part, from, to) in [(".span", 344.0, 623.0), (".stay", 389.0, 419.0)] {
+    box = tab.bounding_box(css(".plan li:nth-child(4) {part}"))
+    expect (623.0 * (box.x - night.x) / night.width).is_near(from, 1.0)
+    expect (623.0 * (box.x + box.width - night.x) / night.width).is_near(to, 1.0)
+  }
+}
+
+test "if she lingers until the target sets, she's warned, and then led to the next" {
+  tab = open_on_the_equator()
+  tab.click("Start with Early")
+  expect text_of(tab, ".directions h2") == "Face west, and look 22 degrees up."
+  expect tab.count(css(".hurry")) == 0
+  wait(40m + 10s)
+  expect text_of(tab, ".hurry") == "It sets in 3 minutes."
+  wait(3m)
+  expect text_of(tab, ".news") == "Early is below your horizon. On to Second."
+  expect tab.has_text(css(".directions"), "Aim the telescope at Herald")
+}
+
+test "a brighter limit in the middle of a hunt takes away the star that it relied on" {
+  tab = open_on_the_equator()
+  tab.click("Hop to Second")
+  tab.click("I see it")
+  expect tab.count(css(".to .shared")) == 1
+  tab.click("Setup")
+  enter(tab, "Faintest star", "8.9")
+  tab.click("Guide")
+  expect text_of(tab, ".news") == "No chain of stars leads to Second just now. On to Early."
+}
+
+test "a tree in the west leaves no time for the lowest target" {
+  tab = open_on_the_equator()
+  tab.click("Setup")
+  enter(tab, "Horizon to the west", "15")
+  tab.click("Tonight")
+  expect tab.texts(css(".plan li")).has("No time Early Globular cluster Sets 9:23 AM Hop")
+}
+
+test "the table has how high each target gets" {
+  tab = open_on_the_equator()
+  tab.click("Targets")
+  rows = tab.texts(css("tbody tr"))
+  expect rows.has("High Galaxy 8.0 90° Listed") and rows.last() == "Polar Galaxy 11.0 5° Listed"
+  expect rows.has("Riser Nebula 9.0 80° Listed")
+}
