@@ -22,6 +22,9 @@ pub fn number(text: Str) -> F64? { text.trim().replace("−", "-").to_float() }
 
 // Reads "5.59", "05:35:17", "5h 35m 17s" or "-5° 23′", and says how many parts it had.
 fn sexagesimal(text: Str) -> (F64, Size)? {
+  // Large catalogs have bare numbers, and this reads those several times as fast.
+  if text.to_float() is some(bare) { return (bare, 1) }
+
   var plain = text.trim().lower_ascii().replace("−", "-")
   for mark in [":", "h", "d", "m", "s", "°", "'", "\"", "′", "\u{2033}"] {
     plain = plain.replace(mark, " ")
