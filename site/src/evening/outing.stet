@@ -127,6 +127,7 @@ pub fn Outing.keep_up(
     identical(hunt.chain.conditions, @conditions(now.conditions))
   }
 
+  @forget_the_future(now.conditions.minute)
   var hunt = @hunt else return
   name = copy hunt.chain.target.name
   change = hunt.adapt(sky, @conditions(now.conditions)) catch obstacle {
@@ -135,6 +136,12 @@ pub fn Outing.keep_up(
 
   @hunt = hunt
   if change != :unchanged { @news = "{cause} {what_changed(change)}" }
+}
+
+// A rehearsal's clock can be wound back, to before a cloud came or a target was put off.
+fn Outing.forget_the_future(edit self, minute: Minute) {
+  @clouds.retain(cloud => cloud.until <= minute + cloud_minutes)
+  @put_off.retain((_, until) => until <= minute + put_off_minutes)
 }
 
 fn Outing.move_on(edit self, sky: Sky, now: Situation, reason: Str) {

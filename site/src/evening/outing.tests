@@ -63,3 +63,13 @@ test "picking a target that can't be reached leaves the hunt alone" {
   expect outing.begin(two_ways(), after(0), target_at(30.0, 0.0)) fails Obstacle.no_chain
   expect outing.hunt?.step == 2
 }
+
+test "winding the clock back undoes the clouds and the skips that came later" {
+  var outing = under_way(0)
+  outing.add_cloud(two_ways(), after(60), toward(20.0, 0.0), 1.0)
+  outing.skip(two_ways(), after(60))
+  outing.keep_up(two_ways(), after(60))
+  expect outing.clouds.size == 1 and outing.waits([]).size == 1
+  outing.keep_up(two_ways(), after(59))
+  expect outing.clouds.is_empty() and outing.waits([]).is_empty()
+}

@@ -1,5 +1,5 @@
 import test_tabs { BrowserTab, css, open_tab, wait }
-import /site/src/reading { center_of, open_at_night, text_of }
+import /site/src/reading { center_of, open_at_night, open_with, text_of }
 
 with test_tabs
 
@@ -71,4 +71,21 @@ test "a cloud on the map puts off the target under it, until the sky clears" {
 
   tab.click("The sky has cleared")
   expect first_planned(tab) == "Thistle Swarm"
+}
+
+test "at dusk a rehearsal gives way to the real night, and leaves nothing behind" {
+  tab = open_with(`{"place":{"latitude":0,"longitude":149}}`)
+  tab.click(css(".next-up button"))
+  wait(10m)
+  expect tab.is_visible("It's dark now, so the rehearsal is over.")
+  expect text_of(tab, ".clock").starts_with("Now") and tab.is_visible("Ready when you are.")
+
+  tab.click("Tonight")
+  tab.type("Rehearse at", "30")
+  tab.click(css(".next-up button"))
+  finish_hunt(tab)
+  tab.click("Back to now")
+  tab.click("Tonight")
+  tab.type("Rehearse at", "40")
+  expect text_of(tab, ".intro h2") == "8 targets, before they set"
 }

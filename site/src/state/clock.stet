@@ -1,6 +1,7 @@
 // The minute that the page is working with. After dark that's the real one. By day, or once she
 // moves the clock, it's a rehearsal, in which time only passes when she makes it.
 import locale
+import widgets/toasts
 import /site/src/sky/earth { Minute }
 import /site/src/sky/night { Night, Span }
 import ./settings
@@ -20,8 +21,21 @@ pub live rest_of_night = Span { from: @now, to: @night.span.to }
 task tick {
   loop {
     await sleep(5s)
+    was_rehearsal = @is_rehearsal
     @real_minute = Clock.now().ms().floor_div(ms_per_minute)
+    if @is_rehearsal != was_rehearsal { announce_change() }
   }
+}
+
+// The hunt that was showing goes at dusk or dawn, so she's told why.
+fn announce_change() {
+  news = if @is_night {
+    "It's dark now, so the rehearsal is over."
+  } else {
+    "Dawn has come. This is a rehearsal for the next night."
+  }
+
+  toasts.show(news, duration: 0s)
 }
 
 pub fn rehearse_at(minute: Minute) { @chosen_minute = minute }

@@ -70,6 +70,12 @@ task start_afresh {
   (@real, @rehearsed) = (Outing(), Outing())
 }
 
+task forget_rehearsal {
+  run while not clock.is_rehearsal
+
+  @rehearsed = Outing()
+}
+
 fn change(step: fn(edit Outing, Situation)) {
   var changed = @outing
   step(edit changed, @situation)

@@ -17,6 +17,12 @@ live saved =
 // A rehearsal mustn't cross anything off the real list.
 var found_in_rehearsal = List<Text>()
 
+task forget_rehearsal {
+  restart on clock.is_rehearsal, catalog.pasted
+
+  @found_in_rehearsal.clear()
+}
+
 pub live suggested = suggestions(catalog.sky, clock.night)
 
 // A list that was made for an earlier catalog may have nothing that's in this one.
