@@ -16,7 +16,8 @@ test "the voice reads each step as it's shown, until it's turned off"
   expect last_said() == ""
   for button in ["Read aloud", "I see it", "Mirror", "I'm lost"] {
     tab.click(button)
-    expect last_said() == text_of(tab, ".directions :is(.news, h2, .detail)")
+    expect last_said()
+      == "{text_of(tab, ".news")} {text_of(tab, ".directions :is(h2, .detail)")}".trim()
   }
 
   tab.click("Read aloud")
@@ -49,4 +50,28 @@ test "the dimmer has three steps, and is remembered" with test_tabs {
   expect tab.count(css(".glow-dimmest")) == 1
   tab.click("Dim the page")
   expect tab.count(css(".glow-full")) == 1
+}
+
+test "every screen fits a phone, and the guide's buttons stay put" with test_tabs {
+  set_time_limit(120s)
+  tab = open_tab("/")
+  tab.resize(360, 640)
+  tab.click("Start with Thistle Swarm")
+  for button in ["I see it", "I see it", "I'm lost", "Clouds"] {
+    tab.click(button)
+    box = tab.bounding_box(css(".answers"))
+    expect (box.y + box.height).is_near(640.0, 1.0)
+  }
+
+  for shown in Screen.all {
+    tab.click(shown.label)
+    expect not tab.overflows_horizontally(css("html"))
+  }
+}
+
+test "nothing that she presses at random breaks the page" with test_tabs {
+  set_time_limit(240s)
+  tab = open_tab("/")
+  if each(true, false) { tab.click("Start with Thistle Swarm") }
+  tab.run_random_steps(60)
 }

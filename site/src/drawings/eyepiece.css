@@ -17,6 +17,7 @@
 @media (max-width: 36rem) {
   .eyepiece .hour, .cardinal { font-size: 100px }
   .eyepiece .hour.lit { font-size: 130px }
+  .eyepiece .star, .eyepiece .star.corner { stroke: var(--ink); stroke-width: 14 }
   .pointer { stroke-width: 16 }
   .shared { stroke-width: 12 }
 }

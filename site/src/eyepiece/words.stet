@@ -15,7 +15,7 @@ pub fn directions(leg: Leg, conditions: Conditions) -> Directions {
   match leg.approach {
     :aim => Directions {
       headline: where_to_look(leg.to, conditions),
-      details: [what_to_aim_at(leg.to, conditions), arrival],
+      details: [what_to_aim_at(leg.to), arrival],
     }
     :hop(from) => Directions {
       headline: travel("Move", from.neighbor),
@@ -38,11 +38,7 @@ fn where_to_look(chart: Chart, conditions: Conditions) -> Text {
   "Face {point.title}, and look {altitude.to_fixed(0)} degrees up."
 }
 
-fn what_to_aim_at(chart: Chart, conditions: Conditions) -> Text {
-  if chart.hop.key_star() is not some(star) or star.magnitude > conditions.scope.naked_eye {
-    return "You've had this view before, and can't see its stars without the telescope."
-  }
-
+fn what_to_aim_at(chart: Chart) -> Text {
   star = chart.figure[0].star
   name = if star.name.is_empty() { "a star" } else { "{star.name}, a star" }
   "Aim the telescope at {name} of magnitude {star.magnitude.to_fixed(1)}."

@@ -1,7 +1,7 @@
 .guide {
   display: grid;
-  grid-template: "charts directions" auto "charts answers" auto "charts overview" 1fr / minmax(0, 1fr) 22rem;
-  gap: 1rem 2rem;
+  grid-template: "charts directions" auto "charts answers" auto "charts detours" auto "charts overview" 1fr / minmax(0, 1fr) 22rem;
+  gap: .6rem 2rem;
 }
 
 /* The directions keep their height, so that the buttons stay under her thumb from hop to hop. */
@@ -22,7 +22,7 @@
 .answers { grid-area: answers; display: grid; grid-template-columns: 1fr 1fr; gap: .5rem; align-content: start }
 .answers button { min-height: 3rem }
 .answers .primary { grid-column: 1 / -1; min-height: 4rem; font-size: 1.25rem }
-.answers .ghost { min-height: 2.25rem }
+.detours { grid-area: detours; display: grid; grid-template-columns: 1fr 1fr; gap: .5rem }
 
 .resting { display: grid; gap: 1.25rem; justify-items: center; max-width: 36rem; margin: 12dvh auto 0; text-align: center }
 .resting h2 { font-size: 2rem }
@@ -32,7 +32,10 @@
 @media (max-width: 60rem) {
   .guide { display: flex; flex-direction: column; gap: .75rem }
   .charts { display: contents }
+  .news { order: -1 }
   .aids, .overview { order: 1 }
+  .answers { position: sticky; bottom: 0; grid-template-columns: 1fr 1.5fr 1fr; padding-block: .5rem; background: var(--black) }
+  .answers .primary { grid-area: 1 / 2; min-height: 3.75rem }
   .overview { align-self: center; width: min(100%, 26rem) }
 }
 
@@ -49,5 +52,5 @@
   .stage .from figcaption { top: 12%; left: 100%; text-align: left }
   .stage .to:not(:only-child) figcaption { right: 100%; bottom: 10%; text-align: right }
 
-  .answers .primary { min-height: 3.5rem }
+  .answers button { padding-inline: .25rem }
 }

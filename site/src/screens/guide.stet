@@ -4,7 +4,7 @@ import extra/zoomable { Zoomable }
 import /site/src/drawings/chain_map { ChainMap, PatternRow }
 import /site/src/drawings/eyepiece { Eyepiece }
 import /site/src/drawings/sky_map { Pin, SkyMap }
-import /site/src/eyepiece/chart { Leg }
+import /site/src/eyepiece/chart { Chart, Leg }
 import /site/src/eyepiece/words { directions, shape_name }
 import /site/src/hopping/conditions { Conditions }
 import /site/src/hopping/hunt { Hunt }
@@ -53,11 +53,11 @@ view Hopping(hunt: Hunt) {
           <Icon name={icons.sunset}/>"It sets in {minutes.with_noun("minute", "minutes")}."
         </p>
       }
-      if not session.outing.news.is_empty() { <p class="news">{session.outing.news}</p> }
       <h2>{@said.headline}</h2>
       for i, detail in @said.details key i { <p class="detail">{detail}</p> }
     </header>
     <div class="charts">
+      <p class="news" role="status">{session.outing.news}</p>
       <Stage leg={@leg} conditions={hunt.chain.conditions}/>
       <div class="aids">
         <Alignment/>
@@ -99,9 +99,13 @@ view Stage(leg: Leg, conditions: Conditions) {
         label="The view to look for"
         arrow={if leg.approach is :retreat { :inward } else { :hidden }}
       />
-      <figcaption><small>"Look for "</small>{shape_name(leg.to)}</figcaption>
+      <figcaption><small>"Look for "</small>{sought_name(leg.to)}</figcaption>
     </figure>
   </div>
+}
+
+fn sought_name(chart: Chart) -> Text {
+  if chart.hop.aim is :target(target) { target.name } else { shape_name(chart) }
 }
 
 view Answers(hunt: Hunt) {
@@ -112,6 +116,8 @@ view Answers(hunt: Hunt) {
     </button>
     <button on.click={session.get_lost()}><Icon name={icons.compass}/>"I'm lost"</button>
     <button on.click={session.meet_cloud()}><Icon name={icons.cloud}/>"Clouds"</button>
+  </div>
+  <div class="detours">
     <button class="ghost" disabled={hunt.step == 0} on.click={session.step_back()}>
       <Icon name={icons.undo_2}/>"Previous step"
     </button>

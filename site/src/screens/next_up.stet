@@ -34,9 +34,5 @@ fn why_nothing() -> Str {
     return "You've found everything on your list."
   }
 
-  if session.entries.any(entry => entry.status is :no_chain) {
-    return "No chain reaches what's left. A wider field or a fainter limit would give more stars to hop by."
-  }
-
   "Nothing else on your list is within reach tonight."
 }

@@ -10,6 +10,8 @@
 small { display: block; font-size: .75rem; color: var(--soft) }
 .unplanned .when, .unplanned strong { color: var(--soft) }
 
+.advice { padding-top: .6rem; border-top: 1px solid var(--line); font-size: .82rem; color: var(--soft) }
+
 .bar { position: relative; height: .6rem; margin: .35rem 0 .25rem; border-radius: 2px; background: var(--sky) }
 .bar i { position: absolute; inset-block: 0; border-radius: 2px }
 .span { background: var(--line) }

@@ -22,6 +22,11 @@ pub view Plan() {
   <ol class="plan" aria-label="Tonight's plan" tabindex="-1">
     for entry in session.entries key entry.prospect.target.name { <Row entry={entry}/> }
   </ol>
+  if session.entries.any(entry => entry.status is :no_chain) {
+    <p class="advice">
+      "A wider field or a fainter limit, under Setup, gives a chain more stars to use."
+    </p>
+  }
 }
 
 view Row(entry: Entry) {

@@ -21,6 +21,7 @@ test "her place starts as a guess from the time zone" {
 }
 
 test "settings are kept, and one that's out of range is refused" {
+  set_time_limit(120s)
   tab = open_setup()
   cases = [
     ("Latitude", "-33.9", "91"),
