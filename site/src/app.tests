@@ -30,11 +30,11 @@ test "keys work the guide, but only while it's showing, and not by being held" w
   tab.key_down("n")
   tab.key_repeat("n")
   tab.key_up("n")
-  expect text_of(tab, ".directions .eyebrow") == "Thistle Swarm · Hop 1 of 5"
+  expect text_of(tab, ".directions .eyebrow") == "Thistle Swarm · Hop 1 of 4"
   tab.click("Tonight")
   tab.press("n")
   tab.click("Guide")
-  expect text_of(tab, ".directions .eyebrow") == "Thistle Swarm · Hop 1 of 5"
+  expect text_of(tab, ".directions .eyebrow") == "Thistle Swarm · Hop 1 of 4"
   for key in ["m", "]", "]", "[", "b"] { tab.press(key) }
   expect text_of(tab, ".alignment output") == "Mirrored, turned 165° left"
   expect text_of(tab, ".directions .eyebrow") == "Thistle Swarm · First view"

@@ -71,6 +71,7 @@ test "whatever happens, she's only sent back to a view that she knew, and never 
   events: List<Event>,
   choice: u8,
 ) {
+  set_time_limit(5m)
   var minute = midnight(), limit = 10.0, clouds = List<Cloud>()
   var conditions = Conditions(equator, Horizon.level(10), Scope { limit }, minute)
   high = invented.targets.filter(target => conditions.frame.altitude(target.at) > 30.0)

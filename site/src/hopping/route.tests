@@ -79,3 +79,13 @@ test "every target that's well up in the made-up sky has a chain, in any telesco
     expect hops.count(hop => hop.figure().size >= 3) * 4 >= hops.size * 3
   }
 }
+
+test "a chain doesn't wander round its target for the sake of brighter stars" {
+  sky = Sky.invented(7)
+  conditions = Conditions(equator, Horizon.level(10), Scope {}, midnight())
+  for target in sky.targets.filter(target => conditions.frame.altitude(target.at) > 30.0) {
+    centers = plan(sky, conditions, target).chain.hops.map(hop => hop.center())
+    traveled = List.filled_by(centers.size - 1, i => centers[i].degrees_to(centers[i + 1])).sum()
+    expect traveled < 1.5 * centers[0].degrees_to(target.at) + 2.5
+  }
+}

@@ -24,10 +24,10 @@ pub data Path { waypoints: List<Waypoint>, last_link: Star }
 pub data Request { goal: Vector, resume: Star? = none, avoided: List<Vector> = [] }
 
 pub fn find_path(sky: Sky, conditions: Conditions, request: Request) -> Path? {
-  // Ten stars to a field are plenty, so fainter ones are only tried if those won't do.
+  // Twenty stars to a field are plenty, so fainter ones are only tried if those won't do.
   limit = conditions.scope.limit
-  around_goal = sky.brightest(request.goal, conditions.scope.field, limit, 40)
-  depth = if around_goal.size == 40 { around_goal[39].magnitude } else { limit }
+  around_goal = sky.brightest(request.goal, conditions.scope.field, limit, 80)
+  depth = around_goal.get(79)?.magnitude else limit
 
   var easy = Search { conditions, request, depth, spare: minutes_to_spare }
   if easy.run(sky) is some(path) { return path }

@@ -37,9 +37,9 @@ test "she's led to a target, and the words match the drawings however they're mi
     each(`{"turn":0}`, `{"turn":180}`, `{"turn":45,"is_mirrored":true}`, `{"mount":"equatorial"}`)
   tab = start_hopping("\{\"orientation\":{orientation}}")
   expect eyebrow(tab) == "Thistle Swarm · First view"
-  for hop in 1..=5 {
+  for hop in 1..=4 {
     tab.click("I see it")
-    expect eyebrow(tab) == "Thistle Swarm · Hop {hop} of 5"
+    expect eyebrow(tab) == "Thistle Swarm · Hop {hop} of 4"
     expect_words_to_match_drawings(tab)
   }
 
