@@ -1,6 +1,6 @@
 // What the eyepiece shows at one step of a hunt. The drawings and the directions are both made
 // from a Leg and nothing else.
-import /site/src/hopping/chain { Hop }
+import /site/src/hopping/chain { Hop, relies_on }
 import /site/src/hopping/conditions { Conditions }
 import /site/src/hopping/hunt { Hunt }
 import /site/src/sky/bodies { Star }
@@ -39,7 +39,12 @@ pub fn Chart.new(
   link: Star? = none,
   neighbor: Vector? = none,
 ) -> Chart {
+  claim identical(
+    result.lens,
+    Lens(hop.center(), conditions.scope.radius(), conditions.frame, orientation),
+  )
   claim result.lens.orientation == orientation
+  claim every dot in result.figure { relies_on(hop, dot.star) }
   claim identical(result.link?.star, link)
   claim result.neighbor == neighbor.map(center => result.lens.place(center))
 
@@ -74,6 +79,18 @@ pub fn Leg.new(sky: Sky, hunt: Hunt, orientation: Orientation) -> Leg {
       and from.link is some(leaving)
       and result.to.link is some(arriving)
       and identical(leaving.star, arriving.star)
+  }
+
+  // The arrow points at where the next view's center would be drawn.
+  claim if result.approach is :hop(from) {
+    from.neighbor == from.lens.place(hunt.chain.hops[hunt.step].center())
+  }
+
+  // She can see the pattern that she's told to look for, and the ringed star in both views.
+  claim every dot in result.to.figure { hunt.chain.conditions.shows(dot.star) }
+  claim if result.approach is :hop(from) and from.link is some(dot) {
+    hunt.chain.conditions.shows_in(hunt.chain.hops[hunt.step - 1].center(), dot.star)
+      and hunt.chain.conditions.shows_in(hunt.chain.hops[hunt.step].center(), dot.star)
   }
 
   (conditions, hop) = (hunt.chain.conditions, hunt.chain.hops[hunt.step])
