@@ -24,28 +24,30 @@ pub view SkyMap(sky: Sky, conditions: Conditions, pins: [Pin], label: Str, on.po
     }
   }
 
-  <svg
-    class="sky-map"
-    viewBox="{-half_width} {-half_width} {2.0 * half_width} {2.0 * half_width}"
-    role="img"
-    aria-label={label}
-    on.click={point(event)}
-  >
-    <circle class="night" r={edge}/>
-    <circle class="grid" r={dome.distance_out(30.0)}/>
-    <circle class="grid" r={dome.distance_out(60.0)}/>
-    for magnitude, layer in @layers key magnitude {
-      <path class="stars magnitude-{magnitude}" d={layer}/>
-    }
-    for i, cloud in conditions.clouds key i {
-      (middle, radius) = dome.patch(conditions.frame, cloud.center, cloud.radius)
-      <circle class="cloud" cx={middle.x} cy={middle.y} r={radius}/>
-    }
-    <Ground horizon={conditions.horizon}/>
-    for pin in pins if conditions.is_up(pin.at) {
-      <Marker pin={pin} at={dome.place(conditions.frame, pin.at)}/>
-    }
-  </svg>
+  // Clicking is only a shortcut. With a keyboard, she reports a cloud from the guide.
+  <div role="presentation" on.click={point(event)}>
+    <svg
+      class="sky-map"
+      viewBox="{-half_width} {-half_width} {2.0 * half_width} {2.0 * half_width}"
+      role="img"
+      aria-label={label}
+    >
+      <circle class="night" r={edge}/>
+      <circle class="grid" r={dome.distance_out(30.0)}/>
+      <circle class="grid" r={dome.distance_out(60.0)}/>
+      for magnitude, layer in @layers key magnitude {
+        <path class="stars magnitude-{magnitude}" d={layer}/>
+      }
+      for i, cloud in conditions.clouds key i {
+        (middle, radius) = dome.patch(conditions.frame, cloud.center, cloud.radius)
+        <circle class="cloud" cx={middle.x} cy={middle.y} r={radius}/>
+      }
+      <Ground horizon={conditions.horizon}/>
+      for pin in pins if conditions.is_up(pin.at) {
+        <Marker pin={pin} at={dome.place(conditions.frame, pin.at)}/>
+      }
+    </svg>
+  </div>
 }
 
 // Thousands of stars are too many to be elements, so each magnitude's are the dots of one path.

@@ -24,13 +24,15 @@ const anywhere: List<Command<Action>> = [
   Command { id: :help, label: "Show these keys", keys: "?" },
 ]
 
+const every_command = while_hopping + anywhere
+
 var listener = shortcuts.Listener()
 var shows_help = false
 
 pub fn show_help() { @shows_help = true }
 
 pub fn press(key: KeyEvent) {
-  commands = if session.is_guiding { while_hopping + anywhere } else { anywhere }
+  commands = if session.is_guiding { every_command } else { anywhere }
   action_pressed = @listener.press(key, commands) else return
 
   // A key that's held down would run through the whole chain.
@@ -53,7 +55,7 @@ pub view Help() {
   if @shows_help {
     <dialog.Dialog aria-label="Keys" on.close={@shows_help = false}>
       <h2>"Keys"</h2>
-      <shortcuts.Sheet commands={while_hopping + anywhere}/>
+      <shortcuts.Sheet commands={every_command}/>
       <footer><button on.click={@shows_help = false}>"Close"</button></footer>
     </dialog.Dialog>
   }
