@@ -1,6 +1,6 @@
 import test_tabs { BrowserTab, css }
 import /site/src/reading {
-  arrow_tip, center_of, corners_of, hour_of, numbers_in, open_with, text_of,
+  arrow_tip, center_of, corners_of, hour_of, number, numbers_in, open_with, text_of,
 }
 
 with test_tabs
@@ -58,6 +58,8 @@ test "when she's lost, she's backed up to the pattern that she had, and sent ano
   expect text_of(tab, ".directions h2")
     .starts_with("Back up toward {(way_out + 5) % 12 + 1} o'clock")
   expect text_of(tab, ".hour.lit") == "{(way_out + 5) % 12 + 1}"
+  tail = (number(tab, ".pointer line", "x1"), number(tab, ".pointer line", "y1"))
+  expect hour_of(tail) == way_out and tail.0.hypot(tail.1) > 900.0
   expect corners_of(tab, ".to .outline") == had
 
   tab.click("I see it")
@@ -123,4 +125,55 @@ test "the first star is pinned on the sky where the words send her" {
   expect text_of(tab, ".directions h2")
     == "Face {point}, and look {altitude.to_fixed(0)} degrees up."
   expect tab.has_text(css(".directions"), "Aim the telescope at {text_of(tab, ".pin text")},")
+}
+
+// Her field's radius is 1.25 degrees, so a degree is 800 in a drawing. East is on the left.
+test "each star of a pasted catalog is drawn where its coordinates put it" {
+  stars = """
+    name, ra, dec, mag, type
+    Herald, 10, 0, 1
+    Stone, 10.053333, 0.2, 9
+    Rim, 9.933333, -0.6, 9
+    Too faint, 10, 0.5, 9.6
+    Goal, 10.1, 0, 10, cluster
+    """
+
+  tab = open_with(
+    `{"orientation":{"mount":"equatorial","turn":0},"place":{"latitude":0,"longitude":-135}}`
+  )
+  tab.click("Targets")
+  tab.click("Paste a catalog")
+  tab.paste("Catalog", stars)
+  tab.type("Unit of right ascension", "hours")
+  tab.click("Use this catalog")
+  tab.click("Guide")
+  tab.click("Start with Goal")
+  expect text_of(tab, ".directions h2") == "Face west, and look 81 degrees up."
+  tab.click("I see it")
+
+  field = ".from .star:not(.corner)"
+  expect tab.count(css(field)) == 3
+  for (x, y) in [(0, 0), (-640, -160), (800, 480)] {
+    expect tab.count(css("{field}[cx='{x}'][cy='{y}']")) == 1
+  }
+
+  expect center_of(tab, ".from .neighbor") == (-1200.0, 0.0)
+  expect center_of(tab, ".to .neighbor") == (1200.0, 0.0)
+  expect center_of(tab, ".to .shared") == (560.0, -160.0)
+  expect tab.texts(css(".to .cardinal text[x='0'][y='-900']")) == ["N"]
+  expect tab.texts(css(".to .cardinal text[x='900'][y='0']")) == ["W"]
+  expect text_of(tab, ".directions h2") == "Move toward 9 o'clock, two thirds of a field."
+}
+
+test "skipping a target goes on to the next" {
+  tab = start_hopping()
+  tab.click("Skip target")
+  expect text_of(tab, ".news") == "Thistle Swarm is put off for 30 minutes. On to Anchor Cluster."
+}
+
+test "the first screen's preview is mirrored and turned as the guide is" {
+  tab = start_hopping(`{"orientation":{"turn":45,"is_mirrored":true}}`)
+  pattern = corners_of(tab, ".to .outline")
+  tab.click("Tonight")
+  expect corners_of(tab, ".patterns [aria-current] .outline") == pattern
 }

@@ -101,3 +101,12 @@ test "the table has how high each target gets" {
   expect rows.has("High Galaxy 8.0 90° Listed") and rows.last() == "Polar Galaxy 11.0 5° Listed"
   expect rows.has("Riser Nebula 9.0 80° Listed")
 }
+
+test "a rehearsal can skip ahead to a target that hasn't risen" {
+  tab = open_on_the_equator()
+  tab.store(:local, "logbook", `{"wanted":["Riser"]}`)
+  expect text_of(tab, ".next-up") == "Nothing is within reach now. Riser is next, at 10:00 AM."
+  tab.type("Rehearse at", "0")
+  tab.click("Skip ahead to 10:01 AM")
+  expect text_of(tab, ".next-up") == "Start with Riser"
+}

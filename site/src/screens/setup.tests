@@ -1,5 +1,5 @@
 import test_tabs { BrowserTab, css, open_blank_tab, open_tab }
-import /site/src/reading { enter, text_of }
+import /site/src/reading { enter, number, text_of }
 
 with test_tabs
 
@@ -66,4 +66,23 @@ test "under the midnight sun there's nothing to start" {
   tab.click("Tonight")
   expect text_of(tab, ".next-up") == "It doesn't get dark here tonight."
   expect text_of(tab, ".intro h2") == "Nothing is planned"
+}
+
+test "a tree in the west rises on the map's side that's marked W" {
+  tab = open_setup()
+  enter(tab, "Horizon to the west", "30")
+  expect number(tab, ".compass:nth-of-type(7)", "x") > 1000.0
+  expect text_of(tab, ".compass:nth-of-type(7)") == "W"
+
+  // The map has 30 degrees up at 1000 × tan 30° from its middle, and 10 at 1000 × tan 40°.
+  ground = tab.attribute(css(".ground"), "d") else ""
+  expect ground.contains("L577.4 0.0L") and ground.contains("L-839.1 ")
+}
+
+test "on an equatorial mount, north is straight down in a reflector" {
+  tab = open_setup()
+  tab.type("Mount", "equatorial")
+  tab.click("Guide")
+  tab.click("Start with Thistle Swarm")
+  expect tab.texts(css(".cardinal text[x='0'][y='900']")) == ["N"]
 }
