@@ -34,5 +34,9 @@ fn why_nothing() -> Str {
     return "You've found everything on your list."
   }
 
+  if session.entries.any(entry => entry.status is :planned(_)) {
+    return "No chain can be made just now, so try again in a little while."
+  }
+
   "Nothing else on your list is within reach tonight."
 }

@@ -15,6 +15,9 @@ const catalog_text = """
   Stepping Stone, 97.3, 0.2, 9
   Noon, 171, 0, 1
   Porter, 249, 0, 1
+  Straggler, 252, 10, 1
+  Late, 250.5, 10, 9, galaxy
+  Step, 251.2, 10, 8
   High, 170, 0, 8.04, galaxy
   Riser, 250, 0, 9, nebula
   Second, 98, 0, 10, cluster
@@ -109,4 +112,15 @@ test "a rehearsal can skip ahead to a target that hasn't risen" {
   tab.type("Rehearse at", "0")
   tab.click("Skip ahead to 10:01 AM")
   expect text_of(tab, ".next-up") == "Start with Riser"
+}
+
+// Late rises at 9:47, and the only bright star near it at 9:53.
+test "a target that's up before its first star is doesn't get written off" {
+  tab = open_on_the_equator()
+  tab.store(:local, "logbook", `{"wanted":["Late"]}`)
+  wait(50m)
+  expect text_of(tab, ".next-up")
+    == "No chain can be made just now, so try again in a little while."
+  wait(5m)
+  expect text_of(tab, ".next-up") == "Start with Late"
 }
