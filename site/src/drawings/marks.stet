@@ -6,7 +6,7 @@ import /site/src/hopping/pattern { outline }
 import /site/src/sky/bodies { Star, Target }
 
 pub fn star_radius(star: Star, depth: F64) -> Int {
-  (8.0 + 7.5 * (depth - star.magnitude)).to_int_clamped(8, 58)
+  (9.0 + 7.5 * (depth - star.magnitude)).to_int_clamped(9, 58)
 }
 
 // The pencil line that joins a view's pattern.

@@ -16,6 +16,8 @@ pub data Situation { conditions: Conditions, candidates: List<Target> }
 
 pub type Outing {
   pub readonly hunt: Hunt? = none,
+  // The hunt that she has just finished, until she starts another.
+  pub readonly finished: Hunt? = none,
   pub readonly clouds: List<Cloud> = [],
   // Why the hunt isn't what it was, until she next moves on.
   pub readonly news: Text = "",
@@ -45,6 +47,7 @@ pub fn Outing.waits(self, targets: [Target]) -> Map<Text, Minute> {
 pub fn Outing.begin(edit self, sky: Sky, now: Situation, target: Target) fails Obstacle {
   @hunt = Hunt.start(sky, @conditions(now.conditions), target)
   _ = @put_off.swap_remove(target.name)
+  @finished = none
   @news = ""
 }
 
@@ -72,7 +75,11 @@ pub fn Outing.step_back(edit self) {
   @news = ""
 }
 
-pub fn Outing.end(edit self, news: Str = "") { (@hunt, @news) = (none, news) }
+pub fn Outing.finish(edit self) {
+  hunt = @hunt.take() else return
+  @news = "You found {hunt.chain.target.name}."
+  @finished = hunt
+}
 
 pub fn Outing.skip(edit self, sky: Sky, now: Situation) {
   name = copy (@hunt else return).chain.target.name

@@ -18,7 +18,7 @@ pub type Chart {
   pub readonly hop: Hop,
   pub readonly lens: Lens,
   pub readonly field: List<Dot>,
-  // The field has every star down to this magnitude. That's her limit, unless it's very crowded.
+  // The field has every star down to this magnitude. Stars are sized from it.
   pub readonly depth: F64,
   pub readonly figure: List<Dot>,
   pub readonly link: Dot?,
@@ -57,7 +57,7 @@ pub fn Chart.new(
     hop,
     lens,
     field: nearby.filter(star => conditions.shows(star)).map(star => dot_for(star, lens)),
-    depth: nearby.get(most_stars - 1)?.magnitude else conditions.scope.limit,
+    depth: nearby.get(most_stars - 1)?.magnitude else sky.depth(conditions.scope.limit),
     figure: hop.figure().map(star => dot_for(star, lens)),
     link: link.map(star => dot_for(star, lens)),
     neighbor: neighbor.map(center => lens.place(center)),

@@ -5,8 +5,8 @@
 }
 
 /* The directions keep their height, so that the buttons stay under her thumb from hop to hop. */
-.directions { grid-area: directions; display: grid; gap: .6rem; align-content: start; min-height: 16rem; outline: none }
-.directions h2 { font-size: 1.9rem; line-height: 1.15 }
+.directions { grid-area: directions; display: grid; gap: .6rem; align-content: start; min-height: 17rem; outline: none }
+.directions h2 { font-size: 1.9rem; line-height: 1.15; text-wrap: wrap }
 .hurry { display: flex; align-items: center; gap: .4rem; color: var(--bright) }
 .detail { font-size: 1.05rem }
 
@@ -24,7 +24,8 @@
 .answers .primary { grid-column: 1 / -1; min-height: 4rem; font-size: 1.25rem }
 .detours { grid-area: detours; display: grid; grid-template-columns: 1fr 1fr; gap: .5rem }
 
-.resting { display: grid; gap: 1.25rem; justify-items: center; max-width: 36rem; margin: 12dvh auto 0; text-align: center }
+.resting { display: grid; gap: 1.25rem; justify-items: center; max-width: 36rem; min-height: 70dvh; margin: 0 auto; align-content: center; text-align: center }
+.prize { width: min(100%, 52dvh) }
 .resting h2 { font-size: 2rem }
 .resting :global(.next-up) { justify-content: center }
 

@@ -19,16 +19,26 @@ import ./next_up { NextUp }
 const hurry_minutes = 30
 
 pub view Guide() {
-  if session.outing.hunt is some(hunt) {
-    <Hopping hunt={hunt}/>
-  } else {
-    <div class="resting">
-      <h2 role="status">
-        if session.outing.news.is_empty() { "Ready when you are." } else { {session.outing.news} }
-      </h2>
-      <NextUp/>
-    </div>
-  }
+  if session.outing.hunt is some(hunt) { <Hopping hunt={hunt}/> } else { <Resting/> }
+}
+
+view Resting() {
+  <div class="resting">
+    if session.outing.finished is some(hunt) {
+      chart =
+        Chart(catalog.sky, hunt.chain.conditions, settings.orientation, hunt.chain.hops[hunt.step])
+      <div class="prize">
+        <Eyepiece chart={chart} label="{hunt.chain.target.name}, as you found it"/>
+      </div>
+    }
+    <h2 role="status">
+      if session.outing.news.is_empty() { "Ready when you are." } else { {session.outing.news} }
+    </h2>
+    if session.outing.finished is not none {
+      <p>"Take your time. Faint things show best when you look a little to one side of them."</p>
+    }
+    <NextUp/>
+  </div>
 }
 
 view Hopping(hunt: Hunt) {
@@ -84,7 +94,7 @@ view Stage(leg: Leg, conditions: Conditions) {
       pin = Pin { label: star.name, at: star.at, is_lit: true }
       <figure class="from">
         <SkyMap sky={catalog.sky} conditions={conditions} pins={[pin]} label="Where to aim"/>
-        <figcaption><small>"With your own eyes "</small>"the whole sky"</figcaption>
+        <figcaption><small>"By eye "</small>"the whole sky"</figcaption>
       </figure>
     }
     if leg.approach is :hop(from) {

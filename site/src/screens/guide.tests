@@ -43,8 +43,10 @@ test "she's led to a target, and the words match the drawings however they're mi
     expect_words_to_match_drawings(tab)
   }
 
+  last_pattern = corners_of(tab, ".to .outline")
   tab.click("Found it")
   expect tab.is_visible("You found Thistle Swarm.")
+  expect corners_of(tab, ".prize .outline") == last_pattern
 }
 
 test "when she's lost, she's backed up to the pattern that she had, and sent another way" {

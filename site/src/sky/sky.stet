@@ -45,6 +45,11 @@ pub fn Sky.listed_to(self, limit: F64) -> [Star] {
   @listed[..@listed.partition_point(star => star.magnitude <= limit)]
 }
 
+// The faintest star that a limit lets in. A small catalog may stop well short of it.
+pub fn Sky.depth(self, limit: F64) -> F64 {
+  if @seed is none and @listed.last() is some(star) { min(star.magnitude, limit) } else { limit }
+}
+
 pub fn Sky.stars_in(self, cell: Cell, limit: F64) -> List<Star> {
   var stars = List<Star>()
   if @by_cell.get(cell) is some(listed) { stars = listed.filter(star => star.magnitude <= limit) }

@@ -117,8 +117,7 @@ pub fn confirm() {
   hunt = @outing.hunt else return
   if not hunt.is_at_target() { return change((edit outing, _) => outing.advance()) }
 
-  name = copy hunt.chain.target.name
-  targets.mark_found(name)
-  change((edit outing, _) => outing.end("You found {name}."))
+  targets.mark_found(hunt.chain.target.name)
+  change((edit outing, _) => outing.finish())
   if clock.is_rehearsal { clock.rehearse_at(clock.now + settings.stay) }
 }
