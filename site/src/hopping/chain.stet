@@ -1,7 +1,9 @@
 // A chain of overlapping views, and the rules that every chain keeps.
 import /site/src/sky/bodies { Star, Target }
+import /site/src/sky/earth { Frame, Minute, Place, sun_altitude }
+import /site/src/sky/horizon { Horizon }
 import /site/src/sky/sphere { Vector }
-import ./conditions { Conditions }
+import ./conditions { Cloud, Conditions, Scope, a_live_cloud_counts }
 
 pub type Aim = star(Star) | target(Target)
 
@@ -115,9 +117,37 @@ pub proof fn no_hop_relies_on_a_hidden_star(chain: Chain, i: Int, star: Star) {
   claim not seen.is_clouded(star.at)
 }
 
+// The same from her side, in terms of nothing but what she entered and the clouds that she
+// reported.
+pub proof fn a_chain_suits_what_she_entered(
+  chain: Chain,
+  place: Place,
+  horizon: Horizon,
+  scope: Scope,
+  minute: Minute,
+  reported: [Cloud],
+  i: Int,
+  star: Star,
+) {
+  require identical(chain.conditions, Conditions(place, horizon, scope, minute, reported))
+  require 0 <= i < chain.hops.size and relies_on(chain.hops[i], star)
+
+  spec frame = Frame(place, minute)
+  claim star.magnitude <= scope.limit
+  claim frame.altitude(star.at) > horizon.height_toward(frame.azimuth(star.at))
+  claim every cloud in reported {
+    cloud.until <= minute or not star.at.is_within(cloud.radius, cloud.center)
+  }
+
+  no_hop_relies_on_a_hidden_star(chain, i, star)
+  a_live_cloud_counts(chain.conditions.clouds, reported, minute, star.at)
+}
+
 // Whatever her settings, the telescope is never led into the ground, or anywhere by daylight.
 pub proof fn never_aims_at_the_ground_or_by_day(chain: Chain, i: Int) {
   require 0 <= i < chain.hops.size
-  claim chain.conditions.frame.altitude(chain.hops[i].center()) > 0.0
-  claim not chain.conditions.is_daylight
+
+  spec seen = chain.conditions
+  claim Frame(seen.place, seen.minute).altitude(chain.hops[i].center()) > 0.0
+  claim not (sun_altitude(seen.place, seen.minute) > 0.0)
 }

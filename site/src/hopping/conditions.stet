@@ -34,6 +34,10 @@ pub type Conditions {
   pub readonly frame: Frame,
   pub readonly is_daylight: Bool,
 }
+  // What's worked out ahead belongs to this place and this minute.
+  claim identical(@frame, Frame(@place, @minute))
+  claim @is_daylight == (sun_altitude(@place, @minute) > 0.0)
+  claim every cloud in @clouds { @minute < cloud.until }
 
 pub fn Conditions.new(
   place: Place,
@@ -42,6 +46,12 @@ pub fn Conditions.new(
   minute: Minute,
   clouds: [Cloud] = [],
 ) -> Conditions {
+  claim identical(result.place, place) and identical(result.horizon, horizon)
+  claim identical(result.scope, scope) and result.minute == minute
+
+  // It has every cloud whose time isn't up, and no other.
+  claim identical(result.clouds, clouds.filter(cloud => minute < cloud.until))
+
   Conditions {
     place,
     horizon,
@@ -74,4 +84,15 @@ pub fn Conditions.shows(self, star: Star) -> Bool {
 // Whether she sees this star with the telescope aimed at `center`.
 pub fn Conditions.shows_in(self, center: Vector, star: Star) -> Bool {
   @scope.frames(center, star.at) and @shows(star)
+}
+
+pub proof fn a_live_cloud_counts(
+  live_ones: [Cloud],
+  reported: [Cloud],
+  minute: Minute,
+  direction: Vector,
+) {
+  require identical(live_ones, reported.filter(cloud => minute < cloud.until))
+  require not live_ones.any(cloud => cloud.covers(direction))
+  claim every cloud in reported { cloud.until <= minute or not cloud.covers(direction) }
 }
