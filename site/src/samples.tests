@@ -1,7 +1,7 @@
 // Places, times and skies that several tests use.
 import time
 import ./hopping/chain { Chain }
-import ./hopping/conditions { Cloud, Conditions, Limit, Scope }
+import ./hopping/conditions { Cloud, Conditions, Limit, NakedEye, Scope }
 import ./sky/bodies { Star, Target }
 import ./sky/earth { Minute, Place }
 import ./sky/horizon { Horizon }
@@ -21,8 +21,13 @@ pub fn at(text: Str) -> Minute {
 pub fn midnight() -> Minute { at("2027-09-22T23:54") }
 
 // A field 2 degrees wide on the equator, with a limit of magnitude 8 and a horizon 10 degrees high.
-pub fn clear_night(minutes_later: Int = 0, clouds: [Cloud] = [], limit: Limit = 8.0) -> Conditions {
-  scope = Scope { field: 2.0, limit }
+pub fn clear_night(
+  minutes_later: Int = 0,
+  clouds: [Cloud] = [],
+  limit: Limit = 8.0,
+  naked_eye: NakedEye = 3.0,
+) -> Conditions {
+  scope = Scope { field: 2.0, limit, naked_eye }
   Conditions(equator, Horizon.level(10), scope, midnight() + minutes_later, clouds)
 }
 

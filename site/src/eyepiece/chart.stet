@@ -86,6 +86,12 @@ pub fn Leg.new(sky: Sky, hunt: Hunt, orientation: Orientation) -> Leg {
     from.neighbor == from.lens.place(hunt.chain.hops[hunt.step].center())
   }
 
+  // The star that she's told to aim at by eye is within her limit for a first star.
+  claim if result.approach is :aim {
+    result.to.figure.size > 0
+      and result.to.figure[0].star.magnitude <= hunt.chain.conditions.scope.naked_eye
+  }
+
   // She can see the pattern that she's told to look for, and the ringed star in both views.
   claim every dot in result.to.figure { hunt.chain.conditions.shows(dot.star) }
   claim if result.approach is :hop(from) and from.link is some(dot) {

@@ -45,6 +45,11 @@ pub fn Hop.is_visible(self, conditions: Conditions) -> Bool {
   conditions.is_clear(center) and @companions.all(star => conditions.shows_in(center, star))
 }
 
+// Whether she can find this view by eye, without hopping to it.
+pub fn Hop.is_a_way_in(self, conditions: Conditions) -> Bool {
+  @aim is :star(star) and star.magnitude <= conditions.scope.naked_eye
+}
+
 pub fn Hop.follows(self, before: Hop, conditions: Conditions) -> Bool {
   @link is some(star) and conditions.shows_in(before.center(), star)
 }

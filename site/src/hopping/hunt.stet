@@ -19,6 +19,8 @@ pub type Hunt {
   avoided: List<Vector> = [],
 }
   claim @step < @chain.hops.size
+  // She's only told to aim by eye at a star that's bright enough for that.
+  claim if @step == 0 and @retreat is none { @chain.hops[0].is_a_way_in(@chain.conditions) }
 
 pub fn Hunt.start(sky: Sky, conditions: Conditions, target: Target) -> Hunt fails Obstacle {
   claim if succeeds { result.step == 0 and result.is_for(target, conditions) }
@@ -35,16 +37,23 @@ pub fn Hunt.is_at_target(self) -> Bool { @step == @chain.hops.size - 1 }
 pub fn Hunt.advance(edit self) {
   claim identical(@chain, old @chain) and @step == min(old @step + 1, @chain.hops.size - 1)
 
-  if not @is_at_target() { @step += 1 }
-  @retreat = none
+  if @is_at_target() { return }
+  (@step, @retreat) = (@step + 1, none)
 }
 
+// If the view that she began with has gone, the first that's left may be too faint to aim at, so
+// she backs up to it instead.
 pub fn Hunt.step_back(edit self) {
   claim identical(@chain, old @chain) and @step == max(old @step - 1, 0)
 
-  if @step > 0 { @step -= 1 }
-  @retreat = none
+  if @step == 0 { return }
+  has_no_way_in = @step == 1 and not @chain.hops[0].is_a_way_in(@chain.conditions)
+  @retreat = if has_no_way_in { @whereabouts() } else { none }
+  @step -= 1
 }
+
+// Roughly where the telescope is pointing.
+fn Hunt.whereabouts(self) -> Vector { @retreat else @chain.hops[@step].center() }
 
 // She can't find the view that she's looking for, so the new chain keeps away from it. A target's
 // own view can't be avoided, and is approached from another one instead.
@@ -54,8 +63,7 @@ pub fn Hunt.get_lost(edit self, sky: Sky) -> Change fails Obstacle {
 
   doubtful = if @is_at_target() { max(@step - 1, 0) } else { @step }
   @avoided.push(@chain.hops[doubtful].center())
-  @retreat = none
-  @back_up(sky, copy @chain.conditions, copy @chain.hops)
+  @back_up(sky, copy @chain.conditions, copy @chain.hops, @chain.hops[@step].center())
 }
 
 // Carries on under new conditions, changing as little as it can.
@@ -64,6 +72,9 @@ pub fn Hunt.adapt(edit self, sky: Sky, conditions: Conditions) -> Change fails O
 
   if obstacle_at(conditions, @chain.target) is some(obstacle) { fail obstacle }
   hops = @chain.hops.map(hop => redrawn(hop, sky, conditions))
+  if @step == 0 and @retreat is none and not hops[0].is_a_way_in(conditions) {
+    return @back_up(sky, conditions, hops, @whereabouts())
+  }
 
   // In the middle of a hop, she still needs the view that she's leaving.
   needed = if @retreat is none { max(@step - 1, 0) } else { @step }
@@ -74,23 +85,30 @@ pub fn Hunt.adapt(edit self, sky: Sky, conditions: Conditions) -> Change fails O
   }
 
   so_far = hops[..@step + 1]
-  if unbroken_from(so_far, conditions) > needed { return @back_up(sky, conditions, hops) }
+  if unbroken_from(so_far, conditions) > needed {
+    return @back_up(sky, conditions, hops, @whereabouts())
+  }
+
   @follow(plan(sky, conditions, @chain.target, so_far, @avoided), copy @retreat, :rerouted)
 }
 
 // Goes back to the last view that she recognized and can still see, and on from there.
-fn Hunt.back_up(edit self, sky: Sky, conditions: Conditions, hops: [Hop]) -> Change fails Obstacle {
+fn Hunt.back_up(edit self, sky: Sky, conditions: Conditions, hops: [Hop], from: Vector) -> Change
+    fails Obstacle {
   require @step < hops.size
   claim if succeeds { @is_for(old @chain.target, conditions) } else { identical(self, old self) }
   claim if succeeds { result is :backed_up | :started_over }
 
   last_seen = hops[..@step].find_last_where(hop => hop.is_visible(conditions)) else -1
   route = plan(sky, conditions, @chain.target, hops[..last_seen + 1], @avoided)
-  @follow(route, @retreat else hops[@step].center(), :backed_up)
+  @follow(route, from, :backed_up)
 }
 
 fn Hunt.follow(edit self, route: Route, retreat: Vector?, change: Change) -> Change {
   require route.kept < route.chain.hops.size
+  proved require route.chain.hops[0].is_a_way_in(route.chain.conditions)
+    or route.kept > 1
+    or (route.kept == 1 and retreat is not none)
 
   if route.kept == 0 {
     self = Hunt { chain: route.chain, avoided: @avoided }

@@ -1,5 +1,6 @@
 import /site/src/samples { clear_night, cloud_at, equator, midnight, names, smudge, two_ways }
 import /site/src/sky/horizon { Horizon }
+import /site/src/sky/sphere { toward }
 import ./conditions { Cloud, Scope }
 
 // The chain is Alpha, Fork, South and then the Smudge.
@@ -54,6 +55,31 @@ test "a view that sets behind her is dropped, and she carries on" {
   var hunt = hunt_at(2)
   expect hunt.adapt(two_ways(), clear_night(321)) == :unchanged
   expect sought(hunt) == "South" and names(hunt.chain) == ["Fork", "South", "Smudge"]
+}
+
+test "stepping back to a first view that's too faint to aim at backs her up to it" {
+  var hunt = hunt_at(2)
+  _ = hunt.adapt(two_ways(), clear_night(321))
+  hunt.step_back()
+  expect sought(hunt) == "Fork" and hunt.retreat == toward(3.2, -0.3)
+  expect hunt.adapt(two_ways(), clear_night(321)) == :unchanged
+}
+
+test "a chain begins at a star that's within her own limit for the first" {
+  expect sought(Hunt.start(two_ways(), clear_night(naked_eye: 2.0), smudge())) == "Alpha"
+  expect sought(Hunt.start(two_ways(), clear_night(naked_eye: 4.0), smudge())) == "South"
+  expect Hunt.start(two_ways(), clear_night(naked_eye: 1.9), smudge()) fails Obstacle.no_chain
+}
+
+test "a brighter limit for the first star starts her again, unless she's past it" {
+  var hunt = Hunt.start(two_ways(), clear_night(naked_eye: 4.0), smudge())
+  var past_it = copy hunt
+  expect hunt.adapt(two_ways(), clear_night()) == :started_over and sought(hunt) == "Alpha"
+
+  past_it.advance()
+  expect past_it.adapt(two_ways(), clear_night()) == :unchanged
+  past_it.step_back()
+  expect sought(past_it) == "South" and past_it.retreat == smudge().at
 }
 
 test "a brighter limit takes faint stars out of a pattern, and keeps the chain" {

@@ -29,6 +29,17 @@ pub fn plan(
       and result.kept < result.chain.hops.size
   }
 
+  // It either carries on from all of the trail that's unbroken, or begins where she can aim by eye.
+  claim if succeeds {
+    if result.kept == 0 {
+      result.chain.hops[0].is_a_way_in(conditions)
+    } else {
+      result.kept == trail.size - unbroken_from(trail, conditions) and every i in 0..result.kept {
+        identical(result.chain.hops[i], trail[trail.size - result.kept + i])
+      }
+    }
+  }
+
   // She's never sent after a target that will have set by the time that she gets there.
   claim if succeeds {
     conditions.is_up_in((result.chain.hops.size - result.kept) * minutes_per_hop, target.at)
@@ -49,6 +60,7 @@ pub fn plan(
     fail Obstacle.sets_too_soon
   }
 
+  if not is_resumed and not hops[0].is_a_way_in(conditions) { panic("the first star is too faint") }
   Route { chain: Chain.checked(hops, conditions) else panic("the search broke a rule"), kept }
 }
 

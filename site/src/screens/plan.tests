@@ -27,6 +27,15 @@ const catalog_text = """
   Polar, 150, 85, 11, galaxy
   """
 
+const trail_text = """
+  name, ra, dec, mag, type
+  Herald, 96.5, 0, 1
+  , 97.5, 0, 7
+  , 98.5, 0, 7
+  , 99.5, 0, 7
+  End, 100.5, 0, 9, galaxy
+  """
+
 fn open_on_the_equator() -> BrowserTab {
   tab = open_blank_tab()
   tab.store(:local, "settings", `{"place":{"latitude":0,"longitude":-135}}`)
@@ -87,6 +96,21 @@ test "a brighter limit in the middle of a hunt takes away the star that it relie
   enter(tab, "Faintest star", "8.9")
   tab.click("Guide")
   expect text_of(tab, ".news") == "No chain of stars leads to Second just now. On to Early."
+}
+
+// Herald sets at 10:11, and the next view at 10:19.
+test "once her first star has set, the previous step doesn't ask her to aim at a faint one" {
+  tab = open_on_the_equator()
+  tab.store(:local, "catalog", json.fill(`{"text":?,"is_in_use":true}`, trail_text))
+  tab.store(:local, "logbook", `{"wanted":["End"]}`)
+  tab.click("Start with End")
+  for _ in 0..2 { tab.click("I see it") }
+  expect text_of(tab, ".directions .eyebrow") == "End · Hop 2 of 2"
+  wait(72m)
+  tab.click("Previous step")
+  expect text_of(tab, ".directions .eyebrow") == "End · Backing up"
+  expect text_of(tab, ".directions h2") == "Back up toward 12 o'clock, three quarters of a field."
+  expect tab.is_disabled("Previous step")
 }
 
 test "a tree in the west leaves no time for the lowest target" {
