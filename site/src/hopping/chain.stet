@@ -5,6 +5,8 @@ import /site/src/sky/horizon { Horizon }
 import /site/src/sky/sphere { Vector }
 import ./conditions { Cloud, Conditions, Scope, a_live_cloud_counts }
 
+const minutes_per_view = 1
+
 pub type Aim = star(Star) | target(Target)
 
 // One view through the eyepiece. Its companions make a pattern with what it's aimed at, and its
@@ -81,6 +83,18 @@ pub fn Chain.checked(hops: [Hop], conditions: Conditions) -> Chain? {
   :target(target) = (try hops.last()).aim else return none
   if unbroken_from(hops, conditions) > 0 { return none }
   Chain { hops, target, conditions }
+}
+
+// Whether the target stays up while she finds the view at `step`, and each one after it.
+pub fn Chain.has_time_from(self, step: Int) -> Bool {
+  claim result == @outlasts(@hops.size - step)
+
+  @conditions.stays_up((@hops.size - step) * minutes_per_view, @target.at)
+}
+
+// Whether the target is above her horizon now, and at each of the next `minutes`.
+pub spec fn Chain.outlasts(self, minutes: Int) -> Bool {
+  @conditions.is_up_through(@conditions.minute + minutes, @target.at)
 }
 
 // Where the last unbroken run of these hops begins. That's their size if the last can't be seen.

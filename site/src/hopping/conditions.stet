@@ -69,6 +69,23 @@ pub fn Conditions.is_up_in(self, minutes: Int, direction: Vector) -> Bool {
   @horizon.is_below(direction, Frame(@place, @minute + minutes))
 }
 
+// Whether it's up now, and at each of the next `minutes`. A tree may hide it for just a few.
+pub fn Conditions.stays_up(self, minutes: Int, direction: Vector) -> Bool {
+  claim result == @is_up_through(@minute + minutes, direction)
+
+  for minute in @minute..=@minute + minutes {
+    if not @horizon.is_below(direction, Frame(@place, minute)) { return false }
+  }
+
+  true
+}
+
+pub spec fn Conditions.is_up_through(self, last: Int, direction: Vector) -> Bool {
+  every minute: Minute {
+    if @minute <= minute <= last { @horizon.is_below(direction, Frame(@place, minute)) }
+  }
+}
+
 pub fn Conditions.is_clouded(self, direction: Vector) -> Bool {
   @clouds.any(cloud => cloud.covers(direction))
 }

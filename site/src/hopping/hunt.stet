@@ -21,6 +21,9 @@ pub type Hunt {
   claim @step < @chain.hops.size
   // She's only told to aim by eye at a star that's bright enough for that.
   claim if @step == 0 and @retreat is none { @chain.hops[0].is_a_way_in(@chain.conditions) }
+  // However long she has had this chain, its target stays up for a minute for each view that's
+  // left.
+  claim @chain.outlasts(@chain.hops.size - @step)
 
 pub fn Hunt.start(sky: Sky, conditions: Conditions, target: Target) -> Hunt fails Obstacle {
   claim if succeeds { result.step == 0 and result.is_for(target, conditions) }
@@ -41,12 +44,21 @@ pub fn Hunt.advance(edit self) {
   (@step, @retreat) = (@step + 1, none)
 }
 
+// A step can't be taken back once there's no time to take it again.
+pub fn Hunt.can_step_back(self) -> Bool { @step > 0 and @chain.has_time_from(@step - 1) }
+
 // If the view that she began with has gone, the first that's left may be too faint to aim at, so
 // she backs up to it instead.
 pub fn Hunt.step_back(edit self) {
-  claim identical(@chain, old @chain) and @step == max(old @step - 1, 0)
+  claim identical(@chain, old @chain)
+  claim @step
+    == if old @step > 0 and @chain.outlasts(@chain.hops.size - old @step + 1) {
+      old @step - 1
+    } else {
+      old @step
+    }
 
-  if @step == 0 { return }
+  if not @can_step_back() { return }
   has_no_way_in = @step == 1 and not @chain.hops[0].is_a_way_in(@chain.conditions)
   @retreat = if has_no_way_in { @whereabouts() } else { none }
   @step -= 1
@@ -80,6 +92,7 @@ pub fn Hunt.adapt(edit self, sky: Sky, conditions: Conditions) -> Change fails O
   needed = if @retreat is none { max(@step - 1, 0) } else { @step }
   first = unbroken_from(hops, conditions)
   if first <= needed and Chain.checked(hops[first..], conditions) is some(chain) {
+    if not chain.has_time_from(@step - first) { fail Obstacle.sets_too_soon }
     self = Hunt { ..self, chain, step: @step - first }
     return :unchanged
   }
@@ -106,6 +119,7 @@ fn Hunt.back_up(edit self, sky: Sky, conditions: Conditions, hops: [Hop], from: 
 
 fn Hunt.follow(edit self, route: Route, retreat: Vector?, change: Change) -> Change {
   require route.kept < route.chain.hops.size
+  proved require route.chain.outlasts(route.chain.hops.size - max(route.kept - 1, 0))
   proved require route.chain.hops[0].is_a_way_in(route.chain.conditions)
     or route.kept > 1
     or (route.kept == 1 and retreat is not none)

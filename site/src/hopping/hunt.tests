@@ -1,4 +1,6 @@
-import /site/src/samples { clear_night, cloud_at, equator, midnight, names, smudge, two_ways }
+import /site/src/samples {
+  clear_night, cloud_at, equator, midnight, names, smudge, star_at, target_at, two_ways,
+}
 import /site/src/sky/horizon { Horizon }
 import /site/src/sky/sphere { toward }
 import ./conditions { Cloud, Scope }
@@ -80,6 +82,32 @@ test "a brighter limit for the first star starts her again, unless she's past it
   expect past_it.adapt(two_ways(), clear_night()) == :unchanged
   past_it.step_back()
   expect sought(past_it) == "South" and past_it.retreat == smudge().at
+}
+
+// This chain runs west, so its target sets first, after 318 minutes. It has four views.
+fn westward_at(step: Size) -> (Sky, Hunt) {
+  stars = List.filled_by(6, i => star_at(4.4 - 0.8 * F64(i), 0.0, if i == 0 { 2.0 } else { 6.0 }))
+  sky = Sky(stars, [])
+  var hunt = Hunt.start(sky, clear_night(), target_at(-0.4, 0.0))
+  for _ in 0..step { hunt.advance() }
+  (sky, hunt)
+}
+
+test "a chain is kept only while there's a minute for each view that's left" {
+  (step, last_minute) = each((0, 313), (1, 314), (3, 316))
+  var (sky, hunt) = westward_at(step)
+  expect hunt.chain.hops.size == 4
+  expect hunt.adapt(sky, clear_night(last_minute)) == :unchanged
+  expect hunt.adapt(sky, clear_night(last_minute + 1)) fails Obstacle.sets_too_soon
+}
+
+test "a step can't be taken back when there's no time to take it again" {
+  var (sky, hunt) = westward_at(3)
+  _ = hunt.adapt(sky, clear_night(315))
+  hunt.step_back()
+  expect hunt.step == 2 and not hunt.can_step_back()
+  hunt.step_back()
+  expect hunt.step == 2
 }
 
 test "a brighter limit takes faint stars out of a pattern, and keeps the chain" {

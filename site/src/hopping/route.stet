@@ -7,8 +7,6 @@ import ./conditions { Conditions }
 import ./pattern { compose }
 import ./search { Path, Request, find_path }
 
-pub const minutes_per_hop = 1
-
 pub type Obstacle = daylight | below_horizon | clouded | sets_too_soon | no_chain
 
 // The first `kept` views of the chain are ones that she already had.
@@ -42,7 +40,7 @@ pub fn plan(
 
   // She's never sent after a target that will have set by the time that she gets there.
   claim if succeeds {
-    conditions.is_up_in((result.chain.hops.size - result.kept) * minutes_per_hop, target.at)
+    result.chain.outlasts(result.chain.hops.size - max(result.kept - 1, 0))
   }
 
   if obstacle_at(conditions, target) is some(obstacle) { fail obstacle }
@@ -56,12 +54,10 @@ pub fn plan(
   kept = if is_resumed { usable.size } else { 0 }
   hops.push(compose(sky, conditions, :target(target), path.last_link))
 
-  if not conditions.is_up_in((hops.size - kept) * minutes_per_hop, target.at) {
-    fail Obstacle.sets_too_soon
-  }
-
+  chain = Chain.checked(hops, conditions) else panic("the search broke a rule")
   if not is_resumed and not hops[0].is_a_way_in(conditions) { panic("the first star is too faint") }
-  Route { chain: Chain.checked(hops, conditions) else panic("the search broke a rule"), kept }
+  if not chain.has_time_from(max(kept - 1, 0)) { fail Obstacle.sets_too_soon }
+  Route { chain, kept }
 }
 
 pub fn obstacle_at(conditions: Conditions, target: Target) -> Obstacle? {

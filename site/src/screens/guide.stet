@@ -128,7 +128,7 @@ view Answers(hunt: Hunt) {
     <button on.click={session.meet_cloud()}><Icon name={icons.cloud}/>"Clouds"</button>
   </div>
   <div class="detours">
-    <button class="ghost" disabled={hunt.step == 0} on.click={session.step_back()}>
+    <button class="ghost" disabled={not hunt.can_step_back()} on.click={session.step_back()}>
       <Icon name={icons.undo_2}/>"Previous step"
     </button>
     <button class="ghost" on.click={session.skip()}>

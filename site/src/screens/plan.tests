@@ -82,8 +82,10 @@ test "if she lingers until the target sets, she's warned, and then led to the ne
   expect tab.count(css(".hurry")) == 0
   wait(40m + 10s)
   expect text_of(tab, ".hurry") == "It sets in 3 minutes."
-  wait(3m)
-  expect text_of(tab, ".news") == "Early is below your horizon. On to Second."
+
+  // Its two views take two minutes.
+  wait(1m)
+  expect text_of(tab, ".news") == "Early will set before you can reach it. On to Second."
   expect tab.has_text(css(".directions"), "Aim the telescope at Herald")
 }
 
