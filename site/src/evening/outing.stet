@@ -89,7 +89,7 @@ pub fn Outing.skip(edit self, sky: Sky, now: Situation) {
 
 pub fn Outing.get_lost(edit self, sky: Sky, now: Situation) {
   var hunt = @hunt else return
-  change = hunt.get_lost(sky) catch _ {
+  change = hunt.get_lost(sky, @conditions(now.conditions)) catch _ {
     name = hunt.chain.target.name
     @put_off[name] = now.conditions.minute + put_off_minutes
     return @move_on(sky, now, "There's no other way to {name} just now.")

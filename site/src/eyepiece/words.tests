@@ -42,7 +42,7 @@ test "the last hop names the target" {
 test "backing up is the opposite way to the hop that she lost" {
   var hunt = hunt_at(2)
   expect said(hunt).starts_with("Move toward 9 o'clock")
-  _ = hunt.get_lost(two_ways())
+  _ = hunt.get_lost(two_ways(), clear_night(120))
   expect said(hunt).starts_with("Back up toward 3 o'clock, three quarters of a field.")
 }
 

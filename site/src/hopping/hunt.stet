@@ -2,10 +2,10 @@
 import /site/src/sky/bodies { Target }
 import /site/src/sky/sky { Sky }
 import /site/src/sky/sphere { Vector }
-import ./chain { Chain, Hop, unbroken_from }
+import ./chain { Aim, Chain, Hop, is_chain, unbroken_from }
 import ./conditions { Conditions }
 import ./pattern { compose }
-import ./route { Obstacle, Route, obstacle_at, plan }
+import ./route { Obstacle, Route, keeps_away, obstacle_at, plan }
 
 // How a hunt had to change.
 pub type Change = unchanged | rerouted | backed_up | started_over
@@ -16,7 +16,8 @@ pub type Hunt {
   pub readonly step: Size = 0,
   // While she's backing up to that view, this is where she's coming from.
   pub readonly retreat: Vector? = none,
-  avoided: List<Vector> = [],
+  // These are the places where she has been lost.
+  pub readonly avoided: List<Vector> = [],
 }
   claim @step < @chain.hops.size
   // She's only told to aim by eye at a star that's bright enough for that.
@@ -35,10 +36,38 @@ pub spec fn Hunt.is_for(self, target: Target, conditions: Conditions) -> Bool {
   identical(@chain.target, target) and identical(@chain.conditions, conditions)
 }
 
+// Whether she has recognized the view that's aimed like this. She has, if she's backing up to it.
+spec fn Hunt.knows(self, aim: Aim) -> Bool {
+  any i in 0..@known_views() { identical(@chain.hops[i].aim, aim) }
+}
+
+spec fn Hunt.known_views(self) -> Int {
+  if @retreat is none { @step } else { @step + 1 }
+}
+
+// What each kind of change promises her, when the hunt was `before`.
+pub spec fn Hunt.comes_from(self, before: Hunt, change: Change) -> Bool {
+  sought = @chain.hops[@step].aim
+  is_on_the_same_step =
+    identical(sought, before.chain.hops[before.step].aim) and identical(@retreat, before.retreat)
+
+  // No view counts as one that she knows unless it already did.
+  (every i in 0..@known_views() { before.knows(@chain.hops[i].aim) }) and match change {
+    :unchanged =>
+      is_on_the_same_step and @chain.hops.size - @step == before.chain.hops.size - before.step
+    :rerouted => is_on_the_same_step and keeps_away(@chain, @step + 1, @avoided)
+    :backed_up => @retreat is not none
+      and (any i in 0..before.step { identical(before.chain.hops[i].aim, sought) })
+      and keeps_away(@chain, @step + 1, @avoided)
+    :started_over => @step == 0 and @retreat is none and keeps_away(@chain, 0, @avoided)
+  }
+}
+
 pub fn Hunt.is_at_target(self) -> Bool { @step == @chain.hops.size - 1 }
 
 pub fn Hunt.advance(edit self) {
   claim identical(@chain, old @chain) and @step == min(old @step + 1, @chain.hops.size - 1)
+  claim identical(@avoided, old @avoided)
 
   if @is_at_target() { return }
   (@step, @retreat) = (@step + 1, none)
@@ -50,7 +79,8 @@ pub fn Hunt.can_step_back(self) -> Bool { @step > 0 and @chain.has_time_from(@st
 // If the view that she began with has gone, the first that's left may be too faint to aim at, so
 // she backs up to it instead.
 pub fn Hunt.step_back(edit self) {
-  claim identical(@chain, old @chain)
+  claim identical(@chain, old @chain) and identical(@avoided, old @avoided)
+  claim @known_views() <= (old self).known_views()
   claim @step
     == if old @step > 0 and @chain.outlasts(@chain.hops.size - old @step + 1) {
       old @step - 1
@@ -69,21 +99,41 @@ fn Hunt.whereabouts(self) -> Vector { @retreat else @chain.hops[@step].center() 
 
 // She can't find the view that she's looking for, so the new chain keeps away from it. A target's
 // own view can't be avoided, and is approached from another one instead.
-pub fn Hunt.get_lost(edit self, sky: Sky) -> Change fails Obstacle {
-  claim @is_for(old @chain.target, old @chain.conditions)
+pub fn Hunt.get_lost(edit self, sky: Sky, conditions: Conditions) -> Change fails Obstacle {
+  claim if succeeds {
+    @is_for(old @chain.target, conditions) and @comes_from(old self, result)
+  }
+
   claim if succeeds { result is :backed_up | :started_over }
+
+  // The place is added to those that every later chain of this hunt keeps away from.
+  spec lost_at = old @chain.hops[max(min(@step, @chain.hops.size - 2), 0)].center()
+  claim identical(@avoided, old @avoided + [lost_at])
 
   doubtful = if @is_at_target() { max(@step - 1, 0) } else { @step }
   @avoided.push(@chain.hops[doubtful].center())
-  @back_up(sky, copy @chain.conditions, copy @chain.hops, @chain.hops[@step].center())
+  @back_up(sky, conditions, @redrawn_hops(sky, conditions), @chain.hops[@step].center())
 }
 
 // Carries on under new conditions, changing as little as it can.
 pub fn Hunt.adapt(edit self, sky: Sky, conditions: Conditions) -> Change fails Obstacle {
-  claim if succeeds { @is_for(old @chain.target, conditions) }
+  claim if succeeds {
+    @is_for(old @chain.target, conditions) and @comes_from(old self, result)
+  }
+
+  claim identical(@avoided, old @avoided)
+
+  // A chain that's still good in every way is never taken from her.
+  spec is_still_good = is_chain(old @chain.hops, old @chain.target, conditions)
+    and old @chain.hops[0].is_a_way_in(conditions)
+    and conditions.is_up_through(
+      conditions.minute + old @chain.hops.size - old @step,
+      old @chain.target.at,
+    )
+  claim if is_still_good { succeeds and result == :unchanged }
 
   if obstacle_at(conditions, @chain.target) is some(obstacle) { fail obstacle }
-  hops = @chain.hops.map(hop => redrawn(hop, sky, conditions))
+  hops = @redrawn_hops(sky, conditions)
   if @step == 0 and @retreat is none and not hops[0].is_a_way_in(conditions) {
     return @back_up(sky, conditions, hops, @whereabouts())
   }
@@ -108,9 +158,12 @@ pub fn Hunt.adapt(edit self, sky: Sky, conditions: Conditions) -> Change fails O
 // Goes back to the last view that she recognized and can still see, and on from there.
 fn Hunt.back_up(edit self, sky: Sky, conditions: Conditions, hops: [Hop], from: Vector) -> Change
     fails Obstacle {
-  require @step < hops.size
+  proved require @has_the_aims_of(hops)
+  claim identical(@avoided, old @avoided)
   claim if succeeds { @is_for(old @chain.target, conditions) } else { identical(self, old self) }
-  claim if succeeds { result is :backed_up | :started_over }
+  claim if succeeds {
+    result is :backed_up | :started_over and @comes_from(old self, result)
+  }
 
   last_seen = hops[..@step].find_last_where(hop => hop.is_visible(conditions)) else -1
   route = plan(sky, conditions, @chain.target, hops[..last_seen + 1], @avoided)
@@ -133,9 +186,24 @@ fn Hunt.follow(edit self, route: Route, retreat: Vector?, change: Change) -> Cha
   change
 }
 
+fn Hunt.redrawn_hops(self, sky: Sky, conditions: Conditions) -> List<Hop> {
+  claim @has_the_aims_of(result)
+  claim if every hop in @chain.hops { hop.is_visible(conditions) } {
+    identical(result, @chain.hops)
+  }
+
+  @chain.hops.map(hop => redrawn(hop, sky, conditions))
+}
+
+spec fn Hunt.has_the_aims_of(self, hops: [Hop]) -> Bool {
+  hops.size == @chain.hops.size
+    and every i in 0..hops.size { identical(hops[i].aim, @chain.hops[i].aim) }
+}
+
 // A view that has lost a star of its pattern can often make another from those that are left.
 fn redrawn(hop: Hop, sky: Sky, conditions: Conditions) -> Hop {
   claim identical(result.aim, hop.aim)
+  claim if hop.is_visible(conditions) { identical(result, hop) }
 
   if hop.is_visible(conditions) { return hop }
   keeps_link = hop.link is some(star) and conditions.shows_in(hop.center(), star)

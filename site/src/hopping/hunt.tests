@@ -16,7 +16,7 @@ fn sought(hunt: Hunt) -> Text { names(hunt.chain)[hunt.step] }
 
 test "lost on the way, she backs up one view and goes on by another" {
   var hunt = hunt_at(2)
-  expect hunt.get_lost(two_ways()) == :backed_up
+  expect hunt.get_lost(two_ways(), clear_night()) == :backed_up
   expect sought(hunt) == "Fork" and hunt.retreat is not none
   expect names(hunt.chain) == ["Alpha", "Fork", "Near", "Far", "Smudge"]
   hunt.advance()
@@ -25,14 +25,28 @@ test "lost on the way, she backs up one view and goes on by another" {
 
 test "lost on the last hop, she backs up and comes at the target from another view" {
   var hunt = hunt_at(3)
-  expect hunt.get_lost(two_ways()) == :backed_up
+  expect hunt.get_lost(two_ways(), clear_night()) == :backed_up
   expect sought(hunt) == "South"
   expect names(hunt.chain) == ["Alpha", "Fork", "South", "Far", "Smudge"]
 }
 
+test "lost again, she keeps away from both places" {
+  var hunt = hunt_at(2)
+  _ = hunt.get_lost(two_ways(), clear_night())
+  hunt.advance()
+  expect hunt.get_lost(two_ways(), clear_night()) == :backed_up
+  expect names(hunt.chain) == ["Alpha", "Fork", "North", "Corner", "Smudge"]
+}
+
+test "she backs up past a view that a cloud has hidden since" {
+  var hunt = hunt_at(3)
+  expect hunt.get_lost(two_ways(), clear_night(0, [cloud_at(3.2, -0.3, 0.3)])) == :backed_up
+  expect sought(hunt) == "Fork" and hunt.retreat == smudge().at
+}
+
 test "with no other first star, being lost at the start ends the hunt" {
   var hunt = hunt_at(0)
-  expect hunt.get_lost(two_ways()) fails Obstacle.no_chain
+  expect hunt.get_lost(two_ways(), clear_night()) fails Obstacle.no_chain
 }
 
 test "a cloud ahead changes the route, and leaves her on the same hop" {
@@ -146,7 +160,7 @@ test "whatever happens, she's only sent back to a view that she knew, and never 
 
     conditions = Conditions(equator, Horizon.level(10), Scope { limit }, minute, clouds)
     change = (if event == :lost {
-      hunt.get_lost(invented)
+      hunt.get_lost(invented, conditions)
     } else {
       hunt.adapt(invented, conditions)
     }) catch _ {

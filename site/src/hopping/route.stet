@@ -38,6 +38,8 @@ pub fn plan(
     }
   }
 
+  claim if succeeds { keeps_away(result.chain, result.kept, avoided) }
+
   // She's never sent after a target that will have set by the time that she gets there.
   claim if succeeds {
     result.chain.outlasts(result.chain.hops.size - max(result.kept - 1, 0))
@@ -56,8 +58,33 @@ pub fn plan(
 
   chain = Chain.checked(hops, conditions) else panic("the search broke a rule")
   if not is_resumed and not hops[0].is_a_way_in(conditions) { panic("the first star is too faint") }
+  if strays(chain, kept, request) { panic("the search went where she was lost") }
   if not chain.has_time_from(max(kept - 1, 0)) { fail Obstacle.sets_too_soon }
   Route { chain, kept }
+}
+
+// Whether the views from `first` on are all centered over a quarter of a field from these places.
+// So is the view that the last hop leaves from, even if it's an earlier one. The target's own may
+// not be.
+pub spec fn keeps_away(chain: Chain, first: Int, places: [Vector]) -> Bool {
+  every i in 0..chain.hops.size - 1 {
+    if i >= first or i == chain.hops.size - 2 {
+      every place in places {
+        not chain.hops[i].center().is_within(chain.conditions.scope.radius() / 2.0, place)
+      }
+    }
+  }
+}
+
+fn strays(chain: Chain, first: Size, request: Request) -> Bool {
+  claim result == not keeps_away(chain, first, request.avoided)
+
+  for i in 0..chain.hops.size - 1 {
+    if i < min(first, chain.hops.size - 2) { continue }
+    if request.avoids(chain.hops[i].center(), chain.conditions) { return true }
+  }
+
+  false
 }
 
 pub fn obstacle_at(conditions: Conditions, target: Target) -> Obstacle? {
