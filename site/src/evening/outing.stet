@@ -30,6 +30,46 @@ pub fn Outing.conditions(self, clear: Conditions) -> Conditions {
   Conditions(clear.place, clear.horizon, clear.scope, clear.minute, @clouds)
 }
 
+// Whether any chain that she has was checked as things are now, and not as they were.
+spec fn Outing.is_current(self, now: Situation) -> Bool {
+  if @hunt is some(hunt) {
+    seen = hunt.chain.conditions
+    identical(seen.place, now.conditions.place)
+      and identical(seen.horizon, now.conditions.horizon)
+      and identical(seen.scope, now.conditions.scope)
+      and seen.minute == now.conditions.minute
+      and identical(seen.clouds, @clouds.filter(cloud => seen.minute < cloud.until))
+  } else {
+    true
+  }
+}
+
+// Whether she's on the hunt that she was on, changed only as a hunt may be, or has moved on from
+// it.
+spec fn Outing.carries_on_from(self, before: Hunt?, sky: Sky, now: Situation) -> Bool {
+  earlier = before else return @hunt is none
+  @has_moved_on_from(earlier.chain.target, sky, now)
+    or (@hunt is some(hunt)
+      and identical(hunt.chain.target, earlier.chain.target)
+      and hunt.avoided.size >= earlier.avoided.size
+      and identical(hunt.avoided[..earlier.avoided.size], earlier.avoided)
+      and any change: Change { hunt.comes_from(earlier, change) })
+}
+
+// Whether she's at the start of a hunt for another target, or else no other can be reached.
+spec fn Outing.has_moved_on_from(self, left: Target, sky: Sky, now: Situation) -> Bool {
+  if @hunt is some(hunt) {
+    hunt.chain.target.name != left.name and hunt.step == 0 and hunt.retreat is none
+  } else {
+    every target in now.candidates { target.name == left.name or @rules_out(target, sky, now) }
+  }
+}
+
+spec fn Outing.rules_out(self, target: Target, sky: Sky, now: Situation) -> Bool {
+  @puts_off(target, now.conditions.minute)
+    or Hunt.start(sky, @conditions(now.conditions), target) fails
+}
+
 // Until when each target has been put off, or will be under a cloud.
 pub fn Outing.waits(self, targets: [Target]) -> Map<Text, Minute> {
   var waits = @put_off
@@ -45,6 +85,14 @@ pub fn Outing.waits(self, targets: [Target]) -> Map<Text, Minute> {
 // A target that she picks herself is tried even if it was put off. If it can't be reached, any hunt
 // that's under way goes on.
 pub fn Outing.begin(edit self, sky: Sky, now: Situation, target: Target) fails Obstacle {
+  claim if succeeds {
+    @is_current(now) and identical(@hunt?.chain.target, some(target))
+  } else {
+    identical(self, old self)
+  }
+
+  claim identical(@clouds, old @clouds)
+
   @hunt = Hunt.start(sky, @conditions(now.conditions), target)
   _ = @put_off.swap_remove(target.name)
   @finished = none
@@ -54,40 +102,65 @@ pub fn Outing.begin(edit self, sky: Sky, now: Situation, target: Target) fails O
 // A hunt for the first candidate that has a chain now.
 pub fn Outing.next_hunt(self, sky: Sky, now: Situation) -> Hunt? {
   claim if result is some(hunt) {
-    identical(hunt.chain.conditions, @conditions(now.conditions))
+    hunt.step == 0 and hunt.retreat is none and any target in now.candidates {
+      hunt.is_for(target, @conditions(now.conditions))
+        and not @puts_off(target, now.conditions.minute)
+    }
+  } else {
+    every target in now.candidates { @rules_out(target, sky, now) }
   }
 
   for target in now.candidates {
-    if @put_off.get(target.name) is some(until) and now.conditions.minute < until { continue }
+    if @puts_off(target, now.conditions.minute) { continue }
     return Hunt.start(sky, @conditions(now.conditions), target) catch _ { continue }
   }
 
   none
 }
 
+fn Outing.puts_off(self, target: Target, minute: Minute) -> Bool {
+  @put_off.get(target.name) is some(until) and minute < until
+}
+
 pub fn Outing.advance(edit self) {
+  claim identical(@hunt?.chain, old @hunt?.chain) and identical(@clouds, old @clouds)
+
   if edit @hunt is some(hunt) { hunt.advance() }
   @news = ""
 }
 
 pub fn Outing.step_back(edit self) {
+  claim identical(@hunt?.chain, old @hunt?.chain) and identical(@clouds, old @clouds)
+
   if edit @hunt is some(hunt) { hunt.step_back() }
   @news = ""
 }
 
 pub fn Outing.finish(edit self) {
+  claim @hunt is none and identical(@clouds, old @clouds)
+
   hunt = @hunt.take() else return
   @news = "You found {hunt.chain.target.name}."
   @finished = hunt
 }
 
 pub fn Outing.skip(edit self, sky: Sky, now: Situation) {
+  claim @is_current(now) and identical(@clouds, old @clouds)
+  claim if old @hunt is some(hunt) { @has_moved_on_from(hunt.chain.target, sky, now) }
+
   name = copy (@hunt else return).chain.target.name
   @put_off[name] = now.conditions.minute + put_off_minutes
   @move_on(sky, now, "{name} is put off for {put_off_minutes} minutes.")
 }
 
 pub fn Outing.get_lost(edit self, sky: Sky, now: Situation) {
+  claim @is_current(now)
+    and @carries_on_from(old @hunt, sky, now)
+    and identical(@clouds, old @clouds)
+
+  // She's never left looking for the view that she couldn't find.
+  claim if @hunt is some(hunt) { hunt.step == 0 or hunt.retreat is not none }
+
   var hunt = @hunt else return
   change = hunt.get_lost(sky, @conditions(now.conditions)) catch _ {
     name = hunt.chain.target.name
@@ -101,6 +174,16 @@ pub fn Outing.get_lost(edit self, sky: Sky, now: Situation) {
 // A cloud is over the view that she's looking for. Each one that she has already met nearby makes
 // this one larger, since they're probably all the same cloud.
 pub fn Outing.meet_cloud(edit self, sky: Sky, now: Situation) {
+  claim @is_current(now)
+    and @carries_on_from(old @hunt, sky, now)
+    and @remembers(old @clouds, now.conditions.minute)
+  claim if old @hunt is some(hunt) {
+    any cloud in @clouds {
+      identical(cloud.center, hunt.chain.hops[hunt.step].center())
+        and cloud.until == now.conditions.minute + cloud_minutes
+    }
+  }
+
   hunt = @hunt else return
   (center, scope) = (hunt.chain.hops[hunt.step].center(), now.conditions.scope)
   nearby = hunt.chain.conditions.clouds.count(cloud => {
@@ -111,13 +194,33 @@ pub fn Outing.meet_cloud(edit self, sky: Sky, now: Situation) {
 }
 
 pub fn Outing.add_cloud(edit self, sky: Sky, now: Situation, center: Vector, radius: F64) {
+  claim @is_current(now)
+    and @carries_on_from(old @hunt, sky, now)
+    and @remembers(old @clouds, now.conditions.minute)
+  claim any cloud in @clouds {
+    identical(cloud.center, center)
+      and identical(cloud.radius, radius)
+      and cloud.until == now.conditions.minute + cloud_minutes
+  }
+
   minute = now.conditions.minute
   @clouds.retain(cloud => minute < cloud.until)
   @clouds.push(Cloud { center, radius, until: minute + cloud_minutes })
   @keep_up(sky, now, "Cloud noted.")
 }
 
+// Whether it has each of these clouds that was reported by this minute, and whose time isn't up.
+spec fn Outing.remembers(self, clouds: [Cloud], minute: Minute) -> Bool {
+  every cloud in clouds {
+    if minute < cloud.until <= minute + cloud_minutes {
+      any kept in @clouds { identical(kept, cloud) }
+    }
+  }
+}
+
 pub fn Outing.clear_clouds(edit self, sky: Sky, now: Situation) {
+  claim @is_current(now) and @carries_on_from(old @hunt, sky, now) and @clouds.is_empty()
+
   @clouds.clear()
   @keep_up(sky, now)
 }
@@ -129,10 +232,11 @@ pub fn Outing.keep_up(
   now: Situation,
   cause: Str = "A star on the way is no longer in sight.",
 ) {
-  // So whatever chain she's left with keeps the rules as things are now, and not as they were.
-  claim if @hunt is some(hunt) {
-    identical(hunt.chain.conditions, @conditions(now.conditions))
-  }
+  claim @is_current(now) and @carries_on_from(old @hunt, sky, now)
+  claim identical(
+    @clouds,
+    (old @clouds).filter(cloud => cloud.until <= now.conditions.minute + cloud_minutes),
+  )
 
   @forget_the_future(now.conditions.minute)
   var hunt = @hunt else return
@@ -152,6 +256,9 @@ fn Outing.forget_the_future(edit self, minute: Minute) {
 }
 
 fn Outing.move_on(edit self, sky: Sky, now: Situation, reason: Str) {
+  claim @is_current(now) and identical(@clouds, old @clouds)
+  claim if old @hunt is some(hunt) { @has_moved_on_from(hunt.chain.target, sky, now) }
+
   left = copy @hunt?.chain.target.name
   others = now.candidates.filter(target => target.name != left)
   @hunt = @next_hunt(sky, Situation { ..now, candidates: others })

@@ -1,4 +1,4 @@
-import /site/src/samples { clear_night, smudge, target_at, two_ways }
+import /site/src/samples { clear_night, names, smudge, target_at, two_ways }
 import /site/src/sky/sphere { toward }
 
 // The Wisp is beside Alpha, so it can be reached when the Smudge can't.
@@ -72,4 +72,11 @@ test "winding the clock back undoes the clouds and the skips that came later" {
   expect outing.clouds.size == 1 and outing.waits([]).size == 1
   outing.keep_up(two_ways(), after(59))
   expect outing.clouds.is_empty() and outing.waits([]).is_empty()
+}
+
+test "being lost goes by the sky as it is now, and not as it was when the chain was made" {
+  var outing = under_way(2)
+  outing.get_lost(two_ways(), after(321))
+  expect outing.hunt?.chain.conditions.minute == after(321).conditions.minute
+  expect names((outing.hunt else panic("no hunt")).chain) == ["Fork", "Near", "Far", "Smudge"]
 }

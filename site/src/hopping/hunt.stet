@@ -27,7 +27,9 @@ pub type Hunt {
   claim @chain.outlasts(@chain.hops.size - @step)
 
 pub fn Hunt.start(sky: Sky, conditions: Conditions, target: Target) -> Hunt fails Obstacle {
-  claim if succeeds { result.step == 0 and result.is_for(target, conditions) }
+  claim if succeeds {
+    result.step == 0 and result.retreat is none and result.is_for(target, conditions)
+  }
 
   Hunt { chain: plan(sky, conditions, target).chain }
 }

@@ -26,6 +26,9 @@ pub live is_guiding = screen.shown == :guide and @outing.hunt is not none
 live clear_sky = Conditions(settings.place, settings.horizon, settings.scope, clock.now)
 pub live conditions = @outing.conditions(@clear_sky)
 
+// An outing is only as current as the last situation that it was given, so this checks the wiring.
+tested claim if @outing.hunt is some(hunt) { hunt.chain.conditions == @conditions }
+
 live prospects = targets.wanted.map(target => {
   Prospect(catalog.sky, clock.night, settings.horizon, settings.scope, target)
 })
