@@ -49,9 +49,21 @@ fn around(place: Place, midnight: Minute) -> Night {
 // The parts of the night in which a direction is above the horizon. A tree can split them, and a
 // night with no darkness has none.
 pub fn Night.spans_up(self, direction: Vector, horizon: Horizon) -> List<Span> {
+  claim @is_up_during(result, direction, horizon)
+
   var spans = List<Span>()
   if @darkness is :midnight_sun { return spans }
   for minute in @span.from..@span.to {
+    invariant every span in spans { span.to <= minute }
+    invariant every i in 0..spans.size {
+      spans[i].from < spans[i].to and every j in 0..i { spans[j].to < spans[i].from }
+    }
+
+    invariant every earlier: Minute {
+      (any span in spans { span.has(earlier) })
+        == (earlier < minute and @shows(direction, horizon, earlier))
+    }
+
     if not horizon.is_below(direction, Frame(@place, minute)) { continue }
     if spans.last()?.to == minute {
       spans[spans.size - 1].to = minute + 1
@@ -61,6 +73,23 @@ pub fn Night.spans_up(self, direction: Vector, horizon: Horizon) -> List<Span> {
   }
 
   spans
+}
+
+// Whether these spans have just the minutes of the night at which a direction is up, in order, and
+// with no break where it doesn't set.
+pub spec fn Night.is_up_during(self, spans: [Span], direction: Vector, horizon: Horizon) -> Bool {
+  (every i in 0..spans.size {
+    spans[i].from < spans[i].to and every j in 0..i { spans[j].to < spans[i].from }
+  })
+    and every minute: Minute {
+      (any span in spans { span.has(minute) }) == @shows(direction, horizon, minute)
+    }
+}
+
+pub spec fn Night.shows(self, direction: Vector, horizon: Horizon, minute: Minute) -> Bool {
+  @darkness is not :midnight_sun
+    and @span.from <= minute < @span.to
+    and horizon.is_below(direction, Frame(@place, minute))
 }
 
 // A direction is highest as it crosses the meridian, or else at one end of the night.
