@@ -48,7 +48,7 @@ pub fn plan(
   if obstacle_at(conditions, target) is some(obstacle) { fail obstacle }
   usable = trail[unbroken_from(trail, conditions)..]
   request = Request { goal: target.at, resume: usable.last()?.key_star(), avoided }
-  path = find_path(sky, conditions, request) else fail Obstacle.no_chain
+  path = find_path(sky, conditions, request) catch _ { fail Obstacle.no_chain }
 
   is_resumed = request.resume?.id == path.waypoints[0].star.id
   var hops = compose_all(sky, conditions, path)

@@ -6,6 +6,7 @@ import /site/src/sky/sky { Sky }
 import /site/src/sky/sphere { Vector, cos }
 import ./conditions { Conditions }
 import ./pattern { reach }
+import ./pocket { Pocket, pocket_around }
 
 // A search gives up when it has looked at this many stars, so that the page never hangs.
 const patience = 3_000_000
@@ -23,7 +24,14 @@ pub data Path { waypoints: List<Waypoint>, last_link: Star }
 // places in `avoided`, where she has been lost.
 pub data Request { goal: Vector, resume: Star? = none, avoided: List<Vector> = [] }
 
-pub fn find_path(sky: Sky, conditions: Conditions, request: Request) -> Path? {
+// Why there's no path: there can't be one, or none was found after this much effort.
+pub type DeadEnd = cut_off(Pocket) | gave_up(effort: Int)
+
+pub fn find_path(sky: Sky, conditions: Conditions, request: Request) -> Path fails DeadEnd {
+  if pocket_around(sky, conditions, request.goal, request.resume) is some(found) {
+    fail DeadEnd.cut_off(found)
+  }
+
   // Twenty stars to a field are plenty, so fainter ones are only tried if those won't do.
   limit = conditions.scope.limit
   around_goal = sky.brightest(request.goal, conditions.scope.field, limit, 80)
@@ -32,7 +40,7 @@ pub fn find_path(sky: Sky, conditions: Conditions, request: Request) -> Path? {
   var easy = Search { conditions, request, depth, spare: minutes_to_spare }
   if easy.run(sky) is some(path) { return path }
   var thorough = Search { conditions, request, depth: limit, spare: 0 }
-  thorough.run(sky)
+  thorough.run(sky) else fail DeadEnd.gave_up(pocket.patience + easy.effort + thorough.effort)
 }
 
 pub fn Request.avoids(self, center: Vector, conditions: Conditions) -> Bool {
