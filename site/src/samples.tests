@@ -1,4 +1,5 @@
 // Places, times and skies that several tests use.
+import random
 import time
 import ./hopping/chain { Chain }
 import ./hopping/conditions { Cloud, Conditions, Limit, NakedEye, Scope }
@@ -70,4 +71,22 @@ pub fn smudge() -> Target { target_at(4.8, 0.0) }
 // The name of each view's central star or target.
 pub fn names(chain: Chain) -> List<Text> {
   chain.hops.map(hop => hop.key_star()?.name else chain.target.name)
+}
+
+pub const behind_trees = Place { latitude: 45.0, longitude: 0.0 }
+
+// A thin scatter of stars round three targets, under a ragged horizon that often cuts a chain.
+pub fn small_sky(seed: Int) -> (Sky, Horizon, Scope) {
+  var rng = random.new(seed)
+  stars = List.filled_by(45, id => Star {
+    id,
+    at: toward(40.0 * rng.float() - 20.0, 16.0 * rng.float()),
+    magnitude: if id < 2 { 2.0 } else { 4.0 + 4.5 * rng.float() },
+  })
+
+  targets =
+    List.filled_by(3, i => target_at(30.0 * rng.float() - 15.0, 4.0 + 8.0 * rng.float(), "T{i}"))
+  var horizon = Horizon.level(10)
+  for point in 0..8 { horizon.heights[point] = 15 * rng.below(5) }
+  (Sky(stars, targets), horizon, Scope { field: 10.0, limit: 8.0 })
 }

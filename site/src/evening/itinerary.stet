@@ -1,33 +1,10 @@
 // Tonight's list of targets: when each is planned for, or why it isn't.
-import /site/src/hopping/conditions { Conditions, Scope }
-import /site/src/hopping/route { plan }
 import /site/src/sky/bodies { Target }
-import /site/src/sky/earth { Frame, Minute }
-import /site/src/sky/horizon { Horizon }
+import /site/src/sky/earth { Minute }
 import /site/src/sky/night { Night, Span }
 import /site/src/sky/sky { Sky }
+import ./prospect { Prospect }
 import ./schedule { Stay, arrange }
-
-// What a night holds for one target. `has_chain` is for the time when it's highest.
-pub data Prospect { target: Target, spans: List<Span>, has_chain: Bool }
-
-pub fn Prospect.new(
-  sky: Sky,
-  night: Night,
-  horizon: Horizon,
-  scope: Scope,
-  target: Target,
-) -> Prospect {
-  spans = night.spans_up(target.at, horizon)
-  minutes = spans.flat_map(span => List.filled_by(span.to - span.from, i => span.from + i))
-  highest = minutes.max_by(minute => Frame(night.place, minute).altitude(target.at))
-  conditions = Conditions(night.place, horizon, scope, highest else night.span.from)
-  _ = plan(sky, conditions, target) catch obstacle {
-    return Prospect { target, spans, has_chain: obstacle != :no_chain }
-  }
-
-  Prospect { target, spans, has_chain: true }
-}
 
 pub type Status = planned(at: Minute) | no_time | no_chain | has_set | never_up | found
 
@@ -43,7 +20,7 @@ pub fn itinerary(
 ) -> List<Entry> {
   chances = prospects.map(prospect => {
     name = prospect.target.name
-    is_wanted = prospect.has_chain and not found.has(name)
+    is_wanted = may_have_chain(prospect, time) and not found.has(name)
     if is_wanted { after(prospect.spans, waits.get(name) else time.from) } else { [] }
   })
 
@@ -51,6 +28,10 @@ pub fn itinerary(
     prospects.map(prospect => Entry { prospect, status: unplanned(prospect, time, found) })
   for visit in arrange(chances, time, stay) { entries[visit.target].status = :planned(visit.from) }
   entries.sorted_by(entry => rank(entry.status))
+}
+
+fn may_have_chain(prospect: Prospect, time: Span) -> Bool {
+  prospect.last_chain is some(minute) and minute >= time.from
 }
 
 fn after(spans: [Span], minute: Minute) -> List<Span> {
@@ -61,7 +42,7 @@ fn unplanned(prospect: Prospect, time: Span, found: [Text]) -> Status {
   if found.has(prospect.target.name) { return :found }
   last = prospect.spans.last() else return :never_up
   if last.to <= time.from { return :has_set }
-  if prospect.has_chain { :no_time } else { :no_chain }
+  if may_have_chain(prospect, time) { :no_time } else { :no_chain }
 }
 
 fn rank(status: Status) -> (Int, Minute) {

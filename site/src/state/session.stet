@@ -1,7 +1,8 @@
 // Tonight's plan, and the outing that follows it.
 import widgets/toasts
-import /site/src/evening/itinerary { Entry, Prospect, candidates, itinerary }
+import /site/src/evening/itinerary { Entry, candidates, itinerary }
 import /site/src/evening/outing { Outing, Situation, explain }
+import /site/src/evening/prospect { Prospect }
 import /site/src/hopping/conditions { Conditions }
 import /site/src/sky/bodies { Target }
 import /site/src/sky/earth { Minute }

@@ -1,0 +1,96 @@
+// What a night holds for one target: when it's up, and the chains that lead to it. These are worked
+// out once, since the plan is made again every minute.
+import /site/src/hopping/chain { Chain, Hop }
+import /site/src/hopping/conditions { Conditions, Scope }
+import /site/src/hopping/pocket { Pocket }
+import /site/src/hopping/search { Path, Request, find_path }
+import /site/src/sky/bodies { Target }
+import /site/src/sky/earth { Frame, Minute }
+import /site/src/sky/horizon { Horizon }
+import /site/src/sky/night { Night, Span }
+import /site/src/sky/sky { Sky }
+
+// A chain that holds now and this many minutes later isn't tried in between.
+const stride = 10
+
+// A search that gives up isn't tried again for a minute for each this much effort that it took.
+const effort_a_minute = 4000
+
+pub type Prospect {
+  pub readonly target: Target,
+  pub readonly spans: List<Span>,
+  // This is the last minute at which a chain is known to reach it, if the sky is clear.
+  pub readonly last_chain: Minute? = none,
+  // This is the last minute at which there may be a chain that the search didn't find.
+  pub readonly last_doubt: Minute? = none,
+  // Each has the views of a chain that holds at some time, without their patterns.
+  ways: List<List<Hop>> = [],
+}
+
+pub fn Prospect.new(
+  sky: Sky,
+  night: Night,
+  horizon: Horizon,
+  scope: Scope,
+  target: Target,
+) -> Prospect {
+  spans = night.spans_up(target.at, horizon)
+  minutes = spans.flat_map(span => List.filled_by(span.to - span.from, i => span.from + i))
+  highest = minutes.max_by(minute => Frame(night.place, minute).altitude(target.at))
+    else return Prospect { target, spans }
+
+  // The best chance comes first. If the search gives up even then, little else will be tried.
+  var survey = Survey { prospect: Prospect { target, spans }, next_search: night.span.from }
+  survey.search(sky, Conditions(night.place, horizon, scope, highest))
+  if survey.next_search > highest { survey.next_search -= highest - spans[0].from }
+
+  for span in spans {
+    var minute = span.from
+    while minute < span.to {
+      can_stride = survey.look(sky, Conditions(night.place, horizon, scope, minute))
+        and minute + stride < span.to
+        and survey.prospect.has_chain(Conditions(night.place, horizon, scope, minute + stride))
+      minute += if can_stride { stride } else { 1 }
+    }
+  }
+
+  survey.prospect
+}
+
+// Whether a chain that was found earlier holds under these conditions, however long it would take.
+pub fn Prospect.has_chain(self, conditions: Conditions) -> Bool {
+  @ways.any(hops => Chain.checked(hops, conditions) is not none)
+}
+
+type Survey { prospect: Prospect, next_search: Minute, pocket: Pocket? = none }
+
+// Notes whether there's a chain at this minute, and only searches if nothing that's known says.
+fn Survey.look(edit self, sky: Sky, conditions: Conditions) -> Bool {
+  if not @prospect.has_chain(conditions) {
+    if @pocket is some(pocket) and pocket.is_shut(conditions) { return false }
+    if conditions.minute >= @next_search { @search(sky, conditions) }
+    if conditions.minute < @next_search { @prospect.last_doubt = conditions.minute }
+    if not @prospect.has_chain(conditions) { return false }
+  }
+
+  @prospect.last_chain = conditions.minute
+  true
+}
+
+fn Survey.search(edit self, sky: Sky, conditions: Conditions) {
+  path = find_path(sky, conditions, Request { goal: @prospect.target.at }) catch dead_end {
+    match dead_end {
+      :cut_off(pocket) => @pocket = pocket
+      :gave_up(effort) => @next_search = conditions.minute + effort.ceil_div(effort_a_minute)
+    }
+
+    return
+  }
+
+  @prospect.ways.push(bare_hops(path, @prospect.target))
+}
+
+fn bare_hops(path: Path, target: Target) -> List<Hop> {
+  path.waypoints.map(stop => Hop { aim: :star(stop.star), companions: [], link: stop.link })
+    + [Hop { aim: :target(target), companions: [], link: path.last_link }]
+}
