@@ -1,6 +1,6 @@
 // What a night holds for one target: when it's up, and the chains that lead to it. These are worked
 // out once, since the plan is made again every minute.
-import /site/src/hopping/chain { Chain, Hop }
+import /site/src/hopping/chain { Aim, Chain, Hop }
 import /site/src/hopping/conditions { Conditions, Scope }
 import /site/src/hopping/pocket { Pocket }
 import /site/src/hopping/search { Path, Request, find_path }
@@ -26,6 +26,11 @@ pub type Prospect {
   // Each has the views of a chain that holds at some time, without their patterns.
   ways: List<List<Hop>> = [],
 }
+  claim every hops in @ways { ends_at(hops, @target) }
+
+spec fn ends_at(hops: [Hop], target: Target) -> Bool {
+  hops.size > 0 and identical(hops[hops.size - 1].aim, Aim.target(target))
+}
 
 pub fn Prospect.new(
   sky: Sky,
@@ -34,6 +39,8 @@ pub fn Prospect.new(
   scope: Scope,
   target: Target,
 ) -> Prospect {
+  claim identical(result.target, target) and night.is_up_during(result.spans, target.at, horizon)
+
   spans = night.spans_up(target.at, horizon)
   minutes = spans.flat_map(span => List.filled_by(span.to - span.from, i => span.from + i))
   highest = minutes.max_by(minute => Frame(night.place, minute).altitude(target.at))
@@ -55,6 +62,25 @@ pub fn Prospect.new(
   }
 
   survey.prospect
+}
+
+// A chain that was found earlier, and that she could follow from its start under these conditions.
+pub fn Prospect.known_chain(self, conditions: Conditions) -> Chain? {
+  claim if result is some(chain) { can_be_followed(chain, @target, conditions) }
+
+  for hops in @ways {
+    chain = Chain.checked(hops, conditions) else continue
+    if hops[0].is_a_way_in(conditions) and chain.has_time_from(0) { return chain }
+  }
+
+  none
+}
+
+pub spec fn can_be_followed(chain: Chain, target: Target, conditions: Conditions) -> Bool {
+  identical(chain.target, target)
+    and identical(chain.conditions, conditions)
+    and chain.hops[0].is_a_way_in(conditions)
+    and chain.outlasts(chain.hops.size)
 }
 
 // Whether a chain that was found earlier holds under these conditions, however long it would take.
@@ -91,6 +117,8 @@ fn Survey.search(edit self, sky: Sky, conditions: Conditions) {
 }
 
 fn bare_hops(path: Path, target: Target) -> List<Hop> {
+  claim ends_at(result, target)
+
   path.waypoints.map(stop => Hop { aim: :star(stop.star), companions: [], link: stop.link })
     + [Hop { aim: :target(target), companions: [], link: path.last_link }]
 }

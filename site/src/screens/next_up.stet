@@ -1,5 +1,6 @@
 // The one thing to do next, which is usually to start on the first target of the plan.
 import icons { Icon }
+import /site/src/evening/itinerary { is_over }
 import /site/src/state/clock { time_text }
 import /site/src/state/screen
 import /site/src/state/session
@@ -34,9 +35,6 @@ fn why_nothing() -> Str {
     return "You've found everything on your list."
   }
 
-  if session.entries.any(entry => entry.status is :planned(_)) {
-    return "No chain can be made just now, so try again in a little while."
-  }
-
-  "Nothing else on your list is within reach tonight."
+  if is_over(session.entries) { return "Nothing else on your list is within reach tonight." }
+  "Nothing else is planned, but Hop may still reach what's left."
 }

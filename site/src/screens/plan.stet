@@ -22,7 +22,7 @@ pub view Plan() {
   <ol class="plan" aria-label="Tonight's plan" tabindex="-1">
     for entry in session.entries key entry.prospect.target.name { <Row entry={entry}/> }
   </ol>
-  if session.entries.any(entry => entry.status is :no_chain) {
+  if session.entries.any(entry => entry.status is :not_sure | :no_chain) {
     <p class="advice">
       "A wider field or a fainter limit, under Setup, gives a chain more stars to use."
     </p>
@@ -31,7 +31,7 @@ pub view Plan() {
 
 view Row(entry: Entry) {
   target = entry.prospect.target
-  is_open = entry.status is :planned(_) | :no_time | :no_chain
+  is_open = entry.status is :planned(_) | :no_time | :not_sure | :no_chain
 
   <li class.unplanned={entry.status is not :planned(_)}>
     <span class="when">{when(entry.status)}</span>
@@ -86,6 +86,7 @@ fn when(status: Status) -> Text {
   match status {
     :planned(at) => time_text(at)
     :no_time => "No time"
+    :not_sure => "Not sure"
     :no_chain => "No chain"
     :has_set => "Has set"
     :never_up => "Hidden"

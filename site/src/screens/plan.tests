@@ -145,8 +145,41 @@ test "a target that's up before its first star is doesn't get written off" {
   tab = open_on_the_equator()
   tab.store(:local, "logbook", `{"wanted":["Late"]}`)
   wait(50m)
-  expect text_of(tab, ".next-up")
-    == "No chain can be made just now, so try again in a little while."
+  expect text_of(tab, ".next-up") == "Nothing is within reach now. Late is next, at 10:20 AM."
+  expect tab.texts(css(".plan .when")) == ["10:20 AM"]
   wait(5m)
   expect text_of(tab, ".next-up") == "Start with Late"
+}
+
+// The target is in the open now, and its first star will be behind the trees when it's highest.
+test "a target isn't written off because it has no chain when it's highest" {
+  tab = open_blank_tab()
+  tab.store(
+    :local,
+    "settings",
+    `{"place":{"latitude":45,"longitude":-135},"scope":{"field":10},"horizon":{"heights":[10,10,10,10,40,70,70,10]}}`,
+  )
+  stars =
+    "name,ra,dec,mag,type\n,176.8,2,2\n,179.8,2,7\n,182.8,2,7\n,185.8,2,7\nGoal,188.8,2,,galaxy"
+  tab.store(:local, "catalog", json.fill(`{"text":?,"is_in_use":true}`, stars))
+  tab.visit("/")
+  expect tab.texts(css(".plan .when")) == ["9:00 AM"]
+  expect text_of(tab, ".next-up") == "Start with Goal"
+
+  wait(2h)
+  expect tab.texts(css(".plan .when")) == ["No chain"]
+  expect text_of(tab, ".next-up") == "Nothing else on your list is within reach tonight."
+  tab.click("Hop to Goal")
+  expect tab.is_visible("No chain of stars leads to Goal just now.")
+}
+
+test "a skipped target that will set before its turn isn't said to be out of reach" {
+  tab = open_on_the_equator()
+  tab.store(:local, "logbook", `{"wanted":["Early"]}`)
+  tab.click("Start with Early")
+  tab.click("Skip target")
+  expect text_of(tab, ".next-up") == "Nothing else is planned, but Hop may still reach what's left."
+  tab.click("Tonight")
+  tab.click("Hop to Early")
+  expect text_of(tab, ".directions .eyebrow") == "Early · First view"
 }

@@ -3,7 +3,7 @@
 import locale
 import widgets/toasts
 import /site/src/sky/earth { Minute }
-import /site/src/sky/night { Night, Span }
+import /site/src/sky/night { Night }
 import ./settings
 
 const ms_per_minute = 60_000
@@ -15,7 +15,6 @@ pub live night = Night(settings.place, @real_minute)
 pub live is_night = @night.span.has(@real_minute)
 pub live is_rehearsal = @chosen_minute is not none or not @is_night
 pub live now = (@chosen_minute else @real_minute).clamp(@night.span.from, @night.span.to - 1)
-pub live rest_of_night = Span { from: @now, to: @night.span.to }
 
 // A sleeping phone stops its timers, so this looks often, and doesn't just wait for the minute.
 task tick {

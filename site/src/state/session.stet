@@ -1,8 +1,7 @@
 // Tonight's plan, and the outing that follows it.
 import widgets/toasts
-import /site/src/evening/itinerary { Entry, candidates, itinerary }
+import /site/src/evening/itinerary { Entry, Outlook, Progress, candidates }
 import /site/src/evening/outing { Outing, Situation, explain }
-import /site/src/evening/prospect { Prospect }
 import /site/src/hopping/conditions { Conditions }
 import /site/src/sky/bodies { Target }
 import /site/src/sky/earth { Minute }
@@ -30,12 +29,12 @@ pub live conditions = @outing.conditions(@clear_sky)
 // An outing is only as current as the last situation that it was given, so this checks the wiring.
 tested claim if @outing.hunt is some(hunt) { hunt.chain.conditions == @conditions }
 
-live prospects = targets.wanted.map(target => {
-  Prospect(catalog.sky, clock.night, settings.horizon, settings.scope, target)
-})
+live outlook = Outlook(catalog.sky, clock.night, settings.horizon, settings.scope, targets.wanted)
 
 live waits = @outing.waits(targets.wanted)
-pub live entries = itinerary(@prospects, clock.rest_of_night, settings.stay, targets.found, @waits)
+live clouds = @outing.clouds
+live progress = Progress { now: clock.now, clouds: @clouds, found: targets.found, waits: @waits }
+pub live entries = @outlook.itinerary(catalog.sky, @progress, settings.stay)
 
 live situation = Situation { conditions: @clear_sky, candidates: candidates(@entries) }
 
@@ -43,7 +42,7 @@ live situation = Situation { conditions: @clear_sky, candidates: candidates(@ent
 pub live minutes_left = minutes_until_setting(@outing.hunt?.chain.target.name)
 
 fn minutes_until_setting(name: Text?) -> Int? {
-  prospect = try @prospects.first_where(prospect => prospect.target.name == name)
+  prospect = try @outlook.prospects.first_where(prospect => prospect.target.name == name)
   span = try prospect.spans.first_where(span => span.has(clock.now))
   if span.to < clock.night.span.to { span.to - clock.now } else { none }
 }
