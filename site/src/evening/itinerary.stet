@@ -1,4 +1,5 @@
 // Tonight's list of targets: when each is planned for, or why it isn't.
+import /site/src/hopping/chain { Chain }
 import /site/src/hopping/conditions { Cloud, Conditions, Scope }
 import /site/src/hopping/route { plan }
 import /site/src/sky/bodies { Target }
@@ -6,7 +7,7 @@ import /site/src/sky/earth { Minute }
 import /site/src/sky/horizon { Horizon }
 import /site/src/sky/night { Night, Span }
 import /site/src/sky/sky { Sky }
-import ./prospect { Prospect }
+import ./prospect { Prospect, can_be_followed }
 import ./schedule { Stay, arrange }
 
 // What a night holds for each target on her list, and the settings that this was worked out for.
@@ -27,6 +28,12 @@ pub fn Outlook.new(
   scope: Scope,
   targets: [Target],
 ) -> Outlook {
+  claim identical(result.night, night)
+    and identical(result.horizon, horizon)
+    and identical(result.scope, scope)
+  claim result.prospects.size == targets.size
+  claim every i in 0..targets.size { identical(result.prospects[i].target, targets[i]) }
+
   prospects = targets.map(target => Prospect(sky, night, horizon, scope, target))
   Outlook { night, horizon, scope, prospects }
 }
@@ -44,20 +51,113 @@ pub type Status = planned(at: Minute) | no_time | not_sure | no_chain | has_set 
 
 pub data Entry { prospect: Prospect, status: Status }
 
-// The planned targets come first, in order.
+// What each row promises her.
+spec fn Outlook.bears_out(self, entry: Entry, sky: Sky, progress: Progress, stay: Stay) -> Bool {
+  target = entry.prospect.target
+  is_still_to_come = any minute: Minute { minute >= progress.now and @shows(target, minute) }
+  (entry.status is :found) == progress.found.has(target.name) and match entry.status {
+    :planned(at) => at >= progress.now
+      and at >= (progress.waits.get(target.name) else at)
+      and (every minute: Minute {
+        if at <= minute < at + stay { @shows(target, minute) }
+      })
+      and @has_a_way(sky, progress, target, at)
+    :no_time | :not_sure => is_still_to_come
+    :no_chain =>
+      is_still_to_come and plan(sky, @conditions(progress.now, progress.clouds), target) fails
+    :has_set => not is_still_to_come and any minute: Minute { @shows(target, minute) }
+    :never_up => every minute: Minute { not @shows(target, minute) }
+    :found => true
+  }
+}
+
+spec fn Outlook.shows(self, target: Target, minute: Minute) -> Bool {
+  @night.shows(target.at, @horizon, minute)
+}
+
+// Whether there's a chain that she could follow from this minute. If that's now, Hop finds one.
+spec fn Outlook.has_a_way(self, sky: Sky, progress: Progress, target: Target, at: Minute) -> Bool {
+  conditions = @conditions(at, progress.clouds)
+  if at == progress.now {
+    plan(sky, conditions, target) succeeds
+  } else {
+    any chain: Chain { can_be_followed(chain, target, conditions) }
+  }
+}
+
+// The plan that the page shows.
 pub fn Outlook.itinerary(self, sky: Sky, progress: Progress, stay: Stay) -> List<Entry> {
+  claim is_permutation(result.map(entry => entry.prospect), @prospects)
+  claim every entry in result { @bears_out(entry, sky, progress, stay) }
+
+  // The planned targets come first, in order, and she's never at two at once.
+  claim every later in 0..result.size {
+    every earlier in 0..later {
+      if result[later].status is :planned(next) {
+        result[earlier].status is :planned(at) and at + stay <= next
+      }
+    }
+  }
+
   chances = @prospects.map(prospect => chances_for(prospect, progress, stay))
   time = Span { from: progress.now, to: @night.span.to }
   visits = arrange(chances, time, stay, (i, from) => @can_begin(sky, progress, @prospects[i], from))
 
   var entries = List<Entry>()
   for i, prospect in @prospects {
+    invariant entries.size == i
+      and every j in 0..i { identical(entries[j].prospect, @prospects[j]) }
+    invariant every entry in entries { @bears_out(entry, sky, progress, stay) }
+    invariant every j in 0..i {
+      if entries[j].status is :planned(at) {
+        any visit in visits { visit.target == j and visit.from == at }
+      }
+    }
+
     status: Status = match visits.first_where(visit => visit.target == i) {
       some(visit) => :planned(visit.from)
       none => @why_not(sky, progress, prospect)
     }
 
+    proof if status is :planned(at) {
+      a_visit_is_borne_out(self, prospect, sky, progress, stay, at)
+    }
+
     entries.push(Entry { prospect, status })
+  }
+
+  in_order(entries)
+}
+
+proof fn a_visit_is_borne_out(
+  outlook: Outlook,
+  prospect: Prospect,
+  sky: Sky,
+  progress: Progress,
+  stay: Stay,
+  at: Minute,
+) {
+  require outlook.night.is_up_during(prospect.spans, prospect.target.at, outlook.horizon)
+  require at >= progress.now and is_open(prospect, progress, stay, at)
+  require outlook.has_a_way(sky, progress, prospect.target, at)
+  claim outlook.bears_out(Entry { prospect, status: :planned(at) }, sky, progress, stay)
+}
+
+// Whether she wants it at this minute, and it's up for the whole of a stay.
+spec fn is_open(prospect: Prospect, progress: Progress, stay: Stay, at: Minute) -> Bool {
+  not progress.found.has(prospect.target.name)
+    and at >= (progress.waits.get(prospect.target.name) else at)
+    and any span in prospect.spans { span.from <= at and at + stay <= span.to }
+}
+
+fn in_order(entries: [Entry]) -> List<Entry> {
+  claim is_permutation(result, entries)
+  claim every later in 0..result.size {
+    every earlier in 0..later {
+      if result[later].status is :planned(next) {
+        result[earlier].status is :planned(at) and at <= next
+      }
+    }
   }
 
   entries.sorted_by(entry => rank(entry.status))
@@ -70,6 +170,12 @@ fn Outlook.conditions(self, minute: Minute, clouds: [Cloud]) -> Conditions {
 // When a stay could be. A target whose last chain goes long before it sets is that much more
 // urgent.
 fn chances_for(prospect: Prospect, progress: Progress, stay: Stay) -> List<Span> {
+  claim every chance in result {
+    not progress.found.has(prospect.target.name)
+      and chance.from >= (progress.waits.get(prospect.target.name) else chance.from)
+      and any span in prospect.spans { span.from <= chance.from and chance.to <= span.to }
+  }
+
   name = prospect.target.name
   last_chain = prospect.last_chain else return []
   if progress.found.has(name) { return [] }
@@ -81,6 +187,8 @@ fn chances_for(prospect: Prospect, progress: Progress, stay: Stay) -> List<Span>
 
 // For now, this makes the same search as beginning a hunt does. For later, a known chain will do.
 fn Outlook.can_begin(self, sky: Sky, progress: Progress, prospect: Prospect, from: Minute) -> Bool {
+  claim if result and from >= progress.now { @has_a_way(sky, progress, prospect.target, from) }
+
   conditions = @conditions(from, progress.clouds)
   if from > progress.now { return prospect.known_chain(conditions) is not none }
 
@@ -91,8 +199,18 @@ fn Outlook.can_begin(self, sky: Sky, progress: Progress, prospect: Prospect, fro
 }
 
 fn Outlook.why_not(self, sky: Sky, progress: Progress, prospect: Prospect) -> Status {
+  proved require @night.is_up_during(prospect.spans, prospect.target.at, @horizon)
+  claim result is not :planned(_)
+  claim every stay: Stay {
+    @bears_out(Entry { prospect, status: result }, sky, progress, stay)
+  }
+
   if progress.found.has(prospect.target.name) { return :found }
   last = prospect.spans.last() else return :never_up
+  prove @shows(prospect.target, last.from) and @shows(prospect.target, last.to - 1) by {
+    prove last.has(last.from) and last.has(last.to - 1)
+  }
+
   if last.to <= progress.now { return :has_set }
   if prospect.last_chain is some(minute) and minute >= progress.now { return :no_time }
   if is_in_doubt(prospect, progress.now) { return :not_sure }
@@ -130,6 +248,23 @@ pub fn candidates(entries: [Entry]) -> List<Target> {
 // Whether there's nothing left that's worth trying tonight.
 pub fn is_over(entries: [Entry]) -> Bool {
   entries.all(entry => entry.status is :no_chain | :has_set | :never_up | :found)
+}
+
+// The harm would be to send her to bed when Hop would have led her to something.
+pub proof fn nothing_is_in_reach_once_it_is_over(
+  outlook: Outlook,
+  entry: Entry,
+  sky: Sky,
+  progress: Progress,
+  stay: Stay,
+) {
+  require outlook.bears_out(entry, sky, progress, stay) and is_over([entry])
+  require outlook.night.span.has(progress.now) and outlook.night.darkness is not :midnight_sun
+
+  spec target = entry.prospect.target
+  claim if plan(sky, outlook.conditions(progress.now, progress.clouds), target) returns _ {
+    progress.found.has(target.name)
+  }
 }
 
 // A first list for someone who hasn't chosen: the brightest targets that get well up tonight.

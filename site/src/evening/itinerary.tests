@@ -1,4 +1,5 @@
-import /site/src/samples { at, behind_trees, equator, midnight, star_at, target_at }
+import /site/src/hopping/route { Obstacle }
+import /site/src/samples { at, behind_trees, equator, midnight, small_sky, star_at, target_at }
 import /site/src/sky/sphere { toward }
 
 // Each target sets about this many minutes after midnight, and all but one have a star beside them.
@@ -87,3 +88,68 @@ test "a target that the search gives up on isn't said to have no chain" {
   entries = outlook.itinerary(sky, Progress { now: midnight() }, 30)
   expect entries[0].status == :not_sure and not is_over(entries)
 }
+
+// What the rows should say, from the search that Hop makes and the horizon alone.
+fn expect_a_true_plan(seed: Int, share: Int, stay: Stay) -> List<Entry> {
+  (sky, horizon, scope) = small_sky(seed)
+  night = Night(behind_trees, midnight())
+  now = night.span.from + (night.span.to - night.span.from) * share / 100
+  clouds: List<Cloud> = [Cloud { center: sky.listed[0].at, radius: 1.0, until: now + 15 }]
+  entries =
+    Outlook(sky, night, horizon, scope, sky.targets).itinerary(sky, Progress { now, clouds }, stay)
+  for entry in entries {
+    target = entry.prospect.target
+    var suitable = List<Minute>(), is_ever_linked = false
+    for minute in now..night.span.to {
+      if not is_ever_linked {
+        obstacle = obstacle_to(sky, Conditions(night.place, horizon, scope, minute), target)
+        is_ever_linked = obstacle is none or obstacle == :sets_too_soon
+      }
+
+      if (minute - now) % stay != 0 or minute + stay > night.span.to { continue }
+      conditions = Conditions(night.place, horizon, scope, minute, clouds)
+      is_up_throughout =
+        List.filled_by(stay, i => i).all(later => conditions.is_up_in(later, target.at))
+      if is_up_throughout and obstacle_to(sky, conditions, target) is none { suitable.push(minute) }
+    }
+
+    // It's only kept waiting, or left out, for the sake of another target.
+    until = if entry.status is :planned(at) { at } else { night.span.to }
+    expect suitable.all(
+      from => from >= until or entries.any(other => other.status == :planned(from))
+    )
+    expect (entry.status is :planned(_)) == suitable.has(until)
+    expect (entry.status is :planned(_) | :no_time) == is_ever_linked
+  }
+
+  entries
+}
+
+fn obstacle_to(sky: Sky, conditions: Conditions, target: Target) -> Obstacle? {
+  _ = plan(sky, conditions, target) catch obstacle { return obstacle }
+  none
+}
+
+test "each row agrees with a search at every minute, on skies with trees and a cloud" {
+  set_time_limit(120s)
+  var statuses = List<Status>()
+  for seed in 0..40 {
+    statuses.append(expect_a_true_plan(seed, seed * 2, 15 + seed).map(entry => entry.status))
+  }
+
+  expect statuses.count(status => status is :planned(_)) >= 20
+  expect statuses.has(:no_time) and statuses.has(:no_chain) and statuses.has(:has_set)
+}
+
+type Percent = Int where 0 <= it < 100
+
+test "each row agrees with such a search, whenever she looks" (
+  seed: u16,
+  share: Percent,
+  longer: u8,
+) {
+  set_time_limit(120s)
+  _ = expect_a_true_plan(seed, share, min(20 + Int(longer), 120))
+}
+
+test "an empty list has an empty plan" { expect listed([]).is_empty() }

@@ -36,6 +36,11 @@ live clouds = @outing.clouds
 live progress = Progress { now: clock.now, clouds: @clouds, found: targets.found, waits: @waits }
 pub live entries = @outlook.itinerary(catalog.sky, @progress, settings.stay)
 
+// The plan and the outing are given the same facts, so what's planned for now can be started.
+tested claim if @entries.first()?.status == :planned(clock.now) and @outing.hunt is none {
+  @upcoming?.chain.target.name == @entries[0].prospect.target.name
+}
+
 live situation = Situation { conditions: @clear_sky, candidates: candidates(@entries) }
 
 // How long the hunted target has before it sets, unless dawn comes first.
