@@ -41,3 +41,16 @@ test "flipping swaps left and right, however the view is turned" (orientation: O
   (before, after) = (lens(orientation).place(star), lens(orientation.flipped()).place(star))
   expect (before.x + after.x).abs() <= 1 and (before.y - after.y).abs() <= 1
 }
+
+test "any orientation is the upright view, mirrored and then turned clockwise" (
+  orientation: Orientation,
+  east: i8,
+  north: i8,
+) {
+  star = toward(F64(east) / 128.0, F64(north) / 128.0 - 40.0)
+  upright = lens(Orientation { mount: orientation.mount, turn: 0 }).place(star)
+  (x, y) = (F64(if orientation.is_mirrored { -upright.x } else { upright.x }), F64(upright.y))
+  (turn, spot) = (F64(orientation.turn).to_radians(), lens(orientation).place(star))
+  expect F64(spot.x).is_near(x * turn.cos() - y * turn.sin(), 1.5)
+  expect F64(spot.y).is_near(x * turn.sin() + y * turn.cos(), 1.5)
+}

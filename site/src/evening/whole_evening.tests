@@ -1,0 +1,162 @@
+// Plays whole evenings at random, and checks what she's told against a record of what she did. The
+// geometry here is its own, since the proofs share theirs with the code.
+import random
+import /site/src/eyepiece/chart { Leg }
+import /site/src/eyepiece/lens { Orientation }
+import /site/src/eyepiece/words { directions }
+import /site/src/hopping/conditions { Conditions, Scope }
+import /site/src/hopping/hunt { Hunt }
+import /site/src/samples { behind_trees, midnight }
+import /site/src/sky/bodies { Star }
+import /site/src/sky/earth { Minute }
+import /site/src/sky/horizon { Horizon }
+import /site/src/sky/sky { Sky }
+import /site/src/sky/sphere { Vector }
+import ./outing { Outing, Situation }
+
+const invented = Sky.invented(3)
+
+// The sidereal time at the samples' midnight, and how far the sky turns in a minute.
+const meridian_at_midnight = 0.1146
+const degrees_a_minute = 0.2506845
+
+// How far a direction is above the skyline, by the textbook's formulas in the hour angle.
+fn clearance(direction: Vector, horizon: Horizon, minute: Minute) -> F64 {
+  meridian = meridian_at_midnight + degrees_a_minute * F64(minute - midnight())
+  hour_angle = meridian.to_radians() - direction.y.atan2(direction.x)
+  (latitude, declination) = (behind_trees.latitude.to_radians(), direction.z.asin())
+  sine = latitude.sin() * declination.sin() + latitude.cos() * declination.cos() * hour_angle.cos()
+  from_south =
+    hour_angle.sin().atan2(hour_angle.cos() * latitude.sin() - declination.tan() * latitude.cos())
+  eighths = (from_south.to_degrees() + 180.0) / 45.0
+  point = eighths.floor().to_int_clamped(0, 8)
+  past = eighths - F64(point)
+  skyline =
+    (1.0 - past) * F64(horizon.heights[point % 8]) + past * F64(horizon.heights[(point + 1) % 8])
+  sine.asin().to_degrees() - skyline
+}
+
+fn apart(one: Vector, other: Vector) -> F64 {
+  chord = (one.x - other.x).hypot(one.y - other.y).hypot(one.z - other.z)
+  2.0 * (chord / 2.0).asin().to_degrees()
+}
+
+type Evening {
+  outing: Outing = Outing(),
+  minute: Minute = midnight() - 200,
+  horizon: Horizon = Horizon.level(10),
+  scope: Scope = Scope {},
+  // These are the centers of the views that she has said she sees, on the way to this target.
+  recognized: List<Vector> = [],
+  // Each is the center and the radius of a view that was clouded, and the minute when she said so.
+  reported: List<(Vector, F64, Minute)> = [],
+  retreats: Int = 0,
+  first_views: Int = 0,
+}
+
+// The lowest targets come first, so that stars often set on the way.
+fn Evening.situation(self) -> Situation {
+  conditions = Conditions(behind_trees, @horizon, @scope, @minute)
+  up = invented.targets.filter(target => conditions.is_up(target.at))
+  Situation {
+    conditions,
+    candidates: up.sorted_by(target => clearance(target.at, @horizon, @minute + 20).abs()),
+  }
+}
+
+fn Evening.act(edit self, choice: Int, amount: Int) {
+  hunt = copy @outing.hunt else {
+    @recognized.clear()
+    @minute += 1
+    now = @situation()
+    target = @outing.next_hunt(invented, now)?.chain.target else return
+    return @outing.begin(invented, now, target) catch _ { panic("it was offered") }
+  }
+
+  sought = hunt.chain.hops[hunt.step].center()
+  match choice {
+    0..=3 => {
+      @recognized.push(sought)
+      if hunt.is_at_target() { @outing.finish() } else { @outing.advance() }
+    }
+    4 => @outing.step_back()
+    5 => @outing.get_lost(invented, @situation())
+    6 => {
+      @reported.push((sought, @scope.field / 2.0, @minute))
+      @outing.meet_cloud(invented, @situation())
+    }
+    7 => @outing.skip(invented, @situation())
+    else => {
+      @change_things(choice, amount)
+      @outing.keep_up(invented, @situation())
+    }
+  }
+
+  if @outing.hunt?.chain.target != hunt.chain.target { @recognized.clear() }
+}
+
+fn Evening.change_things(edit self, choice: Int, amount: Int) {
+  match choice {
+    8 => @horizon.heights[amount % 8] = 5 * amount
+    9 => @scope = Scope {
+      field: 2.5 + 0.5 * F64(amount),
+      limit: 10.0 - 0.1 * F64(amount),
+      naked_eye: 4.0 - 0.5 * F64(amount % 5),
+    }
+    else => @minute += amount
+  }
+}
+
+fn Evening.expect_in_sight(self, star: Star, center: Vector) {
+  expect star.magnitude <= @scope.limit and apart(star.at, center) <= @scope.field / 2.0 + 1e-6
+  expect clearance(star.at, @horizon, @minute) > -0.01
+  expect @reported.all(
+    ((cloud, radius, when)) => @minute >= when + 15 or apart(star.at, cloud) >= radius - 1e-6
+  )
+}
+
+fn Evening.expect_the_rules(edit self, hunt: Hunt) {
+  hops = hunt.chain.hops
+  for i, hop in hops {
+    for star in hop.figure() { @expect_in_sight(star, hop.center()) }
+    if i == 0 { continue }
+    link = hop.link else panic("a hop has no shared star")
+    for view in [hops[i - 1], hop] { @expect_in_sight(link, view.center()) }
+  }
+
+  expect clearance(hunt.chain.target.at, @horizon, @minute + hops.size - hunt.step) > -0.01
+
+  said = directions(Leg(invented, hunt, Orientation {}), hunt.chain.conditions).spoken()
+  if said.contains("Aim the telescope") {
+    magnitude = hops[0].figure()[0].magnitude
+    expect magnitude <= @scope.naked_eye and said.contains("of magnitude {magnitude.to_fixed(1)}.")
+    @first_views += 1
+  }
+
+  if said.contains("a view that you know") {
+    expect @recognized.has(hops[hunt.step].center())
+    @retreats += 1
+  }
+}
+
+fn play(seed: Int) -> Evening {
+  var evening = Evening {}, rng = random.new(seed)
+  for _ in 0..80 {
+    evening.act(rng.below(13), rng.below(12))
+    if copy evening.outing.hunt is some(hunt) { evening.expect_the_rules(hunt) }
+  }
+
+  evening
+}
+
+test "these evenings back her up and start her afresh, and keep every rule" {
+  set_time_limit(120s)
+  evenings = List.filled_by(6, seed => play(seed))
+  expect evenings.sum(evening => evening.retreats) >= 10
+  expect evenings.sum(evening => evening.first_views) >= 10
+}
+
+test "any evening keeps every rule" (seed: u32) {
+  set_time_limit(120s)
+  _ = play(seed)
+}
