@@ -163,7 +163,7 @@ fn in_order(entries: [Entry]) -> List<Entry> {
   entries.sorted_by(entry => rank(entry.status))
 }
 
-fn Outlook.conditions(self, minute: Minute, clouds: [Cloud]) -> Conditions {
+pub fn Outlook.conditions(self, minute: Minute, clouds: [Cloud]) -> Conditions {
   Conditions(@night.place, @horizon, @scope, minute, clouds)
 }
 

@@ -1,5 +1,6 @@
 import /site/src/hopping/route { Obstacle }
 import /site/src/samples { at, behind_trees, equator, midnight, small_sky, star_at, target_at }
+import /site/src/sky/bodies { Star }
 import /site/src/sky/sphere { toward }
 
 // Each target sets about this many minutes after midnight, and all but one have a star beside them.
@@ -153,3 +154,25 @@ test "each row agrees with such a search, whenever she looks" (
 }
 
 test "an empty list has an empty plan" { expect listed([]).is_empty() }
+
+// The target is among too many stars to tell that it's cut off. Its one bright star is 4 degrees
+// west of it, and has gone behind the trees by midnight, when the target is highest.
+fn in_a_crowd(minutes_later: Int) -> Status {
+  crowd = List.filled_by(6000, id => Star {
+    id,
+    at: toward(F64(id % 100) / 100.0, F64(id / 100) / 100.0),
+    magnitude: 9.0,
+  })
+
+  sky = Sky(crowd + [Star { id: 6000, at: toward(-4.0, 0.0), magnitude: 2.0 }], [])
+  horizon = Horizon { heights: [10, 10, 10, 10, 43, 70, 70, 10] }
+  outlook = Outlook(sky, Night(behind_trees, midnight()), horizon, Scope { field: 10.0 }, [
+    target_at(0.0, 0.0),
+  ])
+  outlook.itinerary(sky, Progress { now: midnight() + minutes_later }, 30)[0].status
+}
+
+test "a search that gives up when the target is highest is tried again at other times" {
+  expect in_a_crowd(-180) == planned(-180)
+  expect in_a_crowd(0) == :not_sure
+}

@@ -80,3 +80,11 @@ test "being lost goes by the sky as it is now, and not as it was when the chain 
   expect outing.hunt?.chain.conditions.minute == after(321).conditions.minute
   expect names((outing.hunt else panic("no hunt")).chain) == ["Fork", "Near", "Far", "Smudge"]
 }
+
+test "a target that she's lost on is put off, until she picks it herself" {
+  var outing = under_way(0)
+  outing.get_lost(two_ways(), after(0))
+  expect outing.waits([]).get("Smudge") == clear_night(30).minute
+  outing.begin(two_ways(), after(1), smudge())
+  expect hunted(outing) == "Smudge" and outing.waits([]).is_empty()
+}

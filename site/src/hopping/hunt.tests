@@ -62,6 +62,13 @@ test "a cloud on the view that she's looking for backs her up" {
   expect sought(hunt) == "Fork" and hunt.retreat is not none
 }
 
+test "a cloud on the view that she's backing up to leaves her coming from the same place" {
+  var hunt = hunt_at(3)
+  _ = hunt.get_lost(two_ways(), clear_night())
+  expect hunt.adapt(two_ways(), clear_night(0, [cloud_at(3.2, -0.3, 0.3)])) == :backed_up
+  expect sought(hunt) == "Fork" and hunt.retreat == smudge().at
+}
+
 test "a cloud on the target ends the hunt" {
   var hunt = hunt_at(1)
   expect hunt.adapt(two_ways(), clear_night(0, [cloud_at(4.8, 0.0, 0.3)])) fails Obstacle.clouded

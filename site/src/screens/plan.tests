@@ -183,3 +183,33 @@ test "a skipped target that will set before its turn isn't said to be out of rea
   tab.click("Hop to Early")
   expect text_of(tab, ".directions .eyebrow") == "Early · First view"
 }
+
+test "the previous step isn't offered once there's no time to take it again" {
+  tab = open_on_the_equator()
+  tab.click("Start with Early")
+  tab.click("I see it")
+  wait(40m + 10s)
+  expect not tab.is_disabled("Previous step")
+  wait(1m)
+  expect tab.is_disabled("Previous step") and tab.is_visible("Found it")
+}
+
+test "the plan follows her limit for a first star" {
+  tab = open_on_the_equator()
+  stars = "name,ra,dec,mag,type\n,170.5,0,3.5\nGoal,170,0,,galaxy"
+  tab.store(:local, "catalog", json.fill(`{"text":?,"is_in_use":true}`, stars))
+  expect tab.texts(css(".plan .when")) == ["No chain"]
+  tab.click("Setup")
+  enter(tab, "Faintest first star", "3.5")
+  tab.click("Tonight")
+  expect tab.texts(css(".plan .when")) == ["9:00 AM"]
+}
+
+test "a target among too many faint stars to tell is marked so, and can still be tried" {
+  tab = open_on_the_equator()
+  crowd = List.filled_by(6000, i => ",170.{i % 100},0.{i / 100},9").join("\n")
+  stars = "name,ra,dec,mag,type\nGoal,170,0,,galaxy\n{crowd}"
+  tab.store(:local, "catalog", json.fill(`{"text":?,"is_in_use":true}`, stars))
+  expect tab.texts(css(".plan .when")) == ["Not sure"] and not tab.is_disabled("Hop to Goal")
+  expect text_of(tab, ".next-up") == "Nothing else is planned, but Hop may still reach what's left."
+}

@@ -37,6 +37,8 @@ live progress = Progress { now: clock.now, clouds: @clouds, found: targets.found
 pub live entries = @outlook.itinerary(catalog.sky, @progress, settings.stay)
 
 // The plan and the outing are given the same facts, so what's planned for now can be started.
+tested claim @outlook.conditions(@progress.now, @progress.clouds) == @conditions
+
 tested claim if @entries.first()?.status == :planned(clock.now) and @outing.hunt is none {
   @upcoming?.chain.target.name == @entries[0].prospect.target.name
 }
