@@ -207,9 +207,9 @@ fn Outlook.why_not(self, sky: Sky, progress: Progress, prospect: Prospect) -> St
 
   if progress.found.has(prospect.target.name) { return :found }
   last = prospect.spans.last() else return :never_up
-  prove @shows(prospect.target, last.from) and @shows(prospect.target, last.to - 1) by {
-    prove last.has(last.from) and last.has(last.to - 1)
-  }
+
+  // These two minutes show that it has been up, or that it's still to come.
+  prove @shows(prospect.target, last.from) and @shows(prospect.target, last.to - 1)
 
   if last.to <= progress.now { return :has_set }
   if prospect.last_chain is some(minute) and minute >= progress.now { return :no_time }
@@ -253,15 +253,17 @@ pub fn is_over(entries: [Entry]) -> Bool {
 // The harm would be to send her to bed when Hop would have led her to something.
 pub proof fn nothing_is_in_reach_once_it_is_over(
   outlook: Outlook,
-  entry: Entry,
+  entries: [Entry],
+  i: Int,
   sky: Sky,
   progress: Progress,
   stay: Stay,
 ) {
-  require outlook.bears_out(entry, sky, progress, stay) and is_over([entry])
+  require 0 <= i < entries.size and outlook.bears_out(entries[i], sky, progress, stay)
+  require is_over(entries)
   require outlook.night.span.has(progress.now) and outlook.night.darkness is not :midnight_sun
 
-  spec target = entry.prospect.target
+  spec target = entries[i].prospect.target
   claim if plan(sky, outlook.conditions(progress.now, progress.clouds), target) returns _ {
     progress.found.has(target.name)
   }

@@ -16,6 +16,7 @@ pub fn Spot.new(x: Offset, y: Offset) -> Spot {
 
   var nearest: Hour = 1
   for hour in 2..=12 {
+    // `nearest` is the best of the hours so far.
     invariant every other in 1..hour { alignment(other, x, y) <= alignment(nearest, x, y) }
 
     if alignment(hour, x, y) > alignment(nearest, x, y) { nearest = hour }
