@@ -1,5 +1,4 @@
 // Tonight's list of targets: when each is planned for, or why it isn't.
-import /site/src/hopping/chain { Chain }
 import /site/src/hopping/conditions { Cloud, Conditions, Scope }
 import /site/src/hopping/route { plan }
 import /site/src/sky/bodies { Target }
@@ -7,7 +6,7 @@ import /site/src/sky/earth { Minute }
 import /site/src/sky/horizon { Horizon }
 import /site/src/sky/night { Night, Span }
 import /site/src/sky/sky { Sky }
-import ./prospect { Prospect, can_be_followed }
+import ./prospect { Prospect }
 import ./schedule { Stay, arrange }
 
 // What a night holds for each target on her list, and the settings that this was worked out for.
@@ -61,7 +60,7 @@ spec fn Outlook.bears_out(self, entry: Entry, sky: Sky, progress: Progress, stay
       and (every minute: Minute {
         if at <= minute < at + stay { @shows(target, minute) }
       })
-      and @has_a_way(sky, progress, target, at)
+      and @has_a_way(sky, progress, entry.prospect, at)
     :no_time | :not_sure => is_still_to_come
     :no_chain =>
       is_still_to_come and plan(sky, @conditions(progress.now, progress.clouds), target) fails
@@ -76,12 +75,18 @@ spec fn Outlook.shows(self, target: Target, minute: Minute) -> Bool {
 }
 
 // Whether there's a chain that she could follow from this minute. If that's now, Hop finds one.
-spec fn Outlook.has_a_way(self, sky: Sky, progress: Progress, target: Target, at: Minute) -> Bool {
+spec fn Outlook.has_a_way(
+  self,
+  sky: Sky,
+  progress: Progress,
+  prospect: Prospect,
+  at: Minute,
+) -> Bool {
   conditions = @conditions(at, progress.clouds)
   if at == progress.now {
-    plan(sky, conditions, target) succeeds
+    plan(sky, conditions, prospect.target) succeeds
   } else {
-    any chain: Chain { can_be_followed(chain, target, conditions) }
+    prospect.knows_a_way(conditions)
   }
 }
 
@@ -139,7 +144,7 @@ proof fn a_visit_is_borne_out(
 ) {
   require outlook.night.is_up_during(prospect.spans, prospect.target.at, outlook.horizon)
   require at >= progress.now and is_open(prospect, progress, stay, at)
-  require outlook.has_a_way(sky, progress, prospect.target, at)
+  require outlook.has_a_way(sky, progress, prospect, at)
   claim outlook.bears_out(Entry { prospect, status: :planned(at) }, sky, progress, stay)
 }
 
@@ -187,10 +192,10 @@ fn chances_for(prospect: Prospect, progress: Progress, stay: Stay) -> List<Span>
 
 // For now, this makes the same search as beginning a hunt does. For later, a known chain will do.
 fn Outlook.can_begin(self, sky: Sky, progress: Progress, prospect: Prospect, from: Minute) -> Bool {
-  claim if result and from >= progress.now { @has_a_way(sky, progress, prospect.target, from) }
+  claim if result and from >= progress.now { @has_a_way(sky, progress, prospect, from) }
 
   conditions = @conditions(from, progress.clouds)
-  if from > progress.now { return prospect.known_chain(conditions) is not none }
+  if from > progress.now { return prospect.can_be_followed(conditions) }
 
   // A search that has given up once would be slow to give up again at every minute.
   if is_in_doubt(prospect, from) and not prospect.has_chain(@conditions(from, [])) { return false }

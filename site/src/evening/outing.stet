@@ -92,6 +92,7 @@ pub fn Outing.begin(edit self, sky: Sky, now: Situation, target: Target) fails O
   }
 
   claim identical(@clouds, old @clouds)
+  claim succeeds == (Hunt.start(sky, @conditions(now.conditions), target) succeeds)
 
   @hunt = Hunt.start(sky, @conditions(now.conditions), target)
   _ = @put_off.swap_remove(target.name)
@@ -160,6 +161,12 @@ pub fn Outing.get_lost(edit self, sky: Sky, now: Situation) {
 
   // She's never left looking for the view that she couldn't find.
   claim if @hunt is some(hunt) { hunt.step == 0 or hunt.retreat is not none }
+  claim if @hunt is some(hunt)
+      and old @hunt is some(before)
+      and hunt.chain.target.name == before.chain.target.name {
+    identical(hunt.avoided, before.avoided + [before.doubtful_place()])
+      and (hunt.comes_from(before, :backed_up) or hunt.comes_from(before, :started_over))
+  }
 
   var hunt = @hunt else return
   change = hunt.get_lost(sky, @conditions(now.conditions)) catch _ {
@@ -237,6 +244,9 @@ pub fn Outing.keep_up(
     @clouds,
     (old @clouds).filter(cloud => cloud.until <= now.conditions.minute + cloud_minutes),
   )
+  claim if old @hunt is some(before) and before.is_still_good(@conditions(now.conditions)) {
+    @hunt is some(hunt) and hunt.comes_from(before, :unchanged)
+  }
 
   @forget_the_future(now.conditions.minute)
   var hunt = @hunt else return

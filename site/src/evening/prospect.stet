@@ -1,6 +1,6 @@
 // What a night holds for one target: when it's up, and the chains that lead to it. These are worked
 // out once, since the plan is made again every minute.
-import /site/src/hopping/chain { Aim, Chain, Hop }
+import /site/src/hopping/chain { Aim, Chain, Hop, is_chain }
 import /site/src/hopping/conditions { Conditions, Scope }
 import /site/src/hopping/pocket { Pocket }
 import /site/src/hopping/search { Path, Request, find_path }
@@ -64,23 +64,24 @@ pub fn Prospect.new(
   survey.prospect
 }
 
-// A chain that was found earlier, and that she could follow from its start under these conditions.
-pub fn Prospect.known_chain(self, conditions: Conditions) -> Chain? {
-  claim if result is some(chain) { can_be_followed(chain, @target, conditions) }
+// Whether she could follow a chain that was found earlier, from its start, under these conditions.
+pub fn Prospect.can_be_followed(self, conditions: Conditions) -> Bool {
+  claim if result { @knows_a_way(conditions) }
 
   for hops in @ways {
     chain = Chain.checked(hops, conditions) else continue
-    if hops[0].is_a_way_in(conditions) and chain.has_time_from(0) { return chain }
+    if hops[0].is_a_way_in(conditions) and chain.has_time_from(0) { return true }
   }
 
-  none
+  false
 }
 
-pub spec fn can_be_followed(chain: Chain, target: Target, conditions: Conditions) -> Bool {
-  identical(chain.target, target)
-    and identical(chain.conditions, conditions)
-    and chain.hops[0].is_a_way_in(conditions)
-    and chain.outlasts(chain.hops.size)
+pub spec fn Prospect.knows_a_way(self, conditions: Conditions) -> Bool {
+  any hops in @ways {
+    is_chain(hops, @target, conditions)
+      and hops[0].is_a_way_in(conditions)
+      and conditions.is_up_through(conditions.minute + hops.size, @target.at)
+  }
 }
 
 // Whether a chain that was found earlier holds under these conditions, however long it would take.

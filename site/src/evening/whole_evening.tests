@@ -8,6 +8,7 @@ import /site/src/hopping/conditions { Conditions, Scope }
 import /site/src/hopping/hunt { Hunt }
 import /site/src/samples { behind_trees, midnight }
 import /site/src/sky/bodies { Star }
+import /site/src/sky/cells
 import /site/src/sky/earth { Minute }
 import /site/src/sky/horizon { Horizon }
 import /site/src/sky/sky { Sky }
@@ -109,6 +110,7 @@ fn Evening.change_things(edit self, choice: Int, amount: Int) {
 
 fn Evening.expect_in_sight(self, star: Star, center: Vector) {
   expect star.magnitude <= @scope.limit and apart(star.at, center) <= @scope.field / 2.0 + 1e-6
+  expect invented.stars_in(cells.containing(star.at), star.magnitude).has(star)
   expect clearance(star.at, @horizon, @minute) > -0.01
   expect @reported.all(
     ((cloud, radius, when)) => @minute >= when + 15 or apart(star.at, cloud) >= radius - 1e-6

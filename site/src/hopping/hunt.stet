@@ -31,6 +31,8 @@ pub fn Hunt.start(sky: Sky, conditions: Conditions, target: Target) -> Hunt fail
     result.step == 0 and result.retreat is none and result.is_for(target, conditions)
   }
 
+  claim succeeds == (plan(sky, conditions, target) succeeds)
+
   Hunt { chain: plan(sky, conditions, target).chain }
 }
 
@@ -99,6 +101,11 @@ pub fn Hunt.step_back(edit self) {
 // Roughly where the telescope is pointing.
 fn Hunt.whereabouts(self) -> Vector { @retreat else @chain.hops[@step].center() }
 
+// This is the view that she's looking for, or the one before if that's the target's.
+pub spec fn Hunt.doubtful_place(self) -> Vector {
+  @chain.hops[max(min(@step, @chain.hops.size - 2), 0)].center()
+}
+
 // She can't find the view that she's looking for, so the new chain keeps away from it. A target's
 // own view can't be avoided, and is approached from another one instead.
 pub fn Hunt.get_lost(edit self, sky: Sky, conditions: Conditions) -> Change fails Obstacle {
@@ -109,12 +116,17 @@ pub fn Hunt.get_lost(edit self, sky: Sky, conditions: Conditions) -> Change fail
   claim if succeeds { result is :backed_up | :started_over }
 
   // The place is added to those that every later chain of this hunt keeps away from.
-  spec lost_at = old @chain.hops[max(min(@step, @chain.hops.size - 2), 0)].center()
-  claim identical(@avoided, old @avoided + [lost_at])
+  claim identical(@avoided, old @avoided + [(old self).doubtful_place()])
 
   doubtful = if @is_at_target() { max(@step - 1, 0) } else { @step }
   @avoided.push(@chain.hops[doubtful].center())
   @back_up(sky, conditions, @redrawn_hops(sky, conditions), @chain.hops[@step].center())
+}
+
+pub spec fn Hunt.is_still_good(self, conditions: Conditions) -> Bool {
+  is_chain(@chain.hops, @chain.target, conditions)
+    and @chain.hops[0].is_a_way_in(conditions)
+    and conditions.is_up_through(conditions.minute + @chain.hops.size - @step, @chain.target.at)
 }
 
 // Carries on under new conditions, changing as little as it can.
@@ -126,13 +138,7 @@ pub fn Hunt.adapt(edit self, sky: Sky, conditions: Conditions) -> Change fails O
   claim identical(@avoided, old @avoided)
 
   // A chain that's still good in every way is never taken from her.
-  spec is_still_good = is_chain(old @chain.hops, old @chain.target, conditions)
-    and old @chain.hops[0].is_a_way_in(conditions)
-    and conditions.is_up_through(
-      conditions.minute + old @chain.hops.size - old @step,
-      old @chain.target.at,
-    )
-  claim if is_still_good { succeeds and result == :unchanged }
+  claim if (old self).is_still_good(conditions) { succeeds and result == :unchanged }
 
   if obstacle_at(conditions, @chain.target) is some(obstacle) { fail obstacle }
   hops = @redrawn_hops(sky, conditions)
