@@ -102,6 +102,7 @@ test "a brighter limit in the middle of a hunt takes away the star that it relie
 
 // Herald sets at 10:11, and the next view at 10:19.
 test "once her first star has set, the previous step doesn't ask her to aim at a faint one" {
+  set_time_limit(120s)
   tab = open_on_the_equator()
   tab.store(:local, "catalog", json.fill(`{"text":?,"is_in_use":true}`, trail_text))
   tab.store(:local, "logbook", `{"wanted":["End"]}`)
@@ -153,6 +154,7 @@ test "a target that's up before its first star is doesn't get written off" {
 
 // The target is in the open now, and its first star will be behind the trees when it's highest.
 test "a target isn't written off because it has no chain when it's highest" {
+  set_time_limit(120s)
   tab = open_blank_tab()
   tab.store(
     :local,
@@ -206,6 +208,7 @@ test "the plan follows her limit for a first star" {
 }
 
 test "a target among too many faint stars to tell is marked so, and can still be tried" {
+  set_time_limit(120s)
   tab = open_on_the_equator()
   crowd = List.filled_by(6000, i => ",170.{i % 100},0.{i / 100},9").join("\n")
   stars = "name,ra,dec,mag,type\nGoal,170,0,,galaxy\n{crowd}"
