@@ -64,3 +64,13 @@ test "a catalog that's too large to keep can still be used tonight" {
   tab.click("Use this catalog")
   expect tab.is_visible("Your catalog has 17 stars and 4 targets.")
 }
+
+test "a list that's made just after pasting a catalog is still there after a reload" {
+  tab = open_dialog()
+  tab.click("Try an example")
+  tab.click("Use this catalog")
+  tab.click("Clear the list")
+  tab.click("List M78")
+  tab.reload()
+  expect tab.texts(css(".plan strong")) == ["M78"]
+}
