@@ -10,9 +10,15 @@ import ./clock
 data Logbook { wanted: List<Text>? = none, found: List<Text> = [] }
 Logbook is Json
 
-// Each sky has its own, so that trying the made-up one loses nothing.
-live saved =
-  storage.slot(if catalog.is_made_up { "made-up logbook" } else { "logbook" }, Logbook {})
+// Each sky has its own, so that trying the made-up one loses nothing. A slot's key can't change.
+live made_up_logbook = storage.slot("made-up logbook", Logbook {})
+live real_logbook = storage.slot("logbook", Logbook {})
+
+live logbook = if catalog.is_made_up { @made_up_logbook.value } else { @real_logbook.value }
+
+fn write(entry: pure fn(edit Logbook)) {
+  if catalog.is_made_up { @made_up_logbook.change(entry) } else { @real_logbook.change(entry) }
+}
 
 // A rehearsal mustn't cross anything off the real list.
 var found_in_rehearsal = List<Text>()
@@ -26,7 +32,7 @@ task forget_rehearsal {
 pub live suggested = suggestions(catalog.sky, clock.night)
 
 // A list that was made for an earlier catalog may have nothing that's in this one.
-live own_list = if @saved.value.wanted is some(names)
+live own_list = if @logbook.wanted is some(names)
     and (names.is_empty() or names.any(name => is_known(name))) {
   some(names)
 } else {
@@ -38,9 +44,9 @@ fn is_known(name: Text) -> Bool { catalog.sky.target_named(name) is not none }
 pub live wanted = (@own_list else @suggested).filter_map(name => catalog.sky.target_named(name))
 
 pub live found = if clock.is_rehearsal {
-  @saved.value.found + @found_in_rehearsal
+  @logbook.found + @found_in_rehearsal
 } else {
-  @saved.value.found
+  @logbook.found
 }
 
 live wanted_names = @wanted.map(target => target.name)
@@ -49,7 +55,7 @@ pub fn is_wanted(name: Str) -> Bool { @wanted_names.has(name) }
 
 pub fn want_only(names: [Text]) {
   once_each = Set.of(names).into_list()
-  @saved.change(it => it.wanted = once_each)
+  write(it => it.wanted = once_each)
 }
 
 pub fn toggle(name: Text) {
@@ -70,10 +76,10 @@ pub action replace_list(names: List<Text>) {
 pub fn mark_found(name: Text) {
   if clock.is_rehearsal { return @found_in_rehearsal.push(name) }
   if @own_list is none { want_only(@suggested) }
-  @saved.change(it => it.found.push(name))
+  write(it => it.found.push(name))
 }
 
 pub fn unmark(name: Text) {
   @found_in_rehearsal.retain(other => other != name)
-  @saved.change(it => it.found.retain(other => other != name))
+  write(it => it.found.retain(other => other != name))
 }
