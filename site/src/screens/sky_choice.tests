@@ -74,3 +74,24 @@ test "a list that's made just after pasting a catalog is still there after a rel
   tab.reload()
   expect tab.texts(css(".plan strong")) == ["M78"]
 }
+
+fn replace_catalog(tab: BrowserTab, text: Str) {
+  tab.click("Open your catalog")
+  tab.type("Catalog", "")
+  tab.paste("Catalog", text)
+  tab.click("Use this catalog")
+}
+
+test "her list for one catalog is still there after she has used another" {
+  set_time_limit(120s)
+  tab = open_dialog()
+  tab.click("Try an example")
+  tab.click("Use this catalog")
+  tab.click("Clear the list")
+  tab.click("List M78")
+  replace_catalog(tab, "name,ra,dec,mag,type\n,83,22,3\nM1,83.6,22,8.4,snr")
+  tab.click("List M1")
+  replace_catalog(tab, orion)
+  tab.click("Tonight")
+  expect tab.texts(css(".plan strong")) == ["M78"]
+}
