@@ -6,24 +6,48 @@ import test_tabs { BrowserTab, css, open_blank_tab }
 
 with test_tabs
 
-// Each of these targets is up at the tests' midnight, and has a chain.
+// Each of these targets is up at the tests' midnight, and has a chain. The last three skies are
+// catalogs, which share one logbook.
 table Sky | targets: [Str; 2] {
   made_up | ["Thistle Swarm", "Anchor Cluster"]
   messier | ["M1", "M2"]
+  revised | ["M2", "M3"]
+  foreign | ["C1", "C2"]
 }
 
-const messier_text = "name,ra,dec,mag,type\n,160,40,1\nM1,160.5,40,,galaxy\nM2,159.5,40,,galaxy"
+fn Sky.catalog(self) -> Text {
+  "name,ra,dec,mag,type\n,160,40,1\n{@targets[0]},160.5,40,,g\n{@targets[1]},159.5,40,,g"
+}
 
 type Step = toggle(is_first: Bool) | find(is_first: Bool) | use(Sky) | reload
 
-data Paper { listed: Set<Text> = Set(), found: Set<Text> = Set() }
+// `is_emptied` says that she took the last target that she could see off the list.
+data Paper { listed: Set<Text> = Set(), found: Set<Text> = Set(), is_emptied: Bool = true }
+
+// A catalog that has nothing on her list suggests both of its targets.
+fn Paper.shown(self, sky: Sky) -> List<Text> {
+  all = sky.targets.map(name => copy name).sorted()
+  own = all.filter(name => @listed.has(name))
+  if own.is_empty() and not @is_emptied { all } else { own }
+}
+
+// She changes the part of her list that's in this sky, and leaves the rest.
+fn Paper.relist(edit self, sky: Sky, names: [Text]) {
+  for name in sky.targets { _ = @listed.swap_remove(name) }
+  for name in names { @listed.add(name) }
+  @is_emptied = names.is_empty()
+}
 
 type Observer { tab: BrowserTab, sky: Sky, papers: List<Paper> }
 
 fn Observer.new(sky: Sky) -> Observer {
   tab = open_blank_tab()
   tab.store(:local, "settings", `{"place":{"latitude":40,"longitude":-135}}`)
-  tab.store(:local, "catalog", json.fill(`{"text":?,"is_in_use":?}`, messier_text, sky != :made_up))
+  tab.store(
+    :local,
+    "catalog",
+    json.fill(`{"text":?,"is_in_use":?}`, sky.catalog(), sky != :made_up),
+  )
   for key in ["logbook", "made-up logbook"] { tab.store(:local, key, `{"wanted":[]}`) }
   tab.visit("/")
   Observer { tab, sky, papers: [Paper {}, Paper {}] }
@@ -31,25 +55,27 @@ fn Observer.new(sky: Sky) -> Observer {
 
 fn Observer.take_step(edit self, step: Step) {
   edit paper = @papers[if @sky == :made_up { 0 } else { 1 }]
+  shown = paper.shown(@sky)
   match step {
     :toggle(is_first) => {
       name = @sky.targets[if is_first { 0 } else { 1 }]
       @tab.click("Targets")
-      if paper.listed.has(name) {
+      if shown.has(name) {
         @tab.click("Remove: {name}")
-        _ = paper.listed.swap_remove(name)
+        paper.relist(@sky, shown.filter(other => other != name))
       } else {
         @tab.paste("Add targets", "{name},")
-        paper.listed.add(name)
+        paper.relist(@sky, shown + [name])
       }
     }
     :find(is_first) => {
       name = @sky.targets[if is_first { 0 } else { 1 }]
-      if not paper.listed.has(name) or paper.found.has(name) { return }
+      if not shown.has(name) or paper.found.has(name) { return }
       @tab.click("Hop to {name}")
       while not @tab.is_visible("Found it") { @tab.click("I see it") }
       @tab.click("Found it")
       paper.found.add(name)
+      if not paper.listed.has(name) { paper.relist(@sky, shown) }
     }
     :use(sky) => {
       if sky == @sky { return }
@@ -58,6 +84,8 @@ fn Observer.take_step(edit self, step: Step) {
         @tab.click("Use the made-up sky")
       } else {
         @tab.click("Open your catalog")
+        @tab.type("Catalog", "")
+        @tab.paste("Catalog", sky.catalog())
         @tab.click("Use this catalog")
       }
 
@@ -70,8 +98,8 @@ fn Observer.take_step(edit self, step: Step) {
 fn Observer.expect_the_page_to_agree(self) {
   paper = @papers[if @sky == :made_up { 0 } else { 1 }]
   @tab.click("Tonight")
-  expect @tab.texts(css(".plan strong")).sorted() == paper.listed.into_list().sorted()
-  for name in paper.listed {
+  expect @tab.texts(css(".plan strong")).sorted() == paper.shown(@sky)
+  for name in paper.shown(@sky) {
     expect @tab.is_visible("Hunt {name} again") == paper.found.has(name)
   }
 }
