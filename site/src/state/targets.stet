@@ -1,20 +1,16 @@
 // Her list of targets, and which of them she has found.
-import json { Json }
 import storage
 import widgets/toasts
 import /site/src/evening/itinerary { suggestions }
+import /site/src/evening/logbook { Logbook }
 import ./catalog
 import ./clock
-
-// Until she changes the list or finds something, it's none, and the page suggests one.
-data Logbook { wanted: List<Text>? = none, found: List<Text> = [] }
-Logbook is Json
 
 // Each sky has its own, so that trying the made-up one loses nothing. A slot's key can't change.
 live made_up_logbook = storage.slot("made-up logbook", Logbook {})
 live real_logbook = storage.slot("logbook", Logbook {})
 
-live logbook = if catalog.is_made_up { @made_up_logbook.value } else { @real_logbook.value }
+live current = if catalog.is_made_up { @made_up_logbook.value } else { @real_logbook.value }
 
 fn write(entry: pure fn(edit Logbook)) {
   if catalog.is_made_up { @made_up_logbook.change(entry) } else { @real_logbook.change(entry) }
@@ -31,22 +27,14 @@ task forget_rehearsal {
 
 pub live suggested = suggestions(catalog.sky, clock.night)
 
-// A list that was made for an earlier catalog may have nothing that's in this one.
-live own_list = if @logbook.wanted is some(names)
-    and (names.is_empty() or names.any(name => is_known(name))) {
-  some(names)
-} else {
-  none
-}
-
-fn is_known(name: Text) -> Bool { catalog.sky.target_named(name) is not none }
+live own_list = @current.list_in(catalog.sky)
 
 pub live wanted = (@own_list else @suggested).filter_map(name => catalog.sky.target_named(name))
 
 pub live found = if clock.is_rehearsal {
-  @logbook.found + @found_in_rehearsal
+  @current.found + @found_in_rehearsal
 } else {
-  @logbook.found
+  @current.found
 }
 
 live wanted_names = @wanted.map(target => target.name)
@@ -54,8 +42,8 @@ live wanted_names = @wanted.map(target => target.name)
 pub fn is_wanted(name: Str) -> Bool { @wanted_names.has(name) }
 
 pub fn want_only(names: [Text]) {
-  once_each = Set.of(names).into_list()
-  write(it => it.wanted = once_each)
+  sky = catalog.sky
+  write(it => it.want_only(sky, names))
 }
 
 pub fn toggle(name: Text) {
