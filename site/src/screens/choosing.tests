@@ -1,4 +1,4 @@
-import test_tabs { BrowserTab, css, open_tab, role }
+import test_tabs { BrowserTab, css, open_tab, role, wait }
 
 with test_tabs
 
@@ -48,4 +48,14 @@ test "the table adds a target, and takes it off again" {
   tab.press("enter")
   tab.click("List Thistle Swarm")
   expect planned(tab).is_empty()
+}
+
+test "her own list can be had back after a second press" {
+  tab = with_no_targets()
+  wait(1m)
+  tab.paste("Add targets", "Heron Galaxy,")
+  tab.click(each("Clear the list", "Suggest a list for tonight"))
+  tab.click("Suggest a list for tonight")
+  tab.click("Undo")
+  expect planned(tab).has("Heron Galaxy")
 }
