@@ -1,4 +1,4 @@
-import test_tabs { BrowserTab, css, open_tab, role, wait }
+import test_tabs { BrowserTab, css, open_blank_tab, open_tab, role, wait }
 
 with test_tabs
 
@@ -58,4 +58,38 @@ test "her own list can be had back after a second press" {
   tab.click("Suggest a list for tonight")
   tab.click("Undo")
   expect planned(tab).has("Heron Galaxy")
+}
+
+type Meanwhile = clear | suggest | add_another | switch_sky
+
+test "Undo brings back her list and loses nothing, whatever she did meanwhile" {
+  set_time_limit(120s)
+  tab = open_blank_tab()
+  tab.store(:local, "made-up logbook", `{"wanted":["Heron Galaxy"]}`)
+  tab.visit("/")
+  tab.click("Targets")
+  tab.click(each("Clear the list", "Suggest a list for tonight"))
+  meanwhile: Meanwhile = each(:switch_sky, :add_another, :clear, :suggest)
+  match meanwhile {
+    :clear => if not tab.is_disabled("Clear the list") { tab.click("Clear the list") }
+    :suggest => tab.click("Suggest a list for tonight")
+    :add_another => tab.paste("Add targets", "Lantern Nebula,")
+    :switch_sky => {
+      for button in ["Paste a catalog", "Try an example", "Use this catalog"] { tab.click(button) }
+    }
+  }
+
+  if tab.count(css(".toast")) == 2 {
+    tab.click(css(".toast:nth-child({each(1, 2)} of .toast) button", text: "Undo"))
+  }
+
+  tab.click("Undo")
+  if meanwhile == :switch_sky {
+    expect planned(tab).size == 4
+    tab.click("Targets")
+    tab.click("Use the made-up sky")
+  }
+
+  expect planned(tab).has("Heron Galaxy")
+  if meanwhile == :add_another { expect planned(tab) == ["Heron Galaxy", "Lantern Nebula"] }
 }
