@@ -34,6 +34,11 @@ pub fn Logbook.want_only(edit self, sky: Sky, names: [Text]) {
   @wanted = once_each(names)
 }
 
+// Undoes the replacing of the list `before`, and keeps whatever else she has added since.
+pub fn Logbook.put_back(edit self, before: [Text], replacement: [Text]) {
+  @wanted = once_each(before + (@wanted else []).filter(name => not replacement.has(name)))
+}
+
 fn is_in(sky: Sky, name: Str) -> Bool { sky.target_named(name) is not none }
 
 fn once_each(names: [Text]) -> List<Text> { Set.of(names).into_list() }

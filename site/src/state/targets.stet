@@ -12,8 +12,10 @@ live real_logbook = storage.slot("logbook", Logbook {})
 
 live current = if catalog.is_made_up { @made_up_logbook.value } else { @real_logbook.value }
 
-fn write(entry: pure fn(edit Logbook)) {
-  if catalog.is_made_up { @made_up_logbook.change(entry) } else { @real_logbook.change(entry) }
+fn write(entry: pure fn(edit Logbook)) { write_in(catalog.is_made_up, entry) }
+
+fn write_in(is_made_up: Bool, entry: pure fn(edit Logbook)) {
+  if is_made_up { @made_up_logbook.change(entry) } else { @real_logbook.change(entry) }
 }
 
 // A rehearsal mustn't cross anything off the real list.
@@ -51,14 +53,16 @@ pub fn toggle(name: Text) {
   want_only(if is_wanted(name) { others } else { others + [name] })
 }
 
+// Each replacement has an Undo of its own, which a later one mustn't take away.
 pub action replace_list(names: List<Text>) {
-  restart if running
+  overlap if running
 
   (before, was_made_up) = (@wanted_names, catalog.is_made_up)
   want_only(names)
-  if before.is_empty() { return }
-  is_undone = await toasts.show_with_button("Your list was replaced.", "Undo")
-  if is_undone and catalog.is_made_up == was_made_up { want_only(before) }
+  if before.is_empty() or before == names { return }
+  if await toasts.show_with_button("Your list was replaced.", "Undo") {
+    write_in(was_made_up, it => it.put_back(before, names))
+  }
 }
 
 pub fn mark_found(name: Text) {
