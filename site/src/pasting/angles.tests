@@ -22,3 +22,7 @@ test "whatever is read is in range" (text: Text, unit: Unit) {
   expect 0.0 <= (right_ascension(text, unit) else 0.0) <= 360.0
   expect -90.0 <= (declination(text) else 0.0) <= 90.0
 }
+
+test "Sirius isn't put north of the equator because its declination ends in S" {
+  expect declination(each("16°43′ S", "S 16 43", "16.7S", "16 42 58 S")) is none
+}
