@@ -26,3 +26,42 @@ test "whatever is read is in range" (text: Text, unit: Unit) {
 test "Sirius isn't put north of the equator because its declination ends in S" {
   expect declination(each("16°43′ S", "S 16 43", "16.7S", "16 42 58 S")) is none
 }
+
+type Whole = Int where 0 <= it < 24
+type Sixtieths = Int where 0 <= it < 60
+
+// Writes the parts that are given, each with its mark.
+fn written(parts: [Int?], marks: [Str]) -> Text {
+  var text = ""
+  for place, part in parts {
+    if part is some(number) { text.add("{number}{marks[place]}") }
+  }
+
+  text
+}
+
+test "an angle is read as what it says, or else refused" (
+  whole: Whole?,
+  minutes: Sixtieths?,
+  seconds: Sixtieths?,
+) {
+  size = F64(whole else 0) + F64(minutes else 0) / 60.0 + F64(seconds else 0) / 3600.0
+  is_usual = whole is not none and (minutes is not none or seconds is none)
+  parts: [Int?; 3] = [whole, minutes, seconds]
+  for marks in [["h", "m", "s"], ["h ", "' ", "\""], [" H ", " M ", " S"], ["h:", "m:", "s"]] {
+    read = right_ascension(written(parts, marks), :degrees)
+    expect is_about(read, 15.0 * size) or (read is none and not is_usual)
+  }
+
+  for marks in [["d", "m", "s"], ["° ", "′ ", "\u{2033}"], ["°", "'", "''"]] {
+    text = written(parts, marks)
+    for (signed, sign) in [(text, 1.0), ("+{text}", 1.0), ("-{text}", -1.0)] {
+      read = declination(signed)
+      expect is_about(read, sign * size) or (read is none and not is_usual)
+    }
+
+    for south in ["{text} S", "S{text}"] {
+      expect declination(south) is none or is_about(declination(south), -size)
+    }
+  }
+}
