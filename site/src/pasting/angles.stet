@@ -25,22 +25,51 @@ fn sexagesimal(text: Str) -> (F64, Size)? {
   // Large catalogs have bare numbers, and this reads those several times as fast.
   if text.to_float() is some(bare) { return (bare, 1) }
 
-  var plain = text.trim().lower_ascii().replace("−", "-")
-  for mark in [":", "h", "d", "m", "s", "°", "'", "\"", "′", "\u{2033}"] {
-    plain = plain.replace(mark, " ")
-  }
-
   // The sign is read apart from the degrees, since -0° 30′ is south of the equator.
+  plain = text.trim().lower_ascii().replace("−", "-")
   sign = if plain.starts_with("-") { -1.0 } else { 1.0 }
-  parts = (plain.strip_prefix("-") else (plain.strip_prefix("+") else plain)).words().list()
+  parts = try parts_of((plain.strip_prefix("-") else (plain.strip_prefix("+") else plain)).trim())
   if parts.is_empty() or parts.size > 3 { return none }
 
   var total = 0.0
   for place, part in parts {
-    value = try part.to_float()
-    if not part[0].is_digit() or (place > 0 and value >= 60.0) { return none }
+    value = try part.digits.to_float()
+    if not part.digits[0].is_digit() or (place > 0 and value >= 60.0) { return none }
+    if not is_marked_as_its_place(parts, place) { return none }
     total += value / 60.0.powi(place)
   }
 
   (sign * total, parts.size)
+}
+
+// A number, and whatever comes between it and the next.
+data Part { digits: Text = "", after: Text = "" }
+
+fn Part.mark(self) -> Text { @after.replace(":", "").trim() }
+
+// This is none unless the text begins with a number.
+fn parts_of(text: Str) -> List<Part>? {
+  var parts = List<Part>()
+  for character in text.chars {
+    is_digit = character.is_digit() or character == '.'
+    if is_digit and (parts.last()?.after != "") { parts.push(Part {}) }
+    if parts.is_empty() { return none }
+    edit part = parts[parts.size - 1]
+    if is_digit { part.digits.push_char(character) } else { part.after.push_char(character) }
+  }
+
+  parts
+}
+
+fn is_marked_as_its_place(parts: [Part], place: Size) -> Bool {
+  match parts[place].mark() {
+    "" => true
+    // One of these may also follow the whole angle, as in 05:35:17h.
+    "h" | "d" | "°" => place == 0 or (place == parts.size - 1 and parts[0].after == ":")
+    "m" | "'" | "′" => place == 1
+    "\"" | "''" | "′′" | "\u{2033}" => place == 2
+    // Anywhere else, an S may mean south.
+    "s" => place == 2 and parts[1].mark() == "m"
+    else => false
+  }
 }

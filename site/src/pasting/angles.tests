@@ -4,6 +4,7 @@ test "a right ascension is in hours, unless it says not or is one bare number" {
   text = each("05:30:36", "5h30m36s", "05 30 36", "5H 30.6M", "5.51h", "82.65", "82°39′", "82d 39m")
   expect is_about(right_ascension(text, :degrees), 82.65)
   expect is_about(right_ascension("5.51", :hours), 82.65)
+  expect is_about(right_ascension(each("05:30:36h", "82:39:00°"), :degrees), 82.65)
 }
 
 test "a declination keeps its sign, even within a degree of the equator" {
