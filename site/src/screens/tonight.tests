@@ -1,3 +1,4 @@
+import json
 import test_tabs { BrowserTab, css, open_tab, wait }
 import /site/src/reading { center_of, open_at_night, open_with, text_of }
 
@@ -88,4 +89,29 @@ test "at dusk a rehearsal gives way to the real night, and leaves nothing behind
   tab.click("Tonight")
   tab.type("Rehearse at", "40")
   expect text_of(tab, ".intro h2") == "8 targets, before they set"
+}
+
+test "a find that she rehearsed by day doesn't keep the clock from being real after dark" {
+  tab = open_with(`{"place":{"latitude":0,"longitude":149}}`)
+  tab.click(css(".next-up button"))
+  finish_hunt(tab)
+  wait(10m)
+  expect text_of(tab, ".clock") == "Now 9:10 AM"
+}
+
+// The target never sets. At longitude -60 dawn is within the hour, and dusk is at 10:52 PM.
+fn open_near_the_pole(longitude: Int) -> BrowserTab {
+  tab = open_with(json.fill(`{"place":{"latitude":50,"longitude":?}}`, longitude))
+  stars = "name,ra,dec,mag,type\n,170.5,80,1\nGoal,170,80,,galaxy"
+  tab.store(:local, "catalog", json.fill(`{"text":?,"is_in_use":true}`, stars))
+  tab
+}
+
+test "last night's hunt doesn't come back in the middle of a hop" {
+  set_time_limit(120s)
+  tab = open_near_the_pole(-60)
+  tab.click("Start with Goal")
+  tab.click("I see it")
+  wait(14h + 5s)
+  expect text_of(tab, ".clock") == "Now 11:00 PM" and tab.is_visible("Ready when you are.")
 }
