@@ -115,3 +115,33 @@ test "last night's hunt doesn't come back in the middle of a hop" {
   wait(14h + 5s)
   expect text_of(tab, ".clock") == "Now 11:00 PM" and tab.is_visible("Ready when you are.")
 }
+
+type Pastime = hop | find | skip | clouds
+
+fn both_screens(tab: BrowserTab) -> List<Text> {
+  ["Guide", "Tonight"].map(screen => {
+    tab.click(screen)
+    text_of(tab, ".clock, main")
+  })
+}
+
+test "after dusk or dawn the page is as a reload would leave it, whatever she was doing" {
+  set_time_limit(120s)
+  (longitude, clock_after) = each((147, "Now"), (-54, "Rehearsal"))
+  tab = open_near_the_pole(longitude)
+  expect not text_of(tab, ".clock").starts_with(clock_after)
+  if each(false, true) { tab.type("Rehearse at", "200") }
+  tab.click("Start with Goal")
+  pastime: Pastime = each(:hop, :find, :skip, :clouds)
+  match pastime {
+    :hop => tab.click("I see it")
+    :find => finish_hunt(tab)
+    :skip => tab.click("Skip target")
+    :clouds => tab.click("Clouds")
+  }
+
+  wait(30m + 10s)
+  left_open = both_screens(tab)
+  tab.reload()
+  expect left_open == both_screens(tab) and left_open[0].starts_with(clock_after)
+}
