@@ -11,6 +11,9 @@ const ms_per_minute = 60_000
 var real_minute = Clock.now().ms().floor_div(ms_per_minute)
 var chosen_minute: Minute? = none
 
+// This goes up at each dusk and dawn. No rehearsal or hunt outlasts one.
+pub var twilights = 0
+
 pub live night = Night(settings.place, @real_minute)
 pub live is_night = @night.span.has(@real_minute)
 pub live is_rehearsal = @chosen_minute is not none or not @is_night
@@ -20,21 +23,25 @@ pub live now = (@chosen_minute else @real_minute).clamp(@night.span.from, @night
 task tick {
   loop {
     await sleep(5s)
-    was_rehearsal = @is_rehearsal
+    (was_night, dawn) = (@is_night, @night.span.to)
     @real_minute = Clock.now().ms().floor_div(ms_per_minute)
-    if @is_rehearsal != was_rehearsal { announce_change() }
+
+    // The phone may have slept through both.
+    if @is_night != was_night or @night.span.from > dawn { pass_twilight(was_night) }
   }
 }
 
 // The hunt that was showing goes at dusk or dawn, so she's told why.
-fn announce_change() {
-  news = if @is_night {
-    "It's dark now, so the rehearsal is over."
-  } else {
-    "Dawn has come. This is a rehearsal for the next night."
-  }
+fn pass_twilight(was_night: Bool) {
+  @chosen_minute = none
+  @twilights += 1
+  toasts.show(twilight_news(was_night, @is_night), duration: 0s)
+}
 
-  toasts.show(news, duration: 0s)
+table twilight_news(was_night: Bool, is_night: Bool) -> Str {
+  false | true  => "It's dark now, so the rehearsal is over."
+  true  | true  => "A new night has begun."
+  _     | false => "Dawn has come. This is a rehearsal for the next night."
 }
 
 pub fn rehearse_at(minute: Minute) { @chosen_minute = minute }

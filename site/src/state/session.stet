@@ -73,9 +73,9 @@ task keep_up {
   change((edit outing, now) => outing.keep_up(catalog.sky, now))
 }
 
-// A chain means nothing under another sky.
+// A chain means nothing under another sky, or on another night.
 task start_afresh {
-  restart on catalog.pasted
+  restart on catalog.pasted, clock.twilights
 
   (@real, @rehearsed) = (Outing(), Outing())
 }

@@ -22,7 +22,7 @@ fn write_in(is_made_up: Bool, entry: pure fn(edit Logbook)) {
 var found_in_rehearsal = List<Text>()
 
 task forget_rehearsal {
-  restart on clock.is_rehearsal, catalog.pasted
+  restart on clock.is_rehearsal, clock.twilights, catalog.pasted
 
   @found_in_rehearsal.clear()
 }
