@@ -1,5 +1,7 @@
+import /site/src/hopping/conditions { Scope }
+import /site/src/sky/horizon { Horizon }
 import /site/src/hopping/hunt { Hunt }
-import /site/src/samples { clear_night, smudge, star_at, target_at, two_ways }
+import /site/src/samples { clear_night, greenwich, midnight, smudge, star_at, target_at, two_ways }
 import /site/src/sky/sky { Sky }
 import ./lens { Orientation }
 
@@ -63,3 +65,13 @@ expect [0.1, 0.5, 0.8, 1.1, 1.6, 2.1].map(how_far) == [
   "1.5 fields",
   "2 fields",
 ]
+
+// The pole is between Polaris and the target, so north is toward Polaris from where she's lost.
+test "backing up across the pole goes by the view that she has, and not the one that she'll reach" {
+  sky = Sky([star_at(38.0, 89.3, 2.0), star_at(218.0, 89.8, 7.0), star_at(160.0, 89.0, 8.0)], [])
+  conditions = Conditions(greenwich, Horizon.level(10), Scope {}, midnight())
+  var hunt = Hunt.start(sky, conditions, target_at(218.0, 88.9))
+  hunt.advance()
+  _ = hunt.get_lost(sky, conditions)
+  expect said(hunt, sky: sky).starts_with("Back up toward 12 o'clock")
+}
