@@ -51,7 +51,7 @@ pub fn Chart.new(
   // It never draws a star in the field that she can't see.
   claim every dot in result.field { conditions.shows(dot.star) }
 
-  lens = Lens(hop.center(), conditions.scope.radius(), conditions.frame, orientation)
+  lens = lens_at(hop.center(), conditions, orientation)
   nearby = sky.brightest(hop.center(), lens.radius, conditions.scope.limit, most_stars)
   Chart {
     hop,
@@ -62,6 +62,10 @@ pub fn Chart.new(
     link: link.map(star => dot_for(star, lens)),
     neighbor: neighbor.map(center => lens.place(center)),
   }
+}
+
+fn lens_at(center: Vector, conditions: Conditions, orientation: Orientation) -> Lens {
+  Lens(center, conditions.scope.radius(), conditions.frame, orientation)
 }
 
 fn dot_for(star: Star, lens: Lens) -> Dot { Dot { star, spot: lens.place(star.at) } }
@@ -84,6 +88,13 @@ pub fn Leg.new(sky: Sky, hunt: Hunt, orientation: Orientation) -> Leg {
   // The arrow points at where the next view's center would be drawn.
   claim if result.approach is :hop(from) {
     from.neighbor == from.lens.place(hunt.chain.hops[hunt.step].center())
+  }
+
+  // So does the way back, in the eyepiece as it's turned where she is now.
+  claim if hunt.retreat is some(here) {
+    result.to.retreat_heading() is some(heading)
+      and heading == lens_at(here, hunt.chain.conditions, orientation)
+        .place(hunt.chain.hops[hunt.step].center())
   }
 
   // The star that she's told to aim at by eye is within her limit for a first star.
