@@ -3,19 +3,19 @@ import /site/src/eyepiece/chart { Chart }
 import /site/src/eyepiece/spot { Spot, numeral, rim }
 import ./marks { Outline, TargetMark, star_radius }
 
-// Which way the arrow points: out toward the next view, or in from where she was lost.
-pub type Arrow = hidden | outward | inward
+// Which way the arrow points: out toward the next view, or in, along the way that she's to back up.
+pub type Arrow = hidden | outward | inward(heading: Spot)
 
 pub view Eyepiece(chart: Chart, label: Str, arrow: Arrow = :hidden) {
   <svg class="eyepiece" viewBox="-1160 -1160 2320 2320" role="img" aria-label={label}>
     <circle class="field" r={rim}/>
-    if chart.neighbor is some(spot) and chart.link is not none {
+    if chart.neighbor is some(spot) {
       <circle class="neighbor" cx={spot.x} cy={spot.y} r={rim}/>
     }
     if arrow == :outward and chart.neighbor is some(spot) {
       <Pointer heading={spot} from={0.11} to={min(spot.distance(), 0.97)}/>
     }
-    if arrow == :inward and chart.retreat_heading() is some(spot) {
+    if arrow is :inward(spot) {
       <Pointer heading={spot} from={-0.95} to={-0.12}/>
     }
     <Outline hop={chart.hop} lens={chart.lens}/>
@@ -44,7 +44,7 @@ fn lit_hour(chart: Chart, arrow: Arrow) -> Int? {
   match arrow {
     :hidden => none
     :outward => chart.neighbor?.hour
-    :inward => chart.retreat_heading()?.hour
+    :inward(heading) => heading.hour
   }
 }
 

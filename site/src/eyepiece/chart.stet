@@ -70,8 +70,8 @@ fn lens_at(center: Vector, conditions: Conditions, orientation: Orientation) -> 
 
 fn dot_for(star: Star, lens: Lens) -> Dot { Dot { star, spot: lens.place(star.at) } }
 
-// How she comes to a view.
-pub type Approach = aim | hop(from: Chart) | retreat
+// How she comes to a view. `heading` is where it lies, as seen from where she's backing up from.
+pub type Approach = aim | hop(from: Chart) | retreat(heading: Spot)
 
 pub data Leg { approach: Approach, to: Chart }
 
@@ -92,7 +92,7 @@ pub fn Leg.new(sky: Sky, hunt: Hunt, orientation: Orientation) -> Leg {
 
   // So does the way back, in the eyepiece as it's turned where she is now.
   claim if hunt.retreat is some(here) {
-    result.to.retreat_heading() is some(heading)
+    result.approach is :retreat(heading)
       and heading == lens_at(here, hunt.chain.conditions, orientation)
         .place(hunt.chain.hops[hunt.step].center())
   }
@@ -111,9 +111,13 @@ pub fn Leg.new(sky: Sky, hunt: Hunt, orientation: Orientation) -> Leg {
   }
 
   (conditions, hop) = (hunt.chain.conditions, hunt.chain.hops[hunt.step])
-  if hunt.retreat is not none or hunt.step == 0 {
-    to = Chart(sky, conditions, orientation, hop, none, hunt.retreat)
-    return Leg { approach: if hunt.retreat is none { :aim } else { :retreat }, to }
+  if hunt.retreat is some(here) {
+    heading = lens_at(here, conditions, orientation).place(hop.center())
+    return Leg { approach: :retreat(heading), to: Chart(sky, conditions, orientation, hop) }
+  }
+
+  if hunt.step == 0 {
+    return Leg { approach: :aim, to: Chart(sky, conditions, orientation, hop) }
   }
 
   before = hunt.chain.hops[hunt.step - 1]
@@ -122,6 +126,3 @@ pub fn Leg.new(sky: Sky, hunt: Hunt, orientation: Orientation) -> Leg {
     to: Chart(sky, conditions, orientation, hop, hop.link, before.center()),
   }
 }
-
-// Where the arrow points when she's backing up, which is straight away from where she was.
-pub fn Chart.retreat_heading(self) -> Spot? { (try @neighbor).opposite() }

@@ -25,8 +25,6 @@ pub fn Spot.new(x: Offset, y: Offset) -> Spot {
   Spot { x, y, hour: nearest }
 }
 
-pub fn Spot.opposite(self) -> Spot { Spot(-@x, -@y) }
-
 // This is 1 on the rim.
 pub fn Spot.distance(self) -> F64 { F64(@x).hypot(F64(@y)) / F64(rim) }
 

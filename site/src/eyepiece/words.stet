@@ -21,8 +21,8 @@ pub fn directions(leg: Leg, conditions: Conditions) -> Directions {
       headline: travel("Move", from.neighbor),
       details: [what_to_follow(from, leg.to), arrival],
     }
-    :retreat => Directions {
-      headline: travel("Back up", leg.to.retreat_heading()),
+    :retreat(heading) => Directions {
+      headline: travel("Back up", heading),
       details: ["You're going back to a view that you know.", arrival],
     }
   }

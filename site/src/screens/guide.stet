@@ -107,7 +107,7 @@ view Stage(leg: Leg, conditions: Conditions) {
       <Eyepiece
         chart={leg.to}
         label="The view to look for"
-        arrow={if leg.approach is :retreat { :inward } else { :hidden }}
+        arrow={if leg.approach is :retreat(heading) { :inward(heading) } else { :hidden }}
       />
       <figcaption><small>"Look for "</small>{sought_name(leg.to)}</figcaption>
     </figure>
