@@ -75,3 +75,12 @@ test "backing up across the pole goes by the view that she has, and not the one 
   _ = hunt.get_lost(sky, conditions)
   expect said(hunt, sky: sky).starts_with("Back up toward 12 o'clock")
 }
+
+test "a star that the target lies on is in the center, and has no hour" {
+  sky = Sky([star_at(0.0, 0.0, 1.0)], [])
+  var hunt = Hunt.start(sky, clear_night(), target_at(0.0, 0.0))
+  hunt.advance()
+  expect said(hunt, sky: sky)
+    == "Stay where you are. Keep the brightest star in the center. "
+      + "Smudge is then in the center, by a lone star in the center."
+}
