@@ -3,6 +3,9 @@ import /site/src/sky/horizon { Horizon }
 import /site/src/hopping/hunt { Hunt }
 import /site/src/samples { clear_night, greenwich, midnight, smudge, star_at, target_at, two_ways }
 import /site/src/sky/sky { Sky }
+import /site/src/sky/sphere { toward }
+import /site/src/sky/bodies { Star }
+import /site/src/reading { numbers_in }
 import ./lens { Orientation }
 
 // North is up and east is on the left, as on a printed chart.
@@ -83,4 +86,40 @@ test "a star that the target lies on is in the center, and has no hour" {
   expect said(hunt, sky: sky)
     == "Stay where you are. Keep the brightest star in the center. "
       + "Smudge is then in the center, by a lone star in the center."
+}
+
+// Some of these stars are a hair from the target, or right on it.
+test "each hour that she's told is of something that's drawn clearly off the center" (
+  offsets: [(i8, i8); 3],
+  orientation: Orientation,
+) {
+  nearest = each(0.0, 0.0001, 0.004)
+  sky = Sky(
+    List.filled_by(3, id => {
+      scale = if id == 0 { nearest } else { 0.004 }
+      Star {
+        id,
+        at: toward(scale * F64(offsets[id].0), scale * F64(offsets[id].1)),
+        magnitude: 2.0,
+      }
+    }),
+    [],
+  )
+  var hunt = Hunt.start(sky, clear_night(120), target_at(0.0, 0.0))
+  while not hunt.is_at_target() { hunt.advance() }
+  leg = Leg(sky, hunt, orientation)
+  :hop(from) = leg.approach else panic("the last view is hopped to")
+
+  words = directions(leg, hunt.chain.conditions)
+  expect numbers_in(words.headline) == hours_off_center([from.neighbor])
+  expect numbers_in(words.details[0]) == hours_off_center([from.link?.spot, leg.to.link?.spot])
+  expect Set.of(numbers_in(words.details[1]))
+    == Set.of(hours_off_center(leg.to.figure.map(dot => some(dot.spot))))
+}
+
+fn hours_off_center(spots: [Spot?]) -> List<Int> {
+  spots
+    .filter_map(spot => spot)
+    .filter(spot => spot.x * spot.x + spot.y * spot.y >= 900)
+    .map(spot => Int(spot.hour))
 }
