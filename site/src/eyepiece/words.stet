@@ -66,7 +66,10 @@ fn how_far(fields: F64) -> Text {
 fn what_to_follow(from: Chart, to: Chart) -> Text {
   (some(leaving), some(arriving)) = (from.link, to.link) else panic("a hop has a shared star")
   star = "the {brightness(leaving, from)} {whereabouts(leaving.spot)}"
-  if is_central(arriving.spot) { return "Bring {star} to the center." }
+  if is_central(arriving.spot) {
+    return if is_central(leaving.spot) { "Keep {star}." } else { "Bring {star} to the center." }
+  }
+
   "Keep {star} in sight. It ends up {whereabouts(arriving.spot)}."
 }
 
@@ -98,13 +101,13 @@ fn describe(chart: Chart) -> Text {
   figure = with_article(shape_name(chart))
   if chart.hop.aim is :target(target) {
     if chart.figure.is_empty() { return "{target.name} is then in the center." }
-    return "{target.name} is then in the center, by {figure} at {hours(chart.figure)}."
+    return "{target.name} is then in the center, by {figure} {places(chart.figure)}."
   }
 
   others = chart.figure[1..]
   if others.is_empty() { return "Center on {figure}." }
   rest = if others.size == 1 { "The other is" } else { "The others are" }
-  "Center on the {rank(chart.figure[0], others)} of {figure}. {rest} at {hours(others)}."
+  "Center on the {rank(chart.figure[0], others)} of {figure}. {rest} {places(others)}."
 }
 
 fn rank(center: Dot, others: [Dot]) -> Str {
@@ -115,6 +118,13 @@ fn rank(center: Dot, others: [Dot]) -> Str {
 
   if brighter == others.size { return "faintest star" }
   ["brightest star", "second brightest star", "third brightest star"][brighter]
+}
+
+// A star in the center has no hour.
+fn places(dots: [Dot]) -> Text {
+  outer = dots.filter(dot => not is_central(dot.spot))
+  if outer.is_empty() { return "in the center" }
+  if outer.size < dots.size { "in the center and at {hours(outer)}" } else { "at {hours(outer)}" }
 }
 
 // Two stars that lie the same way are both covered by one hour.
