@@ -216,3 +216,13 @@ test "a target among too many faint stars to tell is marked so, and can still be
   expect tab.texts(css(".plan .when")) == ["Not sure"] and not tab.is_disabled("Hop to Goal")
   expect text_of(tab, ".next-up") == "Nothing else is planned, but Hop may still reach what's left."
 }
+
+// Low clears the southern trees for about three hours, from just before 10:00.
+test "a target isn't left out of an empty night because it's up between two whole stays" {
+  tab = open_on_the_equator()
+  tab.store(:local, "settings", `{"place":{"latitude":0,"longitude":-135},"stay":120}`)
+  stars = "name,ra,dec,mag,type\n,194,-78.5,1\nLow,194,-79.2,,galaxy"
+  tab.store(:local, "catalog", json.fill(`{"text":?,"is_in_use":true}`, stars))
+  tab.store(:local, "logbook", `{"wanted":["Low"]}`)
+  expect tab.texts(css(".plan li")) == ["9:52 AM Low Galaxy Up 9:52 AM to 12:48 PM Hop"]
+}
