@@ -53,6 +53,17 @@ pub fn arrange(
     }
   }
 
+  // At whatever minute a stay would suit a target, it has had its turn, or another's is in the way.
+  claim every target in 0..chances.size {
+    every from in time.from..=time.to - stay {
+      if fits(chances[target], from, stay) and can_begin(target, from) {
+        any visit in result {
+          if visit.target == target { visit.from <= from } else { (visit.from - from).abs() < stay }
+        }
+      }
+    }
+  }
+
   order = by_urgency(chances)
   var visits = List<Visit>()
   for done, from in starts(time, stay) {
