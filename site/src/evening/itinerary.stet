@@ -106,7 +106,7 @@ pub fn Outlook.itinerary(self, sky: Sky, progress: Progress, stay: Stay) -> List
 
   chances = @prospects.map(prospect => chances_for(prospect, progress, stay))
   time = Span { from: progress.now, to: @night.span.to }
-  visits = arrange(chances, time, stay, (i, from) => @can_begin(sky, progress, @prospects[i], from))
+  begins = arrange(chances, time, stay, (i, from) => @can_begin(sky, progress, @prospects[i], from))
 
   var entries = List<Entry>()
   for i, prospect in @prospects {
@@ -114,13 +114,11 @@ pub fn Outlook.itinerary(self, sky: Sky, progress: Progress, stay: Stay) -> List
       and every j in 0..i { identical(entries[j].prospect, @prospects[j]) }
     invariant every entry in entries { @bears_out(entry, sky, progress, stay) }
     invariant every j in 0..i {
-      if entries[j].status is :planned(at) {
-        any visit in visits { visit.target == j and visit.from == at }
-      }
+      if entries[j].status is :planned(at) { begins[j] == at }
     }
 
-    status: Status = match visits.first_where(visit => visit.target == i) {
-      some(visit) => :planned(visit.from)
+    status: Status = match begins[i] {
+      some(at) => :planned(at)
       none => @why_not(sky, progress, prospect)
     }
 

@@ -46,7 +46,7 @@ test "a target that's put off gives its turn to another" {
   var waits = Map<Text, Minute>()
   waits["relaxed"] = midnight() + 30
   expect summary(listed(["relaxed", "seen"], [], waits))
-    == [("seen", planned(0)), ("relaxed", planned(40))]
+    == [("seen", planned(0)), ("relaxed", planned(30))]
 }
 
 // Three faint stars lead east from a bright one, which goes behind the trees before the target is
@@ -69,7 +69,7 @@ test "a row goes by the chains that there are from now on, and not by the target
 
 test "a target waits for a cloud to leave its first star" {
   cloud = Cloud { center: toward(66.0, 2.0), radius: 1.0, until: at("2027-01-08T20:15") }
-  expect under_trees("2027-01-08T20:00", [cloud]) == :planned(at("2027-01-08T20:30"))
+  expect under_trees("2027-01-08T20:00", [cloud]) == :planned(at("2027-01-08T20:15"))
 }
 
 test "a target whose first star sets early goes before one that sets sooner itself" {
@@ -107,7 +107,7 @@ fn expect_a_true_plan(seed: Int, share: Int, stay: Stay) -> List<Entry> {
         is_ever_linked = obstacle is none or obstacle == :sets_too_soon
       }
 
-      if (minute - now) % stay != 0 or minute + stay > night.span.to { continue }
+      if minute + stay > night.span.to { continue }
       conditions = Conditions(night.place, horizon, scope, minute, clouds)
       is_up_throughout =
         List.filled_by(stay, i => i).all(later => conditions.is_up_in(later, target.at))
@@ -116,9 +116,15 @@ fn expect_a_true_plan(seed: Int, share: Int, stay: Stay) -> List<Entry> {
 
     // It's only kept waiting, or left out, for the sake of another target.
     until = if entry.status is :planned(at) { at } else { night.span.to }
-    expect suitable.all(
-      from => from >= until or entries.any(other => other.status == :planned(from))
-    )
+    others = entries.filter(other => other.prospect.target.name != target.name)
+    for from in suitable {
+      // A way round the cloud isn't looked for ahead of time.
+      under_cloud = Conditions(night.place, horizon, scope, from, clouds)
+      if now < from < clouds[0].until and not entry.prospect.has_chain(under_cloud) { continue }
+      expect from >= until
+        or others.any(other => other.status is :planned(at) and (at - from).abs() < stay)
+    }
+
     expect (entry.status is :planned(_)) == suitable.has(until)
     expect (entry.status is :planned(_) | :no_time) == is_ever_linked
   }
@@ -140,6 +146,17 @@ test "each row agrees with a search at every minute, on skies with trees and a c
 
   expect statuses.count(status => status is :planned(_)) >= 20
   expect statuses.has(:no_time) and statuses.has(:no_chain) and statuses.has(:has_set)
+}
+
+test "a way round a cloud that opens in a few minutes is planned once it's there" {
+  (sky, horizon, scope) = small_sky(584)
+  night = Night(behind_trees, midnight())
+  reported = night.span.from + (night.span.to - night.span.from) * 8 / 100
+  clouds: List<Cloud> = [Cloud { center: sky.listed[0].at, radius: 1.0, until: reported + 15 }]
+  outlook = Outlook(sky, night, horizon, scope, sky.targets)
+  for (now, first) in [(reported, reported + 15), (reported + 3, reported + 3)] {
+    expect outlook.itinerary(sky, Progress { now, clouds }, 30)[0].status == :planned(first)
+  }
 }
 
 type Percent = Int where 0 <= it < 100

@@ -4,9 +4,6 @@ import /site/src/sky/night { Span }
 
 pub type Stay = Int where 5 <= it <= 120, "A stay is from 5 to 120 minutes."
 
-// `target` is a position in the list that was given.
-pub data Visit { target: Size, from: Minute }
-
 // Whether a target is up for the whole of a stay.
 pub fn fits(spans: [Span], from: Minute, stay: Stay) -> Bool {
   claim if result {
@@ -18,81 +15,125 @@ pub fn fits(spans: [Span], from: Minute, stay: Stay) -> Bool {
   spans.any(span => span.from <= from and from + stay <= span.to)
 }
 
-// `chances` has the times at which each target is up. The time is cut into stays, and each goes to
-// the target that will set first. `can_begin` may be slow, so it's asked only of the one whose turn
-// it is.
+// Says when each target's stay begins, if it has one. `chances` has the times at which each is up.
+// `can_begin` may be slow, so it's asked only of the one whose turn it is.
 pub fn arrange(
   chances: [List<Span>],
   time: Span,
   stay: Stay,
   can_begin: fn(Size, Minute) -> Bool,
-) -> List<Visit> {
-  // Each target is up from the start of its visit to the end, and can be begun then.
-  claim every visit in result {
-    visit.target < chances.size
-      and visit.from >= time.from
-      and visit.from + stay <= time.to
-      and fits(chances[visit.target], visit.from, stay)
-      and can_begin(visit.target, visit.from)
-  }
+) -> List<Minute?> {
+  claim result.size == chances.size
 
-  // She's never at two targets at once, or at one target twice.
-  claim every later in 0..result.size {
-    every earlier in 0..later {
-      result[earlier].from + stay <= result[later].from
-        and result[earlier].target != result[later].target
-    }
-  }
-
-  // A target is left out only if every stay that would suit it has gone to another.
+  // Each target is up from the start of its stay to the end, and can be begun then.
   claim every target in 0..chances.size {
-    every from in starts(time, stay) {
-      if fits(chances[target], from, stay) and can_begin(target, from) {
-        any visit in result { visit.target == target or visit.from == from }
-      }
+    if result[target] is some(from) {
+      time.from <= from <= time.to - stay
+        and fits(chances[target], from, stay)
+        and can_begin(target, from)
     }
   }
+
+  // She's never at two targets at once.
+  claim are_apart(result, stay)
 
   // At whatever minute a stay would suit a target, it has had its turn, or another's is in the way.
   claim every target in 0..chances.size {
     every from in time.from..=time.to - stay {
       if fits(chances[target], from, stay) and can_begin(target, from) {
-        any visit in result {
-          if visit.target == target { visit.from <= from } else { (visit.from - from).abs() < stay }
-        }
+        (result[target] is some(at) and at <= from) or is_taken(result, target, from, stay)
       }
     }
   }
 
   order = by_urgency(chances)
-  var visits = List<Visit>()
-  for done, from in starts(time, stay) {
-    invariant every visit in visits { visit.from + stay <= time.from + done * stay }
+  var begins: List<Minute?> = List.filled(chances.size, none)
+
+  // Stays that follow one another with no gaps waste no time, so they're given out first.
+  for from in time.from..=time.to - stay by stay {
+    invariant begins.size == chances.size and are_apart(begins, stay)
+
+    turn = whose_turn(
+      order,
+      begins,
+      from,
+      stay,
+      target => fits(chances[target], from, stay) and can_begin(target, from),
+    )
+    if turn is some(target) { begins[target] = from }
+  }
+
+  // Any time that's still free then goes to a target that's left out or waiting.
+  for from in time.from..=time.to - stay {
+    invariant begins.size == chances.size and are_apart(begins, stay)
     invariant every target in 0..chances.size {
-      every earlier in 0..done {
-        start = starts(time, stay)[earlier]
-        if fits(chances[target], start, stay) and can_begin(target, start) {
-          any visit in visits { visit.target == target or visit.from == start }
+      every earlier in time.from..from {
+        if fits(chances[target], earlier, stay) and can_begin(target, earlier) {
+          has_begun(begins[target], earlier) or is_taken(begins, target, earlier, stay)
         }
       }
     }
 
-    next = order.first_where(
-      target => is_waiting(chances, visits, target, from, stay) and can_begin(target, from)
+    turn = whose_turn(
+      order,
+      begins,
+      from,
+      stay,
+      target => fits(chances[target], from, stay) and can_begin(target, from),
     )
-    if next is some(target) { visits.push(Visit { target, from }) }
+    if turn is some(target) { begins[target] = from }
   }
 
-  visits
+  begins
 }
 
-// When each of the stays begins, if they follow one another with no gaps.
-fn starts(time: Span, stay: Stay) -> List<Minute> {
-  claim every i in 0..result.size { result[i] == time.from + i * stay }
-  claim result.size == max(time.to - time.from, 0) / stay
-
-  List.filled_by(max(time.to - time.from, 0) / stay, i => time.from + i * stay)
+spec fn are_apart(begins: [Minute?], stay: Stay) -> Bool {
+  every one in 0..begins.size {
+    every other in 0..begins.size {
+      if one != other and begins[one] is some(first) and begins[other] is some(second) {
+        first + stay <= second or second + stay <= first
+      }
+    }
+  }
 }
+
+// Whether a stay from this minute would overlap that of another target.
+spec fn is_taken(begins: [Minute?], target: Int, from: Minute, stay: Stay) -> Bool {
+  any other in 0..begins.size {
+    other != target and begins[other] is some(at) and from < at + stay and at < from + stay
+  }
+}
+
+// The first target in `order` that's still waiting, and could have the stay from this minute.
+fn whose_turn(
+  order: [Size],
+  begins: [Minute?],
+  from: Minute,
+  stay: Stay,
+  suits: fn(Size) -> Bool,
+) -> Size? {
+  proved require every target in order { target < begins.size }
+  proved require every target in 0..begins.size { order.has(target) }
+  claim if result is some(target) {
+    target < begins.size
+      and suits(target)
+      and not has_begun(begins[target], from)
+      and not is_taken(begins, target, from, stay)
+  } else {
+    every target in 0..begins.size {
+      not suits(target) or has_begun(begins[target], from) or is_taken(begins, target, from, stay)
+    }
+  }
+
+  in_the_way = order.filter(other => begins[other] is some(at) and (at - from).abs() < stay)
+  order.first_where(target => {
+    not has_begun(begins[target], from)
+      and in_the_way.all(other => other == target)
+      and suits(target)
+  })
+}
+
+fn has_begun(begins: Minute?, minute: Minute) -> Bool { begins is some(at) and at <= minute }
 
 // The position of each target, beginning with the one that sets first.
 fn by_urgency(chances: [List<Span>]) -> List<Size> {
@@ -101,16 +142,6 @@ fn by_urgency(chances: [List<Span>]) -> List<Size> {
 
   positions: List<Size> = List.filled_by(chances.size, i => i)
   positions.sorted_by(target => last_chance(chances[target]))
-}
-
-fn is_waiting(
-  chances: [List<Span>],
-  visits: [Visit],
-  target: Size,
-  from: Minute,
-  stay: Stay,
-) -> Bool {
-  fits(chances[target], from, stay) and not visits.any(visit => visit.target == target)
 }
 
 fn last_chance(spans: [Span]) -> Minute { spans.last()?.to else 0 }

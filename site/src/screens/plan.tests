@@ -135,9 +135,9 @@ test "the table has how high each target gets" {
 test "a rehearsal can skip ahead to a target that hasn't risen" {
   tab = open_on_the_equator()
   tab.store(:local, "logbook", `{"wanted":["Riser"]}`)
-  expect text_of(tab, ".next-up") == "Nothing is within reach now. Riser is next, at 10:00 AM."
+  expect text_of(tab, ".next-up") == "Nothing is within reach now. Riser is next, at 9:45 AM."
   tab.type("Rehearse at", "0")
-  tab.click("Skip ahead to 10:01 AM")
+  tab.click("Skip ahead to 9:45 AM")
   expect text_of(tab, ".next-up") == "Start with Riser"
 }
 
@@ -146,8 +146,8 @@ test "a target that's up before its first star is doesn't get written off" {
   tab = open_on_the_equator()
   tab.store(:local, "logbook", `{"wanted":["Late"]}`)
   wait(50m)
-  expect text_of(tab, ".next-up") == "Nothing is within reach now. Late is next, at 10:20 AM."
-  expect tab.texts(css(".plan .when")) == ["10:20 AM"]
+  expect text_of(tab, ".next-up") == "Nothing is within reach now. Late is next, at 9:53 AM."
+  expect tab.texts(css(".plan .when")) == ["9:53 AM"]
   wait(5m)
   expect text_of(tab, ".next-up") == "Start with Late"
 }
