@@ -1,5 +1,7 @@
 import /site/src/hopping/route { Obstacle }
-import /site/src/samples { at, behind_trees, equator, midnight, small_sky, star_at, target_at }
+import /site/src/samples {
+  at, behind_trees, equator, midnight, small_sky, smudge, star_at, target_at, two_ways,
+}
 import /site/src/sky/bodies { Star }
 import /site/src/sky/sphere { toward }
 
@@ -192,4 +194,27 @@ fn in_a_crowd(minutes_later: Int) -> Status {
 test "a search that gives up when the target is highest is tried again at other times" {
   expect in_a_crowd(-180) == planned(-180)
   expect in_a_crowd(0) == :not_sure
+}
+
+// Its first star sinks to 30 degrees after 238.9 minutes, long before the night ends.
+fn walled_in(minutes_later: Int, clouds: List<Cloud>) -> Status {
+  outlook = Outlook(
+    two_ways(),
+    Night(equator, midnight()),
+    Horizon.level(30),
+    Scope { field: 2.0 },
+    [smudge()],
+  )
+  outlook.itinerary(two_ways(), Progress { now: midnight() + minutes_later, clouds }, 5)[0].status
+}
+
+test "a cloud over the last minute of a chain leaves no time, and a minute later there's no chain" {
+  cloud = Cloud { center: smudge().at, radius: 0.3, until: midnight() + 250 }
+  expect walled_in(238, []) == planned(238)
+  expect walled_in(238, [cloud]) == :no_time and walled_in(239, [cloud]) == :no_chain
+}
+
+test "a target is planned for the minute at which a cloud leaves it" {
+  expect walled_in(0, [Cloud { center: smudge().at, radius: 0.3, until: midnight() + 12 }])
+    == planned(12)
 }
