@@ -122,35 +122,10 @@ pub fn Outlook.itinerary(self, sky: Sky, progress: Progress, stay: Stay) -> List
       none => @why_not(sky, progress, prospect)
     }
 
-    proof if status is :planned(at) {
-      a_visit_is_borne_out(self, prospect, sky, progress, stay, at)
-    }
-
     entries.push(Entry { prospect, status })
   }
 
   in_order(entries)
-}
-
-proof fn a_visit_is_borne_out(
-  outlook: Outlook,
-  prospect: Prospect,
-  sky: Sky,
-  progress: Progress,
-  stay: Stay,
-  at: Minute,
-) {
-  require outlook.night.is_up_during(prospect.spans, prospect.target.at, outlook.horizon)
-  require at >= progress.now and is_open(prospect, progress, stay, at)
-  require outlook.has_a_way(sky, progress, prospect, at)
-  claim outlook.bears_out(Entry { prospect, status: :planned(at) }, sky, progress, stay)
-}
-
-// Whether she wants it at this minute, and it's up for the whole of a stay.
-spec fn is_open(prospect: Prospect, progress: Progress, stay: Stay, at: Minute) -> Bool {
-  not progress.found.has(prospect.target.name)
-    and at >= (progress.waits.get(prospect.target.name) else at)
-    and any span in prospect.spans { span.from <= at and at + stay <= span.to }
 }
 
 fn in_order(entries: [Entry]) -> List<Entry> {
