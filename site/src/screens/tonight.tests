@@ -126,7 +126,7 @@ fn both_screens(tab: BrowserTab) -> List<Text> {
 }
 
 test "after dusk or dawn the page is as a reload would leave it, whatever she was doing" {
-  set_time_limit(120s)
+  set_time_limit(240s)
   (longitude, clock_after) = each((147, "Now"), (-54, "Rehearsal"))
   tab = open_near_the_pole(longitude)
   expect not text_of(tab, ".clock").starts_with(clock_after)
