@@ -72,6 +72,9 @@ spec fn Outing.rules_out(self, target: Target, sky: Sky, now: Situation) -> Bool
 
 // Until when each target has been put off, or will be under a cloud.
 pub fn Outing.waits(self, targets: [Target]) -> Map<Text, Minute> {
+  // No cloud shortens the wait of a target that's put off.
+  claim every name, until in @put_off { result.get(name) is some(wait) and wait >= until }
+
   var waits = @put_off
   for target in targets {
     for cloud in @clouds.filter(cloud => cloud.covers(target.at)) {
