@@ -1,8 +1,8 @@
 // The owner's worked night: 8 January 2027, at latitude 45 and longitude 0. Dusk is at 5:46 PM, and
-// dawn at 6:28 AM. Far's chain has nine views, and it sets at 9:59 PM. Sinker's has two, and it sets
-// at 8:43 PM. Steady is up all night.
-import json
+// dawn at 6:28 AM. Far's chain has nine views, and it sets at 9:59 PM. Sinker's has two, and it
+// sets at 8:43 PM. Steady is up all night.
 import clock { FakeClock }
+import json
 import test_tabs { BrowserTab, css, open_blank_tab }
 import ./reading { center_of }
 import ./samples { at }

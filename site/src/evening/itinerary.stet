@@ -7,7 +7,7 @@ import /site/src/sky/horizon { Horizon }
 import /site/src/sky/night { Night, Span }
 import /site/src/sky/sky { Sky }
 import ./prospect { Prospect }
-import ./schedule { Stay, arrange }
+import ./schedule { Stay, arrange, stay_length }
 
 // What a night holds for each target on her list, and the settings that this was worked out for.
 pub type Outlook {
@@ -46,7 +46,14 @@ pub data Progress {
 }
 
 // It's `not_sure` if the search gave up, and `no_chain` if the target is cut off.
-pub type Status = planned(at: Minute) | no_time | not_sure | no_chain | has_set | never_up | found
+pub type Status =
+  | planned(at: Minute, minutes: Int)
+  | no_time
+  | not_sure
+  | no_chain
+  | has_set
+  | never_up
+  | found
 
 pub data Entry { prospect: Prospect, status: Status }
 
@@ -55,12 +62,8 @@ spec fn Outlook.bears_out(self, entry: Entry, sky: Sky, progress: Progress, stay
   target = entry.prospect.target
   is_still_to_come = any minute: Minute { minute >= progress.now and @shows(target, minute) }
   (entry.status is :found) == progress.found.has(target.name) and match entry.status {
-    :planned(at) => at >= progress.now
-      and at >= (progress.waits.get(target.name) else at)
-      and (every minute: Minute {
-        if at <= minute < at + stay { @shows(target, minute) }
-      })
-      and @has_a_way(sky, progress, entry.prospect, at)
+    :planned(at, minutes) =>
+      at >= progress.now and @suits(sky, progress, entry.prospect, stay, at, minutes)
     :no_time | :not_sure => is_still_to_come
     :no_chain =>
       is_still_to_come and plan(sky, @conditions(progress.now, progress.clouds), target) fails
@@ -74,20 +77,55 @@ spec fn Outlook.shows(self, target: Target, minute: Minute) -> Bool {
   @night.shows(target.at, @horizon, minute)
 }
 
-// Whether there's a chain that she could follow from this minute. If that's now, Hop finds one.
+// Whether a stay of these minutes has a chain and its target throughout. It's as long as she asked
+// or as the chain, whichever is longer, unless the target sets or dawn comes, and it's never
+// shorter than the chain.
+spec fn Outlook.suits(
+  self,
+  sky: Sky,
+  progress: Progress,
+  prospect: Prospect,
+  stay: Stay,
+  at: Minute,
+  minutes: Int,
+) -> Bool {
+  at >= (progress.waits.get(prospect.target.name) else at)
+    and (every minute: Minute {
+      if at <= minute < at + minutes { @shows(prospect.target, minute) }
+    })
+    and (minutes >= stay or every minute: Minute {
+      if minute == at + minutes { not @shows(prospect.target, minute) }
+    })
+    and any views: Size {
+      @has_a_way(sky, progress, prospect, at, views)
+        and (minutes == views or views < minutes <= stay)
+    }
+}
+
+// Whether there's a chain of this many views that she could follow from this minute. If that's now,
+// it's the one that Hop finds.
 spec fn Outlook.has_a_way(
   self,
   sky: Sky,
   progress: Progress,
   prospect: Prospect,
   at: Minute,
+  views: Size,
 ) -> Bool {
   conditions = @conditions(at, progress.clouds)
   if at == progress.now {
-    plan(sky, conditions, prospect.target) succeeds
+    plan(sky, conditions, prospect.target) returns route and route.chain.hops.size == views
   } else {
-    prospect.knows_a_way(conditions)
+    prospect.knows_a_way(conditions, views)
   }
+}
+
+// Whether Hop can begin a target now and reach it by dawn, and it isn't put off.
+spec fn Outlook.is_ready(self, sky: Sky, progress: Progress, target: Target) -> Bool {
+  @night.span.has(progress.now)
+    and progress.now >= (progress.waits.get(target.name) else progress.now)
+    and plan(sky, @conditions(progress.now, progress.clouds), target) returns route
+    and progress.now + route.chain.hops.size <= @night.span.to
 }
 
 // The plan that the page shows.
@@ -98,15 +136,32 @@ pub fn Outlook.itinerary(self, sky: Sky, progress: Progress, stay: Stay) -> List
   // The planned targets come first, in order, and she's never at two at once.
   claim every later in 0..result.size {
     every earlier in 0..later {
-      if result[later].status is :planned(next) {
-        result[earlier].status is :planned(at) and at + stay <= next
+      if result[later].status is :planned(next, _) {
+        result[earlier].status is :planned(at, minutes) and at + minutes <= next
       }
     }
   }
 
-  chances = @prospects.map(prospect => chances_for(prospect, progress, stay))
-  time = Span { from: progress.now, to: @night.span.to }
-  begins = arrange(chances, time, stay, (i, from) => @can_begin(sky, progress, @prospects[i], from))
+  // A target that's ready only waits, or says "No time", for a stay that begins now, at a target
+  // whose last chain goes no later than its own.
+  claim every entry in result {
+    if entry.status is :planned(_, _) | :no_time
+        and @is_ready(sky, progress, entry.prospect.target) {
+      any first in result {
+        first.status is :planned(at, _)
+          and at == progress.now
+          and first.prospect.last_chain is some(sooner)
+          and entry.prospect.last_chain is some(later)
+          and sooner <= later
+      }
+    }
+  }
+
+  stays = arrange(
+    @prospects.map(prospect => prospect.last_chance()),
+    Span { from: progress.now, to: @night.span.to },
+    (i, from) => @length_from(sky, progress, @prospects[i], stay, from),
+  )
 
   var entries = List<Entry>()
   for i, prospect in @prospects {
@@ -114,11 +169,13 @@ pub fn Outlook.itinerary(self, sky: Sky, progress: Progress, stay: Stay) -> List
       and every j in 0..i { identical(entries[j].prospect, @prospects[j]) }
     invariant every entry in entries { @bears_out(entry, sky, progress, stay) }
     invariant every j in 0..i {
-      if entries[j].status is :planned(at) { begins[j] == at }
+      if entries[j].status is :planned(at, minutes) {
+        stays[j] is some(span) and span.from == at and span.to == at + minutes
+      }
     }
 
-    status: Status = match begins[i] {
-      some(at) => :planned(at)
+    status: Status = match stays[i] {
+      some(span) => :planned(span.from, span.to - span.from)
       none => @why_not(sky, progress, prospect)
     }
 
@@ -132,8 +189,8 @@ fn in_order(entries: [Entry]) -> List<Entry> {
   claim is_permutation(result, entries)
   claim every later in 0..result.size {
     every earlier in 0..later {
-      if result[later].status is :planned(next) {
-        result[earlier].status is :planned(at) and at <= next
+      if result[later].status is :planned(next, _) {
+        result[earlier].status is :planned(at, _) and at <= next
       }
     }
   }
@@ -145,40 +202,45 @@ pub fn Outlook.conditions(self, minute: Minute, clouds: [Cloud]) -> Conditions {
   Conditions(@night.place, @horizon, @scope, minute, clouds)
 }
 
-// When a stay could be. A target whose last chain goes long before it sets is that much more
-// urgent.
-fn chances_for(prospect: Prospect, progress: Progress, stay: Stay) -> List<Span> {
-  claim every chance in result {
-    not progress.found.has(prospect.target.name)
-      and chance.from >= (progress.waits.get(prospect.target.name) else chance.from)
-      and any span in prospect.spans { span.from <= chance.from and chance.to <= span.to }
-  }
-
+// How long a stay from this minute would be, if one could begin then.
+fn Outlook.length_from(
+  self,
+  sky: Sky,
+  progress: Progress,
+  prospect: Prospect,
+  stay: Stay,
+  from: Minute,
+) -> Int? {
   name = prospect.target.name
-  last_chain = prospect.last_chain else return []
-  if progress.found.has(name) { return [] }
-  from = progress.waits.get(name) else progress.now
-  prospect.spans
-    .filter(span => span.from <= last_chain)
-    .map(span => Span { from: max(span.from, from), to: min(span.to, last_chain + stay) })
+  if from > (try prospect.last_chain) { return none }
+  span = try prospect.spans.first_where(span => span.has(from))
+  if progress.found.has(name) or from < (progress.waits.get(name) else from) { return none }
+  minutes_left = span.to - from
+  stay_length(stay, try @views_from(sky, progress, prospect, from, minutes_left), minutes_left)
 }
 
 // For now, this makes the same search as beginning a hunt does. For later, a known chain will do.
-fn Outlook.can_begin(self, sky: Sky, progress: Progress, prospect: Prospect, from: Minute) -> Bool {
-  claim if result and from >= progress.now { @has_a_way(sky, progress, prospect, from) }
+fn Outlook.views_from(
+  self,
+  sky: Sky,
+  progress: Progress,
+  prospect: Prospect,
+  from: Minute,
+  minutes_left: Int,
+) -> Size? {
+  claim if result is some(views) and from >= progress.now {
+    views <= minutes_left and @has_a_way(sky, progress, prospect, from, views)
+  }
 
   conditions = @conditions(from, progress.clouds)
-  if from > progress.now { return prospect.can_be_followed(conditions) }
-
-  // A search that has given up once would be slow to give up again at every minute.
-  if is_in_doubt(prospect, from) and not prospect.has_chain(@conditions(from, [])) { return false }
-  _ = plan(sky, conditions, prospect.target) catch _ { return false }
-  true
+  if from > progress.now { return prospect.known_views(conditions, minutes_left) }
+  route = plan(sky, conditions, prospect.target) catch _ { return none }
+  if route.chain.hops.size <= minutes_left { route.chain.hops.size } else { none }
 }
 
 fn Outlook.why_not(self, sky: Sky, progress: Progress, prospect: Prospect) -> Status {
   proved require @night.is_up_during(prospect.spans, prospect.target.at, @horizon)
-  claim result is not :planned(_)
+  claim result is not :planned(_, _)
   claim every stay: Stay {
     @bears_out(Entry { prospect, status: result }, sky, progress, stay)
   }
@@ -196,7 +258,8 @@ fn Outlook.why_not(self, sky: Sky, progress: Progress, prospect: Prospect) -> St
     return :no_chain
   }
 
-  :no_time
+  // Hop has found a chain that the prospect had ruled out.
+  :not_sure
 }
 
 fn is_in_doubt(prospect: Prospect, now: Minute) -> Bool {
@@ -205,7 +268,7 @@ fn is_in_doubt(prospect: Prospect, now: Minute) -> Bool {
 
 fn rank(status: Status) -> (Int, Minute) {
   match status {
-    :planned(at) => (0, at)
+    :planned(at, _) => (0, at)
     :no_time => (1, 0)
     :not_sure => (2, 0)
     :no_chain => (3, 0)
@@ -219,7 +282,7 @@ fn rank(status: Status) -> (Int, Minute) {
 // worth a glimpse.
 pub fn candidates(entries: [Entry]) -> List<Target> {
   entries
-    .filter(entry => entry.status is :planned(_) | :no_time)
+    .filter(entry => entry.status is :planned(_, _) | :no_time)
     .map(entry => entry.prospect.target)
 }
 

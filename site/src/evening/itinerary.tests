@@ -8,6 +8,7 @@ import /site/src/sky/sphere { toward }
 // Each target sets about this many minutes after midnight, and all but one have a star beside them.
 const settings: List<(Text, Int)> = [
   ("seen", 300), ("gone", -5), ("isolated", 200), ("sinking", 10), ("relaxed", 250), ("urgent", 30),
+  ("going", 2),
 ]
 
 fn target_named(name: Str) -> Target {
@@ -32,16 +33,21 @@ fn summary(entries: [Entry]) -> List<(Text, Status)> {
   entries.map(entry => (entry.prospect.target.name, entry.status))
 }
 
-fn planned(minutes_later: Int) -> Status { :planned(midnight() + minutes_later) }
+fn planned(minutes_later: Int, minutes: Int = 20) -> Status {
+  :planned(midnight() + minutes_later, minutes)
+}
 
 test "each target is planned, or says why not" {
-  entries =
-    listed(["seen", "southern", "gone", "isolated", "sinking", "relaxed", "urgent"], ["seen"])
+  entries = listed(
+    ["seen", "southern", "gone", "isolated", "sinking", "relaxed", "urgent", "going"],
+    ["seen"],
+  )
   expect summary(entries) == [
-    ("urgent", planned(0)), ("relaxed", planned(20)), ("sinking", :no_time),
-    ("isolated", :no_chain), ("gone", :has_set), ("southern", :never_up), ("seen", :found),
+    ("sinking", planned(0, 10)), ("urgent", planned(10)), ("relaxed", planned(30)),
+    ("going", :no_time), ("isolated", :no_chain), ("gone", :has_set), ("southern", :never_up),
+    ("seen", :found),
   ]
-  expect candidates(entries).map(target => target.name) == ["urgent", "relaxed", "sinking"]
+  expect candidates(entries).map(target => target.name) == ["sinking", "urgent", "relaxed", "going"]
 }
 
 test "a target that's put off gives its turn to another" {
@@ -65,13 +71,13 @@ fn under_trees(time: Str, clouds: List<Cloud> = []) -> Status {
 }
 
 test "a row goes by the chains that there are from now on, and not by the target's best minute" {
-  expect under_trees("2027-01-08T20:00") == :planned(at("2027-01-08T20:00"))
+  expect under_trees("2027-01-08T20:00") == :planned(at("2027-01-08T20:00"), 30)
   expect under_trees("2027-01-08T22:00") == :no_chain
 }
 
 test "a target waits for a cloud to leave its first star" {
   cloud = Cloud { center: toward(66.0, 2.0), radius: 1.0, until: at("2027-01-08T20:15") }
-  expect under_trees("2027-01-08T20:00", [cloud]) == :planned(at("2027-01-08T20:15"))
+  expect under_trees("2027-01-08T20:00", [cloud]) == :planned(at("2027-01-08T20:15"), 30)
 }
 
 test "a target whose first star sets early goes before one that sets sooner itself" {
@@ -80,7 +86,7 @@ test "a target whose first star sets early goes before one that sets sooner itse
   outlook =
     Outlook(sky, Night(equator, midnight()), Horizon.level(10), Scope { field: 10.0 }, targets)
   expect summary(outlook.itinerary(sky, Progress { now: midnight() + 25 }, 15))
-    == [("cut off", planned(25)), ("sooner", planned(40))]
+    == [("cut off", planned(25, 15)), ("sooner", planned(40, 15))]
 }
 
 // This sky has no bright stars, and too many faint ones to tell that the target is cut off.
@@ -109,26 +115,34 @@ fn expect_a_true_plan(seed: Int, share: Int, stay: Stay) -> List<Entry> {
         is_ever_linked = obstacle is none or obstacle == :sets_too_soon
       }
 
-      if minute + stay > night.span.to { continue }
       conditions = Conditions(night.place, horizon, scope, minute, clouds)
-      is_up_throughout =
-        List.filled_by(stay, i => i).all(later => conditions.is_up_in(later, target.at))
-      if is_up_throughout and obstacle_to(sky, conditions, target) is none { suitable.push(minute) }
+      views = (plan(sky, conditions, target) catch _ { continue }).chain.hops.size
+      if minute + views > night.span.to { continue }
+      suitable.push(minute)
+      if entry.status is :planned(at, minutes) and at == minute {
+        var end = at
+        while end < min(at + max(Int(stay), views), night.span.to)
+            and conditions.is_up_in(end - at, target.at) {
+          end += 1
+        }
+
+        expect at + minutes == end
+      }
     }
 
     // It's only kept waiting, or left out, for the sake of another target.
-    until = if entry.status is :planned(at) { at } else { night.span.to }
+    until = if entry.status is :planned(at, _) { at } else { night.span.to }
     others = entries.filter(other => other.prospect.target.name != target.name)
     for from in suitable {
       // A way round the cloud isn't looked for ahead of time.
       under_cloud = Conditions(night.place, horizon, scope, from, clouds)
       if now < from < clouds[0].until and not entry.prospect.has_chain(under_cloud) { continue }
       expect from >= until
-        or others.any(other => other.status is :planned(at) and (at - from).abs() < stay)
+        or others.any(other => other.status is :planned(at, minutes) and at <= from < at + minutes)
     }
 
-    expect (entry.status is :planned(_)) == suitable.has(until)
-    expect (entry.status is :planned(_) | :no_time) == is_ever_linked
+    expect (entry.status is :planned(_, _)) == suitable.has(until)
+    expect (entry.status is :planned(_, _) | :no_time) == is_ever_linked
   }
 
   entries
@@ -143,10 +157,12 @@ test "each row agrees with a search at every minute, on skies with trees and a c
   set_time_limit(120s)
   var statuses = List<Status>()
   for seed in 0..40 {
-    statuses.append(expect_a_true_plan(seed, seed * 2, 15 + seed).map(entry => entry.status))
+    for stay in [15 + seed, 120] {
+      statuses.append(expect_a_true_plan(seed, seed * 2, stay).map(entry => entry.status))
+    }
   }
 
-  expect statuses.count(status => status is :planned(_)) >= 20
+  expect statuses.count(status => status is :planned(_, _)) >= 20
   expect statuses.has(:no_time) and statuses.has(:no_chain) and statuses.has(:has_set)
 }
 
@@ -157,7 +173,7 @@ test "a way round a cloud that opens in a few minutes is planned once it's there
   clouds: List<Cloud> = [Cloud { center: sky.listed[0].at, radius: 1.0, until: reported + 15 }]
   outlook = Outlook(sky, night, horizon, scope, sky.targets)
   for (now, first) in [(reported, reported + 15), (reported + 3, reported + 3)] {
-    expect outlook.itinerary(sky, Progress { now, clouds }, 30)[0].status == :planned(first)
+    expect outlook.itinerary(sky, Progress { now, clouds }, 30)[0].status == :planned(first, 30)
   }
 }
 
@@ -192,7 +208,7 @@ fn in_a_crowd(minutes_later: Int) -> Status {
 }
 
 test "a search that gives up when the target is highest is tried again at other times" {
-  expect in_a_crowd(-180) == planned(-180)
+  expect in_a_crowd(-180) == planned(-180, 30)
   expect in_a_crowd(0) == :not_sure
 }
 
@@ -210,11 +226,11 @@ fn walled_in(minutes_later: Int, clouds: List<Cloud>) -> Status {
 
 test "a cloud over the last minute of a chain leaves no time, and a minute later there's no chain" {
   cloud = Cloud { center: smudge().at, radius: 0.3, until: midnight() + 250 }
-  expect walled_in(238, []) == planned(238)
+  expect walled_in(238, []) == planned(238, 5)
   expect walled_in(238, [cloud]) == :no_time and walled_in(239, [cloud]) == :no_chain
 }
 
 test "a target is planned for the minute at which a cloud leaves it" {
   expect walled_in(0, [Cloud { center: smudge().at, radius: 0.3, until: midnight() + 12 }])
-    == planned(12)
+    == planned(12, 5)
 }

@@ -64,21 +64,28 @@ pub fn Prospect.new(
   survey.prospect
 }
 
-// Whether she could follow a chain that was found earlier, from its start, under these conditions.
-pub fn Prospect.can_be_followed(self, conditions: Conditions) -> Bool {
-  claim if result { @knows_a_way(conditions) }
+// The target whose last chance comes first goes first. That may be long before it sets, if its
+// stars go sooner, or stay hidden when it comes out from behind a tree.
+pub fn Prospect.last_chance(self) -> Minute { @last_chain else 0 }
+
+// The number of views in a chain that was found earlier, if there's one that she could follow from
+// its start under these conditions, with a minute for each.
+pub fn Prospect.known_views(self, conditions: Conditions, minutes_left: Int) -> Size? {
+  claim if result is some(views) { views <= minutes_left and @knows_a_way(conditions, views) }
 
   for hops in @ways {
+    if hops.size > minutes_left { continue }
     chain = Chain.checked(hops, conditions) else continue
-    if hops[0].is_a_way_in(conditions) and chain.has_time_from(0) { return true }
+    if hops[0].is_a_way_in(conditions) and chain.has_time_from(0) { return hops.size }
   }
 
-  false
+  none
 }
 
-pub spec fn Prospect.knows_a_way(self, conditions: Conditions) -> Bool {
+pub spec fn Prospect.knows_a_way(self, conditions: Conditions, views: Int) -> Bool {
   any hops in @ways {
-    is_chain(hops, @target, conditions)
+    hops.size == views
+      and is_chain(hops, @target, conditions)
       and hops[0].is_a_way_in(conditions)
       and conditions.is_up_through(conditions.minute + hops.size, @target.at)
   }

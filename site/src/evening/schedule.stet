@@ -2,146 +2,91 @@
 import /site/src/sky/earth { Minute }
 import /site/src/sky/night { Span }
 
+// The minutes that she asks for at each target.
 pub type Stay = Int where 5 <= it <= 120, "A stay is from 5 to 120 minutes."
 
-// Whether a target is up for the whole of a stay.
-pub fn fits(spans: [Span], from: Minute, stay: Stay) -> Bool {
-  claim if result {
-    every minute in from..from + stay {
-      any span in spans { span.has(minute) }
-    }
-  }
-
-  spans.any(span => span.from <= from and from + stay <= span.to)
+// How long she stays, by a chain of this many views. `minutes_left` is until the target sets, or
+// until dawn.
+pub fn stay_length(asked: Stay, views: Size, minutes_left: Int) -> Int {
+  min(max(Int(asked), views), minutes_left)
 }
 
-// Says when each target's stay begins, if it has one. `chances` has the times at which each is up.
-// `can_begin` may be slow, so it's asked only of the one whose turn it is.
+// Gives each target's stay, if it has one. `length_from` says how long a stay from some minute
+// would be, if one could begin then. It may be slow, so it's asked only of the one whose turn it
+// is.
 pub fn arrange(
-  chances: [List<Span>],
+  last_chances: [Minute],
   time: Span,
-  stay: Stay,
-  can_begin: fn(Size, Minute) -> Bool,
-) -> List<Minute?> {
-  claim result.size == chances.size
+  length_from: fn(Size, Minute) -> Int?,
+) -> List<Span?> {
+  claim result.size == last_chances.size
 
-  // Each target is up from the start of its stay to the end, and can be begun then.
-  claim every target in 0..chances.size {
-    if result[target] is some(from) {
-      time.from <= from <= time.to - stay
-        and fits(chances[target], from, stay)
-        and can_begin(target, from)
+  // Each stay can be begun then, and isn't cut short to make room for another.
+  claim every target in 0..result.size {
+    if result[target] is some(stay) {
+      time.has(stay.from)
+        and length_from(target, stay.from) is some(minutes)
+        and stay.to == stay.from + minutes
     }
   }
 
   // She's never at two targets at once.
-  claim are_apart(result, stay)
+  claim are_apart(result)
 
-  // At whatever minute a stay would suit a target, it has had its turn, or another's is in the way.
-  claim every target in 0..chances.size {
-    every from in time.from..=time.to - stay {
-      if fits(chances[target], from, stay) and can_begin(target, from) {
-        (result[target] is some(at) and at <= from) or is_taken(result, target, from, stay)
-      }
+  // At whatever minute a target's stay could begin, it has had its turn, or another has a right to
+  // that minute.
+  claim every target in 0..result.size {
+    every from in time.from..time.to {
+      if length_from(target, from) is not none { is_served(result, last_chances, target, from) }
     }
   }
 
-  order = by_urgency(chances)
-  var begins: List<Minute?> = List.filled(chances.size, none)
-
-  // Stays that follow one another with no gaps waste no time, so they're given out first.
-  for from in time.from..=time.to - stay by stay {
-    invariant begins.size == chances.size and are_apart(begins, stay)
-
-    turn = whose_turn(
-      order,
-      begins,
-      from,
-      stay,
-      target => fits(chances[target], from, stay) and can_begin(target, from),
-    )
-    if turn is some(target) { begins[target] = from }
+  order = by_urgency(last_chances)
+  var stays: List<Span?> = List.filled(last_chances.size, none), free_from = time.from
+  for from in time.from..time.to {
+    if from < free_from { continue }
+    (target, minutes) = whose_turn(order, stays, other => length_from(other, from)) else continue
+    free_from = from + minutes
+    stays[target] = Span { from, to: free_from }
   }
 
-  // Any time that's still free then goes to a target that's left out or waiting.
-  for from in time.from..=time.to - stay {
-    invariant begins.size == chances.size and are_apart(begins, stay)
-    invariant every target in 0..chances.size {
-      every earlier in time.from..from {
-        if fits(chances[target], earlier, stay) and can_begin(target, earlier) {
-          has_begun(begins[target], earlier) or is_taken(begins, target, earlier, stay)
-        }
-      }
-    }
-
-    turn = whose_turn(
-      order,
-      begins,
-      from,
-      stay,
-      target => fits(chances[target], from, stay) and can_begin(target, from),
-    )
-    if turn is some(target) { begins[target] = from }
-  }
-
-  begins
+  stays
 }
 
-spec fn are_apart(begins: [Minute?], stay: Stay) -> Bool {
-  every one in 0..begins.size {
-    every other in 0..begins.size {
-      if one != other and begins[one] is some(first) and begins[other] is some(second) {
-        first + stay <= second or second + stay <= first
+spec fn are_apart(stays: [Span?]) -> Bool {
+  every one in 0..stays.size {
+    every other in 0..stays.size {
+      if one != other and stays[one] is some(first) and stays[other] is some(second) {
+        first.to <= second.from or second.to <= first.from
       }
     }
   }
 }
 
-// Whether a stay from this minute would overlap that of another target.
-spec fn is_taken(begins: [Minute?], target: Int, from: Minute, stay: Stay) -> Bool {
-  any other in 0..begins.size {
-    other != target and begins[other] is some(at) and from < at + stay and at < from + stay
+// Whether a target's stay has begun by this minute, or else another's is under way, or begins then
+// and is at least as urgent.
+spec fn is_served(stays: [Span?], last_chances: [Minute], target: Int, minute: Minute) -> Bool {
+  (stays[target] is some(own) and own.from <= minute) or any other in 0..stays.size {
+    stays[other] is some(stay)
+      and (stay.from < minute < stay.to
+        or (stay.from == minute and last_chances[other] <= last_chances[target]))
   }
 }
 
-// The first target in `order` that's still waiting, and could have the stay from this minute.
-fn whose_turn(
-  order: [Size],
-  begins: [Minute?],
-  from: Minute,
-  stay: Stay,
-  suits: fn(Size) -> Bool,
-) -> Size? {
-  proved require every target in order { target < begins.size }
-  proved require every target in 0..begins.size { order.has(target) }
-  claim if result is some(target) {
-    target < begins.size
-      and suits(target)
-      and not has_begun(begins[target], from)
-      and not is_taken(begins, target, from, stay)
-  } else {
-    every target in 0..begins.size {
-      not suits(target) or has_begun(begins[target], from) or is_taken(begins, target, from, stay)
-    }
+// The first target in `order` that's still waiting and could begin, and the length of its stay.
+fn whose_turn(order: [Size], stays: [Span?], length: fn(Size) -> Int?) -> (Size, Int)? {
+  for target in order {
+    if stays[target] is none and length(target) is some(minutes) { return (target, minutes) }
   }
 
-  in_the_way = order.filter(other => begins[other] is some(at) and (at - from).abs() < stay)
-  order.first_where(target => {
-    not has_begun(begins[target], from)
-      and in_the_way.all(other => other == target)
-      and suits(target)
-  })
+  none
 }
 
-fn has_begun(begins: Minute?, minute: Minute) -> Bool { begins is some(at) and at <= minute }
+// The position of each target, beginning with the one whose last chance comes first.
+fn by_urgency(last_chances: [Minute]) -> List<Size> {
+  claim every target in result { target < last_chances.size }
+  claim every target in 0..last_chances.size { result.has(target) }
 
-// The position of each target, beginning with the one that sets first.
-fn by_urgency(chances: [List<Span>]) -> List<Size> {
-  claim every target in result { target < chances.size }
-  claim every target in 0..chances.size { result.has(target) }
-
-  positions: List<Size> = List.filled_by(chances.size, i => i)
-  positions.sorted_by(target => last_chance(chances[target]))
+  positions: List<Size> = List.filled_by(last_chances.size, i => i)
+  positions.sorted_by(target => last_chances[target])
 }
-
-fn last_chance(spans: [Span]) -> Minute { spans.last()?.to else 0 }

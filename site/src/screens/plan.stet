@@ -31,10 +31,15 @@ pub view Plan() {
 
 view Row(entry: Entry) {
   target = entry.prospect.target
-  is_open = entry.status is :planned(_) | :no_time | :not_sure | :no_chain
+  is_open = entry.status is :planned(_, _) | :no_time | :not_sure | :no_chain
 
-  <li class.unplanned={entry.status is not :planned(_)}>
-    <span class="when">{when(entry.status)}</span>
+  <li class.unplanned={entry.status is not :planned(_, _)}>
+    <div>
+      <span class="when">{when(entry.status)}</span>
+      if entry.status is :planned(_, minutes) and minutes != settings.stay {
+        <small>" {minutes.with_noun("minute", "minutes")}"</small>
+      }
+    </div>
     <div class="what"><strong>"{target.name} "</strong><small>{describe(target)}</small></div>
     <div class="up">
       <Bar entry={entry}/><small>{comings_and_goings(entry.prospect.spans)}</small>
@@ -65,12 +70,8 @@ view Bar(entry: Entry) {
     for span in entry.prospect.spans key span.from {
       <i class="span" style.left="{share(span.from)}%" style.right="{100.0 - share(span.to)}%"></i>
     }
-    if entry.status is :planned(at) {
-      <i
-        class="stay"
-        style.left="{share(at)}%"
-        style.right="{100.0 - share(at + settings.stay)}%"
-      ></i>
+    if entry.status is :planned(at, minutes) {
+      <i class="stay" style.left="{share(at)}%" style.right="{100.0 - share(at + minutes)}%"></i>
     }
     <i class="now" style.left="{share(clock.now)}%"></i>
   </div>
@@ -84,7 +85,7 @@ fn share(minute: Minute) -> F64 {
 
 fn when(status: Status) -> Text {
   match status {
-    :planned(at) => time_text(at)
+    :planned(at, _) => time_text(at)
     :no_time => "No time"
     :not_sure => "Not sure"
     :no_chain => "No chain"

@@ -116,12 +116,18 @@ test "once her first star has set, the previous step doesn't ask her to aim at a
   expect tab.is_disabled("Previous step")
 }
 
-test "a tree in the west leaves no time for the lowest target" {
+test "a tree in the west shortens the lowest target's stay, and a taller one leaves no time" {
   tab = open_on_the_equator()
   tab.click("Setup")
   enter(tab, "Horizon to the west", "15")
   tab.click("Tonight")
-  expect tab.texts(css(".plan li")).has("No time Early Globular cluster Sets 9:23 AM Hop")
+  expect tab.texts(css(".plan li"))[0]
+    == "9:00 AM 23 minutes Early Globular cluster Sets 9:23 AM Hop"
+  tab.click("Setup")
+  enter(tab, "Horizon to the west", "20")
+  tab.click("Tonight")
+  wait(1m + 10s)
+  expect tab.texts(css(".plan li")).has("No time Early Globular cluster Sets 9:03 AM Hop")
 }
 
 test "the table has how high each target gets" {
@@ -178,6 +184,7 @@ test "a target isn't written off because it has no chain when it's highest" {
 test "a skipped target that will set before its turn isn't said to be out of reach" {
   tab = open_on_the_equator()
   tab.store(:local, "logbook", `{"wanted":["Early"]}`)
+  wait(11m + 10s)
   tab.click("Start with Early")
   tab.click("Skip target")
   expect text_of(tab, ".next-up") == "Nothing else is planned, but Hop may still reach what's left."

@@ -1,5 +1,6 @@
-import test_tabs { BrowserTab, css }
+import test_tabs { BrowserTab, css, wait }
 import /site/src/january { clock_at, cloud_the_target, open_in_january }
+import /site/src/reading { text_of }
 
 with test_tabs
 
@@ -12,4 +13,57 @@ test "a cloud doesn't shorten the wait of a skipped target" with Clock = clock_a
   cloud_the_target(tab)
   expect tab.count(css(".sky-map .cloud")) == 1
   expect rows(tab) == ["8:30 PM Steady Galaxy Up until dawn Hop"]
+}
+
+test "a stay is as long as its chain, and its row says so" with Clock = clock_at("20:00") {
+  expect rows(open_in_january(["Far", "Steady"], stay: 5))
+    == ["8:00 PM 9 minutes Far Galaxy Sets 9:59 PM Hop", "8:09 PM Steady Galaxy Up until dawn Hop"]
+  expect rows(open_in_january(["Far", "Steady"]))
+    == ["8:00 PM Far Galaxy Sets 9:59 PM Hop", "8:30 PM Steady Galaxy Up until dawn Hop"]
+}
+
+test "a target that's about to set comes first, until Hop refuses it"
+    with Clock = clock_at("20:20") {
+  tab = open_in_january(["Sinker", "Steady"])
+  steady = "8:43 PM Steady Galaxy Up until dawn Hop"
+  expect rows(tab) == ["8:20 PM 23 minutes Sinker Galaxy Sets 8:43 PM Hop", steady]
+  expect text_of(tab, ".next-up") == "Start with Sinker"
+
+  wait(20m + 10s)
+  expect rows(tab) == ["8:40 PM 3 minutes Sinker Galaxy Sets 8:43 PM Hop", steady]
+  expect text_of(tab, ".next-up") == "Start with Sinker"
+
+  wait(1m)
+  expect rows(tab)
+    == ["8:41 PM Steady Galaxy Up until dawn Hop", "No time Sinker Galaxy Sets 8:43 PM Hop"]
+  tab.click("Hop to Sinker")
+  expect tab.is_visible("Sinker will set before you can reach it.")
+}
+
+test "dawn cuts a stay short, down to a minute for each view" with Clock = clock_at("06:15") {
+  tab = open_in_january(["Steady"])
+  expect rows(tab) == ["6:15 AM 13 minutes Steady Galaxy Up until dawn Hop"]
+  wait(11m + 10s)
+  expect rows(tab) == ["6:26 AM 2 minutes Steady Galaxy Up until dawn Hop"]
+  wait(1m)
+  expect rows(tab) == ["No time Steady Galaxy Up until dawn Hop"]
+}
+
+// Shy comes out from behind the tree at 6:17, but its star stays hidden until after dawn.
+test "a target is as urgent as the last time that a chain reaches it"
+    with Clock = clock_at("04:00") {
+  catalog = "name,ra,dec,mag,type\n,194,2,2\n,105,2,2\nOther,102,2,,galaxy\nShy,190,2,,galaxy"
+  expect rows(open_in_january(["Other", "Shy"], catalog: catalog, height_due_south: 70))
+    == ["4:00 AM Shy Galaxy Sets 4:36 AM Hop", "4:30 AM 16 minutes Other Galaxy Sets 4:46 AM Hop"]
+}
+
+// The night is 762 minutes long, and 174 of them have gone.
+test "each bar shows its stay's true length" with Clock = clock_at("20:40") {
+  tab = open_in_january(["Far", "Sinker", "Steady"], stay: 5)
+  night = tab.bounding_boxes(css(".bar"))[0]
+  drawn = tab.bounding_boxes(css(".stay")).map(box => {
+    ((762.0 * (box.x - night.x) / night.width).round(), (762.0 * box.width / night.width).round())
+  })
+
+  expect drawn == [(174.0, 3.0), (177.0, 9.0), (186.0, 5.0)]
 }

@@ -40,7 +40,7 @@ pub view Tonight() {
 }
 
 fn summary() -> Text {
-  planned = session.entries.count(entry => entry.status is :planned(_))
+  planned = session.entries.count(entry => entry.status is :planned(_, _))
   found = session.entries.count(entry => entry.status is :found)
   ahead = match planned {
     0 => "Nothing is planned"

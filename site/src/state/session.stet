@@ -39,7 +39,9 @@ pub live entries = @outlook.itinerary(catalog.sky, @progress, settings.stay)
 // The plan and the outing are given the same facts, so what's planned for now can be started.
 tested claim @outlook.conditions(@progress.now, @progress.clouds) == @conditions
 
-tested claim if @entries.first()?.status == :planned(clock.now) and @outing.hunt is none {
+tested claim if @entries.first()?.status is some(:planned(at, _))
+    and at == clock.now
+    and @outing.hunt is none {
   @upcoming?.chain.target.name == @entries[0].prospect.target.name
 }
 
@@ -64,7 +66,11 @@ pub live upcoming = if @outing.hunt is none {
 pub live next_planned = @entries.filter_map(entry => planned_later(entry)).first()
 
 fn planned_later(entry: Entry) -> (Target, Minute)? {
-  if entry.status is :planned(at) and at > clock.now { (entry.prospect.target, at) } else { none }
+  if entry.status is :planned(at, _) and at > clock.now {
+    (entry.prospect.target, at)
+  } else {
+    none
+  }
 }
 
 task keep_up {
