@@ -47,3 +47,8 @@ pub fn enter(tab: BrowserTab, field: Str, text: Str) {
   tab.type(field, text)
   tab.press("tab")
 }
+
+pub fn finish_hunt(tab: BrowserTab) {
+  while not tab.is_visible("Found it") { tab.click("I see it") }
+  tab.click("Found it")
+}

@@ -1,6 +1,6 @@
 import test_tabs { BrowserTab, css, wait }
-import /site/src/january { clock_at, cloud_the_target, open_in_january }
-import /site/src/reading { text_of }
+import /site/src/january { clock_at, cloud_the_target, january_sky, open_in_january }
+import /site/src/reading { finish_hunt, text_of }
 
 with test_tabs
 
@@ -66,4 +66,29 @@ test "each bar shows its stay's true length" with Clock = clock_at("20:40") {
   })
 
   expect drawn == [(174.0, 3.0), (177.0, 9.0), (186.0, 5.0)]
+}
+
+test "a rehearsed find moves the clock on by its stay" with Clock = clock_at("12:00") {
+  (name, stay, after_dusk, then) = each(
+    ("Far", 5, 0, "5:55 PM"),
+    ("Far", 30, 0, "6:16 PM"),
+    ("Sinker", 30, 154, "8:43 PM"),
+    ("Steady", 30, 749, "6:27 AM"),
+  )
+
+  tab = open_in_january([name], stay: stay)
+  tab.type("Rehearse at", "{after_dusk}")
+  tab.click("Start with {name}")
+  finish_hunt(tab)
+  expect text_of(tab, ".clock") == "Rehearsal {then}"
+}
+
+test "that stay goes by the chain that she followed, and not the one that was planned"
+    with Clock = clock_at("12:00") {
+  tab = open_in_january(["Far"], stay: 5, catalog: "{january_sky()}\nShortcut,357,2,2")
+  expect rows(tab) == ["5:46 PM Far Galaxy Sets 9:59 PM Hop"]
+  tab.click("Start with Far")
+  tab.click("I'm lost")
+  finish_hunt(tab)
+  expect text_of(tab, ".clock") == "Rehearsal 5:55 PM"
 }

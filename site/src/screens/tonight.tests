@@ -1,13 +1,8 @@
 import json
 import test_tabs { BrowserTab, css, open_tab, wait }
-import /site/src/reading { center_of, open_at_night, open_with, text_of }
+import /site/src/reading { center_of, finish_hunt, open_at_night, open_with, text_of }
 
 with test_tabs
-
-fn finish_hunt(tab: BrowserTab) {
-  while not tab.is_visible("Found it") { tab.click("I see it") }
-  tab.click("Found it")
-}
 
 fn first_planned(tab: BrowserTab) -> Text { tab.texts(css(".plan strong"))[0] }
 

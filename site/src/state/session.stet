@@ -2,6 +2,7 @@
 import widgets/toasts
 import /site/src/evening/itinerary { Entry, Outlook, Progress, candidates }
 import /site/src/evening/outing { Outing, Situation, explain }
+import /site/src/evening/schedule { stay_length }
 import /site/src/hopping/conditions { Conditions }
 import /site/src/sky/bodies { Target }
 import /site/src/sky/earth { Minute }
@@ -133,7 +134,9 @@ pub fn confirm() {
   hunt = @outing.hunt else return
   if not hunt.is_at_target() { return change((edit outing, _) => outing.advance()) }
 
+  until_gone = @minutes_left else (clock.night.span.to - clock.now)
+  stay = stay_length(settings.stay, hunt.chain.hops.size, until_gone)
   targets.mark_found(hunt.chain.target.name)
   change((edit outing, _) => outing.finish())
-  if clock.is_rehearsal { clock.rehearse_at(clock.now + settings.stay) }
+  if clock.is_rehearsal { clock.rehearse_at(clock.now + stay) }
 }
