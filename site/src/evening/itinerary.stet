@@ -278,12 +278,14 @@ fn rank(status: Status) -> (Int, Minute) {
   }
 }
 
-// The targets to try at this minute, best first. One that there's no time to linger on may still be
-// worth a glimpse.
-pub fn candidates(entries: [Entry]) -> List<Target> {
-  entries
-    .filter(entry => entry.status is :planned(_, _) | :no_time)
-    .map(entry => entry.prospect.target)
+// The targets to try at this minute, in the order in which the plan offers it to them. That isn't
+// the order of the rows, since one that has no time may come first once she leaves another.
+pub fn Outlook.candidates(self, progress: Progress) -> List<Target> {
+  @prospects
+    .filter(prospect => prospect.last_chain is some(minute) and minute >= progress.now)
+    .sorted_by(prospect => prospect.last_chance())
+    .map(prospect => prospect.target)
+    .filter(target => not progress.found.has(target.name))
 }
 
 // Whether there's nothing left that's worth trying tonight.

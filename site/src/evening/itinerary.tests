@@ -17,15 +17,14 @@ fn target_named(name: Str) -> Target {
   target_at(F64(sets) * 0.2507 - 80.0, if name == "isolated" { 10.0 } else { 0.0 }, name)
 }
 
-fn listed(names: [Text], found: [Text] = [], waits: Map<Text, Minute> = Map()) -> List<Entry> {
+fn outlook_for(names: [Text]) -> (Sky, Outlook) {
   sky = Sky(settings.map(((_, sets)) => star_at(F64(sets) * 0.2507 - 79.5, 0.0, 2.0)), [])
-  outlook = Outlook(
-    sky,
-    Night(equator, midnight()),
-    Horizon.level(10),
-    Scope {},
-    names.map(name => target_named(name)),
-  )
+  targets = names.map(name => target_named(name))
+  (sky, Outlook(sky, Night(equator, midnight()), Horizon.level(10), Scope {}, targets))
+}
+
+fn listed(names: [Text], found: [Text] = [], waits: Map<Text, Minute> = Map()) -> List<Entry> {
+  (sky, outlook) = outlook_for(names)
   outlook.itinerary(sky, Progress { now: midnight(), found, waits }, 20)
 }
 
@@ -38,16 +37,20 @@ fn planned(minutes_later: Int, minutes: Int = 20) -> Status {
 }
 
 test "each target is planned, or says why not" {
-  entries = listed(
-    ["seen", "southern", "gone", "isolated", "sinking", "relaxed", "urgent", "going"],
-    ["seen"],
-  )
+  names: List<Text> = [
+    "seen", "southern", "gone", "isolated", "sinking", "relaxed", "urgent", "going",
+  ]
+  entries = listed(names, ["seen"])
   expect summary(entries) == [
     ("sinking", planned(0, 10)), ("urgent", planned(10)), ("relaxed", planned(30)),
     ("going", :no_time), ("isolated", :no_chain), ("gone", :has_set), ("southern", :never_up),
     ("seen", :found),
   ]
-  expect candidates(entries).map(target => target.name) == ["sinking", "urgent", "relaxed", "going"]
+
+  (_, outlook) = outlook_for(names)
+  expect outlook.candidates(Progress { now: midnight(), found: ["seen"] })
+      .map(target => target.name)
+    == ["going", "sinking", "urgent", "relaxed"]
 }
 
 test "a target that's put off gives its turn to another" {

@@ -12,7 +12,7 @@ pub const cloud_minutes = 15
 pub const put_off_minutes = 30
 
 // `conditions` has no clouds, since an outing keeps those. `candidates` is in order of preference.
-pub data Situation { conditions: Conditions, candidates: List<Target> }
+pub data Situation { conditions: Conditions, candidates: List<Target>, dawn: Minute }
 
 pub type Outing {
   pub readonly hunt: Hunt? = none,
@@ -103,7 +103,8 @@ pub fn Outing.begin(edit self, sky: Sky, now: Situation, target: Target) fails O
   @news = ""
 }
 
-// A hunt for the first candidate that has a chain now.
+// A hunt for the first candidate that she can reach by dawn. If there's none, one that would take
+// longer may still be worth a glimpse.
 pub fn Outing.next_hunt(self, sky: Sky, now: Situation) -> Hunt? {
   claim if result is some(hunt) {
     hunt.step == 0 and hunt.retreat is none and any target in now.candidates {
@@ -114,12 +115,15 @@ pub fn Outing.next_hunt(self, sky: Sky, now: Situation) -> Hunt? {
     every target in now.candidates { @rules_out(target, sky, now) }
   }
 
+  var glimpse: Hunt? = none
   for target in now.candidates {
     if @puts_off(target, now.conditions.minute) { continue }
-    return Hunt.start(sky, @conditions(now.conditions), target) catch _ { continue }
+    hunt = Hunt.start(sky, @conditions(now.conditions), target) catch _ { continue }
+    if hunt.chain.hops.size <= now.dawn - now.conditions.minute { return hunt }
+    if glimpse is none { glimpse = hunt }
   }
 
-  none
+  glimpse
 }
 
 fn Outing.puts_off(self, target: Target, minute: Minute) -> Bool {

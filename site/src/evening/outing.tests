@@ -6,6 +6,7 @@ fn after(minutes: Int) -> Situation {
   Situation {
     conditions: clear_night(minutes),
     candidates: [smudge(), target_at(-0.4, 0.0, "Wisp")],
+    dawn: clear_night(400).minute,
   }
 }
 

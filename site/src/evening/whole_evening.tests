@@ -62,6 +62,7 @@ fn Evening.situation(self) -> Situation {
   Situation {
     conditions,
     candidates: up.sorted_by(target => clearance(target.at, @horizon, @minute + 20).abs()),
+    dawn: midnight() + 290,
   }
 }
 

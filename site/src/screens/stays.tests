@@ -92,3 +92,33 @@ test "that stay goes by the chain that she followed, and not the one that was pl
   finish_hunt(tab)
   expect text_of(tab, ".clock") == "Rehearsal 5:55 PM"
 }
+
+test "a skip moves on to the target that had no time until then" with Clock = clock_at("20:20") {
+  tab = open_in_january(
+    ["Steady", "Twin", "Sinker"],
+    catalog: "{january_sky()}\nTwin,323.3,20,,galaxy",
+  )
+  expect rows(tab).last() == "No time Twin Galaxy Sets 8:45 PM Hop"
+  tab.click("Start with Sinker")
+  tab.click("Skip target")
+  expect text_of(tab, ".news") == "Sinker is put off for 30 minutes. On to Twin."
+  tab.click("Tonight")
+  expect rows(tab)[0] == "8:20 PM 25 minutes Twin Galaxy Sets 8:45 PM Hop"
+}
+
+// Slow never sets, and its chain has more views than there are minutes until dawn.
+test "Start passes over a target that she can't reach by dawn, while there's one that she can"
+    with Clock = clock_at("06:26") {
+  trail = [69, 66, 63, 60].map(north => ",100,{north},7").join("\n")
+  tab = open_in_january(
+    ["Slow", "Steady"],
+    catalog: "{january_sky()}\n{trail}\nSlow,100,57,,galaxy",
+  )
+  expect rows(tab) == [
+    "6:26 AM 2 minutes Steady Galaxy Up until dawn Hop",
+    "No time Slow Galaxy Up until dawn Hop",
+  ]
+  tab.click("Start with Steady")
+  finish_hunt(tab)
+  expect text_of(tab, ".next-up") == "Start with Slow"
+}

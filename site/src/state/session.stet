@@ -1,6 +1,6 @@
 // Tonight's plan, and the outing that follows it.
 import widgets/toasts
-import /site/src/evening/itinerary { Entry, Outlook, Progress, candidates }
+import /site/src/evening/itinerary { Entry, Outlook, Progress }
 import /site/src/evening/outing { Outing, Situation, explain }
 import /site/src/evening/schedule { stay_length }
 import /site/src/hopping/conditions { Conditions }
@@ -46,7 +46,7 @@ tested claim if @entries.first()?.status is some(:planned(at, _))
   @upcoming?.chain.target.name == @entries[0].prospect.target.name
 }
 
-live situation = Situation { conditions: @clear_sky, candidates: candidates(@entries) }
+live situation = Situation { conditions: @clear_sky, candidates: @outlook.candidates(@progress), dawn: clock.night.span.to }
 
 // How long the hunted target has before it sets, unless dawn comes first.
 pub live minutes_left = minutes_until_setting(@outing.hunt?.chain.target.name)
