@@ -28,9 +28,15 @@ task stay_awake {
 }
 
 task hush {
-  run while not (session.is_guiding and comfort.is_aloud)
+  run while not comfort.is_aloud
 
   comfort.hush()
+}
+
+task hush_directions {
+  run while not session.is_guiding
+
+  comfort.hush_directions()
 }
 
 view Page() {

@@ -14,6 +14,9 @@ var chosen_minute: Minute? = none
 // This goes up at each dusk and dawn. No rehearsal or hunt outlasts one.
 pub var twilights = 0
 
+// This is what she was told at the last of them.
+pub var news = ""
+
 pub live night = Night(settings.place, @real_minute)
 pub live is_night = @night.span.has(@real_minute)
 pub live is_rehearsal = @chosen_minute is not none or not @is_night
@@ -35,7 +38,8 @@ task tick {
 fn pass_twilight(was_night: Bool) {
   @chosen_minute = none
   @twilights += 1
-  toasts.show(twilight_news(was_night, @is_night), duration: 0s)
+  @news = twilight_news(was_night, @is_night)
+  toasts.show(@news, duration: 0s)
 }
 
 table twilight_news(was_night: Bool, is_night: Bool) -> Str {

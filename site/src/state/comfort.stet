@@ -31,16 +31,31 @@ live saved = storage.slot("comfort", Comfort {})
 pub live is_aloud = @saved.value.is_aloud
 pub live glow = @saved.value.glow
 
-var has_spoken = false
+type Speech = nothing | directions | ending
+
+var last_spoken = Speech.nothing
 
 pub fn say(text: Str) {
-  @has_spoken = true
+  @last_spoken = :directions
   Voice.say(text)
+}
+
+// Says why a hunt has ended, on whichever screen she is.
+pub fn announce(reason: Str) {
+  if not @is_aloud { return }
+  @last_spoken = :ending
+  Voice.say(reason)
 }
 
 // A page that has never spoken leaves the browser's speech alone.
 pub fn hush() {
-  if @has_spoken { Voice.say("") }
+  if @last_spoken == :nothing { return }
+  @last_spoken = :nothing
+  Voice.say("")
+}
+
+pub fn hush_directions() {
+  if @last_spoken == :directions { hush() }
 }
 
 pub fn toggle_voice() { @saved.change(it => it.is_aloud = not it.is_aloud) }

@@ -9,6 +9,7 @@ import /site/src/sky/earth { Minute }
 import /site/src/sky/sphere { Vector }
 import ./catalog
 import ./clock
+import ./comfort
 import ./screen
 import ./settings
 import ./targets
@@ -74,28 +75,35 @@ fn planned_later(entry: Entry) -> (Target, Minute)? {
   }
 }
 
-task keep_up {
-  restart on @clear_sky, clock.is_rehearsal
+var twilights_seen = 0
 
+// These steps are one task, so that a hunt that ends at dusk or dawn ends for no other reason first.
+task keep_up {
+  restart on @clear_sky, clock.is_rehearsal, clock.twilights
+
+  if @twilights_seen != clock.twilights {
+    @twilights_seen = clock.twilights
+    if @real.hunt is not none or @rehearsed.hunt is not none { comfort.announce(clock.news) }
+    start_afresh()
+  }
+
+  if not clock.is_rehearsal { @rehearsed = Outing() }
   change((edit outing, now) => outing.keep_up(catalog.sky, now))
 }
 
+task follow_the_sky {
+  restart on catalog.pasted
+
+  start_afresh()
+}
+
 // A chain means nothing under another sky, or on another night.
-task start_afresh {
-  restart on catalog.pasted, clock.twilights
-
-  (@real, @rehearsed) = (Outing(), Outing())
-}
-
-task forget_rehearsal {
-  run while not clock.is_rehearsal
-
-  @rehearsed = Outing()
-}
+fn start_afresh() { (@real, @rehearsed) = (Outing(), Outing()) }
 
 fn change(step: fn(edit Outing, Situation)) {
   var changed = @outing
   step(edit changed, @situation)
+  if @outing.hunt is not none and changed.hunt is none { comfort.announce(changed.news) }
   if clock.is_rehearsal { @rehearsed = changed } else { @real = changed }
 }
 
