@@ -39,6 +39,13 @@ pub fn Logbook.put_back(edit self, before: [Text], replacement: [Text]) {
   @wanted = once_each(before + (@wanted else []).filter(name => not replacement.has(name)))
 }
 
+pub fn Logbook.add_find(edit self, name: Text) {
+  claim every other: Text { @found.has(other) == (other == name or (old @found).has(other)) }
+  claim identical(self, Logbook { ..old self, found: @found })
+
+  if not @found.has(name) { @found.push(name) }
+}
+
 fn is_in(sky: Sky, name: Str) -> Bool { sky.target_named(name) is not none }
 
 fn once_each(names: [Text]) -> List<Text> { Set.of(names).into_list() }

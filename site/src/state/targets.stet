@@ -68,10 +68,18 @@ pub action replace_list(names: List<Text>) {
 pub fn mark_found(name: Text) {
   if clock.is_rehearsal { return @found_in_rehearsal.push(name) }
   if @own_list is none { want_only(@suggested) }
-  write(it => it.found.push(name))
+  write(it => it.add_find(name))
 }
 
-pub fn unmark(name: Text) {
+// Each saved find that's erased has an Undo of its own. A rehearsed one isn't saved.
+pub action unmark(name: Text) {
+  overlap if running
+
   @found_in_rehearsal.retain(other => other != name)
+  if not @current.found.has(name) { return }
+  was_made_up = catalog.is_made_up
   write(it => it.found.retain(other => other != name))
+  if await toasts.show_with_button("Your find of {name} was erased.", "Undo") {
+    write_in(was_made_up, it => it.add_find(name))
+  }
 }
