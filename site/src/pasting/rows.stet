@@ -11,7 +11,12 @@ pub data Reading {
   stars: List<Star> = [],
   targets: List<Target> = [],
   problems: List<Problem> = [],
+  // This is the largest right ascension that's a bare number, on a line that's used.
+  largest_bare: F64? = none,
 }
+
+// This is only a guess, since a catalog in degrees may cover just that much of the sky.
+pub fn Reading.may_be_in_hours(self) -> Bool { @largest_bare is some(largest) and largest <= 24.0 }
 
 type Unreadable { reason: Text }
 
@@ -35,9 +40,14 @@ pub fn read(text: Str, unit: Unit) -> Reading {
   var reading = Reading {}, names = Set<Text>()
   for index in first + 1..lines.size {
     if is_ignored(lines[index]) { continue }
-    reading.add(row_of(split(lines[index], separator), columns), unit, edit names) catch problem {
+    row = row_of(split(lines[index], separator), columns)
+    reading.add(row, unit, edit names) catch problem {
       reading.problems.push(Problem { line: index + 1, reason: problem.reason })
+      continue
     }
+
+    bare = angles.number(row.get(:right_ascension)) else continue
+    reading.largest_bare = max(bare, reading.largest_bare else bare)
   }
 
   reading

@@ -58,3 +58,17 @@ test "every line under the heading is a star, a target or a problem" (lines: Lis
   expect reading.stars.size + reading.targets.size + reading.problems.size
     == text.lines().count(line => not is_ignored(line)) - 1
 }
+
+fn looks_like_hours(lines: Str) -> Bool { read("ra,dec,mag\n{lines}", :degrees).may_be_in_hours() }
+
+// A line whose declination is 91, or that has no magnitude, isn't used.
+test looks_like_hours {
+  ""                                => false
+  "0,0,1"                           => true
+  "24,0,1\n3,0,1"                   => true
+  "24.01,0,1\n3,0,1"                => false
+  "6.5h,0,1\n6.5°,0,1\n6 30,0,1"    => false
+  "6.5,0,1\n101°,0,1\n06:45:09,0,1" => true
+  "6.5,0,1\n101,91,1\n101,0"        => true
+  "6.5,91,1\n6.5,0\n06:45:09,0,1"   => false
+}

@@ -88,6 +88,11 @@ view Pasting(on.close) {
       </select>
     </div>
     <p class="news" role="alert">{@trouble}</p>
+    <p class="news" role="status">
+      if @unit == :degrees and @reading.may_be_in_hours() {
+        "Every decimal ra is 24 or less, so they may be in hours."
+      }
+    </p>
     <Report reading={@reading}/>
     <footer class="row">
       <button class="ghost end" on.click={on.close()}>"Cancel"</button>

@@ -95,3 +95,26 @@ test "her list for one catalog is still there after she has used another" {
   tab.click("Tonight")
   expect tab.texts(css(".plan strong")) == ["M78"]
 }
+
+const hours_warning = "Every decimal ra is 24 or less, so they may be in hours."
+
+fn paste_sirius(tab: BrowserTab, star: Str, cluster: Str) {
+  tab.type("Catalog", "")
+  tab.paste(
+    "Catalog",
+    "name,ra,dec,mag,type\nSirius,{star},-16.716,-1.5\nM41,{cluster},-20.757,,cluster",
+  )
+}
+
+test "decimals that look like hours get a warning, while they're read as degrees" {
+  tab = open_dialog()
+  for (star, cluster) in [("101.287", "6.7667"), ("06:45:09", "06:46:00")] {
+    paste_sirius(tab, star, cluster)
+    expect tab.is_visible("1 star and 1 target.") and not tab.is_visible(hours_warning)
+  }
+
+  paste_sirius(tab, "6.7525", "6.7667")
+  expect tab.is_visible(hours_warning) and tab.is_enabled("Use this catalog")
+  tab.type("Unit of right ascension", "hours")
+  expect not tab.is_visible(hours_warning)
+}
