@@ -122,10 +122,30 @@ spec fn Outlook.has_a_way(
 
 // Whether Hop can begin a target now and reach it by dawn, and it isn't put off.
 spec fn Outlook.is_ready(self, sky: Sky, progress: Progress, target: Target) -> Bool {
-  @night.span.has(progress.now)
+  @shows(target, progress.now)
     and progress.now >= (progress.waits.get(target.name) else progress.now)
     and plan(sky, @conditions(progress.now, progress.clouds), target) returns route
     and progress.now + route.chain.hops.size <= @night.span.to
+}
+
+// A target that's ready only waits, or says "No time", for a stay that begins now, at a target
+// whose last chain goes no later than its own.
+spec fn Outlook.is_fair(
+  self,
+  entry: Entry,
+  entries: [Entry],
+  sky: Sky,
+  progress: Progress,
+) -> Bool {
+  entry.status is not (:planned(_, _) | :no_time)
+    or not @is_ready(sky, progress, entry.prospect.target)
+    or any first in entries {
+      first.status is :planned(at, _)
+        and at == progress.now
+        and first.prospect.last_chain is some(sooner)
+        and entry.prospect.last_chain is some(later)
+        and sooner <= later
+    }
 }
 
 // The plan that the page shows.
@@ -142,18 +162,10 @@ pub fn Outlook.itinerary(self, sky: Sky, progress: Progress, stay: Stay) -> List
     }
   }
 
-  // A target that's ready only waits, or says "No time", for a stay that begins now, at a target
-  // whose last chain goes no later than its own.
+  // This covers a target whose turn didn't come, unless asking about it would have panicked.
   claim every entry in result {
-    if entry.status is :planned(_, _) | :no_time
-        and @is_ready(sky, progress, entry.prospect.target) {
-      any first in result {
-        first.status is :planned(at, _)
-          and at == progress.now
-          and first.prospect.last_chain is some(sooner)
-          and entry.prospect.last_chain is some(later)
-          and sooner <= later
-      }
+    if @length_from(sky, progress, entry.prospect, stay, progress.now) returns _ {
+      @is_fair(entry, result, sky, progress)
     }
   }
 
@@ -162,6 +174,16 @@ pub fn Outlook.itinerary(self, sky: Sky, progress: Progress, stay: Stay) -> List
     Span { from: progress.now, to: @night.span.to },
     (i, from) => @length_from(sky, progress, @prospects[i], stay, from),
   )
+
+  prove every i in 0..@prospects.size {
+    if @length_from(sky, progress, @prospects[i], stay, progress.now) returns length {
+      length is none or progress.now >= @night.span.to or any first in 0..stays.size {
+        stays[first] is some(span)
+          and span.from == progress.now
+          and @prospects[first].last_chance() <= @prospects[i].last_chance()
+      }
+    }
+  }
 
   var entries = List<Entry>()
   for i, prospect in @prospects {
@@ -174,12 +196,25 @@ pub fn Outlook.itinerary(self, sky: Sky, progress: Progress, stay: Stay) -> List
       }
     }
 
+    invariant every j in 0..i {
+      (entries[j].status is :planned(_, _)) == (stays[j] is not none)
+        and if entries[j].status is :planned(_, _) | :no_time {
+          @prospects[j].has_a_chain_to_come(progress.now)
+        }
+    }
+
     status: Status = match stays[i] {
       some(span) => :planned(span.from, span.to - span.from)
       none => @why_not(sky, progress, prospect)
     }
 
     entries.push(Entry { prospect, status })
+  }
+
+  prove every j in 0..entries.size {
+    if @length_from(sky, progress, @prospects[j], stay, progress.now) returns _ {
+      @is_fair(entries[j], entries, sky, progress)
+    }
   }
 
   in_order(entries)
@@ -211,11 +246,31 @@ fn Outlook.length_from(
   stay: Stay,
   from: Minute,
 ) -> Int? {
+  proved require @night.is_up_during(prospect.spans, prospect.target.at, @horizon)
+  claim if result is some(minutes) and from >= progress.now {
+    minutes > 0
+      and prospect.has_a_chain_to_come(from)
+      and not progress.found.has(prospect.target.name)
+      and @suits(sky, progress, prospect, stay, from, minutes)
+  }
+
+  claim if from == progress.now
+      and prospect.has_a_chain_to_come(from)
+      and @is_ready(sky, progress, prospect.target) {
+    result is not none or progress.found.has(prospect.target.name)
+  }
+
+  prove prospect.spans.any(span => span.has(from)) == @shows(prospect.target, from)
+
   name = prospect.target.name
-  if from > (try prospect.last_chain) { return none }
+  if not prospect.has_a_chain_to_come(from) { return none }
   span = try prospect.spans.first_where(span => span.has(from))
   if progress.found.has(name) or from < (progress.waits.get(name) else from) { return none }
   minutes_left = span.to - from
+
+  // So Hop's own reckoning keeps a chain within this span, unless it's dawn that ends it.
+  prove not @shows(prospect.target, span.to)
+
   stay_length(stay, try @views_from(sky, progress, prospect, from, minutes_left), minutes_left)
 }
 
@@ -241,6 +296,7 @@ fn Outlook.views_from(
 fn Outlook.why_not(self, sky: Sky, progress: Progress, prospect: Prospect) -> Status {
   proved require @night.is_up_during(prospect.spans, prospect.target.at, @horizon)
   claim result is not :planned(_, _)
+  claim if result is :no_time { prospect.has_a_chain_to_come(progress.now) }
   claim every stay: Stay {
     @bears_out(Entry { prospect, status: result }, sky, progress, stay)
   }
@@ -252,7 +308,7 @@ fn Outlook.why_not(self, sky: Sky, progress: Progress, prospect: Prospect) -> St
   prove @shows(prospect.target, last.from) and @shows(prospect.target, last.to - 1)
 
   if last.to <= progress.now { return :has_set }
-  if prospect.last_chain is some(minute) and minute >= progress.now { return :no_time }
+  if prospect.has_a_chain_to_come(progress.now) { return :no_time }
   if is_in_doubt(prospect, progress.now) { return :not_sure }
   _ = plan(sky, @conditions(progress.now, progress.clouds), prospect.target) catch _ {
     return :no_chain
@@ -282,7 +338,7 @@ fn rank(status: Status) -> (Int, Minute) {
 // the order of the rows, since one that has no time may come first once she leaves another.
 pub fn Outlook.candidates(self, progress: Progress) -> List<Target> {
   @prospects
-    .filter(prospect => prospect.last_chain is some(minute) and minute >= progress.now)
+    .filter(prospect => prospect.has_a_chain_to_come(progress.now))
     .sorted_by(prospect => prospect.last_chance())
     .map(prospect => prospect.target)
     .filter(target => not progress.found.has(target.name))
@@ -309,6 +365,27 @@ pub proof fn nothing_is_in_reach_once_it_is_over(
   spec target = entries[i].prospect.target
   claim if plan(sky, outlook.conditions(progress.now, progress.clouds), target) returns _ {
     progress.found.has(target.name)
+  }
+}
+
+// The harm would be to tell her that there's no time for something, while she has nothing to do.
+pub proof fn no_time_means_that_a_stay_is_in_the_way(
+  outlook: Outlook,
+  entries: [Entry],
+  entry: Entry,
+  sky: Sky,
+  progress: Progress,
+  stay: Stay,
+) {
+  require outlook.bears_out(entry, sky, progress, stay)
+    and outlook.is_fair(entry, entries, sky, progress)
+  require entry.status is :no_time and outlook.night.span.has(progress.now)
+
+  spec target = entry.prospect.target
+  claim if plan(sky, outlook.conditions(progress.now, progress.clouds), target) returns route {
+    progress.now + route.chain.hops.size > outlook.night.span.to
+      or (progress.waits.get(target.name) is some(until) and progress.now < until)
+      or any other in entries { other.status is :planned(at, _) and at == progress.now }
   }
 }
 

@@ -40,7 +40,10 @@ pub fn Logbook.put_back(edit self, before: [Text], replacement: [Text]) {
 }
 
 pub fn Logbook.add_find(edit self, name: Text) {
-  claim every other: Text { @found.has(other) == (other == name or (old @found).has(other)) }
+  claim every other: Text {
+    @found.has(other) == (other == name or (old @found).has(other))
+  }
+
   claim identical(self, Logbook { ..old self, found: @found })
 
   if not @found.has(name) { @found.push(name) }

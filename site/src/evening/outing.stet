@@ -115,15 +115,28 @@ pub fn Outing.next_hunt(self, sky: Sky, now: Situation) -> Hunt? {
     every target in now.candidates { @rules_out(target, sky, now) }
   }
 
+  // It's never one that would run past dawn, if another wouldn't.
+  claim if result is some(hunt) and not ends_by_dawn(hunt, now) {
+    every target in now.candidates {
+      if Hunt.start(sky, @conditions(now.conditions), target) returns other {
+        @puts_off(target, now.conditions.minute) or not ends_by_dawn(other, now)
+      }
+    }
+  }
+
   var glimpse: Hunt? = none
   for target in now.candidates {
     if @puts_off(target, now.conditions.minute) { continue }
     hunt = Hunt.start(sky, @conditions(now.conditions), target) catch _ { continue }
-    if hunt.chain.hops.size <= now.dawn - now.conditions.minute { return hunt }
+    if ends_by_dawn(hunt, now) { return hunt }
     if glimpse is none { glimpse = hunt }
   }
 
   glimpse
+}
+
+fn ends_by_dawn(hunt: Hunt, now: Situation) -> Bool {
+  now.conditions.minute + hunt.chain.hops.size <= now.dawn
 }
 
 fn Outing.puts_off(self, target: Target, minute: Minute) -> Bool {

@@ -68,6 +68,10 @@ pub fn Prospect.new(
 // stars go sooner, or stay hidden when it comes out from behind a tree.
 pub fn Prospect.last_chance(self) -> Minute { @last_chain else 0 }
 
+pub fn Prospect.has_a_chain_to_come(self, from: Minute) -> Bool {
+  @last_chain is some(minute) and minute >= from
+}
+
 // The number of views in a chain that was found earlier, if there's one that she could follow from
 // its start under these conditions, with a minute for each.
 pub fn Prospect.known_views(self, conditions: Conditions, minutes_left: Int) -> Size? {

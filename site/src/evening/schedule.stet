@@ -44,6 +44,21 @@ pub fn arrange(
   order = by_urgency(last_chances)
   var stays: List<Span?> = List.filled(last_chances.size, none), free_from = time.from
   for from in time.from..time.to {
+    invariant stays.size == last_chances.size and are_apart(stays)
+    invariant every target in 0..stays.size {
+      if stays[target] is some(stay) { stay.from < from and stay.to <= max(free_from, from) }
+    }
+
+    invariant free_from <= from
+      or any target in 0..stays.size { stays[target] is some(stay) and stay.to == free_from }
+    invariant every target in 0..stays.size {
+      every earlier in time.from..from {
+        if length_from(target, earlier) is not none {
+          is_served(stays, last_chances, target, earlier)
+        }
+      }
+    }
+
     if from < free_from { continue }
     (target, minutes) = whose_turn(order, stays, other => length_from(other, from)) else continue
     free_from = from + minutes
@@ -75,6 +90,18 @@ spec fn is_served(stays: [Span?], last_chances: [Minute], target: Int, minute: M
 
 // The first target in `order` that's still waiting and could begin, and the length of its stay.
 fn whose_turn(order: [Size], stays: [Span?], length: fn(Size) -> Int?) -> (Size, Int)? {
+  proved require every target in order { target < stays.size }
+  claim if result is some((target, minutes)) {
+    any turn in 0..order.size {
+      order[turn] == target
+        and stays[target] is none
+        and length(target) == minutes
+        and every i in 0..turn { stays[order[i]] is not none or length(order[i]) is none }
+    }
+  } else {
+    every target in order { stays[target] is not none or length(target) is none }
+  }
+
   for target in order {
     if stays[target] is none and length(target) is some(minutes) { return (target, minutes) }
   }
@@ -86,6 +113,9 @@ fn whose_turn(order: [Size], stays: [Span?], length: fn(Size) -> Int?) -> (Size,
 fn by_urgency(last_chances: [Minute]) -> List<Size> {
   claim every target in result { target < last_chances.size }
   claim every target in 0..last_chances.size { result.has(target) }
+  claim every later in 0..result.size {
+    every earlier in 0..later { last_chances[result[earlier]] <= last_chances[result[later]] }
+  }
 
   positions: List<Size> = List.filled_by(last_chances.size, i => i)
   positions.sorted_by(target => last_chances[target])

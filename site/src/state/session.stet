@@ -47,7 +47,11 @@ tested claim if @entries.first()?.status is some(:planned(at, _))
   @upcoming?.chain.target.name == @entries[0].prospect.target.name
 }
 
-live situation = Situation { conditions: @clear_sky, candidates: @outlook.candidates(@progress), dawn: clock.night.span.to }
+live situation = Situation {
+  conditions: @clear_sky,
+  candidates: @outlook.candidates(@progress),
+  dawn: clock.night.span.to,
+}
 
 // How long the hunted target has before it sets, unless dawn comes first.
 pub live minutes_left = minutes_until_setting(@outing.hunt?.chain.target.name)
@@ -77,7 +81,8 @@ fn planned_later(entry: Entry) -> (Target, Minute)? {
 
 var twilights_seen = 0
 
-// These steps are one task, so that a hunt that ends at dusk or dawn ends for no other reason first.
+// These steps are one task, so that a hunt that ends at dusk or dawn ends for no other reason
+// first.
 task keep_up {
   restart on @clear_sky, clock.is_rehearsal, clock.twilights
 
