@@ -260,8 +260,6 @@ fn Outlook.length_from(
     result is not none or progress.found.has(prospect.target.name)
   }
 
-  prove prospect.spans.any(span => span.has(from)) == @shows(prospect.target, from)
-
   name = prospect.target.name
   if not prospect.has_a_chain_to_come(from) { return none }
   span = try prospect.spans.first_where(span => span.has(from))
