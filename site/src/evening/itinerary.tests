@@ -4,6 +4,7 @@ import /site/src/samples {
 }
 import /site/src/sky/bodies { Star }
 import /site/src/sky/sphere { toward }
+import ./outing { Outing, Situation }
 
 // Each target sets about this many minutes after midnight, and all but one have a star beside them.
 const settings: List<(Text, Int)> = [
@@ -236,4 +237,36 @@ test "a cloud over the last minute of a chain leaves no time, and a minute later
 test "a target is planned for the minute at which a cloud leaves it" {
   expect walled_in(0, [Cloud { center: smudge().at, radius: 0.3, until: midnight() + 12 }])
     == planned(12, 5)
+}
+
+test "each skip moves on to the target that the plan then has for now" {
+  set_time_limit(120s)
+  night = Night(behind_trees, midnight())
+  var compared = 0
+  for seed in 0..40 {
+    (sky, horizon, scope) = small_sky(seed)
+    outlook = Outlook(sky, night, horizon, scope, sky.targets)
+    for now in night.span.from + seed % 7..night.span.to by 7 {
+      candidates = outlook.candidates(Progress { now })
+      situation = Situation {
+        conditions: outlook.conditions(now, []),
+        candidates,
+        dawn: night.span.to,
+      }
+
+      var outing = Outing()
+      outing.begin(sky, situation, (outing.next_hunt(sky, situation) else continue).chain.target)
+      for skips in 0..3 {
+        first = outlook.itinerary(sky, Progress { now, waits: outing.waits([]) }, 60)[0]
+        if first.status is :planned(at, _) and at == now {
+          expect outing.hunt?.chain.target == first.prospect.target
+          if skips > 0 { compared += 1 }
+        }
+
+        outing.skip(sky, situation)
+      }
+    }
+  }
+
+  expect compared >= 100
 }
