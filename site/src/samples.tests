@@ -2,7 +2,7 @@
 import random
 import time
 import ./hopping/chain { Chain }
-import ./hopping/conditions { Cloud, Conditions, Limit, NakedEye, Scope }
+import ./hopping/conditions { Cloud, Conditions, Finder, Limit, NakedEye, Scope }
 import ./sky/bodies { Star, Target }
 import ./sky/earth { Minute, Place }
 import ./sky/horizon { Horizon }
@@ -30,6 +30,22 @@ pub fn clear_night(
 ) -> Conditions {
   scope = Scope { field: 2.0, limit, naked_eye }
   Conditions(equator, Horizon.level(10), scope, midnight() + minutes_later, clouds)
+}
+
+// The same night, with a finder. Its field is 6 degrees wide, and the eyepiece's is 1.
+pub fn finder_night(
+  minutes_later: Int = 0,
+  clouds: [Cloud] = [],
+  scope: Scope = with_finder,
+) -> Conditions {
+  Conditions(equator, Horizon.level(10), scope, midnight() + minutes_later, clouds)
+}
+
+pub const with_finder = Scope {
+  field: 1.0,
+  limit: 11.0,
+  has_finder: true,
+  finder: Finder { field: 6.0, limit: 8.0 },
 }
 
 pub fn star_at(east: F64, north: F64, magnitude: F64, name: Str = "") -> Star {

@@ -52,8 +52,12 @@ pub view ChainMap(sky: Sky, chain: Chain, step: Int, lens: Lens) {
 pub view PatternRow(chain: Chain, step: Int, orientation: Orientation) {
   <ol class="patterns" aria-label="The views of the chain">
     for i, hop in chain.hops key i {
-      lens =
-        Lens(hop.center(), chain.conditions.scope.radius(), chain.conditions.frame, orientation)
+      lens = Lens(
+        hop.center(),
+        chain.conditions.scope.radius(hop.instrument),
+        chain.conditions.frame,
+        orientation,
+      )
       <li class.passed={i < step} aria-current={if i == step { "step" } else { none }}>
         <Thumbnail hop={hop} lens={lens}/>
         <span>{caption(hop, i)}</span>

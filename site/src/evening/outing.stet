@@ -217,7 +217,7 @@ pub fn Outing.meet_cloud(edit self, sky: Sky, now: Situation) {
     cloud.center.is_within(cloud.radius + 2.0 * scope.field, center)
   })
 
-  @add_cloud(sky, now, center, scope.radius() * F64(1 + 2 * nearby))
+  @add_cloud(sky, now, center, scope.radius(:eyepiece) * F64(1 + 2 * nearby))
 }
 
 pub fn Outing.add_cloud(edit self, sky: Sky, now: Situation, center: Vector, radius: F64) {

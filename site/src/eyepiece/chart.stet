@@ -41,7 +41,7 @@ pub fn Chart.new(
 ) -> Chart {
   claim identical(
     result.lens,
-    Lens(hop.center(), conditions.scope.radius(), conditions.frame, orientation),
+    Lens(hop.center(), conditions.scope.radius(:eyepiece), conditions.frame, orientation),
   )
   claim result.lens.orientation == orientation
   claim every dot in result.figure { relies_on(hop, dot.star) }
@@ -49,14 +49,16 @@ pub fn Chart.new(
   claim result.neighbor == neighbor.map(center => result.lens.place(center))
 
   // It never draws a star in the field that she can't see.
-  claim every dot in result.field { conditions.shows(dot.star) }
+  claim every dot in result.field { conditions.shows(:eyepiece, dot.star) }
 
   lens = lens_at(hop.center(), conditions, orientation)
   nearby = sky.brightest(hop.center(), lens.radius, conditions.scope.limit, most_stars)
   Chart {
     hop,
     lens,
-    field: nearby.filter(star => conditions.shows(star)).map(star => dot_for(star, lens)),
+    field: nearby
+      .filter(star => conditions.shows(:eyepiece, star))
+      .map(star => dot_for(star, lens)),
     depth: nearby.get(most_stars - 1)?.magnitude else sky.depth(conditions.scope.limit),
     figure: hop.figure().map(star => dot_for(star, lens)),
     link: link.map(star => dot_for(star, lens)),
@@ -65,7 +67,7 @@ pub fn Chart.new(
 }
 
 fn lens_at(center: Vector, conditions: Conditions, orientation: Orientation) -> Lens {
-  Lens(center, conditions.scope.radius(), conditions.frame, orientation)
+  Lens(center, conditions.scope.radius(:eyepiece), conditions.frame, orientation)
 }
 
 fn dot_for(star: Star, lens: Lens) -> Dot { Dot { star, spot: lens.place(star.at) } }
@@ -104,10 +106,10 @@ pub fn Leg.new(sky: Sky, hunt: Hunt, orientation: Orientation) -> Leg {
   }
 
   // She can see the pattern that she's told to look for, and the ringed star in both views.
-  claim every dot in result.to.figure { hunt.chain.conditions.shows(dot.star) }
+  claim every dot in result.to.figure { hunt.chain.conditions.shows(:eyepiece, dot.star) }
   claim if result.approach is :hop(from) and from.link is some(dot) {
-    hunt.chain.conditions.shows_in(hunt.chain.hops[hunt.step - 1].center(), dot.star)
-      and hunt.chain.conditions.shows_in(hunt.chain.hops[hunt.step].center(), dot.star)
+    hunt.chain.conditions.shows_in(:eyepiece, hunt.chain.hops[hunt.step - 1].center(), dot.star)
+      and hunt.chain.conditions.shows_in(:eyepiece, hunt.chain.hops[hunt.step].center(), dot.star)
   }
 
   (conditions, hop) = (hunt.chain.conditions, hunt.chain.hops[hunt.step])

@@ -22,7 +22,7 @@ pub fn Overview.new(sky: Sky, chain: Chain, lens: Lens) -> Overview {
   middle_view = chain.hops[chain.hops.size / 2].center()
   radius = min(1.6 * lens.radius * F64(half_width) / F64(rim), 80.0)
   stars = sky.brightest(middle_view, radius, chain.conditions.scope.limit, most_stars)
-  seen = stars.filter(star => chain.conditions.shows(star))
+  seen = stars.filter(star => chain.conditions.shows(:eyepiece, star))
   Overview {
     middle: Spot((left + right) / 2, (top + bottom) / 2),
     half_width,

@@ -3,15 +3,15 @@ import /site/src/sky/bodies { Star, Target }
 import /site/src/sky/earth { Frame, Minute, Place, sun_altitude }
 import /site/src/sky/horizon { Horizon }
 import /site/src/sky/sphere { Vector }
-import ./conditions { Cloud, Conditions, Scope, a_live_cloud_counts }
+import ./conditions { Cloud, Conditions, Instrument, Scope, a_live_cloud_counts }
 
 const minutes_per_view = 1
 
 pub type Aim = star(Star) | target(Target)
 
-// One view through the eyepiece. Its companions make a pattern with what it's aimed at, and its
-// link is the star that it shares with the view before.
-pub data Hop { aim: Aim, companions: List<Star>, link: Star? }
+// One view through the finder or the eyepiece. Its companions make a pattern with what it's aimed
+// at, and its link is the star that it shares with the view before.
+pub data Hop { aim: Aim, companions: List<Star>, link: Star?, instrument: Instrument = :eyepiece }
 
 pub fn Hop.center(self) -> Vector {
   match @aim {
@@ -42,9 +42,11 @@ pub spec fn relies_on(hop: Hop, star: Star) -> Bool {
 // Whether she can see where this view is, and every star that it relies on.
 pub fn Hop.is_visible(self, conditions: Conditions) -> Bool {
   center = @center()
-  if @key_star() is some(star) and not conditions.shows(star) { return false }
-  if @link is some(star) and not conditions.shows_in(center, star) { return false }
-  conditions.is_clear(center) and @companions.all(star => conditions.shows_in(center, star))
+  if not conditions.scope.has(@instrument) { return false }
+  if @key_star() is some(star) and not conditions.shows(@instrument, star) { return false }
+  if @link is some(star) and not conditions.shows_in(@instrument, center, star) { return false }
+  conditions.is_clear(center)
+    and @companions.all(star => conditions.shows_in(@instrument, center, star))
 }
 
 // Whether she can find this view by eye, without hopping to it.
@@ -53,7 +55,18 @@ pub fn Hop.is_a_way_in(self, conditions: Conditions) -> Bool {
 }
 
 pub fn Hop.follows(self, before: Hop, conditions: Conditions) -> Bool {
-  @link is some(star) and conditions.shows_in(before.center(), star)
+  @link is some(star)
+    and conditions.shows_in(before.instrument, before.center(), star)
+    and (@instrument == before.instrument or @is_the_change_from(before))
+}
+
+// She changes from the finder to the eyepiece with the telescope still, on the star that they
+// share.
+pub fn Hop.is_the_change_from(self, before: Hop) -> Bool {
+  before.instrument == :finder
+    and @instrument == :eyepiece
+    and @link == before.key_star()
+    and @link == @key_star()
 }
 
 pub type Chain {
@@ -66,6 +79,7 @@ pub type Chain {
 pub spec fn is_chain(hops: [Hop], target: Target, conditions: Conditions) -> Bool {
   hops.size > 0
     and identical(hops[hops.size - 1].aim, Aim.target(target))
+    and hops[hops.size - 1].instrument == :eyepiece
     and (every hop in hops { hop.is_visible(conditions) })
     and (every i in 1..hops.size { hops[i].follows(hops[i - 1], conditions) })
 }
@@ -80,8 +94,9 @@ pub fn Chain.checked(hops: [Hop], conditions: Conditions) -> Chain? {
     if is_chain(hops, target, conditions) { result is not none }
   }
 
-  :target(target) = (try hops.last()).aim else return none
-  if unbroken_from(hops, conditions) > 0 { return none }
+  last = try hops.last()
+  :target(target) = last.aim else return none
+  if last.instrument != :eyepiece or unbroken_from(hops, conditions) > 0 { return none }
   Chain { hops, target, conditions }
 }
 
@@ -115,15 +130,50 @@ pub fn unbroken_from(hops: [Hop], conditions: Conditions) -> Size {
   0
 }
 
-// The brief's first rule, in its own terms.
+// Whether a star is within the field and the limit that she entered for a view's own instrument.
+spec fn is_in_reach_of(hop: Hop, star: Star, scope: Scope) -> Bool {
+  match hop.instrument {
+    :finder => scope.has_finder
+      and star.at.is_within(scope.finder.field / 2.0, hop.center())
+      and star.magnitude <= scope.finder.limit
+    :eyepiece =>
+      star.at.is_within(scope.field / 2.0, hop.center()) and star.magnitude <= scope.limit
+  }
+}
+
+// The brief's first rule, in its own terms. The change is a step like any other.
 pub proof fn each_hop_shares_a_visible_star(chain: Chain, i: Int) {
   require 0 < i < chain.hops.size
 
   spec seen = chain.conditions
   claim chain.hops[i].link is some(star)
-    and star.at.is_within(seen.scope.field / 2.0, chain.hops[i].center())
-    and star.at.is_within(seen.scope.field / 2.0, chain.hops[i - 1].center())
-    and seen.shows(star)
+    and is_in_reach_of(chain.hops[i], star, seen.scope)
+    and is_in_reach_of(chain.hops[i - 1], star, seen.scope)
+    and seen.is_clear(star.at)
+}
+
+// So is the rest of a view's pattern.
+pub proof fn each_pattern_fits_its_instrument(chain: Chain, i: Int) {
+  require 0 <= i < chain.hops.size
+
+  claim every star in chain.hops[i].companions {
+    is_in_reach_of(chain.hops[i], star, chain.conditions.scope)
+  }
+}
+
+// She never goes back to the finder, or has to move the telescope as she leaves it.
+pub proof fn a_chain_changes_once_and_in_place(chain: Chain, i: Int) {
+  require 0 < i < chain.hops.size
+
+  spec before = chain.hops[i - 1]
+  spec after = chain.hops[i]
+  claim chain.hops[chain.hops.size - 1].instrument == :eyepiece
+  claim if before.instrument != after.instrument {
+    after.instrument == :eyepiece
+      and after.link is some(star)
+      and before.center() == star.at
+      and after.center() == star.at
+  }
 }
 
 // Its second rule.
@@ -131,7 +181,8 @@ pub proof fn no_hop_relies_on_a_hidden_star(chain: Chain, i: Int, star: Star) {
   require 0 <= i < chain.hops.size and relies_on(chain.hops[i], star)
 
   spec seen = chain.conditions
-  claim star.magnitude <= seen.scope.limit
+  claim star.magnitude
+    <= if chain.hops[i].instrument == :finder { seen.scope.finder.limit } else { seen.scope.limit }
   claim seen.frame.altitude(star.at) > seen.horizon.height_toward(seen.frame.azimuth(star.at))
   claim not seen.is_clouded(star.at)
 }
@@ -152,7 +203,8 @@ pub proof fn a_chain_suits_what_she_entered(
   require 0 <= i < chain.hops.size and relies_on(chain.hops[i], star)
 
   spec frame = Frame(place, minute)
-  claim star.magnitude <= scope.limit
+  claim star.magnitude
+    <= if chain.hops[i].instrument == :finder { scope.finder.limit } else { scope.limit }
   claim frame.altitude(star.at) > horizon.height_toward(frame.azimuth(star.at))
   claim every cloud in reported {
     cloud.until <= minute or not star.at.is_within(cloud.radius, cloud.center)

@@ -9,15 +9,41 @@ pub type Field = F64 where 0.3 <= it <= 10.0, "A field is from 0.3 to 10 degrees
 pub type Limit = F64 where 3.0 <= it <= 13.0, "A limit is from magnitude 3 to 13."
 pub type NakedEye = F64 where 1.0 <= it <= 6.0, "A first star is from magnitude 1 to 6."
 
-// `limit` is the faintest star that she'll hop by, and `naked_eye` the faintest that she'll aim at
-// to begin with.
-pub data Scope { field: Field = 2.5, limit: Limit = 9.5, naked_eye: NakedEye = 3.0 }
+// What she looks through. The two point the same way.
+pub table Instrument | label: Str {
+  finder             | "Finder"
+  eyepiece           | "Eyepiece"
+}
+
+pub data Finder { field: Field = 6.0, limit: Limit = 8.0 }
+Finder is Json
+
+// `field` and `limit` are the eyepiece's. A limit is the faintest star that she'll hop by, and
+// `naked_eye` the faintest that she'll aim at to begin with.
+pub data Scope {
+  field: Field = 2.5,
+  limit: Limit = 9.5,
+  naked_eye: NakedEye = 3.0,
+  has_finder: Bool = false,
+  finder: Finder = Finder {},
+}
+
 Scope is Json
 
-pub fn Scope.radius(self) -> F64 { @field / 2.0 }
+pub fn Scope.has(self, instrument: Instrument) -> Bool { instrument == :eyepiece or @has_finder }
 
-pub fn Scope.frames(self, center: Vector, direction: Vector) -> Bool {
-  direction.is_within(@radius(), center)
+pub fn Scope.field_of(self, instrument: Instrument) -> Field {
+  if instrument == :finder { @finder.field } else { @field }
+}
+
+pub fn Scope.limit_of(self, instrument: Instrument) -> Limit {
+  if instrument == :finder { @finder.limit } else { @limit }
+}
+
+pub fn Scope.radius(self, instrument: Instrument) -> F64 { @field_of(instrument) / 2.0 }
+
+pub fn Scope.frames(self, instrument: Instrument, center: Vector, direction: Vector) -> Bool {
+  direction.is_within(@radius(instrument), center)
 }
 
 // Nobody knows where a cloud will drift, so it stays over the same stars until its time is up.
@@ -94,13 +120,13 @@ pub fn Conditions.is_clear(self, direction: Vector) -> Bool {
   not @is_daylight and @is_up(direction) and not @is_clouded(direction)
 }
 
-pub fn Conditions.shows(self, star: Star) -> Bool {
-  star.magnitude <= @scope.limit and @is_clear(star.at)
+pub fn Conditions.shows(self, instrument: Instrument, star: Star) -> Bool {
+  star.magnitude <= @scope.limit_of(instrument) and @is_clear(star.at)
 }
 
 // Whether she sees this star with the telescope aimed at `center`.
-pub fn Conditions.shows_in(self, center: Vector, star: Star) -> Bool {
-  @scope.frames(center, star.at) and @shows(star)
+pub fn Conditions.shows_in(self, instrument: Instrument, center: Vector, star: Star) -> Bool {
+  @scope.frames(instrument, center, star.at) and @shows(instrument, star)
 }
 
 pub proof fn a_live_cloud_counts(

@@ -5,8 +5,8 @@ import /site/src/sky/sphere { toward }
 test "a cloud reaches as far as its radius, and a field half as far as its width" {
   conditions = clear_night(0, [cloud_at(10.0, 0.0, 3.0)])
   expect conditions.is_clouded(toward(10.0, 2.99)) and not conditions.is_clouded(toward(10.0, 3.01))
-  expect conditions.scope.frames(toward(0.0, 0.0), toward(0.0, 0.99))
-  expect not conditions.scope.frames(toward(0.0, 0.0), toward(0.0, 1.01))
+  expect conditions.scope.frames(:eyepiece, toward(0.0, 0.0), toward(0.0, 0.99))
+  expect not conditions.scope.frames(:eyepiece, toward(0.0, 0.0), toward(0.0, 1.01))
 }
 
 // The almanac's sunset is at 16:09, and it's 7 minutes sooner without refraction or the Sun's

@@ -210,10 +210,10 @@ spec fn Hunt.has_the_aims_of(self, hops: [Hop]) -> Bool {
 
 // A view that has lost a star of its pattern can often make another from those that are left.
 fn redrawn(hop: Hop, sky: Sky, conditions: Conditions) -> Hop {
-  claim identical(result.aim, hop.aim)
+  claim identical(result.aim, hop.aim) and result.instrument == hop.instrument
   claim if hop.is_visible(conditions) { identical(result, hop) }
 
   if hop.is_visible(conditions) { return hop }
-  keeps_link = hop.link is some(star) and conditions.shows_in(hop.center(), star)
-  compose(sky, conditions, hop.aim, if keeps_link { hop.link } else { none })
+  keeps_link = hop.link is some(star) and conditions.shows_in(hop.instrument, hop.center(), star)
+  compose(sky, conditions, hop.instrument, hop.aim, if keeps_link { hop.link } else { none })
 }

@@ -3,7 +3,7 @@ import /site/src/sky/bodies { Star }
 import /site/src/sky/sky { Sky }
 import /site/src/sky/sphere { Vector }
 import ./chain { Aim, Hop }
-import ./conditions { Conditions, Scope }
+import ./conditions { Conditions, Instrument, Scope }
 
 pub table Shape  | label: Str {
   empty          | "empty field"
@@ -20,17 +20,23 @@ pub table Shape  | label: Str {
 }
 
 // Stars on the very rim are easy to miss, so only those this close to the center are relied on.
-pub fn reach(scope: Scope) -> F64 { 0.85 * scope.radius() }
+pub fn reach(scope: Scope, instrument: Instrument) -> F64 { 0.85 * scope.radius(instrument) }
 
 // The view that's aimed like this, with the best pattern that it shows.
-pub fn compose(sky: Sky, conditions: Conditions, aim: Aim, link: Star?) -> Hop {
-  var hop = Hop { aim, companions: [], link }
-  center = hop.center()
-  for star in sky.brightest(center, reach(conditions.scope), conditions.scope.limit, 24) {
+pub fn compose(
+  sky: Sky,
+  conditions: Conditions,
+  instrument: Instrument,
+  aim: Aim,
+  link: Star?,
+) -> Hop {
+  var hop = Hop { aim, companions: [], link, instrument }
+  (center, scope) = (hop.center(), conditions.scope)
+  for star in sky.brightest(center, reach(scope, instrument), scope.limit_of(instrument), 24) {
     // Two stars that nearly touch would read as one corner.
     is_apart =
-      hop.figure().all(other => not star.at.is_within(conditions.scope.field / 12.0, other.at))
-    if not is_apart or not conditions.shows(star) { continue }
+      hop.figure().all(other => not star.at.is_within(scope.field_of(instrument) / 12.0, other.at))
+    if not is_apart or not conditions.shows(instrument, star) { continue }
     hop.companions.push(star)
     if hop.figure().size == 4 { break }
   }

@@ -41,6 +41,6 @@ test "a pattern takes the brightest stars that can be seen and told apart" {
   too_faint = star_at(0.5, 0.5, 8.1)
   in_a_dent = star_at(0.17, 0.17, 7.5)
   sky = Sky([north, touching, on_the_rim, center, clouded, too_faint, east, in_a_dent], [])
-  hop = compose(sky, clear_night(0, [cloud_at(0.0, -0.5, 0.1)]), :star(center), none)
+  hop = compose(sky, clear_night(0, [cloud_at(0.0, -0.5, 0.1)]), :eyepiece, :star(center), none)
   expect hop.companions == [east, north]
 }

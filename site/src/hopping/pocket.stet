@@ -16,7 +16,7 @@ pub type Pocket { hidden: List<Star> }
 
 // Whether it's still cut off at another minute, with the same telescope.
 pub fn Pocket.is_shut(self, conditions: Conditions) -> Bool {
-  not @hidden.any(star => conditions.shows(star))
+  not @hidden.any(star => conditions.shows(:eyepiece, star))
 }
 
 // This is none if a chain could begin in the pocket, or if it's too large to tell. A chain may also
@@ -27,7 +27,7 @@ pub fn pocket_around(
   goal: Vector,
   resume: Star? = none,
 ) -> Pocket? {
-  radius = reach(conditions.scope)
+  radius = reach(conditions.scope, :eyepiece)
   closeness = cos(radius)
   var unmet = Map<Cell, List<Star>>(), hidden = List<Star>(), effort = 0
   var centers: List<Vector> = [goal]
@@ -44,7 +44,7 @@ pub fn pocket_around(
       if met.is_empty() { continue }
       unmet[cell].retain(star => not (star.at.dot(center) >= closeness))
       for star in met {
-        if not conditions.shows(star) {
+        if not conditions.shows(:eyepiece, star) {
           hidden.push(star)
         } else if star.magnitude <= conditions.scope.naked_eye or star.id == resume?.id {
           return none

@@ -54,7 +54,7 @@ pub fn plan(
   var hops = compose_all(sky, conditions, path)
   if is_resumed { hops = usable + hops[1..] }
   kept = if is_resumed { usable.size } else { 0 }
-  hops.push(compose(sky, conditions, :target(target), path.last_link))
+  hops.push(compose(sky, conditions, :eyepiece, :target(target), path.last_link))
 
   chain = Chain.checked(hops, conditions) else panic("the search broke a rule")
   if not is_resumed and not hops[0].is_a_way_in(conditions) { panic("the first star is too faint") }
@@ -70,7 +70,7 @@ pub spec fn keeps_away(chain: Chain, first: Int, places: [Vector]) -> Bool {
   every i in 0..chain.hops.size - 1 {
     if i >= first or i == chain.hops.size - 2 {
       every place in places {
-        not chain.hops[i].center().is_within(chain.conditions.scope.radius() / 2.0, place)
+        not chain.hops[i].center().is_within(chain.conditions.scope.radius(:eyepiece) / 2.0, place)
       }
     }
   }
@@ -95,5 +95,7 @@ pub fn obstacle_at(conditions: Conditions, target: Target) -> Obstacle? {
 }
 
 fn compose_all(sky: Sky, conditions: Conditions, path: Path) -> List<Hop> {
-  path.waypoints.map(waypoint => compose(sky, conditions, :star(waypoint.star), waypoint.link))
+  path.waypoints.map(
+    waypoint => compose(sky, conditions, :eyepiece, :star(waypoint.star), waypoint.link)
+  )
 }

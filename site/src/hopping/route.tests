@@ -36,7 +36,7 @@ test "each obstacle is told apart" {
 
 // Spreads out from the naked-eye stars, half a hop at a time, until the target is in reach.
 fn can_be_reached(stars: [Star], target: Target, conditions: Conditions) -> Bool {
-  seen = stars.filter(star => conditions.shows(star))
+  seen = stars.filter(star => conditions.shows(:eyepiece, star))
   var centers = seen.filter(star => star.magnitude <= 3.0)
   loop {
     links = seen.filter(star => centers.any(center => center.at.degrees_to(star.at) <= 0.85))

@@ -44,7 +44,7 @@ pub fn find_path(sky: Sky, conditions: Conditions, request: Request) -> Path fai
 }
 
 pub fn Request.avoids(self, center: Vector, conditions: Conditions) -> Bool {
-  @avoided.any(place => center.is_within(conditions.scope.radius() / 2.0, place))
+  @avoided.any(place => center.is_within(conditions.scope.radius(:eyepiece) / 2.0, place))
 }
 
 // The cheapest way yet found to a star's view. `before` is the id of the star before it.
@@ -72,7 +72,8 @@ fn Search.run(edit self, sky: Sky) -> Path? {
     if @done.has(id) { continue }
     @done.add(id)
     center = @arrivals[id].waypoint.star.at
-    shared = last_links.filter(star => star.at.is_within(reach(@conditions.scope), center))
+    shared =
+      last_links.filter(star => star.at.is_within(reach(@conditions.scope, :eyepiece), center))
     if shared.min_by(star => star.magnitude) is some(last_link) and not @avoids(center) {
       return Path { waypoints: @waypoints_to(id), last_link }
     }
@@ -113,7 +114,7 @@ fn Search.offer(edit self, waypoint: Waypoint, before: Int?, cost: F64) {
 
   // Covering one reach typically costs about this much. A lower guess would find slightly better
   // paths, but only after far too long in a narrow field.
-  estimate = 1.4 * waypoint.star.at.degrees_to(@request.goal) / reach(@conditions.scope)
+  estimate = 1.4 * waypoint.star.at.degrees_to(@request.goal) / reach(@conditions.scope, :eyepiece)
   @queue.push((cost + estimate, id), (a, b) => a.0 < b.0)
 }
 
@@ -129,7 +130,7 @@ fn Search.waypoints_to(self, id: Int) -> List<Waypoint> {
 
 // The stars that can be relied on in the view of `center`.
 fn Search.around(edit self, sky: Sky, center: Vector) -> List<Star> {
-  radius = reach(@conditions.scope)
+  radius = reach(@conditions.scope, :eyepiece)
   closeness = cos(radius)
   var found = List<Star>()
   for cell in cells.near(center, radius) {
@@ -150,7 +151,7 @@ fn Search.around(edit self, sky: Sky, center: Vector) -> List<Star> {
 }
 
 fn Search.can_use(self, star: Star) -> Bool {
-  @conditions.shows(star) and @conditions.is_up_in(@spare, star.at)
+  @conditions.shows(:eyepiece, star) and @conditions.is_up_in(@spare, star.at)
 }
 
 fn Search.avoids(self, center: Vector) -> Bool { @request.avoids(center, @conditions) }
