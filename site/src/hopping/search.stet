@@ -1,18 +1,15 @@
 // Looks for stars to hop by. It's an A* search, in which bright stars and rich views cost least.
 // Nothing here is trusted, since what it finds only becomes a chain by passing `Chain.checked`.
 import /site/src/sky/bodies { Star }
-import /site/src/sky/cells { Cell }
 import /site/src/sky/sky { Sky }
-import /site/src/sky/sphere { Vector, cos }
+import /site/src/sky/sphere { Vector }
+import ./atlas { Atlas, ample_depth, minutes_to_spare }
 import ./conditions { Conditions }
 import ./pattern { reach }
 import ./pocket { Pocket, pocket_around }
 
 // A search gives up when it has looked at this many stars, so that the page never hangs.
 const patience = 3_000_000
-
-// The first try leaves out stars that will set within this many minutes.
-const minutes_to_spare = 12
 
 // A star to center, and the star that its view shares with the one before.
 pub data Waypoint { star: Star, link: Star? }
@@ -32,15 +29,22 @@ pub fn find_path(sky: Sky, conditions: Conditions, request: Request) -> Path fai
     fail DeadEnd.cut_off(found)
   }
 
-  // Twenty stars to a field are plenty, so fainter ones are only tried if those won't do.
-  limit = conditions.scope.limit
-  around_goal = sky.brightest(request.goal, conditions.scope.field, limit, 80)
-  depth = around_goal.get(79)?.magnitude else limit
+  depth = ample_depth(sky, conditions, :eyepiece, request.goal)
+  var easy = Search {
+    conditions,
+    request,
+    atlas: Atlas(conditions, :eyepiece, depth, minutes_to_spare),
+  }
 
-  var easy = Search { conditions, request, depth, spare: minutes_to_spare }
   if easy.run(sky) is some(path) { return path }
-  var thorough = Search { conditions, request, depth: limit, spare: 0 }
-  thorough.run(sky) else fail DeadEnd.gave_up(pocket.patience + easy.effort + thorough.effort)
+  var thorough = Search {
+    conditions,
+    request,
+    atlas: Atlas(conditions, :eyepiece, conditions.scope.limit, 0),
+  }
+
+  thorough.run(sky)
+    else fail DeadEnd.gave_up(pocket.patience + easy.atlas.effort + thorough.atlas.effort)
 }
 
 pub fn Request.avoids(self, center: Vector, conditions: Conditions) -> Bool {
@@ -53,21 +57,18 @@ data Arrival { waypoint: Waypoint, before: Int?, cost: F64 }
 type Search {
   conditions: Conditions,
   request: Request,
-  depth: F64,
-  spare: Int,
-  usable: Map<Cell, List<Star>> = Map(),
+  atlas: Atlas,
   arrivals: Map<Int, Arrival> = Map(),
   link_costs: Map<Int, F64> = Map(),
   done: Set<Int> = Set(),
   queue: Heap<(F64, Int)> = Heap(),
-  effort: Int = 0,
 }
 
 fn Search.run(edit self, sky: Sky) -> Path? {
-  last_links = @around(sky, @request.goal)
+  last_links = @atlas.around(sky, @request.goal)
   if last_links.is_empty() { return none }
   @offer_starts(sky)
-  while @effort < patience {
+  while @atlas.effort < patience {
     (_, id) = try @queue.pop((a, b) => a.0 < b.0)
     if @done.has(id) { continue }
     @done.add(id)
@@ -87,22 +88,24 @@ fn Search.run(edit self, sky: Sky) -> Path? {
 fn Search.offer_starts(edit self, sky: Sky) {
   if @request.resume is some(star) { @offer(Waypoint { star, link: none }, none, 0.0) }
   for star in sky.listed_to(@conditions.scope.naked_eye) {
-    if not @can_use(star) or @avoids(star.at) { continue }
+    if not @atlas.can_use(star) or @avoids(star.at) { continue }
     @offer(Waypoint { star, link: none }, none, 5.0 + 0.5 * max(star.magnitude, 0.0))
   }
 }
 
 // Offers each view that shares a star with this one.
 fn Search.expand(edit self, sky: Sky, id: Int) {
-  links = @around(sky, @arrivals[id].waypoint.star.at)
+  links = @atlas.around(sky, @arrivals[id].waypoint.star.at)
   has_a_pattern = links.size >= 3
   cost_to_leave = @arrivals[id].cost + if has_a_pattern { 1.0 } else { 2.5 }
   for link in links {
-    cost = cost_to_leave + @faintness(link)
+    cost = cost_to_leave + @atlas.faintness(link)
     if @link_costs.get(link.id) is some(best) and best <= cost { continue }
     @link_costs[link.id] = cost
-    for star in @around(sky, link.at) {
-      if not @avoids(star.at) { @offer(Waypoint { star, link }, id, cost + @faintness(star)) }
+    for star in @atlas.around(sky, link.at) {
+      if not @avoids(star.at) {
+        @offer(Waypoint { star, link }, id, cost + @atlas.faintness(star))
+      }
     }
   }
 }
@@ -111,10 +114,7 @@ fn Search.offer(edit self, waypoint: Waypoint, before: Int?, cost: F64) {
   id = waypoint.star.id
   if @done.has(id) or (@arrivals.get(id) is some(known) and known.cost <= cost) { return }
   @arrivals[id] = Arrival { waypoint, before, cost }
-
-  // Covering one reach typically costs about this much. A lower guess would find slightly better
-  // paths, but only after far too long in a narrow field.
-  estimate = 1.4 * waypoint.star.at.degrees_to(@request.goal) / reach(@conditions.scope, :eyepiece)
+  estimate = @atlas.estimate(waypoint.star.at, @request.goal)
   @queue.push((cost + estimate, id), (a, b) => a.0 < b.0)
 }
 
@@ -128,35 +128,4 @@ fn Search.waypoints_to(self, id: Int) -> List<Waypoint> {
   waypoints.reversed()
 }
 
-// The stars that can be relied on in the view of `center`.
-fn Search.around(edit self, sky: Sky, center: Vector) -> List<Star> {
-  radius = reach(@conditions.scope, :eyepiece)
-  closeness = cos(radius)
-  var found = List<Star>()
-  for cell in cells.near(center, radius) {
-    if not @usable.has(cell) {
-      stars = sky.stars_in(cell, @depth)
-      @effort += 30 * stars.size
-      @usable[cell] = stars.filter(star => @can_use(star))
-    }
-
-    @effort += 10 + @usable[cell].size
-    for star in @usable[cell] {
-      if star.at.dot(center) >= closeness { found.push(star) }
-    }
-  }
-
-  @effort += 5 * found.size
-  found
-}
-
-fn Search.can_use(self, star: Star) -> Bool {
-  @conditions.shows(:eyepiece, star) and @conditions.is_up_in(@spare, star.at)
-}
-
 fn Search.avoids(self, center: Vector) -> Bool { @request.avoids(center, @conditions) }
-
-// From 0 for a star that leaps out, to 0.8 for the faintest that's in use.
-fn Search.faintness(self, star: Star) -> F64 {
-  0.8 * (1.0 - (@depth - star.magnitude) / 3.0).clamp(0.0, 1.0)
-}

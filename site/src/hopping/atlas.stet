@@ -1,0 +1,69 @@
+// The stars that a search may use in one instrument, fetched a cell at a time as it comes to them.
+import /site/src/sky/bodies { Star }
+import /site/src/sky/cells { Cell }
+import /site/src/sky/sky { Sky }
+import /site/src/sky/sphere { Vector, cos }
+import ./conditions { Conditions, Instrument }
+import ./pattern { reach }
+
+// A first try leaves out stars that will set within this many minutes.
+pub const minutes_to_spare = 12
+
+pub type Atlas {
+  conditions: Conditions,
+  instrument: Instrument,
+  // It has the stars down to this magnitude that will still be up in `spare` minutes.
+  depth: F64,
+  spare: Int,
+  usable: Map<Cell, List<Star>> = Map(),
+  // This is about how many stars have been looked at.
+  pub readonly effort: Int = 0,
+}
+
+pub fn Atlas.new(conditions: Conditions, instrument: Instrument, depth: F64, spare: Int) -> Atlas {
+  Atlas { conditions, instrument, depth, spare }
+}
+
+// Twenty stars to a field are plenty, so fainter ones are only tried if those won't do.
+pub fn ample_depth(sky: Sky, conditions: Conditions, instrument: Instrument, goal: Vector) -> F64 {
+  limit = conditions.scope.limit_of(instrument)
+  around_goal = sky.brightest(goal, conditions.scope.field_of(instrument), limit, 80)
+  around_goal.get(79)?.magnitude else limit
+}
+
+// The stars that can be relied on in the view of `center`.
+pub fn Atlas.around(edit self, sky: Sky, center: Vector) -> List<Star> {
+  radius = reach(@conditions.scope, @instrument)
+  closeness = cos(radius)
+  var found = List<Star>()
+  for cell in cells.near(center, radius) {
+    if not @usable.has(cell) {
+      stars = sky.stars_in(cell, @depth)
+      @effort += 30 * stars.size
+      @usable[cell] = stars.filter(star => @can_use(star))
+    }
+
+    @effort += 10 + @usable[cell].size
+    for star in @usable[cell] {
+      if star.at.dot(center) >= closeness { found.push(star) }
+    }
+  }
+
+  @effort += 5 * found.size
+  found
+}
+
+pub fn Atlas.can_use(self, star: Star) -> Bool {
+  @conditions.shows(@instrument, star) and @conditions.is_up_in(@spare, star.at)
+}
+
+// From 0 for a star that leaps out, to 0.8 for the faintest that's in use.
+pub fn Atlas.faintness(self, star: Star) -> F64 {
+  0.8 * (1.0 - (@depth - star.magnitude) / 3.0).clamp(0.0, 1.0)
+}
+
+// Covering one reach typically costs about this much. A lower guess would find slightly better
+// paths, but only after far too long in a narrow field.
+pub fn Atlas.estimate(self, from: Vector, to: Vector) -> F64 {
+  1.4 * from.degrees_to(to) / reach(@conditions.scope, @instrument)
+}
