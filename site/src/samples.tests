@@ -106,3 +106,39 @@ pub fn small_sky(seed: Int) -> (Sky, Horizon, Scope) {
   for point in 0..8 { horizon.heights[point] = 15 * rng.below(5) }
   (Sky(stars, targets), horizon, Scope { field: 10.0, limit: 8.0 })
 }
+
+// The owner's worked sky for a finder. Its stars are named as in her table, and those in `without`
+// are left out.
+pub fn finder_sky(without: List<Text> = []) -> Sky {
+  stars = [
+    star_at(60.0, 0.0, 2.0, "Lead"),
+    star_at(57.6, 0.0, 7.0, "Link"),
+    star_at(55.2, 0.0, 6.0, "Gate"),
+    star_at(56.4, 1.3, 7.5, "Bridge"),
+    star_at(54.5, 1.6, 7.5, "Side"),
+    star_at(54.85, 0.2, 10.0, "Step"),
+    star_at(54.5, 1.2, 10.0, "Upper"),
+    star_at(54.5, 0.8, 10.0, "Lower"),
+    star_at(326.0, 20.0, 2.0, "West"),
+  ]
+
+  Sky(stars.filter(star => not without.has(star.name)), [goal(), sinker()])
+}
+
+pub fn goal() -> Target { target_at(54.5, 0.4, "Goal") }
+
+pub fn sinker() -> Target { target_at(325.7, 20.0, "Sinker") }
+
+// Her night is that of 8 January 2027. A time before noon is on the next morning.
+pub fn january_at(time: Str, scope: Scope = with_finder, clouds: [Cloud] = []) -> Conditions {
+  day = if time < "12:00" { 9 } else { 8 }
+  Conditions(behind_trees, Horizon.level(10), scope, at("2027-01-0{day}T{time}"), clouds)
+}
+
+// The name of each view, in brackets if it's the finder's.
+pub fn views(chain: Chain) -> Text {
+  chain.hops.map(hop => {
+    name = hop.key_star()?.name else chain.target.name
+    if hop.instrument == :finder { "[{name}]" } else { name }
+  }).join(" ")
+}

@@ -89,6 +89,10 @@ pub fn Conditions.new(
   }
 }
 
+pub fn Conditions.without_finder(self) -> Conditions {
+  Conditions { ..self, scope: Scope { ..@scope, has_finder: false } }
+}
+
 pub fn Conditions.is_up(self, direction: Vector) -> Bool { @horizon.is_below(direction, @frame) }
 
 pub fn Conditions.is_up_in(self, minutes: Int, direction: Vector) -> Bool {

@@ -6,6 +6,7 @@ import ./chain { Aim, Chain, Hop, is_chain, unbroken_from }
 import ./conditions { Conditions }
 import ./pattern { compose }
 import ./route { Obstacle, Route, keeps_away, obstacle_at, plan }
+import ./search { Loss }
 
 // How a hunt had to change.
 pub type Change = unchanged | rerouted | backed_up | started_over
@@ -17,7 +18,7 @@ pub type Hunt {
   // While she's backing up to that view, this is where she's coming from.
   pub readonly retreat: Vector? = none,
   // These are the places where she has been lost.
-  pub readonly avoided: List<Vector> = [],
+  pub readonly avoided: List<Loss> = [],
 }
   claim @step < @chain.hops.size
   // She's only told to aim by eye at a star that's bright enough for that.
@@ -102,8 +103,9 @@ pub fn Hunt.step_back(edit self) {
 fn Hunt.whereabouts(self) -> Vector { @retreat else @chain.hops[@step].center() }
 
 // This is the view that she's looking for, or the one before if that's the target's.
-pub spec fn Hunt.doubtful_place(self) -> Vector {
-  @chain.hops[max(min(@step, @chain.hops.size - 2), 0)].center()
+pub spec fn Hunt.doubtful_place(self) -> Loss {
+  hop = @chain.hops[max(min(@step, @chain.hops.size - 2), 0)]
+  Loss { at: hop.center(), instrument: hop.instrument }
 }
 
 // She can't find the view that she's looking for, so the new chain keeps away from it. A target's
@@ -118,8 +120,8 @@ pub fn Hunt.get_lost(edit self, sky: Sky, conditions: Conditions) -> Change fail
   // The place is added to those that every later chain of this hunt keeps away from.
   claim identical(@avoided, old @avoided + [(old self).doubtful_place()])
 
-  doubtful = if @is_at_target() { max(@step - 1, 0) } else { @step }
-  @avoided.push(@chain.hops[doubtful].center())
+  doubtful = @chain.hops[if @is_at_target() { max(@step - 1, 0) } else { @step }]
+  @avoided.push(Loss { at: doubtful.center(), instrument: doubtful.instrument })
   @back_up(sky, conditions, @redrawn_hops(sky, conditions), @chain.hops[@step].center())
 }
 

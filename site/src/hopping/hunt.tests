@@ -189,6 +189,6 @@ fn expect_sensible(before: Hunt, after: Hunt, change: Change) {
 
   for hop in after.chain.hops[after.step + 1..] {
     if hop.key_star() is none { continue }
-    expect after.avoided.all(place => place.degrees_to(hop.center()) > 0.6)
+    expect after.avoided.all(loss => loss.at.degrees_to(hop.center()) > 0.6)
   }
 }

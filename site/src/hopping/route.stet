@@ -1,11 +1,12 @@
 // Builds a chain to a target, or says what's in the way.
 import /site/src/sky/bodies { Target }
+import /site/src/sky/night { Night }
 import /site/src/sky/sky { Sky }
-import /site/src/sky/sphere { Vector }
 import ./chain { Chain, Hop, unbroken_from }
 import ./conditions { Conditions }
+import ./finder_search { find_finder_path }
 import ./pattern { compose }
-import ./search { Path, Request, find_path }
+import ./search { Loss, Path, Request, Waypoint, find_path }
 
 pub type Obstacle = daylight | below_horizon | clouded | sets_too_soon | no_chain
 
@@ -14,12 +15,13 @@ pub data Route { chain: Chain, kept: Size }
 
 // `trail` has the views that she has been through, if any. The chain carries on from the last of
 // them, unless it's much easier to start again. It's never centered near a place in `avoided`.
+// With a finder, it's by the eyepiece alone only if no other is found that she has time for.
 pub fn plan(
   sky: Sky,
   conditions: Conditions,
   target: Target,
   trail: [Hop] = [],
-  avoided: [Vector] = [],
+  avoided: [Loss] = [],
 ) -> Route fails Obstacle {
   claim if succeeds {
     identical(result.chain.conditions, conditions)
@@ -46,11 +48,58 @@ pub fn plan(
   }
 
   if obstacle_at(conditions, target) is some(obstacle) { fail obstacle }
-  usable = trail[unbroken_from(trail, conditions)..]
-  request = Request { goal: target.at, resume: usable.last()?.key_star(), avoided }
-  path = find_path(sky, conditions, request) catch _ { fail Obstacle.no_chain }
+  request = Request { goal: target.at, resume: waypoint_of(trail, conditions), avoided }
+  var routes = List<Route>()
+  if conditions.scope.has_finder {
+    if (some(find_finder_path(sky, conditions, request)) catch _ { none }) is some(path) {
+      route = route_along(path, sky, conditions, target, trail, request)
+      if route.has_time() and route.ends_by_dawn() { return route }
+      routes.push(route)
+    }
+  }
 
-  is_resumed = request.resume?.id == path.waypoints[0].star.id
+  for path in eyepiece_paths(sky, conditions, request) {
+    routes.push(route_along(path, sky, conditions, target, trail, request))
+  }
+
+  if routes.is_empty() { fail Obstacle.no_chain }
+  routes.retain(route => route.has_time())
+  if routes.size > 1 and routes.first_where(route => route.ends_by_dawn()) is some(route) {
+    return route
+  }
+
+  routes.first() else fail Obstacle.sets_too_soon
+}
+
+// The view that a path would carry on from.
+fn waypoint_of(trail: [Hop], conditions: Conditions) -> Waypoint? {
+  last = try trail.last()
+  if not last.is_visible(conditions) { return none }
+  Waypoint { star: try last.key_star(), link: none, instrument: last.instrument }
+}
+
+// The path that she'd have with no finder, so that having one never costs her a target. If it can
+// begin in the finder, that comes first.
+fn eyepiece_paths(sky: Sky, conditions: Conditions, request: Request) -> List<Path> {
+  path = find_path(sky, conditions.without_finder(), request) catch _ { return [] }
+  first = path.waypoints[0].star
+  can_use_finder = conditions.scope.has_finder
+    and not request.is_resumed_by(path)
+    and conditions.shows(:finder, first)
+    and not request.avoids(:finder, first.at, conditions)
+  if can_use_finder { [path.begun_in_the_finder(), path] } else { [path] }
+}
+
+fn route_along(
+  path: Path,
+  sky: Sky,
+  conditions: Conditions,
+  target: Target,
+  trail: [Hop],
+  request: Request,
+) -> Route {
+  usable = trail[unbroken_from(trail, conditions)..]
+  is_resumed = request.is_resumed_by(path)
   var hops = compose_all(sky, conditions, path)
   if is_resumed { hops = usable + hops[1..] }
   kept = if is_resumed { usable.size } else { 0 }
@@ -59,18 +108,29 @@ pub fn plan(
   chain = Chain.checked(hops, conditions) else panic("the search broke a rule")
   if not is_resumed and not hops[0].is_a_way_in(conditions) { panic("the first star is too faint") }
   if strays(chain, kept, request) { panic("the search went where she was lost") }
-  if not chain.has_time_from(max(kept - 1, 0)) { fail Obstacle.sets_too_soon }
   Route { chain, kept }
 }
 
-// Whether the views from `first` on are all centered over a quarter of a field from these places.
-// So is the view that the last hop leaves from, even if it's an earlier one. The target's own may
-// not be.
-pub spec fn keeps_away(chain: Chain, first: Int, places: [Vector]) -> Bool {
+// The view that she has to find first.
+fn Route.step(self) -> Size { max(@kept - 1, 0) }
+
+fn Route.has_time(self) -> Bool { @chain.has_time_from(@step()) }
+
+fn Route.ends_by_dawn(self) -> Bool {
+  seen = @chain.conditions
+  seen.minute + @chain.hops.size - @step() <= Night(seen.place, seen.minute).span.to
+}
+
+// Whether the views from `first` on are all centered over a quarter of their own field from these
+// places. So is the view that the last hop leaves from, even if it's an earlier one. The target's
+// own may not be, and nor may a finder's view where she was only lost in the eyepiece.
+pub spec fn keeps_away(chain: Chain, first: Int, losses: [Loss]) -> Bool {
   every i in 0..chain.hops.size - 1 {
     if i >= first or i == chain.hops.size - 2 {
-      every place in places {
-        not chain.hops[i].center().is_within(chain.conditions.scope.radius(:eyepiece) / 2.0, place)
+      every loss in losses {
+        (chain.hops[i].instrument == :finder and loss.instrument == :eyepiece)
+          or not chain.hops[i].center()
+            .is_within(chain.conditions.scope.radius(chain.hops[i].instrument) / 2.0, loss.at)
       }
     }
   }
@@ -81,7 +141,8 @@ fn strays(chain: Chain, first: Size, request: Request) -> Bool {
 
   for i in 0..chain.hops.size - 1 {
     if i < min(first, chain.hops.size - 2) { continue }
-    if request.avoids(chain.hops[i].center(), chain.conditions) { return true }
+    hop = chain.hops[i]
+    if request.avoids(hop.instrument, hop.center(), chain.conditions) { return true }
   }
 
   false
@@ -96,6 +157,6 @@ pub fn obstacle_at(conditions: Conditions, target: Target) -> Obstacle? {
 
 fn compose_all(sky: Sky, conditions: Conditions, path: Path) -> List<Hop> {
   path.waypoints.map(
-    waypoint => compose(sky, conditions, :eyepiece, :star(waypoint.star), waypoint.link)
+    waypoint => compose(sky, conditions, waypoint.instrument, :star(waypoint.star), waypoint.link)
   )
 }

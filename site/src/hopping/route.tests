@@ -16,8 +16,15 @@ test "a chain goes round a cloud, or round a place where she was lost" {
   round: List<Text> = ["Alpha", "Fork", "North", "Corner", "Smudge"]
   expect names(plan(two_ways(), clear_night(0, [cloud_at(3.2, -0.3, 0.3)]), smudge()).chain)
     == round
-  expect names(plan(two_ways(), clear_night(), smudge(), [], [toward(3.2, -0.3)]).chain)
-    == ["Alpha", "Fork", "Near", "Far", "Smudge"]
+  expect names(
+    plan(
+      two_ways(),
+      clear_night(),
+      smudge(),
+      [],
+      [Loss { at: toward(3.2, -0.3), instrument: :eyepiece }],
+    ).chain
+  ) == ["Alpha", "Fork", "Near", "Far", "Smudge"]
 }
 
 test "each obstacle is told apart" {

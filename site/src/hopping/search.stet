@@ -4,7 +4,7 @@ import /site/src/sky/bodies { Star }
 import /site/src/sky/sky { Sky }
 import /site/src/sky/sphere { Vector }
 import ./atlas { Atlas, ample_depth, minutes_to_spare }
-import ./conditions { Conditions }
+import ./conditions { Conditions, Instrument }
 import ./pattern { reach }
 import ./pocket { Pocket, pocket_around }
 
@@ -12,20 +12,47 @@ import ./pocket { Pocket, pocket_around }
 const patience = 3_000_000
 
 // A star to center, and the star that its view shares with the one before.
-pub data Waypoint { star: Star, link: Star? }
+pub data Waypoint { star: Star, link: Star?, instrument: Instrument = :eyepiece }
 
 // `last_link` is shared by the last waypoint's view and the target's.
 pub data Path { waypoints: List<Waypoint>, last_link: Star }
 
-// A path begins at `resume`, or else at a star that the naked eye can see. It keeps away from the
-// places in `avoided`, where she has been lost.
-pub data Request { goal: Vector, resume: Star? = none, avoided: List<Vector> = [] }
+// The same path, with its first star found in the finder.
+pub fn Path.begun_in_the_finder(self) -> Path {
+  star = @waypoints[0].star
+  change: List<Waypoint> = [
+    Waypoint { star, link: none, instrument: :finder },
+    Waypoint { star, link: star },
+  ]
+  Path { ..self, waypoints: change + @waypoints[1..] }
+}
+
+// Where she has been lost, and what she was looking through.
+pub data Loss { at: Vector, instrument: Instrument }
+
+// A path begins at `resume`, or else at a star that the naked eye can see, if it
+// `can_start_afresh`. It keeps away from the places in `avoided`.
+pub data Request {
+  goal: Vector,
+  resume: Waypoint? = none,
+  can_start_afresh: Bool = true,
+  avoided: List<Loss> = [],
+}
+
+pub fn Request.resume_in(self, instrument: Instrument) -> Star? {
+  if @resume is some(waypoint) and waypoint.instrument == instrument { waypoint.star } else { none }
+}
+
+pub fn Request.is_resumed_by(self, path: Path) -> Bool {
+  @resume_in(path.waypoints[0].instrument)?.id == path.waypoints[0].star.id
+}
 
 // Why there's no path: there can't be one, or none was found after this much effort.
 pub type DeadEnd = cut_off(Pocket) | gave_up(effort: Int)
 
+// This goes by the eyepiece alone.
 pub fn find_path(sky: Sky, conditions: Conditions, request: Request) -> Path fails DeadEnd {
-  if pocket_around(sky, conditions, request.goal, request.resume) is some(found) {
+  if pocket_around(sky, conditions, request.goal, request.resume_in(:eyepiece)) is some(found) {
     fail DeadEnd.cut_off(found)
   }
 
@@ -47,8 +74,24 @@ pub fn find_path(sky: Sky, conditions: Conditions, request: Request) -> Path fai
     else fail DeadEnd.gave_up(pocket.patience + easy.atlas.effort + thorough.atlas.effort)
 }
 
-pub fn Request.avoids(self, center: Vector, conditions: Conditions) -> Bool {
-  @avoided.any(place => center.is_within(conditions.scope.radius(:eyepiece) / 2.0, place))
+// Being lost in the eyepiece doesn't bar the finder.
+pub fn Request.avoids(
+  self,
+  instrument: Instrument,
+  center: Vector,
+  conditions: Conditions,
+) -> Bool {
+  @avoided.any(loss => {
+    (instrument == :eyepiece or loss.instrument == :finder)
+      and center.is_within(conditions.scope.radius(instrument) / 2.0, loss.at)
+  })
+}
+
+pub fn cost_to_start(star: Star) -> F64 { 5.0 + 0.5 * max(star.magnitude, 0.0) }
+
+// A view costs more if it has too few stars for a pattern.
+pub fn cost_to_leave(stars: Size) -> F64 {
+  if stars >= 3 { 1.0 } else { 2.5 }
 }
 
 // The cheapest way yet found to a star's view. `before` is the id of the star before it.
@@ -86,20 +129,22 @@ fn Search.run(edit self, sky: Sky) -> Path? {
 }
 
 fn Search.offer_starts(edit self, sky: Sky) {
-  if @request.resume is some(star) { @offer(Waypoint { star, link: none }, none, 0.0) }
+  if @request.resume_in(:eyepiece) is some(star) {
+    @offer(Waypoint { star, link: none }, none, 0.0)
+  }
+
   for star in sky.listed_to(@conditions.scope.naked_eye) {
     if not @atlas.can_use(star) or @avoids(star.at) { continue }
-    @offer(Waypoint { star, link: none }, none, 5.0 + 0.5 * max(star.magnitude, 0.0))
+    @offer(Waypoint { star, link: none }, none, cost_to_start(star))
   }
 }
 
 // Offers each view that shares a star with this one.
 fn Search.expand(edit self, sky: Sky, id: Int) {
   links = @atlas.around(sky, @arrivals[id].waypoint.star.at)
-  has_a_pattern = links.size >= 3
-  cost_to_leave = @arrivals[id].cost + if has_a_pattern { 1.0 } else { 2.5 }
+  so_far = @arrivals[id].cost + cost_to_leave(links.size)
   for link in links {
-    cost = cost_to_leave + @atlas.faintness(link)
+    cost = so_far + @atlas.faintness(link)
     if @link_costs.get(link.id) is some(best) and best <= cost { continue }
     @link_costs[link.id] = cost
     for star in @atlas.around(sky, link.at) {
@@ -128,4 +173,4 @@ fn Search.waypoints_to(self, id: Int) -> List<Waypoint> {
   waypoints.reversed()
 }
 
-fn Search.avoids(self, center: Vector) -> Bool { @request.avoids(center, @conditions) }
+fn Search.avoids(self, center: Vector) -> Bool { @request.avoids(:eyepiece, center, @conditions) }

@@ -1,0 +1,160 @@
+import random
+import /site/src/samples {
+  cloud_at, finder_night, finder_sky, goal, january_at, sinker, star_at, target_at, views,
+  with_finder,
+}
+import /site/src/sky/bodies { Target }
+import ./conditions { Finder, Limit, Scope }
+import ./route { Obstacle, plan }
+
+fn limited(finder: Limit, eyepiece: Limit) -> Conditions {
+  january_at("20:00", Scope { ..with_finder, limit: eyepiece, finder: Finder { limit: finder } })
+}
+
+test "a chain travels by the finder, and changes near the target" {
+  chain = plan(finder_sky(), january_at("20:00"), goal()).chain
+  expect views(chain) == "[Lead] [Gate] Gate Goal"
+  expect chain.hops.map(hop => hop.link?.name else "") == ["", "Link", "Gate", "Step"]
+  expect plan(finder_sky(), january_at("20:00").without_finder(), goal()) fails Obstacle.no_chain
+
+  round = plan(finder_sky(["Step"]), january_at("20:00"), goal()).chain
+  expect round.hops.size == 6 and views(round).contains("[Side] Side")
+}
+
+test "neither instrument borrows the other's limit" {
+  (finder, eyepiece) = each((6.5, 11.0), (8.0, 9.0), (11.0, 9.0))
+  expect plan(finder_sky(), limited(finder, eyepiece), goal()) fails Obstacle.no_chain
+}
+
+test "the eyepiece goes alone only when the target would set during the longer chain" {
+  expect views(plan(finder_sky(), january_at("20:50"), sinker()).chain) == "[West] West Sinker"
+  expect views(plan(finder_sky(), january_at("20:51"), sinker()).chain) == "West Sinker"
+  expect plan(finder_sky(), january_at("20:52"), sinker()) fails Obstacle.sets_too_soon
+}
+
+// Dawn is at 6:28.
+test "the same goes for dawn, unless neither chain would be over by then" {
+  sky = Sky([star_at(100.0, 72.0, 2.0, "North")], [])
+  for (time, expected) in [
+    ("06:25", "[North] North Smudge"),
+    ("06:26", "North Smudge"),
+    ("06:27", "[North] North Smudge"),
+  ] {
+    expect views(plan(sky, january_at(time), target_at(100.0, 72.3)).chain) == expected
+  }
+}
+
+test "a target that only the finder reaches says that it will set, and not that there's no chain" {
+  sky = Sky([star_at(2.0, 0.0, 2.0), star_at(0.2, 0.0, 7.0)], [])
+  expect plan(sky, finder_night(314), target_at(0.0, 0.0)).chain.hops.size == 4
+  expect plan(sky, finder_night(316), target_at(0.0, 0.0)) fails Obstacle.sets_too_soon
+}
+
+test "a first star that's too faint for the finder is aimed at in the eyepiece" {
+  scope = Scope { ..with_finder, naked_eye: 5.0, finder: Finder { limit: 3.0 } }
+  sky = Sky([star_at(0.0, 0.0, 4.0, "Dim")], [])
+  expect views(plan(sky, finder_night(scope: scope), target_at(0.3, 0.0)).chain) == "Dim Smudge"
+}
+
+// Spreads from these stars through those that are seen, half a hop at a time.
+fn flood(from: [Star], seen: [Star], half_hop: F64) -> List<Star> {
+  var met: List<Star> = from
+  loop {
+    next = seen.filter(star => met.any(other => other.at.degrees_to(star.at) <= half_hop))
+    if next.size == met.size { return met }
+    met = next
+  }
+}
+
+// Whether a flood reaches the target by way of the finder, and whether one does without it.
+fn floods(stars: [Star], target: Target, conditions: Conditions) -> (Bool, Bool) {
+  scope = conditions.scope
+  clear = stars.filter(star => conditions.is_clear(star.at))
+  in_finder = clear.filter(star => star.magnitude <= scope.finder.limit)
+  in_eyepiece = clear.filter(star => star.magnitude <= scope.limit)
+  last_links = in_eyepiece.filter(star => star.at.degrees_to(target.at) <= 0.425 * scope.field)
+  finishing = flood(last_links, in_eyepiece, 0.425 * scope.field)
+  traveling = flood(
+    in_finder.filter(star => star.magnitude <= scope.naked_eye),
+    in_finder,
+    0.425 * scope.finder.field,
+  )
+  (
+    finishing.any(star => traveling.has(star)),
+    finishing.any(star => star.magnitude <= scope.naked_eye),
+  )
+}
+
+test "a chain begins in the finder just when a plain flood of the sky reaches the target that way" {
+  set_time_limit(120s)
+  var by_finder = 0, by_eyepiece = 0, cut_off = 0
+  for seed in 0..300 {
+    var rng = random.new(seed)
+    stars = List.filled_by(40 + rng.below(80), id => {
+      Star {
+        ..star_at(
+          8.0 * rng.float() - 4.0,
+          6.0 * rng.float() - 3.0,
+          11.0 - 8.0 * rng.float().powi(3),
+        ),
+        id,
+      }
+    })
+
+    finder = Finder { field: 1.0 + 4.0 * rng.float(), limit: 3.0 + 7.0 * rng.float() }
+    scope = Scope {
+      field: 1.0 + 1.5 * rng.float(),
+      limit: 9.0 + 2.0 * rng.float(),
+      naked_eye: 4.5,
+      has_finder: true,
+      finder,
+    }
+
+    (sky, target) = (Sky(stars, []), target_at(3.0, 0.0))
+    conditions = finder_night(0, [cloud_at(0.0, rng.float(), 1.5)], scope)
+    match floods(stars, target, conditions) {
+      (true, _) => {
+        expect plan(sky, conditions, target).chain.hops[0].instrument == :finder
+        expect finder_pocket_around(sky, conditions, target.at) is none
+        by_finder += 1
+      }
+      (false, true) => {
+        expect plan(sky, conditions, target).chain.hops
+          == plan(sky, conditions.without_finder(), target).chain.hops
+        by_eyepiece += 1
+      }
+      (false, false) => {
+        expect plan(sky, conditions, target) fails Obstacle.no_chain
+        expect finder_pocket_around(sky, conditions, target.at) is not none
+        cut_off += 1
+      }
+    }
+  }
+
+  expect by_finder >= 50 and by_eyepiece >= 5 and cut_off >= 50
+}
+
+const invented = Sky.invented(7)
+
+// The number of views in the chain to each of the suggested targets that are up, or 0 for none.
+fn lengths(scope: Scope) -> List<Int> {
+  names = [
+    "Fern Cluster", "Shuttle Galaxy", "Thistle Swarm", "Anchor Cluster", "Snail Cluster",
+    "Bramble Nebula",
+  ]
+  names.map(name => {
+    target = invented.target_named(name) else panic("it's in this sky")
+    plan(invented, january_at("20:00", scope), target).chain.hops.size catch _ { 0 }
+  })
+}
+
+test "in the made-up sky, a finder reaches what a common eyepiece can't, and shortens a narrow one's chains" {
+  set_time_limit(120s)
+  expect lengths(Scope { field: 1.0, limit: 10.0 }).map(size => size > 0)
+    == [false, false, true, false, false, false]
+  expect not lengths(Scope { field: 1.0, limit: 10.0, has_finder: true }).has(0)
+
+  narrow = lengths(Scope { field: 0.5, limit: 12.0 })
+  expect narrow.min() == 14 and narrow.max() == 38
+  expect lengths(Scope { field: 0.5, limit: 12.0, has_finder: true }).all(size => 0 < size <= 12)
+}
