@@ -207,17 +207,19 @@ pub fn Outing.meet_cloud(edit self, sky: Sky, now: Situation) {
   claim if old @hunt is some(hunt) {
     any cloud in @clouds {
       identical(cloud.center, hunt.chain.hops[hunt.step].center())
+        and cloud.radius >= now.conditions.scope.radius(hunt.chain.hops[hunt.step].instrument)
         and cloud.until == now.conditions.minute + cloud_minutes
     }
   }
 
   hunt = @hunt else return
-  (center, scope) = (hunt.chain.hops[hunt.step].center(), now.conditions.scope)
+  (sought, scope) = (hunt.chain.hops[hunt.step], now.conditions.scope)
+  center = sought.center()
   nearby = hunt.chain.conditions.clouds.count(cloud => {
-    cloud.center.is_within(cloud.radius + 2.0 * scope.field, center)
+    cloud.center.is_within(cloud.radius + 2.0 * scope.field_of(sought.instrument), center)
   })
 
-  @add_cloud(sky, now, center, scope.radius(:eyepiece) * F64(1 + 2 * nearby))
+  @add_cloud(sky, now, center, scope.radius(sought.instrument) * F64(1 + 2 * nearby))
 }
 
 pub fn Outing.add_cloud(edit self, sky: Sky, now: Situation, center: Vector, radius: F64) {

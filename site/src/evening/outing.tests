@@ -1,4 +1,6 @@
-import /site/src/samples { clear_night, names, smudge, target_at, two_ways }
+import /site/src/samples {
+  clear_night, finder_sky, goal, january_at, names, smudge, target_at, two_ways,
+}
 import /site/src/sky/sphere { toward }
 
 // The Wisp is beside Alpha, so it can be reached when the Smudge can't.
@@ -88,4 +90,22 @@ test "a target that she's lost on is put off, until she picks it herself" {
   expect outing.waits([]).get("Smudge") == clear_night(30).minute
   outing.begin(two_ways(), after(1), smudge())
   expect hunted(outing) == "Smudge" and outing.waits([]).is_empty()
+}
+
+test "a cloud covers the field of the view that she's looking for" {
+  (steps, radius, news) = each(
+    (1, 3.0, "A cloud covers Goal."),
+    (2, 0.5, "Cloud noted. Back up, and we'll take another way."),
+  )
+  now = Situation {
+    conditions: january_at("20:00"),
+    candidates: [],
+    dawn: january_at("06:28").minute,
+  }
+
+  var outing = Outing()
+  outing.begin(finder_sky(), now, goal())
+  for _ in 0..steps { outing.advance() }
+  outing.meet_cloud(finder_sky(), now)
+  expect outing.clouds.map(cloud => cloud.radius) == [radius] and outing.news == news
 }

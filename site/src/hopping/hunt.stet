@@ -2,7 +2,7 @@
 import /site/src/sky/bodies { Target }
 import /site/src/sky/sky { Sky }
 import /site/src/sky/sphere { Vector }
-import ./chain { Aim, Chain, Hop, is_chain, unbroken_from }
+import ./chain { Chain, Hop, is_chain, unbroken_from }
 import ./conditions { Conditions }
 import ./pattern { compose }
 import ./route { Obstacle, Route, keeps_away, obstacle_at, plan }
@@ -19,6 +19,8 @@ pub type Hunt {
   pub readonly retreat: Vector? = none,
   // These are the places where she has been lost.
   pub readonly avoided: List<Loss> = [],
+  // These finder views led to the chain, which has since dropped them. She may yet back up to one.
+  left_behind: List<Hop> = [],
 }
   claim @step < @chain.hops.size
   // She's only told to aim by eye at a star that's bright enough for that.
@@ -41,9 +43,17 @@ pub spec fn Hunt.is_for(self, target: Target, conditions: Conditions) -> Bool {
   identical(@chain.target, target) and identical(@chain.conditions, conditions)
 }
 
-// Whether she has recognized the view that's aimed like this. She has, if she's backing up to it.
-spec fn Hunt.knows(self, aim: Aim) -> Bool {
-  any i in 0..@known_views() { identical(@chain.hops[i].aim, aim) }
+// Whether two views differ at most in their patterns and their shared stars.
+spec fn is_same_view(one: Hop, other: Hop) -> Bool {
+  identical(one.aim, other.aim) and one.instrument == other.instrument
+}
+
+// Whether she has recognized this view. She has, if she's backing up to it.
+spec fn Hunt.knows(self, view: Hop) -> Bool { @has_before(@known_views(), view) }
+
+spec fn Hunt.has_before(self, step: Int, view: Hop) -> Bool {
+  (any i in 0..step { is_same_view(@chain.hops[i], view) })
+    or any hop in @left_behind { is_same_view(hop, view) }
 }
 
 spec fn Hunt.known_views(self) -> Int {
@@ -52,20 +62,22 @@ spec fn Hunt.known_views(self) -> Int {
 
 // What each kind of change promises her, when the hunt was `before`.
 pub spec fn Hunt.comes_from(self, before: Hunt, change: Change) -> Bool {
-  sought = @chain.hops[@step].aim
+  sought = @chain.hops[@step]
   is_on_the_same_step =
-    identical(sought, before.chain.hops[before.step].aim) and identical(@retreat, before.retreat)
+    is_same_view(sought, before.chain.hops[before.step]) and identical(@retreat, before.retreat)
 
   // No view counts as one that she knows unless it already did.
-  (every i in 0..@known_views() { before.knows(@chain.hops[i].aim) }) and match change {
-    :unchanged =>
-      is_on_the_same_step and @chain.hops.size - @step == before.chain.hops.size - before.step
-    :rerouted => is_on_the_same_step and keeps_away(@chain, @step + 1, @avoided)
-    :backed_up => @retreat is not none
-      and (any i in 0..before.step { identical(before.chain.hops[i].aim, sought) })
-      and keeps_away(@chain, @step + 1, @avoided)
-    :started_over => @step == 0 and @retreat is none and keeps_away(@chain, 0, @avoided)
-  }
+  (every i in 0..@known_views() { before.knows(@chain.hops[i]) })
+    and (every hop in @left_behind { before.knows(hop) })
+    and match change {
+      :unchanged =>
+        is_on_the_same_step and @chain.hops.size - @step == before.chain.hops.size - before.step
+      :rerouted => is_on_the_same_step and keeps_away(@chain, @step + 1, @avoided)
+      :backed_up => @retreat is not none
+        and before.has_before(before.step, sought)
+        and keeps_away(@chain, @step + 1, @avoided)
+      :started_over => @step == 0 and @retreat is none and keeps_away(@chain, 0, @avoided)
+    }
 }
 
 pub fn Hunt.is_at_target(self) -> Bool { @step == @chain.hops.size - 1 }
@@ -122,7 +134,7 @@ pub fn Hunt.get_lost(edit self, sky: Sky, conditions: Conditions) -> Change fail
 
   doubtful = @chain.hops[if @is_at_target() { max(@step - 1, 0) } else { @step }]
   @avoided.push(Loss { at: doubtful.center(), instrument: doubtful.instrument })
-  @back_up(sky, conditions, @redrawn_hops(sky, conditions), @chain.hops[@step].center())
+  @back_up(sky, conditions, @chain.hops[@step].center())
 }
 
 pub spec fn Hunt.is_still_good(self, conditions: Conditions) -> Bool {
@@ -145,7 +157,7 @@ pub fn Hunt.adapt(edit self, sky: Sky, conditions: Conditions) -> Change fails O
   if obstacle_at(conditions, @chain.target) is some(obstacle) { fail obstacle }
   hops = @redrawn_hops(sky, conditions)
   if @step == 0 and @retreat is none and not hops[0].is_a_way_in(conditions) {
-    return @back_up(sky, conditions, hops, @whereabouts())
+    return @back_up(sky, conditions, @whereabouts())
   }
 
   // In the middle of a hop, she still needs the view that she's leaving.
@@ -153,30 +165,33 @@ pub fn Hunt.adapt(edit self, sky: Sky, conditions: Conditions) -> Change fails O
   first = unbroken_from(hops, conditions)
   if first <= needed and Chain.checked(hops[first..], conditions) is some(chain) {
     if not chain.has_time_from(@step - first) { fail Obstacle.sets_too_soon }
-    self = Hunt { ..self, chain, step: @step - first }
+    left_behind = @finder_views(@left_behind.size + first)
+    self = Hunt { ..self, chain, step: @step - first, left_behind }
     return :unchanged
   }
 
-  so_far = hops[..@step + 1]
-  if unbroken_from(so_far, conditions) > needed {
-    return @back_up(sky, conditions, hops, @whereabouts())
+  if unbroken_from(hops[..@step + 1], conditions) > needed {
+    return @back_up(sky, conditions, @whereabouts())
   }
 
-  @follow(plan(sky, conditions, @chain.target, so_far, @avoided), copy @retreat, :rerouted)
+  trail = @trail(sky, conditions, @step + 1)
+  route = plan(sky, conditions, @chain.target, trail, @avoided)
+  if route.dropped + route.kept < trail.size { return @follow(route, @whereabouts(), :backed_up) }
+  @follow(route, copy @retreat, :rerouted)
 }
 
 // Goes back to the last view that she recognized and can still see, and on from there.
-fn Hunt.back_up(edit self, sky: Sky, conditions: Conditions, hops: [Hop], from: Vector) -> Change
+fn Hunt.back_up(edit self, sky: Sky, conditions: Conditions, from: Vector) -> Change
     fails Obstacle {
-  proved require @has_the_aims_of(hops)
   claim identical(@avoided, old @avoided)
   claim if succeeds { @is_for(old @chain.target, conditions) } else { identical(self, old self) }
   claim if succeeds {
     result is :backed_up | :started_over and @comes_from(old self, result)
   }
 
-  last_seen = hops[..@step].find_last_where(hop => hop.is_visible(conditions)) else -1
-  route = plan(sky, conditions, @chain.target, hops[..last_seen + 1], @avoided)
+  trail = @trail(sky, conditions, @step)
+  last_seen = trail.find_last_where(hop => hop.is_visible(conditions)) else -1
+  route = plan(sky, conditions, @chain.target, trail[..last_seen + 1], @avoided)
   @follow(route, from, :backed_up)
 }
 
@@ -192,12 +207,23 @@ fn Hunt.follow(edit self, route: Route, retreat: Vector?, change: Change) -> Cha
     return :started_over
   }
 
-  self = Hunt { chain: route.chain, step: route.kept - 1, retreat, avoided: @avoided }
+  left_behind = @finder_views(route.dropped)
+  self = Hunt { chain: route.chain, step: route.kept - 1, retreat, avoided: @avoided, left_behind }
   change
 }
 
+// The views that she could go on from, before this step, as they now look.
+fn Hunt.trail(self, sky: Sky, conditions: Conditions, step: Size) -> List<Hop> {
+  (@left_behind + @chain.hops[..step]).map(hop => redrawn(hop, sky, conditions))
+}
+
+// Those of the trail's first `count` views that are the finder's.
+fn Hunt.finder_views(self, count: Size) -> List<Hop> {
+  (@left_behind + @chain.hops)[..count].filter(hop => hop.instrument == :finder)
+}
+
 fn Hunt.redrawn_hops(self, sky: Sky, conditions: Conditions) -> List<Hop> {
-  claim @has_the_aims_of(result)
+  claim @has_the_views_of(result)
   claim if every hop in @chain.hops { hop.is_visible(conditions) } {
     identical(result, @chain.hops)
   }
@@ -205,14 +231,14 @@ fn Hunt.redrawn_hops(self, sky: Sky, conditions: Conditions) -> List<Hop> {
   @chain.hops.map(hop => redrawn(hop, sky, conditions))
 }
 
-spec fn Hunt.has_the_aims_of(self, hops: [Hop]) -> Bool {
+spec fn Hunt.has_the_views_of(self, hops: [Hop]) -> Bool {
   hops.size == @chain.hops.size
-    and every i in 0..hops.size { identical(hops[i].aim, @chain.hops[i].aim) }
+    and every i in 0..hops.size { is_same_view(hops[i], @chain.hops[i]) }
 }
 
 // A view that has lost a star of its pattern can often make another from those that are left.
 fn redrawn(hop: Hop, sky: Sky, conditions: Conditions) -> Hop {
-  claim identical(result.aim, hop.aim) and result.instrument == hop.instrument
+  claim is_same_view(result, hop)
   claim if hop.is_visible(conditions) { identical(result, hop) }
 
   if hop.is_visible(conditions) { return hop }

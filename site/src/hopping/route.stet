@@ -10,12 +10,14 @@ import ./search { Loss, Path, Request, Waypoint, find_path }
 
 pub type Obstacle = daylight | below_horizon | clouded | sets_too_soon | no_chain
 
-// The first `kept` views of the chain are ones that she already had.
-pub data Route { chain: Chain, kept: Size }
+// The first `kept` views of the chain are ones that she already had. They come after the first
+// `dropped` of her trail.
+pub data Route { chain: Chain, kept: Size, dropped: Size }
 
 // `trail` has the views that she has been through, if any. The chain carries on from the last of
 // them, unless it's much easier to start again. It's never centered near a place in `avoided`.
-// With a finder, it's by the eyepiece alone only if no other is found that she has time for.
+// With a finder, it goes by `finder_tries`, and by the eyepiece alone only if those find no chain
+// that she has time for.
 pub fn plan(
   sky: Sky,
   conditions: Conditions,
@@ -29,14 +31,16 @@ pub fn plan(
       and result.kept < result.chain.hops.size
   }
 
-  // It either carries on from all of the trail that's unbroken, or begins where she can aim by eye.
+  // It either begins where she can aim by eye, or carries on from all that's unbroken of the trail,
+  // up to its end or to its last finder view that can be seen.
   claim if succeeds {
     if result.kept == 0 {
       result.chain.hops[0].is_a_way_in(conditions)
     } else {
-      result.kept == trail.size - unbroken_from(trail, conditions) and every i in 0..result.kept {
-        identical(result.chain.hops[i], trail[trail.size - result.kept + i])
-      }
+      end = result.dropped + result.kept
+      (end == trail.size or last_finder_view(trail, conditions) == end - 1)
+        and result.dropped == unbroken_from(trail[..end], conditions)
+        and every i in 0..result.kept { identical(result.chain.hops[i], trail[result.dropped + i]) }
     }
   }
 
@@ -48,16 +52,17 @@ pub fn plan(
   }
 
   if obstacle_at(conditions, target) is some(obstacle) { fail obstacle }
-  request = Request { goal: target.at, resume: waypoint_of(trail, conditions), avoided }
   var routes = List<Route>()
-  if conditions.scope.has_finder {
-    if (some(find_finder_path(sky, conditions, request)) catch _ { none }) is some(path) {
-      route = route_along(path, sky, conditions, target, trail, request)
-      if route.has_time() and route.ends_by_dawn() { return route }
-      routes.push(route)
-    }
+  for (end, can_start_afresh) in finder_tries(trail, conditions) {
+    resume = waypoint_of(trail[..end], conditions)
+    request = Request { goal: target.at, resume, can_start_afresh, avoided: copy avoided }
+    path = find_finder_path(sky, conditions, request) catch _ { continue }
+    route = route_along(path, sky, conditions, target, trail[..end], request)
+    if route.has_time() and route.ends_by_dawn() { return route }
+    routes.push(route)
   }
 
+  request = Request { goal: target.at, resume: waypoint_of(trail, conditions), avoided }
   for path in eyepiece_paths(sky, conditions, request) {
     routes.push(route_along(path, sky, conditions, target, trail, request))
   }
@@ -69,6 +74,19 @@ pub fn plan(
   }
 
   routes.first() else fail Obstacle.sets_too_soon
+}
+
+// How much of the trail each try carries on from, and whether it may start afresh instead. If she
+// has a finder view to go back to, that comes before any fresh start.
+fn finder_tries(trail: [Hop], conditions: Conditions) -> List<(Size, Bool)> {
+  if not conditions.scope.has_finder { return [] }
+  last = last_finder_view(trail, conditions) else return [(trail.size, true)]
+  if last + 1 == trail.size { return [(trail.size, false), (0, true)] }
+  [(trail.size, false), (last + 1, false), (0, true)]
+}
+
+fn last_finder_view(trail: [Hop], conditions: Conditions) -> Size? {
+  trail.find_last_where(hop => hop.instrument == :finder and hop.is_visible(conditions))
 }
 
 // The view that a path would carry on from.
@@ -98,7 +116,8 @@ fn route_along(
   trail: [Hop],
   request: Request,
 ) -> Route {
-  usable = trail[unbroken_from(trail, conditions)..]
+  dropped = unbroken_from(trail, conditions)
+  usable = trail[dropped..]
   is_resumed = request.is_resumed_by(path)
   var hops = compose_all(sky, conditions, path)
   if is_resumed { hops = usable + hops[1..] }
@@ -108,7 +127,7 @@ fn route_along(
   chain = Chain.checked(hops, conditions) else panic("the search broke a rule")
   if not is_resumed and not hops[0].is_a_way_in(conditions) { panic("the first star is too faint") }
   if strays(chain, kept, request) { panic("the search went where she was lost") }
-  Route { chain, kept }
+  Route { chain, kept, dropped }
 }
 
 // The view that she has to find first.
