@@ -92,7 +92,8 @@ pub fn names(chain: Chain) -> List<Text> {
 pub const behind_trees = Place { latitude: 45.0, longitude: 0.0 }
 
 // A thin scatter of stars round three targets, under a ragged horizon that often cuts a chain.
-pub fn small_sky(seed: Int) -> (Sky, Horizon, Scope) {
+// With a finder, that has the wide field, and the eyepiece has a narrower and deeper one.
+pub fn small_sky(seed: Int, has_finder: Bool = false) -> (Sky, Horizon, Scope) {
   var rng = random.new(seed)
   stars = List.filled_by(45, id => Star {
     id,
@@ -104,7 +105,14 @@ pub fn small_sky(seed: Int) -> (Sky, Horizon, Scope) {
     List.filled_by(3, i => target_at(30.0 * rng.float() - 15.0, 4.0 + 8.0 * rng.float(), "T{i}"))
   var horizon = Horizon.level(10)
   for point in 0..8 { horizon.heights[point] = 15 * rng.below(5) }
-  (Sky(stars, targets), horizon, Scope { field: 10.0, limit: 8.0 })
+  finder = Finder { field: 10.0, limit: 5.0 + F64(seed % 4) }
+  scope = if has_finder {
+    Scope { field: 6.0 + F64(seed % 5), limit: 8.5, has_finder, finder }
+  } else {
+    Scope { field: 10.0, limit: 8.0 }
+  }
+
+  (Sky(stars, targets), horizon, scope)
 }
 
 // The owner's worked sky for a finder. Its stars are named as in her table, and those in `without`

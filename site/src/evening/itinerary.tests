@@ -1,6 +1,7 @@
 import /site/src/hopping/route { Obstacle }
 import /site/src/samples {
-  at, behind_trees, equator, midnight, small_sky, smudge, star_at, target_at, two_ways,
+  at, behind_trees, equator, finder_sky, goal, midnight, sinker, small_sky, smudge, with_finder,
+  star_at, target_at, two_ways,
 }
 import /site/src/sky/bodies { Star }
 import /site/src/sky/sphere { toward }
@@ -103,8 +104,8 @@ test "a target that the search gives up on isn't said to have no chain" {
 }
 
 // What the rows should say, from the search that Hop makes and the horizon alone.
-fn expect_a_true_plan(seed: Int, share: Int, stay: Stay) -> List<Entry> {
-  (sky, horizon, scope) = small_sky(seed)
+fn expect_a_true_plan(seed: Int, share: Int, stay: Stay, has_finder: Bool) -> List<Entry> {
+  (sky, horizon, scope) = small_sky(seed, has_finder)
   night = Night(behind_trees, midnight())
   now = night.span.from + (night.span.to - night.span.from) * share / 100
   clouds: List<Cloud> = [Cloud { center: sky.listed[0].at, radius: 1.0, until: now + 15 }]
@@ -159,10 +160,13 @@ fn obstacle_to(sky: Sky, conditions: Conditions, target: Target) -> Obstacle? {
 
 test "each row agrees with a search at every minute, on skies with trees and a cloud" {
   set_time_limit(120s)
+  has_finder = each(false, true)
   var statuses = List<Status>()
   for seed in 0..40 {
     for stay in [15 + seed, 120] {
-      statuses.append(expect_a_true_plan(seed, seed * 2, stay).map(entry => entry.status))
+      statuses.append(
+        expect_a_true_plan(seed, seed * 2, stay, has_finder).map(entry => entry.status)
+      )
     }
   }
 
@@ -187,9 +191,10 @@ test "each row agrees with such a search, whenever she looks" (
   seed: u16,
   share: Percent,
   longer: u8,
+  has_finder: Bool,
 ) {
   set_time_limit(120s)
-  _ = expect_a_true_plan(seed, share, min(20 + Int(longer), 120))
+  _ = expect_a_true_plan(seed, share, min(20 + Int(longer), 120), has_finder)
 }
 
 test "an empty list has an empty plan" { expect listed([]).is_empty() }
@@ -269,4 +274,29 @@ test "each skip moves on to the target that the plan then has for now" {
   }
 
   expect compared >= 100
+}
+
+// The plan at 8:00 PM on the owner's night, for one target that's put off until `from`.
+fn planned_from(
+  from: Str,
+  target: Target,
+  sky: Sky = finder_sky(),
+  scope: Scope = with_finder,
+) -> Status {
+  now = at("2027-01-08T20:00")
+  var waits = Map<Text, Minute>()
+  waits[target.name] = at("2027-01-08T{from}")
+  outlook = Outlook(sky, Night(behind_trees, now), Horizon.level(10), scope, [target])
+  outlook.itinerary(sky, Progress { now, waits }, 5)[0].status
+}
+
+test "the change counts in a stay, now or later" {
+  from = each("20:00", "20:30")
+  expect planned_from(from, goal(), finder_sky(["Step"])) == :planned(at("2027-01-08T{from}"), 6)
+  expect planned_from(from, goal(), scope: Scope { ..with_finder, limit: 9.0 }) == :no_chain
+}
+
+test "a later stay goes by the eyepiece alone if that's all that there's time for" {
+  expect planned_from("20:51", sinker()) == :planned(at("2027-01-08T20:51"), 3)
+  expect planned_from("20:52", sinker()) == :no_time
 }

@@ -1,7 +1,9 @@
 // What a night holds for one target: when it's up, and the chains that lead to it. These are worked
 // out once, since the plan is made again every minute.
 import /site/src/hopping/chain { Aim, Chain, Hop, is_chain }
-import /site/src/hopping/conditions { Conditions, Scope }
+import /site/src/hopping/conditions { Conditions, Instrument, Scope }
+import /site/src/hopping/finder_search { find_finder_path }
+import /site/src/hopping/pattern { reach }
 import /site/src/hopping/pocket { Pocket }
 import /site/src/hopping/search { Path, Request, find_path }
 import /site/src/sky/bodies { Target }
@@ -14,7 +16,11 @@ import /site/src/sky/sky { Sky }
 const stride = 10
 
 // A search that gives up isn't tried again for a minute for each this much effort that it took.
-const effort_a_minute = 4000
+// The finder's search has less patience, so it waits longer for its effort.
+table effort_a_minute(instrument: Instrument) -> Int {
+  :eyepiece => 4000
+  :finder   => 1000
+}
 
 pub type Prospect {
   pub readonly target: Target,
@@ -42,26 +48,32 @@ pub fn Prospect.new(
   claim identical(result.target, target) and night.is_up_during(result.spans, target.at, horizon)
 
   spans = night.spans_up(target.at, horizon)
-  minutes = spans.flat_map(span => List.filled_by(span.to - span.from, i => span.from + i))
-  highest = minutes.max_by(minute => Frame(night.place, minute).altitude(target.at))
-    else return Prospect { target, spans }
-
-  // The best chance comes first. If the search gives up even then, little else will be tried.
-  var survey = Survey { prospect: Prospect { target, spans }, next_search: night.span.from }
-  survey.search(sky, Conditions(night.place, horizon, scope, highest))
-  if survey.next_search > highest { survey.next_search -= highest - spans[0].from }
-
-  for span in spans {
-    var minute = span.from
-    while minute < span.to {
-      can_stride = survey.look(sky, Conditions(night.place, horizon, scope, minute))
-        and minute + stride < span.to
-        and survey.prospect.has_chain(Conditions(night.place, horizon, scope, minute + stride))
-      minute += if can_stride { stride } else { 1 }
-    }
+  unknown = Prospect { target, spans }
+  if not scope.has_finder {
+    return Survey.of(sky, night, horizon, scope, unknown, :eyepiece, spans).prospect
   }
 
-  survey.prospect
+  // The eyepiece alone is only asked about the minutes that the finder may not serve.
+  by_finder = Survey.of(sky, night, horizon, scope, unknown, :finder, spans)
+  gaps = by_finder.gaps(sky, scope)
+  by_eyepiece = Survey.of(sky, night, horizon, scope, unknown, :eyepiece, gaps)
+  by_finder.prospect.followed_by(by_eyepiece.prospect)
+}
+
+// The chains of both, with this one's to be tried first.
+fn Prospect.followed_by(self, other: Prospect) -> Prospect {
+  proved require identical(@target, other.target)
+
+  Prospect {
+    ..self,
+    last_chain: latest(@last_chain, other.last_chain),
+    last_doubt: latest(@last_doubt, other.last_doubt),
+    ways: @ways + other.ways,
+  }
+}
+
+fn latest(one: Minute?, other: Minute?) -> Minute? {
+  [one, other].filter_map(minute => minute).max()
 }
 
 // The target whose last chance comes first goes first. That may be long before it sets, if its
@@ -100,7 +112,70 @@ pub fn Prospect.has_chain(self, conditions: Conditions) -> Bool {
   @ways.any(hops => Chain.checked(hops, conditions) is not none)
 }
 
-type Survey { prospect: Prospect, next_search: Minute, pocket: Pocket? = none }
+// A look through the night for the chains that one instrument's search finds.
+type Survey {
+  prospect: Prospect,
+  instrument: Instrument,
+  next_search: Minute,
+  pocket: Pocket? = none,
+  // No chain is known at these minutes.
+  missed: Set<Minute> = Set(),
+}
+
+fn Survey.of(
+  sky: Sky,
+  night: Night,
+  horizon: Horizon,
+  scope: Scope,
+  prospect: Prospect,
+  instrument: Instrument,
+  spans: [Span],
+) -> Survey {
+  claim identical(result.prospect.target, prospect.target)
+    and identical(result.prospect.spans, prospect.spans)
+
+  var survey = Survey { prospect, instrument, next_search: night.span.from }
+  minutes = spans.flat_map(span => List.filled_by(span.to - span.from, i => span.from + i))
+  highest = minutes.max_by(minute => Frame(night.place, minute).altitude(prospect.target.at))
+    else return survey
+
+  // The best chance comes first. If the search gives up even then, little else will be tried.
+  survey.search(sky, Conditions(night.place, horizon, scope, highest))
+  if survey.next_search > highest { survey.next_search -= highest - spans[0].from }
+
+  for span in spans {
+    var minute = span.from
+    while minute < span.to {
+      has_chain = survey.look(sky, Conditions(night.place, horizon, scope, minute))
+      if not has_chain { survey.missed.add(minute) }
+      can_stride = has_chain
+        and minute + stride < span.to
+        and survey.prospect.has_chain(Conditions(night.place, horizon, scope, minute + stride))
+      minute += if can_stride { stride } else { 1 }
+    }
+  }
+
+  survey
+}
+
+// When the target is up, and there's no chain, or perhaps only time for a shorter one.
+fn Survey.gaps(self, sky: Sky, scope: Scope) -> List<Span> {
+  views = @prospect.ways.map(hops => hops.size).max() else 0
+  shorter_by_eyepiece = F64(views - 2) * 2.0 * reach(scope, :eyepiece)
+  can_be_shorter = sky.listed_to(scope.naked_eye)
+    .any(star => star.at.degrees_to(@prospect.target.at) <= shorter_by_eyepiece)
+
+  var gaps = List<Span>()
+  for span in @prospect.spans {
+    for minute in span.from..span.to {
+      if not @missed.has(minute) and not (can_be_shorter and minute + views >= span.to) { continue }
+      from = if gaps.last()?.to == minute { gaps.remove(gaps.size - 1).from } else { minute }
+      gaps.push(Span { from, to: minute + 1 })
+    }
+  }
+
+  gaps
+}
 
 // Notes whether there's a chain at this minute, and only searches if nothing that's known says.
 fn Survey.look(edit self, sky: Sky, conditions: Conditions) -> Bool {
@@ -116,13 +191,23 @@ fn Survey.look(edit self, sky: Sky, conditions: Conditions) -> Bool {
 }
 
 fn Survey.search(edit self, sky: Sky, conditions: Conditions) {
-  path = find_path(sky, conditions, Request { goal: @prospect.target.at }) catch dead_end {
+  request = Request { goal: @prospect.target.at }
+  path = match @instrument {
+    :finder => find_finder_path(sky, conditions, request)
+    :eyepiece => find_path(sky, conditions, request)
+  } catch dead_end {
     match dead_end {
       :cut_off(pocket) => @pocket = pocket
-      :gave_up(effort) => @next_search = conditions.minute + effort.ceil_div(effort_a_minute)
+      :gave_up(effort) =>
+        @next_search = conditions.minute + effort.ceil_div(effort_a_minute(@instrument))
     }
 
     return
+  }
+
+  // As with Hop, the eyepiece's path begins in the finder if it can.
+  if @instrument == :eyepiece and conditions.scope.has_finder {
+    @prospect.ways.insert(0, bare_hops(path.begun_in_the_finder(), @prospect.target))
   }
 
   @prospect.ways.push(bare_hops(path, @prospect.target))
@@ -131,6 +216,10 @@ fn Survey.search(edit self, sky: Sky, conditions: Conditions) {
 fn bare_hops(path: Path, target: Target) -> List<Hop> {
   claim ends_at(result, target)
 
-  path.waypoints.map(stop => Hop { aim: :star(stop.star), companions: [], link: stop.link })
-    + [Hop { aim: :target(target), companions: [], link: path.last_link }]
+  path.waypoints.map(stop => Hop {
+    aim: :star(stop.star),
+    companions: [],
+    link: stop.link,
+    instrument: stop.instrument,
+  }) + [Hop { aim: :target(target), companions: [], link: path.last_link }]
 }

@@ -16,9 +16,10 @@ test "a target has a chain only if there are stars to hop by, and only until the
 test "the last chain is where a search at every minute of the night finds it" {
   set_time_limit(120s)
   night = Night(behind_trees, midnight())
+  has_finder = each(false, true)
   var cut_short = 0, never_reached = 0
   for seed in 0..24 {
-    (sky, horizon, scope) = small_sky(seed)
+    (sky, horizon, scope) = small_sky(seed, has_finder)
     target = sky.targets[0]
     var last: Minute? = none
     for minute in night.span.from..night.span.to {
