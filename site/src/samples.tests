@@ -145,8 +145,10 @@ pub fn january_at(time: Str, scope: Scope = with_finder, clouds: [Cloud] = []) -
 
 // The name of each view, in brackets if it's the finder's.
 pub fn views(chain: Chain) -> Text {
-  chain.hops.map(hop => {
-    name = hop.key_star()?.name else chain.target.name
-    if hop.instrument == :finder { "[{name}]" } else { name }
-  }).join(" ")
+  chain.hops
+    .map(hop => {
+      name = hop.key_star()?.name else chain.target.name
+      if hop.instrument == :finder { "[{name}]" } else { name }
+    })
+    .join(" ")
 }

@@ -2,7 +2,7 @@
 // geometry here is its own, since the proofs share theirs with the code.
 import random
 import /site/src/eyepiece/chart { Leg }
-import /site/src/eyepiece/lens { Orientation }
+import /site/src/eyepiece/lens { Orientations }
 import /site/src/eyepiece/words { directions }
 import /site/src/hopping/conditions { Conditions, Scope }
 import /site/src/hopping/hunt { Hunt }
@@ -129,7 +129,7 @@ fn Evening.expect_the_rules(edit self, hunt: Hunt) {
 
   expect clearance(hunt.chain.target.at, @horizon, @minute + hops.size - hunt.step) > -0.01
 
-  said = directions(Leg(invented, hunt, Orientation {}), hunt.chain.conditions).spoken()
+  said = directions(Leg(invented, hunt, Orientations {}), hunt.chain.conditions).spoken()
   if said.contains("Aim the telescope") {
     magnitude = hops[0].figure()[0].magnitude
     expect magnitude <= @scope.naked_eye and said.contains("of magnitude {magnitude.to_fixed(1)}.")

@@ -1,12 +1,12 @@
-// What the eyepiece shows at one step of a hunt. The drawings and the directions are both made
+// What she sees at one step of a hunt. The drawings and the directions are both made
 // from a Leg and nothing else.
 import /site/src/hopping/chain { Hop, relies_on }
-import /site/src/hopping/conditions { Conditions }
+import /site/src/hopping/conditions { Conditions, Instrument }
 import /site/src/hopping/hunt { Hunt }
 import /site/src/sky/bodies { Star }
 import /site/src/sky/sky { Sky }
 import /site/src/sky/sphere { Vector }
-import ./lens { Lens, Orientation }
+import ./lens { Lens, Orientation, Orientations }
 import ./spot { Spot }
 
 const most_stars = 140
@@ -34,69 +34,105 @@ spec fn is_placed(dot: Dot, lens: Lens) -> Bool { dot.spot == lens.place(dot.sta
 pub fn Chart.new(
   sky: Sky,
   conditions: Conditions,
-  orientation: Orientation,
+  orientations: Orientations,
   hop: Hop,
   link: Star? = none,
   neighbor: Vector? = none,
 ) -> Chart {
-  claim identical(
-    result.lens,
-    Lens(hop.center(), conditions.scope.radius(:eyepiece), conditions.frame, orientation),
-  )
-  claim result.lens.orientation == orientation
+  claim identical(result.hop, hop) and result.is_its_instruments(conditions, orientations)
   claim every dot in result.figure { relies_on(hop, dot.star) }
   claim identical(result.link?.star, link)
   claim result.neighbor == neighbor.map(center => result.lens.place(center))
 
-  // It never draws a star in the field that she can't see.
-  claim every dot in result.field { conditions.shows(:eyepiece, dot.star) }
+  // It never draws a star in the field that she can't see through this instrument.
+  claim every dot in result.field { conditions.shows(hop.instrument, dot.star) }
 
-  lens = lens_at(hop.center(), conditions, orientation)
-  nearby = sky.brightest(hop.center(), lens.radius, conditions.scope.limit, most_stars)
+  lens = lens_at(hop.center(), hop.instrument, conditions, orientations)
+  limit = conditions.scope.limit_of(hop.instrument)
+  nearby = sky.brightest(hop.center(), lens.radius, limit, most_stars)
   Chart {
     hop,
     lens,
     field: nearby
-      .filter(star => conditions.shows(:eyepiece, star))
+      .filter(star => conditions.shows(hop.instrument, star))
       .map(star => dot_for(star, lens)),
-    depth: nearby.get(most_stars - 1)?.magnitude else sky.depth(conditions.scope.limit),
+    depth: nearby.get(most_stars - 1)?.magnitude else sky.depth(limit),
     figure: hop.figure().map(star => dot_for(star, lens)),
     link: link.map(star => dot_for(star, lens)),
     neighbor: neighbor.map(center => lens.place(center)),
   }
 }
 
-fn lens_at(center: Vector, conditions: Conditions, orientation: Orientation) -> Lens {
-  Lens(center, conditions.scope.radius(:eyepiece), conditions.frame, orientation)
+// Whether it has the field, the mirroring and the turn of its view's own instrument.
+spec fn Chart.is_its_instruments(self, conditions: Conditions, orientations: Orientations) -> Bool {
+  identical(@lens, own_lens(@hop.center(), @hop.instrument, conditions, orientations))
+}
+
+// The lens of one instrument, from nothing but what she entered for it and for the mount.
+spec fn own_lens(
+  center: Vector,
+  instrument: Instrument,
+  conditions: Conditions,
+  orientations: Orientations,
+) -> Lens {
+  match instrument {
+    :eyepiece => Lens(center, conditions.scope.field / 2.0, conditions.frame, orientations.eyepiece)
+    :finder => Lens(center, conditions.scope.finder.field / 2.0, conditions.frame, Orientation {
+      mount: orientations.eyepiece.mount,
+      is_mirrored: orientations.is_finder_mirrored,
+      turn: orientations.finder_turn,
+    })
+  }
+}
+
+pub fn lens_at(
+  center: Vector,
+  instrument: Instrument,
+  conditions: Conditions,
+  orientations: Orientations,
+) -> Lens {
+  claim identical(result, own_lens(center, instrument, conditions, orientations))
+
+  Lens(center, conditions.scope.radius(instrument), conditions.frame, orientations.of(instrument))
 }
 
 fn dot_for(star: Star, lens: Lens) -> Dot { Dot { star, spot: lens.place(star.at) } }
 
-// How she comes to a view. `heading` is where it lies, as seen from where she's backing up from.
-pub type Approach = aim | hop(from: Chart) | retreat(heading: Spot)
+// How she comes to a view. `heading` is where it lies, as seen from where she's backing up from. A
+// change is from the finder to the eyepiece.
+pub type Approach = aim | hop(from: Chart) | change(from: Chart) | retreat(heading: Spot)
 
 pub data Leg { approach: Approach, to: Chart }
 
-pub fn Leg.new(sky: Sky, hunt: Hunt, orientation: Orientation) -> Leg {
-  // Both of a hop's drawings are mirrored and turned as she asked, and mark the same shared star.
-  claim result.to.lens.orientation == orientation
-  claim if result.approach is :hop(from) {
-    from.lens.orientation == orientation
+pub fn Leg.new(sky: Sky, hunt: Hunt, orientations: Orientations) -> Leg {
+  // Each drawing is mirrored and turned as she asked for its own instrument, and both of a step's
+  // mark the same shared star.
+  claim identical(result.to.hop, hunt.chain.hops[hunt.step])
+    and result.to.is_its_instruments(hunt.chain.conditions, orientations)
+  claim if result.approach is :hop(from) | :change(from) {
+    identical(from.hop, hunt.chain.hops[hunt.step - 1])
+      and from.is_its_instruments(hunt.chain.conditions, orientations)
       and from.link is some(leaving)
       and result.to.link is some(arriving)
       and identical(leaving.star, arriving.star)
   }
 
-  // The arrow points at where the next view's center would be drawn.
+  // A hop keeps to one instrument, and its arrow points at where the next view's center would be
+  // drawn.
   claim if result.approach is :hop(from) {
-    from.neighbor == from.lens.place(hunt.chain.hops[hunt.step].center())
+    from.hop.instrument == result.to.hop.instrument
+      and from.neighbor == from.lens.place(hunt.chain.hops[hunt.step].center())
   }
 
-  // So does the way back, in the eyepiece as it's turned where she is now.
+  // She's only told to keep still and change if that brings her to the view.
+  claim if result.approach is :change(from) { result.to.hop.is_the_change_from(from.hop) }
+
+  // The way back is in the instrument of the view that she's going to, as it's turned where she is.
   claim if hunt.retreat is some(here) {
     result.approach is :retreat(heading)
-      and heading == lens_at(here, hunt.chain.conditions, orientation)
-        .place(hunt.chain.hops[hunt.step].center())
+      and heading
+        == own_lens(here, result.to.hop.instrument, hunt.chain.conditions, orientations)
+          .place(hunt.chain.hops[hunt.step].center())
   }
 
   // The star that she's told to aim at by eye is within her limit for a first star.
@@ -106,25 +142,35 @@ pub fn Leg.new(sky: Sky, hunt: Hunt, orientation: Orientation) -> Leg {
   }
 
   // She can see the pattern that she's told to look for, and the ringed star in both views.
-  claim every dot in result.to.figure { hunt.chain.conditions.shows(:eyepiece, dot.star) }
-  claim if result.approach is :hop(from) and from.link is some(dot) {
-    hunt.chain.conditions.shows_in(:eyepiece, hunt.chain.hops[hunt.step - 1].center(), dot.star)
-      and hunt.chain.conditions.shows_in(:eyepiece, hunt.chain.hops[hunt.step].center(), dot.star)
+  claim every dot in result.to.figure {
+    hunt.chain.conditions.shows(result.to.hop.instrument, dot.star)
+  }
+
+  claim if result.approach is :hop(from) | :change(from) and from.link is some(dot) {
+    hunt.chain.conditions.shows_in(from.hop.instrument, from.hop.center(), dot.star)
+      and hunt.chain.conditions.shows_in(result.to.hop.instrument, result.to.hop.center(), dot.star)
   }
 
   (conditions, hop) = (hunt.chain.conditions, hunt.chain.hops[hunt.step])
   if hunt.retreat is some(here) {
-    heading = lens_at(here, conditions, orientation).place(hop.center())
-    return Leg { approach: :retreat(heading), to: Chart(sky, conditions, orientation, hop) }
+    heading = lens_at(here, hop.instrument, conditions, orientations).place(hop.center())
+    return Leg { approach: :retreat(heading), to: Chart(sky, conditions, orientations, hop) }
   }
 
   if hunt.step == 0 {
-    return Leg { approach: :aim, to: Chart(sky, conditions, orientation, hop) }
+    return Leg { approach: :aim, to: Chart(sky, conditions, orientations, hop) }
   }
 
   before = hunt.chain.hops[hunt.step - 1]
+  if before.instrument != hop.instrument {
+    return Leg {
+      approach: :change(Chart(sky, conditions, orientations, before, hop.link)),
+      to: Chart(sky, conditions, orientations, hop, hop.link),
+    }
+  }
+
   Leg {
-    approach: :hop(Chart(sky, conditions, orientation, before, hop.link, hop.center())),
-    to: Chart(sky, conditions, orientation, hop, hop.link, before.center()),
+    approach: :hop(Chart(sky, conditions, orientations, before, hop.link, hop.center())),
+    to: Chart(sky, conditions, orientations, hop, hop.link, before.center()),
   }
 }

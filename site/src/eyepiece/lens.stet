@@ -1,6 +1,7 @@
-// Turns a direction in the sky into a spot in the eyepiece. This is the only code that mirrors or
+// Turns a direction in the sky into a spot in a view. This is the only code that mirrors or
 // rotates anything.
 import json { Json }
+import /site/src/hopping/conditions { Instrument }
 import /site/src/sky/earth { Frame }
 import /site/src/sky/sphere { Vector, cos, north_pole, sin }
 import ./spot { Offset, Spot, rim }
@@ -24,6 +25,24 @@ pub fn Orientation.turned(self, degrees: Int) -> Orientation {
 // Swaps the left and the right of what's drawn now, however it's turned.
 pub fn Orientation.flipped(self) -> Orientation {
   Orientation { ..self, is_mirrored: not @is_mirrored, turn: (360 - @turn) % 360 }
+}
+
+// The finder has a mirroring and a turn of its own, and rides on the eyepiece's mount.
+pub data Orientations {
+  eyepiece: Orientation = Orientation {},
+  is_finder_mirrored: Bool = false,
+  finder_turn: Turn = 180,
+}
+
+pub fn Orientations.of(self, instrument: Instrument) -> Orientation {
+  match instrument {
+    :finder => Orientation {
+      mount: @eyepiece.mount,
+      is_mirrored: @is_finder_mirrored,
+      turn: @finder_turn,
+    }
+    :eyepiece => @eyepiece
+  }
 }
 
 pub type Lens {
@@ -59,6 +78,9 @@ pub fn Lens.place(self, direction: Vector) -> Spot {
   scale = F64(rim) / rim_distance / max(1.0 + direction.dot(@center), 1e-9)
   Spot(offset(direction.dot(@right) * scale), offset(-direction.dot(@up) * scale))
 }
+
+// How long so many degrees are in the drawing, near its center.
+pub fn Lens.length_of(self, degrees: F64) -> F64 { degrees / @radius * F64(rim) }
 
 // The spot on the rim toward which the stars drift when the telescope is left alone.
 pub fn Lens.west(self) -> Spot? { @on_rim(@center.cross(north_pole)) }

@@ -28,6 +28,9 @@ pub fn Spot.new(x: Offset, y: Offset) -> Spot {
 // This is 1 on the rim.
 pub fn Spot.distance(self) -> F64 { F64(@x).hypot(F64(@y)) / F64(rim) }
 
+// A spot in the center has no hour that she could go by.
+pub fn Spot.is_central(self) -> Bool { @distance() < 0.03 }
+
 // Where each hour is on the rim.
 pub table numeral(hour: Hour) -> (Int, Int) {
   1  => (500, -866)

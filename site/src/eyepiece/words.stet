@@ -1,6 +1,6 @@
 // Directions to be read aloud. They call the spots of a drawing by their hours, and never look at
 // the telescope's mirroring or rotation themselves.
-import /site/src/hopping/conditions { Conditions }
+import /site/src/hopping/conditions { Conditions, Instrument }
 import /site/src/hopping/pattern
 import /site/src/sky/earth { Compass }
 import ./chart { Chart, Dot, Leg }
@@ -12,17 +12,27 @@ pub fn Directions.spoken(self) -> Text { "{@headline} {@details.join(" ")}" }
 
 pub fn directions(leg: Leg, conditions: Conditions) -> Directions {
   arrival = describe(leg.to)
+
+  // With no finder, there's no need to say what to look through.
+  named = if conditions.scope.has_finder { some(leg.to.hop.instrument) } else { none }
   match leg.approach {
     :aim => Directions {
       headline: where_to_look(leg.to, conditions),
-      details: [what_to_aim_at(leg.to), arrival],
+      details: [what_to_aim_at(leg.to, named), arrival],
     }
     :hop(from) => Directions {
-      headline: travel("Move", from.neighbor),
+      headline: way_on(from.neighbor, named),
       details: [what_to_follow(from, leg.to), arrival],
     }
+    :change(_) => Directions {
+      headline: keep_still(leg.to.hop.instrument),
+      details: [
+        "The star in the center of the finder is in the center of the eyepiece too.",
+        arrival,
+      ],
+    }
     :retreat(heading) => Directions {
-      headline: travel("Back up", heading),
+      headline: way_back(heading, named),
       details: ["You're going back to a view that you know.", arrival],
     }
   }
@@ -38,18 +48,40 @@ fn where_to_look(chart: Chart, conditions: Conditions) -> Text {
   "Face {point.title}, and look {altitude.to_fixed(0)} degrees up."
 }
 
-fn what_to_aim_at(chart: Chart) -> Text {
+fn what_to_aim_at(chart: Chart, named: Instrument?) -> Text {
   star = chart.figure[0].star
   name = if star.name.is_empty() { "a star" } else { "{star.name}, a star" }
-  "Aim the telescope at {name} of magnitude {star.magnitude.to_fixed(1)}."
+  aim = "Aim the telescope at {name} of magnitude {star.magnitude.to_fixed(1)}."
+  if named is some(instrument) { "{aim} Look through the {instrument.name}." } else { aim }
 }
 
-fn travel(verb: Str, heading: Spot?) -> Text {
-  if heading is some(spot) and not is_central(spot) {
-    return "{verb} toward {spot.hour} o'clock, {how_far(spot.distance() / 2.0)}."
+fn way_on(heading: Spot?, named: Instrument?) -> Text {
+  match (course(heading), named) {
+    (some(way), none) => "Move {way}."
+    (some(way), some(instrument)) => "In the {instrument.name}, move {way}."
+    (none, none) => "Stay where you are."
+    (none, some(instrument)) => "In the {instrument.name}, stay where you are."
   }
+}
 
-  "Stay where you are."
+fn way_back(heading: Spot, named: Instrument?) -> Text {
+  match (course(heading), named) {
+    (some(way), none) => "Back up {way}."
+    (some(way), some(instrument)) => "Look through the {instrument.name}, and back up {way}."
+    (none, none) => "Stay where you are."
+    (none, some(instrument)) => keep_still(instrument)
+  }
+}
+
+fn keep_still(instrument: Instrument) -> Text {
+  "Keep the telescope still, and look through the {instrument.name}."
+}
+
+// This is none if there's no need to move.
+fn course(heading: Spot?) -> Text? {
+  spot = try heading
+  if spot.is_central() { return none }
+  "toward {spot.hour} o'clock, {how_far(spot.distance() / 2.0)}"
 }
 
 fn how_far(fields: F64) -> Text {
@@ -66,8 +98,8 @@ fn how_far(fields: F64) -> Text {
 fn what_to_follow(from: Chart, to: Chart) -> Text {
   (some(leaving), some(arriving)) = (from.link, to.link) else panic("a hop has a shared star")
   star = "the {brightness(leaving, from)} {whereabouts(leaving.spot)}"
-  if is_central(arriving.spot) {
-    return if is_central(leaving.spot) { "Keep {star}." } else { "Bring {star} to the center." }
+  if arriving.spot.is_central() {
+    return if leaving.spot.is_central() { "Keep {star}." } else { "Bring {star} to the center." }
   }
 
   "Keep {star} in sight. It ends up {whereabouts(arriving.spot)}."
@@ -82,7 +114,7 @@ fn brightness(dot: Dot, chart: Chart) -> Str {
 }
 
 fn whereabouts(spot: Spot) -> Text {
-  if is_central(spot) { return "in the center" }
+  if spot.is_central() { return "in the center" }
   distance = spot.distance()
   out = if distance < 0.35 {
     "near the center"
@@ -94,8 +126,6 @@ fn whereabouts(spot: Spot) -> Text {
 
   "{out} at {spot.hour} o'clock"
 }
-
-fn is_central(spot: Spot) -> Bool { spot.distance() < 0.03 }
 
 fn describe(chart: Chart) -> Text {
   figure = with_article(shape_name(chart))
@@ -122,7 +152,7 @@ fn rank(center: Dot, others: [Dot]) -> Str {
 
 // A star in the center has no hour.
 fn places(dots: [Dot]) -> Text {
-  outer = dots.filter(dot => not is_central(dot.spot))
+  outer = dots.filter(dot => not dot.spot.is_central())
   if outer.is_empty() { return "in the center" }
   if outer.size < dots.size { "in the center and at {hours(outer)}" } else { "at {hours(outer)}" }
 }

@@ -1,18 +1,21 @@
 import /site/src/hopping/conditions { Scope }
 import /site/src/sky/horizon { Horizon }
 import /site/src/hopping/hunt { Hunt }
-import /site/src/samples { clear_night, greenwich, midnight, smudge, star_at, target_at, two_ways }
+import /site/src/samples {
+  clear_night, finder_sky, goal, january_at, greenwich, midnight, smudge, star_at, target_at,
+  two_ways,
+}
 import /site/src/sky/sky { Sky }
 import /site/src/sky/sphere { toward }
 import /site/src/sky/bodies { Star }
 import /site/src/reading { numbers_in }
-import ./lens { Orientation }
+import ./lens { Orientation, Orientations }
 
 // North is up and east is on the left, as on a printed chart.
 const upright = Orientation { mount: :equatorial, turn: 0 }
 
 fn said(hunt: Hunt, orientation: Orientation = upright, sky: Sky = two_ways()) -> Text {
-  directions(Leg(sky, hunt, orientation), hunt.chain.conditions).spoken()
+  directions(Leg(sky, hunt, Orientations { eyepiece: orientation }), hunt.chain.conditions).spoken()
 }
 
 // Two hours on, Alpha is 30 degrees down the western sky.
@@ -107,7 +110,7 @@ test "each hour that she's told is of something that's drawn clearly off the cen
   )
   var hunt = Hunt.start(sky, clear_night(120), target_at(0.0, 0.0))
   while not hunt.is_at_target() { hunt.advance() }
-  leg = Leg(sky, hunt, orientation)
+  leg = Leg(sky, hunt, Orientations { eyepiece: orientation })
   :hop(from) = leg.approach else panic("the last view is hopped to")
 
   words = directions(leg, hunt.chain.conditions)
@@ -122,4 +125,63 @@ fn hours_off_center(spots: [Spot?]) -> List<Int> {
     .filter_map(spot => spot)
     .filter(spot => spot.x * spot.x + spot.y * spot.y >= 900)
     .map(spot => Int(spot.hour))
+}
+
+// The eyepiece is mirrored and upright, and the finder is neither.
+const owners = Orientations { eyepiece: upright.flipped() }
+
+fn finder_hunt_at(step: Size) -> Hunt {
+  var hunt = Hunt.start(finder_sky(), january_at("20:00"), goal())
+  for _ in 0..step { hunt.advance() }
+  hunt
+}
+
+fn told(hunt: Hunt, orientations: Orientations = owners) -> Directions {
+  directions(Leg(finder_sky(), hunt, orientations), hunt.chain.conditions)
+}
+
+test "each step names its instrument, and goes by that one's hours and fields" {
+  expect told(finder_hunt_at(0)).details[0]
+    == "Aim the telescope at Lead, a star of magnitude 2.0. Look through the finder."
+  expect told(finder_hunt_at(1)).headline
+    == "In the finder, move toward 9 o'clock, three quarters of a field."
+  expect told(finder_hunt_at(2)).spoken()
+    == "Keep the telescope still, and look through the eyepiece. "
+      + "The star in the center of the finder is in the center of the eyepiece too. "
+      + "Center on the brighter star of a pair. The other is at 10 o'clock."
+  expect told(finder_hunt_at(3)).headline
+    == "In the eyepiece, move toward 10 o'clock, three quarters of a field."
+}
+
+test "backing up across the change goes by the finder" {
+  var hunt = finder_hunt_at(2)
+  _ = hunt.get_lost(finder_sky(), january_at("20:00"))
+  expect told(hunt).headline == "Keep the telescope still, and look through the finder."
+
+  hunt = finder_hunt_at(3)
+  _ = hunt.get_lost(finder_sky(), january_at("20:00"))
+  expect told(hunt).headline
+    == "Look through the eyepiece, and back up toward 4 o'clock, three quarters of a field."
+  hunt.advance()
+  _ = hunt.get_lost(finder_sky(), january_at("20:00"))
+  expect told(hunt).headline
+    == "Look through the finder, and back up toward 2 o'clock, just a nudge."
+}
+
+test "no word about one instrument depends on how the other is mirrored or turned" (
+  other: Orientation,
+) {
+  (step, is_lost) = (each(0..4), each(false, true))
+  var hunt = finder_hunt_at(step)
+  if is_lost and step > 0 { _ = hunt.get_lost(finder_sky(), january_at("20:00")) }
+  changed = match hunt.chain.hops[hunt.step].instrument {
+    :finder => Orientations { ..owners, eyepiece: Orientation { ..other, mount: :equatorial } }
+    :eyepiece => Orientations {
+      ..owners,
+      is_finder_mirrored: other.is_mirrored,
+      finder_turn: other.turn,
+    }
+  }
+
+  expect told(hunt, changed) == told(hunt)
 }

@@ -26,7 +26,7 @@ view Resting() {
   <div class="resting">
     if session.outing.finished is some(hunt) {
       chart =
-        Chart(catalog.sky, hunt.chain.conditions, settings.orientation, hunt.chain.hops[hunt.step])
+        Chart(catalog.sky, hunt.chain.conditions, settings.orientations, hunt.chain.hops[hunt.step])
       <div class="prize">
         <Eyepiece chart={chart} label="{hunt.chain.target.name}, as you found it"/>
       </div>
@@ -42,7 +42,7 @@ view Resting() {
 }
 
 view Hopping(hunt: Hunt) {
-  live leg = Leg(catalog.sky, hunt, settings.orientation)
+  live leg = Leg(catalog.sky, hunt, settings.orientations)
   live said = directions(@leg, hunt.chain.conditions)
 
   // The hours creep round as the sky turns, which isn't worth interrupting her for.

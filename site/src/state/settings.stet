@@ -2,7 +2,7 @@
 import json { Json }
 import storage
 import /site/src/evening/schedule { Stay }
-import /site/src/eyepiece/lens { Orientation }
+import /site/src/eyepiece/lens { Orientation, Orientations }
 import /site/src/hopping/conditions { Scope }
 import /site/src/sky/earth { Compass, Place }
 import /site/src/sky/horizon { Height, Horizon }
@@ -30,6 +30,7 @@ pub live place = @saved.value.place else @guessed_place
 pub live horizon = @saved.value.horizon
 pub live scope = @saved.value.scope
 pub live orientation = @saved.value.orientation
+pub live orientations = Orientations { eyepiece: @orientation }
 pub live stay = @saved.value.stay
 
 pub fn set_place(place: Place) { @saved.change(it => it.place = place) }
