@@ -1,5 +1,6 @@
 // The whole chain at a glance: as overlapping circles on the sky, and as a row of patterns.
-import /site/src/eyepiece/lens { Lens, Orientation }
+import /site/src/eyepiece/chart { lens_at }
+import /site/src/eyepiece/lens { Lens, Orientations }
 import /site/src/eyepiece/overview { Overview }
 import /site/src/eyepiece/spot { rim }
 import /site/src/hopping/chain { Chain, Hop }
@@ -49,15 +50,10 @@ pub view ChainMap(sky: Sky, chain: Chain, step: Int, lens: Lens) {
   </svg>
 }
 
-pub view PatternRow(chain: Chain, step: Int, orientation: Orientation) {
+pub view PatternRow(chain: Chain, step: Int, orientations: Orientations) {
   <ol class="patterns" aria-label="The views of the chain">
     for i, hop in chain.hops key i {
-      lens = Lens(
-        hop.center(),
-        chain.conditions.scope.radius(hop.instrument),
-        chain.conditions.frame,
-        orientation,
-      )
+      lens = lens_at(hop.center(), hop.instrument, chain.conditions, orientations)
       <li class.passed={i < step} aria-current={if i == step { "step" } else { none }}>
         <Thumbnail hop={hop} lens={lens}/>
         <span>{caption(hop, i)}</span>

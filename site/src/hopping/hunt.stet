@@ -3,7 +3,7 @@ import /site/src/sky/bodies { Target }
 import /site/src/sky/sky { Sky }
 import /site/src/sky/sphere { Vector }
 import ./chain { Chain, Hop, is_chain, unbroken_from }
-import ./conditions { Conditions }
+import ./conditions { Conditions, Instrument }
 import ./pattern { compose }
 import ./route { Obstacle, Route, keeps_away, obstacle_at, plan }
 import ./search { Loss }
@@ -81,6 +81,9 @@ pub spec fn Hunt.comes_from(self, before: Hunt, change: Change) -> Bool {
 }
 
 pub fn Hunt.is_at_target(self) -> Bool { @step == @chain.hops.size - 1 }
+
+// What she looks through for the view that she's looking for.
+pub fn Hunt.instrument(self) -> Instrument { @chain.hops[@step].instrument }
 
 pub fn Hunt.advance(edit self) {
   claim identical(@chain, old @chain) and @step == min(old @step + 1, @chain.hops.size - 1)

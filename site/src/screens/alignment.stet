@@ -1,26 +1,32 @@
-// Buttons for making the drawings match what she really sees in the eyepiece.
+// Buttons for making the drawings match what she really sees through one instrument.
 import icons { Icon }
 import /site/src/eyepiece/lens { Orientation }
+import /site/src/hopping/conditions { Instrument }
 import /site/src/state/settings
 
 pub const turn_step = 15
 
-pub view Alignment() {
-  <div class="alignment row" role="group" aria-label="Match your eyepiece">
+pub view Alignment(instrument: Instrument) {
+  orientation = settings.orientations.of(instrument)
+
+  <div class="alignment row" role="group" aria-label="Match your {instrument.name}">
     <button
       class="ghost small"
-      aria-pressed={settings.orientation.is_mirrored}
-      on.click={settings.flip()}
+      aria-pressed={orientation.is_mirrored}
+      on.click={settings.flip(instrument)}
     >
       <Icon name={icons.flip_horizontal_2}/>"Mirror"
     </button>
-    <button class="ghost small" on.click={settings.turn(-turn_step)}>
+    <button class="ghost small" on.click={settings.turn(instrument, -turn_step)}>
       <Icon name={icons.rotate_ccw}/>"Turn left"
     </button>
-    <button class="ghost small" on.click={settings.turn(turn_step)}>
+    <button class="ghost small" on.click={settings.turn(instrument, turn_step)}>
       <Icon name={icons.rotate_cw}/>"Turn right"
     </button>
-    <output>{describe(settings.orientation)}</output>
+    <output>
+      if settings.scope.has_finder { "{instrument.label}: " }
+      {describe(orientation)}
+    </output>
   </div>
 }
 

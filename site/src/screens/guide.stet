@@ -46,7 +46,12 @@ view Hopping(hunt: Hunt) {
   live said = directions(@leg, hunt.chain.conditions)
 
   // The hours creep round as the sky turns, which isn't worth interrupting her for.
-  live occasion = (hunt.chain.hops[hunt.step].aim, session.outing.news, settings.orientation)
+  live occasion = (
+    hunt.chain.hops[hunt.step].aim,
+    hunt.instrument(),
+    session.outing.news,
+    @leg.to.lens.orientation,
+  )
 
   task read_aloud {
     run while comfort.is_aloud
@@ -70,8 +75,8 @@ view Hopping(hunt: Hunt) {
       <p class="news" role="status">{session.outing.news}</p>
       <Stage leg={@leg} conditions={hunt.chain.conditions}/>
       <div class="aids">
-        <Alignment/>
-        <PatternRow chain={hunt.chain} step={hunt.step} orientation={@leg.to.lens.orientation}/>
+        <Alignment instrument={hunt.instrument()}/>
+        <PatternRow chain={hunt.chain} step={hunt.step} orientations={settings.orientations}/>
       </div>
     </div>
     <Answers hunt={hunt}/>

@@ -37,14 +37,15 @@ pub fn press(key: KeyEvent) {
 
   // A key that's held down would run through the whole chain.
   if key.repeat and action_pressed is not (:left | :right) { return }
+  instrument = session.outing.hunt?.instrument() else :eyepiece
   match action_pressed {
     :confirm => session.confirm()
     :back => session.step_back()
     :lost => session.get_lost()
     :cloud => session.meet_cloud()
-    :mirror => settings.flip()
-    :left => settings.turn(-turn_step)
-    :right => settings.turn(turn_step)
+    :mirror => settings.flip(instrument)
+    :left => settings.turn(instrument, -turn_step)
+    :right => settings.turn(instrument, turn_step)
     :aloud => comfort.toggle_voice()
     :dim => comfort.dim()
     :help => show_help()

@@ -1,8 +1,9 @@
 .setup { display: grid; grid-template-columns: repeat(auto-fit, minmax(min(100%, 20rem), 1fr)); gap: 2rem 3rem; align-items: start }
 
+.instruments { display: grid; gap: 1.5rem }
 section { display: grid; gap: .9rem }
 h2 { padding-bottom: .4rem; border-bottom: 1px solid var(--line); font-size: 1.4rem }
-input { width: 100%; min-width: 0 }
+input:not([type=checkbox]) { width: 100%; min-width: 0 }
 input:invalid { border-style: dashed; border-color: var(--bright) }
 small { color: var(--soft) }
 

@@ -3,7 +3,7 @@ import browser
 import icons { Icon }
 import /site/src/drawings/sky_map { SkyMap }
 import /site/src/eyepiece/lens { Mount, Orientation, Turn }
-import /site/src/hopping/conditions { Scope }
+import /site/src/hopping/conditions { Finder, Instrument, Scope }
 import /site/src/sky/earth { Compass, Place }
 import /site/src/state/catalog
 import /site/src/state/session
@@ -19,7 +19,7 @@ table Optics | label: Str            | is_mirrored: Bool | turn: Turn {
 pub view Setup() {
   <div class="setup">
     <Location/>
-    <Telescope/>
+    <div class="instruments"><Telescope/><YourFinder/></div>
     <Skyline/>
   </div>
 }
@@ -70,10 +70,18 @@ view Location() {
 
 view Telescope() {
   <section>
-    <h2>"Your telescope"</h2>
+    <h2>
+      if settings.scope.has_finder { "Your telescope and eyepiece" } else { "Your telescope" }
+    </h2>
     <Field
       label="Field of view, in degrees"
-      hint="From 0.3 to 10. Use your widest eyepiece, or your finder."
+      hint={
+        if settings.scope.has_finder {
+          "From 0.3 to 10. This is the eyepiece's."
+        } else {
+          "From 0.3 to 10. Use your widest eyepiece, or your finder."
+        }
+      }
     >
       <input
         inputmode="decimal"
@@ -102,41 +110,83 @@ view Telescope() {
 }
 
 view Mounting() {
-  now = settings.orientation
-
   <label>
     "Mount"
     <select
-      value={now.mount}
-      on.change={settings.set_orientation(Orientation { ..settings.orientation, mount: value })}
+      value={settings.orientations.eyepiece.mount}
+      on.change={settings.set_orientation(:eyepiece, Orientation {
+        ..settings.orientations.eyepiece,
+        mount: value,
+      })}
     >
       for mount in Mount.all { <option value={mount.name}>{mount.label}</option> }
     </select>
   </label>
-  <div class="optics" role="group" aria-label="Kind of view">
-    for optics in Optics.all {
-      <button
-        aria-pressed={now.is_mirrored == optics.is_mirrored and now.turn == optics.turn}
-        on.click={choose(optics)}
-      >
-        {optics.label}
-      </button>
-    }
-  </div>
-  <Alignment/>
+  <KindOfView instrument={:eyepiece} label="Kind of view"/>
   <small>
     "To check, leave the telescope still. The stars should drift toward the drawing's W."
   </small>
 }
 
-fn choose(optics: Optics) {
-  mount = settings.orientation.mount
-  settings.set_orientation(Orientation {
+view KindOfView(instrument: Instrument, label: Str) {
+  now = settings.orientations.of(instrument)
+
+  <div class="optics" role="group" aria-label={label}>
+    for optics in Optics.all {
+      <button
+        aria-pressed={now.is_mirrored == optics.is_mirrored and now.turn == optics.turn}
+        on.click={choose(instrument, optics)}
+      >
+        {optics.label}
+      </button>
+    }
+  </div>
+  <Alignment instrument={instrument}/>
+}
+
+fn choose(instrument: Instrument, optics: Optics) {
+  mount = settings.orientations.eyepiece.mount
+  settings.set_orientation(instrument, Orientation {
     mount,
     is_mirrored: optics.is_mirrored,
     turn: optics.turn,
   })
 }
+
+view YourFinder() {
+  <section class="finder">
+    <h2>"Your finder"</h2>
+    <label>
+      <input
+        type="checkbox"
+        checked={settings.scope.has_finder}
+        on.change={settings.set_scope(Scope { ..settings.scope, has_finder: checked })}
+      />
+      "I have a finder"
+    </label>
+    if settings.scope.has_finder {
+      <div class="pair">
+        <Field label="Finder's field, in degrees" hint="From 0.3 to 10.">
+          <input
+            inputmode="decimal"
+            value={settings.scope.finder.field}
+            on.change={set_finder(Finder { ..settings.scope.finder, field: value })}
+          />
+        </Field>
+        <Field label="Finder's faintest star" hint="Magnitude 3 to 13.">
+          <input
+            inputmode="decimal"
+            value={settings.scope.finder.limit}
+            on.change={set_finder(Finder { ..settings.scope.finder, limit: value })}
+          />
+        </Field>
+      </div>
+      <KindOfView instrument={:finder} label="Finder's kind of view"/>
+    }
+  </section>
+}
+
+fn set_finder(finder: Finder) { settings.set_scope(Scope { ..settings.scope, finder }) }
 
 view Skyline() {
   <section>

@@ -43,6 +43,29 @@ test "settings are kept, and one that's out of range is refused" {
   for (field, good, _) in cases { expect tab.value(field) == good }
 }
 
+test "the finder is off at first, and its settings are its own, and are kept while it's off" {
+  set_time_limit(120s)
+  tab = open_setup()
+  (field, limit) = ("Finder's field, in degrees", "Finder's faintest star")
+  expect not tab.is_checked("I have a finder") and not tab.is_visible(field)
+  tab.click("I have a finder")
+  expect (tab.value(field).to_float(), tab.value(limit).to_float()) == (some(6.0), some(8.0))
+  expect text_of(tab, ".finder output") == "Finder: Not mirrored, upside down"
+
+  for text in ["4.5", "0.2", "11"] { enter(tab, field, text) }
+  for text in ["8.5", "2", "14"] { enter(tab, limit, text) }
+  for button in ["With a diagonal", "Turn right"] { tab.click(css(".finder button", text: button)) }
+  tab.click("I have a finder")
+  tab.reload()
+  tab.click("Setup")
+  expect tab.texts(css("output")) == ["Not mirrored, upside down"]
+  tab.click("I have a finder")
+  expect (tab.value(field), tab.value(limit)) == ("4.5", "8.5")
+  expect (tab.value("Field of view, in degrees"), tab.value("Faintest star")) == ("2.5", "9.5")
+  expect tab.texts(css("output"))
+    == ["Eyepiece: Not mirrored, upside down", "Finder: Mirrored, turned 15° right"]
+}
+
 test "the browser can say where she is, if she lets it" {
   tab = open_setup()
   tab.set_position(-33.8688, 151.2093)

@@ -22,13 +22,16 @@ pub view Tonight() {
         "The night of {locale.moment_date(clock.moment(clock.night.span.from), :long)}"
       </p>
       <h2>{summary()}</h2>
-      <p>"Each is reached by a chain of overlapping views, drawn as your eyepiece shows them."</p>
+      <p>
+        "Each is reached by a chain of overlapping views, drawn as your "
+        if settings.scope.has_finder { "finder and eyepiece show them." } else { "eyepiece shows them." }
+      </p>
       if clock.night.darkness is :twilight {
         <p class="news">"It never gets fully dark tonight, so these are the darkest hours."</p>
       }
       if session.upcoming is some(hunt) {
         <div class="preview">
-          <PatternRow chain={hunt.chain} step={hunt.step} orientation={settings.orientation}/>
+          <PatternRow chain={hunt.chain} step={hunt.step} orientations={settings.orientations}/>
         </div>
       }
       <NextUp/>

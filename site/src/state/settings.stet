@@ -2,8 +2,8 @@
 import json { Json }
 import storage
 import /site/src/evening/schedule { Stay }
-import /site/src/eyepiece/lens { Orientation, Orientations }
-import /site/src/hopping/conditions { Scope }
+import /site/src/eyepiece/lens { Orientation, Orientations, Turn }
+import /site/src/hopping/conditions { Instrument, Scope }
 import /site/src/sky/earth { Compass, Place }
 import /site/src/sky/horizon { Height, Horizon }
 
@@ -11,7 +11,10 @@ pub data Settings {
   place: Place? = none,
   horizon: Horizon = Horizon.level(10),
   scope: Scope = Scope {},
+  // This is the eyepiece's, and has the mount that the finder shares.
   orientation: Orientation = Orientation {},
+  is_finder_mirrored: Bool = false,
+  finder_turn: Turn = 180,
   stay: Stay = 30,
 }
 
@@ -29,8 +32,12 @@ pub live is_place_guessed = @saved.value.place is none
 pub live place = @saved.value.place else @guessed_place
 pub live horizon = @saved.value.horizon
 pub live scope = @saved.value.scope
-pub live orientation = @saved.value.orientation
-pub live orientations = Orientations { eyepiece: @orientation }
+pub live orientations = Orientations {
+  eyepiece: @saved.value.orientation,
+  is_finder_mirrored: @saved.value.is_finder_mirrored,
+  finder_turn: @saved.value.finder_turn,
+}
+
 pub live stay = @saved.value.stay
 
 pub fn set_place(place: Place) { @saved.change(it => it.place = place) }
@@ -43,10 +50,15 @@ pub fn set_scope(scope: Scope) { @saved.change(it => it.scope = scope) }
 
 pub fn set_stay(stay: Stay) { @saved.change(it => it.stay = stay) }
 
-pub fn set_orientation(orientation: Orientation) {
-  @saved.change(it => it.orientation = orientation)
+pub fn set_orientation(instrument: Instrument, orientation: Orientation) {
+  @saved.change(it => match instrument {
+    :finder => (it.is_finder_mirrored, it.finder_turn) = (orientation.is_mirrored, orientation.turn)
+    :eyepiece => it.orientation = orientation
+  })
 }
 
-pub fn flip() { set_orientation(@orientation.flipped()) }
+pub fn flip(instrument: Instrument) { set_orientation(instrument, @orientations.of(instrument).flipped()) }
 
-pub fn turn(degrees: Int) { set_orientation(@orientation.turned(degrees)) }
+pub fn turn(instrument: Instrument, degrees: Int) {
+  set_orientation(instrument, @orientations.of(instrument).turned(degrees))
+}
