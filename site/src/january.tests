@@ -57,3 +57,49 @@ pub fn cloud_the_target(tab: BrowserTab) {
   tab.pointer_down()
   tab.pointer_up()
 }
+
+// The owner's worked sky for a finder, on the same night. Sinker sets at 8:54 PM.
+pub const finder_catalog = """
+  name,ra,dec,mag,type
+  Lead,60,0,2
+  Link,57.6,0,7
+  Gate,55.2,0,6
+  Bridge,56.4,1.3,7.5
+  Side,54.5,1.6,7.5
+  Step,54.85,0.2,10
+  Upper,54.5,1.2,10
+  Lower,54.5,0.8,10
+  West,326,20,2
+  Goal,54.5,0.4,9,galaxy
+  Sinker,325.7,20,9,galaxy
+  """
+
+// These are her settings as the page saved them before it knew of finders.
+pub fn open_before_finders(wanted: Text = "Goal", catalog: Text = finder_catalog) -> BrowserTab {
+  settings =
+    `{"place":{"latitude":45,"longitude":0},"horizon":{"heights":[10,10,10,10,10,10,10,10]},`
+      + `"scope":{"field":1,"limit":11,"naked_eye":3},`
+      + `"orientation":{"mount":"equatorial","is_mirrored":true,"turn":0},"stay":30}`
+
+  tab = open_blank_tab()
+  tab.store(:local, "settings", settings)
+  tab.store(:local, "catalog", json.fill(`{"text":?,"is_in_use":true}`, catalog))
+  tab.store(:local, "logbook", json.fill(`{"wanted":[?]}`, wanted))
+  tab.visit("/")
+  tab
+}
+
+pub fn toggle_finder(tab: BrowserTab) {
+  tab.click("Setup")
+  tab.click("I have a finder")
+  tab.click("Tonight")
+}
+
+// She turns her finder on, begins, and sees this many views.
+pub fn hop_by_finder(seen: Int, wanted: Text = "Goal") -> BrowserTab {
+  tab = open_before_finders(wanted)
+  toggle_finder(tab)
+  tab.click("Start with {wanted}")
+  for _ in 0..seen { tab.click("I see it") }
+  tab
+}

@@ -2,6 +2,7 @@
 
 .field { fill: var(--sky) }
 .neighbor { fill: var(--wash); fill-opacity: .75; stroke: var(--faint); stroke-width: 5; stroke-dasharray: 18 22 }
+.outlined { stroke: var(--ink); stroke-width: 9 }
 .shared { fill: none; stroke: var(--bright); stroke-width: 7 }
 .pointer { fill: none; stroke: var(--ink); stroke-width: 10; stroke-linecap: round; stroke-linejoin: round }
 

@@ -1,4 +1,4 @@
-// One view, drawn as the eyepiece shows it, inside the clock face that the directions go by.
+// One view, drawn as its instrument shows it, inside the clock face that the directions go by.
 import /site/src/eyepiece/chart { Chart }
 import /site/src/eyepiece/spot { Spot, numeral, rim }
 import ./marks { Outline, TargetMark, star_radius }
@@ -6,11 +6,15 @@ import ./marks { Outline, TargetMark, star_radius }
 // Which way the arrow points: out toward the next view, or in, along the way that she's to back up.
 pub type Arrow = hidden | outward | inward(heading: Spot)
 
-pub view Eyepiece(chart: Chart, label: Str, arrow: Arrow = :hidden) {
+// `outlined` is the radius in degrees of another instrument's field, which has the same center.
+pub view Eyepiece(chart: Chart, label: Str, arrow: Arrow = :hidden, outlined: F64? = none) {
   <svg class="eyepiece" viewBox="-1160 -1160 2320 2320" role="img" aria-label={label}>
     <circle class="field" r={rim}/>
     if chart.neighbor is some(spot) {
       <circle class="neighbor" cx={spot.x} cy={spot.y} r={rim}/>
+    }
+    if outlined is some(radius) {
+      <circle class="neighbor outlined" r={chart.lens.length_of(radius)}/>
     }
     if arrow == :outward and chart.neighbor is some(spot) {
       <Pointer heading={spot} from={0.11} to={min(spot.distance(), 0.97)}/>

@@ -1,5 +1,5 @@
 // The whole sky, as the naked eye has it, inside her own horizon.
-import /site/src/hopping/conditions { Conditions }
+import /site/src/hopping/conditions { Conditions, Scope }
 import /site/src/sky/bodies { Star }
 import /site/src/sky/dome { Point, edge }
 import /site/src/sky/earth { Compass }
@@ -14,7 +14,7 @@ pub data Pin { key label: Text, at: Vector, is_lit: Bool = false }
 
 // `on.point` is given the direction that was clicked.
 pub view SkyMap(sky: Sky, conditions: Conditions, pins: [Pin], label: Str, on.point: Vector) {
-  live layers = star_layers(sky.listed_to(min(faintest, conditions.scope.limit)), conditions)
+  live layers = star_layers(sky.listed_to(depth(conditions.scope)), conditions)
 
   fn point(event: PointerEvent) {
     x = (2.0 * event.x / event.width - 1.0) * half_width
@@ -48,6 +48,11 @@ pub view SkyMap(sky: Sky, conditions: Conditions, pins: [Pin], label: Str, on.po
       }
     </svg>
   </div>
+}
+
+// A chain's first star may be within either instrument's limit.
+fn depth(scope: Scope) -> F64 {
+  min(faintest, if scope.has_finder { max(scope.limit, scope.finder.limit) } else { scope.limit })
 }
 
 // Thousands of stars are too many to be elements, so each magnitude's are the dots of one path.

@@ -18,6 +18,7 @@
 .stage figure { --pin-size: 72px; width: 50% }
 .stage figcaption { text-align: center; font: 1.2rem var(--font-heading); color: var(--bright) }
 .stage figcaption small { display: block; font: .72rem var(--font-sans); letter-spacing: .09em; text-transform: uppercase; color: var(--soft) }
+.instrument { display: inline-block; margin-bottom: .25rem; padding: .05rem .6rem; border: 1px solid var(--soft); border-radius: 1rem; font: 600 .85rem var(--font-sans); color: var(--bright) }
 
 .answers { grid-area: answers; display: grid; grid-template-columns: 1fr 1fr; gap: .5rem; align-content: start }
 .answers button { min-height: 3rem }

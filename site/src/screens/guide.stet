@@ -29,6 +29,7 @@ view Resting() {
         Chart(catalog.sky, hunt.chain.conditions, settings.orientations, hunt.chain.hops[hunt.step])
       <div class="prize">
         <Eyepiece chart={chart} label="{hunt.chain.target.name}, as you found it"/>
+        <InstrumentLabel chart={chart} conditions={hunt.chain.conditions}/>
       </div>
     }
     <h2 role="status">
@@ -102,21 +103,44 @@ view Stage(leg: Leg, conditions: Conditions) {
         <figcaption><small>"By eye "</small>"the whole sky"</figcaption>
       </figure>
     }
-    if leg.approach is :hop(from) {
+    if leg.approach is :hop(from) | :change(from) {
       <figure class="from">
-        <Eyepiece chart={from} label="The view that you have now" arrow={:outward}/>
-        <figcaption><small>"You have "</small>{shape_name(from)}</figcaption>
+        <Eyepiece
+          chart={from}
+          label="The view that you have now"
+          arrow={:outward}
+          outlined={if leg.approach is :change(_) { leg.to.lens.radius } else { none }}
+        />
+        <figcaption>
+          <InstrumentLabel chart={from} conditions={conditions}/>
+          <small>"You have "</small>
+          {shape_name(from)}
+        </figcaption>
       </figure>
     }
     <figure class="to">
       <Eyepiece
         chart={leg.to}
         label="The view to look for"
-        arrow={if leg.approach is :retreat(heading) { :inward(heading) } else { :hidden }}
+        arrow={
+          if leg.approach is :retreat(heading) and not heading.is_central() {
+            :inward(heading)
+          } else {
+            :hidden
+          }
+        }
       />
-      <figcaption><small>"Look for "</small>{sought_name(leg.to)}</figcaption>
+      <figcaption>
+        <InstrumentLabel chart={leg.to} conditions={conditions}/>
+        <small>"Look for "</small>
+        {sought_name(leg.to)}
+      </figcaption>
     </figure>
   </div>
+}
+
+view InstrumentLabel(chart: Chart, conditions: Conditions) {
+  if conditions.scope.has_finder { <b class="instrument">{chart.hop.instrument.label}</b>" " }
 }
 
 fn sought_name(chart: Chart) -> Text {

@@ -24,7 +24,11 @@ pub view Tonight() {
       <h2>{summary()}</h2>
       <p>
         "Each is reached by a chain of overlapping views, drawn as your "
-        if settings.scope.has_finder { "finder and eyepiece show them." } else { "eyepiece shows them." }
+        if settings.scope.has_finder {
+          "finder and eyepiece show them."
+        } else {
+          "eyepiece shows them."
+        }
       </p>
       if clock.night.darkness is :twilight {
         <p class="news">"It never gets fully dark tonight, so these are the darkest hours."</p>

@@ -32,6 +32,7 @@ pub live is_place_guessed = @saved.value.place is none
 pub live place = @saved.value.place else @guessed_place
 pub live horizon = @saved.value.horizon
 pub live scope = @saved.value.scope
+
 pub live orientations = Orientations {
   eyepiece: @saved.value.orientation,
   is_finder_mirrored: @saved.value.is_finder_mirrored,
@@ -57,7 +58,9 @@ pub fn set_orientation(instrument: Instrument, orientation: Orientation) {
   })
 }
 
-pub fn flip(instrument: Instrument) { set_orientation(instrument, @orientations.of(instrument).flipped()) }
+pub fn flip(instrument: Instrument) {
+  set_orientation(instrument, @orientations.of(instrument).flipped())
+}
 
 pub fn turn(instrument: Instrument, degrees: Int) {
   set_orientation(instrument, @orientations.of(instrument).turned(degrees))

@@ -1,5 +1,5 @@
 import test_tabs { BrowserTab, wait }
-import /site/src/january { clock_at, cloud_the_target, open_in_january }
+import /site/src/january { clock_at, cloud_the_target, hop_by_finder, open_in_january }
 import /site/src/reading { finish_hunt, text_of }
 import ./comfort { Voice }
 
@@ -116,4 +116,18 @@ test "a real hunt that ran out of time behind a rehearsal ends aloud when she's 
   before = Voice.say.calls.size
   tab.click("Back to now")
   expect said_since(before) == [Ending.setting.reason]
+}
+
+test "each step of a finder's chain is read, and names what to look through"
+    with Clock = clock_at("20:00") {
+  tab = hop_by_finder(0)
+  for (button, instrument) in [
+    ("Read aloud", "finder"), ("I see it", "finder"), ("I see it", "eyepiece"),
+    ("I see it", "eyepiece"),
+  ] {
+    before = Voice.say.calls.size
+    tab.click(button)
+    shown = text_of(tab, ".directions :is(h2, .detail)")
+    expect said_since(before) == [shown] and shown.contains("the {instrument}")
+  }
 }
