@@ -12,3 +12,8 @@
 /* Each circle laps over the next, as the views do. */
 .patterns svg { display: block; width: 112%; max-width: none; margin: 0 -6% .3rem }
 .patterns span { display: block; padding: 0 .25rem }
+.patterns b { display: block; font-size: .62rem; letter-spacing: .06em; text-transform: uppercase }
+
+/* A line parts the finder's views from the eyepiece's. */
+.patterns li.change { box-sizing: content-box; margin-left: .7rem; padding-left: .7rem; border-left: 1px dashed var(--ink) }
+.change b { color: var(--bright) }

@@ -9,7 +9,7 @@ import /site/src/sky/sky { Sky }
 import ./marks { Outline, TargetMark }
 
 pub view ChainMap(sky: Sky, chain: Chain, step: Int, lens: Lens) {
-  live overview = Overview(sky, chain, lens)
+  live overview = Overview(sky, chain, chain.hops[step].instrument, lens)
 
   (middle, half) = (@overview.middle, @overview.half_width)
   depth = @overview.field.last()?.star.magnitude else 0.0
@@ -21,12 +21,18 @@ pub view ChainMap(sky: Sky, chain: Chain, step: Int, lens: Lens) {
     role="img"
     aria-label="The whole chain"
   >
-    for i, center in @overview.centers key i {
-      <circle class="view" class.sought={i == step} cx={center.x} cy={center.y} r={rim}/>
+    for i, field in @overview.views key i {
+      <circle
+        class="view"
+        class.sought={i == step}
+        cx={field.center.x}
+        cy={field.center.y}
+        r={field.radius}
+      />
     }
     for i, cloud in chain.conditions.clouds key i {
       center = lens.place(cloud.center)
-      <circle class="cloud" cx={center.x} cy={center.y} r={cloud.radius / lens.radius * F64(rim)}/>
+      <circle class="cloud" cx={center.x} cy={center.y} r={lens.length_of(cloud.radius)}/>
     }
     for i, hop in chain.hops key i { <Outline hop={hop} lens={lens}/> }
     for dot in @overview.field key dot.star.id {
@@ -54,8 +60,18 @@ pub view PatternRow(chain: Chain, step: Int, orientations: Orientations) {
   <ol class="patterns" aria-label="The views of the chain">
     for i, hop in chain.hops key i {
       lens = lens_at(hop.center(), hop.instrument, chain.conditions, orientations)
-      <li class.passed={i < step} aria-current={if i == step { "step" } else { none }}>
+      is_change = i > 0 and hop.is_the_change_from(chain.hops[i - 1])
+      <li
+        class.passed={i < step}
+        class.change={is_change}
+        aria-current={if i == step { "step" } else { none }}
+      >
         <Thumbnail hop={hop} lens={lens}/>
+        if chain.conditions.scope.has_finder {
+          <b>
+            if is_change { "Change to eyepiece " } else { "{hop.instrument.label} " }
+          </b>
+        }
         <span>{caption(hop, i)}</span>
       </li>
     }

@@ -4,7 +4,7 @@ import /site/src/january {
   clock_at, finder_catalog, hop_by_finder, open_before_finders, toggle_finder,
 }
 import /site/src/reading {
-  arrow_tip, center_of, corners_of, enter, finish_hunt, hour_of, number, text_of,
+  arrow_tip, center_of, corners_of, enter, finish_hunt, hour_of, number, numbers_in, text_of,
 }
 
 with test_tabs, Clock = clock_at("20:00")
@@ -207,4 +207,39 @@ test "turning it off during the last hop leaves that hop as it was" {
     and text_of(tab, ".news") == ""
   finish_hunt(tab)
   expect tab.is_visible("You found Goal.")
+}
+
+test "each small pattern is drawn as its own instrument shows it, and the change is marked" {
+  tab = hop_by_finder(2)
+  drawn = [corners_of(tab, ".from .outline"), corners_of(tab, ".to .outline")]
+  for screen in ["Guide", "Tonight"] {
+    tab.click(screen)
+    expect tab.texts(css(".patterns b")) == ["Finder", "Finder", "Change to eyepiece", "Eyepiece"]
+    expect [2, 3].map(n => corners_of(tab, ".patterns li:nth-child({n}) .outline")) == drawn
+  }
+}
+
+// Lead is 4.8 degrees east of Gate, which is on the right in both instruments until one is turned.
+test "the map has fields at their true sizes, and goes by the view that she's looking for" {
+  tab = hop_by_finder(1)
+  tab.click("Mirror")
+  for (label, radii, lead) in [
+    ("Finder", [1000.0, 1000.0, 167.0, 167.0], -1600.0),
+    ("Eyepiece", [6000.0, 6000.0, 1000.0, 1000.0], 9606.0),
+  ] {
+    views = [1, 2, 3, 4].map(n => ".chain-map .view:nth-of-type({n})")
+    expect text_of(tab, ".overview .instrument") == label
+    expect views.map(view => number(tab, view, "r")) == radii
+    expect center_of(tab, views[0]).0.is_near(lead, 1.0) and center_of(tab, views[1]) == (0.0, 0.0)
+
+    [left, top, width, _] =
+      numbers_in(tab.attribute(css(".chain-map"), "viewBox") else "") else panic("it has a box")
+    for i, view in views {
+      (x, y) = center_of(tab, view)
+      expect F64(left) < x - radii[i] and x + radii[i] < F64(left + width)
+      expect F64(top) < y - radii[i] and y + radii[i] < F64(top + width)
+    }
+
+    tab.click("I see it")
+  }
 }

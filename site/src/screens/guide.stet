@@ -85,6 +85,7 @@ view Hopping(hunt: Hunt) {
       <Zoomable label="Map of the chain" key={hunt.chain.target.name}>
         <ChainMap sky={catalog.sky} chain={hunt.chain} step={hunt.step} lens={@leg.to.lens}/>
       </Zoomable>
+      <InstrumentLabel chart={@leg.to} conditions={hunt.chain.conditions}/>
     </div>
   </div>
 }
