@@ -1,4 +1,4 @@
-.chain-map { display: block; width: 100% }
+.chain-map { display: block; width: 100%; height: 100% }
 
 .view { fill: var(--ink); fill-opacity: .055; stroke: var(--line); vector-effect: non-scaling-stroke }
 .view.sought, [aria-current] .view { stroke: var(--ink); stroke-width: 1.5 }

@@ -15,9 +15,16 @@
 .cardinal { font-size: 62px }
 .cardinal line { stroke: var(--soft); stroke-width: 7 }
 
+@media (max-width: 60rem) {
+  .eyepiece .hour { font-size: 92px; fill: var(--ink) }
+}
+
 @media (max-width: 36rem) {
-  .eyepiece .hour, .cardinal { font-size: 100px }
-  .eyepiece .hour.lit { font-size: 130px }
+  /* The field gives up a little room to the numerals. */
+  .face { transform: scale(.94) }
+  .eyepiece .hour { font-size: 160px; transform: scale(1.025) }
+  .eyepiece .hour.lit { font-size: 190px }
+  .cardinal { font-size: 100px }
   .eyepiece .star, .eyepiece .star.corner { stroke: var(--ink); stroke-width: 14 }
   .pointer { stroke-width: 16 }
   .shared { stroke-width: 12 }

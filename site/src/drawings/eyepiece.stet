@@ -9,38 +9,45 @@ pub type Arrow = hidden | outward | inward(heading: Spot)
 // `outlined` is the radius in degrees of another instrument's field, which has the same center.
 pub view Eyepiece(chart: Chart, label: Str, arrow: Arrow = :hidden, outlined: F64? = none) {
   <svg class="eyepiece" viewBox="-1160 -1160 2320 2320" role="img" aria-label={label}>
-    <circle class="field" r={rim}/>
-    if chart.neighbor is some(spot) {
-      <circle class="neighbor" cx={spot.x} cy={spot.y} r={rim}/>
-    }
-    if outlined is some(radius) {
-      <circle class="neighbor outlined" r={chart.lens.length_of(radius)}/>
-    }
-    if arrow == :outward and chart.neighbor is some(spot) {
-      <Pointer heading={spot} from={0.11} to={min(spot.distance(), 0.97)}/>
-    }
-    if arrow is :inward(spot) {
-      <Pointer heading={spot} from={-0.95} to={-0.12}/>
-    }
-    <Outline hop={chart.hop} lens={chart.lens}/>
-    if chart.hop.aim is :target(target) { <TargetMark target={target} lens={chart.lens}/> }
-    for dot in chart.field key dot.star.id {
-      <circle class="star" cx={dot.spot.x} cy={dot.spot.y} r={star_radius(dot.star, chart.depth)}/>
-    }
-    for dot in chart.figure key dot.star.id {
-      <circle
-        class="star corner"
-        cx={dot.spot.x}
-        cy={dot.spot.y}
-        r={star_radius(dot.star, chart.depth)}
-      />
-    }
-    if chart.link is some(dot) {
-      radius = star_radius(dot.star, chart.depth)
-      <circle class="star corner" cx={dot.spot.x} cy={dot.spot.y} r={radius}/>
-      <circle class="shared" cx={dot.spot.x} cy={dot.spot.y} r={radius + 42}/>
-    }
-    <Bezel chart={chart} lit={lit_hour(chart, arrow)}/>
+    <g class="face">
+      <circle class="field" r={rim}/>
+      if chart.neighbor is some(spot) {
+        <circle class="neighbor" cx={spot.x} cy={spot.y} r={rim}/>
+      }
+      if outlined is some(radius) {
+        <circle class="neighbor outlined" r={chart.lens.length_of(radius)}/>
+      }
+      if arrow == :outward and chart.neighbor is some(spot) {
+        <Pointer heading={spot} from={0.11} to={min(spot.distance(), 0.97)}/>
+      }
+      if arrow is :inward(spot) {
+        <Pointer heading={spot} from={-0.95} to={-0.12}/>
+      }
+      <Outline hop={chart.hop} lens={chart.lens}/>
+      if chart.hop.aim is :target(target) { <TargetMark target={target} lens={chart.lens}/> }
+      for dot in chart.field key dot.star.id {
+        <circle
+          class="star"
+          cx={dot.spot.x}
+          cy={dot.spot.y}
+          r={star_radius(dot.star, chart.depth)}
+        />
+      }
+      for dot in chart.figure key dot.star.id {
+        <circle
+          class="star corner"
+          cx={dot.spot.x}
+          cy={dot.spot.y}
+          r={star_radius(dot.star, chart.depth)}
+        />
+      }
+      if chart.link is some(dot) {
+        radius = star_radius(dot.star, chart.depth)
+        <circle class="star corner" cx={dot.spot.x} cy={dot.spot.y} r={radius}/>
+        <circle class="shared" cx={dot.spot.x} cy={dot.spot.y} r={radius + 42}/>
+      }
+      <Bezel chart={chart} lit={lit_hour(chart, arrow)}/>
+    </g>
   </svg>
 }
 

@@ -243,3 +243,31 @@ test "the map has fields at their true sizes, and goes by the view that she's lo
     tab.click("I see it")
   }
 }
+
+test "at 1280 by 800, the whole map is in the window at every step" {
+  set_time_limit(120s)
+  tab = hop_by_finder(0)
+  tab.resize(1280, 800)
+  for button in ["I see it", "I see it", "Clouds", "I see it", "Previous step"] {
+    tab.click(button)
+    for part in [".overview", ".chain-map"] {
+      box = tab.bounding_box(css(part))
+      expect box.height > 200.0 and box.y + box.height <= 800.0
+    }
+  }
+}
+
+test "on a phone, the clock's numerals are as tall as small text, and inside their drawing" {
+  set_time_limit(120s)
+  tab = hop_by_finder(3)
+  tab.resize(360, 640)
+  drawing = tab.bounding_box(css(".from .eyepiece"))
+  for hour in 1..=12 {
+    box = tab.bounding_box(css(".from .hour:nth-of-type({hour})"))
+    expect box.height >= 14.0
+      and drawing.x < box.x
+      and box.x + box.width < drawing.x + drawing.width
+  }
+
+  expect not tab.overflows_horizontally(css("html"))
+}

@@ -1,6 +1,6 @@
 .guide {
   display: grid;
-  grid-template: "charts directions" auto "charts answers" auto "charts detours" auto "charts overview" 1fr / minmax(0, 1fr) 22rem;
+  grid-template: "charts directions" auto "charts answers" auto "charts detours" auto "charts overview" minmax(9rem, 1fr) / minmax(0, 1fr) 22rem;
   gap: .6rem 2rem;
 }
 
@@ -13,7 +13,7 @@
 .charts { grid-area: charts; display: grid; gap: 1rem; align-content: start }
 .aids { display: grid; gap: 1.5rem }
 .overview .instrument { position: absolute; top: .4rem; left: .4rem; background: var(--black); pointer-events: none }
-.overview { grid-area: overview; position: relative; align-self: start; overflow: hidden; border: 1px solid var(--line); border-radius: var(--radius) }
+.overview { grid-area: overview; position: relative; max-height: 22rem; overflow: hidden; border: 1px solid var(--line); border-radius: var(--radius) }
 
 .stage { display: flex; justify-content: center; align-items: start; gap: .5rem }
 .stage figure { --pin-size: 72px; width: 50% }
@@ -31,6 +31,15 @@
 .resting h2 { font-size: 2rem }
 .resting :global(.next-up) { justify-content: center }
 
+/* Beside the drawings, the map takes the height that the window has left. */
+@media (width > 60rem) {
+  .guide { height: calc(100dvh - 5.5rem); margin-bottom: -2.25rem }
+  .charts { align-self: start; padding-bottom: 1rem }
+
+  /* A headline that names an instrument is longer. */
+  .guide:has(.instrument) h2 { font-size: 1.5rem }
+}
+
 /* On a phone the two views sit corner to corner, so that both fit above the buttons. */
 @media (max-width: 60rem) {
   .guide { display: flex; flex-direction: column; gap: .75rem }
@@ -39,7 +48,7 @@
   .aids, .overview { order: 1 }
   .answers { position: sticky; bottom: 0; grid-template-columns: 1fr 1.5fr 1fr; padding-block: .5rem; background: var(--black) }
   .answers .primary { grid-area: 1 / 2; min-height: 3.75rem }
-  .overview { align-self: center; width: min(100%, 26rem) }
+  .overview { align-self: center; width: min(100%, 26rem); max-height: none; aspect-ratio: 1 }
 }
 
 @media (max-width: 36rem) {

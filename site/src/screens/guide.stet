@@ -82,7 +82,7 @@ view Hopping(hunt: Hunt) {
     </div>
     <Answers hunt={hunt}/>
     <div class="overview">
-      <Zoomable label="Map of the chain" key={hunt.chain.target.name}>
+      <Zoomable label="Map of the chain" fills={true} key={hunt.chain.target.name}>
         <ChainMap sky={catalog.sky} chain={hunt.chain} step={hunt.step} lens={@leg.to.lens}/>
       </Zoomable>
       <InstrumentLabel chart={@leg.to} conditions={hunt.chain.conditions}/>
