@@ -1,6 +1,7 @@
 // The stars that a search may use in one instrument, fetched a cell at a time as it comes to them.
 import /site/src/sky/bodies { Star }
 import /site/src/sky/cells { Cell }
+import /site/src/sky/earth { Frame }
 import /site/src/sky/sky { Sky }
 import /site/src/sky/sphere { Vector, cos }
 import ./conditions { Conditions, Instrument }
@@ -9,19 +10,27 @@ import ./pattern { reach }
 // A first try leaves out stars that will set within this many minutes.
 pub const minutes_to_spare = 12
 
+// The stars of one cell. A narrow field takes in few of them, so each level of declination has a
+// list of those that could be in reach from it.
+type Sheet { stars: List<Star>, strips: Map<Int, List<Star>> = Map() }
+
+// A cell with no more stars than this isn't worth cutting into strips.
+const few_stars = 40
+
 pub type Atlas {
   conditions: Conditions,
   instrument: Instrument,
-  // It has the stars down to this magnitude that will still be up in `spare` minutes.
+  // It has the stars down to this magnitude that will still be up when the sky stands as `later`.
   depth: F64,
-  spare: Int,
-  usable: Map<Cell, List<Star>> = Map(),
+  later: Frame?,
+  sheets: Map<Cell, Sheet> = Map(),
   // This is about how many stars have been looked at.
   pub readonly effort: Int = 0,
 }
 
 pub fn Atlas.new(conditions: Conditions, instrument: Instrument, depth: F64, spare: Int) -> Atlas {
-  Atlas { conditions, instrument, depth, spare }
+  later = if spare > 0 { some(Frame(conditions.place, conditions.minute + spare)) } else { none }
+  Atlas { conditions, instrument, depth, later }
 }
 
 // Twenty stars to a field are plenty, so fainter ones are only tried if those won't do.
@@ -34,17 +43,25 @@ pub fn ample_depth(sky: Sky, conditions: Conditions, instrument: Instrument, goa
 // The stars that can be relied on in the view of `center`.
 pub fn Atlas.around(edit self, sky: Sky, center: Vector) -> List<Star> {
   radius = reach(@conditions.scope, @instrument)
-  closeness = cos(radius)
+  (closeness, height) = (cos(radius), radius.to_radians())
+  level = (center.z / height).round()
   var found = List<Star>()
   for cell in cells.near(center, radius) {
-    if not @usable.has(cell) {
-      stars = sky.stars_in(cell, @depth)
-      @effort += 30 * stars.size
-      @usable[cell] = stars.filter(star => @can_use(star))
+    if not @sheets.has(cell) {
+      all = sky.stars_in(cell, @depth)
+      @effort += 30 * all.size
+      @sheets[cell] = Sheet { stars: all.filter(star => @can_use(star)) }
     }
 
-    @effort += 10 + @usable[cell].size
-    for star in @usable[cell] {
+    edit sheet = @sheets[cell]
+    @effort += 10 + sheet.stars.size
+    key = level.to_int_clamped()
+    if sheet.stars.size > few_stars and not sheet.strips.has(key) {
+      sheet.strips[key] =
+        sheet.stars.filter(star => (star.at.z - level * height).abs() <= 1.5 * height)
+    }
+
+    for star in sheet.strips.get(key) else sheet.stars {
       if star.at.dot(center) >= closeness { found.push(star) }
     }
   }
@@ -54,7 +71,8 @@ pub fn Atlas.around(edit self, sky: Sky, center: Vector) -> List<Star> {
 }
 
 pub fn Atlas.can_use(self, star: Star) -> Bool {
-  @conditions.shows(@instrument, star) and @conditions.is_up_in(@spare, star.at)
+  if @later is some(frame) and not @conditions.horizon.is_below(star.at, frame) { return false }
+  @conditions.shows(@instrument, star)
 }
 
 // From 0 for a star that leaps out, to 0.8 for the faintest that's in use.

@@ -11,7 +11,7 @@ import ./pocket { finder_pocket_around }
 import ./search { DeadEnd, Path, Request, Waypoint, cost_to_start, cost_to_leave }
 
 // Each try gives up when it has looked at this many stars.
-const patience = 500_000
+const patience = 400_000
 
 // The finder does the traveling, so it's worth this many of its hops to save one in the eyepiece.
 const eyepiece_weight = 3.0
@@ -28,7 +28,7 @@ pub fn find_finder_path(sky: Sky, conditions: Conditions, request: Request) -> P
   )
 
   limits = (F64(conditions.scope.finder.limit), F64(conditions.scope.limit))
-  var effort = pocket.patience
+  var effort = 0
   for (depths, spare) in [(ample, minutes_to_spare), (ample, 0), (limits, 0)] {
     var search = Search {
       conditions,
@@ -39,13 +39,16 @@ pub fn find_finder_path(sky: Sky, conditions: Conditions, request: Request) -> P
 
     if search.run(sky) is some(path) { return path }
     effort += search.effort()
+
+    // More stars only help a try that ran out of them.
+    if search.effort() >= patience { fail DeadEnd.gave_up(effort) }
   }
 
   if request.resume is none and finder_pocket_around(sky, conditions, request.goal) is some(found) {
     fail DeadEnd.cut_off(found)
   }
 
-  fail DeadEnd.gave_up(effort)
+  fail DeadEnd.gave_up(effort + pocket.patience)
 }
 
 // A star's view through one instrument.

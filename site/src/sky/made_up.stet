@@ -13,6 +13,7 @@ const target_count = 120
 
 // Each magnitude has this many times as many stars as the one before.
 const growth = 2.9
+const log_growth = growth.ln()
 
 const square_degrees = 41253.0
 const galactic_pole = toward(188.0, 24.0)
@@ -27,8 +28,12 @@ pub fn bright_stars(seed: Int) -> List<Star> {
   })
 }
 
-// A cell always has the same stars in the same order, so a deeper limit only adds to them.
-pub fn faint_stars(seed: Int, cell: Cell, limit: F64) -> List<Star> {
+// The part of the sky between two sines of declination.
+pub data Band { low: F64 = -1.0, high: F64 = 1.0 }
+
+// A cell always has the same stars in the same order, so a deeper limit only adds to them. Placing
+// a star is most of the work, so those outside `band` are passed over.
+pub fn faint_stars(seed: Int, cell: Cell, limit: F64, band: Band = Band {}) -> List<Star> {
   var stars = List<Star>()
   if limit <= listed_limit { return stars }
 
@@ -36,13 +41,17 @@ pub fn faint_stars(seed: Int, cell: Cell, limit: F64) -> List<Star> {
   (low, high) = (sin(south), sin(south + cells.side))
   area = cells.side * (high - low).to_degrees()
   listed_here = F64(listed_count) * area / square_degrees * crowding(toward(west, south))
-  var rng = random.stream(seed, cell + 2), multiple = 1.0
+  var rng = random.stream(seed, cell + 2), multiple = 1.0, count = 0
   loop {
     multiple += -(1.0 - rng.float()).ln() / listed_here
     magnitude = magnitude_at(multiple)
     if not (magnitude <= limit) { return stars }
-    at = toward(west + cells.side * rng.float(), asin(low + (high - low) * rng.float()))
-    stars.push(Star { id: (cell + 1) * 100_000 + stars.size, at, magnitude })
+    (east, sine) = (west + cells.side * rng.float(), low + (high - low) * rng.float())
+    if band.low <= sine <= band.high {
+      stars.push(Star { id: (cell + 1) * 100_000 + count, at: toward(east, asin(sine)), magnitude })
+    }
+
+    count += 1
   }
 }
 
@@ -63,7 +72,7 @@ pub fn targets(seed: Int) -> List<Target> {
 }
 
 // The magnitude down to which there are `multiple` times as many stars as are listed.
-fn magnitude_at(multiple: F64) -> F64 { listed_limit + multiple.ln() / growth.ln() }
+fn magnitude_at(multiple: F64) -> F64 { listed_limit + multiple.ln() / log_growth }
 
 // How crowded the sky is here, from 0.7 to 2.7 in the middle of the Milky Way.
 fn crowding(at: Vector) -> F64 { 0.7 + 2.0 * (-(at.dot(galactic_pole) / 0.17).powi(2)).exp() }

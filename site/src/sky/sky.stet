@@ -2,8 +2,8 @@
 import unicode
 import ./bodies { Star, Target }
 import ./cells { Cell }
-import ./made_up
-import ./sphere { Vector }
+import ./made_up { Band }
+import ./sphere { Vector, cos }
 
 pub type Sky {
   // The stars that are written down, brightest first.
@@ -50,20 +50,23 @@ pub fn Sky.depth(self, limit: F64) -> F64 {
   if @seed is none and @listed.last() is some(star) { min(star.magnitude, limit) } else { limit }
 }
 
-pub fn Sky.stars_in(self, cell: Cell, limit: F64) -> List<Star> {
+// Stars that are outside `band` may be left out.
+pub fn Sky.stars_in(self, cell: Cell, limit: F64, band: Band = Band {}) -> List<Star> {
   var stars = List<Star>()
   if @by_cell.get(cell) is some(listed) { stars = listed.filter(star => star.magnitude <= limit) }
-  if @seed is some(seed) { stars.append(made_up.faint_stars(seed, cell, limit)) }
+  if @seed is some(seed) { stars.append(made_up.faint_stars(seed, cell, limit, band)) }
   stars
 }
 
 // The brightest stars in a circle, brightest first. It looks no deeper than it has to.
 pub fn Sky.brightest(self, center: Vector, radius: F64, limit: F64, most: Size) -> List<Star> {
   nearby = cells.near(center, radius)
+  closeness = cos(radius)
+  band = Band { low: center.z - radius.to_radians(), high: center.z + radius.to_radians() }
   var depth = min(limit, made_up.listed_limit)
   loop {
-    var found = nearby.flat_map(cell => @stars_in(cell, depth))
-    found.retain(star => star.at.is_within(radius, center))
+    var found = nearby.flat_map(cell => @stars_in(cell, depth, band))
+    found.retain(star => star.at.dot(center) >= closeness)
     if found.size >= most or not (depth < limit) {
       found.sort_by(star => star.magnitude)
       found.truncate(most)

@@ -9,6 +9,15 @@ test "the grid finds the same stars as a look at every one" {
   expect sky.brightest(center, radius, 6.0, 5000) == every_one
 }
 
+test "a small circle has the same faint stars as a look at the whole of its cells" {
+  center = toward(each(0.0, 123.4), each(-89.9, -40.0, 0.05, 61.0))
+  radius = each(0.15, 1.0)
+  in_cells = cells.near(center, radius).flat_map(cell => sky.stars_in(cell, 12.5))
+  every_one = in_cells.filter(star => star.at.degrees_to(center) <= radius)
+  expect not every_one.is_empty()
+  expect sky.brightest(center, radius, 12.5, 5000) == every_one.sorted_by(star => star.magnitude)
+}
+
 test "a made-up sky is about as crowded as the real one" {
   expect 150 < sky.listed_to(3.0).size < 250
 
