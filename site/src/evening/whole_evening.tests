@@ -4,9 +4,10 @@ import random
 import /site/src/eyepiece/chart { Leg }
 import /site/src/eyepiece/lens { Orientations }
 import /site/src/eyepiece/words { directions }
-import /site/src/hopping/conditions { Conditions, Scope }
+import /site/src/hopping/chain { Hop }
+import /site/src/hopping/conditions { Conditions, Finder, Instrument, Scope }
 import /site/src/hopping/hunt { Hunt }
-import /site/src/samples { behind_trees, midnight }
+import /site/src/samples { behind_trees, midnight, with_finder }
 import /site/src/sky/bodies { Star }
 import /site/src/sky/cells
 import /site/src/sky/earth { Minute }
@@ -47,12 +48,22 @@ type Evening {
   minute: Minute = midnight() - 200,
   horizon: Horizon = Horizon.level(10),
   scope: Scope = Scope {},
+  // If so, she turns it on and off as the evening goes by.
+  owns_a_finder: Bool = false,
   // These are the centers of the views that she has said she sees, on the way to this target.
-  recognized: List<Vector> = [],
+  recognized: List<(Vector, Instrument)> = [],
   // Each is the center and the radius of a view that was clouded, and the minute when she said so.
   reported: List<(Vector, F64, Minute)> = [],
   retreats: Int = 0,
   first_views: Int = 0,
+  changes: Int = 0,
+}
+
+// The field and the limit that she entered for a view's instrument.
+fn Evening.optics(self, hop: Hop) -> (F64, F64) {
+  if hop.instrument == :eyepiece { return (@scope.field, @scope.limit) }
+  expect @scope.has_finder
+  (@scope.finder.field, @scope.finder.limit)
 }
 
 // The lowest targets come first, so that stars often set on the way.
@@ -71,20 +82,21 @@ fn Evening.act(edit self, choice: Int, amount: Int) {
     @recognized.clear()
     @minute += 1
     now = @situation()
+    if @scope.has_finder { @expect_the_finder_to_cost_nothing(now) }
     target = @outing.next_hunt(invented, now)?.chain.target else return
     return @outing.begin(invented, now, target) catch _ { panic("it was offered") }
   }
 
-  sought = hunt.chain.hops[hunt.step].center()
+  sought = hunt.chain.hops[hunt.step]
   match choice {
     0..=3 => {
-      @recognized.push(sought)
+      @recognized.push((sought.center(), sought.instrument))
       if hunt.is_at_target() { @outing.finish() } else { @outing.advance() }
     }
     4 => @outing.step_back()
     5 => @outing.get_lost(invented, @situation())
     6 => {
-      @reported.push((sought, @scope.field / 2.0, @minute))
+      @reported.push((sought.center(), @optics(sought).0 / 2.0, @minute))
       @outing.meet_cloud(invented, @situation())
     }
     7 => @outing.skip(invented, @situation())
@@ -100,6 +112,12 @@ fn Evening.act(edit self, choice: Int, amount: Int) {
 fn Evening.change_things(edit self, choice: Int, amount: Int) {
   match choice {
     8 => @horizon.heights[amount % 8] = 5 * amount
+    9 if @owns_a_finder => @scope = Scope {
+      field: 1.0 + 0.1 * F64(amount % 4),
+      limit: 11.0 - 0.1 * F64(amount),
+      has_finder: amount % 3 != 0,
+      finder: Finder { field: 4.5 + 0.5 * F64(amount), limit: 8.5 - 0.2 * F64(amount % 7) },
+    }
     9 => @scope = Scope {
       field: 2.5 + 0.5 * F64(amount),
       limit: 10.0 - 0.1 * F64(amount),
@@ -109,8 +127,22 @@ fn Evening.change_things(edit self, choice: Int, amount: Int) {
   }
 }
 
-fn Evening.expect_in_sight(self, star: Star, center: Vector) {
-  expect star.magnitude <= @scope.limit and apart(star.at, center) <= @scope.field / 2.0 + 1e-6
+// The first candidates are about to set, which is when the change's minute could cost her one.
+fn Evening.expect_the_finder_to_cost_nothing(self, now: Situation) {
+  without = Situation {
+    ..now,
+    conditions: Conditions(behind_trees, @horizon, Scope { ..@scope, has_finder: false }, @minute),
+  }
+
+  for target in now.candidates[..min(now.candidates.size, 3)] {
+    (copy @outing).begin(invented, without, target) catch _ { continue }
+    (copy @outing).begin(invented, now, target) catch _ { panic("the finder cost her a target") }
+  }
+}
+
+fn Evening.expect_in_sight(self, star: Star, view: Hop) {
+  (field, limit) = @optics(view)
+  expect star.magnitude <= limit and apart(star.at, view.center()) <= field / 2.0 + 1e-6
   expect invented.stars_in(cells.containing(star.at), star.magnitude).has(star)
   expect clearance(star.at, @horizon, @minute) > -0.01
   expect @reported.all(
@@ -121,15 +153,21 @@ fn Evening.expect_in_sight(self, star: Star, center: Vector) {
 fn Evening.expect_the_rules(edit self, hunt: Hunt) {
   hops = hunt.chain.hops
   for i, hop in hops {
-    for star in hop.figure() { @expect_in_sight(star, hop.center()) }
+    for star in hop.figure() { @expect_in_sight(star, hop) }
     if i == 0 { continue }
     link = hop.link else panic("a hop has no shared star")
-    for view in [hops[i - 1], hop] { @expect_in_sight(link, view.center()) }
+    for view in [hops[i - 1], hop] { @expect_in_sight(link, view) }
+    if hop.instrument != hops[i - 1].instrument {
+      expect hop.instrument == :eyepiece and hop.center() == hops[i - 1].center()
+    }
   }
 
   expect clearance(hunt.chain.target.at, @horizon, @minute + hops.size - hunt.step) > -0.01
 
   said = directions(Leg(invented, hunt, Orientations {}), hunt.chain.conditions).spoken()
+  instrument = hops[hunt.step].instrument
+  expect said.contains("the {instrument.name}") == @scope.has_finder
+  if said.contains("center of the finder") { @changes += 1 }
   if said.contains("Aim the telescope") {
     magnitude = hops[0].figure()[0].magnitude
     expect magnitude <= @scope.naked_eye and said.contains("of magnitude {magnitude.to_fixed(1)}.")
@@ -137,13 +175,14 @@ fn Evening.expect_the_rules(edit self, hunt: Hunt) {
   }
 
   if said.contains("a view that you know") {
-    expect @recognized.has(hops[hunt.step].center())
+    expect @recognized.has((hops[hunt.step].center(), instrument))
     @retreats += 1
   }
 }
 
-fn play(seed: Int) -> Evening {
-  var evening = Evening {}, rng = random.new(seed)
+fn play(seed: Int, owns_a_finder: Bool) -> Evening {
+  var evening = Evening { owns_a_finder, scope: if owns_a_finder { with_finder } else { Scope {} } }
+  var rng = random.new(seed)
   for _ in 0..80 {
     evening.act(rng.below(13), rng.below(12))
     if copy evening.outing.hunt is some(hunt) { evening.expect_the_rules(hunt) }
@@ -154,12 +193,19 @@ fn play(seed: Int) -> Evening {
 
 test "these evenings back her up and start her afresh, and keep every rule" {
   set_time_limit(120s)
-  evenings = List.filled_by(6, seed => play(seed))
+  owns_a_finder = each(false, true)
+  evenings = List.filled_by(6, seed => play(seed, owns_a_finder))
+  expect (evenings.sum(evening => evening.changes) >= 10) == owns_a_finder
   expect evenings.sum(evening => evening.retreats) >= 10
   expect evenings.sum(evening => evening.first_views) >= 10
 }
 
 test "any evening keeps every rule" (seed: u32) {
   set_time_limit(120s)
-  _ = play(seed)
+  _ = play(seed, false)
+}
+
+test "so does any evening with a finder" (seed: u32) {
+  set_time_limit(120s)
+  _ = play(seed, true)
 }
