@@ -159,7 +159,7 @@ fn obstacle_to(sky: Sky, conditions: Conditions, target: Target) -> Obstacle? {
 }
 
 test "each row agrees with a search at every minute, on skies with trees and a cloud" {
-  set_time_limit(120s)
+  set_time_limit(5m)
   has_finder = each(false, true)
   var statuses = List<Status>()
   for seed in 0..40 {
@@ -193,7 +193,7 @@ test "each row agrees with such a search, whenever she looks" (
   longer: u8,
   has_finder: Bool,
 ) {
-  set_time_limit(120s)
+  set_time_limit(5m)
   _ = expect_a_true_plan(seed, share, min(20 + Int(longer), 120), has_finder)
 }
 

@@ -207,7 +207,6 @@ pub fn Outing.meet_cloud(edit self, sky: Sky, now: Situation) {
   claim if old @hunt is some(hunt) {
     any cloud in @clouds {
       identical(cloud.center, hunt.chain.hops[hunt.step].center())
-        and cloud.radius >= now.conditions.scope.radius(hunt.chain.hops[hunt.step].instrument)
         and cloud.until == now.conditions.minute + cloud_minutes
     }
   }

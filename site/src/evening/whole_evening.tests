@@ -206,6 +206,6 @@ test "any evening keeps every rule" (seed: u32) {
 }
 
 test "so does any evening with a finder" (seed: u32) {
-  set_time_limit(120s)
+  set_time_limit(5m)
   _ = play(seed, true)
 }

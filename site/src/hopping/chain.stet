@@ -141,6 +141,13 @@ spec fn is_in_reach_of(hop: Hop, star: Star, scope: Scope) -> Bool {
   }
 }
 
+proof fn what_is_shown_is_in_reach(hop: Hop, star: Star, seen: Conditions) {
+  require seen.scope.has(hop.instrument) and seen.shows_in(hop.instrument, hop.center(), star)
+  claim is_in_reach_of(hop, star, seen.scope)
+
+  prove is_in_reach_of(hop, star, seen.scope) by { cases hop.instrument }
+}
+
 // The brief's first rule, in its own terms. The change is a step like any other.
 pub proof fn each_hop_shares_a_visible_star(chain: Chain, i: Int) {
   require 0 < i < chain.hops.size
@@ -150,6 +157,11 @@ pub proof fn each_hop_shares_a_visible_star(chain: Chain, i: Int) {
     and is_in_reach_of(chain.hops[i], star, seen.scope)
     and is_in_reach_of(chain.hops[i - 1], star, seen.scope)
     and seen.is_clear(star.at)
+
+  if chain.hops[i].link is some(star) {
+    what_is_shown_is_in_reach(chain.hops[i], star, seen)
+    what_is_shown_is_in_reach(chain.hops[i - 1], star, seen)
+  }
 }
 
 // So is the rest of a view's pattern.
@@ -158,6 +170,12 @@ pub proof fn each_pattern_fits_its_instrument(chain: Chain, i: Int) {
 
   claim every star in chain.hops[i].companions {
     is_in_reach_of(chain.hops[i], star, chain.conditions.scope)
+  }
+
+  prove every star in chain.hops[i].companions {
+    is_in_reach_of(chain.hops[i], star, chain.conditions.scope)
+  } by {
+    what_is_shown_is_in_reach(chain.hops[i], star, chain.conditions)
   }
 }
 

@@ -40,7 +40,9 @@ pub fn Scope.limit_of(self, instrument: Instrument) -> Limit {
   if instrument == :finder { @finder.limit } else { @limit }
 }
 
-pub fn Scope.radius(self, instrument: Instrument) -> F64 { @field_of(instrument) / 2.0 }
+pub fn Scope.radius(self, instrument: Instrument) -> F64 {
+  if instrument == :finder { @finder.field / 2.0 } else { @field / 2.0 }
+}
 
 pub fn Scope.frames(self, instrument: Instrument, center: Vector, direction: Vector) -> Bool {
   direction.is_within(@radius(instrument), center)

@@ -137,7 +137,7 @@ pub fn Hunt.get_lost(edit self, sky: Sky, conditions: Conditions) -> Change fail
 
   doubtful = @chain.hops[if @is_at_target() { max(@step - 1, 0) } else { @step }]
   @avoided.push(Loss { at: doubtful.center(), instrument: doubtful.instrument })
-  @back_up(sky, conditions, @chain.hops[@step].center())
+  @back_up(sky, conditions, @redrawn_hops(sky, conditions), @chain.hops[@step].center())
 }
 
 pub spec fn Hunt.is_still_good(self, conditions: Conditions) -> Bool {
@@ -160,7 +160,7 @@ pub fn Hunt.adapt(edit self, sky: Sky, conditions: Conditions) -> Change fails O
   if obstacle_at(conditions, @chain.target) is some(obstacle) { fail obstacle }
   hops = @redrawn_hops(sky, conditions)
   if @step == 0 and @retreat is none and not hops[0].is_a_way_in(conditions) {
-    return @back_up(sky, conditions, @whereabouts())
+    return @back_up(sky, conditions, hops, @whereabouts())
   }
 
   // In the middle of a hop, she still needs the view that she's leaving.
@@ -173,29 +173,71 @@ pub fn Hunt.adapt(edit self, sky: Sky, conditions: Conditions) -> Change fails O
     return :unchanged
   }
 
-  if unbroken_from(hops[..@step + 1], conditions) > needed {
-    return @back_up(sky, conditions, @whereabouts())
+  trail = @trail(sky, conditions, hops[..@step + 1])
+  if unbroken_from(trail, conditions) > @left_behind.size + needed {
+    return @back_up(sky, conditions, hops, @whereabouts())
   }
 
-  trail = @trail(sky, conditions, @step + 1)
   route = plan(sky, conditions, @chain.target, trail, @avoided)
-  if route.dropped + route.kept < trail.size { return @follow(route, @whereabouts(), :backed_up) }
-  @follow(route, copy @retreat, :rerouted)
+  if route.dropped + route.kept < trail.size { return @go_back(route, trail, @whereabouts()) }
+  @reroute(route, trail)
 }
 
 // Goes back to the last view that she recognized and can still see, and on from there.
-fn Hunt.back_up(edit self, sky: Sky, conditions: Conditions, from: Vector) -> Change
+fn Hunt.back_up(edit self, sky: Sky, conditions: Conditions, hops: [Hop], from: Vector) -> Change
     fails Obstacle {
+  proved require @has_the_views_of(hops)
   claim identical(@avoided, old @avoided)
   claim if succeeds { @is_for(old @chain.target, conditions) } else { identical(self, old self) }
   claim if succeeds {
     result is :backed_up | :started_over and @comes_from(old self, result)
   }
 
-  trail = @trail(sky, conditions, @step)
-  last_seen = trail.find_last_where(hop => hop.is_visible(conditions)) else -1
-  route = plan(sky, conditions, @chain.target, trail[..last_seen + 1], @avoided)
+  known = @trail(sky, conditions, hops[..@step])
+  last_seen = known.find_last_where(hop => hop.is_visible(conditions)) else -1
+  trail = known[..last_seen + 1]
+  @go_back(plan(sky, conditions, @chain.target, trail, @avoided), trail, from)
+}
+
+// Takes a route that leaves from a view that she has passed, or from a fresh start.
+fn Hunt.go_back(edit self, route: Route, trail: [Hop], from: Vector) -> Change {
+  proved require @can_take(route, trail)
+  proved require route.kept == 0 or route.dropped + route.kept <= @left_behind.size + @step
+  claim identical(@chain, route.chain) and identical(@avoided, old @avoided)
+  claim result is :backed_up | :started_over and @comes_from(old self, result)
+
+  prove every i in 0..route.kept { @has_before(@step, route.chain.hops[i]) } by {
+    @has_passed(trail, route.dropped + i, @step)
+  }
+
   @follow(route, from, :backed_up)
+}
+
+// Takes a route that leaves from the view that she's looking for, or from a fresh start.
+fn Hunt.reroute(edit self, route: Route, trail: [Hop]) -> Change {
+  proved require @can_take(route, trail)
+  proved require route.kept == 0 or route.dropped + route.kept == @left_behind.size + @step + 1
+  proved require route.chain.hops[0].is_a_way_in(route.chain.conditions)
+    or route.kept > 1
+    or @retreat is not none
+  claim identical(@chain, route.chain) and identical(@avoided, old @avoided)
+  claim @comes_from(old self, result)
+
+  prove every i in 0..route.kept {
+    (i == route.kept - 1 and @retreat is none) or @knows(route.chain.hops[i])
+  } by {
+    if i < route.kept - 1 or @retreat is not none {
+      @has_passed(trail, route.dropped + i, @known_views())
+    }
+  }
+
+  @follow(route, copy @retreat, :rerouted)
+}
+
+spec fn Hunt.can_take(self, route: Route, trail: [Hop]) -> Bool {
+  @is_trail(trail)
+    and route.is_sound(route.chain.conditions, route.chain.target, trail, @avoided)
+    and route.chain.outlasts(route.chain.hops.size - max(route.kept - 1, 0))
 }
 
 fn Hunt.follow(edit self, route: Route, retreat: Vector?, change: Change) -> Change {
@@ -204,6 +246,7 @@ fn Hunt.follow(edit self, route: Route, retreat: Vector?, change: Change) -> Cha
   proved require route.chain.hops[0].is_a_way_in(route.chain.conditions)
     or route.kept > 1
     or (route.kept == 1 and retreat is not none)
+  proved require route.kept == 0 or route.dropped <= @left_behind.size + @step
 
   if route.kept == 0 {
     self = Hunt { chain: route.chain, avoided: @avoided }
@@ -215,14 +258,47 @@ fn Hunt.follow(edit self, route: Route, retreat: Vector?, change: Change) -> Cha
   change
 }
 
-// The views that she could go on from, before this step, as they now look.
-fn Hunt.trail(self, sky: Sky, conditions: Conditions, step: Size) -> List<Hop> {
-  (@left_behind + @chain.hops[..step]).map(hop => redrawn(hop, sky, conditions))
+// The views that she could go on from: those that were left behind, as they now look, and then
+// these first ones of the chain.
+fn Hunt.trail(self, sky: Sky, conditions: Conditions, hops: [Hop]) -> List<Hop> {
+  proved require hops.size <= @chain.hops.size
+    and every i in 0..hops.size { is_same_view(hops[i], @chain.hops[i]) }
+  claim @is_trail(result) and result.size == @left_behind.size + hops.size
+  claim every i in 0..hops.size { identical(result[@left_behind.size + i], hops[i]) }
+
+  @left_behind.map(hop => redrawn(hop, sky, conditions)) + hops
+}
+
+spec fn Hunt.is_trail(self, trail: [Hop]) -> Bool {
+  behind = @left_behind.size
+  trail.size <= behind + @chain.hops.size and every i in 0..trail.size {
+    is_same_view(trail[i], if i < behind { @left_behind[i] } else { @chain.hops[i - behind] })
+  }
+}
+
+proof fn Hunt.has_passed(self, trail: [Hop], i: Int, step: Int) {
+  require @is_trail(trail)
+    and 0 <= i < trail.size
+    and i < @left_behind.size + step
+    and step <= @chain.hops.size
+  claim @has_before(step, trail[i])
+
+  if i < @left_behind.size {
+    prove is_same_view(@left_behind[i], trail[i])
+  } else {
+    prove is_same_view(@chain.hops[i - @left_behind.size], trail[i])
+  }
 }
 
 // Those of the trail's first `count` views that are the finder's.
 fn Hunt.finder_views(self, count: Size) -> List<Hop> {
-  (@left_behind + @chain.hops)[..count].filter(hop => hop.instrument == :finder)
+  proved require count <= @left_behind.size + @step
+  claim every hop in result { @knows(hop) }
+
+  views = (@left_behind + @chain.hops)[..count]
+  prove every i in 0..count { @knows(views[i]) } by { @has_passed(views, i, @known_views()) }
+
+  views.filter(hop => hop.instrument == :finder)
 }
 
 fn Hunt.redrawn_hops(self, sky: Sky, conditions: Conditions) -> List<Hop> {

@@ -1,9 +1,11 @@
 // Builds a chain to a target, or says what's in the way.
 import /site/src/sky/bodies { Target }
+import /site/src/sky/earth { Minute, Place }
+import /site/src/sky/horizon { Horizon }
 import /site/src/sky/night { Night }
 import /site/src/sky/sky { Sky }
 import ./chain { Chain, Hop, unbroken_from }
-import ./conditions { Conditions }
+import ./conditions { Cloud, Conditions, Scope }
 import ./finder_search { find_finder_path }
 import ./pattern { compose }
 import ./search { Loss, Path, Request, Waypoint, find_path }
@@ -25,48 +27,32 @@ pub fn plan(
   trail: [Hop] = [],
   avoided: [Loss] = [],
 ) -> Route fails Obstacle {
-  claim if succeeds {
-    identical(result.chain.conditions, conditions)
-      and identical(result.chain.target, target)
-      and result.kept < result.chain.hops.size
-  }
-
-  // It either begins where she can aim by eye, or carries on from all that's unbroken of the trail,
-  // up to its end or to its last finder view that can be seen.
-  claim if succeeds {
-    if result.kept == 0 {
-      result.chain.hops[0].is_a_way_in(conditions)
-    } else {
-      end = result.dropped + result.kept
-      (end == trail.size or last_finder_view(trail, conditions) == end - 1)
-        and result.dropped == unbroken_from(trail[..end], conditions)
-        and every i in 0..result.kept { identical(result.chain.hops[i], trail[result.dropped + i]) }
-    }
-  }
-
-  claim if succeeds { keeps_away(result.chain, result.kept, avoided) }
+  claim if succeeds { result.is_sound(conditions, target, trail, avoided) }
 
   // She's never sent after a target that will have set by the time that she gets there.
   claim if succeeds {
     result.chain.outlasts(result.chain.hops.size - max(result.kept - 1, 0))
   }
 
+  // A fresh hunt begins whenever the eyepiece alone would do. With no finder, that's the only way.
+  spec is_fresh = trail.is_empty() and avoided.is_empty()
+  claim if is_fresh
+      and find_path(sky, conditions.without_finder(), Request { goal: target.at }) returns path {
+    succeeds
+      or obstacle_at(conditions, target) is not none
+      or not is_short_enough(path, conditions, target)
+  }
+
+  claim if is_fresh and succeeds and not conditions.scope.has_finder {
+    obstacle_at(conditions, target) is none
+      and find_path(sky, conditions.without_finder(), Request { goal: target.at }) returns path
+      and is_short_enough(path, conditions, target)
+  }
+
   if obstacle_at(conditions, target) is some(obstacle) { fail obstacle }
-  var routes = List<Route>()
-  for (end, can_start_afresh) in finder_tries(trail, conditions) {
-    resume = waypoint_of(trail[..end], conditions)
-    request = Request { goal: target.at, resume, can_start_afresh, avoided: copy avoided }
-    path = find_finder_path(sky, conditions, request) catch _ { continue }
-    route = route_along(path, sky, conditions, target, trail[..end], request)
-    if route.has_time() and route.ends_by_dawn() { return route }
-    routes.push(route)
-  }
-
-  request = Request { goal: target.at, resume: waypoint_of(trail, conditions), avoided }
-  for path in eyepiece_paths(sky, conditions, request) {
-    routes.push(route_along(path, sky, conditions, target, trail, request))
-  }
-
+  var routes = finder_routes(sky, conditions, target, trail, avoided)
+  if routes.last() is some(route) and route.is_timely() { return route }
+  routes.append(eyepiece_routes(sky, conditions, target, trail, avoided))
   if routes.is_empty() { fail Obstacle.no_chain }
   routes.retain(route => route.has_time())
   if routes.size > 1 and routes.first_where(route => route.ends_by_dawn()) is some(route) {
@@ -76,10 +62,84 @@ pub fn plan(
   routes.first() else fail Obstacle.sets_too_soon
 }
 
+// It either begins where she can aim by eye, or carries on from all that's unbroken of the trail,
+// up to its end or to its last finder view that can be seen.
+pub spec fn Route.is_sound(
+  self,
+  conditions: Conditions,
+  target: Target,
+  trail: [Hop],
+  avoided: [Loss],
+) -> Bool {
+  end = @dropped + @kept
+  identical(@chain.conditions, conditions)
+    and identical(@chain.target, target)
+    and @kept < @chain.hops.size
+    and keeps_away(@chain, @kept, avoided)
+    and if @kept == 0 {
+      @chain.hops[0].is_a_way_in(conditions)
+    } else {
+      end <= trail.size
+        and (end == trail.size or last_finder_view(trail, conditions) == end - 1)
+        and @dropped == unbroken_from(trail[..end], conditions)
+        and every i in 0..@kept { identical(@chain.hops[i], trail[@dropped + i]) }
+    }
+}
+
+spec fn is_short_enough(path: Path, conditions: Conditions, target: Target) -> Bool {
+  conditions.is_up_through(conditions.minute + path.waypoints.size + 1, target.at)
+}
+
+// The harm would be to lose a target by turning the finder on, whatever its settings are.
+pub proof fn a_finder_never_costs_her_a_target(
+  sky: Sky,
+  place: Place,
+  horizon: Horizon,
+  scope: Scope,
+  minute: Minute,
+  clouds: [Cloud],
+  target: Target,
+) {
+  spec off = Conditions(place, horizon, Scope { ..scope, has_finder: false }, minute, clouds)
+  spec on = Conditions(place, horizon, Scope { ..scope, has_finder: true }, minute, clouds)
+  claim if plan(sky, off, target) returns _ { not (plan(sky, on, target) fails) }
+}
+
+// What each of `finder_tries` finds, up to the first that's timely.
+fn finder_routes(
+  sky: Sky,
+  conditions: Conditions,
+  target: Target,
+  trail: [Hop],
+  avoided: [Loss],
+) -> List<Route> {
+  claim every route in result { route.is_sound(conditions, target, trail, avoided) }
+  claim conditions.scope.has_finder or result.is_empty()
+
+  var routes = List<Route>()
+  if not conditions.scope.has_finder { return routes }
+  for (end, can_start_afresh) in finder_tries(trail, conditions) {
+    invariant every route in routes { route.is_sound(conditions, target, trail, avoided) }
+
+    resume = waypoint_of(trail[..end], conditions)
+    request = Request { goal: target.at, resume, can_start_afresh, avoided: copy avoided }
+    path = find_finder_path(sky, conditions, request) catch _ { continue }
+    routes.push(route_along(path, sky, conditions, target, trail, end, request))
+    if routes[routes.size - 1].is_timely() { break }
+  }
+
+  routes
+}
+
 // How much of the trail each try carries on from, and whether it may start afresh instead. If she
 // has a finder view to go back to, that comes before any fresh start.
 fn finder_tries(trail: [Hop], conditions: Conditions) -> List<(Size, Bool)> {
-  if not conditions.scope.has_finder { return [] }
+  claim every attempt in result {
+    attempt.0 == 0
+      or attempt.0 == trail.size
+      or (attempt.0 < trail.size and last_finder_view(trail, conditions) == attempt.0 - 1)
+  }
+
   last = last_finder_view(trail, conditions) else return [(trail.size, true)]
   if last + 1 == trail.size { return [(trail.size, false), (0, true)] }
   [(trail.size, false), (last + 1, false), (0, true)]
@@ -96,28 +156,62 @@ fn waypoint_of(trail: [Hop], conditions: Conditions) -> Waypoint? {
   Waypoint { star: try last.key_star(), link: none, instrument: last.instrument }
 }
 
-// The path that she'd have with no finder, so that having one never costs her a target. If it can
+// The route that she'd have with no finder, so that having one never costs her a target. If it can
 // begin in the finder, that comes first.
-fn eyepiece_paths(sky: Sky, conditions: Conditions, request: Request) -> List<Path> {
+fn eyepiece_routes(
+  sky: Sky,
+  conditions: Conditions,
+  target: Target,
+  trail: [Hop],
+  avoided: [Loss],
+) -> List<Route> {
+  claim every route in result { route.is_sound(conditions, target, trail, avoided) }
+  claim if trail.is_empty() and avoided.is_empty() {
+    if find_path(sky, conditions.without_finder(), Request { goal: target.at }) returns path {
+      result.size > 0
+        and result[result.size - 1].kept == 0
+        and result[result.size - 1].chain.hops.size == path.waypoints.size + 1
+        and (result.size == 1 or conditions.scope.has_finder)
+    } else {
+      result.is_empty()
+    }
+  }
+
+  request = Request { goal: target.at, resume: waypoint_of(trail, conditions), avoided }
   path = find_path(sky, conditions.without_finder(), request) catch _ { return [] }
+  route = route_along(path, sky, conditions, target, trail, trail.size, request)
   first = path.waypoints[0].star
   can_use_finder = conditions.scope.has_finder
-    and not request.is_resumed_by(path)
+    and route.kept == 0
     and conditions.shows(:finder, first)
     and not request.avoids(:finder, first.at, conditions)
-  if can_use_finder { [path.begun_in_the_finder(), path] } else { [path] }
+  if not can_use_finder { return [route] }
+  [
+    route_along(path.begun_in_the_finder(), sky, conditions, target, trail, trail.size, request),
+    route,
+  ]
 }
 
+// A path that's resumed carries on from the first `end` views of the trail.
 fn route_along(
   path: Path,
   sky: Sky,
   conditions: Conditions,
   target: Target,
   trail: [Hop],
+  end: Size,
   request: Request,
 ) -> Route {
-  dropped = unbroken_from(trail, conditions)
-  usable = trail[dropped..]
+  proved require end <= trail.size
+    and identical(request.resume, waypoint_of(trail[..end], conditions))
+  proved require end == 0 or end == trail.size or last_finder_view(trail, conditions) == end - 1
+  claim result.is_sound(conditions, target, trail, request.avoided)
+  claim if end == 0 {
+    result.kept == 0 and result.chain.hops.size == path.waypoints.size + 1
+  }
+
+  dropped = unbroken_from(trail[..end], conditions)
+  usable = trail[dropped..end]
   is_resumed = request.is_resumed_by(path)
   var hops = compose_all(sky, conditions, path)
   if is_resumed { hops = usable + hops[1..] }
@@ -135,33 +229,49 @@ fn Route.step(self) -> Size { max(@kept - 1, 0) }
 
 fn Route.has_time(self) -> Bool { @chain.has_time_from(@step()) }
 
+fn Route.is_timely(self) -> Bool { @has_time() and @ends_by_dawn() }
+
 fn Route.ends_by_dawn(self) -> Bool {
   seen = @chain.conditions
   seen.minute + @chain.hops.size - @step() <= Night(seen.place, seen.minute).span.to
 }
 
-// Whether the views from `first` on are all centered over a quarter of their own field from these
-// places. So is the view that the last hop leaves from, even if it's an earlier one. The target's
-// own may not be, and nor may a finder's view where she was only lost in the eyepiece.
+// Whether the views from `first` on are all away from these places. So is the view that the last
+// hop leaves from, even if it's an earlier one. The target's own may not be.
 pub spec fn keeps_away(chain: Chain, first: Int, losses: [Loss]) -> Bool {
   every i in 0..chain.hops.size - 1 {
     if i >= first or i == chain.hops.size - 2 {
-      every loss in losses {
-        (chain.hops[i].instrument == :finder and loss.instrument == :eyepiece)
-          or not chain.hops[i].center()
-            .is_within(chain.conditions.scope.radius(chain.hops[i].instrument) / 2.0, loss.at)
-      }
+      is_away(chain.hops[i], losses, chain.conditions.scope)
     }
   }
+}
+
+// Whether a view is centered over a quarter of its own field from each place. The finder's needn't
+// be, where she was only lost in the eyepiece.
+spec fn is_away(view: Hop, losses: [Loss], scope: Scope) -> Bool {
+  every loss in losses {
+    (view.instrument == :finder and loss.instrument == :eyepiece)
+      or not view.center().is_within(scope.radius(view.instrument) / 2.0, loss.at)
+  }
+}
+
+fn is_barred(view: Hop, request: Request, conditions: Conditions) -> Bool {
+  claim result == not is_away(view, request.avoided, conditions.scope)
+
+  request.avoids(view.instrument, view.center(), conditions)
 }
 
 fn strays(chain: Chain, first: Size, request: Request) -> Bool {
   claim result == not keeps_away(chain, first, request.avoided)
 
   for i in 0..chain.hops.size - 1 {
+    invariant every j in 0..i {
+      j < min(first, chain.hops.size - 2)
+        or is_away(chain.hops[j], request.avoided, chain.conditions.scope)
+    }
+
     if i < min(first, chain.hops.size - 2) { continue }
-    hop = chain.hops[i]
-    if request.avoids(hop.instrument, hop.center(), chain.conditions) { return true }
+    if is_barred(chain.hops[i], request, chain.conditions) { return true }
   }
 
   false
