@@ -206,9 +206,7 @@ fn Hunt.go_back(edit self, route: Route, trail: [Hop], from: Vector) -> Change {
   claim identical(@chain, route.chain) and identical(@avoided, old @avoided)
   claim result is :backed_up | :started_over and @comes_from(old self, result)
 
-  prove every i in 0..route.kept { @has_before(@step, route.chain.hops[i]) } by {
-    @has_passed(trail, route.dropped + i, @step)
-  }
+  prove every i in 0..route.kept { @has_before(@step, route.chain.hops[i]) }
 
   @follow(route, from, :backed_up)
 }
@@ -282,12 +280,6 @@ proof fn Hunt.has_passed(self, trail: [Hop], i: Int, step: Int) {
     and i < @left_behind.size + step
     and step <= @chain.hops.size
   claim @has_before(step, trail[i])
-
-  if i < @left_behind.size {
-    prove is_same_view(@left_behind[i], trail[i])
-  } else {
-    prove is_same_view(@chain.hops[i - @left_behind.size], trail[i])
-  }
 }
 
 // Those of the trail's first `count` views that are the finder's.
@@ -295,10 +287,7 @@ fn Hunt.finder_views(self, count: Size) -> List<Hop> {
   proved require count <= @left_behind.size + @step
   claim every hop in result { @knows(hop) }
 
-  views = (@left_behind + @chain.hops)[..count]
-  prove every i in 0..count { @knows(views[i]) } by { @has_passed(views, i, @known_views()) }
-
-  views.filter(hop => hop.instrument == :finder)
+  (@left_behind + @chain.hops)[..count].filter(hop => hop.instrument == :finder)
 }
 
 fn Hunt.redrawn_hops(self, sky: Sky, conditions: Conditions) -> List<Hop> {

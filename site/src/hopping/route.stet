@@ -62,8 +62,8 @@ pub fn plan(
   routes.first() else fail Obstacle.sets_too_soon
 }
 
-// It either begins where she can aim by eye, or carries on from all that's unbroken of the trail,
-// up to its end or to its last finder view that can be seen.
+// A route either begins where she can aim by eye, or carries on from all that's unbroken of the
+// trail, up to its end or to its last finder view that can be seen.
 pub spec fn Route.is_sound(
   self,
   conditions: Conditions,
@@ -119,8 +119,6 @@ fn finder_routes(
   var routes = List<Route>()
   if not conditions.scope.has_finder { return routes }
   for (end, can_start_afresh) in finder_tries(trail, conditions) {
-    invariant every route in routes { route.is_sound(conditions, target, trail, avoided) }
-
     resume = waypoint_of(trail[..end], conditions)
     request = Request { goal: target.at, resume, can_start_afresh, avoided: copy avoided }
     path = find_finder_path(sky, conditions, request) catch _ { continue }
@@ -265,11 +263,6 @@ fn strays(chain: Chain, first: Size, request: Request) -> Bool {
   claim result == not keeps_away(chain, first, request.avoided)
 
   for i in 0..chain.hops.size - 1 {
-    invariant every j in 0..i {
-      j < min(first, chain.hops.size - 2)
-        or is_away(chain.hops[j], request.avoided, chain.conditions.scope)
-    }
-
     if i < min(first, chain.hops.size - 2) { continue }
     if is_barred(chain.hops[i], request, chain.conditions) { return true }
   }
