@@ -4,10 +4,10 @@ import time
 import ./hopping/chain { Chain }
 import ./hopping/conditions { Cloud, Conditions, Finder, Limit, NakedEye, Scope }
 import ./sky/bodies { Star, Target }
-import ./sky/earth { Minute, Place }
+import ./sky/earth { Frame, Minute, Place }
 import ./sky/horizon { Horizon }
 import ./sky/sky { Sky }
-import ./sky/sphere { toward }
+import ./sky/sphere { Vector, toward }
 
 pub const greenwich = Place { latitude: 51.4769, longitude: 0.0 }
 pub const equator = Place { latitude: 0.0, longitude: 0.0 }
@@ -46,6 +46,10 @@ pub const with_finder = Scope {
   limit: 11.0,
   has_finder: true,
   finder: Finder { field: 6.0, limit: 8.0 },
+}
+
+pub fn is_up_in(conditions: Conditions, minutes: Int, direction: Vector) -> Bool {
+  conditions.horizon.is_below(direction, Frame(conditions.place, conditions.minute + minutes))
 }
 
 pub fn star_at(east: F64, north: F64, magnitude: F64, name: Str = "") -> Star {

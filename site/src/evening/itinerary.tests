@@ -1,7 +1,7 @@
 import /site/src/hopping/route { Obstacle }
 import /site/src/samples {
-  at, behind_trees, equator, finder_sky, goal, midnight, sinker, small_sky, smudge, with_finder,
-  star_at, target_at, two_ways,
+  at, behind_trees, equator, finder_sky, goal, is_up_in, midnight, sinker, small_sky, smudge,
+  with_finder, star_at, target_at, two_ways,
 }
 import /site/src/sky/bodies { Star }
 import /site/src/sky/sphere { toward }
@@ -127,7 +127,7 @@ fn expect_a_true_plan(seed: Int, share: Int, stay: Stay, has_finder: Bool) -> Li
       if entry.status is :planned(at, minutes) and at == minute {
         var end = at
         while end < min(at + max(Int(stay), views), night.span.to)
-            and conditions.is_up_in(end - at, target.at) {
+            and is_up_in(conditions, end - at, target.at) {
           end += 1
         }
 

@@ -97,10 +97,6 @@ pub fn Conditions.without_finder(self) -> Conditions {
 
 pub fn Conditions.is_up(self, direction: Vector) -> Bool { @horizon.is_below(direction, @frame) }
 
-pub fn Conditions.is_up_in(self, minutes: Int, direction: Vector) -> Bool {
-  @horizon.is_below(direction, Frame(@place, @minute + minutes))
-}
-
 // Whether it's up now, and at each of the next `minutes`. A tree may hide it for just a few.
 pub fn Conditions.stays_up(self, minutes: Int, direction: Vector) -> Bool {
   claim result == @is_up_through(@minute + minutes, direction)

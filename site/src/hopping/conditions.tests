@@ -1,4 +1,4 @@
-import /site/src/samples { at, clear_night, cloud_at, equator, greenwich, midnight }
+import /site/src/samples { at, clear_night, cloud_at, equator, greenwich, is_up_in, midnight }
 import /site/src/sky/sphere { toward }
 
 // The claims share these formulas with the code, so only a test would notice a slip in one.
@@ -21,6 +21,6 @@ test "a target that passes behind a tree doesn't stay up, though it's up at both
   tree = Horizon { heights: [10, 10, 10, 10, 52, 10, 10, 10] }
   conditions = Conditions(equator, tree, Scope {}, midnight() - 20)
   star = toward(0.0, -40.0)
-  expect conditions.is_up(star) and conditions.is_up_in(40, star)
+  expect conditions.is_up(star) and is_up_in(conditions, 40, star)
   expect conditions.stays_up(10, star) and not conditions.stays_up(40, star)
 }
