@@ -18,6 +18,7 @@ pub view ChainMap(sky: Sky, chain: Chain, step: Int, lens: Lens) {
   <svg
     class="chain-map"
     viewBox="{middle.x - half} {middle.y - half} {2 * half} {2 * half}"
+    preserveAspectRatio="xMinYMid"
     role="img"
     aria-label="The whole chain"
   >
