@@ -158,3 +158,22 @@ test "in the made-up sky, a finder reaches what a common eyepiece can't, and sho
   expect narrow.min() == 14 and narrow.max() == 38
   expect lengths(Scope { field: 0.5, limit: 12.0, has_finder: true }).all(size => 0 < size <= 12)
 }
+
+test "a path that only the eyepiece's search has the patience for still begins in the finder" {
+  set_time_limit(120s)
+  conditions = january_at("20:00", Scope {
+    field: 0.3,
+    limit: 13.0,
+    has_finder: true,
+    finder: Finder { limit: 3.0 },
+  })
+
+  target = invented.target_named("Thistle Swarm") else panic("it's in this sky")
+  expect find_finder_path(invented, conditions, Request { goal: target.at }) fails DeadEnd.gave_up(
+    _
+  )
+
+  alone = plan(invented, conditions.without_finder(), target).chain.hops
+  hops = plan(invented, conditions, target).chain.hops
+  expect hops[0].instrument == :finder and hops[1].aim == alone[0].aim and hops[2..] == alone[1..]
+}

@@ -155,7 +155,7 @@ fn waypoint_of(trail: [Hop], conditions: Conditions) -> Waypoint? {
 }
 
 // The route that she'd have with no finder, so that having one never costs her a target. If it can
-// begin in the finder, that comes first.
+// begin in the finder, that comes first, and is enough if it's timely.
 fn eyepiece_routes(
   sky: Sky,
   conditions: Conditions,
@@ -166,10 +166,11 @@ fn eyepiece_routes(
   claim every route in result { route.is_sound(conditions, target, trail, avoided) }
   claim if trail.is_empty() and avoided.is_empty() {
     if find_path(sky, conditions.without_finder(), Request { goal: target.at }) returns path {
-      result.size > 0
-        and result[result.size - 1].kept == 0
-        and result[result.size - 1].chain.hops.size == path.waypoints.size + 1
+      result.last() is some(last)
+        and last.kept == 0
         and (result.size == 1 or conditions.scope.has_finder)
+        and (last.chain.hops.size == path.waypoints.size + 1
+          or (conditions.scope.has_finder and last.chain.outlasts(last.chain.hops.size)))
     } else {
       result.is_empty()
     }
@@ -177,17 +178,19 @@ fn eyepiece_routes(
 
   request = Request { goal: target.at, resume: waypoint_of(trail, conditions), avoided }
   path = find_path(sky, conditions.without_finder(), request) catch _ { return [] }
-  route = route_along(path, sky, conditions, target, trail, trail.size, request)
   first = path.waypoints[0].star
-  can_use_finder = conditions.scope.has_finder
-    and route.kept == 0
-    and conditions.shows(:finder, first)
-    and not request.avoids(:finder, first.at, conditions)
-  if not can_use_finder { return [route] }
-  [
-    route_along(path.begun_in_the_finder(), sky, conditions, target, trail, trail.size, request),
-    route,
-  ]
+  var routes = List<Route>()
+  if conditions.scope.has_finder
+      and not request.is_resumed_by(path)
+      and conditions.shows(:finder, first)
+      and not request.avoids(:finder, first.at, conditions) {
+    longer = path.begun_in_the_finder()
+    routes.push(route_along(longer, sky, conditions, target, trail, trail.size, request))
+    if routes[0].is_timely() { return routes }
+  }
+
+  routes.push(route_along(path, sky, conditions, target, trail, trail.size, request))
+  routes
 }
 
 // A path that's resumed carries on from the first `end` views of the trail.
