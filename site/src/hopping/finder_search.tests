@@ -159,6 +159,17 @@ test "in the made-up sky, a finder reaches what a common eyepiece can't, and sho
   expect lengths(Scope { field: 0.5, limit: 12.0, has_finder: true }).all(size => 0 < size <= 12)
 }
 
+test "the finder does the traveling, so every change is within its reach of the target" {
+  set_time_limit(120s)
+  (field, limit) = each((2.5, 9.5), (1.0, 11.0), (0.5, 12.0))
+  conditions = january_at("20:00", Scope { field, limit, has_finder: true })
+  for target in invented.targets.filter(target => conditions.stays_up(30, target.at)) {
+    hops = plan(invented, conditions, target).chain.hops
+    change = hops.last_where(hop => hop.instrument == :finder) else panic("it begins in the finder")
+    expect change.center().degrees_to(target.at) < 2.55
+  }
+}
+
 test "a path that only the eyepiece's search has the patience for still begins in the finder" {
   set_time_limit(120s)
   conditions = january_at("20:00", Scope {
