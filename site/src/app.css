@@ -17,6 +17,7 @@ h1 span { color: var(--soft) }
 .status-bar { display: flex; align-items: center; justify-content: end; gap: .15rem }
 
 .clock { margin-right: .5rem; display: flex; align-items: center; justify-content: end; gap: .5rem; white-space: nowrap; color: var(--bright); font-variant-numeric: tabular-nums }
+.clock p { white-space: nowrap }
 .clock small { font-size: .72rem; letter-spacing: .09em; text-transform: uppercase; color: var(--soft) }
 
 @media (max-width: 60rem) {
@@ -25,4 +26,14 @@ h1 span { color: var(--soft) }
   .clock { flex-wrap: wrap-reverse; row-gap: 0 }
   h1 span { display: none }
   .top :global([role=tablist]) { grid-area: 2 / 1 / 3 / -1; justify-content: space-between }
+}
+
+/* A rehearsal's time needs all the room that the title and the buttons can spare. */
+@media (max-width: 36rem) {
+  .top { grid-template-columns: minmax(0, auto) 1fr; column-gap: .4rem }
+  h1 { overflow-x: clip }
+  h1 :global(svg) { margin-right: .3rem }
+  .status-bar { gap: 0; margin-right: -.4rem }
+  .clock { margin-right: .2rem }
+  .clock small { letter-spacing: .03em }
 }

@@ -1,5 +1,5 @@
 import test_tabs { css, open_tab, wait }
-import ./reading { text_of }
+import ./reading { expect_the_time_on_one_line, open_at_night, text_of }
 
 type QuietVoice {}
 
@@ -66,6 +66,17 @@ test "every screen fits a phone, and the guide's buttons stay put" with test_tab
   for shown in Screen.all {
     tab.click(shown.label)
     expect not tab.overflows_horizontally(css("html"))
+  }
+}
+
+test "on a phone, a rehearsal's time is on one line, by day and by night" with test_tabs {
+  set_time_limit(120s)
+  tab = if each(true, false) { open_tab("/") } else { open_at_night() }
+  tab.resize(360, 640)
+  for after_dusk in ["1", "235", "345"] {
+    tab.type("Rehearse at", after_dusk)
+    expect text_of(tab, "[role=timer]").starts_with("Rehearsal")
+    expect_the_time_on_one_line(tab)
   }
 }
 

@@ -52,3 +52,10 @@ pub fn finish_hunt(tab: BrowserTab) {
   while not tab.is_visible("Found it") { tab.click("I see it") }
   tab.click("Found it")
 }
+
+// A line is 20 pixels high. The time mustn't gain its room from the title, or by leaving the window.
+pub fn expect_the_time_on_one_line(tab: BrowserTab) {
+  time = tab.bounding_box(css("[role=timer]"))
+  expect time.height < 25.0 and not time.overlaps(tab.bounding_box(css("h1")))
+  expect not tab.overflows_horizontally(css("h1")) and not tab.overflows_horizontally(css("html"))
+}
