@@ -157,6 +157,10 @@ pub fn Outing.step_back(edit self) {
   @news = ""
 }
 
+pub fn Outing.go_on_from(edit self, position: Size) {
+  if edit @hunt is some(hunt) and hunt.go_on_from(position) { @news = "" }
+}
+
 pub fn Outing.finish(edit self) {
   claim @hunt is none and identical(@clouds, old @clouds)
 

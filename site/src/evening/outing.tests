@@ -48,6 +48,16 @@ test "being lost again and again ends with another target" {
   expect outing.news == "There's no other way to Smudge just now. On to Wisp."
 }
 
+test "going on from a view clears the news, unless she already had that view" {
+  var outing = under_way(1)
+  outing.add_cloud(two_ways(), after(0), toward(3.2, -0.3), 0.3)
+  before = copy outing
+  outing.go_on_from(0)
+  expect outing == before and outing.news.starts_with("Cloud noted.")
+  outing.go_on_from(3)
+  expect outing.hunt?.step == 4 and outing.news == "" and outing.finished is none
+}
+
 test "a second cloud nearby is taken to be three times as wide" {
   var outing = under_way(2)
   outing.add_cloud(two_ways(), after(0), toward(3.2, -2.0), 0.5)

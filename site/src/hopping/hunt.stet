@@ -114,6 +114,24 @@ pub fn Hunt.step_back(edit self) {
   @step -= 1
 }
 
+// The position of the view that she's leaving. She has none at the start, or while backing up.
+pub fn Hunt.view_in_hand(self) -> Size? {
+  if @step > 0 and @retreat is none { @step - 1 } else { none }
+}
+
+// No step leaves from the target's own view, and she can't go back further than there's time for.
+pub fn Hunt.can_go_on_from(self, position: Size) -> Bool {
+  position < @chain.hops.size - 1 and @chain.has_time_from(position + 1)
+}
+
+// She has this view of the chain now, whether it was ahead of her or behind. Returns whether that
+// changed anything.
+pub fn Hunt.go_on_from(edit self, position: Size) -> Bool {
+  if position == @view_in_hand() or not @can_go_on_from(position) { return false }
+  (@step, @retreat) = (position + 1, none)
+  true
+}
+
 // Roughly where the telescope is pointing.
 fn Hunt.whereabouts(self) -> Vector { @retreat else @chain.hops[@step].center() }
 

@@ -131,6 +131,34 @@ test "a step can't be taken back when there's no time to take it again" {
   expect hunt.step == 2
 }
 
+test "from any step, she goes on from any view as if she had seen each one up to it" {
+  (step, position) = (each(0..4), each(0..3))
+  var hunt = hunt_at(step)
+  expect hunt.go_on_from(position) == (step != position + 1)
+  expect (hunt.chain, hunt.step, hunt.retreat) == (hunt_at(0).chain, position + 1, none)
+}
+
+test "going on from a view ends her backing up, even if she still looks for the same one" {
+  position = each(0..4)
+  var hunt = hunt_at(2)
+  _ = hunt.get_lost(two_ways(), clear_night())
+  expect hunt.go_on_from(position) and hunt.step == position + 1 and hunt.retreat is none
+  expect hunt.avoided.size == 1
+}
+
+test "no step leaves from the target's own view" {
+  var hunt = hunt_at(1)
+  expect not hunt.go_on_from(each(3, 4)) and hunt == hunt_at(1)
+}
+
+test "she can't go on from a view that's further back than there's time for" {
+  var (sky, hunt) = westward_at(3)
+  _ = hunt.adapt(sky, clear_night(315))
+  expect not hunt.go_on_from(0) and hunt.step == 3
+  expect hunt.go_on_from(1) and hunt.step == 2
+  expect hunt.adapt(sky, clear_night(315)) == :unchanged
+}
+
 test "a brighter limit takes faint stars out of a pattern, and keeps the chain" {
   var hunt = hunt_at(1)
   expect hunt.chain.hops[0].companions.size == 2
