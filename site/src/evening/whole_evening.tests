@@ -57,6 +57,7 @@ type Evening {
   retreats: Int = 0,
   first_views: Int = 0,
   changes: Int = 0,
+  jumps: Int = 0,
 }
 
 // The field and the limit that she entered for a view's instrument.
@@ -100,6 +101,7 @@ fn Evening.act(edit self, choice: Int, amount: Int) {
       @outing.meet_cloud(invented, @situation())
     }
     7 => @outing.skip(invented, @situation())
+    13 | 14 => @press(hunt, amount % hunt.chain.hops.size)
     else => {
       @change_things(choice, amount)
       @outing.keep_up(invented, @situation())
@@ -107,6 +109,17 @@ fn Evening.act(edit self, choice: Int, amount: Int) {
   }
 
   if @outing.hunt?.chain.target != hunt.chain.target { @recognized.clear() }
+}
+
+// A press does nothing on the target's own view, or where there's no time to go on from.
+fn Evening.press(edit self, before: Hunt, position: Size) {
+  @outing.go_on_from(position)
+  after = @outing.hunt else panic("a press ended the hunt")
+  if after == before { return }
+  expect after.chain == before.chain and after.step == position + 1 and after.retreat is none
+  pressed = before.chain.hops[position]
+  @recognized.push((pressed.center(), pressed.instrument))
+  if position > before.step { @jumps += 1 }
 }
 
 fn Evening.change_things(edit self, choice: Int, amount: Int) {
@@ -180,11 +193,11 @@ fn Evening.expect_the_rules(edit self, hunt: Hunt) {
   }
 }
 
-fn play(seed: Int, owns_a_finder: Bool) -> Evening {
+fn play(seed: Int, owns_a_finder: Bool, presses: Bool = false) -> Evening {
   var evening = Evening { owns_a_finder, scope: if owns_a_finder { with_finder } else { Scope {} } }
   var rng = random.new(seed)
   for _ in 0..80 {
-    evening.act(rng.below(13), rng.below(12))
+    evening.act(rng.below(if presses { 15 } else { 13 }), rng.below(12))
     if copy evening.outing.hunt is some(hunt) { evening.expect_the_rules(hunt) }
   }
 
@@ -198,6 +211,14 @@ test "these evenings back her up and start her afresh, and keep every rule" {
   expect (evenings.sum(evening => evening.changes) >= 10) == owns_a_finder
   expect evenings.sum(evening => evening.retreats) >= 10
   expect evenings.sum(evening => evening.first_views) >= 10
+}
+
+test "so do these, in which she jumps over views by pressing later ones" {
+  set_time_limit(5m)
+  owns_a_finder = each(false, true)
+  evenings = List.filled_by(12, seed => play(seed, owns_a_finder, presses: true))
+  expect evenings.sum(evening => evening.jumps) >= 20
+  expect evenings.sum(evening => evening.retreats) >= 20
 }
 
 test "any evening keeps every rule" (seed: u32) {

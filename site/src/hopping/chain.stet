@@ -20,6 +20,11 @@ pub fn Hop.center(self) -> Vector {
   }
 }
 
+// What stays the same about a view, however its pattern changes.
+pub data Sighting { center: Vector, instrument: Instrument }
+
+pub fn Hop.sighting(self) -> Sighting { Sighting { center: @center(), instrument: @instrument } }
+
 pub fn Hop.key_star(self) -> Star? {
   match @aim {
     :star(star) => star

@@ -5,7 +5,7 @@ import /site/src/samples {
 import /site/src/sky/sky { Sky }
 import /site/src/sky/sphere { toward }
 import ./conditions { Cloud, Conditions, Finder, Scope }
-import ./hunt { Hunt }
+import ./hunt { Change, Hunt }
 import ./route { Obstacle }
 
 fn at_eight(clouds: [Cloud] = []) -> Conditions { january_at("20:00", with_finder, clouds) }
@@ -38,6 +38,21 @@ test "she stays in the eyepiece while it leads anywhere, and then backs up acros
   hunt.advance()
   expect hunt.get_lost(finder_sky(), at_eight()) == :backed_up
   expect sought(hunt) == "[Gate]" and hunt.retreat == toward(54.85, 0.2) and changes_at_side(hunt)
+}
+
+test "across the change, she's only backed up to a finder view that she recognized" {
+  (seen, change, view) = each(
+    (0, Change.started_over, "[Lead]"),
+    (1, Change.backed_up, "[Lead]"),
+    (2, Change.backed_up, "[Gate]"),
+  )
+
+  var hunt = hunt_at(seen)
+  _ = hunt.go_on_from(2)
+  expect hunt.get_lost(finder_sky(), at_eight()) == :backed_up and sought(hunt) == "Gate"
+  hunt.advance()
+  expect hunt.get_lost(finder_sky(), at_eight()) == change
+  expect sought(hunt) == view and changes_at_side(hunt)
 }
 
 // Once she's under way, a bright star comes out beside the target.

@@ -2,7 +2,7 @@
 import /site/src/sky/bodies { Target }
 import /site/src/sky/sky { Sky }
 import /site/src/sky/sphere { Vector }
-import ./chain { Chain, Hop, is_chain, unbroken_from }
+import ./chain { Chain, Hop, Sighting, is_chain, unbroken_from }
 import ./conditions { Conditions, Instrument }
 import ./pattern { compose }
 import ./route { Obstacle, Route, keeps_away, obstacle_at, plan }
@@ -13,12 +13,14 @@ pub type Change = unchanged | rerouted | backed_up | started_over
 
 pub type Hunt {
   pub readonly chain: Chain,
-  // This is the view that she's looking for. She has recognized those before it.
+  // This is the view that she's looking for. She has passed those before it.
   pub readonly step: Size = 0,
   // While she's backing up to that view, this is where she's coming from.
   pub readonly retreat: Vector? = none,
   // These are the places where she has been lost.
   pub readonly avoided: List<Loss> = [],
+  // These are the views that she has said she sees. One that she only jumped over isn't among them.
+  pub readonly recognized: List<Sighting> = [],
   // These finder views led to the chain, which has since dropped them. She may yet back up to one.
   left_behind: List<Hop> = [],
 }
@@ -48,7 +50,7 @@ spec fn is_same_view(one: Hop, other: Hop) -> Bool {
   identical(one.aim, other.aim) and one.instrument == other.instrument
 }
 
-// Whether she has recognized this view. She has, if she's backing up to it.
+// Whether she has come as far as this view. She has, if she's backing up to it.
 spec fn Hunt.knows(self, view: Hop) -> Bool { @has_before(@known_views(), view) }
 
 spec fn Hunt.has_before(self, step: Int, view: Hop) -> Bool {
@@ -80,6 +82,8 @@ pub spec fn Hunt.comes_from(self, before: Hunt, change: Change) -> Bool {
     }
 }
 
+fn Hunt.recognizes(self, view: Hop) -> Bool { @recognized.has(view.sighting()) }
+
 pub fn Hunt.is_at_target(self) -> Bool { @step == @chain.hops.size - 1 }
 
 // What she looks through for the view that she's looking for.
@@ -89,28 +93,47 @@ pub fn Hunt.advance(edit self) {
   claim identical(@chain, old @chain) and @step == min(old @step + 1, @chain.hops.size - 1)
   claim identical(@avoided, old @avoided)
 
-  if @is_at_target() { return }
-  (@step, @retreat) = (@step + 1, none)
+  if not @is_at_target() { @leave_from(@step) }
 }
 
-// A step can't be taken back once there's no time to take it again.
-pub fn Hunt.can_step_back(self) -> Bool { @step > 0 and @chain.has_time_from(@step - 1) }
+fn Hunt.leave_from(edit self, position: Size) {
+  proved require position < @chain.hops.size - 1
+    and @chain.outlasts(@chain.hops.size - position - 1)
+
+  @recognized.push(@chain.hops[position].sighting())
+  (@step, @retreat) = (position + 1, none)
+}
+
+// A step can't be taken back once there's no time to take it again, or if that would back her up to
+// a view that she jumped over.
+pub fn Hunt.can_step_back(self) -> Bool {
+  @step > 0
+    and @chain.has_time_from(@step - 1)
+    and (not @steps_back_by_backing_up() or @recognizes(@chain.hops[0]))
+}
 
 // If the view that she began with has gone, the first that's left may be too faint to aim at, so
 // she backs up to it instead.
+fn Hunt.steps_back_by_backing_up(self) -> Bool {
+  @step == 1 and not @chain.hops[0].is_a_way_in(@chain.conditions)
+}
+
 pub fn Hunt.step_back(edit self) {
   claim identical(@chain, old @chain) and identical(@avoided, old @avoided)
   claim @known_views() <= (old self).known_views()
   claim @step
-    == if old @step > 0 and @chain.outlasts(@chain.hops.size - old @step + 1) {
-      old @step - 1
-    } else {
-      old @step
-    }
+    == if old @step > 0
+        and @chain.outlasts(@chain.hops.size - old @step + 1)
+        and (old @step > 1
+          or @chain.hops[0].is_a_way_in(@chain.conditions)
+          or @recognizes(@chain.hops[0])) {
+            old @step - 1
+          } else {
+            old @step
+          }
 
   if not @can_step_back() { return }
-  has_no_way_in = @step == 1 and not @chain.hops[0].is_a_way_in(@chain.conditions)
-  @retreat = if has_no_way_in { @whereabouts() } else { none }
+  @retreat = if @steps_back_by_backing_up() { @whereabouts() } else { none }
   @step -= 1
 }
 
@@ -128,7 +151,7 @@ pub fn Hunt.can_go_on_from(self, position: Size) -> Bool {
 // changed anything.
 pub fn Hunt.go_on_from(edit self, position: Size) -> Bool {
   if position == @view_in_hand() or not @can_go_on_from(position) { return false }
-  (@step, @retreat) = (position + 1, none)
+  @leave_from(position)
   true
 }
 
@@ -196,7 +219,7 @@ pub fn Hunt.adapt(edit self, sky: Sky, conditions: Conditions) -> Change fails O
     return @back_up(sky, conditions, hops, @whereabouts())
   }
 
-  route = plan(sky, conditions, @chain.target, trail, @avoided)
+  route = plan(sky, conditions, @chain.target, trail, @avoided, @recognized)
   if route.dropped + route.kept < trail.size { return @go_back(route, trail, @whereabouts()) }
   @reroute(route, trail)
 }
@@ -211,10 +234,10 @@ fn Hunt.back_up(edit self, sky: Sky, conditions: Conditions, hops: [Hop], from: 
     result is :backed_up | :started_over and @comes_from(old self, result)
   }
 
-  known = @trail(sky, conditions, hops[..@step])
-  last_seen = known.find_last_where(hop => hop.is_visible(conditions)) else -1
-  trail = known[..last_seen + 1]
-  @go_back(plan(sky, conditions, @chain.target, trail, @avoided), trail, from)
+  passed = @trail(sky, conditions, hops[..@step])
+  last_seen = passed.find_last_where(hop => @recognizes(hop) and hop.is_visible(conditions)) else -1
+  trail = passed[..last_seen + 1]
+  @go_back(plan(sky, conditions, @chain.target, trail, @avoided, @recognized), trail, from)
 }
 
 // Takes a route that leaves from a view that she has passed, or from a fresh start.
@@ -252,7 +275,7 @@ fn Hunt.reroute(edit self, route: Route, trail: [Hop]) -> Change {
 
 spec fn Hunt.can_take(self, route: Route, trail: [Hop]) -> Bool {
   @is_trail(trail)
-    and route.is_sound(route.chain.conditions, route.chain.target, trail, @avoided)
+    and route.is_sound(route.chain.conditions, route.chain.target, trail, @avoided, @recognized)
     and route.chain.outlasts(route.chain.hops.size - max(route.kept - 1, 0))
 }
 
@@ -265,12 +288,12 @@ fn Hunt.follow(edit self, route: Route, retreat: Vector?, change: Change) -> Cha
   proved require route.kept == 0 or route.dropped <= @left_behind.size + @step
 
   if route.kept == 0 {
-    self = Hunt { chain: route.chain, avoided: @avoided }
+    self = Hunt { chain: route.chain, avoided: @avoided, recognized: @recognized }
     return :started_over
   }
 
   left_behind = @finder_views(route.dropped)
-  self = Hunt { chain: route.chain, step: route.kept - 1, retreat, avoided: @avoided, left_behind }
+  self = Hunt { ..self, chain: route.chain, step: route.kept - 1, retreat, left_behind }
   change
 }
 

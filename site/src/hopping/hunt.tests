@@ -146,6 +146,30 @@ test "going on from a view ends her backing up, even if she still looks for the 
   expect hunt.avoided.size == 1
 }
 
+test "she's backed up past a view that she jumped over, but not one that she has had before" {
+  (seen, backs_up_to) = each((0, "Alpha"), (1, "Alpha"), (2, "Fork"))
+  var hunt = hunt_at(seen)
+  for position in [0, 2] { _ = hunt.go_on_from(position) }
+  expect hunt.get_lost(two_ways(), clear_night()) == :backed_up and sought(hunt) == "South"
+  expect hunt.get_lost(two_ways(), clear_night()) == :backed_up and sought(hunt) == backs_up_to
+}
+
+test "if she jumped over every view that's left to back up to, she starts again" {
+  var hunt = hunt_at(0)
+  _ = hunt.go_on_from(2)
+  expect hunt.adapt(two_ways(), clear_night(0, [cloud_at(3.2, -0.3, 0.3)])) == :started_over
+  expect sought(hunt) == "Alpha" and hunt.retreat is none
+}
+
+test "stepping back goes through a view that she jumped over, but doesn't back her up to it" {
+  var hunt = hunt_at(0)
+  _ = hunt.go_on_from(2)
+  _ = hunt.adapt(two_ways(), clear_night(321))
+  hunt.step_back()
+  expect names(hunt.chain) == ["Fork", "South", "Smudge"] and sought(hunt) == "South"
+  expect not hunt.can_step_back()
+}
+
 test "no step leaves from the target's own view" {
   var hunt = hunt_at(1)
   expect not hunt.go_on_from(each(3, 4)) and hunt == hunt_at(1)

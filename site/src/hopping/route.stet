@@ -4,7 +4,7 @@ import /site/src/sky/earth { Minute, Place }
 import /site/src/sky/horizon { Horizon }
 import /site/src/sky/night { Night }
 import /site/src/sky/sky { Sky }
-import ./chain { Chain, Hop, unbroken_from }
+import ./chain { Chain, Hop, Sighting, unbroken_from }
 import ./conditions { Cloud, Conditions, Scope }
 import ./finder_search { find_finder_path }
 import ./pattern { compose }
@@ -19,15 +19,18 @@ pub data Route { chain: Chain, kept: Size, dropped: Size }
 // `trail` has the views that she has been through, if any. The chain carries on from the last of
 // them, unless it's much easier to start again. It's never centered near a place in `avoided`.
 // With a finder, it goes by `finder_tries`, and by the eyepiece alone only if those find no chain
-// that she has time for.
+// that she has time for. It only goes back along the trail to a view that's in `recognized`.
 pub fn plan(
   sky: Sky,
   conditions: Conditions,
   target: Target,
   trail: [Hop] = [],
   avoided: [Loss] = [],
+  recognized: [Sighting] = [],
 ) -> Route fails Obstacle {
-  claim if succeeds { result.is_sound(conditions, target, trail, avoided) }
+  claim if succeeds {
+    result.is_sound(conditions, target, trail, avoided, recognized)
+  }
 
   // She's never sent after a target that will have set by the time that she gets there.
   claim if succeeds {
@@ -50,9 +53,9 @@ pub fn plan(
   }
 
   if obstacle_at(conditions, target) is some(obstacle) { fail obstacle }
-  var routes = finder_routes(sky, conditions, target, trail, avoided)
+  var routes = finder_routes(sky, conditions, target, trail, avoided, recognized)
   if routes.last() is some(route) and route.is_timely() { return route }
-  routes.append(eyepiece_routes(sky, conditions, target, trail, avoided))
+  routes.append(eyepiece_routes(sky, conditions, target, trail, avoided, recognized))
   if routes.is_empty() { fail Obstacle.no_chain }
   routes.retain(route => route.has_time())
   if routes.size > 1 and routes.first_where(route => route.ends_by_dawn()) is some(route) {
@@ -63,13 +66,14 @@ pub fn plan(
 }
 
 // A route either begins where she can aim by eye, or carries on from all that's unbroken of the
-// trail, up to its end or to its last finder view that can be seen.
+// trail, up to its end or to the last finder view that she recognized and can still see.
 pub spec fn Route.is_sound(
   self,
   conditions: Conditions,
   target: Target,
   trail: [Hop],
   avoided: [Loss],
+  recognized: [Sighting],
 ) -> Bool {
   end = @dropped + @kept
   identical(@chain.conditions, conditions)
@@ -80,7 +84,8 @@ pub spec fn Route.is_sound(
       @chain.hops[0].is_a_way_in(conditions)
     } else {
       end <= trail.size
-        and (end == trail.size or last_finder_view(trail, conditions) == end - 1)
+        and (end == trail.size
+          or finder_view_to_go_back_to(trail, recognized, conditions) == end - 1)
         and @dropped == unbroken_from(trail[..end], conditions)
         and every i in 0..@kept { identical(@chain.hops[i], trail[@dropped + i]) }
     }
@@ -112,17 +117,21 @@ fn finder_routes(
   target: Target,
   trail: [Hop],
   avoided: [Loss],
+  recognized: [Sighting],
 ) -> List<Route> {
-  claim every route in result { route.is_sound(conditions, target, trail, avoided) }
+  claim every route in result {
+    route.is_sound(conditions, target, trail, avoided, recognized)
+  }
+
   claim conditions.scope.has_finder or result.is_empty()
 
   var routes = List<Route>()
   if not conditions.scope.has_finder { return routes }
-  for (end, can_start_afresh) in finder_tries(trail, conditions) {
+  for (end, can_start_afresh) in finder_tries(trail, recognized, conditions) {
     resume = waypoint_of(trail[..end], conditions)
     request = Request { goal: target.at, resume, can_start_afresh, avoided: copy avoided }
     path = find_finder_path(sky, conditions, request) catch _ { continue }
-    routes.push(route_along(path, sky, conditions, target, trail, end, request))
+    routes.push(route_along(path, sky, conditions, target, trail, end, request, recognized))
     if routes[routes.size - 1].is_timely() { break }
   }
 
@@ -131,20 +140,40 @@ fn finder_routes(
 
 // How much of the trail each try carries on from, and whether it may start afresh instead. If she
 // has a finder view to go back to, that comes before any fresh start.
-fn finder_tries(trail: [Hop], conditions: Conditions) -> List<(Size, Bool)> {
+fn finder_tries(
+  trail: [Hop],
+  recognized: [Sighting],
+  conditions: Conditions,
+) -> List<(Size, Bool)> {
   claim every attempt in result {
     attempt.0 == 0
       or attempt.0 == trail.size
-      or (attempt.0 < trail.size and last_finder_view(trail, conditions) == attempt.0 - 1)
+      or (attempt.0 < trail.size
+        and finder_view_to_go_back_to(trail, recognized, conditions) == attempt.0 - 1)
   }
 
-  last = last_finder_view(trail, conditions) else return [(trail.size, true)]
-  if last + 1 == trail.size { return [(trail.size, false), (0, true)] }
-  [(trail.size, false), (last + 1, false), (0, true)]
+  last = trail.find_last_where(hop => is_seen_in_the_finder(hop, conditions))
+    else return [(trail.size, true)]
+  if last + 1 < trail.size
+      and finder_view_to_go_back_to(trail, recognized, conditions) is some(known) {
+    return [(trail.size, false), (known + 1, false), (0, true)]
+  }
+
+  [(trail.size, false), (0, true)]
 }
 
-fn last_finder_view(trail: [Hop], conditions: Conditions) -> Size? {
-  trail.find_last_where(hop => hop.instrument == :finder and hop.is_visible(conditions))
+fn finder_view_to_go_back_to(
+  trail: [Hop],
+  recognized: [Sighting],
+  conditions: Conditions,
+) -> Size? {
+  trail.find_last_where(
+    hop => is_seen_in_the_finder(hop, conditions) and recognized.has(hop.sighting())
+  )
+}
+
+fn is_seen_in_the_finder(hop: Hop, conditions: Conditions) -> Bool {
+  hop.instrument == :finder and hop.is_visible(conditions)
 }
 
 // The view that a path would carry on from.
@@ -162,8 +191,12 @@ fn eyepiece_routes(
   target: Target,
   trail: [Hop],
   avoided: [Loss],
+  recognized: [Sighting],
 ) -> List<Route> {
-  claim every route in result { route.is_sound(conditions, target, trail, avoided) }
+  claim every route in result {
+    route.is_sound(conditions, target, trail, avoided, recognized)
+  }
+
   claim if trail.is_empty() and avoided.is_empty() {
     if find_path(sky, conditions.without_finder(), Request { goal: target.at }) returns path {
       result.last() is some(last)
@@ -185,11 +218,13 @@ fn eyepiece_routes(
       and conditions.shows(:finder, first)
       and not request.avoids(:finder, first.at, conditions) {
     longer = path.begun_in_the_finder()
-    routes.push(route_along(longer, sky, conditions, target, trail, trail.size, request))
+    routes.push(
+      route_along(longer, sky, conditions, target, trail, trail.size, request, recognized)
+    )
     if routes[0].is_timely() { return routes }
   }
 
-  routes.push(route_along(path, sky, conditions, target, trail, trail.size, request))
+  routes.push(route_along(path, sky, conditions, target, trail, trail.size, request, recognized))
   routes
 }
 
@@ -202,11 +237,14 @@ fn route_along(
   trail: [Hop],
   end: Size,
   request: Request,
+  recognized: [Sighting],
 ) -> Route {
   proved require end <= trail.size
     and identical(request.resume, waypoint_of(trail[..end], conditions))
-  proved require end == 0 or end == trail.size or last_finder_view(trail, conditions) == end - 1
-  claim result.is_sound(conditions, target, trail, request.avoided)
+  proved require end == 0
+    or end == trail.size
+    or finder_view_to_go_back_to(trail, recognized, conditions) == end - 1
+  claim result.is_sound(conditions, target, trail, request.avoided, recognized)
   claim if end == 0 {
     result.kept == 0 and result.chain.hops.size == path.waypoints.size + 1
   }
