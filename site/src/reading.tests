@@ -53,7 +53,7 @@ pub fn finish_hunt(tab: BrowserTab) {
   tab.click("Found it")
 }
 
-// A line is 20 pixels high. The time mustn't gain its room from the title, or by leaving the window.
+// A line is 20 pixels high. The time mustn't crowd the title, or push anything out of the window.
 pub fn expect_the_time_on_one_line(tab: BrowserTab) {
   time = tab.bounding_box(css("[role=timer]"))
   expect time.height < 25.0 and not time.overlaps(tab.bounding_box(css("h1")))

@@ -9,8 +9,13 @@
 .patterns li.passed { opacity: .6 }
 .patterns li[aria-current] { color: var(--bright) }
 
-/* Each circle laps over the next, as the views do. */
-.patterns svg { display: block; width: 112%; max-width: none; margin: 0 -6% .3rem }
+.patterns button { display: block; width: 100%; padding: 0; border-radius: var(--radius); font: inherit; color: inherit; text-align: inherit }
+.patterns button .view { stroke: var(--faint) }
+.patterns [aria-current] button .view { stroke: var(--ink) }
+.patterns button:enabled:hover .view { fill-opacity: .18 }
+
+/* Each circle laps over the next, as the views do, but doesn't take its neighbor's presses. */
+.patterns svg { display: block; pointer-events: none; width: 112%; max-width: none; margin: 0 -6% .3rem }
 .patterns span { display: block; padding: 0 .25rem }
 .patterns b { display: block; font-size: .62rem; letter-spacing: .06em; text-transform: uppercase }
 

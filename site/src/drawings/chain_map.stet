@@ -57,26 +57,52 @@ pub view ChainMap(sky: Sky, chain: Chain, step: Int, lens: Lens) {
   </svg>
 }
 
-pub view PatternRow(chain: Chain, step: Int, orientations: Orientations) {
+// The first patterns are buttons, one for each of `enabled`. `on.press` is given a position.
+pub view PatternRow(
+  chain: Chain,
+  step: Int,
+  orientations: Orientations,
+  enabled: [Bool] = [],
+  on.press: Size,
+) {
   <ol class="patterns" aria-label="The views of the chain">
     for i, hop in chain.hops key i {
-      lens = lens_at(hop.center(), hop.instrument, chain.conditions, orientations)
       is_change = i > 0 and hop.is_the_change_from(chain.hops[i - 1])
       <li
         class.passed={i < step}
         class.change={is_change}
         aria-current={if i == step { "step" } else { none }}
       >
-        <Thumbnail hop={hop} lens={lens}/>
-        if chain.conditions.scope.has_finder {
-          <b>
-            if is_change { "Change to eyepiece " } else { "{hop.instrument.label} " }
-          </b>
+        if enabled.get(i) is some(is_enabled) {
+          <button
+            class="plain"
+            aria-label="I have view {i + 1}, {caption(hop, i)}"
+            disabled={not is_enabled}
+            on.click={on.press(i)}
+          >
+            <Pattern chain={chain} position={i} is_change={is_change} orientations={orientations}/>
+          </button>
+        } else {
+          <Pattern chain={chain} position={i} is_change={is_change} orientations={orientations}/>
         }
-        <span>{caption(hop, i)}</span>
       </li>
     }
   </ol>
+}
+
+view Pattern(chain: Chain, position: Size, is_change: Bool, orientations: Orientations) {
+  hop = chain.hops[position]
+
+  <Thumbnail
+    hop={hop}
+    lens={lens_at(hop.center(), hop.instrument, chain.conditions, orientations)}
+  />
+  if chain.conditions.scope.has_finder {
+    <b>
+      if is_change { "Change to eyepiece " } else { "{hop.instrument.label} " }
+    </b>
+  }
+  <span>{caption(hop, position)}</span>
 }
 
 fn caption(hop: Hop, position: Int) -> Text {

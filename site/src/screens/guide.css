@@ -12,6 +12,7 @@
 
 .charts { grid-area: charts; display: grid; gap: 1rem; align-content: start }
 .aids { display: grid; gap: 1.5rem }
+.pattern-buttons p { margin-bottom: .6rem; text-align: center; font-size: .8rem; color: var(--soft) }
 .overview .instrument { position: absolute; top: .4rem; right: .4rem; background: var(--black); pointer-events: none }
 .overview { grid-area: overview; position: relative; max-height: 22rem; overflow: hidden; border: 1px solid var(--line); border-radius: var(--radius) }
 

@@ -77,7 +77,7 @@ view Hopping(hunt: Hunt) {
       <Stage leg={@leg} conditions={hunt.chain.conditions}/>
       <div class="aids">
         <Alignment instrument={hunt.instrument()}/>
-        <PatternRow chain={hunt.chain} step={hunt.step} orientations={settings.orientations}/>
+        <PatternButtons hunt={hunt}/>
       </div>
     </div>
     <Answers hunt={hunt}/>
@@ -146,6 +146,29 @@ view InstrumentLabel(chart: Chart, conditions: Conditions) {
 
 fn sought_name(chart: Chart) -> Text {
   if chart.hop.aim is :target(target) { target.name } else { shape_name(chart) }
+}
+
+// The target's own pattern isn't a button.
+view PatternButtons(hunt: Hunt) {
+  live enabled = List.filled_by(hunt.chain.hops.size - 1, position => hunt.can_go_on_from(position))
+
+  <div class="pattern-buttons">
+    <p>
+      "Press the pattern that you have now, to go on from it."
+      match @enabled.count(is_enabled => not is_enabled) {
+        0 => {}
+        1 => " There's no time to go back to the first before {hunt.chain.target.name} sets."
+        count => " There's no time to go back to the first {count} before {hunt.chain.target.name} sets."
+      }
+    </p>
+    <PatternRow
+      chain={hunt.chain}
+      step={hunt.step}
+      orientations={settings.orientations}
+      enabled={@enabled}
+      on.press={session.go_on_from(value)}
+    />
+  </div>
 }
 
 view Answers(hunt: Hunt) {

@@ -11,7 +11,7 @@ pub var shown = Screen.tonight
 
 pub fn show(screen: Screen) { @shown = screen }
 
-// The button that was pressed is about to go, and may have been far down the page.
+// The button that was pressed may have been far down the page, and may be about to go.
 pub fn open_guide() {
   @shown = :guide
   Window.focus("directions")

@@ -132,6 +132,13 @@ pub fn clear_clouds() {
 
 pub fn step_back() { change((edit outing, _) => outing.step_back()) }
 
+// She has the view at this position in the chain.
+pub fn go_on_from(position: Size) {
+  if position == @outing.hunt?.view_in_hand() { return }
+  change((edit outing, _) => outing.go_on_from(position))
+  screen.open_guide()
+}
+
 pub fn get_lost() {
   change((edit outing, now) => outing.get_lost(catalog.sky, now))
 }
