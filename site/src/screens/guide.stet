@@ -46,8 +46,10 @@ view Hopping(hunt: Hunt) {
   live leg = Leg(catalog.sky, hunt, settings.orientations)
   live said = directions(@leg, hunt.chain.conditions)
 
-  // The hours creep round as the sky turns, which isn't worth interrupting her for.
+  // The hours creep round as the sky turns, which isn't worth interrupting her for. A detour may
+  // pass through a view twice, so a step is told by both of its ends.
   live occasion = (
+    hunt.view_in_hand().map(position => hunt.chain.hops[position].sighting()),
     hunt.chain.hops[hunt.step].aim,
     hunt.instrument(),
     session.outing.news,

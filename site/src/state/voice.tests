@@ -1,6 +1,6 @@
-import test_tabs { BrowserTab, wait }
+import test_tabs { BrowserTab, css, wait }
 import /site/src/january { clock_at, cloud_the_target, hop_by_finder, open_in_january }
-import /site/src/reading { finish_hunt, text_of }
+import /site/src/reading { corners_of, finish_hunt, text_of }
 import ./comfort { Voice }
 
 with test_tabs, Voice = QuietVoice {}
@@ -130,4 +130,64 @@ test "each step of a finder's chain is read, and names what to look through"
     shown = text_of(tab, ".directions :is(h2, .detail)")
     expect said_since(before) == [shown] and shown.contains("the {instrument}")
   }
+}
+
+test "a press reads the step that it leads to once, and a second press reads nothing"
+    with Clock = clock_at("20:00") {
+  tab = hop_by_finder(0)
+  tab.click("Read aloud")
+  before = Voice.say.calls.size
+  for _ in 0..2 {
+    tab.click("I have view 3, pair")
+    shown = text_of(tab, ".directions :is(h2, .detail)")
+    expect said_since(before) == [shown] and shown.starts_with("In the eyepiece, move toward 10")
+  }
+}
+
+fn expect_a_press_to_be_read(tab: BrowserTab, place: Int) {
+  before = Voice.say.calls.size
+  tab.click(css(".patterns li:nth-child({place}) button"))
+  expect said_since(before) == [text_of(tab, ".directions :is(h2, .detail)")]
+}
+
+test "a press is read if it leads to the view that she was backing up to"
+    with Clock = clock_at("20:00") {
+  tab = hop_by_finder(2)
+  for button in ["Read aloud", "I'm lost"] { tab.click(button) }
+  expect_a_press_to_be_read(tab, 1)
+}
+
+// One way leads west from Lead, through Fork. The other branches off there, and is longer.
+const forked_sky = """
+  name,ra,dec,mag,type
+  Lead,60,0,2
+  ,56,0,7
+  Fork,52,0,4
+  ,48,0,7
+  ,44,0,4
+  ,40,0,7
+  ,36,0,4
+  ,32,0,7
+  ,52,4,7
+  ,52,8,5
+  ,48,9,7
+  ,44,9,5
+  ,40,9,7
+  ,36,9,5
+  ,32,8,7
+  ,29,6,5
+  ,29,3,7
+  Goal,29,0,,galaxy
+  """
+
+test "a press is read if it leads to the same view by another step" with Clock = clock_at("20:00") {
+  tab = open_in_january(["Goal"], catalog: forked_sky)
+  for button in ["Read aloud", "Start with Goal", "I see it", "I see it", "I see it", "Clouds"] {
+    tab.click(button)
+  }
+
+  // The detour goes back through Fork, which is now both the second view and the fourth.
+  drawn = [2, 4].map(place => corners_of(tab, ".patterns li:nth-child({place}) .outline"))
+  expect drawn[0] == drawn[1]
+  for place in [1, 3] { expect_a_press_to_be_read(tab, place) }
 }
