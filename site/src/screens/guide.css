@@ -46,8 +46,9 @@
   .guide { display: flex; flex-direction: column; gap: .75rem }
   .charts { display: contents }
   .news { order: -1 }
-  .aids, .overview { order: 1 }
-  .answers { position: sticky; bottom: 0; grid-template-columns: 1fr 1.5fr 1fr; padding-block: .5rem; background: var(--black) }
+  .answers, .detours { order: 1 }
+  .aids, .overview { order: 2 }
+  .answers { position: sticky; bottom: 0; z-index: 1; grid-template-columns: 1fr 1.5fr 1fr; padding-block: .5rem; background: var(--black) }
   .answers .primary { grid-area: 1 / 2; min-height: 3.75rem }
   .overview { align-self: center; width: min(100%, 26rem); max-height: none; aspect-ratio: 1 }
 }

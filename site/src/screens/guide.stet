@@ -74,6 +74,8 @@ view Hopping(hunt: Hunt) {
       <h2>{@said.headline}</h2>
       for i, detail in @said.details key i { <p class="detail">{detail}</p> }
     </header>
+    // These come first, so that Tab reaches them without going through every pattern.
+    <Answers hunt={hunt}/>
     <div class="charts">
       <p class="news" role="status">{session.outing.news}</p>
       <Stage leg={@leg} conditions={hunt.chain.conditions}/>
@@ -82,7 +84,6 @@ view Hopping(hunt: Hunt) {
         <PatternButtons hunt={hunt}/>
       </div>
     </div>
-    <Answers hunt={hunt}/>
     <div class="overview">
       <Zoomable label="Map of the chain" fills={true} key={hunt.chain.target.name}>
         <ChainMap sky={catalog.sky} chain={hunt.chain} step={hunt.step} lens={@leg.to.lens}/>

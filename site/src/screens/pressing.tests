@@ -55,6 +55,18 @@ test "the last button, by keyboard, leads to the last hop and doesn't find the t
   expect text_of(tab, ".intro h2") == "1 target, before it sets"
 }
 
+test "after a press, Tab goes to her answers, and then on through the patterns" {
+  tab = hop_by_finder(0)
+  tab.press_in("I have view 1, Lead", "enter")
+  for button in [
+    "I see it", "I'm lost", "Clouds", "Previous step", "Skip target", "Mirror", "Turn left",
+    "Turn right",
+  ] + button_names(tab) {
+    tab.press("tab")
+    expect tab.is_focused(button)
+  }
+}
+
 test "pressing the first from the last hop goes back across the change, and keeps the chain" {
   tab = hop_by_finder(3)
   tab.click("I have view 1, Lead")
@@ -136,4 +148,18 @@ test "after a press far down a long chain, the directions are in sight" {
   for box in tab.bounding_boxes(css(".directions > *")) {
     expect box.y >= 0.0 and box.y + box.height <= F64(height) and not box.overlaps(answers)
   }
+}
+
+test "on a short phone, her answers stay on top of the drawings" {
+  set_time_limit(120s)
+  tab = hop_by_finder(2)
+  tab.resize(360, 640)
+  tab.click("I'm lost")
+  expect tab.bounding_box(css(".answers")).overlaps(tab.bounding_box(css(".to .eyepiece")))
+
+  // "I see it" is here. Pointing at it by name would scroll it clear.
+  tab.point_at(css(".page"), 180.0, 585.0)
+  tab.pointer_down()
+  tab.pointer_up()
+  expect heading(tab)[0] == "Goal · Hop 2 of 5"
 }
