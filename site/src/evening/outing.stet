@@ -158,6 +158,15 @@ pub fn Outing.step_back(edit self) {
 }
 
 pub fn Outing.go_on_from(edit self, position: Size) {
+  // The hunt goes on, so it's neither finished nor given up.
+  claim if old @hunt is some(before) and before.is_moved_by(position) {
+    @hunt is some(hunt)
+      and hunt.has_left(position, before)
+      and identical(self, Outing { ..old self, hunt, news: "" })
+  } else {
+    identical(self, old self)
+  }
+
   if edit @hunt is some(hunt) and hunt.go_on_from(position) { @news = "" }
 }
 

@@ -174,3 +174,19 @@ pub fn Leg.new(sky: Sky, hunt: Hunt, orientations: Orientations) -> Leg {
     to: Chart(sky, conditions, orientations, hop, hop.link, before.center()),
   }
 }
+
+// `pressed` has gone on from a view by a press, from anywhere on the chain. `walked` was looking
+// for that view, and has seen it. Both then have the same Leg, and so the same drawings and
+// directions.
+pub proof fn a_press_shows_what_seeing_does(
+  sky: Sky,
+  orientations: Orientations,
+  anywhere: Hunt,
+  pressed: Hunt,
+  looking: Hunt,
+  walked: Hunt,
+) {
+  require identical(anywhere.chain, looking.chain)
+  require pressed.has_left(looking.step, anywhere) and walked.has_left(looking.step, looking)
+  claim identical(Leg(sky, pressed, orientations), Leg(sky, walked, orientations))
+}

@@ -27,6 +27,8 @@ pub type Hunt {
   claim @step < @chain.hops.size
   // She's only told to aim by eye at a star that's bright enough for that.
   claim if @step == 0 and @retreat is none { @chain.hops[0].is_a_way_in(@chain.conditions) }
+  // She's only backed up to a view that she has said she sees.
+  claim if @retreat is not none { @recognizes(@chain.hops[@step]) }
   // However long she has had this chain, its target stays up for a minute for each view that's
   // left.
   claim @chain.outlasts(@chain.hops.size - @step)
@@ -37,6 +39,7 @@ pub fn Hunt.start(sky: Sky, conditions: Conditions, target: Target) -> Hunt fail
   }
 
   claim succeeds == (plan(sky, conditions, target) succeeds)
+  claim if succeeds { result.recognized.is_empty() }
 
   Hunt { chain: plan(sky, conditions, target).chain }
 }
@@ -71,6 +74,7 @@ pub spec fn Hunt.comes_from(self, before: Hunt, change: Change) -> Bool {
   // No view counts as one that she knows unless it already did.
   (every i in 0..@known_views() { before.knows(@chain.hops[i]) })
     and (every hop in @left_behind { before.knows(hop) })
+    and identical(@recognized, before.recognized)
     and match change {
       :unchanged =>
         is_on_the_same_step and @chain.hops.size - @step == before.chain.hops.size - before.step
@@ -92,8 +96,24 @@ pub fn Hunt.instrument(self) -> Instrument { @chain.hops[@step].instrument }
 pub fn Hunt.advance(edit self) {
   claim identical(@chain, old @chain) and @step == min(old @step + 1, @chain.hops.size - 1)
   claim identical(@avoided, old @avoided)
+  claim if (old self).is_at_target() {
+    identical(self, old self)
+  } else {
+    @has_left(old @step, old self)
+  }
 
   if not @is_at_target() { @leave_from(@step) }
+}
+
+// Whether she's on the step that leaves from this view, which is the only one that she has newly
+// recognized, and all else is as it was.
+pub spec fn Hunt.has_left(self, position: Int, before: Hunt) -> Bool {
+  @step == position + 1
+    and @retreat is none
+    and identical(@recognized, before.recognized + [before.chain.hops[position].sighting()])
+    and identical(@chain, before.chain)
+    and identical(@avoided, before.avoided)
+    and identical(@left_behind, before.left_behind)
 }
 
 fn Hunt.leave_from(edit self, position: Size) {
@@ -120,7 +140,7 @@ fn Hunt.steps_back_by_backing_up(self) -> Bool {
 
 pub fn Hunt.step_back(edit self) {
   claim identical(@chain, old @chain) and identical(@avoided, old @avoided)
-  claim @known_views() <= (old self).known_views()
+  claim @known_views() <= (old self).known_views() and identical(@recognized, old @recognized)
   claim @step
     == if old @step > 0
         and @chain.outlasts(@chain.hops.size - old @step + 1)
@@ -147,9 +167,20 @@ pub fn Hunt.can_go_on_from(self, position: Size) -> Bool {
   position < @chain.hops.size - 1 and @chain.has_time_from(position + 1)
 }
 
+pub spec fn Hunt.is_moved_by(self, position: Int) -> Bool {
+  views_left = @chain.hops.size - position - 1
+  views_left > 0 and @chain.outlasts(views_left) and (@step != position + 1 or @retreat is not none)
+}
+
 // She has this view of the chain now, whether it was ahead of her or behind. Returns whether that
 // changed anything.
 pub fn Hunt.go_on_from(edit self, position: Size) -> Bool {
+  claim result == (old self).is_moved_by(position)
+  claim if result { @has_left(position, old self) } else { identical(self, old self) }
+
+  // A view that she has yet to find is never refused, unless it's the target's.
+  claim if old @step <= position < @chain.hops.size - 1 { result }
+
   if position == @view_in_hand() or not @can_go_on_from(position) { return false }
   @leave_from(position)
   true
@@ -244,6 +275,7 @@ fn Hunt.back_up(edit self, sky: Sky, conditions: Conditions, hops: [Hop], from: 
 fn Hunt.go_back(edit self, route: Route, trail: [Hop], from: Vector) -> Change {
   proved require @can_take(route, trail)
   proved require route.kept == 0 or route.dropped + route.kept <= @left_behind.size + @step
+  proved require route.kept == 0 or @recognizes(trail[route.dropped + route.kept - 1])
   claim identical(@chain, route.chain) and identical(@avoided, old @avoided)
   claim result is :backed_up | :started_over and @comes_from(old self, result)
 
@@ -286,6 +318,7 @@ fn Hunt.follow(edit self, route: Route, retreat: Vector?, change: Change) -> Cha
     or route.kept > 1
     or (route.kept == 1 and retreat is not none)
   proved require route.kept == 0 or route.dropped <= @left_behind.size + @step
+  proved require route.kept == 0 or retreat is none or @recognizes(route.chain.hops[route.kept - 1])
 
   if route.kept == 0 {
     self = Hunt { chain: route.chain, avoided: @avoided, recognized: @recognized }

@@ -258,6 +258,7 @@ fn route_along(
   hops.push(compose(sky, conditions, :eyepiece, :target(target), path.last_link))
 
   chain = Chain.checked(hops, conditions) else panic("the search broke a rule")
+  prove identical(chain.target, target)
   if not is_resumed and not hops[0].is_a_way_in(conditions) { panic("the first star is too faint") }
   if strays(chain, kept, request) { panic("the search went where she was lost") }
   Route { chain, kept, dropped }

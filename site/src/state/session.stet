@@ -134,6 +134,8 @@ pub fn step_back() { change((edit outing, _) => outing.step_back()) }
 
 // She has the view at this position in the chain.
 pub fn go_on_from(position: Size) {
+  claim targets.mark_found never called and clock.rehearse_at never called
+
   if position == @outing.hunt?.view_in_hand() { return }
   change((edit outing, _) => outing.go_on_from(position))
   screen.open_guide()
