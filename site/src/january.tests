@@ -33,9 +33,11 @@ pub fn open_in_january(
   found: List<Text> = [],
   catalog: Text = january_sky(),
   height_due_south: Int = 10,
+  field: F64 = 10.0,
 ) -> BrowserTab {
   settings = json.fill(
-    `{"place":{"latitude":45,"longitude":0},"scope":{"field":10},"stay":?,"horizon":{"heights":?}}`,
+    `{"place":{"latitude":45,"longitude":0},"scope":{"field":?},"stay":?,"horizon":{"heights":?}}`,
+    field,
     stay,
     [10, 10, 10, 10, height_due_south, 10, 10, 10],
   )
@@ -47,6 +49,9 @@ pub fn open_in_january(
   tab.visit("/")
   tab
 }
+
+// The same place, with the page's first settings and the made-up sky.
+pub const first_settings = `{"place":{"latitude":45,"longitude":0}}`
 
 // Marks a cloud over the only target that's on the map.
 pub fn cloud_the_target(tab: BrowserTab) {

@@ -5,14 +5,14 @@ import ./comfort { Voice }
 
 with test_tabs, Voice = QuietVoice {}
 
-type QuietVoice {}
+pub data QuietVoice {}
 
-QuietVoice is Voice {
+pub QuietVoice is Voice {
   fn say(self, _text: Str) {}
 }
 
 // All that has been said since this many things were. A "" cuts off what came before it.
-fn said_since(count: Size) -> List<Text> { Voice.say.calls[count..].map(call => call.args.text) }
+pub fn said_since(count: Size) -> List<Text> { Voice.say.calls[count..].map(call => call.args.text) }
 
 fn start_aloud(wanted: List<Text>) -> BrowserTab {
   tab = open_in_january(wanted)
