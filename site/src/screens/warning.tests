@@ -1,5 +1,5 @@
 // The line that says that a rehearsal's directions aren't for a real telescope.
-import test_tabs { BrowserTab, css }
+import test_tabs { BrowserTab, css, wait }
 import /site/src/january { clock_at, first_settings, open_in_january }
 import /site/src/reading { open_with, text_of }
 import /site/src/state/comfort { Voice }
@@ -59,4 +59,66 @@ test "by night she's warned only while she looks ahead" with Clock = clock_at("2
   expect top_lines(tab) == [by_night, "Face south, and look 47 degrees up."]
   tab.click("Back to now")
   expect top_lines(tab) == ["Face east, and look 15 degrees up."]
+}
+
+type Deed = start | see | get_lost | skip | step_back | look_ahead | come_back | let_time_pass
+type Deeds = List<Deed> where it.size <= 12
+
+// Returns false if the page isn't offering that.
+fn press(tab: BrowserTab, selector: Str, text: Str? = none) -> Bool {
+  button = css("{selector}:enabled", text: text)
+  is_offered = tab.count(button) == 1
+  if is_offered { tab.click(button) }
+  is_offered
+}
+
+// Dusk or dawn comes the first time that she lets time pass. Which warning is due is worked out
+// from what she did, and not from the page's header.
+fn expect_warnings(deeds: [Deed], begins_by_day: Bool) {
+  tab = open_in_january(["Steady"])
+  tab.click("Read aloud")
+  var is_day = begins_by_day, is_ahead = false
+  for deed in [Deed.start] + deeds {
+    before = Voice.say.calls.size
+    match deed {
+      :start => {}
+      :see => _ = press(tab, ".answers .primary", "I see it")
+      :get_lost => _ = press(tab, "button", "I'm lost")
+      :skip => _ = press(tab, "button", "Skip target")
+      :step_back => _ = press(tab, "button", "Previous step")
+      :come_back => if press(tab, "button", "Back to now") { is_ahead = false }
+      :look_ahead => {
+        tab.click("Tonight")
+        tab.type("Rehearse at", "200")
+        is_ahead = true
+      }
+      :let_time_pass => {
+        wait(3m + 10s)
+        if is_day == begins_by_day { (is_day, is_ahead) = (not is_day, false) }
+      }
+    }
+
+    if deed is :start | :look_ahead {
+      tab.click("Tonight")
+      tab.click("Hop to Steady")
+    }
+
+    due = if is_day { by_day } else if is_ahead { by_night } else { "" }
+    if tab.count(css(".directions")) == 1 { expect text_of(tab, ".warning:has(~ h2)") == due }
+    for speech in said_since(before) {
+      is_warned = speech.contains("Aim the telescope") and not due.is_empty()
+      expect if is_warned { speech.starts_with(due) } else { not speech.contains("Rehearsal only") }
+    }
+  }
+}
+
+test "whatever she does around dusk, just a rehearsal's directions have a warning" (deeds: Deeds)
+    with Clock = clock_at("17:43") {
+  set_time_limit(120s)
+  expect_warnings(deeds, true)
+}
+
+test "and so it is around dawn" (deeds: Deeds) with Clock = clock_at("06:25") {
+  set_time_limit(120s)
+  expect_warnings(deeds, false)
 }
