@@ -16,8 +16,9 @@ test "the voice reads each step as it's shown, until it's turned off"
   expect last_said() == ""
   for button in ["Read aloud", "I see it", "Mirror", "I'm lost"] {
     tab.click(button)
-    expect last_said()
-      == "{text_of(tab, ".news")} {text_of(tab, ".directions :is(h2, .detail)")}".trim()
+    shown = "{text_of(tab, ".news")} {text_of(tab, ".directions :is(h2, .detail)")}".trim()
+    is_by_eye = shown.contains("Aim the telescope")
+    expect last_said() == if is_by_eye { "{text_of(tab, ".warning")} {shown}" } else { shown }
   }
 
   tab.click("Read aloud")

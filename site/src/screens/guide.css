@@ -1,6 +1,6 @@
 .guide {
   display: grid;
-  grid-template: "charts directions" auto "charts answers" auto "charts detours" auto "charts overview" minmax(9rem, 1fr) / minmax(0, 1fr) 22rem;
+  grid-template: "charts directions" max-content "charts answers" auto "charts detours" auto "charts overview" minmax(9rem, 1fr) / minmax(0, 1fr) 22rem;
   gap: .6rem 2rem;
 }
 
@@ -8,6 +8,7 @@
 .directions { grid-area: directions; display: grid; gap: .6rem; align-content: start; min-height: 17rem; outline: none }
 .directions h2 { font-size: 1.9rem; line-height: 1.15; text-wrap: wrap }
 .hurry { display: flex; align-items: center; gap: .4rem; color: var(--bright) }
+.warning { padding: .35rem .6rem; border: 1px solid var(--bright); border-radius: var(--radius); font-size: 1.15rem; font-weight: 600; line-height: 1.25; color: var(--bright) }
 .detail { font-size: 1.05rem }
 
 .charts { grid-area: charts; display: grid; gap: 1rem; align-content: start }
@@ -36,6 +37,7 @@
 @media (width > 60rem) {
   .guide { height: calc(100dvh - 5.5rem); margin-bottom: -2.25rem }
   .charts { align-self: start; padding-bottom: 1rem }
+  .directions:has(.warning) { min-height: 22.75rem }
 
   /* A headline that names an instrument is longer. */
   .guide:has(.instrument) h2 { font-size: 1.5rem }
@@ -56,6 +58,7 @@
 @media (max-width: 36rem) {
   .directions { min-height: 9.5rem; gap: .3rem }
   .directions h2 { font-size: 1.4rem }
+  .warning { font-size: 1rem }
   .detail { font-size: .92rem; line-height: 1.35 }
 
   .stage { display: block }

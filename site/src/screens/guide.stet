@@ -9,6 +9,7 @@ import /site/src/eyepiece/words { directions, shape_name }
 import /site/src/hopping/conditions { Conditions }
 import /site/src/hopping/hunt { Hunt }
 import /site/src/state/catalog
+import /site/src/state/clock
 import /site/src/state/comfort
 import /site/src/state/session
 import /site/src/state/settings
@@ -45,6 +46,7 @@ view Resting() {
 view Hopping(hunt: Hunt) {
   live leg = Leg(catalog.sky, hunt, settings.orientations)
   live said = directions(@leg, hunt.chain.conditions)
+  live spoken_warning = if @leg.approach is :aim { clock.warning } else { none }
 
   // The hours creep round as the sky turns, which isn't worth interrupting her for. A detour may
   // pass through a view twice, so a step is told by both of its ends.
@@ -52,6 +54,7 @@ view Hopping(hunt: Hunt) {
     hunt.view_in_hand().map(position => hunt.chain.hops[position].sighting()),
     hunt.chain.hops[hunt.step].aim,
     hunt.instrument(),
+    @spoken_warning,
     session.outing.news,
     @leg.to.lens.orientation,
   )
@@ -60,7 +63,8 @@ view Hopping(hunt: Hunt) {
     run while comfort.is_aloud
     restart on @occasion
 
-    comfort.say("{session.outing.news} {@said.spoken()}".trim())
+    speech = "{session.outing.news} {@said.spoken()}".trim()
+    comfort.say(if @spoken_warning is some(warning) { "{warning} {speech}" } else { speech })
   }
 
   <div class="guide">
@@ -71,6 +75,7 @@ view Hopping(hunt: Hunt) {
           <Icon name={icons.sunset}/>"It sets in {minutes.with_noun("minute", "minutes")}."
         </p>
       }
+      if clock.warning is some(warning) { <p class="warning">{warning}</p> }
       <h2>{@said.headline}</h2>
       for i, detail in @said.details key i { <p class="detail">{detail}</p> }
     </header>

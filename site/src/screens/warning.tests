@@ -48,6 +48,19 @@ test "on a phone, the warning, the headline and her answers are all in sight"
   expect headline.y + headline.height <= answers.y and answers.y + answers.height <= 740.5
 }
 
+test "in a short, wide window, her answers stay put and cover none of the directions" {
+  set_time_limit(120s)
+  tab = open_with(first_settings)
+  tab.resize(1280, 600)
+  tab.click("Start with Thistle Swarm")
+  answers = tab.bounding_box(css(".answers"))
+  for _ in 0..4 {
+    tab.click("I see it")
+    expect tab.is_visible(by_day) and tab.bounding_box(css(".answers")) == answers
+    expect tab.bounding_boxes(css(".directions > *")).all(line => not line.overlaps(answers))
+  }
+}
+
 test "by night she's warned only while she looks ahead" with Clock = clock_at("20:00") {
   tab = open_with(first_settings)
   tab.click("Hop to Thistle Swarm")

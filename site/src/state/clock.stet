@@ -22,6 +22,14 @@ pub live is_night = @night.span.has(@real_minute)
 pub live is_rehearsal = @chosen_minute is not none or not @is_night
 pub live now = (@chosen_minute else @real_minute).clamp(@night.span.from, @night.span.to - 1)
 
+// This goes with a rehearsal's directions, which would be wrong at a real telescope.
+pub live warning: Text? = if @is_rehearsal { rehearsal_warning(@is_night) } else { none }
+
+table rehearsal_warning(is_night: Bool) -> Str {
+  false => "Rehearsal only. Don't aim a real telescope, since the Sun may be there."
+  true  => "Rehearsal only. These directions may not fit the sky now, and finds aren't saved."
+}
+
 // A sleeping phone stops its timers, so this looks often, and doesn't just wait for the minute.
 task tick {
   loop {

@@ -12,7 +12,9 @@ pub QuietVoice is Voice {
 }
 
 // All that has been said since this many things were. A "" cuts off what came before it.
-pub fn said_since(count: Size) -> List<Text> { Voice.say.calls[count..].map(call => call.args.text) }
+pub fn said_since(count: Size) -> List<Text> {
+  Voice.say.calls[count..].map(call => call.args.text)
+}
 
 fn start_aloud(wanted: List<Text>) -> BrowserTab {
   tab = open_in_january(wanted)
