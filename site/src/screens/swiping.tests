@@ -1,4 +1,5 @@
 // A finger on Tonight, where the slider lies across the way to the plan.
+import random
 import test_tabs { BrowserTab, css, open_blank_tab }
 import /site/src/january { clock_at, first_settings }
 import /site/src/reading { text_of }
@@ -39,4 +40,42 @@ test "a swipe that begins on the slider only scrolls the page" {
   expect time_shown(tab) == "Now 8:00 PM" and tab.value(slider) == "134"
   tab.click("Guide")
   expect text_of(tab, ".directions .eyebrow") == "Thistle Swarm · Hop 1 of 4"
+}
+
+// Brings the target to the middle of the window, as far as the page allows.
+fn center(tab: BrowserTab, target: Str) {
+  box = tab.bounding_box(target)
+  tab.hover(target)
+  moved = tab.bounding_box(target)
+  tab.scroll_by(target, 0.0, moved.y + box.height / 2.0 - 422.0)
+}
+
+test "no swipe that scrolls changes anything, wherever it begins and however it slants" {
+  set_time_limit(5m)
+  tab = on_a_phone()
+  if each(false, true) {
+    tab.type(slider, "200")
+    for button in ["Hop to Thistle Swarm", "I see it", "Tonight"] { tab.click(button) }
+  }
+
+  tab.click("Mark clouds")
+  others: List<Text> = [
+    css(".sky-map"),
+    css(".time span"),
+    "Mark clouds",
+    css(".plan li:first-child button"),
+  ]
+  var rng = random.new(1), scrolls = 0
+  for round in 0..24 {
+    target = if round % 2 == 0 { slider } else { others[round / 2 % others.size] }
+    center(tab, target)
+    before = (tab.screen(), tab.value(slider))
+    down = (30.0 + 170.0 * rng.float()) * (if rng.below(2) == 0 { 1.0 } else { -1.0 })
+    right = down * (1.9 * rng.float() - 0.95)
+    if not swipe(tab, target, 0.05 + 0.9 * rng.float(), right, down) { continue }
+    scrolls += 1
+    expect (tab.screen(), tab.value(slider)) == before
+  }
+
+  expect scrolls >= 20
 }
