@@ -16,9 +16,6 @@
 .heavens .row { justify-content: center }
 .marking :global(svg.sky-map) { cursor: crosshair }
 
-.time { display: flex; align-items: center; gap: 1rem; white-space: nowrap; color: var(--soft); font-weight: 400 }
-.time input { flex: 1; min-width: 0 }
-
 @media (max-width: 64rem) {
   .tonight { grid-template: "intro" "heavens" "listing" / minmax(0, 1fr) }
 }

@@ -11,6 +11,7 @@ import /site/src/state/session
 import /site/src/state/settings
 import ./next_up { NextUp }
 import ./plan { Plan }
+import ./time_slider { TimeSlider }
 
 // More labels than this would bury the stars.
 const most_pins = 14
@@ -93,17 +94,7 @@ view Heavens() {
       label="The sky at {time_text(clock.now)}"
       on.point={if @is_marking { session.add_cloud(value) }}
     />
-    <label class="time">
-      <span>"Rehearse at"</span>
-      <input
-        type="range"
-        aria-valuetext={time_text(clock.now)}
-        min="0"
-        max={clock.night.span.to - clock.night.span.from - 1}
-        value={clock.now - clock.night.span.from}
-        on.input={clock.rehearse_at(clock.night.span.from + value)}
-      />
-    </label>
+    <TimeSlider/>
     <div class="row">
       <button
         class="ghost small"
