@@ -1,4 +1,5 @@
 import test_tabs { BrowserTab, css, open_blank_tab, open_tab, role, wait }
+import /site/src/january { open_in_january }
 
 with test_tabs
 
@@ -92,4 +93,50 @@ test "Undo brings back her list and loses nothing, whatever she did meanwhile" {
 
   expect planned(tab).has("Heron Galaxy")
   if meanwhile == :add_another { expect planned(tab) == ["Heron Galaxy", "Lantern Nebula"] }
+}
+
+// She begins with this list, under a sky that has these targets, in this order.
+fn among(names: [Text], listed: List<Text> = []) -> BrowserTab {
+  lines = names.map(name => "{name},83.63,22.01,8.4,nebula").join("\n")
+  tab = open_in_january(listed, catalog: "name,ra,dec,mag,type\nMirach,17.43,35.62,2.1\n{lines}")
+  tab.click("Targets")
+  tab
+}
+
+fn offered_for(tab: BrowserTab, typed: Str) -> List<Text> {
+  tab.type("Add targets", typed)
+  tab.texts(css("[role=listbox] [role=option]"))
+}
+
+fn list_after_entering(tab: BrowserTab, typed: Str) -> List<Text> {
+  tab.type("Add targets", typed)
+  tab.press("enter")
+  tab.texts(css(".multi-select .chip")).map(chip => chip.replace(" ×", ""))
+}
+
+test "a whole name is offered first, and entering it again changes nothing" {
+  tab = among(["M110", "M1"])
+  expect offered_for(tab, "M1") == ["M1", "M110"]
+  for _ in 0..2 { expect list_after_entering(tab, "M1") == ["M1"] }
+  expect planned(tab) == ["M1"]
+}
+
+test "capitals and spaces don't matter in a whole name, and part of one lists the first match" {
+  (typed, listed) = each(("m 1", "M1"), ("M11", "M110"))
+  expect list_after_entering(among(["M110", "M1"]), typed) == [listed]
+}
+
+const messier_by_right_ascension = [
+  110, 31, 32, 103, 33, 74, 76, 34, 77, 45, 79, 38, 1, 42, 43, 36, 78, 37, 35, 41, 50, 47, 46, 93,
+  48, 44, 67, 81, 82, 95, 96, 105, 108, 97, 65, 66, 109, 98, 99, 106, 61, 40, 100, 84, 85, 86, 49,
+  87, 88, 91, 89, 90, 58, 68, 104, 59, 60, 94, 64, 53, 63, 51, 83, 3, 101, 102, 5, 80, 4, 107, 13,
+  12, 10, 62, 19, 92, 9, 14, 6, 7, 23, 20, 8, 21, 24, 16, 18, 17, 28, 69, 25, 22, 70, 26, 11, 57,
+  54, 56, 55, 71, 27, 75, 29, 72, 73, 15, 2, 39, 30, 52,
+]
+
+test "each of M1 to M11 lists itself, from the whole Messier list" {
+  tab = among(messier_by_right_ascension.map(number => "M{number}"))
+  for last in 1..=11 {
+    expect list_after_entering(tab, "M{last}") == List.filled_by(last, i => "M{i + 1}")
+  }
 }
