@@ -1,4 +1,5 @@
 import test_tabs { BrowserTab, css, open_blank_tab, open_tab, role, wait }
+import unicode
 import /site/src/january { open_in_january }
 
 with test_tabs
@@ -138,5 +139,45 @@ test "each of M1 to M11 lists itself, from the whole Messier list" {
   tab = among(messier_by_right_ascension.map(number => "M{number}"))
   for last in 1..=11 {
     expect list_after_entering(tab, "M{last}") == List.filled_by(last, i => "M{i + 1}")
+  }
+}
+
+// Most of these are part of another, if accents are ignored, as they are in a search.
+table Alike | title: Str {
+  m1        | "M1"
+  m10       | "M10"
+  m110      | "M110"
+  m13       | "M 13"
+  m131      | "M131"
+  crab      | "Crab"
+  nebula    | "Crab Nebula"
+  plain     | "Ecu"
+  accented  | "Écu"
+}
+
+type Spelling = exact | lower_case | unspaced | padded
+type Entries = List<(Alike, Spelling)> where it.size <= 6
+
+test "entering a whole name lists that target and no other, in any catalog" (
+  order: List<Alike>,
+  entries: Entries,
+) {
+  set_time_limit(120s)
+  tab = among(Set.of(order + Alike.all).into_list().map(target => target.title))
+  var expected = List<Text>()
+  for (target, spelling) in entries {
+    typed: Text = match spelling {
+      :exact => target.title
+      :lower_case => unicode.lower(target.title)
+      :unspaced => target.title.replace(" ", "")
+      :padded => " {target.title} "
+    }
+
+    if not expected.has(target.title) {
+      expect offered_for(tab, typed).first() == target.title
+      expected.push(target.title)
+    }
+
+    expect list_after_entering(tab, typed) == expected
   }
 }
