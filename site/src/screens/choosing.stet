@@ -10,6 +10,9 @@ import ./sky_choice { SkyChoice }
 
 const most_options = 8
 
+// The value of an option that adds nothing. Every target has a name.
+const no_target = ""
+
 pub view Choosing() {
   <div class="choosing">
     <div class="side"><Wanted/><SkyChoice/></div>
@@ -22,11 +25,10 @@ view Wanted() {
   var unknown = List<Text>()
 
   live chosen = targets.wanted.map(target => option(target.name))
-  live matching = catalog.sky.targets.filter(target => {
-    text_search.contains(target.name, @typed) and not targets.is_wanted(target.name)
-  })
+  live offered = options_for(@typed)
 
   fn choose(names: [Text]) {
+    if names.has(no_target) { return }
     @unknown = names.filter(name => catalog.sky.target_called(name) is none)
     targets.want_only(names.filter_map(name => catalog.sky.target_called(name)?.name))
   }
@@ -38,7 +40,7 @@ view Wanted() {
       placeholder="Type a name, or paste a list"
       allows_custom={true}
       chosen={@chosen}
-      options={@matching[..min(@matching.size, most_options)].map(target => option(target.name))}
+      options={@offered}
       on.search={@typed = value}
       on.change={choose(value.map(picked => picked.value))}
     />
@@ -54,6 +56,27 @@ view Wanted() {
       </button>
     </div>
   </section>
+}
+
+// Enter takes the first, so a target whose whole name she has typed comes first.
+fn options_for(typed: Str) -> List<Option> {
+  named = catalog.sky.target_called(typed.trim())?.name
+  others = catalog.sky.targets.filter(target => {
+    text_search.contains(target.name, typed)
+      and target.name != named
+      and not targets.is_wanted(target.name)
+  })
+
+  var options = others[..min(others.size, most_options)].map(target => option(target.name))
+  if named is some(name) { options.insert(0, first_option(name)) }
+  options.truncate(most_options)
+  options
+}
+
+// MultiSelect hides an option that's already chosen, which would leave Enter to take the next.
+fn first_option(name: Str) -> Option {
+  if not targets.is_wanted(name) { return option(name) }
+  Option { value: no_target, label: "{name} (already listed)" }
 }
 
 fn option(name: Str) -> Option { Option { value: name, label: name } }

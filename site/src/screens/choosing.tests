@@ -122,6 +122,19 @@ test "a whole name is offered first, and entering it again changes nothing" {
   expect planned(tab) == ["M1"]
 }
 
+test "a listed name doesn't hide the longer ones that begin with it" {
+  tab = among(["M110", "M1"], listed: ["M1"])
+  expect offered_for(tab, "M1") == ["M1 (already listed)", "M110"]
+  for key in ["down", "enter"] { tab.press(key) }
+  expect planned(tab) == ["M1", "M110"]
+}
+
+test "of two names that differ only in capitals or spaces, the very one that she typed is listed" {
+  tab = among(["M 1", "m1", "M1"])
+  for typed in ["M1", "M1 "] { expect list_after_entering(tab, typed) == ["M1"] }
+  expect list_after_entering(tab, "m1") == ["M1", "m1"]
+}
+
 test "capitals and spaces don't matter in a whole name, and part of one lists the first match" {
   (typed, listed) = each(("m 1", "M1"), ("M11", "M110"))
   expect list_after_entering(among(["M110", "M1"]), typed) == [listed]
