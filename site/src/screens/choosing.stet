@@ -38,7 +38,8 @@ view Wanted() {
     <MultiSelect
       aria-label="Add targets"
       placeholder="Type a name, or paste a list"
-      allows_custom={true}
+      // This is what makes a comma or a semicolon end a name.
+      allows_custom={not catalog.sky.has_a_name_divided_in(@typed)}
       chosen={@chosen}
       options={@offered}
       on.search={@typed = value}

@@ -98,7 +98,7 @@ test "Undo brings back her list and loses nothing, whatever she did meanwhile" {
 
 // She begins with this list, under a sky that has these targets, in this order.
 fn among(names: [Text], listed: List<Text> = []) -> BrowserTab {
-  lines = names.map(name => "{name},83.63,22.01,8.4,nebula").join("\n")
+  lines = names.map(name => "\"{name}\",83.63,22.01,8.4,nebula").join("\n")
   tab = open_in_january(listed, catalog: "name,ra,dec,mag,type\nMirach,17.43,35.62,2.1\n{lines}")
   tab.click("Targets")
   tab
@@ -133,6 +133,18 @@ test "of two names that differ only in capitals or spaces, the very one that she
   tab = among(["M 1", "m1", "M1"])
   for typed in ["M1", "M1 "] { expect list_after_entering(tab, typed) == ["M1"] }
   expect list_after_entering(tab, "m1") == ["M1", "m1"]
+}
+
+test "a comma or a semicolon ends a name that she's typing, unless it's part of one" {
+  (typed, listed) = each(
+    ("Box, The", "Box, The"),
+    ("m1;core", "M1; core"),
+    ("Box", "Box"),
+    ("Box, M1", "Box + M1"),
+    ("M1,Box", "M1 + Box"),
+  )
+  tab = among(["Box, The", "Box", "M1", "M1; core"])
+  expect list_after_entering(tab, typed).join(" + ") == listed
 }
 
 test "capitals and spaces don't matter in a whole name, and part of one lists the first match" {

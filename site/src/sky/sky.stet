@@ -39,6 +39,17 @@ pub fn Sky.target_called(self, typed: Str) -> Target? {
   @targets.first_where(target => loosely(target.name) == wanted)
 }
 
+// Whether this begins a name that has a comma or a semicolon, and gets as far as that.
+pub fn Sky.has_a_name_divided_in(self, typed: Str) -> Bool {
+  begun = loosely(typed)
+  if begun.is_empty() { return false }
+  @targets.any(target => {
+    if not (target.name.has(',') or target.name.has(';')) { return false }
+    name = loosely(target.name)
+    name.starts_with(begun) and begun.size >= name.cut(',').0.cut(';').0.size
+  })
+}
+
 fn loosely(name: Str) -> Text { unicode.lower(name).replace(" ", "") }
 
 pub fn Sky.listed_to(self, limit: F64) -> [Star] {
