@@ -1,6 +1,6 @@
 // "I found …", which the Guide offers when passing time has taken "Found it" away.
 import test_tabs { BrowserTab, css, wait }
-import /site/src/january { clock_at, open_in_january }
+import /site/src/january { clock_at, january_sky, open_in_january }
 import /site/src/reading { text_of }
 
 with test_tabs
@@ -61,4 +61,55 @@ test "a find is saved even after dawn" with Clock = clock_at("06:20") {
   expect offers(tab) == ["I found Steady"]
   tab.click("I found Steady")
   expect offers(tab).is_empty() and saved_finds(tab) == ["Steady"]
+}
+
+// There's a longer way to Goal from the east, which is still there once West has set.
+fn with_another_way() -> Text {
+  "{setting_sky}\nEast,344,20,2\n,340,20,7\n,336,20,7\n,333,20,7"
+}
+
+type Pause = a_minute | five_minutes | look_ahead | come_back | look_at_the_plan
+type Pauses = List<Pause> where it.size <= 8
+
+// She reaches the first of these targets, and then does nothing to the hunt until she records it.
+fn expect_to_record(wanted: List<Text>, catalog: Text, pauses: [Pause]) {
+  tab = open_in_january(wanted, catalog: catalog)
+  tab.click("Hop to {wanted[0]}")
+  while not tab.is_visible("Found it") { tab.click("I see it") }
+  for pause in pauses + [Pause.come_back] {
+    match pause {
+      :a_minute => wait(1m)
+      :five_minutes => wait(5m)
+      :look_at_the_plan => tab.click("Tonight")
+      :come_back => if tab.is_visible("Back to now") { tab.click("Back to now") }
+      :look_ahead => {
+        tab.click("Tonight")
+        tab.type("Rehearse at", "400")
+      }
+    }
+  }
+
+  tab.click("Guide")
+  ways = offers(tab) + tab.texts(css("button", text: "Found it"))
+  expect ways.size == 1
+  tab.click(ways[0])
+  expect saved_finds(tab) == [wanted[0]]
+}
+
+type Fate = cut_off | cut_off_alone | started_again | set
+
+test "however time passes, she can record a target that she reached" (fate: Fate, pauses: Pauses)
+    with Clock = clock_at("20:37") {
+  set_time_limit(120s)
+  match fate {
+    :cut_off => expect_to_record(["Goal", "Steady"], setting_sky, pauses)
+    :cut_off_alone => expect_to_record(["Goal"], setting_sky, pauses)
+    :started_again => expect_to_record(["Goal"], with_another_way(), pauses)
+    :set => expect_to_record(["Sinker", "Far"], january_sky(), pauses)
+  }
+}
+
+test "and so she can around dawn" (pauses: Pauses) with Clock = clock_at("06:25") {
+  set_time_limit(120s)
+  expect_to_record(["Steady"], setting_sky, pauses)
 }
