@@ -28,6 +28,8 @@
 .answers .primary { grid-column: 1 / -1; min-height: 4rem; font-size: 1.25rem }
 .detours { grid-area: detours; display: grid; grid-template-columns: 1fr 1fr; gap: .5rem }
 
+.offer { justify-self: center; max-width: 100%; min-height: 3rem; padding-inline: 1.5rem; border: 1px solid var(--soft); font-size: 1.1rem; white-space: normal; color: var(--bright) }
+
 .resting { display: grid; gap: 1.25rem; justify-items: center; max-width: 36rem; min-height: 70dvh; margin: 0 auto; align-content: center; text-align: center }
 .prize { width: min(100%, 52dvh) }
 .resting h2 { font-size: 2rem }
@@ -47,7 +49,7 @@
 @media (max-width: 60rem) {
   .guide { display: flex; flex-direction: column; gap: .75rem }
   .charts { display: contents }
-  .news { order: -1 }
+  .news, .charts .offer { order: -1 }
   .answers, .detours { order: 1 }
   .aids, .overview { order: 2 }
   .answers { position: sticky; bottom: 0; z-index: 1; grid-template-columns: 1fr 1.5fr 1fr; padding-block: .5rem; background: var(--black) }

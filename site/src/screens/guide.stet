@@ -26,8 +26,8 @@ pub view Guide() {
 view Resting() {
   <div class="resting">
     if session.outing.finished is some(hunt) {
-      chart =
-        Chart(catalog.sky, hunt.chain.conditions, settings.orientations, hunt.chain.hops[hunt.step])
+      last_view = hunt.chain.hops[hunt.chain.hops.size - 1]
+      chart = Chart(catalog.sky, hunt.chain.conditions, settings.orientations, last_view)
       <div class="prize">
         <Eyepiece chart={chart} label="{hunt.chain.target.name}, as you found it"/>
         <InstrumentLabel chart={chart} conditions={hunt.chain.conditions}/>
@@ -39,8 +39,17 @@ view Resting() {
     if session.outing.finished is not none {
       <p>"Take your time. Faint things show best when you look a little to one side of them."</p>
     }
+    <Offer/>
     <NextUp/>
   </div>
+}
+
+view Offer() {
+  if session.offer is some(name) {
+    <button class="offer" on.click={session.accept_offer()}>
+      <Icon name={icons.check}/>"I found {name}"
+    </button>
+  }
 }
 
 view Hopping(hunt: Hunt) {
@@ -83,6 +92,7 @@ view Hopping(hunt: Hunt) {
     <Answers hunt={hunt}/>
     <div class="charts">
       <p class="news" role="status">{session.outing.news}</p>
+      <Offer/>
       <Stage leg={@leg} conditions={hunt.chain.conditions}/>
       <div class="aids">
         <Alignment instrument={hunt.instrument()}/>

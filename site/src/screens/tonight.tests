@@ -120,12 +120,13 @@ fn both_screens(tab: BrowserTab) -> List<Text> {
   })
 }
 
-test "after dusk or dawn the page is as a reload would leave it, whatever she was doing" {
+test "after dusk or dawn the page is as a reload would leave it, but for the offer of a find" {
   set_time_limit(240s)
   (longitude, clock_after) = each((147, "Now"), (-54, "Rehearsal"))
   tab = open_near_the_pole(longitude)
   expect not text_of(tab, ".clock").starts_with(clock_after)
   if each(false, true) { tab.type("Rehearse at", "200") }
+  was_real = text_of(tab, ".clock").starts_with("Now")
   tab.click("Start with Goal")
   pastime: Pastime = each(:hop, :find, :skip, :clouds)
   match pastime {
@@ -138,5 +139,10 @@ test "after dusk or dawn the page is as a reload would leave it, whatever she wa
   wait(30m + 10s)
   left_open = both_screens(tab)
   tab.reload()
-  expect left_open == both_screens(tab) and left_open[0].starts_with(clock_after)
+  var expected = both_screens(tab)
+  if was_real and pastime == :hop {
+    expected[0] = expected[0].replace("Start with Goal", "I found Goal Start with Goal")
+  }
+
+  expect left_open == expected and left_open[0].starts_with(clock_after)
 }

@@ -23,6 +23,9 @@ var rehearsed = Outing()
 
 pub live outing = if clock.is_rehearsal { @rehearsed } else { @real }
 
+// Only a real hunt leaves an offer, but it stands in a rehearsal too, as it has to after dawn.
+pub live offer = @real.offer
+
 pub live is_guiding = screen.shown == :guide and @outing.hunt is not none
 
 live clear_sky = Conditions(settings.place, settings.horizon, settings.scope, clock.now)
@@ -89,37 +92,39 @@ task keep_up {
   if @twilights_seen != clock.twilights {
     @twilights_seen = clock.twilights
     if @real.hunt is not none or @rehearsed.hunt is not none { comfort.announce(clock.news) }
-    start_afresh()
+    (@real, @rehearsed) = (@real.after_twilight(), Outing())
   }
 
   if not clock.is_rehearsal { @rehearsed = Outing() }
   change((edit outing, now) => outing.keep_up(catalog.sky, now))
 }
 
+// A chain means nothing under another sky.
 task follow_the_sky {
   restart on catalog.pasted
 
-  start_afresh()
+  (@real, @rehearsed) = (Outing(), Outing())
 }
 
-// A chain means nothing under another sky, or on another night.
-fn start_afresh() { (@real, @rehearsed) = (Outing(), Outing()) }
-
-fn change(step: fn(edit Outing, Situation)) {
+fn change<E>(step: fn(edit Outing, Situation) fails E) fails E {
   var changed = @outing
   step(edit changed, @situation)
   if @outing.hunt is not none and changed.hunt is none { comfort.announce(changed.news) }
   if clock.is_rehearsal { @rehearsed = changed } else { @real = changed }
 }
 
-pub fn begin(target: Target) {
-  change((edit outing, now) => {
-    outing.begin(catalog.sky, now, target) catch obstacle {
-      return toasts.show(explain(obstacle, target.name))
-    }
+// A change by which she moves on, and so passes up any find that she's offered.
+fn carry_on<E>(step: fn(edit Outing, Situation) fails E) fails E {
+  change(step)
+  @real.withdraw_offer()
+}
 
-    screen.open_guide()
-  })
+pub fn begin(target: Target) {
+  carry_on((edit outing, now) => outing.begin(catalog.sky, now, target)) catch obstacle {
+    return toasts.show(explain(obstacle, target.name))
+  }
+
+  screen.open_guide()
 }
 
 pub fn add_cloud(center: Vector) {
@@ -135,30 +140,40 @@ pub fn step_back() { change((edit outing, _) => outing.step_back()) }
 // She has the view at this position in the chain.
 pub fn go_on_from(position: Size) {
   claim targets.mark_found never called and clock.rehearse_at never called
+  claim targets.save_find never called
 
   if position == @outing.hunt?.view_in_hand() { return }
-  change((edit outing, _) => outing.go_on_from(position))
+  carry_on((edit outing, _) => outing.go_on_from(position))
   screen.open_guide()
 }
 
 pub fn get_lost() {
-  change((edit outing, now) => outing.get_lost(catalog.sky, now))
+  carry_on((edit outing, now) => outing.get_lost(catalog.sky, now))
 }
 
 pub fn meet_cloud() {
-  change((edit outing, now) => outing.meet_cloud(catalog.sky, now))
+  carry_on((edit outing, now) => outing.meet_cloud(catalog.sky, now))
 }
 
-pub fn skip() { change((edit outing, now) => outing.skip(catalog.sky, now)) }
+pub fn skip() { carry_on((edit outing, now) => outing.skip(catalog.sky, now)) }
 
 // She has recognized the view that she was looking for.
 pub fn confirm() {
   hunt = @outing.hunt else return
-  if not hunt.is_at_target() { return change((edit outing, _) => outing.advance()) }
+  if not hunt.is_at_target() { return carry_on((edit outing, _) => outing.advance()) }
 
   until_gone = @minutes_left else (clock.night.span.to - clock.now)
   stay = stay_length(settings.stay, hunt.chain.hops.size, until_gone)
   targets.mark_found(hunt.chain.target.name)
-  change((edit outing, _) => outing.finish())
+  carry_on((edit outing, _) => outing.finish())
   if clock.is_rehearsal { clock.rehearse_at(clock.now + stay) }
+}
+
+pub fn accept_offer() {
+  name = copy (@offer else return)
+  targets.save_find(name)
+  carry_on((edit outing, _) => outing.hear_of_find(name))
+
+  // The real hunt for it may be waiting behind a rehearsal.
+  if clock.is_rehearsal { @real.hear_of_find(name) }
 }

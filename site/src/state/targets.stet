@@ -66,7 +66,10 @@ pub action replace_list(names: List<Text>) {
 }
 
 pub fn mark_found(name: Text) {
-  if clock.is_rehearsal { return @found_in_rehearsal.push(name) }
+  if clock.is_rehearsal { @found_in_rehearsal.push(name) } else { save_find(name) }
+}
+
+pub fn save_find(name: Text) {
   if @own_list is none { want_only(@suggested) }
   write(it => it.add_find(name))
 }
