@@ -1,5 +1,6 @@
 import test_tabs { BrowserTab, css, open_tab }
-import /site/src/reading { enter, text_of }
+import /site/src/january { clock_at, first_settings }
+import /site/src/reading { enter, open_with, text_of }
 
 with test_tabs
 
@@ -117,4 +118,44 @@ test "decimals that look like hours get a warning, while they're read as degrees
   expect tab.is_visible(hours_warning) and tab.is_enabled("Use this catalog")
   tab.type("Unit of right ascension", "hours")
   expect not tab.is_visible(hours_warning)
+}
+
+test "a line with a cell too many is left out, and types that aren't known are pointed out" {
+  tab = open_dialog()
+  tab.click("Try an example")
+  expect tab.texts(css(".report :is(p, li)")) == ["17 stars and 4 targets."]
+
+  slips = """
+    name,ra,dec,mag,type
+    Rigel,78.63,-8.2,0.1,,
+    M42,83,82,-5.39,4,nebula
+    M78,86.69,0.08,8.3,nebula
+    Alnitak,85.19,-1.94,1.8,Double star
+    Alnilam,84.05,-1.2,1.7,B0Ia
+    """
+
+  tab.type("Catalog", "")
+  tab.paste("Catalog", slips)
+  expect tab.texts(css(".report :is(p, li)")) == [
+    "1 star and 3 targets.",
+    `2 were taken for targets though their types aren't known. The first such type is "Double star".`,
+    "Line 3 is left out: it has more cells than the first line.",
+  ]
+}
+
+test "RAdeg is in degrees, even after a catalog in hours" with Clock = clock_at("20:00") {
+  tab = open_with(first_settings)
+  for button in ["Targets", "Paste a catalog"] { tab.click(button) }
+  paste_sirius(tab, "6.7525", "6.7667")
+  tab.type("Unit of right ascension", "hours")
+  for button in ["Use this catalog", "Open your catalog"] { tab.click(button) }
+  tab.type("Catalog", "")
+  tab.paste(
+    "Catalog",
+    "name,RAdeg,DEdeg,mag,type\nMirach,17.43,35.62,2.1\nM31,10.68,41.27,3.4,galaxy",
+  )
+  if each(false, true) { tab.type("Unit of right ascension", "degrees") }
+  expect not tab.is_visible(hours_warning)
+  for button in ["Use this catalog", "Tonight"] { tab.click(button) }
+  expect tab.texts(css(".plan :is(strong, .up small)")) == ["M31", "Sets 1:43 AM"]
 }
