@@ -72,3 +72,66 @@ test looks_like_hours {
   "6.5,0,1\n101,91,1\n101,0"        => true
   "6.5,91,1\n6.5,0\n06:45:09,0,1"   => false
 }
+
+// With both columns, each line fills just one of them.
+type Layout = plain | in_degrees | both
+type Flaw = no_flaw | empty_cells | comma_in_ra | comma_in_dec | stray_cell
+
+// The coordinates are in degrees, less a half. Only the first two types mean a star.
+data Written { east: u8, north: u8, flaw: Flaw, prefers_degrees: Bool, type_number: u8 }
+
+const types: List<Text> = ["", "Star", "galaxy", "PN", "Double star", "B0Ia", "-"]
+
+fn Written.type_word(self) -> Str { types[Int(@type_number) % types.size] }
+
+fn Written.place(self) -> (F64, F64) { (F64(@east) + 0.5, F64(@north % 80) + 0.5) }
+
+fn Written.line(self, name: Str, layout: Layout, unit: Unit) -> Text {
+  (east, north) = @place()
+  says_degrees = layout == :in_degrees or (layout == :both and @prefers_degrees)
+  var ra = (if says_degrees or unit == :degrees { east } else { east / 15.0 }).to_fixed(8)
+  var dec = north.to_fixed(1)
+  if @flaw == :comma_in_ra { ra = ra.replace(".", ",") }
+  if @flaw == :comma_in_dec { dec = dec.replace(".", ",") }
+  if layout == :both {
+    ra = if says_degrees { ",{ra}" } else { "{ra}," }
+  }
+
+  rest = match @flaw {
+    :empty_cells => ", ,"
+    :stray_cell => ",,note"
+    else => ""
+  }
+
+  "{name},{ra},{dec},{@type_word()},4{rest}"
+}
+
+test "each line is read as it was meant, unless it has a slip, and then it's left out" (
+  lines: List<Written>,
+  layout: Layout,
+  unit: Unit,
+) {
+  heading = match layout {
+    :plain => "ra"
+    :in_degrees => "RAdeg"
+    :both => "ra,RAdeg"
+  }
+
+  var text = "name,{heading},dec,type,mag"
+  for i, written in lines { text += "\n{written.line("N{i}", layout, unit)}" }
+  reading = read(text, unit)
+  for i, written in lines {
+    star = reading.stars.first_where(star => star.name == "N{i}")?.at
+    target = reading.targets.first_where(target => target.name == "N{i}")?.at
+    problem = reading.problems.first_where(problem => problem.line == i + 2)?.reason
+    if written.flaw is :no_flaw | :empty_cells {
+      (east, north) = written.place()
+      at = if written.type_word() is "" | "Star" { star } else { target }
+      expect problem is none and at is some(found) and found.degrees_to(toward(east, north)) < 0.001
+    } else {
+      expect problem == "it has more cells than the first line" and star is none and target is none
+    }
+  }
+
+  if layout == :in_degrees { expect not reading.may_be_in_hours() }
+}
