@@ -11,9 +11,13 @@ pub data Reading {
   stars: List<Star> = [],
   targets: List<Target> = [],
   problems: List<Problem> = [],
-  // This is the largest right ascension that's a bare number, on a line that's used.
+  // This is the largest right ascension whose unit nothing gives, on a line that's used.
   largest_bare: F64? = none,
+  // This is the first type that made a target though it isn't known, as it was written.
+  first_unknown_type: Text? = none,
 }
+
+pub fn Reading.unknown_types(self) -> Size { @targets.count(target => target.kind == :other) }
 
 // This is only a guess, since a catalog in degrees may cover just that much of the sky.
 pub fn Reading.may_be_in_hours(self) -> Bool { @largest_bare is some(largest) and largest <= 24.0 }
@@ -22,8 +26,11 @@ type Unreadable { reason: Text }
 
 type Column = name | right_ascension | declination | magnitude | kind | size
 
-// A line's cells, by what their columns hold.
-data Row { cells: Map<Column, Text> }
+data Heading { column: Column?, says_degrees: Bool }
+
+// A line's cells, by what their columns hold, and whether its right ascension's column says
+// degrees.
+data Row { cells: Map<Column, Text>, says_degrees: Bool = false }
 
 fn Row.get(self, column: Column) -> Str { (@cells.get(column) else return "").trim() }
 
@@ -31,7 +38,8 @@ pub fn read(text: Str, unit: Unit) -> Reading {
   lines = (text.strip_prefix("\u{feff}") else text).lines()
   first = lines.find_where(line => not is_ignored(line)) else return Reading {}
   separator = separator_in(lines[first])
-  columns = split(lines[first], separator).map(cell => column_named(cell.trim().lower_ascii()))
+  headings = split(lines[first], separator).map(cell => heading_of(cell.trim().lower_ascii()))
+  columns = headings.map(heading => heading.column)
   if not columns.has(some(:right_ascension)) or not columns.has(some(:declination)) {
     reason = "the first line has to name the columns, as in name, ra, dec, mag, type"
     return Reading { problems: [Problem { line: first + 1, reason }] }
@@ -40,14 +48,15 @@ pub fn read(text: Str, unit: Unit) -> Reading {
   var reading = Reading {}, names = Set<Text>()
   for index in first + 1..lines.size {
     if is_ignored(lines[index]) { continue }
-    row = row_of(split(lines[index], separator), columns)
-    reading.add(row, unit, edit names) catch problem {
+    {
+      row = row_of(split(lines[index], separator), headings)
+      reading.add(row, unit, edit names)
+      if not row.says_degrees and angles.number(row.get(:right_ascension)) is some(bare) {
+        reading.largest_bare = max(bare, reading.largest_bare else bare)
+      }
+    } catch problem {
       reading.problems.push(Problem { line: index + 1, reason: problem.reason })
-      continue
     }
-
-    bare = angles.number(row.get(:right_ascension)) else continue
-    reading.largest_bare = max(bare, reading.largest_bare else bare)
   }
 
   reading
@@ -62,6 +71,7 @@ fn Reading.add(edit self, row: Row, unit: Unit, edit names: Set<Text>) {
   }
 
   names.add(name)
+  if kind == :other and @first_unknown_type is none { @first_unknown_type = row.get(:kind) }
   @targets.push(Target { name, kind, at, magnitude, size: angles.number(row.get(:size)) })
 }
 
@@ -75,7 +85,8 @@ fn Reading.add_star(edit self, name: Str, at: Vector, given: F64?) {
 }
 
 fn Row.direction(self, unit: Unit) -> Vector {
-  right_ascension = angles.right_ascension(@get(:right_ascension), unit)
+  bare_unit = if @says_degrees { Unit.degrees } else { unit }
+  right_ascension = angles.right_ascension(@get(:right_ascension), bare_unit)
     else fail Unreadable { reason: "its right ascension can't be read" }
   declination = angles.declination(@get(:declination))
     else fail Unreadable { reason: "its declination can't be read" }
@@ -97,15 +108,23 @@ fn split(line: Str, separator: csv.Separator) -> List<Text> {
   (csv.rows(line, separator) catch _ { return plainly }).first() else plainly
 }
 
-fn row_of(cells: [Text], columns: [Column?]) -> Row {
+fn row_of(cells: [Text], headings: [Heading]) -> Row {
   var row = Row { cells: Map() }
   for index, cell in cells {
-    if columns.get(index) is some(some(column)) and row.get(column).is_empty() {
+    if cell.is_blank() { continue }
+    heading = headings.get(index)
+      else fail Unreadable { reason: "it has more cells than the first line" }
+    if heading.column is some(column) and row.get(column).is_empty() {
       row.cells[column] = cell
+      if heading.says_degrees { row.says_degrees = true }
     }
   }
 
   row
+}
+
+fn heading_of(word: Str) -> Heading {
+  Heading { column: column_named(word), says_degrees: word == "radeg" }
 }
 
 fn column_named(heading: Str) -> Column? {

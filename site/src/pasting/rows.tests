@@ -134,4 +134,17 @@ test "each line is read as it was meant, unless it has a slip, and then it's lef
   }
 
   if layout == :in_degrees { expect not reading.may_be_in_hours() }
+  unknown = lines
+    .filter(written => written.flaw is :no_flaw | :empty_cells)
+    .filter(written => written.type_word() is "Double star" | "B0Ia" | "-")
+  expect reading.unknown_types() == unknown.size
+  expect reading.first_unknown_type == unknown.first().map(written => copy written.type_word())
 }
+
+test "under RAdeg, a right ascension that says it's in hours still is" {
+  text = "RAdeg,dec,mag\n{each("06:00:00", "6h")},0,1"
+  expect read(text, :degrees).stars.map(star => star.at) == [toward(90.0, 0.0)]
+}
+
+// A column counts even if it has no name.
+expect read("ra,dec,mag,\n1,2,3,note\n1,2,3,,note", :degrees).problems.map(it => it.line) == [3]

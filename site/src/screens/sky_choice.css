@@ -7,5 +7,5 @@
 textarea { field-sizing: fixed; resize: none; width: 100%; height: min(16rem, 32dvh); font: .82rem/1.5 ui-monospace, monospace }
 select { width: auto }
 
-.report p { color: var(--bright) }
+.report p { color: var(--bright); overflow-wrap: anywhere }
 .report ul { margin: .25rem 0 0; padding: 0; list-style: none; font-size: .85rem }

@@ -117,6 +117,9 @@ view Report(reading: Reading) {
         " It needs at least one of each."
       }
     </p>
+    if reading.first_unknown_type is some(first) {
+      <p>{about_unknown_types(reading.unknown_types(), first)}</p>
+    }
     <ul>
       for problem in shown key problem.line {
         <li>"Line {problem.line} is left out: {problem.reason}."</li>
@@ -126,4 +129,13 @@ view Report(reading: Reading) {
       }
     </ul>
   </div>
+}
+
+fn about_unknown_types(count: Size, first: Str) -> Text {
+  if count == 1 {
+    return "1 was taken for a target though its type, \"{first}\", isn't known."
+  }
+
+  "{count.with_commas()} were taken for targets though their types aren't known. "
+    + "The first such type is \"{first}\"."
 }

@@ -1,5 +1,5 @@
 import test_tabs { BrowserTab, css, open_tab }
-import /site/src/january { clock_at, first_settings }
+import /site/src/january { clock_at, first_settings, open_in_january }
 import /site/src/reading { enter, open_with, text_of }
 
 with test_tabs
@@ -158,4 +158,15 @@ test "RAdeg is in degrees, even after a catalog in hours" with Clock = clock_at(
   expect not tab.is_visible(hours_warning)
   for button in ["Use this catalog", "Tonight"] { tab.click(button) }
   expect tab.texts(css(".plan :is(strong, .up small)")) == ["M31", "Sets 1:43 AM"]
+}
+
+test "a catalog that was saved with such lines still opens, and says what it has lost" {
+  saved = "name,ra,dec,mag,type\nRigel,78.63,-8.2,0.1,,note\nBlip,1,2,3,Quasar"
+  tab = open_in_january(["Blip"], catalog: saved)
+  for button in ["Targets", "Open your catalog"] { tab.click(button) }
+  expect tab.texts(css(".report :is(p, li)")) == [
+    "0 stars and 1 target. It needs at least one of each.",
+    `1 was taken for a target though its type, "Quasar", isn't known.`,
+    "Line 2 is left out: it has more cells than the first line.",
+  ]
 }
