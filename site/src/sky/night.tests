@@ -22,6 +22,12 @@ test "the far north has light summer nights, and a winter night that lasts all d
   expect winter.to - winter.from == 1440
 }
 
+test "a summer night that's only just dark lasts while the Sun is within 2 degrees of its lowest" {
+  night = Night(Place { latitude: 54.5, longitude: 0.0 }, at("2027-06-21T12:00"))
+  expect night.span == Span { from: at("2027-06-21T22:40"), to: at("2027-06-22T01:25") }
+  expect night.darkness == :dark
+}
+
 test "anywhere, the night isn't over yet" (place: Place, now: u32) {
   span = Night(place, now).span
   expect span.from < span.to and now < span.to and span.from <= Int(now) + 1440
