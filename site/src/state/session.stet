@@ -155,7 +155,9 @@ pub fn meet_cloud() {
   carry_on((edit outing, now) => outing.meet_cloud(catalog.sky, now))
 }
 
-pub fn skip() { carry_on((edit outing, now) => outing.skip(catalog.sky, now)) }
+pub fn skip() {
+  carry_on((edit outing, now) => outing.skip(catalog.sky, now))
+}
 
 // She has recognized the view that she was looking for.
 pub fn confirm() {
