@@ -1,4 +1,5 @@
 // What Enter does in "Add targets", once a list has been typed or pasted, or while it's empty.
+import random
 import test_tabs { BrowserTab, css, open_tab, role }
 import /site/src/january { open_in_january }
 
@@ -118,4 +119,160 @@ test "in the made-up sky, the plan has just the rows of the list that she entere
   tab.press("enter")
   tab.click("Tonight")
   expect tab.texts(css(".plan strong")).sorted() == ["Fern Cluster", "Thistle Swarm"]
+}
+
+// Some are part of another, and some have a space, as a field that looks empty may.
+table Target | title: Str {
+  m110       | "M110"
+  m1         | "M1"
+  m3         | "M3"
+  crab       | "Crab Nebula"
+  owl        | "Owl Nebula"
+  heron      | "Heron Galaxy"
+}
+
+fn catalog_of(names: [Text]) -> Text {
+  lines = names.map(name => "\"{name}\",83.63,22.01,8.4,nebula").join("\n")
+  "name,ra,dec,mag,type\nMirach,17.43,35.62,2.1\n{lines}"
+}
+
+table Separator | text: Str {
+  comma         | ","
+  spaced        | ", "
+  semicolon     | ";"
+}
+
+// One name or two, perhaps with a separator after the last as well.
+data Written { first: Target, second: Target?, separator: Separator, is_ended: Bool }
+
+fn Written.names(self) -> List<Text> {
+  [some(@first), @second].filter_map(target => target.map(it => Text(it.title)))
+}
+
+fn Written.text(self) -> Text {
+  @names().join(@separator.text) + (if @is_ended { @separator.text } else { "" })
+}
+
+// Each of these leaves the field empty.
+type Deed =
+  | type_list(Written)
+  | paste_list(Written)
+  | paste_unknown
+  | type_and_erase(Target)
+  | erase_last_listed
+  | steer(is_up: Bool)
+  | click_offer
+  | click_field
+  | escape
+  | leave_and_return
+  | enter
+
+fn any_deed(edit rng: random.Rng) -> Deed {
+  written = Written {
+    first: Target.all[rng.below(Target.all.size)],
+    second: Target.all.get(rng.below(2 * Target.all.size)),
+    separator: Separator.all[rng.below(Separator.all.size)],
+    is_ended: rng.below(2) == 0,
+  }
+
+  match rng.below(13) {
+    0 => :type_list(written)
+    1 => :paste_list(written)
+    2 => :paste_unknown
+    3 => :type_and_erase(written.first)
+    4 => :erase_last_listed
+    5 | 6 | 7 => :steer(rng.below(2) == 0)
+    8 => :click_offer
+    9 => :click_field
+    10 => :escape
+    11 => :leave_and_return
+    else => :enter
+  }
+}
+
+// `names` are those that she has named or picked, in order.
+type Lister { tab: BrowserTab, names: List<Text> = [], has_steered: Bool = false }
+
+fn Lister.add(edit self, names: [Text]) {
+  @names = Set.of(@names + names).into_list()
+  @has_steered = false
+}
+
+fn Lister.expect_enter_to_change_nothing(self) {
+  expect marked(@tab).is_empty()
+  expect @tab.attribute(field, "aria-activedescendant") is none
+  before = (@tab.screen(), @tab.stored(:local, "logbook"))
+  @tab.press("enter")
+  expect (@tab.screen(), @tab.stored(:local, "logbook")) == before
+}
+
+fn Lister.perform(edit self, deed: Deed) {
+  match deed {
+    :type_list(written) => {
+      @tab.type(field, written.text())
+      @tab.press("enter")
+      @add(written.names())
+    }
+    :paste_list(written) => {
+      @tab.paste(field, written.text())
+      @tab.press("enter")
+      @add(written.names())
+    }
+    :paste_unknown => {
+      @tab.paste(field, "M99,")
+      expect @tab.is_visible(no_m99)
+      @add([])
+    }
+    :type_and_erase(target) => {
+      @tab.type(field, target.title)
+      @tab.press("down")
+      for _ in 0..target.title.size { @tab.press("backspace") }
+      @add([])
+    }
+    :erase_last_listed => {
+      last = copy (@names.last() else return)
+      @tab.type(field, "")
+      @tab.press("backspace")
+      expect @tab.value(field) == last
+      @tab.type(field, "")
+      @expect_enter_to_change_nothing()
+      for _ in 0..2 { @tab.press("escape") }
+      @add([])
+    }
+    :steer(is_up) => {
+      @tab.press(if is_up { "up" } else { "down" })
+      expect marked(@tab).size == min(1, Target.all.size - @names.size)
+      @has_steered = true
+    }
+    :click_offer => {
+      name = copy (offered(@tab).last() else return)
+      @tab.click(role(:option, name))
+      @add([name])
+    }
+    :click_field => {
+      @tab.click(field)
+      expect offered(@tab).size == Target.all.size - @names.size
+    }
+    :escape => @tab.press("escape")
+    :leave_and_return => for key in ["tab", "shift+tab"] { @tab.press(key) }
+    :enter => {
+      picked = marked(@tab)
+      @tab.press("enter")
+      if not picked.is_empty() { @add(picked) }
+    }
+  }
+}
+
+test "her list has just the targets that she named or picked, however the field was emptied" {
+  set_time_limit(120s)
+  var rng = random.new(each(0..16))
+  var lister = Lister { tab: in_the_field(catalog_of(Target.all.map(target => target.title))) }
+  for _ in 0..16 {
+    lister.perform(any_deed(edit rng))
+    expect lister.tab.value(field).is_blank()
+    if not lister.has_steered { lister.expect_enter_to_change_nothing() }
+    expect listed(lister.tab) == lister.names
+  }
+
+  expect listed_after_a_reload(lister.tab) == lister.names
 }
