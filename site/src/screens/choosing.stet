@@ -2,10 +2,11 @@
 import fields
 import text_search
 import extra/data_table
-import widgets/combobox { MultiSelect, Option }
+import widgets/combobox { Option }
 import /site/src/state/catalog
 import /site/src/state/clock
 import /site/src/state/targets
+import ./name_field { NameField }
 import ./sky_choice { SkyChoice }
 
 const most_options = 8
@@ -26,6 +27,11 @@ view Wanted() {
 
   live chosen = targets.wanted.map(target => option(target.name))
   live offered = options_for(@typed)
+  live notice = if @unknown.is_empty() {
+    ""
+  } else {
+    "This sky has no target called {@unknown.join(" or ")}."
+  }
 
   fn choose(names: [Text]) {
     if names.has(no_target) { return }
@@ -35,19 +41,17 @@ view Wanted() {
 
   <section>
     <h2>"Your list"</h2>
-    <MultiSelect
+    <NameField
       aria-label="Add targets"
       placeholder="Type a name, or paste a list"
       // This is what makes a comma or a semicolon end a name.
       allows_custom={not catalog.sky.has_a_name_divided_in(@typed)}
       chosen={@chosen}
       options={@offered}
+      notice={@notice}
       on.search={@typed = value}
       on.change={choose(value.map(picked => picked.value))}
     />
-    <p class="news" role="status">
-      if not @unknown.is_empty() { "This sky has no target called {@unknown.join(" or ")}." }
-    </p>
     <div class="row">
       <button disabled={targets.wanted.is_empty()} on.click={targets.replace_list([])}>
         "Clear the list"

@@ -66,6 +66,13 @@ test "Enter leaves the notice of a name that the sky lacks" {
   expect tab.is_visible(no_m99)
 }
 
+test "the offers that stay open after a pasted list don't cover that notice" {
+  tab = in_the_field()
+  tab.paste(field, "M1, M99")
+  notice = tab.bounding_box(css(".news", text: no_m99))
+  expect tab.bounding_box(role(:option, "M110")).y >= notice.y + notice.height
+}
+
 test "Enter adds nothing if she has typed nothing, or has erased it" {
   tab = in_the_field()
   if each(false, true) {
@@ -83,6 +90,13 @@ test "an empty field offers targets with none marked, and a click or a tap takes
   expect marked(tab).is_empty()
   if each(false, true) { tab.tap(role(:option, "M31")) } else { tab.click(role(:option, "M31")) }
   expect listed(tab) == ["M31"]
+}
+
+test "an empty field's offers stay where they are when she marks one" {
+  tab = in_the_field()
+  unmarked = tab.bounding_box(css("[role=listbox]"))
+  tab.press("down")
+  expect tab.bounding_box(css("[role=listbox]")) == unmarked
 }
 
 test "the arrow keys go from either end of an empty field's offers, and Enter takes one" {
