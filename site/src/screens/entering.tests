@@ -290,3 +290,19 @@ test "her list has just the targets that she named or picked, however the field 
 
   expect listed_after_a_reload(lister.tab) == lister.names
 }
+
+const divided_names: List<Text> = ["Box, The", "Box", "M1; core", "M1, M31", "M1", "M3"]
+
+test "a name with a comma in it is told from a name with a comma after it" {
+  (typed, names) = each(
+    ("Box,", "Box"),
+    ("Box, The, M3", "Box, The + M3"),
+    ("M1, M3", "M1 + M3"),
+    ("Box, T", "Box, The"),
+  )
+
+  tab = in_the_field(catalog_of(divided_names))
+  tab.type(field, typed)
+  tab.press("enter")
+  expect listed(tab).join(" + ") == names
+}
