@@ -306,3 +306,19 @@ test "a name with a comma in it is told from a name with a comma after it" {
   tab.press("enter")
   expect listed(tab).join(" + ") == names
 }
+
+test "any list of whole names that she types is listed, whatever is in the names" {
+  set_time_limit(120s)
+  (first, separator) = (divided_names[each(0..divided_names.size)], each(", ", ";"))
+  tab = in_the_field(catalog_of(divided_names))
+  var lists: List<List<Text>> = [[first]]
+  for second in divided_names { lists.push([first, second]) }
+  for names in lists {
+    for ending in ["", separator] {
+      tab.type(field, names.join(separator) + ending)
+      tab.press("enter")
+      expect listed(tab) == Set.of(names).into_list()
+      for name in Set.of(names) { tab.click("Remove: {name}") }
+    }
+  }
+}
