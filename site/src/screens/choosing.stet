@@ -3,6 +3,7 @@ import fields
 import text_search
 import extra/data_table
 import widgets/combobox { Option }
+import /site/src/sky/sky { is_divided }
 import /site/src/state/catalog
 import /site/src/state/clock
 import /site/src/state/targets
@@ -33,8 +34,9 @@ view Wanted() {
     "This sky has no target called {@unknown.join(" or ")}."
   }
 
-  fn choose(names: [Text]) {
-    if names.has(no_target) { return }
+  fn choose(values: [Text]) {
+    if values.has(no_target) { return }
+    names = values.flat_map(value => value.lines().map(name => Text(name)))
     @unknown = names.filter(name => catalog.sky.target_called(name) is none)
     targets.want_only(names.filter_map(name => catalog.sky.target_called(name)?.name))
   }
@@ -63,25 +65,33 @@ view Wanted() {
   </section>
 }
 
-// Enter takes the first, so a target whose whole name she has typed comes first.
+// Enter takes the first, so any whole names that she has typed come first.
 fn options_for(typed: Str) -> List<Option> {
-  named = catalog.sky.target_called(typed.trim())?.name
+  names = catalog.sky.names_in(typed)
   others = catalog.sky.targets.filter(target => {
     text_search.contains(target.name, typed)
-      and target.name != named
+      and not names.has(target.name)
       and not targets.is_wanted(target.name)
   })
 
   var options = others[..min(others.size, most_options)].map(target => option(target.name))
-  if named is some(name) { options.insert(0, first_option(name)) }
+  if first_option(names) is some(first) { options.insert(0, first) }
   options.truncate(most_options)
   options
 }
 
-// MultiSelect hides an option that's already chosen, which would leave Enter to take the next.
-fn first_option(name: Str) -> Option {
-  if not targets.is_wanted(name) { return option(name) }
-  Option { value: no_target, label: "{name} (already listed)" }
+// Several names are still in the field if one has a comma in it, or could have. Their option has a
+// line of its value for each.
+fn first_option(names: [Text]) -> Option? {
+  are_whole = names.all(name => catalog.sky.target_named(name) is not none)
+  if names.is_empty() or not (are_whole or names.any(name => is_divided(name))) { return none }
+
+  // MultiSelect hides an option that's already chosen, which would leave Enter to take the next.
+  if names is [name] and targets.is_wanted(name) {
+    return Option { value: no_target, label: "{name} (already listed)" }
+  }
+
+  Option { value: names.join("\n"), label: names.join(" + ") }
 }
 
 fn option(name: Str) -> Option { Option { value: name, label: name } }

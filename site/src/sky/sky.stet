@@ -39,15 +39,50 @@ pub fn Sky.target_called(self, typed: Str) -> Target? {
   @targets.first_where(target => loosely(target.name) == wanted)
 }
 
-// Whether this begins a name that has a comma or a semicolon, and gets as far as that.
+// The names in a list that someone typed, spelled as the sky has them if it does. A comma or a
+// semicolon ends one, unless it's part of one.
+pub fn Sky.names_in(self, typed: Str) -> List<Text> {
+  divided = Set.of(@divided_names())
+  most_pieces = @divided_names().map(name => ends_of_pieces(name).size).max() else 1
+  ends = ends_of_pieces(typed)
+  var names = List<Text>(), start = 0
+  for index, nearest in ends {
+    if nearest < start { continue }
+    reach = ends[index..min(index + most_pieces, ends.size)]
+    end = reach.last_where(it => divided.has(loosely(typed[start..it]))) else nearest
+    name = typed[start..end].trim()
+    if not name.is_empty() { names.push(@target_called(name)?.name else name) }
+    start = end + 1
+  }
+
+  names
+}
+
+// Whether this has a name with a comma or a semicolon in it, or ends with the beginning of one that
+// gets as far as that.
 pub fn Sky.has_a_name_divided_in(self, typed: Str) -> Bool {
-  begun = loosely(typed)
-  if begun.is_empty() { return false }
-  @targets.any(target => {
-    if not (target.name.has(',') or target.name.has(';')) { return false }
-    name = loosely(target.name)
-    name.starts_with(begun) and begun.size >= name.cut(',').0.cut(';').0.size
+  starts = [0] + ends_of_pieces(typed).map(end => min(end + 1, typed.size))
+  tails = starts.map(start => loosely(typed[start..])).filter(tail => not tail.is_empty())
+  @names_in(typed).any(is_divided) or @divided_names().any(name => {
+    tails.any(tail => name.starts_with(tail) and tail.size >= ends_of_pieces(name)[0])
   })
+}
+
+fn Sky.divided_names(self) -> List<Text> {
+  @targets.filter(target => is_divided(target.name)).map(target => loosely(target.name))
+}
+
+pub fn is_divided(name: Str) -> Bool { name.has(',') or name.has(';') }
+
+// Where each comma or semicolon is, and then where the text ends.
+fn ends_of_pieces(text: Str) -> List<Int> {
+  var ends = List<Int>()
+  for index, byte in text.bytes {
+    if byte is ',' | ';' { ends.push(index) }
+  }
+
+  ends.push(text.size)
+  ends
 }
 
 fn loosely(name: Str) -> Text { unicode.lower(name).replace(" ", "") }
