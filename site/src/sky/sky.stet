@@ -61,9 +61,10 @@ pub fn Sky.names_in(self, typed: Str) -> List<Text> {
 // Whether this has a name with a comma or a semicolon in it, or ends with the beginning of one that
 // gets as far as that.
 pub fn Sky.has_a_name_divided_in(self, typed: Str) -> Bool {
+  if is_divided(typed) and @names_in(typed).any(is_divided) { return true }
   starts = [0] + ends_of_pieces(typed).map(end => min(end + 1, typed.size))
   tails = starts.map(start => loosely(typed[start..])).filter(tail => not tail.is_empty())
-  @names_in(typed).any(is_divided) or @divided_names().any(name => {
+  @divided_names().any(name => {
     tails.any(tail => name.starts_with(tail) and tail.size >= ends_of_pieces(name)[0])
   })
 }
