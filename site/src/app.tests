@@ -1,5 +1,6 @@
 import test_tabs { css, open_tab, wait }
-import ./reading { expect_the_time_on_one_line, open_at_night, text_of }
+import ./opening { open_at_night }
+import ./reading { expect_the_time_on_one_line, text_of }
 
 type QuietVoice {}
 

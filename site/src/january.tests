@@ -2,10 +2,10 @@
 // dawn at 6:28 AM. Far's chain has nine views, and it sets at 9:59 PM. Sinker's has two, and it
 // sets at 8:43 PM. Steady is up all night.
 import clock { FakeClock }
-import json
-import test_tabs { BrowserTab, css, open_blank_tab }
+import test_tabs { BrowserTab, css }
+import ./opening { open_page, settings_with }
 import ./reading { center_of }
-import ./samples { at }
+import ./samples { at, forty_five_north }
 
 pub fn january_sky() -> Text {
   trail = List.filled_by(14, i => ",{42 - 3 * i},2,7").join("\n")
@@ -35,23 +35,17 @@ pub fn open_in_january(
   height_due_south: Int = 10,
   field: F64 = 10.0,
 ) -> BrowserTab {
-  settings = json.fill(
-    `{"place":{"latitude":45,"longitude":0},"scope":{"field":?},"stay":?,"horizon":{"heights":?}}`,
-    field,
-    stay,
-    [10, 10, 10, 10, height_due_south, 10, 10, 10],
+  heights = [10, 10, 10, 10, height_due_south, 10, 10, 10]
+  open_page(
+    settings_with(place: forty_five_north, heights: heights, field: field, stay: stay),
+    catalog,
+    wanted,
+    found,
   )
-
-  tab = open_blank_tab()
-  tab.store(:local, "settings", settings)
-  tab.store(:local, "catalog", json.fill(`{"text":?,"is_in_use":true}`, catalog))
-  tab.store(:local, "logbook", json.fill(`{"wanted":?,"found":?}`, wanted, found))
-  tab.visit("/")
-  tab
 }
 
-// The same place, with the page's first settings and the made-up sky.
-pub const first_settings = `{"place":{"latitude":45,"longitude":0}}`
+// The same place, with the page's first settings.
+pub fn first_settings() -> Text { settings_with(place: forty_five_north) }
 
 // Marks a cloud over the only target that's on the map.
 pub fn cloud_the_target(tab: BrowserTab) {
@@ -80,18 +74,13 @@ pub const finder_catalog = """
   """
 
 // These are her settings as the page saved them before it knew of finders.
-pub fn open_before_finders(wanted: Text = "Goal", catalog: Text = finder_catalog) -> BrowserTab {
-  settings =
-    `{"place":{"latitude":45,"longitude":0},"horizon":{"heights":[10,10,10,10,10,10,10,10]},`
-      + `"scope":{"field":1,"limit":11,"naked_eye":3},`
-      + `"orientation":{"mount":"equatorial","is_mirrored":true,"turn":0},"stay":30}`
+const saved_before_finders =
+  `{"place":{"latitude":45,"longitude":0},"horizon":{"heights":[10,10,10,10,10,10,10,10]},`
+    + `"scope":{"field":1,"limit":11,"naked_eye":3},`
+    + `"orientation":{"mount":"equatorial","is_mirrored":true,"turn":0},"stay":30}`
 
-  tab = open_blank_tab()
-  tab.store(:local, "settings", settings)
-  tab.store(:local, "catalog", json.fill(`{"text":?,"is_in_use":true}`, catalog))
-  tab.store(:local, "logbook", json.fill(`{"wanted":[?]}`, wanted))
-  tab.visit("/")
-  tab
+pub fn open_before_finders(wanted: Text = "Goal", catalog: Text = finder_catalog) -> BrowserTab {
+  open_page(saved_before_finders, catalog, [wanted])
 }
 
 pub fn toggle_finder(tab: BrowserTab) {

@@ -1,15 +1,5 @@
-// Helps page tests to open the page and read its drawings back, with arithmetic of their own.
-import test_tabs { BrowserTab, css, open_blank_tab }
-
-pub fn open_with(settings: Str) -> BrowserTab {
-  tab = open_blank_tab()
-  tab.store(:local, "settings", settings)
-  tab.visit("/")
-  tab
-}
-
-// A test's clock starts at 09:00 UTC, which is midnight at this longitude.
-pub fn open_at_night() -> BrowserTab { open_with(`{"place":{"latitude":40,"longitude":-135}}`) }
+// Helps page tests to work the page and read its drawings back, with arithmetic of their own.
+import test_tabs { BrowserTab, css }
 
 pub fn text_of(tab: BrowserTab, selector: Str) -> Text { tab.texts(css(selector)).join(" ") }
 

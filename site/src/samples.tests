@@ -93,7 +93,7 @@ pub fn names(chain: Chain) -> List<Text> {
   chain.hops.map(hop => hop.key_star()?.name else chain.target.name)
 }
 
-pub const behind_trees = Place { latitude: 45.0, longitude: 0.0 }
+pub const forty_five_north = Place { latitude: 45.0, longitude: 0.0 }
 
 // A thin scatter of stars round three targets, under a ragged horizon that often cuts a chain.
 // With a finder, that has the wide field, and the eyepiece has a narrower and deeper one.
@@ -144,7 +144,7 @@ pub fn sinker() -> Target { target_at(325.7, 20.0, "Sinker") }
 // Her night is that of 8 January 2027. A time before noon is on the next morning.
 pub fn january_at(time: Str, scope: Scope = with_finder, clouds: [Cloud] = []) -> Conditions {
   day = if time < "12:00" { 9 } else { 8 }
-  Conditions(behind_trees, Horizon.level(10), scope, at("2027-01-0{day}T{time}"), clouds)
+  Conditions(forty_five_north, Horizon.level(10), scope, at("2027-01-0{day}T{time}"), clouds)
 }
 
 // The name of each view, in brackets if it's the finder's.

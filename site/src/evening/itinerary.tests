@@ -1,7 +1,7 @@
 import /site/src/hopping/route { Obstacle }
 import /site/src/samples {
-  at, behind_trees, equator, finder_sky, goal, is_up_in, midnight, sinker, small_sky, smudge,
-  with_finder, star_at, target_at, two_ways,
+  at, equator, finder_sky, forty_five_north, goal, is_up_in, midnight, sinker, small_sky, smudge,
+  star_at, target_at, two_ways, with_finder,
 }
 import /site/src/sky/bodies { Star }
 import /site/src/sky/sphere { toward }
@@ -70,8 +70,9 @@ fn under_trees(time: Str, clouds: List<Cloud> = []) -> Status {
   )
   (sky, now) = (Sky(stars, []), at(time))
   horizon = Horizon { heights: [10, 10, 10, 10, 40, 70, 70, 10] }
-  outlook =
-    Outlook(sky, Night(behind_trees, now), horizon, Scope { field: 10.0 }, [target_at(78.0, 2.0)])
+  outlook = Outlook(sky, Night(forty_five_north, now), horizon, Scope { field: 10.0 }, [
+    target_at(78.0, 2.0),
+  ])
   outlook.itinerary(sky, Progress { now, clouds }, 30)[0].status
 }
 
@@ -106,7 +107,7 @@ test "a target that the search gives up on isn't said to have no chain" {
 // What the rows should say, from the search that Hop makes and the horizon alone.
 fn expect_a_true_plan(seed: Int, share: Int, stay: Stay, has_finder: Bool) -> List<Entry> {
   (sky, horizon, scope) = small_sky(seed, has_finder)
-  night = Night(behind_trees, midnight())
+  night = Night(forty_five_north, midnight())
   now = night.span.from + (night.span.to - night.span.from) * share / 100
   clouds: List<Cloud> = [Cloud { center: sky.listed[0].at, radius: 1.0, until: now + 15 }]
   entries =
@@ -176,7 +177,7 @@ test "each row agrees with a search at every minute, on skies with trees and a c
 
 test "a way round a cloud that opens in a few minutes is planned once it's there" {
   (sky, horizon, scope) = small_sky(584)
-  night = Night(behind_trees, midnight())
+  night = Night(forty_five_north, midnight())
   reported = night.span.from + (night.span.to - night.span.from) * 8 / 100
   clouds: List<Cloud> = [Cloud { center: sky.listed[0].at, radius: 1.0, until: reported + 15 }]
   outlook = Outlook(sky, night, horizon, scope, sky.targets)
@@ -210,7 +211,7 @@ fn in_a_crowd(minutes_later: Int) -> Status {
 
   sky = Sky(crowd + [Star { id: 6000, at: toward(-4.0, 0.0), magnitude: 2.0 }], [])
   horizon = Horizon { heights: [10, 10, 10, 10, 43, 70, 70, 10] }
-  outlook = Outlook(sky, Night(behind_trees, midnight()), horizon, Scope { field: 10.0 }, [
+  outlook = Outlook(sky, Night(forty_five_north, midnight()), horizon, Scope { field: 10.0 }, [
     target_at(0.0, 0.0),
   ])
   outlook.itinerary(sky, Progress { now: midnight() + minutes_later }, 30)[0].status
@@ -246,7 +247,7 @@ test "a target is planned for the minute at which a cloud leaves it" {
 
 test "each skip moves on to the target that the plan then has for now" {
   set_time_limit(120s)
-  night = Night(behind_trees, midnight())
+  night = Night(forty_five_north, midnight())
   var compared = 0
   for seed in 0..40 {
     (sky, horizon, scope) = small_sky(seed)
@@ -286,7 +287,7 @@ fn planned_from(
   now = at("2027-01-08T20:00")
   var waits = Map<Text, Minute>()
   waits[target.name] = at("2027-01-08T{from}")
-  outlook = Outlook(sky, Night(behind_trees, now), Horizon.level(10), scope, [target])
+  outlook = Outlook(sky, Night(forty_five_north, now), Horizon.level(10), scope, [target])
   outlook.itinerary(sky, Progress { now, waits }, 5)[0].status
 }
 

@@ -1,5 +1,7 @@
 import /site/src/hopping/route { plan }
-import /site/src/samples { behind_trees, equator, midnight, small_sky, smudge, target_at, two_ways }
+import /site/src/samples {
+  equator, forty_five_north, midnight, small_sky, smudge, target_at, two_ways,
+}
 
 // Alpha sinks to 30 degrees after 238.9 minutes, and the Smudge after 258.04.
 test "a target has a chain only if there are stars to hop by, and only until the first has set" {
@@ -15,7 +17,7 @@ test "a target has a chain only if there are stars to hop by, and only until the
 
 test "the last chain is where a search at every minute of the night finds it" {
   set_time_limit(120s)
-  night = Night(behind_trees, midnight())
+  night = Night(forty_five_north, midnight())
   has_finder = each(false, true)
   var cut_short = 0, never_reached = 0
   for seed in 0..24 {

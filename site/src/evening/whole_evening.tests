@@ -7,7 +7,7 @@ import /site/src/eyepiece/words { directions }
 import /site/src/hopping/chain { Hop }
 import /site/src/hopping/conditions { Conditions, Finder, Instrument, Scope }
 import /site/src/hopping/hunt { Hunt }
-import /site/src/samples { behind_trees, midnight, with_finder }
+import /site/src/samples { forty_five_north, midnight, with_finder }
 import /site/src/sky/bodies { Star }
 import /site/src/sky/cells
 import /site/src/sky/earth { Minute }
@@ -26,7 +26,7 @@ const degrees_a_minute = 0.2506845
 fn clearance(direction: Vector, horizon: Horizon, minute: Minute) -> F64 {
   meridian = meridian_at_midnight + degrees_a_minute * F64(minute - midnight())
   hour_angle = meridian.to_radians() - direction.y.atan2(direction.x)
-  (latitude, declination) = (behind_trees.latitude.to_radians(), direction.z.asin())
+  (latitude, declination) = (forty_five_north.latitude.to_radians(), direction.z.asin())
   sine = latitude.sin() * declination.sin() + latitude.cos() * declination.cos() * hour_angle.cos()
   from_south =
     hour_angle.sin().atan2(hour_angle.cos() * latitude.sin() - declination.tan() * latitude.cos())
@@ -69,7 +69,7 @@ fn Evening.optics(self, hop: Hop) -> (F64, F64) {
 
 // The lowest targets come first, so that stars often set on the way.
 fn Evening.situation(self) -> Situation {
-  conditions = Conditions(behind_trees, @horizon, @scope, @minute)
+  conditions = Conditions(forty_five_north, @horizon, @scope, @minute)
   up = invented.targets.filter(target => conditions.is_up(target.at))
   Situation {
     conditions,
@@ -144,7 +144,12 @@ fn Evening.change_things(edit self, choice: Int, amount: Int) {
 fn Evening.expect_the_finder_to_cost_nothing(self, now: Situation) {
   without = Situation {
     ..now,
-    conditions: Conditions(behind_trees, @horizon, Scope { ..@scope, has_finder: false }, @minute),
+    conditions: Conditions(
+      forty_five_north,
+      @horizon,
+      Scope { ..@scope, has_finder: false },
+      @minute,
+    ),
   }
 
   for target in now.candidates[..min(now.candidates.size, 3)] {

@@ -1,6 +1,7 @@
-import test_tabs { BrowserTab, css, open_blank_tab, open_tab, role, wait }
+import test_tabs { BrowserTab, css, open_tab, role, wait }
 import unicode
 import /site/src/january { open_in_january }
+import /site/src/opening { open_page }
 
 with test_tabs
 
@@ -66,9 +67,7 @@ type Meanwhile = clear | suggest | add_another | switch_sky
 
 test "Undo brings back her list and loses nothing, whatever she did meanwhile" {
   set_time_limit(120s)
-  tab = open_blank_tab()
-  tab.store(:local, "made-up logbook", `{"wanted":["Heron Galaxy"]}`)
-  tab.visit("/")
+  tab = open_page(wanted: ["Heron Galaxy"])
   tab.click("Targets")
   tab.click(each("Clear the list", "Suggest a list for tonight"))
   meanwhile: Meanwhile = each(:switch_sky, :add_another, :clear, :suggest)

@@ -1,12 +1,11 @@
 import test_tabs { BrowserTab, css }
-import /site/src/reading {
-  arrow_tip, center_of, corners_of, hour_of, number, numbers_in, open_with, text_of,
-}
+import /site/src/opening { open_page, settings_with, where_it_is_midnight }
+import /site/src/reading { arrow_tip, center_of, corners_of, hour_of, number, numbers_in, text_of }
 
 with test_tabs
 
-fn start_hopping(settings: Str = "\{}") -> BrowserTab {
-  tab = open_with(settings)
+fn start_hopping(settings: Str = settings_with()) -> BrowserTab {
+  tab = open_page(settings)
   tab.click("Start with Thistle Swarm")
   tab
 }
@@ -33,9 +32,14 @@ fn expect_words_to_match_drawings(tab: BrowserTab) {
 }
 
 test "she's led to a target, and the words match the drawings however they're mirrored or turned" {
-  orientation =
-    each(`{"turn":0}`, `{"turn":180}`, `{"turn":45,"is_mirrored":true}`, `{"mount":"equatorial"}`)
-  tab = start_hopping("\{\"orientation\":{orientation}}")
+  tab = start_hopping(
+    each(
+      settings_with(turn: 0),
+      settings_with(turn: 180),
+      settings_with(is_mirrored: true, turn: 45),
+      settings_with(mount: "equatorial"),
+    )
+  )
   expect eyebrow(tab) == "Thistle Swarm · First view"
   for hop in 1..=4 {
     tab.click("I see it")
@@ -140,9 +144,7 @@ test "each star of a pasted catalog is drawn where its coordinates put it" {
     Goal, 10.1, 0, 10, cluster
     """
 
-  tab = open_with(
-    `{"orientation":{"mount":"equatorial","turn":0},"place":{"latitude":0,"longitude":-135}}`
-  )
+  tab = open_page(settings_with(place: where_it_is_midnight(0.0), mount: "equatorial", turn: 0))
   tab.click("Targets")
   tab.click("Paste a catalog")
   tab.paste("Catalog", stars)
@@ -174,7 +176,7 @@ test "skipping a target goes on to the next" {
 }
 
 test "the first screen's preview is mirrored and turned as the guide is" {
-  tab = start_hopping(`{"orientation":{"turn":45,"is_mirrored":true}}`)
+  tab = start_hopping(settings_with(is_mirrored: true, turn: 45))
   pattern = corners_of(tab, ".to .outline")
   tab.click("Tonight")
   expect corners_of(tab, ".patterns [aria-current] .outline") == pattern

@@ -2,8 +2,10 @@
 // right ascension 158.945 is overhead. The sky turns 0.2507 degrees a minute, so a target on the
 // equator is above her horizon of 10 degrees while it's within 80 of that. The night is from 04:01
 // to 14:24.
-import json
-import test_tabs { BrowserTab, css, in_row, open_blank_tab, wait }
+import test_tabs { BrowserTab, css, in_row, wait }
+import /site/src/opening {
+  open_page, settings_with, store_catalog, store_list, store_settings, where_it_is_midnight,
+}
 import /site/src/reading { enter, numbers_in, text_of }
 
 with test_tabs
@@ -37,16 +39,8 @@ const trail_text = """
   """
 
 fn open_on_the_equator() -> BrowserTab {
-  tab = open_blank_tab()
-  tab.store(:local, "settings", `{"place":{"latitude":0,"longitude":-135}}`)
-  tab.store(:local, "catalog", json.fill(`{"text":?,"is_in_use":true}`, catalog_text))
-  tab.store(
-    :local,
-    "logbook",
-    `{"wanted":["High","Riser","Second","Early","Lonely","Gone","Polar"]}`,
-  )
-  tab.visit("/")
-  tab
+  wanted: List<Text> = ["High", "Riser", "Second", "Early", "Lonely", "Gone", "Polar"]
+  open_page(settings_with(place: where_it_is_midnight(0.0)), catalog_text, wanted)
 }
 
 test "the plan has each target before it sets, and says why the others are left out" {
@@ -104,8 +98,8 @@ test "a brighter limit in the middle of a hunt takes away the star that it relie
 test "once her first star has set, the previous step doesn't ask her to aim at a faint one" {
   set_time_limit(120s)
   tab = open_on_the_equator()
-  tab.store(:local, "catalog", json.fill(`{"text":?,"is_in_use":true}`, trail_text))
-  tab.store(:local, "logbook", `{"wanted":["End"]}`)
+  store_catalog(tab, trail_text)
+  store_list(tab, ["End"])
   tab.click("Start with End")
   for _ in 0..2 { tab.click("I see it") }
   expect text_of(tab, ".directions .eyebrow") == "End · Hop 2 of 2"
@@ -140,7 +134,7 @@ test "the table has how high each target gets" {
 
 test "a rehearsal can skip ahead to a target that hasn't risen" {
   tab = open_on_the_equator()
-  tab.store(:local, "logbook", `{"wanted":["Riser"]}`)
+  store_list(tab, ["Riser"])
   expect text_of(tab, ".next-up") == "Nothing is within reach now. Riser is next, at 9:45 AM."
   tab.type("Rehearse at", "0")
   tab.click("Skip ahead to 9:45 AM")
@@ -150,7 +144,7 @@ test "a rehearsal can skip ahead to a target that hasn't risen" {
 // Late rises at 9:47, and the only bright star near it at 9:53.
 test "a target that's up before its first star is doesn't get written off" {
   tab = open_on_the_equator()
-  tab.store(:local, "logbook", `{"wanted":["Late"]}`)
+  store_list(tab, ["Late"])
   wait(50m)
   expect text_of(tab, ".next-up") == "Nothing is within reach now. Late is next, at 9:53 AM."
   expect tab.texts(css(".plan .when")) == ["9:53 AM"]
@@ -161,16 +155,13 @@ test "a target that's up before its first star is doesn't get written off" {
 // The target is in the open now, and its first star will be behind the trees when it's highest.
 test "a target isn't written off because it has no chain when it's highest" {
   set_time_limit(120s)
-  tab = open_blank_tab()
-  tab.store(
-    :local,
-    "settings",
-    `{"place":{"latitude":45,"longitude":-135},"scope":{"field":10},"horizon":{"heights":[10,10,10,10,40,70,70,10]}}`,
-  )
+  heights = [10, 10, 10, 10, 40, 70, 70, 10]
   stars =
     "name,ra,dec,mag,type\n,176.8,2,2\n,179.8,2,7\n,182.8,2,7\n,185.8,2,7\nGoal,188.8,2,,galaxy"
-  tab.store(:local, "catalog", json.fill(`{"text":?,"is_in_use":true}`, stars))
-  tab.visit("/")
+  tab = open_page(
+    settings_with(place: where_it_is_midnight(45.0), heights: heights, field: 10.0),
+    stars,
+  )
   expect tab.texts(css(".plan .when")) == ["9:00 AM"]
   expect text_of(tab, ".next-up") == "Start with Goal"
 
@@ -183,7 +174,7 @@ test "a target isn't written off because it has no chain when it's highest" {
 
 test "a skipped target that will set before its turn isn't said to be out of reach" {
   tab = open_on_the_equator()
-  tab.store(:local, "logbook", `{"wanted":["Early"]}`)
+  store_list(tab, ["Early"])
   wait(11m + 10s)
   tab.click("Start with Early")
   tab.click("Skip target")
@@ -206,7 +197,7 @@ test "the previous step isn't offered once there's no time to take it again" {
 test "the plan follows her limit for a first star" {
   tab = open_on_the_equator()
   stars = "name,ra,dec,mag,type\n,170.5,0,3.5\nGoal,170,0,,galaxy"
-  tab.store(:local, "catalog", json.fill(`{"text":?,"is_in_use":true}`, stars))
+  store_catalog(tab, stars)
   expect tab.texts(css(".plan .when")) == ["No chain"]
   tab.click("Setup")
   enter(tab, "Faintest first star", "3.5")
@@ -219,7 +210,7 @@ test "a target among too many faint stars to tell is marked so, and can still be
   tab = open_on_the_equator()
   crowd = List.filled_by(6000, i => ",170.{i % 100},0.{i / 100},9").join("\n")
   stars = "name,ra,dec,mag,type\nGoal,170,0,,galaxy\n{crowd}"
-  tab.store(:local, "catalog", json.fill(`{"text":?,"is_in_use":true}`, stars))
+  store_catalog(tab, stars)
   expect tab.texts(css(".plan .when")) == ["Not sure"] and not tab.is_disabled("Hop to Goal")
   expect text_of(tab, ".next-up") == "Nothing else is planned, but Hop may still reach what's left."
 }
@@ -227,9 +218,9 @@ test "a target among too many faint stars to tell is marked so, and can still be
 // Low clears the southern trees for about three hours, from just before 10:00.
 test "a target isn't left out of an empty night because it's up between two whole stays" {
   tab = open_on_the_equator()
-  tab.store(:local, "settings", `{"place":{"latitude":0,"longitude":-135},"stay":120}`)
+  store_settings(tab, settings_with(place: where_it_is_midnight(0.0), stay: 120))
   stars = "name,ra,dec,mag,type\n,194,-78.5,1\nLow,194,-79.2,,galaxy"
-  tab.store(:local, "catalog", json.fill(`{"text":?,"is_in_use":true}`, stars))
-  tab.store(:local, "logbook", `{"wanted":["Low"]}`)
+  store_catalog(tab, stars)
+  store_list(tab, ["Low"])
   expect tab.texts(css(".plan li")) == ["9:52 AM Low Galaxy Up 9:52 AM to 12:48 PM Hop"]
 }

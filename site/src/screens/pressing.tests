@@ -3,7 +3,9 @@ import test_tabs { BrowserTab, css, wait }
 import /site/src/january {
   clock_at, finder_catalog, hop_by_finder, open_before_finders, toggle_finder,
 }
-import /site/src/reading { corners_of, enter, expect_the_time_on_one_line, open_with, text_of }
+import /site/src/opening { open_page, settings_with }
+import /site/src/reading { corners_of, enter, expect_the_time_on_one_line, text_of }
+import /site/src/samples { forty_five_north }
 
 with test_tabs, Clock = clock_at("20:00")
 
@@ -133,8 +135,15 @@ test "a press leaves a rehearsal's clock alone, and the stay that a find moves i
 test "after a press far down a long chain, the directions are in sight" {
   set_time_limit(120s)
   (width, height) = each((360, 740), (740, 360), (1280, 600))
-  tab = open_with(
-    `{"place":{"latitude":45,"longitude":0},"scope":{"field":0.5,"limit":12},"orientation":{"mount":"equatorial","is_mirrored":true,"turn":0}}`
+  tab = open_page(
+    settings_with(
+      place: forty_five_north,
+      field: 0.5,
+      limit: 12.0,
+      mount: "equatorial",
+      is_mirrored: true,
+      turn: 0,
+    )
   )
   tab.resize(width, height)
   tab.click("Hop to Fern Cluster")

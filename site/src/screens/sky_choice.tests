@@ -1,6 +1,7 @@
 import test_tabs { BrowserTab, css, open_tab }
 import /site/src/january { clock_at, first_settings, open_in_january }
-import /site/src/reading { enter, open_with, text_of }
+import /site/src/opening { open_page }
+import /site/src/reading { enter, text_of }
 
 with test_tabs
 
@@ -144,7 +145,7 @@ test "a line with a cell too many is left out, and types that aren't known are p
 }
 
 test "RAdeg is in degrees, even after a catalog in hours" with Clock = clock_at("20:00") {
-  tab = open_with(first_settings)
+  tab = open_page(first_settings())
   for button in ["Targets", "Paste a catalog"] { tab.click(button) }
   paste_sirius(tab, "6.7525", "6.7667")
   tab.type("Unit of right ascension", "hours")

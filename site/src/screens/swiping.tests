@@ -2,6 +2,7 @@
 import random
 import test_tabs { BrowserTab, css, open_blank_tab, wait }
 import /site/src/january { clock_at, first_settings }
+import /site/src/opening { store_settings }
 import /site/src/reading { text_of }
 
 with test_tabs, Clock = clock_at("20:00")
@@ -13,7 +14,7 @@ fn on_a_phone() -> BrowserTab {
   tab = open_blank_tab()
   tab.add_touch_screen()
   tab.resize(390, 844)
-  tab.store(:local, "settings", first_settings)
+  store_settings(tab, first_settings())
   tab.visit("/")
   for button in ["Hop to Thistle Swarm", "I see it", "Tonight"] { tab.click(button) }
   tab.scroll_by(css(".intro"), 0.0, 400.0)

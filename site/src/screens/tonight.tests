@@ -1,6 +1,7 @@
-import json
 import test_tabs { BrowserTab, css, open_tab, wait }
-import /site/src/reading { center_of, finish_hunt, open_at_night, open_with, text_of }
+import /site/src/opening { open_at_night, open_page, settings_with, store_catalog }
+import /site/src/reading { center_of, finish_hunt, text_of }
+import /site/src/sky/earth { Place }
 
 with test_tabs
 
@@ -69,8 +70,12 @@ test "a cloud on the map puts off the target under it, until the sky clears" {
   expect first_planned(tab) == "Thistle Swarm"
 }
 
+fn open_just_before_dusk() -> BrowserTab {
+  open_page(settings_with(place: Place { latitude: 0.0, longitude: 149.0 }))
+}
+
 test "at dusk a rehearsal gives way to the real night, and leaves nothing behind" {
-  tab = open_with(`{"place":{"latitude":0,"longitude":149}}`)
+  tab = open_just_before_dusk()
   tab.click(css(".next-up button"))
   wait(10m)
   expect tab.is_visible("It's dark now, so the rehearsal is over.")
@@ -87,7 +92,7 @@ test "at dusk a rehearsal gives way to the real night, and leaves nothing behind
 }
 
 test "a find that she rehearsed by day doesn't keep the clock from being real after dark" {
-  tab = open_with(`{"place":{"latitude":0,"longitude":149}}`)
+  tab = open_just_before_dusk()
   tab.click(css(".next-up button"))
   finish_hunt(tab)
   wait(10m)
@@ -95,16 +100,15 @@ test "a find that she rehearsed by day doesn't keep the clock from being real af
 }
 
 // The target never sets. At longitude -60 dawn is within the hour, and dusk is at 10:52 PM.
-fn open_near_the_pole(longitude: Int) -> BrowserTab {
-  tab = open_with(json.fill(`{"place":{"latitude":50,"longitude":?}}`, longitude))
-  stars = "name,ra,dec,mag,type\n,170.5,80,1\nGoal,170,80,,galaxy"
-  tab.store(:local, "catalog", json.fill(`{"text":?,"is_in_use":true}`, stars))
+fn open_near_the_pole(longitude: F64) -> BrowserTab {
+  tab = open_page(settings_with(place: Place { latitude: 50.0, longitude }))
+  store_catalog(tab, "name,ra,dec,mag,type\n,170.5,80,1\nGoal,170,80,,galaxy")
   tab
 }
 
 test "last night's hunt doesn't come back in the middle of a hop" {
   set_time_limit(120s)
-  tab = open_near_the_pole(-60)
+  tab = open_near_the_pole(-60.0)
   tab.click("Start with Goal")
   tab.click("I see it")
   wait(14h + 5s)
@@ -122,7 +126,7 @@ fn both_screens(tab: BrowserTab) -> List<Text> {
 
 test "after dusk or dawn the page is as a reload would leave it, but for the offer of a find" {
   set_time_limit(240s)
-  (longitude, clock_after) = each((147, "Now"), (-54, "Rehearsal"))
+  (longitude, clock_after) = each((147.0, "Now"), (-54.0, "Rehearsal"))
   tab = open_near_the_pole(longitude)
   expect not text_of(tab, ".clock").starts_with(clock_after)
   if each(false, true) { tab.type("Rehearse at", "200") }

@@ -1,7 +1,8 @@
 // The line that says that a rehearsal's directions aren't for a real telescope.
 import test_tabs { BrowserTab, css, wait }
 import /site/src/january { clock_at, first_settings, open_in_january }
-import /site/src/reading { open_with, text_of }
+import /site/src/opening { open_page }
+import /site/src/reading { text_of }
 import /site/src/state/comfort { Voice }
 import /site/src/state/voice { QuietVoice, said_since }
 
@@ -50,7 +51,7 @@ test "on a phone, the warning, the headline and her answers are all in sight"
 
 test "in a short, wide window, her answers stay put and cover none of the directions" {
   set_time_limit(120s)
-  tab = open_with(first_settings)
+  tab = open_page(first_settings())
   tab.resize(1280, 600)
   tab.click("Start with Thistle Swarm")
   answers = tab.bounding_box(css(".answers"))
@@ -62,7 +63,7 @@ test "in a short, wide window, her answers stay put and cover none of the direct
 }
 
 test "by night she's warned only while she looks ahead" with Clock = clock_at("20:00") {
-  tab = open_with(first_settings)
+  tab = open_page(first_settings())
   tab.click("Hop to Thistle Swarm")
   expect top_lines(tab) == ["Face east, and look 15 degrees up."]
   tab.click("Tonight")

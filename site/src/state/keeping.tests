@@ -1,8 +1,10 @@
 // Whatever she does, in whatever order, the page has to keep the list and the finds that a paper
 // logbook for each sky would have.
-import json
 import random
 import test_tabs { BrowserTab, css, open_blank_tab }
+import /site/src/opening {
+  settings_with, store_catalog, store_list, store_settings, where_it_is_midnight,
+}
 
 with test_tabs
 
@@ -42,13 +44,9 @@ type Observer { tab: BrowserTab, sky: Sky, papers: List<Paper> }
 
 fn Observer.new(sky: Sky) -> Observer {
   tab = open_blank_tab()
-  tab.store(:local, "settings", `{"place":{"latitude":40,"longitude":-135}}`)
-  tab.store(
-    :local,
-    "catalog",
-    json.fill(`{"text":?,"is_in_use":?}`, sky.catalog(), sky != :made_up),
-  )
-  for key in ["logbook", "made-up logbook"] { tab.store(:local, key, `{"wanted":[]}`) }
+  store_settings(tab, settings_with(place: where_it_is_midnight(40.0)))
+  store_catalog(tab, sky.catalog(), is_in_use: sky != :made_up)
+  for is_made_up in [false, true] { store_list(tab, [], is_made_up: is_made_up) }
   tab.visit("/")
   Observer { tab, sky, papers: [Paper {}, Paper {}] }
 }
