@@ -1,12 +1,7 @@
 import test_tabs { css, open_tab, wait }
+import ./listening { QuietVoice }
 import ./opening { open_at_night }
-import ./reading { expect_the_time_on_one_line, text_of }
-
-type QuietVoice {}
-
-QuietVoice is Voice {
-  fn say(self, _text: Str) {}
-}
+import ./reading { directions_shown, expect_the_time_on_one_line, eyebrow, text_of }
 
 fn last_said() -> Text { Voice.say.calls.last()?.args.text else "" }
 
@@ -17,7 +12,7 @@ test "the voice reads each step as it's shown, until it's turned off"
   expect last_said() == ""
   for button in ["Read aloud", "I see it", "Mirror", "I'm lost"] {
     tab.click(button)
-    shown = "{text_of(tab, ".news")} {text_of(tab, ".directions :is(h2, .detail)")}".trim()
+    shown = "{text_of(tab, ".news")} {directions_shown(tab)}".trim()
     is_by_eye = shown.contains("Aim the telescope")
     expect last_said() == if is_by_eye { "{text_of(tab, ".warning")} {shown}" } else { shown }
   }
@@ -32,14 +27,14 @@ test "keys work the guide, but only while it's showing, and not by being held" w
   tab.key_down("n")
   tab.key_repeat("n")
   tab.key_up("n")
-  expect text_of(tab, ".directions .eyebrow") == "Thistle Swarm · Hop 1 of 4"
+  expect eyebrow(tab) == "Thistle Swarm · Hop 1 of 4"
   tab.click("Tonight")
   tab.press("n")
   tab.click("Guide")
-  expect text_of(tab, ".directions .eyebrow") == "Thistle Swarm · Hop 1 of 4"
+  expect eyebrow(tab) == "Thistle Swarm · Hop 1 of 4"
   for key in ["m", "]", "]", "[", "b"] { tab.press(key) }
   expect text_of(tab, ".alignment output") == "Mirrored, turned 165° left"
-  expect text_of(tab, ".directions .eyebrow") == "Thistle Swarm · First view"
+  expect eyebrow(tab) == "Thistle Swarm · First view"
   tab.press("?")
   expect tab.is_visible("Show these keys")
 }

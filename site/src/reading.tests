@@ -3,6 +3,18 @@ import test_tabs { BrowserTab, css }
 
 pub fn text_of(tab: BrowserTab, selector: Str) -> Text { tab.texts(css(selector)).join(" ") }
 
+// The line above the directions, such as "Goal · Hop 1 of 3".
+pub fn eyebrow(tab: BrowserTab) -> Text { text_of(tab, ".directions .eyebrow") }
+
+pub fn directions_shown(tab: BrowserTab) -> Text { text_of(tab, ".directions :is(h2, .detail)") }
+
+// Her list, as the field under Targets shows it.
+pub fn listed(tab: BrowserTab) -> List<Text> {
+  tab.texts(css(".multi-select .chip")).map(chip => chip.replace(" ×", ""))
+}
+
+pub fn offered(tab: BrowserTab) -> List<Text> { tab.texts(css("[role=listbox] [role=option]")) }
+
 pub fn number(tab: BrowserTab, selector: Str, attribute: Str) -> F64 {
   tab.attribute(css(selector), attribute)?.to_float() else panic("{selector} has no {attribute}")
 }

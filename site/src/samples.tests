@@ -88,6 +88,12 @@ pub fn two_ways() -> Sky {
 
 pub fn smudge() -> Target { target_at(4.8, 0.0) }
 
+// One star, and targets with these names, in this order.
+pub fn catalog_of(targets: [Text]) -> Text {
+  lines = targets.map(name => "\"{name}\",83.63,22.01,8.4,nebula").join("\n")
+  "name,ra,dec,mag,type\nMirach,17.43,35.62,2.1\n{lines}"
+}
+
 // The name of each view's central star or target.
 pub fn names(chain: Chain) -> List<Text> {
   chain.hops.map(hop => hop.key_star()?.name else chain.target.name)

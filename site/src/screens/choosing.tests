@@ -2,6 +2,8 @@ import test_tabs { BrowserTab, css, open_tab, role, wait }
 import unicode
 import /site/src/january { open_in_january }
 import /site/src/opening { open_page }
+import /site/src/reading { listed, offered }
+import /site/src/samples { catalog_of }
 
 with test_tabs
 
@@ -96,22 +98,21 @@ test "Undo brings back her list and loses nothing, whatever she did meanwhile" {
 }
 
 // She begins with this list, under a sky that has these targets, in this order.
-fn among(names: [Text], listed: List<Text> = []) -> BrowserTab {
-  lines = names.map(name => "\"{name}\",83.63,22.01,8.4,nebula").join("\n")
-  tab = open_in_january(listed, catalog: "name,ra,dec,mag,type\nMirach,17.43,35.62,2.1\n{lines}")
+fn among(names: [Text], wanted: List<Text> = []) -> BrowserTab {
+  tab = open_in_january(wanted, catalog: catalog_of(names))
   tab.click("Targets")
   tab
 }
 
 fn offered_for(tab: BrowserTab, typed: Str) -> List<Text> {
   tab.type("Add targets", typed)
-  tab.texts(css("[role=listbox] [role=option]"))
+  offered(tab)
 }
 
 fn list_after_entering(tab: BrowserTab, typed: Str) -> List<Text> {
   tab.type("Add targets", typed)
   tab.press("enter")
-  tab.texts(css(".multi-select .chip")).map(chip => chip.replace(" ×", ""))
+  listed(tab)
 }
 
 test "a whole name is offered first, and entering it again changes nothing" {
@@ -122,7 +123,7 @@ test "a whole name is offered first, and entering it again changes nothing" {
 }
 
 test "a listed name doesn't hide the longer ones that begin with it" {
-  tab = among(["M110", "M1"], listed: ["M1"])
+  tab = among(["M110", "M1"], wanted: ["M1"])
   expect offered_for(tab, "M1") == ["M1 (already listed)", "M110"]
   for key in ["down", "enter"] { tab.press(key) }
   expect planned(tab) == ["M1", "M110"]
@@ -135,7 +136,7 @@ test "of two names that differ only in capitals or spaces, the very one that she
 }
 
 test "a comma or a semicolon ends a name that she's typing, unless it's part of one" {
-  (typed, listed) = each(
+  (typed, expected) = each(
     ("Box, The", "Box, The"),
     ("m1;core", "M1; core"),
     ("Box", "Box"),
@@ -143,12 +144,12 @@ test "a comma or a semicolon ends a name that she's typing, unless it's part of 
     ("M1,Box", "M1 + Box"),
   )
   tab = among(["Box, The", "Box", "M1", "M1; core"])
-  expect list_after_entering(tab, typed).join(" + ") == listed
+  expect list_after_entering(tab, typed).join(" + ") == expected
 }
 
 test "capitals and spaces don't matter in a whole name, and part of one lists the first match" {
-  (typed, listed) = each(("m 1", "M1"), ("M11", "M110"))
-  expect list_after_entering(among(["M110", "M1"]), typed) == [listed]
+  (typed, expected) = each(("m 1", "M1"), ("M11", "M110"))
+  expect list_after_entering(among(["M110", "M1"]), typed) == [expected]
 }
 
 const messier_by_right_ascension = [

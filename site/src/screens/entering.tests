@@ -2,6 +2,8 @@
 import random
 import test_tabs { BrowserTab, css, open_tab, role }
 import /site/src/january { open_in_january }
+import /site/src/reading { listed, offered }
+import /site/src/samples { catalog_of }
 
 with test_tabs
 
@@ -25,17 +27,11 @@ fn in_the_field(catalog: Text = messier) -> BrowserTab {
   tab
 }
 
-fn listed(tab: BrowserTab) -> List<Text> {
-  tab.texts(css(".multi-select .chip")).map(chip => chip.replace(" ×", ""))
-}
-
 fn listed_after_a_reload(tab: BrowserTab) -> List<Text> {
   tab.reload()
   tab.click("Targets")
   listed(tab)
 }
-
-fn offered(tab: BrowserTab) -> List<Text> { tab.texts(css("[role=option]")) }
 
 fn marked(tab: BrowserTab) -> List<Text> { tab.texts(css("[role=option][aria-selected=true]")) }
 
@@ -143,11 +139,6 @@ table Target | title: Str {
   crab       | "Crab Nebula"
   owl        | "Owl Nebula"
   heron      | "Heron Galaxy"
-}
-
-fn catalog_of(names: [Text]) -> Text {
-  lines = names.map(name => "\"{name}\",83.63,22.01,8.4,nebula").join("\n")
-  "name,ra,dec,mag,type\nMirach,17.43,35.62,2.1\n{lines}"
 }
 
 table Separator | text: Str {

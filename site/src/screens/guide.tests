@@ -1,6 +1,8 @@
 import test_tabs { BrowserTab, css }
 import /site/src/opening { open_page, settings_with, where_it_is_midnight }
-import /site/src/reading { arrow_tip, center_of, corners_of, hour_of, number, numbers_in, text_of }
+import /site/src/reading {
+  arrow_tip, center_of, corners_of, eyebrow, hour_of, number, numbers_in, text_of,
+}
 
 with test_tabs
 
@@ -9,8 +11,6 @@ fn start_hopping(settings: Str = settings_with()) -> BrowserTab {
   tab.click("Start with Thistle Swarm")
   tab
 }
-
-fn eyebrow(tab: BrowserTab) -> Text { text_of(tab, ".directions .eyebrow") }
 
 // Every hour in the directions has to be where the drawings have it.
 fn expect_words_to_match_drawings(tab: BrowserTab) {

@@ -6,7 +6,7 @@ import test_tabs { BrowserTab, css, in_row, wait }
 import /site/src/opening {
   open_page, settings_with, store_catalog, store_list, store_settings, where_it_is_midnight,
 }
-import /site/src/reading { enter, numbers_in, text_of }
+import /site/src/reading { enter, eyebrow, numbers_in, text_of }
 
 with test_tabs
 
@@ -102,10 +102,10 @@ test "once her first star has set, the previous step doesn't ask her to aim at a
   store_list(tab, ["End"])
   tab.click("Start with End")
   for _ in 0..2 { tab.click("I see it") }
-  expect text_of(tab, ".directions .eyebrow") == "End · Hop 2 of 2"
+  expect eyebrow(tab) == "End · Hop 2 of 2"
   wait(72m)
   tab.click("Previous step")
-  expect text_of(tab, ".directions .eyebrow") == "End · Backing up"
+  expect eyebrow(tab) == "End · Backing up"
   expect text_of(tab, ".directions h2") == "Back up toward 12 o'clock, three quarters of a field."
   expect tab.is_disabled("Previous step")
 }
@@ -181,7 +181,7 @@ test "a skipped target that will set before its turn isn't said to be out of rea
   expect text_of(tab, ".next-up") == "Nothing else is planned, but Hop may still reach what's left."
   tab.click("Tonight")
   tab.click("Hop to Early")
-  expect text_of(tab, ".directions .eyebrow") == "Early · First view"
+  expect eyebrow(tab) == "Early · First view"
 }
 
 test "the previous step isn't offered once there's no time to take it again" {

@@ -3,7 +3,7 @@ import random
 import test_tabs { BrowserTab, css, open_blank_tab, wait }
 import /site/src/january { clock_at, first_settings }
 import /site/src/opening { store_settings }
-import /site/src/reading { text_of }
+import /site/src/reading { eyebrow, text_of }
 
 with test_tabs, Clock = clock_at("20:00")
 
@@ -40,7 +40,7 @@ test "a swipe that begins on the slider only scrolls the page" {
   expect swipe(tab, slider, 0.6, 0.0, each(-250.0, 250.0))
   expect time_shown(tab) == "Now 8:00 PM" and tab.value(slider) == "134"
   tab.click("Guide")
-  expect text_of(tab, ".directions .eyebrow") == "Thistle Swarm · Hop 1 of 4"
+  expect eyebrow(tab) == "Thistle Swarm · Hop 1 of 4"
 }
 
 test "so does one that wobbles along the track first, and the slider goes on keeping time" {

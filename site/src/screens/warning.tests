@@ -1,10 +1,10 @@
 // The line that says that a rehearsal's directions aren't for a real telescope.
 import test_tabs { BrowserTab, css, wait }
 import /site/src/january { clock_at, first_settings, open_in_january }
+import /site/src/listening { QuietVoice, said_since }
 import /site/src/opening { open_page }
-import /site/src/reading { text_of }
+import /site/src/reading { directions_shown, text_of }
 import /site/src/state/comfort { Voice }
-import /site/src/state/voice { QuietVoice, said_since }
 
 with test_tabs, Voice = QuietVoice {}
 
@@ -26,15 +26,13 @@ fn start_at_noon() -> BrowserTab {
 
 fn top_lines(tab: BrowserTab) -> List<Text> { tab.texts(css(".directions :is(.warning, h2)")) }
 
-fn directions(tab: BrowserTab) -> Text { text_of(tab, ".directions :is(h2, .detail)") }
-
 test "by day she's warned of the Sun on every step, and aloud before she aims"
     with Clock = clock_at("12:00") {
   tab = start_at_noon()
   expect top_lines(tab) == [by_day, "Face south, and look 27 degrees up."]
-  expect said_since(0) == ["{by_day} {directions(tab)}"]
+  expect said_since(0) == ["{by_day} {directions_shown(tab)}"]
   tab.click("I see it")
-  expect top_lines(tab)[0] == by_day and said_since(1) == [directions(tab)]
+  expect top_lines(tab)[0] == by_day and said_since(1) == [directions_shown(tab)]
 }
 
 test "on a phone, the warning, the headline and her answers are all in sight"

@@ -1,6 +1,6 @@
 import test_tabs { BrowserTab, css }
 import /site/src/january { clock_at, open_in_january }
-import /site/src/reading { finish_hunt, text_of }
+import /site/src/reading { eyebrow, finish_hunt, text_of }
 
 with test_tabs
 
@@ -31,7 +31,7 @@ test "by night, Undo keeps a later find and the hunt that's under way"
   tab.click("Tonight")
   tab.click("Hop to Steady")
   tab.click("Undo")
-  expect text_of(tab, ".directions .eyebrow") == "Steady · First view"
+  expect eyebrow(tab) == "Steady · First view"
   tab.reload()
   expect statuses(tab) == ["8:00 PM", "Steady", "Found", "Far", "Found", "Sinker"]
 }

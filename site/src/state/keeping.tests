@@ -5,6 +5,7 @@ import test_tabs { BrowserTab, css, open_blank_tab }
 import /site/src/opening {
   settings_with, store_catalog, store_list, store_settings, where_it_is_midnight,
 }
+import /site/src/reading { finish_hunt }
 
 with test_tabs
 
@@ -70,8 +71,7 @@ fn Observer.take_step(edit self, step: Step) {
       name = @sky.targets[if is_first { 0 } else { 1 }]
       if not shown.has(name) or paper.found.has(name) { return }
       @tab.click("Hop to {name}")
-      while not @tab.is_visible("Found it") { @tab.click("I see it") }
-      @tab.click("Found it")
+      finish_hunt(@tab)
       paper.found.add(name)
       if not paper.listed.has(name) { paper.relist(@sky, shown) }
     }

@@ -1,7 +1,7 @@
 // "I found …", which the Guide offers when passing time has taken "Found it" away.
 import test_tabs { BrowserTab, css, wait }
 import /site/src/january { clock_at, january_sky, open_in_january }
-import /site/src/reading { enter, text_of }
+import /site/src/reading { enter, eyebrow, text_of }
 
 with test_tabs
 
@@ -24,8 +24,6 @@ fn begin_with(wanted: List<Text>) -> BrowserTab {
 fn offers(tab: BrowserTab) -> List<Text> {
   tab.texts(css("button")).filter(label => label.starts_with("I found"))
 }
-
-fn eyebrow(tab: BrowserTab) -> Text { text_of(tab, ".directions .eyebrow") }
 
 fn saved_finds(tab: BrowserTab) -> List<Text> {
   tab.reload()

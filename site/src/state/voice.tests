@@ -1,20 +1,10 @@
 import test_tabs { BrowserTab, css, wait }
 import /site/src/january { clock_at, cloud_the_target, hop_by_finder, open_in_january }
-import /site/src/reading { corners_of, finish_hunt, text_of }
+import /site/src/listening { QuietVoice, said_since }
+import /site/src/reading { corners_of, directions_shown, finish_hunt, text_of }
 import ./comfort { Voice }
 
 with test_tabs, Voice = QuietVoice {}
-
-pub data QuietVoice {}
-
-pub QuietVoice is Voice {
-  fn say(self, _text: Str) {}
-}
-
-// All that has been said since this many things were. A "" cuts off what came before it.
-pub fn said_since(count: Size) -> List<Text> {
-  Voice.say.calls[count..].map(call => call.args.text)
-}
 
 fn start_aloud(wanted: List<Text>) -> BrowserTab {
   tab = open_in_january(wanted)
@@ -83,7 +73,7 @@ test "if another hunt begins, the reason is only said with its directions"
   tab = start_aloud(["Sinker", "Steady"])
   before = Voice.say.calls.size
   tab.click("Skip target")
-  directions = text_of(tab, ".directions :is(h2, .detail)")
+  directions = directions_shown(tab)
   expect said_since(before) == ["Sinker is put off for 30 minutes. On to Steady. {directions}"]
 }
 
@@ -129,7 +119,7 @@ test "each step of a finder's chain is read, and names what to look through"
   ] {
     before = Voice.say.calls.size
     tab.click(button)
-    shown = text_of(tab, ".directions :is(h2, .detail)")
+    shown = directions_shown(tab)
     expect said_since(before) == [shown] and shown.contains("the {instrument}")
   }
 }
@@ -141,7 +131,7 @@ test "a press reads the step that it leads to once, and a second press reads not
   before = Voice.say.calls.size
   for _ in 0..2 {
     tab.click("I have view 3, pair")
-    shown = text_of(tab, ".directions :is(h2, .detail)")
+    shown = directions_shown(tab)
     expect said_since(before) == [shown] and shown.starts_with("In the eyepiece, move toward 10")
   }
 }
@@ -149,7 +139,7 @@ test "a press reads the step that it leads to once, and a second press reads not
 fn expect_a_press_to_be_read(tab: BrowserTab, place: Int) {
   before = Voice.say.calls.size
   tab.click(css(".patterns li:nth-child({place}) button"))
-  expect said_since(before) == [text_of(tab, ".directions :is(h2, .detail)")]
+  expect said_since(before) == [directions_shown(tab)]
 }
 
 test "a press is read if it leads to the view that she was backing up to"
