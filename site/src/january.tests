@@ -1,12 +1,13 @@
-// The owner's worked night: 8 January 2027, at latitude 45 and longitude 0. Dusk is at 5:46 PM, and
-// dawn at 6:28 AM. Far's chain has nine views, and it sets at 9:59 PM. Sinker's has two, and it
-// sets at 8:43 PM. Steady is up all night.
+// The night that most page tests use: 8 January 2027, at latitude 45 and longitude 0. Dusk is at
+// 5:46 PM, and dawn at 6:28 AM.
 import clock { FakeClock }
 import test_tabs { BrowserTab, css }
 import ./opening { open_page, settings_with }
 import ./reading { center_of }
-import ./samples { at, forty_five_north }
+import ./samples { finder_catalog, forty_five_north, january_minute }
 
+// Far's chain has nine views, and it sets at 9:59 PM. Sinker's has two, and it sets at 8:43 PM.
+// Steady is up all night.
 pub fn january_sky() -> Text {
   trail = List.filled_by(14, i => ",{42 - 3 * i},2,7").join("\n")
   """
@@ -21,11 +22,7 @@ pub fn january_sky() -> Text {
     """
 }
 
-// Takes a time in UTC, such as "20:00". One before noon is on the next morning.
-pub fn clock_at(time: Str) -> FakeClock {
-  day = if time < "12:00" { 9 } else { 8 }
-  FakeClock { ms: at("2027-01-0{day}T{time}") * 60_000 }
-}
+pub fn clock_at(time: Str) -> FakeClock { FakeClock { ms: january_minute(time) * 60_000 } }
 
 pub fn open_in_january(
   wanted: List<Text>,
@@ -57,29 +54,13 @@ pub fn cloud_the_target(tab: BrowserTab) {
   tab.pointer_up()
 }
 
-// The owner's worked sky for a finder, on the same night. Sinker sets at 8:54 PM.
-pub const finder_catalog = """
-  name,ra,dec,mag,type
-  Lead,60,0,2
-  Link,57.6,0,7
-  Gate,55.2,0,6
-  Bridge,56.4,1.3,7.5
-  Side,54.5,1.6,7.5
-  Step,54.85,0.2,10
-  Upper,54.5,1.2,10
-  Lower,54.5,0.8,10
-  West,326,20,2
-  Goal,54.5,0.4,9,galaxy
-  Sinker,325.7,20,9,galaxy
-  """
-
 // These are her settings as the page saved them before it knew of finders.
 const saved_before_finders =
   `{"place":{"latitude":45,"longitude":0},"horizon":{"heights":[10,10,10,10,10,10,10,10]},`
     + `"scope":{"field":1,"limit":11,"naked_eye":3},`
     + `"orientation":{"mount":"equatorial","is_mirrored":true,"turn":0},"stay":30}`
 
-pub fn open_before_finders(wanted: Text = "Goal", catalog: Text = finder_catalog) -> BrowserTab {
+pub fn open_before_finders(wanted: Text = "Goal", catalog: Text = finder_catalog()) -> BrowserTab {
   open_page(saved_before_finders, catalog, [wanted])
 }
 

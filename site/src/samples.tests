@@ -3,6 +3,8 @@ import random
 import time
 import ./hopping/chain { Chain }
 import ./hopping/conditions { Cloud, Conditions, Finder, Limit, NakedEye, Scope }
+import ./hopping/hunt { Hunt }
+import ./pasting/rows
 import ./sky/bodies { Star, Target }
 import ./sky/earth { Frame, Minute, Place }
 import ./sky/horizon { Horizon }
@@ -10,6 +12,7 @@ import ./sky/sky { Sky }
 import ./sky/sphere { Vector, toward }
 
 pub const greenwich = Place { latitude: 51.4769, longitude: 0.0 }
+pub const forty_five_north = Place { latitude: 45.0, longitude: 0.0 }
 pub const equator = Place { latitude: 0.0, longitude: 0.0 }
 
 // Takes a time in UTC, such as "2027-01-08T21:00".
@@ -61,6 +64,7 @@ pub fn target_at(east: F64, north: F64, name: Str = "Smudge") -> Target {
   Target { name, kind: :galaxy, at: toward(east, north), magnitude: none, size: none }
 }
 
+// It's there at any time until 15 minutes after `midnight`.
 pub fn cloud_at(east: F64, north: F64, radius: F64) -> Cloud {
   Cloud { center: toward(east, north), radius, until: midnight() + 15 }
 }
@@ -88,6 +92,18 @@ pub fn two_ways() -> Sky {
 
 pub fn smudge() -> Target { target_at(4.8, 0.0) }
 
+// She begins a hunt, and sees this many of its views.
+pub fn hunt_after(views_seen: Size, sky: Sky, conditions: Conditions, target: Target) -> Hunt {
+  var hunt = Hunt.start(sky, conditions, target)
+  for _ in 0..views_seen { hunt.advance() }
+  hunt
+}
+
+// The chain is Alpha, Fork, South and then the Smudge.
+pub fn hunt_at(step: Size, minutes_later: Int = 0) -> Hunt {
+  hunt_after(step, two_ways(), clear_night(minutes_later), smudge())
+}
+
 // One star, and targets with these names, in this order.
 pub fn catalog_of(targets: [Text]) -> Text {
   lines = targets.map(name => "\"{name}\",83.63,22.01,8.4,nebula").join("\n")
@@ -98,8 +114,6 @@ pub fn catalog_of(targets: [Text]) -> Text {
 pub fn names(chain: Chain) -> List<Text> {
   chain.hops.map(hop => hop.key_star()?.name else chain.target.name)
 }
-
-pub const forty_five_north = Place { latitude: 45.0, longitude: 0.0 }
 
 // A thin scatter of stars round three targets, under a ragged horizon that often cuts a chain.
 // With a finder, that has the wide field, and the eyepiece has a narrower and deeper one.
@@ -125,32 +139,51 @@ pub fn small_sky(seed: Int, has_finder: Bool = false) -> (Sky, Horizon, Scope) {
   (Sky(stars, targets), horizon, scope)
 }
 
-// The owner's worked sky for a finder. Its stars are named as in her table, and those in `without`
-// are left out.
-pub fn finder_sky(without: List<Text> = []) -> Sky {
-  stars = [
-    star_at(60.0, 0.0, 2.0, "Lead"),
-    star_at(57.6, 0.0, 7.0, "Link"),
-    star_at(55.2, 0.0, 6.0, "Gate"),
-    star_at(56.4, 1.3, 7.5, "Bridge"),
-    star_at(54.5, 1.6, 7.5, "Side"),
-    star_at(54.85, 0.2, 10.0, "Step"),
-    star_at(54.5, 1.2, 10.0, "Upper"),
-    star_at(54.5, 0.8, 10.0, "Lower"),
-    star_at(326.0, 20.0, 2.0, "West"),
-  ]
+// A sky for a finder, on January's night. Only the finder leads from Lead to Gate, and only the
+// eyepiece from there to Goal, by Step. A longer way goes by Bridge, Side, Upper and Lower. Sinker
+// is beside West, and sets at 8:54 PM. The stars in `without` are left out.
+pub fn finder_catalog(without: List<Text> = []) -> Text {
+  whole = """
+    name,ra,dec,mag,type
+    Lead,60,0,2
+    Link,57.6,0,7
+    Gate,55.2,0,6
+    Bridge,56.4,1.3,7.5
+    Side,54.5,1.6,7.5
+    Step,54.85,0.2,10
+    Upper,54.5,1.2,10
+    Lower,54.5,0.8,10
+    West,326,20,2
+    Goal,54.5,0.4,9,galaxy
+    Sinker,325.7,20,9,galaxy
+    """
 
-  Sky(stars.filter(star => not without.has(star.name)), [goal(), sinker()])
+  whole.lines().filter(line => not without.has(line.cut(',').0)).join("\n")
 }
 
-pub fn goal() -> Target { target_at(54.5, 0.4, "Goal") }
+pub fn finder_sky(without: List<Text> = []) -> Sky {
+  reading = rows.read(finder_catalog(without), :degrees)
+  Sky(reading.stars, reading.targets)
+}
 
-pub fn sinker() -> Target { target_at(325.7, 20.0, "Sinker") }
+pub fn goal() -> Target { finder_sky().targets[0] }
 
-// Her night is that of 8 January 2027. A time before noon is on the next morning.
-pub fn january_at(time: Str, scope: Scope = with_finder, clouds: [Cloud] = []) -> Conditions {
+pub fn sinker() -> Target { finder_sky().targets[1] }
+
+// The chain is Lead and Gate in the finder, and then Gate and Goal in the eyepiece.
+pub fn finder_hunt_at(step: Size) -> Hunt {
+  hunt_after(step, finder_sky(), january_at("20:00"), goal())
+}
+
+// Takes a time in UTC, such as "20:00", on the night of 8 January 2027. One before noon is on the
+// next morning.
+pub fn january_minute(time: Str) -> Minute {
   day = if time < "12:00" { 9 } else { 8 }
-  Conditions(forty_five_north, Horizon.level(10), scope, at("2027-01-0{day}T{time}"), clouds)
+  at("2027-01-0{day}T{time}")
+}
+
+pub fn january_at(time: Str, scope: Scope = with_finder, clouds: [Cloud] = []) -> Conditions {
+  Conditions(forty_five_north, Horizon.level(10), scope, january_minute(time), clouds)
 }
 
 // The name of each view, in brackets if it's the finder's.

@@ -277,7 +277,7 @@ test "each skip moves on to the target that the plan then has for now" {
   expect compared >= 100
 }
 
-// The plan at 8:00 PM on the owner's night, for one target that's put off until `from`.
+// The plan at 8:00 PM on January's night, for one target that's put off until `from`.
 fn planned_from(
   from: Str,
   target: Target,

@@ -2,8 +2,8 @@ import /site/src/hopping/conditions { Scope }
 import /site/src/sky/horizon { Horizon }
 import /site/src/hopping/hunt { Hunt }
 import /site/src/samples {
-  clear_night, finder_sky, goal, january_at, greenwich, midnight, smudge, star_at, target_at,
-  two_ways,
+  clear_night, finder_hunt_at, finder_sky, greenwich, hunt_at, january_at, midnight, star_at,
+  target_at, two_ways,
 }
 import /site/src/sky/sky { Sky }
 import /site/src/sky/sphere { toward }
@@ -19,36 +19,33 @@ fn said(hunt: Hunt, orientation: Orientation = upright, sky: Sky = two_ways()) -
 }
 
 // Two hours on, Alpha is 30 degrees down the western sky.
-fn hunt_at(step: Size) -> Hunt {
-  var hunt = Hunt.start(two_ways(), clear_night(120), smudge())
-  for _ in 0..step { hunt.advance() }
-  hunt
-}
+fn in_the_west(step: Size) -> Hunt { hunt_at(step, minutes_later: 120) }
 
 test "the first star is found by the compass" {
-  expect said(hunt_at(0))
+  expect said(in_the_west(0))
     == "Face west, and look 60 degrees up. "
       + "Aim the telescope at Alpha, a star of magnitude 2.0. "
       + "Center on the brightest star of a lopsided triangle. The others are at 1 and 9 o'clock."
 }
 
 test "a hop east goes left on a chart, and every hour follows a mirror or a turn" {
-  expect said(hunt_at(1))
+  expect said(in_the_west(1))
     == "Move toward 9 o'clock, three quarters of a field. "
       + "Keep the bright star near the edge at 9 o'clock in sight. It ends up near the edge at 3 o'clock. "
       + "Center on the brightest star of a line of three. The others are at 3 and 9 o'clock."
-  mirrored = said(hunt_at(0), upright.flipped())
+  mirrored = said(in_the_west(0), upright.flipped())
   expect mirrored.ends_with("The others are at 3 and 11 o'clock.")
-  turned = said(hunt_at(1), upright.turned(60))
+  turned = said(in_the_west(1), upright.turned(60))
   expect turned.starts_with("Move toward 11 o'clock") and turned.contains("edge at 5 o'clock")
 }
 
 test "the last hop names the target" {
-  expect said(hunt_at(3)).ends_with("Smudge is then in the center, by a pair at 1 and 3 o'clock.")
+  expect said(in_the_west(3))
+    .ends_with("Smudge is then in the center, by a pair at 1 and 3 o'clock.")
 }
 
 test "backing up is the opposite way to the hop that she lost" {
-  var hunt = hunt_at(2)
+  var hunt = in_the_west(2)
   expect said(hunt).starts_with("Move toward 9 o'clock")
   _ = hunt.get_lost(two_ways(), clear_night(120))
   expect said(hunt).starts_with("Back up toward 3 o'clock, three quarters of a field.")
@@ -128,15 +125,9 @@ fn hours_off_center(spots: [Spot?]) -> List<Int> {
 }
 
 // The eyepiece is mirrored and upright, and the finder is neither.
-const owners = Orientations { eyepiece: upright.flipped() }
+const mirrored_eyepiece = Orientations { eyepiece: upright.flipped() }
 
-fn finder_hunt_at(step: Size) -> Hunt {
-  var hunt = Hunt.start(finder_sky(), january_at("20:00"), goal())
-  for _ in 0..step { hunt.advance() }
-  hunt
-}
-
-fn told(hunt: Hunt, orientations: Orientations = owners) -> Directions {
+fn told(hunt: Hunt, orientations: Orientations = mirrored_eyepiece) -> Directions {
   directions(Leg(finder_sky(), hunt, orientations), hunt.chain.conditions)
 }
 
@@ -175,9 +166,12 @@ test "no word about one instrument depends on how the other is mirrored or turne
   var hunt = finder_hunt_at(step)
   if is_lost and step > 0 { _ = hunt.get_lost(finder_sky(), january_at("20:00")) }
   changed = match hunt.chain.hops[hunt.step].instrument {
-    :finder => Orientations { ..owners, eyepiece: Orientation { ..other, mount: :equatorial } }
+    :finder => Orientations {
+      ..mirrored_eyepiece,
+      eyepiece: Orientation { ..other, mount: :equatorial },
+    }
     :eyepiece => Orientations {
-      ..owners,
+      ..mirrored_eyepiece,
       is_finder_mirrored: other.is_mirrored,
       finder_turn: other.turn,
     }

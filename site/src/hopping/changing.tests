@@ -1,6 +1,7 @@
-// Hunts that go by the finder, in the owner's worked sky.
+// Hunts that go by the finder, mostly in the samples' `finder_sky`.
 import /site/src/samples {
-  at, finder_sky, goal, january_at, sinker, star_at, target_at, views, with_finder,
+  cloud_at, finder_hunt_at, finder_sky, hunt_after, january_at, sinker, star_at, target_at, views,
+  with_finder,
 }
 import /site/src/sky/sky { Sky }
 import /site/src/sky/sphere { toward }
@@ -10,29 +11,18 @@ import ./route { Obstacle }
 
 fn at_eight(clouds: [Cloud] = []) -> Conditions { january_at("20:00", with_finder, clouds) }
 
-fn cloud_at(east: F64, north: F64, radius: F64) -> Cloud {
-  Cloud { center: toward(east, north), radius, until: at("2027-01-08T20:15") }
-}
-
-// The chain is Lead and Gate in the finder, and then Gate and Goal in the eyepiece.
-fn hunt_at(step: Size, sky: Sky = finder_sky()) -> Hunt {
-  var hunt = Hunt.start(sky, at_eight(), goal())
-  for _ in 0..step { hunt.advance() }
-  hunt
-}
-
 fn sought(hunt: Hunt) -> Text { views(hunt.chain).words().list()[hunt.step] }
 
 fn changes_at_side(hunt: Hunt) -> Bool { views(hunt.chain).contains("[Side] Side") }
 
 test "lost at the change, she goes back to the finder, and changes elsewhere" {
-  var hunt = hunt_at(2)
+  var hunt = finder_hunt_at(2)
   expect hunt.get_lost(finder_sky(), at_eight()) == :backed_up
   expect sought(hunt) == "[Gate]" and hunt.retreat == toward(55.2, 0.0) and changes_at_side(hunt)
 }
 
 test "she stays in the eyepiece while it leads anywhere, and then backs up across the change" {
-  var hunt = hunt_at(3)
+  var hunt = finder_hunt_at(3)
   expect hunt.get_lost(finder_sky(), at_eight()) == :backed_up
   expect views(hunt.chain) == "[Lead] [Gate] Gate Step Goal" and hunt.step == 2
   hunt.advance()
@@ -47,7 +37,7 @@ test "across the change, she's only backed up to a finder view that she recogniz
     (2, Change.backed_up, "[Gate]"),
   )
 
-  var hunt = hunt_at(seen)
+  var hunt = finder_hunt_at(seen)
   _ = hunt.go_on_from(2)
   expect hunt.get_lost(finder_sky(), at_eight()) == :backed_up and sought(hunt) == "Gate"
   hunt.advance()
@@ -58,23 +48,23 @@ test "across the change, she's only backed up to a finder view that she recogniz
 // Once she's under way, a bright star comes out beside the target.
 test "backing up to the finder comes before a fresh start, however easy that would be" {
   sky = Sky(finder_sky().listed + [star_at(54.1, 0.4, 1.0, "Easy")], [])
-  var hunt = hunt_at(2)
+  var hunt = finder_hunt_at(2)
   expect hunt.get_lost(sky, at_eight()) == :backed_up and sought(hunt) == "[Gate]"
 
-  var stranded = hunt_at(2)
+  var stranded = finder_hunt_at(2)
   clouds = [cloud_at(60.0, 0.0, 0.1), cloud_at(55.2, 0.0, 0.1)]
   expect stranded.adapt(sky, at_eight(clouds)) == :started_over
   expect views(stranded.chain) == "[Easy] Easy Goal"
 }
 
 test "a cloud on the eyepiece's only way on backs her up to the finder" {
-  var hunt = hunt_at(2)
+  var hunt = finder_hunt_at(2)
   expect hunt.adapt(finder_sky(), at_eight([cloud_at(54.85, 0.2, 0.1)])) == :backed_up
   expect sought(hunt) == "[Gate]" and hunt.retreat is not none and changes_at_side(hunt)
 }
 
 test "she can back up to a finder view that the chain has dropped" {
-  var hunt = hunt_at(3)
+  var hunt = finder_hunt_at(3)
   _ = hunt.get_lost(finder_sky(), at_eight())
   for _ in 0..2 { hunt.advance() }
   over_gate = at_eight([cloud_at(55.2, 0.0, 0.1)])
@@ -84,12 +74,12 @@ test "she can back up to a finder view that the chain has dropped" {
 }
 
 test "being lost in the finder bars a quarter of the finder's field to it" {
-  var hunt = hunt_at(1)
+  var hunt = finder_hunt_at(1)
   expect hunt.get_lost(finder_sky(), at_eight()) == :backed_up and changes_at_side(hunt)
 
   // Side is 1.75 degrees from Gate, which is under a quarter of this field.
   wider = Scope { ..with_finder, finder: Finder { field: 7.1 } }
-  var barred = hunt_at(1)
+  var barred = finder_hunt_at(1)
   expect barred.get_lost(finder_sky(), january_at("20:00", wider)) fails Obstacle.no_chain
 }
 
@@ -104,11 +94,11 @@ test "being lost in the finder bars a quarter of the eyepiece's field to the eye
 test "turning the finder off drops its views, and ends a hunt that needs them" {
   off = at_eight().without_finder()
   for step in 0..=2 {
-    var hunt = hunt_at(step)
+    var hunt = finder_hunt_at(step)
     expect hunt.adapt(finder_sky(), off) fails Obstacle.no_chain
   }
 
-  var hunt = hunt_at(3)
+  var hunt = finder_hunt_at(3)
   expect hunt.adapt(finder_sky(), off) == :unchanged
   expect views(hunt.chain) == "Gate Goal" and hunt.step == 1
 }
@@ -122,8 +112,7 @@ test "turning the finder on keeps a chain that's still good" {
 test "lost on an eyepiece-only chain, she starts again in the finder only if there's far to go" {
   stars = List.filled_by(25, i => star_at(60.0 - 0.4 * F64(i), 0.0, if i == 0 { 2.0 } else { 7.0 }))
   sky = Sky(stars, [])
-  var hunt = Hunt.start(sky, at_eight().without_finder(), target_at(50.2, 0.0))
-  for _ in 0..2 { hunt.advance() }
+  var hunt = hunt_after(2, sky, at_eight().without_finder(), target_at(50.2, 0.0))
   var early = copy hunt
   expect early.get_lost(sky, at_eight()) == :started_over
   expect early.chain.hops[0].instrument == :finder

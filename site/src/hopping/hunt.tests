@@ -1,16 +1,10 @@
 import /site/src/samples {
-  clear_night, cloud_at, equator, midnight, names, smudge, star_at, target_at, two_ways,
+  clear_night, cloud_at, equator, hunt_after, hunt_at, midnight, names, smudge, star_at, target_at,
+  two_ways,
 }
 import /site/src/sky/horizon { Horizon }
 import /site/src/sky/sphere { toward }
 import ./conditions { Cloud, Scope }
-
-// The chain is Alpha, Fork, South and then the Smudge.
-fn hunt_at(step: Size) -> Hunt {
-  var hunt = Hunt.start(two_ways(), clear_night(), smudge())
-  for _ in 0..step { hunt.advance() }
-  hunt
-}
 
 fn sought(hunt: Hunt) -> Text { names(hunt.chain)[hunt.step] }
 
@@ -109,9 +103,7 @@ test "a brighter limit for the first star starts her again, unless she's past it
 fn westward_at(step: Size) -> (Sky, Hunt) {
   stars = List.filled_by(6, i => star_at(4.4 - 0.8 * F64(i), 0.0, if i == 0 { 2.0 } else { 6.0 }))
   sky = Sky(stars, [])
-  var hunt = Hunt.start(sky, clear_night(), target_at(-0.4, 0.0))
-  for _ in 0..step { hunt.advance() }
-  (sky, hunt)
+  (sky, hunt_after(step, sky, clear_night(), target_at(-0.4, 0.0)))
 }
 
 test "a chain is kept only while there's a minute for each view that's left" {

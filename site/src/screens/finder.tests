@@ -1,11 +1,10 @@
-// The owner's cases for a finder, as the page shows them.
+// Hunts that go by the finder, as the page shows them. Their sky is the samples' `finder_catalog`.
 import test_tabs { BrowserTab, css, wait }
-import /site/src/january {
-  clock_at, finder_catalog, hop_by_finder, open_before_finders, toggle_finder,
-}
+import /site/src/january { clock_at, hop_by_finder, open_before_finders, toggle_finder }
 import /site/src/reading {
   arrow_tip, center_of, corners_of, enter, finish_hunt, hour_of, number, numbers_in, text_of,
 }
+import /site/src/samples { finder_catalog }
 
 with test_tabs, Clock = clock_at("20:00")
 
@@ -76,7 +75,7 @@ test "each instrument has its own limit" {
 }
 
 test "without Step, the change is at Side, and takes its minute in the plan" {
-  tab = open_before_finders(catalog: finder_catalog.replace("Step,54.85,0.2,10\n", ""))
+  tab = open_before_finders(catalog: finder_catalog(without: ["Step"]))
   toggle_finder(tab)
   change_setting(tab, "Minutes for each target", "5")
   expect row(tab).starts_with("8:00 PM 6 minutes Goal")

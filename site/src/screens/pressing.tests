@@ -1,11 +1,9 @@
-// The owner's cases for pressing a small pattern, as the page shows them.
+// Pressing a small pattern in the Guide, to go on from that view.
 import test_tabs { BrowserTab, css, wait }
-import /site/src/january {
-  clock_at, finder_catalog, hop_by_finder, open_before_finders, toggle_finder,
-}
+import /site/src/january { clock_at, hop_by_finder, open_before_finders, toggle_finder }
 import /site/src/opening { open_page, settings_with }
 import /site/src/reading { corners_of, enter, expect_the_time_on_one_line, text_of }
-import /site/src/samples { forty_five_north }
+import /site/src/samples { finder_catalog, forty_five_north }
 
 with test_tabs, Clock = clock_at("20:00")
 
@@ -117,7 +115,7 @@ test "a view that there's no time to go on from can't be pressed, and she's told
 test "a press leaves a rehearsal's clock alone, and the stay that a find moves it on by"
     with Clock = clock_at("12:00") {
   set_time_limit(120s)
-  tab = open_before_finders(catalog: finder_catalog.replace("Step,54.85,0.2,10\n", ""))
+  tab = open_before_finders(catalog: finder_catalog(without: ["Step"]))
   tab.resize(360, 740)
   toggle_finder(tab)
   tab.click("Setup")
