@@ -313,3 +313,39 @@ test "any list of whole names that she types is listed, whatever is in the names
     }
   }
 }
+
+const with_a_box: List<Text> = ["M110", "M1", "Box, The"]
+
+test "a name that the sky lacks is offered with one that has a comma, and is then reported" {
+  tab = in_the_field(catalog_of(with_a_box))
+  tab.type(field, "Box, The, M99")
+  expect offered(tab) == ["Box, The + M99"]
+  tab.press("enter")
+  expect listed(tab) == ["Box, The"] and tab.is_visible(no_m99)
+}
+
+test "part of a name after a comma and a space is reported as unknown" {
+  tab = in_the_field(catalog_of(with_a_box))
+  tab.type(field, "M1, M11")
+  tab.press("enter")
+  expect listed(tab) == ["M1"] and tab.is_visible("This sky has no target called M11.")
+}
+
+test "a listed name that she has erased outlasts Enter, and goes when she leaves the field" {
+  tab = in_the_field(catalog_of(with_a_box))
+  tab.paste(field, "M110, M1")
+  tab.press("backspace")
+  expect tab.value(field) == "M1"
+  for key in ["backspace", "backspace", "enter"] { tab.press(key) }
+  has_left = each(false, true)
+  if has_left { tab.press("tab") }
+  expect listed(open_targets_in_another_tab()).join(" ")
+    == if has_left { "M110" } else { "M110 M1" }
+}
+
+// It shows what's saved, and unlike a reload, it leaves her in the field.
+fn open_targets_in_another_tab() -> BrowserTab {
+  tab = open_tab("/")
+  tab.click("Targets")
+  tab
+}

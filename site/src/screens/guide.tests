@@ -1,8 +1,10 @@
 import test_tabs { BrowserTab, css }
+import /site/src/january { clock_at }
 import /site/src/opening { open_page, settings_with, where_it_is_midnight }
 import /site/src/reading {
   arrow_tip, center_of, corners_of, eyebrow, hour_of, number, numbers_in, text_of,
 }
+import /site/src/sky/earth { Place }
 
 with test_tabs
 
@@ -167,6 +169,17 @@ test "each star of a pasted catalog is drawn where its coordinates put it" {
   expect tab.texts(css(".to .cardinal text[x='0'][y='-900']")) == ["N"]
   expect tab.texts(css(".to .cardinal text[x='900'][y='0']")) == ["W"]
   expect text_of(tab, ".directions h2") == "Move toward 9 o'clock, two thirds of a field."
+}
+
+test "the directions hold in the southern sky" with Clock = clock_at("21:00") {
+  stars = "name,ra,dec,mag,type\nAnchor,100,-60,2\nStep,104,-61,7\nGoal,108,-62,9,galaxy"
+  south = Place { latitude: -35.0, longitude: 0.0 }
+  tab = open_page(settings_with(place: south, field: 10.0), stars, ["Goal"])
+  tab.click("Start with Goal")
+  expect text_of(tab, ".directions h2") == "Face southeast, and look 56 degrees up."
+  tab.click("I see it")
+  expect eyebrow(tab) == "Goal · Hop 1 of 1"
+  expect text_of(tab, ".directions h2") == "Move toward 12 o'clock, half a field."
 }
 
 test "skipping a target goes on to the next" {

@@ -121,6 +121,23 @@ test "decimals that look like hours get a warning, while they're read as degrees
   expect not tab.is_visible(hours_warning)
 }
 
+test "a line that's left out doesn't silence that warning" with Clock = clock_at("18:00") {
+  tab = open_page(first_settings())
+  for button in ["Targets", "Paste a catalog"] { tab.click(button) }
+  tab.paste(
+    "Catalog",
+    "name,ra,dec,mag,type\nRigel,5.242,-8.2,0.1\nM42,5.588,-5.39,4,nebula\nM42,83.82,-5.39,4,nebula",
+  )
+
+  expect tab.texts(css(".report li"))
+    == ["Line 4 is left out: there's already a target called M42."]
+  expect tab.is_visible(hours_warning)
+  tab.type("Unit of right ascension", "hours")
+  tab.click("Use this catalog")
+  tab.reload()
+  expect tab.texts(css(".plan :is(strong, .up small)")) == ["M42", "Sets 3:02 AM"]
+}
+
 test "a line with a cell too many is left out, and types that aren't known are pointed out" {
   tab = open_dialog()
   tab.click("Try an example")
