@@ -52,7 +52,7 @@ pub const with_finder = Scope {
 }
 
 pub fn is_up_in(conditions: Conditions, minutes: Int, direction: Vector) -> Bool {
-  conditions.horizon.is_below(direction, Frame(conditions.place, conditions.minute + minutes))
+  conditions.horizon.is_up(direction, Frame(conditions.place, conditions.minute + minutes))
 }
 
 pub fn star_at(east: F64, north: F64, magnitude: F64, name: Str = "") -> Star {

@@ -166,10 +166,10 @@ pub fn Outing.advance(edit self) {
   @news = ""
 }
 
-pub fn Outing.step_back(edit self) {
+pub fn Outing.go_to_previous_step(edit self) {
   claim identical(@hunt?.chain, old @hunt?.chain) and identical(@clouds, old @clouds)
 
-  if edit @hunt is some(hunt) { hunt.step_back() }
+  if edit @hunt is some(hunt) { hunt.go_to_previous_step() }
   @news = ""
 }
 

@@ -94,7 +94,7 @@ fn Evening.act(edit self, choice: Int, amount: Int) {
       @recognized.push((sought.center(), sought.instrument))
       if hunt.is_at_target() { @outing.finish() } else { @outing.advance() }
     }
-    4 => @outing.step_back()
+    4 => @outing.go_to_previous_step()
     5 => @outing.get_lost(invented, @situation())
     6 => {
       @reported.push((sought.center(), @optics(sought).0 / 2.0, @minute))

@@ -71,7 +71,7 @@ pub fn Atlas.around(edit self, sky: Sky, center: Vector) -> List<Star> {
 }
 
 pub fn Atlas.can_use(self, star: Star) -> Bool {
-  if @later is some(frame) and not @conditions.horizon.is_below(star.at, frame) { return false }
+  if @later is some(frame) and not @conditions.horizon.is_up(star.at, frame) { return false }
   @conditions.shows(@instrument, star)
 }
 

@@ -20,7 +20,8 @@ pub fn Hop.center(self) -> Vector {
   }
 }
 
-// What stays the same about a view, however its pattern changes.
+// Where the telescope points, and what she looks through. That's all that she can tell a view by
+// once its pattern has changed, so it's what a hunt remembers of those that she has recognized.
 pub data Sighting { center: Vector, instrument: Instrument }
 
 pub fn Hop.sighting(self) -> Sighting { Sighting { center: @center(), instrument: @instrument } }

@@ -95,14 +95,14 @@ pub fn Conditions.without_finder(self) -> Conditions {
   Conditions { ..self, scope: Scope { ..@scope, has_finder: false } }
 }
 
-pub fn Conditions.is_up(self, direction: Vector) -> Bool { @horizon.is_below(direction, @frame) }
+pub fn Conditions.is_up(self, direction: Vector) -> Bool { @horizon.is_up(direction, @frame) }
 
 // Whether it's up now, and at each of the next `minutes`. A tree may hide it for just a few.
 pub fn Conditions.stays_up(self, minutes: Int, direction: Vector) -> Bool {
   claim result == @is_up_through(@minute + minutes, direction)
 
   for minute in @minute..=@minute + minutes {
-    if not @horizon.is_below(direction, Frame(@place, minute)) { return false }
+    if not @horizon.is_up(direction, Frame(@place, minute)) { return false }
   }
 
   true
@@ -110,7 +110,7 @@ pub fn Conditions.stays_up(self, minutes: Int, direction: Vector) -> Bool {
 
 pub spec fn Conditions.is_up_through(self, last: Int, direction: Vector) -> Bool {
   every minute: Minute {
-    if @minute <= minute <= last { @horizon.is_below(direction, Frame(@place, minute)) }
+    if @minute <= minute <= last { @horizon.is_up(direction, Frame(@place, minute)) }
   }
 }
 

@@ -48,44 +48,49 @@ pub spec fn Hunt.is_for(self, target: Target, conditions: Conditions) -> Bool {
   identical(@chain.target, target) and identical(@chain.conditions, conditions)
 }
 
-// Whether two views differ at most in their patterns and their shared stars.
-spec fn is_same_view(one: Hop, other: Hop) -> Bool {
+// Whether two views differ at most in their patterns and their shared stars. The claims go by this
+// to say that a chain has kept a view. It's stricter than having the same `Sighting`, since it
+// tells apart two stars at one place, which may differ in name and brightness.
+spec fn have_the_same_aim(one: Hop, other: Hop) -> Bool {
   identical(one.aim, other.aim) and one.instrument == other.instrument
 }
 
-// Whether she has come as far as this view. She has, if she's backing up to it.
-spec fn Hunt.knows(self, view: Hop) -> Bool { @has_before(@known_views(), view) }
-
-spec fn Hunt.has_before(self, step: Int, view: Hop) -> Bool {
-  (any i in 0..step { is_same_view(@chain.hops[i], view) })
-    or any hop in @left_behind { is_same_view(hop, view) }
+// This counts a view that she jumped over, and one that she's backing up to.
+spec fn Hunt.has_come_as_far_as(self, view: Hop) -> Bool {
+  @had_before_step(@views_come_to(), view)
 }
 
-spec fn Hunt.known_views(self) -> Int {
+spec fn Hunt.had_before_step(self, step: Int, view: Hop) -> Bool {
+  (any i in 0..step { have_the_same_aim(@chain.hops[i], view) })
+    or any hop in @left_behind { have_the_same_aim(hop, view) }
+}
+
+spec fn Hunt.views_come_to(self) -> Int {
   if @retreat is none { @step } else { @step + 1 }
 }
 
 // What each kind of change promises her, when the hunt was `before`.
 pub spec fn Hunt.comes_from(self, before: Hunt, change: Change) -> Bool {
   sought = @chain.hops[@step]
-  is_on_the_same_step =
-    is_same_view(sought, before.chain.hops[before.step]) and identical(@retreat, before.retreat)
+  is_on_the_same_step = have_the_same_aim(sought, before.chain.hops[before.step])
+    and identical(@retreat, before.retreat)
 
-  // No view counts as one that she knows unless it already did.
-  (every i in 0..@known_views() { before.knows(@chain.hops[i]) })
-    and (every hop in @left_behind { before.knows(hop) })
+  // No view counts as one that she has come to unless it already did.
+  (every i in 0..@views_come_to() { before.has_come_as_far_as(@chain.hops[i]) })
+    and (every hop in @left_behind { before.has_come_as_far_as(hop) })
     and identical(@recognized, before.recognized)
     and match change {
       :unchanged =>
         is_on_the_same_step and @chain.hops.size - @step == before.chain.hops.size - before.step
       :rerouted => is_on_the_same_step and keeps_away(@chain, @step + 1, @avoided)
       :backed_up => @retreat is not none
-        and before.has_before(before.step, sought)
+        and before.had_before_step(before.step, sought)
         and keeps_away(@chain, @step + 1, @avoided)
       :started_over => @step == 0 and @retreat is none and keeps_away(@chain, 0, @avoided)
     }
 }
 
+// Whether she has said that she sees this view.
 fn Hunt.recognizes(self, view: Hop) -> Bool { @recognized.has(view.sighting()) }
 
 pub fn Hunt.is_at_target(self) -> Bool { @step == @chain.hops.size - 1 }
@@ -126,21 +131,22 @@ fn Hunt.leave_from(edit self, position: Size) {
 
 // A step can't be taken back once there's no time to take it again, or if that would back her up to
 // a view that she jumped over.
-pub fn Hunt.can_step_back(self) -> Bool {
+pub fn Hunt.can_go_to_previous_step(self) -> Bool {
   @step > 0
     and @chain.has_time_from(@step - 1)
-    and (not @steps_back_by_backing_up() or @recognizes(@chain.hops[0]))
+    and (not @must_back_up_to_previous_step() or @recognizes(@chain.hops[0]))
 }
 
 // If the view that she began with has gone, the first that's left may be too faint to aim at, so
 // she backs up to it instead.
-fn Hunt.steps_back_by_backing_up(self) -> Bool {
+fn Hunt.must_back_up_to_previous_step(self) -> Bool {
   @step == 1 and not @chain.hops[0].is_a_way_in(@chain.conditions)
 }
 
-pub fn Hunt.step_back(edit self) {
+// This is "Previous step". Unlike `back_up`, it keeps the chain.
+pub fn Hunt.go_to_previous_step(edit self) {
   claim identical(@chain, old @chain) and identical(@avoided, old @avoided)
-  claim @known_views() <= (old self).known_views() and identical(@recognized, old @recognized)
+  claim @views_come_to() <= (old self).views_come_to() and identical(@recognized, old @recognized)
   claim @step
     == if old @step > 0
         and @chain.outlasts(@chain.hops.size - old @step + 1)
@@ -152,8 +158,8 @@ pub fn Hunt.step_back(edit self) {
             old @step
           }
 
-  if not @can_step_back() { return }
-  @retreat = if @steps_back_by_backing_up() { @whereabouts() } else { none }
+  if not @can_go_to_previous_step() { return }
+  @retreat = if @must_back_up_to_previous_step() { @whereabouts() } else { none }
   @step -= 1
 }
 
@@ -251,11 +257,14 @@ pub fn Hunt.adapt(edit self, sky: Sky, conditions: Conditions) -> Change fails O
   }
 
   route = plan(sky, conditions, @chain.target, trail, @avoided, @recognized)
-  if route.dropped + route.kept < trail.size { return @go_back(route, trail, @whereabouts()) }
-  @reroute(route, trail)
+  if route.dropped + route.kept < trail.size {
+    return @take_route_from_behind(route, trail, @whereabouts())
+  }
+
+  @take_route_from_here(route, trail)
 }
 
-// Goes back to the last view that she recognized and can still see, and on from there.
+// Finds a new way on from the last view that she recognized and can still see.
 fn Hunt.back_up(edit self, sky: Sky, conditions: Conditions, hops: [Hop], from: Vector) -> Change
     fails Obstacle {
   proved require @has_the_views_of(hops)
@@ -268,24 +277,28 @@ fn Hunt.back_up(edit self, sky: Sky, conditions: Conditions, hops: [Hop], from: 
   passed = @trail(sky, conditions, hops[..@step])
   last_seen = passed.find_last_where(hop => @recognizes(hop) and hop.is_visible(conditions)) else -1
   trail = passed[..last_seen + 1]
-  @go_back(plan(sky, conditions, @chain.target, trail, @avoided, @recognized), trail, from)
+  @take_route_from_behind(
+    plan(sky, conditions, @chain.target, trail, @avoided, @recognized),
+    trail,
+    from,
+  )
 }
 
 // Takes a route that leaves from a view that she has passed, or from a fresh start.
-fn Hunt.go_back(edit self, route: Route, trail: [Hop], from: Vector) -> Change {
+fn Hunt.take_route_from_behind(edit self, route: Route, trail: [Hop], from: Vector) -> Change {
   proved require @can_take(route, trail)
   proved require route.kept == 0 or route.dropped + route.kept <= @left_behind.size + @step
   proved require route.kept == 0 or @recognizes(trail[route.dropped + route.kept - 1])
   claim identical(@chain, route.chain) and identical(@avoided, old @avoided)
   claim result is :backed_up | :started_over and @comes_from(old self, result)
 
-  prove every i in 0..route.kept { @has_before(@step, route.chain.hops[i]) }
+  prove every i in 0..route.kept { @had_before_step(@step, route.chain.hops[i]) }
 
   @follow(route, from, :backed_up)
 }
 
 // Takes a route that leaves from the view that she's looking for, or from a fresh start.
-fn Hunt.reroute(edit self, route: Route, trail: [Hop]) -> Change {
+fn Hunt.take_route_from_here(edit self, route: Route, trail: [Hop]) -> Change {
   proved require @can_take(route, trail)
   proved require route.kept == 0 or route.dropped + route.kept == @left_behind.size + @step + 1
   proved require route.chain.hops[0].is_a_way_in(route.chain.conditions)
@@ -295,10 +308,10 @@ fn Hunt.reroute(edit self, route: Route, trail: [Hop]) -> Change {
   claim @comes_from(old self, result)
 
   prove every i in 0..route.kept {
-    (i == route.kept - 1 and @retreat is none) or @knows(route.chain.hops[i])
+    (i == route.kept - 1 and @retreat is none) or @has_come_as_far_as(route.chain.hops[i])
   } by {
     if i < route.kept - 1 or @retreat is not none {
-      @has_passed(trail, route.dropped + i, @known_views())
+      @has_passed(trail, route.dropped + i, @views_come_to())
     }
   }
 
@@ -334,7 +347,7 @@ fn Hunt.follow(edit self, route: Route, retreat: Vector?, change: Change) -> Cha
 // these first ones of the chain.
 fn Hunt.trail(self, sky: Sky, conditions: Conditions, hops: [Hop]) -> List<Hop> {
   proved require hops.size <= @chain.hops.size
-    and every i in 0..hops.size { is_same_view(hops[i], @chain.hops[i]) }
+    and every i in 0..hops.size { have_the_same_aim(hops[i], @chain.hops[i]) }
   claim @is_trail(result) and result.size == @left_behind.size + hops.size
   claim every i in 0..hops.size { identical(result[@left_behind.size + i], hops[i]) }
 
@@ -344,7 +357,7 @@ fn Hunt.trail(self, sky: Sky, conditions: Conditions, hops: [Hop]) -> List<Hop> 
 spec fn Hunt.is_trail(self, trail: [Hop]) -> Bool {
   behind = @left_behind.size
   trail.size <= behind + @chain.hops.size and every i in 0..trail.size {
-    is_same_view(trail[i], if i < behind { @left_behind[i] } else { @chain.hops[i - behind] })
+    have_the_same_aim(trail[i], if i < behind { @left_behind[i] } else { @chain.hops[i - behind] })
   }
 }
 
@@ -353,13 +366,13 @@ proof fn Hunt.has_passed(self, trail: [Hop], i: Int, step: Int) {
     and 0 <= i < trail.size
     and i < @left_behind.size + step
     and step <= @chain.hops.size
-  claim @has_before(step, trail[i])
+  claim @had_before_step(step, trail[i])
 }
 
 // Those of the trail's first `count` views that are the finder's.
 fn Hunt.finder_views(self, count: Size) -> List<Hop> {
   proved require count <= @left_behind.size + @step
-  claim every hop in result { @knows(hop) }
+  claim every hop in result { @has_come_as_far_as(hop) }
 
   (@left_behind + @chain.hops)[..count].filter(hop => hop.instrument == :finder)
 }
@@ -375,12 +388,12 @@ fn Hunt.redrawn_hops(self, sky: Sky, conditions: Conditions) -> List<Hop> {
 
 spec fn Hunt.has_the_views_of(self, hops: [Hop]) -> Bool {
   hops.size == @chain.hops.size
-    and every i in 0..hops.size { is_same_view(hops[i], @chain.hops[i]) }
+    and every i in 0..hops.size { have_the_same_aim(hops[i], @chain.hops[i]) }
 }
 
 // A view that has lost a star of its pattern can often make another from those that are left.
 fn redrawn(hop: Hop, sky: Sky, conditions: Conditions) -> Hop {
-  claim is_same_view(result, hop)
+  claim have_the_same_aim(result, hop)
   claim if hop.is_visible(conditions) { identical(result, hop) }
 
   if hop.is_visible(conditions) { return hop }

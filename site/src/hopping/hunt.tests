@@ -77,7 +77,7 @@ test "a view that sets behind her is dropped, and she carries on" {
 test "stepping back to a first view that's too faint to aim at backs her up to it" {
   var hunt = hunt_at(2)
   _ = hunt.adapt(two_ways(), clear_night(321))
-  hunt.step_back()
+  hunt.go_to_previous_step()
   expect sought(hunt) == "Fork" and hunt.retreat == toward(3.2, -0.3)
   expect hunt.adapt(two_ways(), clear_night(321)) == :unchanged
 }
@@ -95,7 +95,7 @@ test "a brighter limit for the first star starts her again, unless she's past it
 
   past_it.advance()
   expect past_it.adapt(two_ways(), clear_night()) == :unchanged
-  past_it.step_back()
+  past_it.go_to_previous_step()
   expect sought(past_it) == "South" and past_it.retreat == smudge().at
 }
 
@@ -117,9 +117,9 @@ test "a chain is kept only while there's a minute for each view that's left" {
 test "a step can't be taken back when there's no time to take it again" {
   var (sky, hunt) = westward_at(3)
   _ = hunt.adapt(sky, clear_night(315))
-  hunt.step_back()
-  expect hunt.step == 2 and not hunt.can_step_back()
-  hunt.step_back()
+  hunt.go_to_previous_step()
+  expect hunt.step == 2 and not hunt.can_go_to_previous_step()
+  hunt.go_to_previous_step()
   expect hunt.step == 2
 }
 
@@ -157,9 +157,9 @@ test "stepping back goes through a view that she jumped over, but doesn't back h
   var hunt = hunt_at(0)
   _ = hunt.go_on_from(2)
   _ = hunt.adapt(two_ways(), clear_night(321))
-  hunt.step_back()
+  hunt.go_to_previous_step()
   expect names(hunt.chain) == ["Fork", "South", "Smudge"] and sought(hunt) == "South"
-  expect not hunt.can_step_back()
+  expect not hunt.can_go_to_previous_step()
 }
 
 test "no step leaves from the target's own view" {
@@ -199,7 +199,7 @@ test "whatever happens, she's only sent back to a view that she knew, and never 
     before = copy hunt
     match event {
       :next => hunt.advance()
-      :back => hunt.step_back()
+      :back => hunt.go_to_previous_step()
       :lost => {}
       :cloud(ahead) => {
         center = hunt.chain.hops[ahead % hunt.chain.hops.size].center()

@@ -85,7 +85,7 @@ pub spec fn Route.is_sound(
     } else {
       end <= trail.size
         and (end == trail.size
-          or finder_view_to_go_back_to(trail, recognized, conditions) == end - 1)
+          or finder_view_to_back_up_to(trail, recognized, conditions) == end - 1)
         and @dropped == unbroken_from(trail[..end], conditions)
         and every i in 0..@kept { identical(@chain.hops[i], trail[@dropped + i]) }
     }
@@ -149,20 +149,20 @@ fn finder_tries(
     attempt.0 == 0
       or attempt.0 == trail.size
       or (attempt.0 < trail.size
-        and finder_view_to_go_back_to(trail, recognized, conditions) == attempt.0 - 1)
+        and finder_view_to_back_up_to(trail, recognized, conditions) == attempt.0 - 1)
   }
 
   last = trail.find_last_where(hop => is_seen_in_the_finder(hop, conditions))
     else return [(trail.size, true)]
   if last + 1 < trail.size
-      and finder_view_to_go_back_to(trail, recognized, conditions) is some(known) {
+      and finder_view_to_back_up_to(trail, recognized, conditions) is some(known) {
     return [(trail.size, false), (known + 1, false), (0, true)]
   }
 
   [(trail.size, false), (0, true)]
 }
 
-fn finder_view_to_go_back_to(
+fn finder_view_to_back_up_to(
   trail: [Hop],
   recognized: [Sighting],
   conditions: Conditions,
@@ -243,7 +243,7 @@ fn route_along(
     and identical(request.resume, waypoint_of(trail[..end], conditions))
   proved require end == 0
     or end == trail.size
-    or finder_view_to_go_back_to(trail, recognized, conditions) == end - 1
+    or finder_view_to_back_up_to(trail, recognized, conditions) == end - 1
   claim result.is_sound(conditions, target, trail, request.avoided, recognized)
   claim if end == 0 {
     result.kept == 0 and result.chain.hops.size == path.waypoints.size + 1

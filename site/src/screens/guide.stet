@@ -199,7 +199,11 @@ view Answers(hunt: Hunt) {
     <button on.click={session.meet_cloud()}><Icon name={icons.cloud}/>"Clouds"</button>
   </div>
   <div class="detours">
-    <button class="ghost" disabled={not hunt.can_step_back()} on.click={session.step_back()}>
+    <button
+      class="ghost"
+      disabled={not hunt.can_go_to_previous_step()}
+      on.click={session.go_to_previous_step()}
+    >
       <Icon name={icons.undo_2}/>"Previous step"
     </button>
     <button class="ghost" on.click={session.skip()}>

@@ -40,7 +40,7 @@ pub fn press(key: KeyEvent) {
   instrument = session.outing.hunt?.instrument() else :eyepiece
   match action_pressed {
     :confirm => session.confirm()
-    :back => session.step_back()
+    :back => session.go_to_previous_step()
     :lost => session.get_lost()
     :cloud => session.meet_cloud()
     :mirror => settings.flip(instrument)

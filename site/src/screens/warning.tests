@@ -73,7 +73,7 @@ test "by night she's warned only while she looks ahead" with Clock = clock_at("2
   expect top_lines(tab) == ["Face east, and look 15 degrees up."]
 }
 
-type Deed = start | see | get_lost | skip | step_back | look_ahead | come_back | let_time_pass
+type Deed = start | see | get_lost | skip | previous_step | look_ahead | come_back | let_time_pass
 type Deeds = List<Deed> where it.size <= 12
 
 // Returns false if the page isn't offering that.
@@ -97,7 +97,7 @@ fn expect_warnings(deeds: [Deed], begins_by_day: Bool) {
       :see => _ = press(tab, ".answers .primary", "I see it")
       :get_lost => _ = press(tab, "button", "I'm lost")
       :skip => _ = press(tab, "button", "Skip target")
-      :step_back => _ = press(tab, "button", "Previous step")
+      :previous_step => _ = press(tab, "button", "Previous step")
       :come_back => if press(tab, "button", "Back to now") { is_ahead = false }
       :look_ahead => {
         tab.click("Tonight")

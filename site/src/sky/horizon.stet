@@ -19,7 +19,8 @@ pub fn Horizon.height_toward(self, azimuth: F64) -> F64 {
   before + (after - before) * (azimuth / 45.0 - F64(point))
 }
 
-pub fn Horizon.is_below(self, direction: Vector, frame: Frame) -> Bool {
+// Whether a direction is above this skyline.
+pub fn Horizon.is_up(self, direction: Vector, frame: Frame) -> Bool {
   altitude = frame.altitude(direction)
   altitude > 0.0 and altitude > @height_toward(frame.azimuth(direction))
 }

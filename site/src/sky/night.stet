@@ -64,7 +64,7 @@ pub fn Night.spans_up(self, direction: Vector, horizon: Horizon) -> List<Span> {
         == (earlier < minute and @shows(direction, horizon, earlier))
     }
 
-    if not horizon.is_below(direction, Frame(@place, minute)) { continue }
+    if not horizon.is_up(direction, Frame(@place, minute)) { continue }
     if spans.last()?.to == minute {
       spans[spans.size - 1].to = minute + 1
     } else {
@@ -89,7 +89,7 @@ pub spec fn Night.is_up_during(self, spans: [Span], direction: Vector, horizon: 
 pub spec fn Night.shows(self, direction: Vector, horizon: Horizon, minute: Minute) -> Bool {
   @darkness is not :midnight_sun
     and @span.from <= minute < @span.to
-    and horizon.is_below(direction, Frame(@place, minute))
+    and horizon.is_up(direction, Frame(@place, minute))
 }
 
 // A direction is highest as it crosses the meridian, or else at one end of the night.

@@ -135,7 +135,7 @@ pub fn clear_clouds() {
   change((edit outing, now) => outing.clear_clouds(catalog.sky, now))
 }
 
-pub fn step_back() { change((edit outing, _) => outing.step_back()) }
+pub fn go_to_previous_step() { change((edit outing, _) => outing.go_to_previous_step()) }
 
 // She has the view at this position in the chain.
 pub fn go_on_from(position: Size) {
