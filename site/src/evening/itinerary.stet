@@ -1,6 +1,6 @@
 // Tonight's list of targets: when each is planned for, or why it isn't.
 import /site/src/hopping/conditions { Cloud, Conditions, Scope }
-import /site/src/hopping/route { plan }
+import /site/src/hopping/route { find_route }
 import /site/src/sky/bodies { Target }
 import /site/src/sky/earth { Minute }
 import /site/src/sky/horizon { Horizon }
@@ -66,7 +66,7 @@ spec fn Outlook.bears_out(self, entry: Entry, sky: Sky, progress: Progress, stay
       at >= progress.now and @suits(sky, progress, entry.prospect, stay, at, minutes)
     :no_time | :not_sure => is_still_to_come
     :no_chain =>
-      is_still_to_come and plan(sky, @conditions(progress.now, progress.clouds), target) fails
+      is_still_to_come and find_route(sky, @conditions(progress.now, progress.clouds), target) fails
     :has_set => not is_still_to_come and any minute: Minute { @shows(target, minute) }
     :never_up => every minute: Minute { not @shows(target, minute) }
     :found => true
@@ -114,7 +114,7 @@ spec fn Outlook.has_a_way(
 ) -> Bool {
   conditions = @conditions(at, progress.clouds)
   if at == progress.now {
-    plan(sky, conditions, prospect.target) returns route and route.chain.hops.size == views
+    find_route(sky, conditions, prospect.target) returns route and route.chain.hops.size == views
   } else {
     prospect.knows_a_way(conditions, views)
   }
@@ -124,7 +124,7 @@ spec fn Outlook.has_a_way(
 spec fn Outlook.is_ready(self, sky: Sky, progress: Progress, target: Target) -> Bool {
   @shows(target, progress.now)
     and progress.now >= (progress.waits.get(target.name) else progress.now)
-    and plan(sky, @conditions(progress.now, progress.clouds), target) returns route
+    and find_route(sky, @conditions(progress.now, progress.clouds), target) returns route
     and progress.now + route.chain.hops.size <= @night.span.to
 }
 
@@ -287,7 +287,7 @@ fn Outlook.views_from(
 
   conditions = @conditions(from, progress.clouds)
   if from > progress.now { return prospect.known_views(conditions, minutes_left) }
-  route = plan(sky, conditions, prospect.target) catch _ { return none }
+  route = find_route(sky, conditions, prospect.target) catch _ { return none }
   if route.chain.hops.size <= minutes_left { route.chain.hops.size } else { none }
 }
 
@@ -308,7 +308,7 @@ fn Outlook.why_not(self, sky: Sky, progress: Progress, prospect: Prospect) -> St
   if last.to <= progress.now { return :has_set }
   if prospect.has_a_chain_to_come(progress.now) { return :no_time }
   if is_in_doubt(prospect, progress.now) { return :not_sure }
-  _ = plan(sky, @conditions(progress.now, progress.clouds), prospect.target) catch _ {
+  _ = find_route(sky, @conditions(progress.now, progress.clouds), prospect.target) catch _ {
     return :no_chain
   }
 
@@ -361,7 +361,7 @@ pub proof fn nothing_is_in_reach_once_it_is_over(
   require outlook.night.span.has(progress.now) and outlook.night.darkness is not :midnight_sun
 
   spec target = entries[i].prospect.target
-  claim if plan(sky, outlook.conditions(progress.now, progress.clouds), target) returns _ {
+  claim if find_route(sky, outlook.conditions(progress.now, progress.clouds), target) returns _ {
     progress.found.has(target.name)
   }
 }
@@ -380,7 +380,11 @@ pub proof fn no_time_means_that_a_stay_is_in_the_way(
   require entry.status is :no_time and outlook.night.span.has(progress.now)
 
   spec target = entry.prospect.target
-  claim if plan(sky, outlook.conditions(progress.now, progress.clouds), target) returns route {
+  claim if find_route(
+    sky,
+    outlook.conditions(progress.now, progress.clouds),
+    target,
+  ) returns route {
     progress.now + route.chain.hops.size > outlook.night.span.to
       or (progress.waits.get(target.name) is some(until) and progress.now < until)
       or any other in entries { other.status is :planned(at, _) and at == progress.now }

@@ -122,7 +122,7 @@ fn expect_a_true_plan(seed: Int, share: Int, stay: Stay, has_finder: Bool) -> Li
       }
 
       conditions = Conditions(night.place, horizon, scope, minute, clouds)
-      views = (plan(sky, conditions, target) catch _ { continue }).chain.hops.size
+      views = (find_route(sky, conditions, target) catch _ { continue }).chain.hops.size
       if minute + views > night.span.to { continue }
       suitable.push(minute)
       if entry.status is :planned(at, minutes) and at == minute {
@@ -155,7 +155,7 @@ fn expect_a_true_plan(seed: Int, share: Int, stay: Stay, has_finder: Bool) -> Li
 }
 
 fn obstacle_to(sky: Sky, conditions: Conditions, target: Target) -> Obstacle? {
-  _ = plan(sky, conditions, target) catch obstacle { return obstacle }
+  _ = find_route(sky, conditions, target) catch obstacle { return obstacle }
   none
 }
 

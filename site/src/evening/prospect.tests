@@ -1,4 +1,4 @@
-import /site/src/hopping/route { plan }
+import /site/src/hopping/route { find_route }
 import /site/src/samples {
   equator, forty_five_north, midnight, small_sky, smudge, target_at, two_ways,
 }
@@ -25,7 +25,7 @@ test "the last chain is where a search at every minute of the night finds it" {
     target = sky.targets[0]
     var last: Minute? = none
     for minute in night.span.from..night.span.to {
-      _ = plan(sky, Conditions(night.place, horizon, scope, minute), target) catch obstacle {
+      _ = find_route(sky, Conditions(night.place, horizon, scope, minute), target) catch obstacle {
         if obstacle == :sets_too_soon { last = minute }
         continue
       }

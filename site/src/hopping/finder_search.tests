@@ -5,31 +5,36 @@ import /site/src/samples {
 }
 import /site/src/sky/bodies { Target }
 import ./conditions { Finder, Limit, Scope }
-import ./route { Obstacle, plan }
+import ./route { Obstacle, find_route }
 
 fn limited(finder: Limit, eyepiece: Limit) -> Conditions {
   january_at("20:00", Scope { ..with_finder, limit: eyepiece, finder: Finder { limit: finder } })
 }
 
 test "a chain travels by the finder, and changes near the target" {
-  chain = plan(finder_sky(), january_at("20:00"), goal()).chain
+  chain = find_route(finder_sky(), january_at("20:00"), goal()).chain
   expect views(chain) == "[Lead] [Gate] Gate Goal"
   expect chain.hops.map(hop => hop.link?.name else "") == ["", "Link", "Gate", "Step"]
-  expect plan(finder_sky(), january_at("20:00").without_finder(), goal()) fails Obstacle.no_chain
+  expect find_route(
+    finder_sky(),
+    january_at("20:00").without_finder(),
+    goal(),
+  ) fails Obstacle.no_chain
 
-  round = plan(finder_sky(["Step"]), january_at("20:00"), goal()).chain
+  round = find_route(finder_sky(["Step"]), january_at("20:00"), goal()).chain
   expect round.hops.size == 6 and views(round).contains("[Side] Side")
 }
 
 test "neither instrument borrows the other's limit" {
   (finder, eyepiece) = each((6.5, 11.0), (8.0, 9.0), (11.0, 9.0))
-  expect plan(finder_sky(), limited(finder, eyepiece), goal()) fails Obstacle.no_chain
+  expect find_route(finder_sky(), limited(finder, eyepiece), goal()) fails Obstacle.no_chain
 }
 
 test "the eyepiece goes alone only when the target would set during the longer chain" {
-  expect views(plan(finder_sky(), january_at("20:50"), sinker()).chain) == "[West] West Sinker"
-  expect views(plan(finder_sky(), january_at("20:51"), sinker()).chain) == "West Sinker"
-  expect plan(finder_sky(), january_at("20:52"), sinker()) fails Obstacle.sets_too_soon
+  expect views(find_route(finder_sky(), january_at("20:50"), sinker()).chain)
+    == "[West] West Sinker"
+  expect views(find_route(finder_sky(), january_at("20:51"), sinker()).chain) == "West Sinker"
+  expect find_route(finder_sky(), january_at("20:52"), sinker()) fails Obstacle.sets_too_soon
 }
 
 // Dawn is at 6:28.
@@ -40,20 +45,21 @@ test "the same goes for dawn, unless neither chain would be over by then" {
     ("06:26", "North Smudge"),
     ("06:27", "[North] North Smudge"),
   ] {
-    expect views(plan(sky, january_at(time), target_at(100.0, 72.3)).chain) == expected
+    expect views(find_route(sky, january_at(time), target_at(100.0, 72.3)).chain) == expected
   }
 }
 
 test "a target that only the finder reaches says that it will set, and not that there's no chain" {
   sky = Sky([star_at(2.0, 0.0, 2.0), star_at(0.2, 0.0, 7.0)], [])
-  expect plan(sky, finder_night(314), target_at(0.0, 0.0)).chain.hops.size == 4
-  expect plan(sky, finder_night(316), target_at(0.0, 0.0)) fails Obstacle.sets_too_soon
+  expect find_route(sky, finder_night(314), target_at(0.0, 0.0)).chain.hops.size == 4
+  expect find_route(sky, finder_night(316), target_at(0.0, 0.0)) fails Obstacle.sets_too_soon
 }
 
 test "a first star that's too faint for the finder is aimed at in the eyepiece" {
   scope = Scope { ..with_finder, naked_eye: 5.0, finder: Finder { limit: 3.0 } }
   sky = Sky([star_at(0.0, 0.0, 4.0, "Dim")], [])
-  expect views(plan(sky, finder_night(scope: scope), target_at(0.3, 0.0)).chain) == "Dim Smudge"
+  expect views(find_route(sky, finder_night(scope: scope), target_at(0.3, 0.0)).chain)
+    == "Dim Smudge"
 }
 
 // Spreads from these stars through those that are seen, half a hop at a time.
@@ -114,17 +120,17 @@ test "a chain begins in the finder just when a plain flood of the sky reaches th
     conditions = finder_night(0, [cloud_at(0.0, rng.float(), 1.5)], scope)
     match floods(stars, target, conditions) {
       (true, _) => {
-        expect plan(sky, conditions, target).chain.hops[0].instrument == :finder
+        expect find_route(sky, conditions, target).chain.hops[0].instrument == :finder
         expect finder_pocket_around(sky, conditions, target.at) is none
         by_finder += 1
       }
       (false, true) => {
-        expect plan(sky, conditions, target).chain.hops
-          == plan(sky, conditions.without_finder(), target).chain.hops
+        expect find_route(sky, conditions, target).chain.hops
+          == find_route(sky, conditions.without_finder(), target).chain.hops
         by_eyepiece += 1
       }
       (false, false) => {
-        expect plan(sky, conditions, target) fails Obstacle.no_chain
+        expect find_route(sky, conditions, target) fails Obstacle.no_chain
         expect finder_pocket_around(sky, conditions, target.at) is not none
         cut_off += 1
       }
@@ -144,7 +150,7 @@ fn lengths(scope: Scope) -> List<Int> {
   ]
   names.map(name => {
     target = invented.target_named(name) else panic("it's in this sky")
-    plan(invented, january_at("20:00", scope), target).chain.hops.size catch _ { 0 }
+    find_route(invented, january_at("20:00", scope), target).chain.hops.size catch _ { 0 }
   })
 }
 
@@ -164,7 +170,7 @@ test "the finder does the traveling, so every change is within its reach of the 
   (field, limit) = each((2.5, 9.5), (1.0, 11.0), (0.5, 12.0))
   conditions = january_at("20:00", Scope { field, limit, has_finder: true })
   for target in invented.targets.filter(target => conditions.stays_up(30, target.at)) {
-    hops = plan(invented, conditions, target).chain.hops
+    hops = find_route(invented, conditions, target).chain.hops
     change = hops.last_where(hop => hop.instrument == :finder) else panic("it begins in the finder")
     expect change.center().degrees_to(target.at) < 2.55
   }
@@ -184,7 +190,7 @@ test "a path that only the eyepiece's search has the patience for still begins i
     _
   )
 
-  alone = plan(invented, conditions.without_finder(), target).chain.hops
-  hops = plan(invented, conditions, target).chain.hops
+  alone = find_route(invented, conditions.without_finder(), target).chain.hops
+  hops = find_route(invented, conditions, target).chain.hops
   expect hops[0].instrument == :finder and hops[1].aim == alone[0].aim and hops[2..] == alone[1..]
 }

@@ -5,7 +5,7 @@ import /site/src/sky/sphere { Vector }
 import ./chain { Chain, Hop, Sighting, is_chain, unbroken_from }
 import ./conditions { Conditions, Instrument }
 import ./pattern { compose }
-import ./route { Obstacle, Route, keeps_away, obstacle_at, plan }
+import ./route { History, Obstacle, Route, find_route, keeps_away, obstacle_at }
 import ./search { Loss }
 
 // How a hunt had to change.
@@ -38,10 +38,10 @@ pub fn Hunt.start(sky: Sky, conditions: Conditions, target: Target) -> Hunt fail
     result.step == 0 and result.retreat is none and result.is_for(target, conditions)
   }
 
-  claim succeeds == (plan(sky, conditions, target) succeeds)
+  claim succeeds == (find_route(sky, conditions, target) succeeds)
   claim if succeeds { result.recognized.is_empty() }
 
-  Hunt { chain: plan(sky, conditions, target).chain }
+  Hunt { chain: find_route(sky, conditions, target).chain }
 }
 
 pub spec fn Hunt.is_for(self, target: Target, conditions: Conditions) -> Bool {
@@ -256,7 +256,7 @@ pub fn Hunt.adapt(edit self, sky: Sky, conditions: Conditions) -> Change fails O
     return @back_up(sky, conditions, hops, @whereabouts())
   }
 
-  route = plan(sky, conditions, @chain.target, trail, @avoided, @recognized)
+  route = find_route(sky, conditions, @chain.target, @history(trail))
   if route.dropped + route.kept < trail.size {
     return @take_route_from_behind(route, trail, @whereabouts())
   }
@@ -277,11 +277,12 @@ fn Hunt.back_up(edit self, sky: Sky, conditions: Conditions, hops: [Hop], from: 
   passed = @trail(sky, conditions, hops[..@step])
   last_seen = passed.find_last_where(hop => @recognizes(hop) and hop.is_visible(conditions)) else -1
   trail = passed[..last_seen + 1]
-  @take_route_from_behind(
-    plan(sky, conditions, @chain.target, trail, @avoided, @recognized),
-    trail,
-    from,
-  )
+  route = find_route(sky, conditions, @chain.target, @history(trail))
+  @take_route_from_behind(route, trail, from)
+}
+
+fn Hunt.history(self, trail: [Hop]) -> History {
+  History { trail, avoided: @avoided, recognized: @recognized }
 }
 
 // Takes a route that leaves from a view that she has passed, or from a fresh start.
@@ -320,18 +321,18 @@ fn Hunt.take_route_from_here(edit self, route: Route, trail: [Hop]) -> Change {
 
 spec fn Hunt.can_take(self, route: Route, trail: [Hop]) -> Bool {
   @is_trail(trail)
-    and route.is_sound(route.chain.conditions, route.chain.target, trail, @avoided, @recognized)
-    and route.chain.outlasts(route.chain.hops.size - max(route.kept - 1, 0))
+    and route.is_sound(route.chain.conditions, route.chain.target, @history(trail))
+    and route.ends_before_setting()
 }
 
 fn Hunt.follow(edit self, route: Route, retreat: Vector?, change: Change) -> Change {
   require route.kept < route.chain.hops.size
-  proved require route.chain.outlasts(route.chain.hops.size - max(route.kept - 1, 0))
+  proved require route.ends_before_setting()
   proved require route.chain.hops[0].is_a_way_in(route.chain.conditions)
     or route.kept > 1
     or (route.kept == 1 and retreat is not none)
   proved require route.kept == 0 or route.dropped <= @left_behind.size + @step
-  proved require route.kept == 0 or retreat is none or @recognizes(route.chain.hops[route.kept - 1])
+  proved require route.kept == 0 or retreat is none or @recognizes(route.chain.hops[route.step()])
 
   if route.kept == 0 {
     self = Hunt { chain: route.chain, avoided: @avoided, recognized: @recognized }
@@ -339,7 +340,7 @@ fn Hunt.follow(edit self, route: Route, retreat: Vector?, change: Change) -> Cha
   }
 
   left_behind = @finder_views(route.dropped)
-  self = Hunt { ..self, chain: route.chain, step: route.kept - 1, retreat, left_behind }
+  self = Hunt { ..self, chain: route.chain, step: route.step(), retreat, left_behind }
   change
 }
 

@@ -8,37 +8,31 @@ import /site/src/sky/sphere { toward }
 import ./conditions { Scope }
 
 test "a chain takes the brighter way" {
-  expect names(plan(two_ways(), clear_night(), smudge()).chain)
+  expect names(find_route(two_ways(), clear_night(), smudge()).chain)
     == ["Alpha", "Fork", "South", "Smudge"]
 }
 
 test "a chain goes round a cloud, or round a place where she was lost" {
   round: List<Text> = ["Alpha", "Fork", "North", "Corner", "Smudge"]
-  expect names(plan(two_ways(), clear_night(0, [cloud_at(3.2, -0.3, 0.3)]), smudge()).chain)
+  expect names(find_route(two_ways(), clear_night(0, [cloud_at(3.2, -0.3, 0.3)]), smudge()).chain)
     == round
-  expect names(
-    plan(
-      two_ways(),
-      clear_night(),
-      smudge(),
-      [],
-      [Loss { at: toward(3.2, -0.3), instrument: :eyepiece }],
-    ).chain
-  ) == ["Alpha", "Fork", "Near", "Far", "Smudge"]
+  lost: List<Loss> = [Loss { at: toward(3.2, -0.3), instrument: :eyepiece }]
+  expect names(find_route(two_ways(), clear_night(), smudge(), History { avoided: lost }).chain)
+    == ["Alpha", "Fork", "Near", "Far", "Smudge"]
 }
 
 test "each obstacle is told apart" {
   sky = two_ways()
-  expect plan(sky, clear_night(720), smudge()) fails Obstacle.daylight
-  expect plan(sky, clear_night(345), smudge()) fails Obstacle.below_horizon
-  expect plan(sky, clear_night(0, [cloud_at(4.8, 0.0, 0.1)]), smudge()) fails Obstacle.clouded
-  expect plan(sky, clear_night(limit: 4.9), smudge()) fails Obstacle.no_chain
-  expect plan(Sky([], []), clear_night(), smudge()) fails Obstacle.no_chain
+  expect find_route(sky, clear_night(720), smudge()) fails Obstacle.daylight
+  expect find_route(sky, clear_night(345), smudge()) fails Obstacle.below_horizon
+  expect find_route(sky, clear_night(0, [cloud_at(4.8, 0.0, 0.1)]), smudge()) fails Obstacle.clouded
+  expect find_route(sky, clear_night(limit: 4.9), smudge()) fails Obstacle.no_chain
+  expect find_route(Sky([], []), clear_night(), smudge()) fails Obstacle.no_chain
 
   // This one is west of Alpha, and sets after 318 minutes.
   early = target_at(-0.4, 0.0)
-  expect plan(sky, clear_night(315), early).chain.hops.size == 2
-  expect plan(sky, clear_night(317), early) fails Obstacle.sets_too_soon
+  expect find_route(sky, clear_night(315), early).chain.hops.size == 2
+  expect find_route(sky, clear_night(317), early) fails Obstacle.sets_too_soon
 }
 
 // Spreads out from the naked-eye stars, half a hop at a time, until the target is in reach.
@@ -66,10 +60,10 @@ test "a chain is found just when a plain flood of the sky reaches the target" {
     conditions = clear_night(0, [cloud_at(0.0, rng.float(), 1.5)])
     sky = Sky(List.filled_by(stars.size, id => Star { ..stars[id], id }), [])
     if can_be_reached(stars, target, conditions) {
-      expect plan(sky, conditions, target).chain.hops[0].figure()[0].magnitude <= 3.0
+      expect find_route(sky, conditions, target).chain.hops[0].figure()[0].magnitude <= 3.0
       reached += 1
     } else {
-      expect plan(sky, conditions, target) fails Obstacle.no_chain
+      expect find_route(sky, conditions, target) fails Obstacle.no_chain
     }
   }
 
@@ -82,7 +76,7 @@ test "every target that's well up in the made-up sky has a chain, in any telesco
   (field, limit) = each((0.5, 13.0), (1.0, 11.5), (2.5, 9.5), (6.0, 8.0), (10.0, 13.0))
   conditions = Conditions(equator, Horizon.level(10), Scope { field, limit }, midnight())
   for target in sky.targets.filter(target => conditions.frame.altitude(target.at) > 55.0) {
-    hops = plan(sky, conditions, target).chain.hops
+    hops = find_route(sky, conditions, target).chain.hops
     expect hops.count(hop => hop.figure().size >= 3) * 4 >= hops.size * 3
   }
 }
@@ -91,7 +85,7 @@ test "a chain doesn't wander round its target for the sake of brighter stars" {
   sky = Sky.invented(7)
   conditions = Conditions(equator, Horizon.level(10), Scope {}, midnight())
   for target in sky.targets.filter(target => conditions.frame.altitude(target.at) > 30.0) {
-    centers = plan(sky, conditions, target).chain.hops.map(hop => hop.center())
+    centers = find_route(sky, conditions, target).chain.hops.map(hop => hop.center())
     traveled = List.filled_by(centers.size - 1, i => centers[i].degrees_to(centers[i + 1])).sum()
     expect traveled < 1.5 * centers[0].degrees_to(target.at) + 2.5
   }
