@@ -1,19 +1,12 @@
 // The screen for choosing a sky, and the targets in it.
 import fields
-import text_search
 import extra/data_table
-import widgets/combobox { Option }
-import /site/src/sky/sky { is_divided }
+import /site/src/pasting/typed_list { can_be_split, loose_match, offers_for }
 import /site/src/state/catalog
 import /site/src/state/clock
 import /site/src/state/targets
 import ./name_field { NameField }
 import ./sky_choice { SkyChoice }
-
-const most_options = 8
-
-// The value of an option that adds nothing. Every target has a name.
-const no_target = ""
 
 pub view Choosing() {
   <div class="choosing">
@@ -26,19 +19,16 @@ view Wanted() {
   var typed = ""
   var unknown = List<Text>()
 
-  live chosen = targets.wanted.map(target => option(target.name))
-  live offered = options_for(@typed)
+  live offers = offers_for(catalog.sky, @typed, targets.wanted_names)
   live notice = if @unknown.is_empty() {
     ""
   } else {
     "This sky has no target called {@unknown.join(" or ")}."
   }
 
-  fn choose(values: [Text]) {
-    if values.has(no_target) { return }
-    names = values.flat_map(value => value.lines().map(name => Text(name)))
-    @unknown = names.filter(name => catalog.sky.target_called(name) is none)
-    targets.want_only(names.filter_map(name => catalog.sky.target_called(name)?.name))
+  fn choose(names: [Text]) {
+    @unknown = names.filter(name => loose_match(catalog.sky, name) is none)
+    targets.want_only(names.filter_map(name => loose_match(catalog.sky, name)?.name))
   }
 
   <section>
@@ -46,13 +36,12 @@ view Wanted() {
     <NameField
       aria-label="Add targets"
       placeholder="Type a name, or paste a list"
-      // This is what makes a comma or a semicolon end a name.
-      allows_custom={not catalog.sky.has_a_name_divided_in(@typed)}
-      chosen={@chosen}
-      options={@offered}
+      listed={targets.wanted_names}
+      offers={@offers}
+      splits_names={can_be_split(catalog.sky, @typed)}
       notice={@notice}
       on.search={@typed = value}
-      on.change={choose(value.map(picked => picked.value))}
+      on.change={choose(value)}
     />
     <div class="row">
       <button disabled={targets.wanted.is_empty()} on.click={targets.replace_list([])}>
@@ -64,37 +53,6 @@ view Wanted() {
     </div>
   </section>
 }
-
-// Enter takes the first, so any whole names that she has typed come first.
-fn options_for(typed: Str) -> List<Option> {
-  names = catalog.sky.names_in(typed)
-  others = catalog.sky.targets.filter(target => {
-    text_search.contains(target.name, typed)
-      and not names.has(target.name)
-      and not targets.is_wanted(target.name)
-  })
-
-  var options = others[..min(others.size, most_options)].map(target => option(target.name))
-  if first_option(names) is some(first) { options.insert(0, first) }
-  options.truncate(most_options)
-  options
-}
-
-// Several names are still in the field if one has a comma in it, or could have. Their option has a
-// line of its value for each.
-fn first_option(names: [Text]) -> Option? {
-  are_whole = names.all(name => catalog.sky.target_named(name) is not none)
-  if names.is_empty() or not (are_whole or names.any(name => is_divided(name))) { return none }
-
-  // MultiSelect hides an option that's already chosen, which would leave Enter to take the next.
-  if names is [name] and targets.is_wanted(name) {
-    return Option { value: no_target, label: "{name} (already listed)" }
-  }
-
-  Option { value: names.join("\n"), label: names.join(" + ") }
-}
-
-fn option(name: Str) -> Option { Option { value: name, label: name } }
 
 data Listing { name: Text, kind: Text, magnitude: F64?, highest: Int }
 pub Listing is fields.Fields

@@ -39,7 +39,7 @@ pub live found = if clock.is_rehearsal {
   @current.found
 }
 
-live wanted_names = @wanted.map(target => target.name)
+pub live wanted_names = @wanted.map(target => target.name)
 
 pub fn is_wanted(name: Str) -> Bool { @wanted_names.has(name) }
 
