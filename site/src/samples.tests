@@ -2,7 +2,7 @@
 import random
 import time
 import ./hopping/chain { Chain }
-import ./hopping/conditions { Cloud, Conditions, Finder, Limit, NakedEye, Scope }
+import ./hopping/conditions { Cloud, Conditions, Field, Limit, NakedEye, Optics, Scope }
 import ./hopping/hunt { Hunt }
 import ./pasting/rows
 import ./sky/bodies { Star, Target }
@@ -24,6 +24,21 @@ pub fn at(text: Str) -> Minute {
 // At this minute, right ascension 0 is within a tenth of a degree of overhead on the equator.
 pub fn midnight() -> Minute { at("2027-09-22T23:54") }
 
+// Whatever isn't given is as it is at first. With `finder`, that's turned on.
+pub fn scope_with(
+  field: Field = Scope {}.eyepiece.field,
+  limit: Limit = Scope {}.eyepiece.limit,
+  naked_eye: NakedEye = Scope {}.naked_eye,
+  finder: Optics? = none,
+) -> Scope {
+  Scope {
+    eyepiece: Optics { field, limit },
+    finder: finder else Scope {}.finder,
+    has_finder: finder is not none,
+    naked_eye,
+  }
+}
+
 // A field 2 degrees wide on the equator, with a limit of magnitude 8 and a horizon 10 degrees high.
 pub fn clear_night(
   minutes_later: Int = 0,
@@ -31,7 +46,7 @@ pub fn clear_night(
   limit: Limit = 8.0,
   naked_eye: NakedEye = 3.0,
 ) -> Conditions {
-  scope = Scope { field: 2.0, limit, naked_eye }
+  scope = scope_with(2.0, limit, naked_eye)
   Conditions(equator, Horizon.level(10), scope, midnight() + minutes_later, clouds)
 }
 
@@ -44,12 +59,9 @@ pub fn finder_night(
   Conditions(equator, Horizon.level(10), scope, midnight() + minutes_later, clouds)
 }
 
-pub const with_finder = Scope {
-  field: 1.0,
-  limit: 11.0,
-  has_finder: true,
-  finder: Finder { field: 6.0, limit: 8.0 },
-}
+pub const common_finder = Optics { field: 6.0, limit: 8.0 }
+
+pub const with_finder = scope_with(field: 1.0, limit: 11.0, finder: common_finder)
 
 pub fn is_up_in(conditions: Conditions, minutes: Int, direction: Vector) -> Bool {
   conditions.horizon.is_up(direction, Frame(conditions.place, conditions.minute + minutes))
@@ -129,11 +141,11 @@ pub fn small_sky(seed: Int, has_finder: Bool = false) -> (Sky, Horizon, Scope) {
     List.filled_by(3, i => target_at(30.0 * rng.float() - 15.0, 4.0 + 8.0 * rng.float(), "T{i}"))
   var horizon = Horizon.level(10)
   for point in 0..8 { horizon.heights[point] = 15 * rng.below(5) }
-  finder = Finder { field: 10.0, limit: 5.0 + F64(seed % 4) }
+  finder = Optics { field: 10.0, limit: 5.0 + F64(seed % 4) }
   scope = if has_finder {
-    Scope { field: 6.0 + F64(seed % 5), limit: 8.5, has_finder, finder }
+    scope_with(field: 6.0 + F64(seed % 5), limit: 8.5, finder: finder)
   } else {
-    Scope { field: 10.0, limit: 8.0 }
+    scope_with(field: 10.0, limit: 8.0)
   }
 
   (Sky(stars, targets), horizon, scope)

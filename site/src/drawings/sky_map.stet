@@ -52,7 +52,14 @@ pub view SkyMap(sky: Sky, conditions: Conditions, pins: [Pin], label: Str, on.po
 
 // A chain's first star may be within either instrument's limit.
 fn depth(scope: Scope) -> F64 {
-  min(faintest, if scope.has_finder { max(scope.limit, scope.finder.limit) } else { scope.limit })
+  min(
+    faintest,
+    if scope.has_finder {
+      max(scope.eyepiece.limit, scope.finder.limit)
+    } else {
+      scope.eyepiece.limit
+    },
+  )
 }
 
 // Thousands of stars are too many to be elements, so each magnitude's are the dots of one path.

@@ -1,7 +1,7 @@
 import /site/src/hopping/route { Obstacle }
 import /site/src/samples {
-  at, equator, finder_sky, forty_five_north, goal, is_up_in, midnight, sinker, small_sky, smudge,
-  star_at, target_at, two_ways, with_finder,
+  at, common_finder, equator, finder_sky, forty_five_north, goal, is_up_in, midnight, scope_with,
+  sinker, small_sky, smudge, star_at, target_at, two_ways, with_finder,
 }
 import /site/src/sky/bodies { Star }
 import /site/src/sky/sphere { toward }
@@ -70,7 +70,7 @@ fn under_trees(time: Str, clouds: List<Cloud> = []) -> Status {
   )
   (sky, now) = (Sky(stars, []), at(time))
   horizon = Horizon { heights: [10, 10, 10, 10, 40, 70, 70, 10] }
-  outlook = Outlook(sky, Night(forty_five_north, now), horizon, Scope { field: 10.0 }, [
+  outlook = Outlook(sky, Night(forty_five_north, now), horizon, scope_with(field: 10.0), [
     target_at(78.0, 2.0),
   ])
   outlook.itinerary(sky, Progress { now, clouds }, 30)[0].status
@@ -90,7 +90,7 @@ test "a target whose first star sets early goes before one that sets sooner itse
   sky = Sky([star_at(-70.0, 0.0, 2.0), star_at(-66.0, 0.0, 7.0), star_at(-64.0, 12.0, 2.0)], [])
   targets = [target_at(-64.5, 12.0, "sooner"), target_at(-62.0, 0.0, "cut off")]
   outlook =
-    Outlook(sky, Night(equator, midnight()), Horizon.level(10), Scope { field: 10.0 }, targets)
+    Outlook(sky, Night(equator, midnight()), Horizon.level(10), scope_with(field: 10.0), targets)
   expect summary(outlook.itinerary(sky, Progress { now: midnight() + 25 }, 15))
     == [("cut off", planned(25, 15)), ("sooner", planned(40, 15))]
 }
@@ -211,7 +211,7 @@ fn in_a_crowd(minutes_later: Int) -> Status {
 
   sky = Sky(crowd + [Star { id: 6000, at: toward(-4.0, 0.0), magnitude: 2.0 }], [])
   horizon = Horizon { heights: [10, 10, 10, 10, 43, 70, 70, 10] }
-  outlook = Outlook(sky, Night(forty_five_north, midnight()), horizon, Scope { field: 10.0 }, [
+  outlook = Outlook(sky, Night(forty_five_north, midnight()), horizon, scope_with(field: 10.0), [
     target_at(0.0, 0.0),
   ])
   outlook.itinerary(sky, Progress { now: midnight() + minutes_later }, 30)[0].status
@@ -228,7 +228,7 @@ fn walled_in(minutes_later: Int, clouds: List<Cloud>) -> Status {
     two_ways(),
     Night(equator, midnight()),
     Horizon.level(30),
-    Scope { field: 2.0 },
+    scope_with(field: 2.0),
     [smudge()],
   )
   outlook.itinerary(two_ways(), Progress { now: midnight() + minutes_later, clouds }, 5)[0].status
@@ -294,7 +294,7 @@ fn planned_from(
 test "the change counts in a stay, now or later" {
   from = each("20:00", "20:30")
   expect planned_from(from, goal(), finder_sky(["Step"])) == :planned(at("2027-01-08T{from}"), 6)
-  expect planned_from(from, goal(), scope: Scope { ..with_finder, limit: 9.0 }) == :no_chain
+  expect planned_from(from, goal(), scope: scope_with(1.0, 9.0, finder: common_finder)) == :no_chain
 }
 
 test "a later stay goes by the eyepiece alone if that's all that there's time for" {

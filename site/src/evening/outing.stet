@@ -255,13 +255,13 @@ pub fn Outing.meet_cloud(edit self, sky: Sky, now: Situation) {
   }
 
   hunt = @hunt else return
-  (sought, scope) = (hunt.chain.hops[hunt.step], now.conditions.scope)
-  center = sought.center()
+  sought = hunt.chain.hops[hunt.step]
+  (center, optics) = (sought.center(), now.conditions.scope.optics(sought.instrument))
   nearby = hunt.chain.conditions.clouds.count(cloud => {
-    cloud.center.is_within(cloud.radius + 2.0 * scope.field_of(sought.instrument), center)
+    cloud.center.is_within(cloud.radius + 2.0 * optics.field, center)
   })
 
-  @add_cloud(sky, now, center, scope.radius(sought.instrument) * F64(1 + 2 * nearby))
+  @add_cloud(sky, now, center, optics.radius() * F64(1 + 2 * nearby))
 }
 
 pub fn Outing.add_cloud(edit self, sky: Sky, now: Situation, center: Vector, radius: F64) {

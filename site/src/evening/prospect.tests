@@ -1,17 +1,17 @@
 import /site/src/hopping/route { find_route }
 import /site/src/samples {
-  equator, forty_five_north, midnight, small_sky, smudge, target_at, two_ways,
+  equator, forty_five_north, midnight, scope_with, small_sky, smudge, target_at, two_ways,
 }
 
 // Alpha sinks to 30 degrees after 238.9 minutes, and the Smudge after 258.04.
 test "a target has a chain only if there are stars to hop by, and only until the first has set" {
   (night, horizon) = (Night(equator, midnight()), Horizon.level(10))
-  wide = Prospect(two_ways(), night, horizon, Scope { field: 2.0 }, smudge())
+  wide = Prospect(two_ways(), night, horizon, scope_with(field: 2.0), smudge())
   expect wide.last_chain == night.span.to - 1 and wide.last_doubt is none
-  walled = Prospect(two_ways(), night, Horizon.level(30), Scope { field: 2.0 }, smudge())
+  walled = Prospect(two_ways(), night, Horizon.level(30), scope_with(field: 2.0), smudge())
   expect walled.last_chain == midnight() + 238 and walled.spans[0].to == midnight() + 259
 
-  narrow = Prospect(two_ways(), night, horizon, Scope { field: 1.0 }, smudge())
+  narrow = Prospect(two_ways(), night, horizon, scope_with(field: 1.0), smudge())
   expect narrow.last_chain is none and narrow.last_doubt is none
 }
 

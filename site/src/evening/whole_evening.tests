@@ -5,7 +5,7 @@ import /site/src/eyepiece/chart { Leg }
 import /site/src/eyepiece/lens { Orientations }
 import /site/src/eyepiece/words { directions }
 import /site/src/hopping/chain { Hop }
-import /site/src/hopping/conditions { Conditions, Finder, Instrument, Scope }
+import /site/src/hopping/conditions { Conditions, Instrument, Optics, Scope }
 import /site/src/hopping/hunt { Hunt }
 import /site/src/samples { forty_five_north, midnight, with_finder }
 import /site/src/sky/bodies { Star }
@@ -62,7 +62,7 @@ type Evening {
 
 // The field and the limit that she entered for a view's instrument.
 fn Evening.optics(self, hop: Hop) -> (F64, F64) {
-  if hop.instrument == :eyepiece { return (@scope.field, @scope.limit) }
+  if hop.instrument == :eyepiece { return (@scope.eyepiece.field, @scope.eyepiece.limit) }
   expect @scope.has_finder
   (@scope.finder.field, @scope.finder.limit)
 }
@@ -126,14 +126,12 @@ fn Evening.change_things(edit self, choice: Int, amount: Int) {
   match choice {
     8 => @horizon.heights[amount % 8] = 5 * amount
     9 if @owns_a_finder => @scope = Scope {
-      field: 1.0 + 0.1 * F64(amount % 4),
-      limit: 11.0 - 0.1 * F64(amount),
+      eyepiece: Optics { field: 1.0 + 0.1 * F64(amount % 4), limit: 11.0 - 0.1 * F64(amount) },
       has_finder: amount % 3 != 0,
-      finder: Finder { field: 4.5 + 0.5 * F64(amount), limit: 8.5 - 0.2 * F64(amount % 7) },
+      finder: Optics { field: 4.5 + 0.5 * F64(amount), limit: 8.5 - 0.2 * F64(amount % 7) },
     }
     9 => @scope = Scope {
-      field: 2.5 + 0.5 * F64(amount),
-      limit: 10.0 - 0.1 * F64(amount),
+      eyepiece: Optics { field: 2.5 + 0.5 * F64(amount), limit: 10.0 - 0.1 * F64(amount) },
       naked_eye: 4.0 - 0.5 * F64(amount % 5),
     }
     else => @minute += amount

@@ -6,7 +6,7 @@ import /site/src/hopping/hunt { Hunt }
 import /site/src/sky/bodies { Star }
 import /site/src/sky/sky { Sky }
 import /site/src/sky/sphere { Vector }
-import ./lens { Lens, Orientation, Orientations }
+import ./lens { Lens, Orientations }
 import ./spot { Spot }
 
 const most_stars = 140
@@ -48,7 +48,7 @@ pub fn Chart.new(
   claim every dot in result.field { conditions.shows(hop.instrument, dot.star) }
 
   lens = lens_at(hop.center(), hop.instrument, conditions, orientations)
-  limit = conditions.scope.limit_of(hop.instrument)
+  limit = conditions.scope.optics(hop.instrument).limit
   nearby = sky.brightest(hop.center(), lens.radius, limit, most_stars)
   Chart {
     hop,
@@ -75,14 +75,12 @@ spec fn own_lens(
   conditions: Conditions,
   orientations: Orientations,
 ) -> Lens {
-  match instrument {
-    :eyepiece => Lens(center, conditions.scope.field / 2.0, conditions.frame, orientations.eyepiece)
-    :finder => Lens(center, conditions.scope.finder.field / 2.0, conditions.frame, Orientation {
-      mount: orientations.eyepiece.mount,
-      is_mirrored: orientations.is_finder_mirrored,
-      turn: orientations.finder_turn,
-    })
+  (field, orientation) = match instrument {
+    :eyepiece => (conditions.scope.eyepiece.field, orientations.eyepiece)
+    :finder => (conditions.scope.finder.field, orientations.finder)
   }
+
+  Lens(center, field / 2.0, conditions.frame, orientations.mount, orientation)
 }
 
 pub fn lens_at(
@@ -93,7 +91,8 @@ pub fn lens_at(
 ) -> Lens {
   claim identical(result, own_lens(center, instrument, conditions, orientations))
 
-  Lens(center, conditions.scope.radius(instrument), conditions.frame, orientations.of(instrument))
+  radius = conditions.scope.optics(instrument).radius()
+  Lens(center, radius, conditions.frame, orientations.mount, orientations.of(instrument))
 }
 
 fn dot_for(star: Star, lens: Lens) -> Dot { Dot { star, spot: lens.place(star.at) } }

@@ -1,6 +1,5 @@
 // Turns a direction in the sky into a spot in a view. This is the only code that mirrors or
 // rotates anything.
-import json { Json }
 import /site/src/hopping/conditions { Instrument }
 import /site/src/sky/earth { Frame }
 import /site/src/sky/sphere { Vector, cos, north_pole, sin }
@@ -15,8 +14,7 @@ pub type Turn = Int where 0 <= it < 360
 
 // A view starts with the zenith at the top, or north on an equatorial mount. It's then mirrored
 // from left to right, if at all, and last of all turned clockwise.
-pub data Orientation { mount: Mount = :alt_azimuth, is_mirrored: Bool = false, turn: Turn = 180 }
-Orientation is Json
+pub data Orientation { is_mirrored: Bool = false, turn: Turn = 180 }
 
 pub fn Orientation.turned(self, degrees: Int) -> Orientation {
   Orientation { ..self, turn: (@turn + degrees).floor_mod(360) }
@@ -24,28 +22,22 @@ pub fn Orientation.turned(self, degrees: Int) -> Orientation {
 
 // Swaps the left and the right of what's drawn now, however it's turned.
 pub fn Orientation.flipped(self) -> Orientation {
-  Orientation { ..self, is_mirrored: not @is_mirrored, turn: (360 - @turn) % 360 }
+  Orientation { is_mirrored: not @is_mirrored, turn: (360 - @turn) % 360 }
 }
 
-// The finder has a mirroring and a turn of its own, and rides on the eyepiece's mount.
+// Each instrument has a mirroring and a turn of its own, and both ride on one mount.
 pub data Orientations {
+  mount: Mount = :alt_azimuth,
   eyepiece: Orientation = Orientation {},
-  is_finder_mirrored: Bool = false,
-  finder_turn: Turn = 180,
+  finder: Orientation = Orientation {},
 }
 
-pub fn Orientations.of(self, instrument: Instrument) -> Orientation {
-  match instrument {
-    :finder => Orientation {
-      mount: @eyepiece.mount,
-      is_mirrored: @is_finder_mirrored,
-      turn: @finder_turn,
-    }
-    :eyepiece => @eyepiece
-  }
+pub fn Orientations.of(self, instrument: Instrument) -> edit Orientation {
+  if instrument == :finder { @finder } else { @eyepiece }
 }
 
 pub type Lens {
+  pub readonly mount: Mount,
   pub readonly orientation: Orientation,
   pub readonly center: Vector,
   pub readonly radius: F64,
@@ -54,16 +46,23 @@ pub type Lens {
   up: Vector,
 }
 
-pub fn Lens.new(center: Vector, radius: F64, frame: Frame, orientation: Orientation) -> Lens {
-  claim result.orientation == orientation
+pub fn Lens.new(
+  center: Vector,
+  radius: F64,
+  frame: Frame,
+  mount: Mount,
+  orientation: Orientation,
+) -> Lens {
+  claim result.mount == mount and result.orientation == orientation
 
-  top = if orientation.mount == :equatorial { north_pole } else { frame.zenith }
+  top = if mount == :equatorial { north_pole } else { frame.zenith }
 
   // Straight overhead or at the pole no way is up, so any one will do.
   level = center.cross(top).unit() else frame.east
   (right, up) = (level.times(if orientation.is_mirrored { -1.0 } else { 1.0 }), level.cross(center))
   turn = F64(orientation.turn)
   Lens {
+    mount,
     orientation,
     center,
     radius,

@@ -20,7 +20,7 @@ pub fn Overview.new(sky: Sky, chain: Chain, instrument: Instrument, lens: Lens) 
   scope = chain.conditions.scope
   views = chain.hops.map(hop => Circle {
     center: lens.place(hop.center()),
-    radius: lens.length_of(scope.radius(hop.instrument)).round().to_int_clamped(),
+    radius: lens.length_of(scope.optics(hop.instrument).radius()).round().to_int_clamped(),
   })
 
   (left, right) = extent(views, spot => spot.x)
@@ -32,7 +32,7 @@ pub fn Overview.new(sky: Sky, chain: Chain, instrument: Instrument, lens: Lens) 
   // edge.
   middle_view = chain.hops[middle_of(chain, views, middle)].center()
   radius = min(1.6 * lens.radius * F64(half_width) / F64(rim), 80.0)
-  stars = sky.brightest(middle_view, radius, scope.limit_of(instrument), most_stars)
+  stars = sky.brightest(middle_view, radius, scope.optics(instrument).limit, most_stars)
   seen = stars.filter(star => chain.conditions.shows(instrument, star))
   Overview {
     middle,

@@ -9,13 +9,14 @@ import /site/src/sky/sky { Sky }
 import /site/src/sky/sphere { toward }
 import /site/src/sky/bodies { Star }
 import /site/src/reading { numbers_in }
-import ./lens { Orientation, Orientations }
+import ./lens { Mount, Orientation, Orientations }
 
-// North is up and east is on the left, as on a printed chart.
-const upright = Orientation { mount: :equatorial, turn: 0 }
+// On an equatorial mount, north is then up and east is on the left, as on a printed chart.
+const upright = Orientation { turn: 0 }
 
 fn said(hunt: Hunt, orientation: Orientation = upright, sky: Sky = two_ways()) -> Text {
-  directions(Leg(sky, hunt, Orientations { eyepiece: orientation }), hunt.chain.conditions).spoken()
+  orientations = Orientations { mount: :equatorial, eyepiece: orientation }
+  directions(Leg(sky, hunt, orientations), hunt.chain.conditions).spoken()
 }
 
 // Two hours on, Alpha is 30 degrees down the western sky.
@@ -91,6 +92,7 @@ test "a star that the target lies on is in the center, and has no hour" {
 // Some of these stars are a hair from the target, or right on it.
 test "each hour that she's told is of something that's drawn clearly off the center" (
   offsets: [(i8, i8); 3],
+  mount: Mount,
   orientation: Orientation,
 ) {
   nearest = each(0.0, 0.0001, 0.004)
@@ -107,7 +109,7 @@ test "each hour that she's told is of something that's drawn clearly off the cen
   )
   var hunt = Hunt.start(sky, clear_night(120), target_at(0.0, 0.0))
   while not hunt.is_at_target() { hunt.advance() }
-  leg = Leg(sky, hunt, Orientations { eyepiece: orientation })
+  leg = Leg(sky, hunt, Orientations { mount, eyepiece: orientation })
   :hop(from) = leg.approach else panic("the last view is hopped to")
 
   words = directions(leg, hunt.chain.conditions)
@@ -125,7 +127,7 @@ fn hours_off_center(spots: [Spot?]) -> List<Int> {
 }
 
 // The eyepiece is mirrored and upright, and the finder is neither.
-const mirrored_eyepiece = Orientations { eyepiece: upright.flipped() }
+const mirrored_eyepiece = Orientations { mount: :equatorial, eyepiece: upright.flipped() }
 
 fn told(hunt: Hunt, orientations: Orientations = mirrored_eyepiece) -> Directions {
   directions(Leg(finder_sky(), hunt, orientations), hunt.chain.conditions)
@@ -166,15 +168,8 @@ test "no word about one instrument depends on how the other is mirrored or turne
   var hunt = finder_hunt_at(step)
   if is_lost and step > 0 { _ = hunt.get_lost(finder_sky(), january_at("20:00")) }
   changed = match hunt.chain.hops[hunt.step].instrument {
-    :finder => Orientations {
-      ..mirrored_eyepiece,
-      eyepiece: Orientation { ..other, mount: :equatorial },
-    }
-    :eyepiece => Orientations {
-      ..mirrored_eyepiece,
-      is_finder_mirrored: other.is_mirrored,
-      finder_turn: other.turn,
-    }
+    :finder => Orientations { ..mirrored_eyepiece, eyepiece: other }
+    :eyepiece => Orientations { ..mirrored_eyepiece, finder: other }
   }
 
   expect told(hunt, changed) == told(hunt)

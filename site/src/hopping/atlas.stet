@@ -35,9 +35,9 @@ pub fn Atlas.new(conditions: Conditions, instrument: Instrument, depth: F64, spa
 
 // Twenty stars to a field are plenty, so fainter ones are only tried if those won't do.
 pub fn ample_depth(sky: Sky, conditions: Conditions, instrument: Instrument, goal: Vector) -> F64 {
-  limit = conditions.scope.limit_of(instrument)
-  around_goal = sky.brightest(goal, conditions.scope.field_of(instrument), limit, 80)
-  around_goal.get(79)?.magnitude else limit
+  optics = conditions.scope.optics(instrument)
+  around_goal = sky.brightest(goal, optics.field, optics.limit, 80)
+  around_goal.get(79)?.magnitude else optics.limit
 }
 
 // The stars that can be relied on in the view of `center`.

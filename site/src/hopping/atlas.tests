@@ -1,14 +1,13 @@
 import /site/src/sky/cells
-import /site/src/samples { finder_night }
+import /site/src/samples { finder_night, scope_with }
 import /site/src/sky/sphere { toward }
-import ./conditions { Scope }
 
 const invented = Sky.invented(1)
 
 test "strips give the same stars, in the same order, as a look at the whole of each cell" {
   set_time_limit(120s)
   (field, north) = (each(0.3, 1.0), each(-0.5, 60.0))
-  conditions = finder_night(scope: Scope { field, limit: 12.0 })
+  conditions = finder_night(scope: scope_with(field: field, limit: 12.0))
   var atlas = Atlas(conditions, :eyepiece, 12.0, 0), found = 0
   for i in 0..40 {
     center = toward(0.01 * F64(i), north + 0.023 * F64(i))

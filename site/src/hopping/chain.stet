@@ -142,8 +142,8 @@ spec fn is_in_reach_of(hop: Hop, star: Star, scope: Scope) -> Bool {
     :finder => scope.has_finder
       and star.at.is_within(scope.finder.field / 2.0, hop.center())
       and star.magnitude <= scope.finder.limit
-    :eyepiece =>
-      star.at.is_within(scope.field / 2.0, hop.center()) and star.magnitude <= scope.limit
+    :eyepiece => star.at.is_within(scope.eyepiece.field / 2.0, hop.center())
+      and star.magnitude <= scope.eyepiece.limit
   }
 }
 
@@ -206,7 +206,12 @@ pub proof fn no_hop_relies_on_a_hidden_star(chain: Chain, i: Int, star: Star) {
 
   spec seen = chain.conditions
   claim star.magnitude
-    <= if chain.hops[i].instrument == :finder { seen.scope.finder.limit } else { seen.scope.limit }
+    <= if chain.hops[i].instrument == :finder {
+      seen.scope.finder.limit
+    } else {
+      seen.scope.eyepiece.limit
+    }
+
   claim seen.frame.altitude(star.at) > seen.horizon.height_toward(seen.frame.azimuth(star.at))
   claim not seen.is_clouded(star.at)
 }
@@ -228,7 +233,7 @@ pub proof fn a_chain_suits_what_she_entered(
 
   spec frame = Frame(place, minute)
   claim star.magnitude
-    <= if chain.hops[i].instrument == :finder { scope.finder.limit } else { scope.limit }
+    <= if chain.hops[i].instrument == :finder { scope.finder.limit } else { scope.eyepiece.limit }
   claim frame.altitude(star.at) > horizon.height_toward(frame.azimuth(star.at))
   claim every cloud in reported {
     cloud.until <= minute or not star.at.is_within(cloud.radius, cloud.center)

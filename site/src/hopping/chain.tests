@@ -1,4 +1,6 @@
-import /site/src/samples { clear_night, cloud_at, finder_night, star_at, target_at, with_finder }
+import /site/src/samples {
+  clear_night, cloud_at, common_finder, finder_night, scope_with, star_at, target_at, with_finder,
+}
 
 // From a bright star to a target 1.6 degrees east of it, by way of a star between them.
 fn one_hop(link: Star, companions: List<Star> = []) -> List<Hop> {
@@ -81,8 +83,8 @@ test "each view and shared star goes by its own instrument's field and limit" {
 test "the star at the change is within both limits" {
   expect not is_accepted(by_finder(gate: star_at(4.0, 0.0, 8.01)), finder_night())
   bright = by_finder(step: star_at(4.4, 0.0, 5.0))
-  expect is_accepted(bright, finder_night(scope: Scope { ..with_finder, limit: 6.0 }))
-  expect not is_accepted(bright, finder_night(scope: Scope { ..with_finder, limit: 5.9 }))
+  expect is_accepted(bright, finder_night(scope: scope_with(1.0, 6.0, finder: common_finder)))
+  expect not is_accepted(bright, finder_night(scope: scope_with(1.0, 5.9, finder: common_finder)))
 }
 
 test "a chain changes once, with the telescope still, on the star in the center" {

@@ -1,11 +1,11 @@
 // Hunts that go by the finder, mostly in the samples' `finder_sky`.
 import /site/src/samples {
-  cloud_at, finder_hunt_at, finder_sky, hunt_after, january_at, sinker, star_at, target_at, views,
-  with_finder,
+  cloud_at, common_finder, finder_hunt_at, finder_sky, hunt_after, january_at, sinker, star_at,
+  target_at, views, with_finder,
 }
 import /site/src/sky/sky { Sky }
 import /site/src/sky/sphere { toward }
-import ./conditions { Cloud, Conditions, Finder, Scope }
+import ./conditions { Cloud, Conditions, Optics, Scope }
 import ./hunt { Change, Hunt }
 import ./route { Obstacle }
 
@@ -78,7 +78,7 @@ test "being lost in the finder bars a quarter of the finder's field to it" {
   expect hunt.get_lost(finder_sky(), at_eight()) == :backed_up and changes_at_side(hunt)
 
   // Side is 1.75 degrees from Gate, which is under a quarter of this field.
-  wider = Scope { ..with_finder, finder: Finder { field: 7.1 } }
+  wider = Scope { ..with_finder, finder: Optics { ..common_finder, field: 7.1 } }
   var barred = finder_hunt_at(1)
   expect barred.get_lost(finder_sky(), january_at("20:00", wider)) fails Obstacle.no_chain
 }

@@ -1,5 +1,4 @@
 // What the observer can see at one minute, through her telescope and from her yard.
-import json { Json }
 import /site/src/sky/bodies { Star }
 import /site/src/sky/earth { Frame, Minute, Place, sun_altitude }
 import /site/src/sky/horizon { Horizon }
@@ -15,37 +14,30 @@ pub table Instrument | label: Str {
   eyepiece           | "Eyepiece"
 }
 
-pub data Finder { field: Field = 6.0, limit: Limit = 8.0 }
-Finder is Json
+// How wide one instrument's view is, and the faintest star that she'll hop by in it.
+pub data Optics { field: Field, limit: Limit }
 
-// `field` and `limit` are the eyepiece's. A limit is the faintest star that she'll hop by, and
-// `naked_eye` the faintest that she'll aim at to begin with.
+pub fn Optics.radius(self) -> F64 { @field / 2.0 }
+
+// All that decides which stars she can use. How they're drawn is apart, in `Orientations`, so that
+// turning a view doesn't plan the night again.
 pub data Scope {
-  field: Field = 2.5,
-  limit: Limit = 9.5,
-  naked_eye: NakedEye = 3.0,
+  eyepiece: Optics = Optics { field: 2.5, limit: 9.5 },
+  // This is kept while the finder is off.
+  finder: Optics = Optics { field: 6.0, limit: 8.0 },
   has_finder: Bool = false,
-  finder: Finder = Finder {},
+  // This is the faintest star that she'll aim at to begin with.
+  naked_eye: NakedEye = 3.0,
 }
-
-Scope is Json
 
 pub fn Scope.has(self, instrument: Instrument) -> Bool { instrument == :eyepiece or @has_finder }
 
-pub fn Scope.field_of(self, instrument: Instrument) -> Field {
-  if instrument == :finder { @finder.field } else { @field }
-}
-
-pub fn Scope.limit_of(self, instrument: Instrument) -> Limit {
-  if instrument == :finder { @finder.limit } else { @limit }
-}
-
-pub fn Scope.radius(self, instrument: Instrument) -> F64 {
-  if instrument == :finder { @finder.field / 2.0 } else { @field / 2.0 }
+pub fn Scope.optics(self, instrument: Instrument) -> edit Optics {
+  if instrument == :finder { @finder } else { @eyepiece }
 }
 
 pub fn Scope.frames(self, instrument: Instrument, center: Vector, direction: Vector) -> Bool {
-  direction.is_within(@radius(instrument), center)
+  direction.is_within(@optics(instrument).radius(), center)
 }
 
 // Nobody knows where a cloud will drift, so it stays over the same stars until its time is up.
@@ -123,7 +115,7 @@ pub fn Conditions.is_clear(self, direction: Vector) -> Bool {
 }
 
 pub fn Conditions.shows(self, instrument: Instrument, star: Star) -> Bool {
-  star.magnitude <= @scope.limit_of(instrument) and @is_clear(star.at)
+  star.magnitude <= @scope.optics(instrument).limit and @is_clear(star.at)
 }
 
 // Whether she sees this star with the telescope aimed at `center`.

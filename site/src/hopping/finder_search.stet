@@ -27,7 +27,7 @@ pub fn find_finder_path(sky: Sky, conditions: Conditions, request: Request) -> P
     ample_depth(sky, conditions, :eyepiece, request.goal),
   )
 
-  limits = (F64(conditions.scope.finder.limit), F64(conditions.scope.limit))
+  limits = (F64(conditions.scope.finder.limit), F64(conditions.scope.eyepiece.limit))
   var effort = 0
   for (depths, spare) in [(ample, minutes_to_spare), (ample, 0), (limits, 0)] {
     var search = Search {

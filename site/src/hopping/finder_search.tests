@@ -1,14 +1,14 @@
 import random
 import /site/src/samples {
-  cloud_at, finder_night, finder_sky, goal, january_at, sinker, star_at, target_at, views,
-  with_finder,
+  cloud_at, common_finder, finder_night, finder_sky, goal, january_at, scope_with, sinker, star_at,
+  target_at, views, with_finder,
 }
 import /site/src/sky/bodies { Target }
-import ./conditions { Finder, Limit, Scope }
+import ./conditions { Limit, Optics, Scope }
 import ./route { Obstacle, find_route }
 
 fn limited(finder: Limit, eyepiece: Limit) -> Conditions {
-  january_at("20:00", Scope { ..with_finder, limit: eyepiece, finder: Finder { limit: finder } })
+  january_at("20:00", scope_with(1.0, eyepiece, finder: Optics { ..common_finder, limit: finder }))
 }
 
 test "a chain travels by the finder, and changes near the target" {
@@ -56,7 +56,7 @@ test "a target that only the finder reaches says that it will set, and not that 
 }
 
 test "a first star that's too faint for the finder is aimed at in the eyepiece" {
-  scope = Scope { ..with_finder, naked_eye: 5.0, finder: Finder { limit: 3.0 } }
+  scope = Scope { ..with_finder, naked_eye: 5.0, finder: Optics { ..common_finder, limit: 3.0 } }
   sky = Sky([star_at(0.0, 0.0, 4.0, "Dim")], [])
   expect views(find_route(sky, finder_night(scope: scope), target_at(0.3, 0.0)).chain)
     == "Dim Smudge"
@@ -77,9 +77,10 @@ fn floods(stars: [Star], target: Target, conditions: Conditions) -> (Bool, Bool)
   scope = conditions.scope
   clear = stars.filter(star => conditions.is_clear(star.at))
   in_finder = clear.filter(star => star.magnitude <= scope.finder.limit)
-  in_eyepiece = clear.filter(star => star.magnitude <= scope.limit)
-  last_links = in_eyepiece.filter(star => star.at.degrees_to(target.at) <= 0.425 * scope.field)
-  finishing = flood(last_links, in_eyepiece, 0.425 * scope.field)
+  in_eyepiece = clear.filter(star => star.magnitude <= scope.eyepiece.limit)
+  last_links =
+    in_eyepiece.filter(star => star.at.degrees_to(target.at) <= 0.425 * scope.eyepiece.field)
+  finishing = flood(last_links, in_eyepiece, 0.425 * scope.eyepiece.field)
   traveling = flood(
     in_finder.filter(star => star.magnitude <= scope.naked_eye),
     in_finder,
@@ -107,15 +108,13 @@ test "a chain begins in the finder just when a plain flood of the sky reaches th
       }
     })
 
-    finder = Finder { field: 1.0 + 4.0 * rng.float(), limit: 3.0 + 7.0 * rng.float() }
-    scope = Scope {
+    finder = Optics { field: 1.0 + 4.0 * rng.float(), limit: 3.0 + 7.0 * rng.float() }
+    scope = scope_with(
       field: 1.0 + 1.5 * rng.float(),
       limit: 9.0 + 2.0 * rng.float(),
       naked_eye: 4.5,
-      has_finder: true,
-      finder,
-    }
-
+      finder: finder,
+    )
     (sky, target) = (Sky(stars, []), target_at(3.0, 0.0))
     conditions = finder_night(0, [cloud_at(0.0, rng.float(), 1.5)], scope)
     match floods(stars, target, conditions) {
@@ -156,19 +155,20 @@ fn lengths(scope: Scope) -> List<Int> {
 
 test "in the made-up sky, a finder reaches what a common eyepiece can't, and shortens a narrow one's chains" {
   set_time_limit(120s)
-  expect lengths(Scope { field: 1.0, limit: 10.0 }).map(size => size > 0)
+  expect lengths(scope_with(field: 1.0, limit: 10.0)).map(size => size > 0)
     == [false, false, true, false, false, false]
-  expect not lengths(Scope { field: 1.0, limit: 10.0, has_finder: true }).has(0)
+  expect not lengths(scope_with(field: 1.0, limit: 10.0, finder: common_finder)).has(0)
 
-  narrow = lengths(Scope { field: 0.5, limit: 12.0 })
+  narrow = lengths(scope_with(field: 0.5, limit: 12.0))
   expect narrow.min() == 14 and narrow.max() == 38
-  expect lengths(Scope { field: 0.5, limit: 12.0, has_finder: true }).all(size => 0 < size <= 12)
+  expect lengths(scope_with(field: 0.5, limit: 12.0, finder: common_finder))
+    .all(size => 0 < size <= 12)
 }
 
 test "the finder does the traveling, so every change is within its reach of the target" {
   set_time_limit(120s)
   (field, limit) = each((2.5, 9.5), (1.0, 11.0), (0.5, 12.0))
-  conditions = january_at("20:00", Scope { field, limit, has_finder: true })
+  conditions = january_at("20:00", scope_with(field: field, limit: limit, finder: common_finder))
   for target in invented.targets.filter(target => conditions.stays_up(30, target.at)) {
     hops = find_route(invented, conditions, target).chain.hops
     change = hops.last_where(hop => hop.instrument == :finder) else panic("it begins in the finder")
@@ -178,13 +178,8 @@ test "the finder does the traveling, so every change is within its reach of the 
 
 test "a path that only the eyepiece's search has the patience for still begins in the finder" {
   set_time_limit(120s)
-  conditions = january_at("20:00", Scope {
-    field: 0.3,
-    limit: 13.0,
-    has_finder: true,
-    finder: Finder { limit: 3.0 },
-  })
-
+  finder = Optics { ..common_finder, limit: 3.0 }
+  conditions = january_at("20:00", scope_with(field: 0.3, limit: 13.0, finder: finder))
   target = invented.target_named("Thistle Swarm") else panic("it's in this sky")
   expect find_finder_path(invented, conditions, Request { goal: target.at }) fails DeadEnd.gave_up(
     _

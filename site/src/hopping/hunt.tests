@@ -1,6 +1,6 @@
 import /site/src/samples {
-  clear_night, cloud_at, equator, hunt_after, hunt_at, midnight, names, smudge, star_at, target_at,
-  two_ways,
+  clear_night, cloud_at, equator, hunt_after, hunt_at, midnight, names, scope_with, smudge, star_at,
+  target_at, two_ways,
 }
 import /site/src/sky/horizon { Horizon }
 import /site/src/sky/sphere { toward }
@@ -192,7 +192,7 @@ test "whatever happens, she's only sent back to a view that she knew, and never 
 ) {
   set_time_limit(5m)
   var minute = midnight(), limit = 10.0, clouds = List<Cloud>()
-  var conditions = Conditions(equator, Horizon.level(10), Scope { limit }, minute)
+  var conditions = Conditions(equator, Horizon.level(10), scope_with(limit: limit), minute)
   high = invented.targets.filter(target => conditions.frame.altitude(target.at) > 30.0)
   var hunt = Hunt.start(invented, conditions, high[choice % high.size])
   for event in events {
@@ -209,7 +209,7 @@ test "whatever happens, she's only sent back to a view that she knew, and never 
       :dimmer => limit = max(limit - 0.5, 6.0)
     }
 
-    conditions = Conditions(equator, Horizon.level(10), Scope { limit }, minute, clouds)
+    conditions = Conditions(equator, Horizon.level(10), scope_with(limit: limit), minute, clouds)
     change = (if event == :lost {
       hunt.get_lost(invented, conditions)
     } else {

@@ -20,7 +20,9 @@ pub table Shape  | label: Str {
 }
 
 // Stars on the very rim are easy to miss, so only those this close to the center are relied on.
-pub fn reach(scope: Scope, instrument: Instrument) -> F64 { 0.85 * scope.radius(instrument) }
+pub fn reach(scope: Scope, instrument: Instrument) -> F64 {
+  0.85 * scope.optics(instrument).radius()
+}
 
 // The view that's aimed like this, with the best pattern that it shows.
 pub fn compose(
@@ -31,11 +33,10 @@ pub fn compose(
   link: Star?,
 ) -> Hop {
   var hop = Hop { aim, companions: [], link, instrument }
-  (center, scope) = (hop.center(), conditions.scope)
-  for star in sky.brightest(center, reach(scope, instrument), scope.limit_of(instrument), 24) {
+  optics = conditions.scope.optics(instrument)
+  for star in sky.brightest(hop.center(), reach(conditions.scope, instrument), optics.limit, 24) {
     // Two stars that nearly touch would read as one corner.
-    is_apart =
-      hop.figure().all(other => not star.at.is_within(scope.field_of(instrument) / 12.0, other.at))
+    is_apart = hop.figure().all(other => not star.at.is_within(optics.field / 12.0, other.at))
     if not is_apart or not conditions.shows(instrument, star) { continue }
     hop.companions.push(star)
     if hop.figure().size == 4 { break }

@@ -61,7 +61,7 @@ fn Flood.spread(
   while centers.pop() is some(center) {
     for cell in cells.near(center, radius) {
       if not unmet.has(cell) {
-        unmet[cell] = sky.stars_in(cell, @conditions.scope.limit_of(instrument))
+        unmet[cell] = sky.stars_in(cell, @conditions.scope.optics(instrument).limit)
         @effort += 30 * unmet[cell].size
       }
 

@@ -273,7 +273,7 @@ pub spec fn keeps_away(chain: Chain, first: Int, losses: [Loss]) -> Bool {
 spec fn is_away(view: Hop, losses: [Loss], scope: Scope) -> Bool {
   every loss in losses {
     (view.instrument == :finder and loss.instrument == :eyepiece)
-      or not view.center().is_within(scope.radius(view.instrument) / 2.0, loss.at)
+      or not view.center().is_within(scope.optics(view.instrument).radius() / 2.0, loss.at)
   }
 }
 

@@ -1,6 +1,6 @@
 import random
 import /site/src/samples {
-  clear_night, cloud_at, equator, midnight, names, smudge, star_at, target_at, two_ways,
+  clear_night, cloud_at, equator, midnight, names, scope_with, smudge, star_at, target_at, two_ways,
 }
 import /site/src/sky/bodies { Star }
 import /site/src/sky/horizon { Horizon }
@@ -74,7 +74,8 @@ test "every target that's well up in the made-up sky has a chain, in any telesco
   set_time_limit(120s)
   sky = Sky.invented(1)
   (field, limit) = each((0.5, 13.0), (1.0, 11.5), (2.5, 9.5), (6.0, 8.0), (10.0, 13.0))
-  conditions = Conditions(equator, Horizon.level(10), Scope { field, limit }, midnight())
+  conditions =
+    Conditions(equator, Horizon.level(10), scope_with(field: field, limit: limit), midnight())
   for target in sky.targets.filter(target => conditions.frame.altitude(target.at) > 55.0) {
     hops = find_route(sky, conditions, target).chain.hops
     expect hops.count(hop => hop.figure().size >= 3) * 4 >= hops.size * 3

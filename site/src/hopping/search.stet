@@ -67,7 +67,7 @@ pub fn find_path(sky: Sky, conditions: Conditions, request: Request) -> Path fai
   var thorough = Search {
     conditions,
     request,
-    atlas: Atlas(conditions, :eyepiece, conditions.scope.limit, 0),
+    atlas: Atlas(conditions, :eyepiece, conditions.scope.eyepiece.limit, 0),
   }
 
   thorough.run(sky)
@@ -83,7 +83,7 @@ pub fn Request.avoids(
 ) -> Bool {
   @avoided.any(loss => {
     (instrument == :eyepiece or loss.instrument == :finder)
-      and center.is_within(conditions.scope.radius(instrument) / 2.0, loss.at)
+      and center.is_within(conditions.scope.optics(instrument).radius() / 2.0, loss.at)
   })
 }
 

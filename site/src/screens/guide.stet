@@ -65,7 +65,7 @@ view Hopping(hunt: Hunt) {
     hunt.instrument(),
     @spoken_warning,
     session.outing.news,
-    @leg.to.lens.orientation,
+    (@leg.to.lens.mount, @leg.to.lens.orientation),
   )
 
   task read_aloud {

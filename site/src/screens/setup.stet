@@ -3,17 +3,17 @@ import browser
 import icons { Icon }
 import /site/src/drawings/sky_map { SkyMap }
 import /site/src/eyepiece/lens { Mount, Orientation, Turn }
-import /site/src/hopping/conditions { Finder, Instrument, Scope }
+import /site/src/hopping/conditions { Instrument }
 import /site/src/sky/earth { Compass, Place }
 import /site/src/state/catalog
 import /site/src/state/session
 import /site/src/state/settings
 import ./alignment { Alignment }
 
-table Optics | label: Str            | is_mirrored: Bool | turn: Turn {
-  reflector  | "Reflector or finder" | false             | 180
-  diagonal   | "With a diagonal"     | true              | 0
-  binoculars | "Binoculars"          | false             | 0
+table ViewKind | label: Str            | is_mirrored: Bool | turn: Turn {
+  reflector    | "Reflector or finder" | false             | 180
+  diagonal     | "With a diagonal"     | true              | 0
+  binoculars   | "Binoculars"          | false             | 0
 }
 
 pub view Setup() {
@@ -85,23 +85,23 @@ view Telescope() {
     >
       <input
         inputmode="decimal"
-        value={settings.scope.field}
-        on.change={settings.set_scope(Scope { ..settings.scope, field: value })}
+        value={settings.scope.eyepiece.field}
+        on.change={settings.set_field(:eyepiece, value)}
       />
     </Field>
     <div class="pair">
       <Field label="Faintest star" hint="Magnitude 3 to 13. No hop relies on a fainter one.">
         <input
           inputmode="decimal"
-          value={settings.scope.limit}
-          on.change={settings.set_scope(Scope { ..settings.scope, limit: value })}
+          value={settings.scope.eyepiece.limit}
+          on.change={settings.set_limit(:eyepiece, value)}
         />
       </Field>
       <Field label="Faintest first star" hint="Magnitude 1 to 6. You aim at it by eye.">
         <input
           inputmode="decimal"
           value={settings.scope.naked_eye}
-          on.change={settings.set_scope(Scope { ..settings.scope, naked_eye: value })}
+          on.change={settings.set_naked_eye(value)}
         />
       </Field>
     </div>
@@ -112,13 +112,7 @@ view Telescope() {
 view Mounting() {
   <label>
     "Mount"
-    <select
-      value={settings.orientations.eyepiece.mount}
-      on.change={settings.set_orientation(:eyepiece, Orientation {
-        ..settings.orientations.eyepiece,
-        mount: value,
-      })}
-    >
+    <select value={settings.orientations.mount} on.change={settings.set_mount(value)}>
       for mount in Mount.all { <option value={mount.name}>{mount.label}</option> }
     </select>
   </label>
@@ -129,28 +123,18 @@ view Mounting() {
 }
 
 view KindOfView(instrument: Instrument, label: Str) {
-  now = settings.orientations.of(instrument)
-
   <div class="optics" role="group" aria-label={label}>
-    for optics in Optics.all {
+    for kind in ViewKind.all {
+      orientation = Orientation { is_mirrored: kind.is_mirrored, turn: kind.turn }
       <button
-        aria-pressed={now.is_mirrored == optics.is_mirrored and now.turn == optics.turn}
-        on.click={choose(instrument, optics)}
+        aria-pressed={settings.orientations.of(instrument) == orientation}
+        on.click={settings.set_orientation(instrument, orientation)}
       >
-        {optics.label}
+        {kind.label}
       </button>
     }
   </div>
   <Alignment instrument={instrument}/>
-}
-
-fn choose(instrument: Instrument, optics: Optics) {
-  mount = settings.orientations.eyepiece.mount
-  settings.set_orientation(instrument, Orientation {
-    mount,
-    is_mirrored: optics.is_mirrored,
-    turn: optics.turn,
-  })
 }
 
 view YourFinder() {
@@ -160,7 +144,7 @@ view YourFinder() {
       <input
         type="checkbox"
         checked={settings.scope.has_finder}
-        on.change={settings.set_scope(Scope { ..settings.scope, has_finder: checked })}
+        on.change={settings.set_has_finder(checked)}
       />
       "I have a finder"
     </label>
@@ -170,14 +154,14 @@ view YourFinder() {
           <input
             inputmode="decimal"
             value={settings.scope.finder.field}
-            on.change={set_finder(Finder { ..settings.scope.finder, field: value })}
+            on.change={settings.set_field(:finder, value)}
           />
         </Field>
         <Field label="Finder's faintest star" hint="Magnitude 3 to 13.">
           <input
             inputmode="decimal"
             value={settings.scope.finder.limit}
-            on.change={set_finder(Finder { ..settings.scope.finder, limit: value })}
+            on.change={settings.set_limit(:finder, value)}
           />
         </Field>
       </div>
@@ -185,8 +169,6 @@ view YourFinder() {
     }
   </section>
 }
-
-fn set_finder(finder: Finder) { settings.set_scope(Scope { ..settings.scope, finder }) }
 
 view Skyline() {
   <section>

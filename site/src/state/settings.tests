@@ -1,4 +1,5 @@
 // Each text here is as some version of the page saved it, so leave it as it is.
+import json
 import test_tabs { BrowserTab, css }
 import /site/src/january { clock_at }
 import /site/src/opening { open_page }
@@ -92,6 +93,8 @@ test "the finder's kind of view changes neither the mount nor the eyepiece" {
     == ["equatorial", "Eyepiece: Not mirrored, turned 30° right", "Finder: Not mirrored, upright"]
   expect first_and_third_hops(tab) == hops_toward(3, 3)
 }
+
+expect json.try_decode<SavedSettings>("\{}")?.opened() == Settings {}
 
 test "a setting that the saved text lacks is as it is at first" {
   tab = open_setup(
