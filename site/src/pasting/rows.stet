@@ -48,39 +48,56 @@ pub fn read(text: Str, unit: Unit) -> Reading {
   var reading = Reading {}, names = Set<Text>()
   for index in first + 1..lines.size {
     if is_ignored(lines[index]) { continue }
-    {
-      row = row_of(split(lines[index], separator), headings)
-      reading.add(row, unit, edit names)
-      if not row.says_degrees and angles.number(row.get(:right_ascension)) is some(bare) {
-        reading.largest_bare = max(bare, reading.largest_bare else bare)
-      }
-    } catch problem {
+    cells = split(lines[index], separator)
+    entry = (entry_of(row_of(cells, headings), unit, names)) catch problem {
       reading.problems.push(Problem { line: index + 1, reason: problem.reason })
+      continue
     }
+
+    if entry.body is :target(target, _) { names.add(target.name) }
+    reading.add(entry)
   }
 
   reading
 }
 
-fn Reading.add(edit self, row: Row, unit: Unit, edit names: Set<Text>) {
-  (name, at, magnitude) = (row.get(:name), row.direction(unit), angles.number(row.get(:magnitude)))
-  kind = kind_named(row.get(:kind).lower_ascii()) else return @add_star(name, at, magnitude)
+// All that a line adds to a reading. One that's left out has no entry, and so counts for nothing.
+data Entry { body: Body, bare_right_ascension: F64? }
+
+type Body = star(name: Text, at: Vector, magnitude: F64) | target(target: Target, type_word: Text)
+
+fn Reading.add(edit self, take entry: Entry) {
+  if entry.bare_right_ascension is some(bare) { @largest_bare = max(bare, @largest_bare else bare) }
+  match take entry.body {
+    :star(name, at, magnitude) => @stars.push(Star { id: @stars.size, at, magnitude, name })
+    :target(target, type_word) => {
+      if target.kind == :other and @first_unknown_type is none { @first_unknown_type = type_word }
+      @targets.push(target)
+    }
+  }
+}
+
+// `taken` has the names of the targets so far.
+fn entry_of(row: Row, unit: Unit, taken: Set<Text>) -> Entry {
+  bare = if row.says_degrees { none } else { angles.number(row.get(:right_ascension)) }
+  Entry { body: row.body(unit, taken), bare_right_ascension: bare }
+}
+
+fn Row.body(self, unit: Unit, taken: Set<Text>) -> Body {
+  (name, at, magnitude) = (@get(:name), @direction(unit), angles.number(@get(:magnitude)))
+  kind =
+    kind_named(@get(:kind).lower_ascii()) else return :star(name, at, star_magnitude(magnitude))
   if name.is_empty() { fail Unreadable { reason: "a target needs a name" } }
-  if names.has(name) {
+  if taken.has(name) {
     fail Unreadable { reason: "there's already a target called {name}" }
   }
 
-  names.add(name)
-  if kind == :other and @first_unknown_type is none { @first_unknown_type = row.get(:kind) }
-  @targets.push(Target { name, kind, at, magnitude, size: angles.number(row.get(:size)) })
+  :target(Target { name, kind, at, magnitude, size: angles.number(@get(:size)) }, @get(:kind))
 }
 
 // Some star catalogs begin with the Sun, which the range of magnitudes keeps out.
-fn Reading.add_star(edit self, name: Str, at: Vector, given: F64?) {
-  if given is some(magnitude) and -2.0 <= magnitude <= 30.0 {
-    return @stars.push(Star { id: @stars.size, at, magnitude, name })
-  }
-
+fn star_magnitude(given: F64?) -> F64 {
+  if given is some(magnitude) and -2.0 <= magnitude <= 30.0 { return magnitude }
   fail Unreadable { reason: "a star needs a magnitude from -2 to 30" }
 }
 
