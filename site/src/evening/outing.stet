@@ -21,26 +21,15 @@ pub type Outing {
   pub readonly clouds: List<Cloud> = [],
   // Why the hunt isn't what it was, until she next moves on.
   pub readonly news: Text = "",
-  // She was at this target when passing time took "Found it" away, so she's offered the find.
-  pub readonly offer: Text? = none,
   put_off: Map<Text, Minute> = Map(),
 }
 
 pub fn Outing.new() -> Outing { Outing {} }
 
 // The target whose own view she has come to.
-fn Outing.reached(self) -> Text? {
+pub fn Outing.reached(self) -> Text? {
   if @hunt is some(hunt) and hunt.is_at_target() { hunt.chain.target.name } else { none }
 }
-
-// Nothing outlasts dusk or dawn but her chance to record a find.
-pub fn Outing.after_twilight(self) -> Outing {
-  claim result.hunt is none and result.offer == if @reached() is none { @offer } else { @reached() }
-
-  Outing { offer: if @reached() is some(name) { name } else { @offer } }
-}
-
-pub fn Outing.withdraw_offer(edit self) { @offer = none }
 
 pub fn Outing.conditions(self, clear: Conditions) -> Conditions {
   Conditions(clear.place, clear.horizon, clear.scope, clear.minute, @clouds)
@@ -312,26 +301,12 @@ pub fn Outing.keep_up(
     @hunt is some(hunt) and hunt.comes_from(before, :unchanged)
   }
 
-  // Passing time never stops her from recording a target that she has reached.
-  spec has_time_passed = old @hunt?.chain.conditions.minute != now.conditions.minute
-  claim if has_time_passed and old @reached() is some(reached) {
-    @reached() == reached or @offer == reached
-  }
-
-  // Nothing else is offered, and no offer is taken back.
-  claim @offer == old @offer
-    or (has_time_passed and @offer is not none and @offer == old @reached() and @reached() is none)
-
   @forget_the_future(now.conditions.minute)
   var hunt = @hunt else return
-  name = copy hunt.chain.target.name
-  has_lingered = hunt.is_at_target() and hunt.chain.conditions.minute != now.conditions.minute
   change = hunt.adapt(sky, @conditions(now.conditions)) catch obstacle {
-    if has_lingered { @offer = name }
-    return @move_on(sky, now, explain(obstacle, name))
+    return @move_on(sky, now, explain(obstacle, hunt.chain.target.name))
   }
 
-  if has_lingered and not hunt.is_at_target() { @offer = name }
   @hunt = hunt
   if change != :unchanged { @news = "{cause} {what_changed(change)}" }
 }

@@ -2,6 +2,7 @@
 import widgets/toasts
 import /site/src/evening/itinerary { Entry, Outlook, Progress }
 import /site/src/evening/outing { Outing, Situation, explain }
+import /site/src/evening/outings { Outings }
 import /site/src/evening/schedule { stay_length }
 import /site/src/hopping/conditions { Conditions }
 import /site/src/sky/bodies { Target }
@@ -17,14 +18,10 @@ import ./targets
 // The radius of a cloud that's marked on the map of the whole sky.
 const cloud_radius = 14.0
 
-// Looking ahead in a rehearsal leaves a real hunt where it was.
-var real = Outing()
-var rehearsed = Outing()
+var outings = Outings()
 
-pub live outing = if clock.is_rehearsal { @rehearsed } else { @real }
-
-// Only a real hunt leaves an offer, but it stands in a rehearsal too, as it has to after dawn.
-pub live offer = @real.offer
+pub live outing = @outings.shown(clock.is_rehearsal)
+pub live offer = @outings.offer
 
 pub live is_guiding = screen.shown == :guide and @outing.hunt is not none
 
@@ -91,36 +88,37 @@ task keep_up {
 
   if @twilights_seen != clock.twilights {
     @twilights_seen = clock.twilights
-    if @real.hunt is not none or @rehearsed.hunt is not none { comfort.announce(clock.news) }
-    (@real, @rehearsed) = (@real.after_twilight(), Outing())
+    if @outings.has_a_hunt() { comfort.announce(clock.news) }
+    @outings.pass_twilight()
   }
 
-  if not clock.is_rehearsal { @rehearsed = Outing() }
-  change((edit outing, now) => outing.keep_up(catalog.sky, now))
+  update(it => it.keep_up(clock.is_rehearsal, catalog.sky, @situation))
 }
 
 // A chain means nothing under another sky.
 task follow_the_sky {
   restart on catalog.pasted
 
-  (@real, @rehearsed) = (Outing(), Outing())
+  @outings = Outings()
 }
 
-fn change<E>(step: fn(edit Outing, Situation) fails E) fails E {
-  var changed = @outing
-  step(edit changed, @situation)
-  if @outing.hunt is not none and changed.hunt is none { comfort.announce(changed.news) }
-  if clock.is_rehearsal { @rehearsed = changed } else { @real = changed }
+// If a change leaves her with no hunt, the voice says why.
+fn update<E>(step: fn(edit Outings) fails E) fails E {
+  var changed = @outings
+  step(edit changed)
+  after = changed.shown(clock.is_rehearsal)
+  if @outing.hunt is not none and after.hunt is none { comfort.announce(after.news) }
+  @outings = changed
 }
 
-// A change by which she moves on, and so passes up any find that she's offered.
-fn carry_on<E>(step: fn(edit Outing, Situation) fails E) fails E {
-  change(step)
-  @real.withdraw_offer()
+fn change(step: fn(edit Outing)) { update(it => it.change(clock.is_rehearsal, step)) }
+
+fn carry_on<E>(step: fn(edit Outing) fails E) fails E {
+  update(it => it.carry_on(clock.is_rehearsal, step))
 }
 
 pub fn begin(target: Target) {
-  carry_on((edit outing, now) => outing.begin(catalog.sky, now, target)) catch obstacle {
+  carry_on(outing => outing.begin(catalog.sky, @situation, target)) catch obstacle {
     return toasts.show(explain(obstacle, target.name))
   }
 
@@ -128,14 +126,14 @@ pub fn begin(target: Target) {
 }
 
 pub fn add_cloud(center: Vector) {
-  change((edit outing, now) => outing.add_cloud(catalog.sky, now, center, cloud_radius))
+  change(outing => outing.add_cloud(catalog.sky, @situation, center, cloud_radius))
 }
 
 pub fn clear_clouds() {
-  change((edit outing, now) => outing.clear_clouds(catalog.sky, now))
+  change(outing => outing.clear_clouds(catalog.sky, @situation))
 }
 
-pub fn go_to_previous_step() { change((edit outing, _) => outing.go_to_previous_step()) }
+pub fn go_to_previous_step() { change(outing => outing.go_to_previous_step()) }
 
 // She has the view at this position in the chain.
 pub fn go_on_from(position: Size) {
@@ -143,39 +141,31 @@ pub fn go_on_from(position: Size) {
   claim targets.save_find never called
 
   if position == @outing.hunt?.view_in_hand() { return }
-  carry_on((edit outing, _) => outing.go_on_from(position))
+  carry_on(outing => outing.go_on_from(position))
   screen.open_guide()
 }
 
-pub fn get_lost() {
-  carry_on((edit outing, now) => outing.get_lost(catalog.sky, now))
-}
+pub fn get_lost() { carry_on(outing => outing.get_lost(catalog.sky, @situation)) }
 
 pub fn meet_cloud() {
-  carry_on((edit outing, now) => outing.meet_cloud(catalog.sky, now))
+  carry_on(outing => outing.meet_cloud(catalog.sky, @situation))
 }
 
-pub fn skip() {
-  carry_on((edit outing, now) => outing.skip(catalog.sky, now))
-}
+pub fn skip() { carry_on(outing => outing.skip(catalog.sky, @situation)) }
 
 // She has recognized the view that she was looking for.
 pub fn confirm() {
   hunt = @outing.hunt else return
-  if not hunt.is_at_target() { return carry_on((edit outing, _) => outing.advance()) }
+  if not hunt.is_at_target() { return carry_on(outing => outing.advance()) }
 
   until_gone = @minutes_left else (clock.night.span.to - clock.now)
   stay = stay_length(settings.stay, hunt.chain.hops.size, until_gone)
   targets.mark_found(hunt.chain.target.name)
-  carry_on((edit outing, _) => outing.finish())
+  carry_on(outing => outing.finish())
   if clock.is_rehearsal { clock.rehearse_at(clock.now + stay) }
 }
 
 pub fn accept_offer() {
-  name = copy (@offer else return)
-  targets.save_find(name)
-  carry_on((edit outing, _) => outing.hear_of_find(name))
-
-  // The real hunt for it may be waiting behind a rehearsal.
-  if clock.is_rehearsal { @real.hear_of_find(name) }
+  targets.save_find(copy (@offer else return))
+  update(it => it.accept_offer(clock.is_rehearsal))
 }
