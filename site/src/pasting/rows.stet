@@ -48,51 +48,52 @@ pub fn read(text: Str, unit: Unit) -> Reading {
   var reading = Reading {}, names = Set<Text>()
   for index in first + 1..lines.size {
     if is_ignored(lines[index]) { continue }
-    cells = split(lines[index], separator)
-    entry = (entry_of(row_of(cells, headings), unit, names)) catch problem {
+    {
+      row = row_of(split(lines[index], separator), headings)
+      body = row.body(unit, reading.stars.size, names)
+      reading.add(row, body, edit names)
+    } catch problem {
       reading.problems.push(Problem { line: index + 1, reason: problem.reason })
-      continue
     }
-
-    if entry.body is :target(target, _) { names.add(target.name) }
-    reading.add(entry)
   }
 
   reading
 }
 
-// All that a line adds to a reading. One that's left out has no entry, and so counts for nothing.
-data Entry { body: Body, bare_right_ascension: F64? }
+// What a line is about. One that's left out has none.
+type Body = star(Star) | target(Target)
 
-type Body = star(name: Text, at: Vector, magnitude: F64) | target(target: Target, type_word: Text)
+// Only a line that has a body can be added, so one that's left out counts for nothing.
+fn Reading.add(edit self, row: Row, take body: Body, edit names: Set<Text>) {
+  if row.bare_right_ascension() is some(bare) { @largest_bare = max(bare, @largest_bare else bare) }
+  match take body {
+    :star(star) => @stars.push(star)
+    :target(target) => {
+      if target.kind == :other and @first_unknown_type is none {
+        @first_unknown_type = row.get(:kind)
+      }
 
-fn Reading.add(edit self, take entry: Entry) {
-  if entry.bare_right_ascension is some(bare) { @largest_bare = max(bare, @largest_bare else bare) }
-  match take entry.body {
-    :star(name, at, magnitude) => @stars.push(Star { id: @stars.size, at, magnitude, name })
-    :target(target, type_word) => {
-      if target.kind == :other and @first_unknown_type is none { @first_unknown_type = type_word }
+      names.add(target.name)
       @targets.push(target)
     }
   }
 }
 
-// `taken` has the names of the targets so far.
-fn entry_of(row: Row, unit: Unit, taken: Set<Text>) -> Entry {
-  bare = if row.says_degrees { none } else { angles.number(row.get(:right_ascension)) }
-  Entry { body: row.body(unit, taken), bare_right_ascension: bare }
+fn Row.bare_right_ascension(self) -> F64? {
+  if @says_degrees { none } else { angles.number(@get(:right_ascension)) }
 }
 
-fn Row.body(self, unit: Unit, taken: Set<Text>) -> Body {
+// A star is given `id`, and a target can't have a name that's `taken`.
+fn Row.body(self, unit: Unit, id: Int, taken: Set<Text>) -> Body {
   (name, at, magnitude) = (@get(:name), @direction(unit), angles.number(@get(:magnitude)))
-  kind =
-    kind_named(@get(:kind).lower_ascii()) else return :star(name, at, star_magnitude(magnitude))
+  kind = kind_named(@get(:kind).lower_ascii())
+    else return :star(Star { id, at, magnitude: star_magnitude(magnitude), name })
   if name.is_empty() { fail Unreadable { reason: "a target needs a name" } }
   if taken.has(name) {
     fail Unreadable { reason: "there's already a target called {name}" }
   }
 
-  :target(Target { name, kind, at, magnitude, size: angles.number(@get(:size)) }, @get(:kind))
+  :target(Target { name, kind, at, magnitude, size: angles.number(@get(:size)) })
 }
 
 // Some star catalogs begin with the Sun, which the range of magnitudes keeps out.
