@@ -380,11 +380,8 @@ pub proof fn no_time_means_that_a_stay_is_in_the_way(
   require entry.status is :no_time and outlook.night.span.has(progress.now)
 
   spec target = entry.prospect.target
-  claim if find_route(
-    sky,
-    outlook.conditions(progress.now, progress.clouds),
-    target,
-  ) returns route {
+  spec conditions = outlook.conditions(progress.now, progress.clouds)
+  claim if find_route(sky, conditions, target) returns route {
     progress.now + route.chain.hops.size > outlook.night.span.to
       or (progress.waits.get(target.name) is some(until) and progress.now < until)
       or any other in entries { other.status is :planned(at, _) and at == progress.now }
